@@ -1,0 +1,116 @@
+// The geometry behind the claims in shape.stet. None of it runs.
+part of shape
+
+proof fn separated_shapes_are_apart(heading: Heading, a: Shape, b: Shape, gap: Distance) {
+  require separates(heading, a, b, gap)
+  claim are_apart(a, b, gap) and are_apart(b, a, gap)
+
+  prove every p: Point {
+    every q: Point {
+      if a.covers(p) and b.covers(q) {
+        distance_squared(p, q) >= gap * gap and distance_squared(q, p) >= gap * gap
+      }
+    }
+  } by {
+    separated_points_are_apart(heading, a, b, gap, p, q)
+  }
+}
+
+proof fn separated_points_are_apart(
+  heading: Heading,
+  a: Shape,
+  b: Shape,
+  gap: Distance,
+  p: Point,
+  q: Point,
+) {
+  require separates(heading, a, b, gap), a.covers(p), b.covers(q)
+  claim distance_squared(p, q) >= gap * gap and distance_squared(q, p) >= gap * gap
+
+  back = Heading { x: -heading.x, y: -heading.y }
+  prove back.is_direction()
+  prove any corner in a.corners { heading.reach(p) <= heading.reach(corner) + a.radius * unit }
+  prove any corner in b.corners { back.reach(q) <= back.reach(corner) + b.radius * unit }
+  prove heading.reach(q) - heading.reach(p) >= gap * unit
+  length_is_at_least_reach(heading.x, heading.y, q.x - p.x, q.y - p.y, gap)
+}
+
+// A step that goes `gap` in some direction is at least `gap` long.
+proof fn length_is_at_least_reach(x: Int, y: Int, dx: Int, dy: Int, gap: Int) {
+  require x * x + y * y <= unit * unit, gap >= 0, x * dx + y * dy >= gap * unit
+  claim dx * dx + dy * dy >= gap * gap
+
+  prove (unit * dx - gap * x) * (unit * dx - gap * x) >= 0
+  prove (unit * dy - gap * y) * (unit * dy - gap * y) >= 0
+  prove gap * (x * dx + y * dy) >= gap * gap * unit
+  prove gap * gap * (x * x + y * y) <= gap * gap * unit * unit
+}
+
+// So that `covers` can't be too narrow: a stretch of trace covers every point within its radius of
+// any point of its center line, which here is `along` parts in `parts` of the way.
+pub proof fn covers_its_copper(
+  shape: Shape,
+  from: Point,
+  to: Point,
+  center: Point,
+  along: Int,
+  parts: Int,
+  copper: Point,
+) {
+  require shape.corners == [from, to], 0 <= along <= parts, parts > 0
+  require (center.x - from.x) * parts == (to.x - from.x) * along
+  require (center.y - from.y) * parts == (to.y - from.y) * along
+  require distance_squared(center, copper) <= shape.radius * shape.radius
+  claim shape.covers(copper)
+
+  prove every heading: Heading {
+    if heading.is_direction() {
+      heading.reach(copper) <= max(heading.reach(from), heading.reach(to)) + shape.radius * unit
+    }
+  } by {
+    reach_is_at_most_length(
+      heading.x,
+      heading.y,
+      copper.x - center.x,
+      copper.y - center.y,
+      shape.radius,
+    )
+    reach_is_between(heading, from, to, center, along, parts)
+  }
+}
+
+proof fn reach_is_between(
+  heading: Heading,
+  from: Point,
+  to: Point,
+  center: Point,
+  along: Int,
+  parts: Int,
+) {
+  require 0 <= along <= parts, parts > 0
+  require (center.x - from.x) * parts == (to.x - from.x) * along
+  require (center.y - from.y) * parts == (to.y - from.y) * along
+  claim heading.reach(center) <= max(heading.reach(from), heading.reach(to))
+
+  spec whole = heading.reach(to) - heading.reach(from)
+  spec part = heading.reach(center) - heading.reach(from)
+  prove heading.x * (center.x - from.x) * parts == heading.x * (to.x - from.x) * along
+  prove heading.y * (center.y - from.y) * parts == heading.y * (to.y - from.y) * along
+  prove part * parts == whole * along
+  share_is_at_most_whole(part, whole, along, parts)
+}
+
+proof fn share_is_at_most_whole(share: Int, whole: Int, along: Int, parts: Int) {
+  require 0 <= along <= parts, parts > 0, share * parts == whole * along
+  claim share <= max(whole, 0)
+}
+
+proof fn reach_is_at_most_length(x: Int, y: Int, dx: Int, dy: Int, length: Int) {
+  require x * x + y * y <= unit * unit, length >= 0, dx * dx + dy * dy <= length * length
+  claim x * dx + y * dy <= length * unit
+
+  prove (unit * dx - length * x) * (unit * dx - length * x) >= 0
+  prove (unit * dy - length * y) * (unit * dy - length * y) >= 0
+  prove length * length * (x * x + y * y) <= length * length * unit * unit
+  prove length * (x * dx + y * dy) <= length * length * unit
+}
