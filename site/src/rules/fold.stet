@@ -1,0 +1,94 @@
+// One fold of a meander. It leaves a straight stretch of trace, turns over and comes back to it.
+//
+//                 .--.         crest
+//        .-.      |  |         legs, once it's higher than two radii
+//     --'   '--  -'  '-        rise and fall
+//
+// Every arc has the same radius, so a low fold is a gentle ripple and never a sharp kink.
+import math { pi }
+import ./path { Arc, Path }
+import ./point { Distance, Vector }
+import ./shape { Shape }
+
+pub type Side = left | right
+
+// A place for a fold on a trace. It's four radii long, and `middle` is on the trace.
+pub data Slot {
+  segment: Size,
+  middle: Vector,
+  forward: Vector,
+  radius: F64,
+  trace_radius: Distance,
+}
+
+pub type Fold {
+  pub readonly slot: Slot,
+  pub readonly side: Side,
+  // From the trace's center line to the crest's.
+  pub readonly height: F64,
+  pub readonly rise: Arc,
+  pub readonly crest: Arc,
+  pub readonly fall: Arc,
+  // The fold's copper is all inside these two. The foot holds the rise and the fall, and the body
+  // holds the legs and the crest.
+  pub readonly foot: Shape,
+  pub readonly body: Shape,
+}
+
+pub fn Fold.new(slot: Slot, side: Side, height: F64) -> Fold {
+  radius = slot.radius
+  bend_height = min(height / 2.0, radius)
+  bend_width = (bend_height * (2.0 * radius - bend_height)).sqrt()
+  leg_top = height - bend_height
+  is_clockwise = side == :right
+
+  rise = Arc {
+    from: slot.place(side, -2.0 * bend_width, 0.0),
+    to: slot.place(side, -bend_width, bend_height),
+    center: slot.place(side, -2.0 * bend_width, radius),
+    is_clockwise,
+  }
+
+  crest = Arc {
+    from: slot.place(side, -bend_width, leg_top),
+    to: slot.place(side, bend_width, leg_top),
+    center: slot.place(side, 0.0, height - radius),
+    is_clockwise: not is_clockwise,
+  }
+
+  fall = Arc {
+    from: slot.place(side, bend_width, bend_height),
+    to: slot.place(side, 2.0 * bend_width, 0.0),
+    center: slot.place(side, 2.0 * bend_width, radius),
+    is_clockwise,
+  }
+
+  // The body is a capsule, which lies flat under a ripple and stands upright in a fold with legs.
+  spread = bend_width - bend_height
+  spine = [slot.place(side, -spread, bend_height), slot.place(side, spread, leg_top)]
+  body = Shape(spine, point.rounded(bend_height) + slot.trace_radius)
+  foot = Shape([rise.from, rise.to, fall.from, fall.to], slot.trace_radius)
+  Fold { slot, side, height, rise, crest, fall, foot, body }
+}
+
+fn Slot.place(self, side: Side, along: F64, out: F64) -> point.Point {
+  rightward = if side == :right { out } else { -out }
+  (@middle + @forward * along + @forward.turned_right() * rightward).point()
+}
+
+// How much longer a fold makes its trace.
+pub fn added_length(radius: F64, height: F64) -> F64 {
+  if height >= 2.0 * radius { return 2.0 * height + (2.0 * pi - 8.0) * radius }
+  angle = (1.0 - height / (2.0 * radius)).acos()
+  4.0 * radius * (angle - angle.sin())
+}
+
+pub spec fn Fold.arcs(self) -> [Arc] { [@rise, @crest, @fall] }
+
+pub fn Fold.add_to(self, edit path: Path) {
+  claim path.start == old path.start and path.arcs() == old path.arcs() + @arcs()
+
+  path.add_arc(@rise)
+  path.add_arc(@crest)
+  path.add_arc(@fall)
+}

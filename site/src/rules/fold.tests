@@ -1,0 +1,80 @@
+import ./point { at, mm }
+import ./samples { distance_to_shape, place_on, samples_of }
+
+type Degrees = Int where 0 <= it < 360
+type Microns = Int where 20 <= it <= 5000
+type RadiusMicrons = Int where 100 <= it <= 1500
+
+fn slot_at(degrees: Degrees, radius: RadiusMicrons) -> Slot {
+  angle = F64(degrees).to_radians()
+  Slot {
+    segment: 0,
+    middle: at(20.0, 10.0).vector(),
+    forward: Vector { x: angle.cos(), y: angle.sin() },
+    radius: F64(radius) * 1000.0,
+    trace_radius: mm(0.1),
+  }
+}
+
+fn path_of(fold: Fold) -> Path {
+  var path = Path(fold.rise.from)
+  fold.add_to(edit path)
+  path
+}
+
+test "a tall fold is a quarter turn, a leg, a half turn, a leg and a quarter turn" {
+  path = path_of(Fold(slot_at(0, 500), :left, 3e6))
+  expect path.start == at(19.0, 10.0)
+  expect path.pieces.map(piece => piece.end())
+    == [at(19.5, 9.5), at(19.5, 7.5), at(20.5, 7.5), at(20.5, 9.5), at(21.0, 10.0)]
+  expect path.length() == 7_141_593
+}
+
+test "a fold adds the length that it's meant to" (
+  degrees: Degrees,
+  radius: RadiusMicrons,
+  side: Side,
+  height: Microns,
+) {
+  fold = Fold(slot_at(degrees, radius), side, F64(height) * 1000.0)
+  path = path_of(fold)
+  added = F64(path.length()) - path.start.distance_to(path.end)
+  expect added.is_near(added_length(fold.slot.radius, fold.height), 15.0)
+}
+
+test "a fold's copper is inside its foot and its body" (
+  degrees: Degrees,
+  radius: RadiusMicrons,
+  side: Side,
+  height: Microns,
+) {
+  fold = Fold(slot_at(degrees, radius), side, F64(height) * 1000.0)
+  for piece in path_of(fold).pieces {
+    is_in_foot = piece == :arc(fold.rise) or piece == :arc(fold.fall)
+    outline = if is_in_foot { fold.foot } else { fold.body }
+
+    // Rounding each point to a nanometer can put an arc a few of them outside.
+    for place in samples_of(piece, 16) {
+      expect distance_to_shape(place, outline) <= 5.0 - F64(fold.slot.trace_radius)
+    }
+  }
+}
+
+test "a fold has no kinks, and rejoins its trace" (
+  degrees: Degrees,
+  radius: RadiusMicrons,
+  side: Side,
+  height: Microns,
+) {
+  fold = Fold(slot_at(degrees, radius), side, F64(height) * 1000.0)
+  var heading = fold.slot.forward
+  for piece in path_of(fold).pieces {
+    expect (place_on(piece, 0.001) - place_on(piece, 0.0)).unit().dot(heading) > 0.999
+    heading = (place_on(piece, 1.0) - place_on(piece, 0.999)).unit()
+  }
+
+  expect heading.dot(fold.slot.forward) > 0.999
+  for end in [fold.rise.from, fold.fall.to] {
+    expect (end.vector() - fold.slot.middle).dot(fold.slot.forward.turned_right()).abs() < 1.0
+  }
+}
