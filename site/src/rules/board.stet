@@ -1,0 +1,120 @@
+// A circuit board: parts that stay where they are, and traces whose bends can be moved.
+import ./limits { Limits }
+import ./point { Distance, Point, Vector, at, mm }
+import ./shape { Shape, are_apart, is_clear }
+
+pub const width = mm(56.0)
+pub const height = mm(30.0)
+
+// Bends are put on a grid of this size.
+pub const grid = mm(0.1)
+
+pub type Bend = Point where 0 <= it.x <= width and 0 <= it.y <= height
+
+// The nearest place on the board's grid.
+pub fn bend_near(place: Vector) -> Bend {
+  Point {
+    x: (place.x / F64(grid)).round().to_int_clamped(0, width / grid) * grid,
+    y: (place.y / F64(grid)).round().to_int_clamped(0, height / grid) * grid,
+  }
+}
+
+// A trace as it's drawn by hand, before any meanders. Nothing can change its two ends.
+pub type Trace {
+  pub readonly name: Text,
+  pub readonly from: Point,
+  pub readonly to: Point,
+  pub bends: List<Bend>,
+}
+
+pub fn Trace.new(name: Str, from: Point, take bends: List<Bend>, to: Point) -> Trace {
+  Trace { name, from, to, bends }
+}
+
+// A segment is the straight line from one corner to the next.
+pub fn Trace.segment_count(self) -> Int { @bends.size + 1 }
+
+// The corners are the start, the bends and then the end.
+pub fn Trace.corner(self, index: Int) -> Point {
+  if index <= 0 { @from } else if index <= @bends.size { @bends[index - 1] } else { @to }
+}
+
+pub fn Trace.segment_length(self, segment: Int) -> F64 {
+  @corner(segment).distance_to(@corner(segment + 1))
+}
+
+// In whole nanometers.
+pub fn Trace.length(self) -> Int {
+  var length = 0.0
+  for segment in 0..@segment_count() { length += @segment_length(segment) }
+  point.rounded(length)
+}
+
+pub fn Trace.copper(self, segment: Int, radius: Distance) -> Shape {
+  claim result.corners == [@corner(segment), @corner(segment + 1)] and result.radius == radius
+
+  Shape([@corner(segment), @corner(segment + 1)], radius)
+}
+
+// The shape keeps the clearance from all of this trace's segments, apart from the one in `except`.
+pub spec fn Trace.is_apart_from(self, shape: Shape, limits: Limits, except: Int?) -> Bool {
+  every segment in 0..@segment_count() {
+    segment == except
+      or are_apart(shape, @copper(segment, limits.trace_radius_nm()), limits.clearance_nm())
+  }
+}
+
+pub fn Trace.is_clear_of(self, shape: Shape, limits: Limits, except: Int?) -> Bool {
+  claim if result { @is_apart_from(shape, limits, except) }
+
+  @segment_count().all_below(segment => {
+    segment == except
+      or is_clear(shape, @copper(segment, limits.trace_radius_nm()), limits.clearance_nm())
+  })
+}
+
+pub type PartKind = chip | pad | capacitor | crystal | coil | via | hole | edge
+
+// `trace` is the trace that ends on this part, if it's a pad that has one.
+pub data Part { name: Text, kind: PartKind, shape: Shape, trace: Size? = none }
+
+pub data Board { parts: List<Part>, traces: List<Trace> }
+
+// A board with nothing on it. Its edges are parts too, so that copper keeps clear of them.
+pub fn Board.empty() -> Board {
+  (right, bottom) = (point.in_mm(width), point.in_mm(height))
+  corners = [at(0.0, 0.0), at(right, 0.0), at(right, bottom), at(0.0, bottom)]
+  edges = List.filled_by(4, i => {
+    Part {
+      name: "the board's edge",
+      kind: :edge,
+      shape: Shape([corners[i], corners[(i + 1) % 4]], 0),
+    }
+  })
+
+  Board { parts: edges, traces: [] }
+}
+
+// Adds a rectangular part, by its middle and its size in millimeters.
+pub fn Board.add_block(
+  edit self,
+  name: Str,
+  kind: PartKind,
+  middle: (F64, F64),
+  size: (F64, F64),
+  trace: Size? = none,
+) {
+  (left, right) = (middle.0 - size.0 / 2.0, middle.0 + size.0 / 2.0)
+  (top, bottom) = (middle.1 - size.1 / 2.0, middle.1 + size.1 / 2.0)
+  shape = Shape([at(left, top), at(right, top), at(right, bottom), at(left, bottom)], 0)
+  @parts.push(Part { name, kind, shape, trace })
+}
+
+// Adds a round part, by its middle and its radius in millimeters.
+pub fn Board.add_disc(edit self, name: Str, kind: PartKind, middle: (F64, F64), radius: F64) {
+  @parts.push(Part { name, kind, shape: Shape([at(middle.0, middle.1)], mm(radius)) })
+}
+
+expect bend_near(Vector { x: 1.26e6, y: 2.04e6 }) == at(1.3, 2.0)
+expect bend_near(Vector { x: -5e6, y: 1e12 }) == at(0.0, 30.0)
+expect Trace("A", at(0.0, 0.0), [at(3.0, 4.0)], at(3.0, 6.0)).length() == mm(7.0)

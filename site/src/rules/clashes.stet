@@ -1,0 +1,98 @@
+// Finds where the hand-drawn routes are too close to something. Meanders never are, but a bend can
+// be dragged anywhere, and the clearance can be raised after a trace is drawn.
+import ./board { Board, Trace }
+import ./limits { Limits }
+import ./point { Point }
+import ./shape { Shape, are_apart, is_clear }
+
+// What a trace is too close to, by its position in the board's lists.
+pub type Obstacle = part(Size) | trace(Size) | itself
+
+pub data Clash { trace: Size, segment: Int, obstacle: Obstacle }
+
+// A clash between two traces is listed for each of them.
+pub fn find(board: Board, limits: Limits) -> List<Clash> {
+  claim if result.is_empty() {
+    every index, trace in board.traces {
+      every segment in 0..trace.segment_count() { is_segment_clear(board, limits, index, segment) }
+    }
+  }
+
+  var clashes = List<Clash>()
+  for index, trace in board.traces {
+    for segment in 0..trace.segment_count() {
+      for obstacle in obstacles_near(board, limits, index, segment) {
+        clashes.push(Clash { trace: index, segment, obstacle })
+      }
+    }
+  }
+
+  clashes
+}
+
+// The segment keeps the clearance from every other trace, and every part but its own pads.
+spec fn is_segment_clear(board: Board, limits: Limits, index: Size, segment: Int) -> Bool {
+  require index < board.traces.size
+
+  (radius, gap) = (limits.trace_radius_nm(), limits.clearance_nm())
+  copper = board.traces[index].copper(segment, radius)
+  (every part in board.parts { part.trace == index or are_apart(copper, part.shape, gap) })
+    and (every i, other in board.traces { i == index or other.is_apart_from(copper, limits, none) })
+}
+
+fn obstacles_near(board: Board, limits: Limits, index: Size, segment: Int) -> List<Obstacle> {
+  require index < board.traces.size
+  claim if result.is_empty() { is_segment_clear(board, limits, index, segment) }
+
+  copper = board.traces[index].copper(segment, limits.trace_radius_nm())
+  var found = List<Obstacle>()
+  for i, part in board.parts {
+    invariant if found.is_empty() {
+      every seen in board.parts[..i] {
+        seen.trace == index or are_apart(copper, seen.shape, limits.clearance_nm())
+      }
+    }
+
+    if part.trace != index and not is_clear(copper, part.shape, limits.clearance_nm()) {
+      found.push(:part(i))
+    }
+  }
+
+  spec parts_found = found.size
+  for i, other in board.traces {
+    invariant found.size >= parts_found
+    invariant if found.is_empty() {
+      every j in 0..i {
+        j == index or board.traces[j].is_apart_from(copper, limits, none)
+      }
+    }
+
+    if i != index and not other.is_clear_of(copper, limits, except: none) { found.push(:trace(i)) }
+  }
+
+  if doubles_back(board.traces[index], segment, limits) { found.push(:itself) }
+  found
+}
+
+fn doubles_back(trace: Trace, segment: Int, limits: Limits) -> Bool {
+  trace.segment_count().any_below(other => {
+    other != segment and are_too_close(trace, min(segment, other), max(segment, other), limits)
+  })
+}
+
+// A trace is bound to be close to itself on each side of a bend. So this leaves out what's within
+// two pitches along the trace, which allows any corner that's wider than 60 degrees.
+fn are_too_close(trace: Trace, earlier: Int, later: Int, limits: Limits) -> Bool {
+  radius = limits.trace_radius_nm()
+  var trim = F64(2 * radius + limits.clearance_nm())
+  for between in earlier + 1..later { trim -= trace.segment_length(between) / 2.0 }
+  first = shortened(trace.corner(earlier), trace.corner(earlier + 1), trim) else return false
+  second = shortened(trace.corner(later + 1), trace.corner(later), trim) else return false
+  not is_clear(Shape(first, radius), Shape(second, radius), limits.clearance_nm())
+}
+
+// The ends of a line that stops `trim` short of `to`, or none if that leaves nothing.
+fn shortened(from: Point, to: Point, trim: F64) -> List<Point>? {
+  if from.distance_to(to) <= trim { return none }
+  [from, (to.vector() + (from.vector() - to.vector()).unit() * max(trim, 0.0)).point()]
+}
