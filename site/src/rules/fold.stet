@@ -14,6 +14,7 @@ pub type Side = left | right
 
 // A place for a fold on a trace. It's four radii long, and `middle` is on the trace.
 pub data Slot {
+  trace: Size,
   segment: Size,
   middle: Vector,
   forward: Vector,
@@ -75,6 +76,13 @@ fn Slot.place(self, side: Side, along: F64, out: F64) -> point.Point {
   rightward = if side == :right { out } else { -out }
   (@middle + @forward * along + @forward.turned_right() * rightward).point()
 }
+
+pub fn Slot.shares_segment_with(self, other: Slot) -> Bool {
+  @trace == other.trace and @segment == other.segment
+}
+
+// Sorts the slots of a trace from its start to its end.
+pub fn Slot.order(self) -> (Size, Int) { (@segment, point.rounded(@middle.dot(@forward))) }
 
 // How much longer a fold makes its trace.
 pub fn added_length(radius: F64, height: F64) -> F64 {

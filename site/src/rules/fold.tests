@@ -8,6 +8,7 @@ type RadiusMicrons = Int where 100 <= it <= 1500
 fn slot_at(degrees: Degrees, radius: RadiusMicrons) -> Slot {
   angle = F64(degrees).to_radians()
   Slot {
+    trace: 0,
     segment: 0,
     middle: at(20.0, 10.0).vector(),
     forward: Vector { x: angle.cos(), y: angle.sin() },

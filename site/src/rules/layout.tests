@@ -1,0 +1,55 @@
+import ./fold { Side, Slot }
+import ./point { Vector, at, mm }
+import ./sketches { board_of }
+
+// A fold on a segment that runs to the right. It's 1.2 mm long, and its left is up the board.
+fn fold_at(trace: Size, x: F64, y: F64, side: Side, height: F64, segment: Size = 0) -> Fold {
+  middle = at(x, y).vector()
+  forward = Vector { x: 1.0, y: 0.0 }
+  slot = Slot { trace, segment, middle, forward, radius: 0.3e6, trace_radius: mm(0.125) }
+  Fold(slot, side, F64(mm(height)))
+}
+
+fn two_traces() -> Layout {
+  Layout(board_of([[(5.0, 5.0), (20.0, 5.0)], [(5.0, 8.0), (20.0, 8.0)]]), Limits {})
+}
+
+test "a fold may reach right up to the clearance of another trace, and no further" {
+  var layout = two_traces()
+  expect not layout.add(fold_at(0, 10.0, 5.0, :right, 2.451))
+  expect layout.add(fold_at(0, 10.0, 5.0, :right, 2.45))
+}
+
+test "folds of two traces can't take the same room" {
+  var layout = two_traces()
+  expect layout.add(fold_at(0, 10.0, 5.0, :right, 1.5))
+  expect not layout.add(fold_at(1, 10.0, 8.0, :left, 1.0))
+  expect layout.add(fold_at(1, 10.0, 8.0, :left, 0.9))
+}
+
+test "a slot holds one fold, and the next may start where that ends" {
+  var layout = two_traces()
+  expect layout.add(fold_at(0, 10.0, 5.0, :left, 1.0))
+  expect not layout.add(fold_at(0, 10.0, 5.0, :right, 1.0))
+  expect layout.add(fold_at(0, 11.2, 5.0, :left, 1.0))
+}
+
+test "a fold keeps clear of its own trace's pad and other segments" {
+  var board = board_of([[(5.0, 5.0), (20.0, 5.0), (20.0, 7.0), (5.0, 7.0)]])
+  board.add_block("its pad", :pad, (5.0, 5.0), (1.0, 1.0), trace: 0)
+  var layout = Layout(board, Limits {})
+  expect not layout.add(fold_at(0, 6.3, 5.0, :left, 1.0))
+  expect not layout.add(fold_at(0, 10.0, 5.0, :right, 1.5))
+  expect layout.add(fold_at(0, 10.0, 5.0, :right, 1.4))
+}
+
+test "a path takes in its bends and folds in order, however they were added" {
+  var layout =
+    Layout(board_of([[(5.0, 5.0), (10.0, 5.0), (13.0, 9.0), (20.0, 9.0), (20.0, 12.0)]]), Limits {})
+  expect layout.add(fold_at(0, 18.0, 9.0, :left, 0.6, segment: 2))
+  expect layout.add(fold_at(0, 16.8, 9.0, :left, 0.6, segment: 2))
+  expect layout.add(fold_at(0, 7.0, 5.0, :right, 0.6))
+  ends = layout.path(0).pieces.filter(piece => piece is :line(_, _)).map(piece => piece.end())
+  expect ends
+    == [at(6.4, 5.0), at(10.0, 5.0), at(13.0, 9.0), at(16.2, 9.0), at(20.0, 9.0), at(20.0, 12.0)]
+}
