@@ -95,6 +95,9 @@ pub fn Board.empty() -> Board {
   Board { parts: edges, traces: [] }
 }
 
+// The length that every trace has to reach, in nanometers.
+pub fn Board.longest_route(self) -> Int { @traces.map(trace => trace.length()).max() else 0 }
+
 // Adds a rectangular part, by its middle and its size in millimeters.
 pub fn Board.add_block(
   edit self,

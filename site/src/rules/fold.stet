@@ -91,6 +91,8 @@ pub fn added_length(radius: F64, height: F64) -> F64 {
   4.0 * radius * (angle - angle.sin())
 }
 
+pub fn Fold.added_length(self) -> F64 { added_length(@slot.radius, @height) }
+
 pub spec fn Fold.arcs(self) -> [Arc] { [@rise, @crest, @fall] }
 
 pub fn Fold.add_to(self, edit path: Path) {

@@ -1,0 +1,122 @@
+// Surveys the free space beside a trace: where a fold could go, and how high it could be there.
+import ./fold { Fold, Side, Slot }
+import ./layout { Layout }
+import ./limits { Limits }
+import ./point { mm }
+import ./shape { Shape, is_clear }
+
+// A fold that's lower than this adds next to nothing, so less room than this counts as none.
+const least_height = F64(mm(0.15))
+
+// The height of a room is found to within this.
+const precision = F64(mm(0.002))
+
+// `position` counts the slots of a segment from its middle, in half slots.
+pub data Room { slot: Slot, position: Int, side: Side, height: F64 }
+
+// The most that a fold here could add to its trace.
+pub fn Room.capacity(self) -> F64 { fold.added_length(@slot.radius, @height) }
+
+// Whether folds in the two rooms would be neighbors in one meander.
+pub fn Room.follows(self, other: Room) -> Bool {
+  @slot.shares_segment_with(other.slot) and @side == other.side and @position == other.position + 2
+}
+
+// The rooms along a trace, in order. Each is on the side of the trace that has more height.
+pub fn survey(layout: Layout, trace: Size) -> List<Room> {
+  var rooms = List<Room>()
+  for segment in 0..layout.board.traces[trace].segment_count() {
+    rooms.append(survey_segment(layout, trace, segment))
+  }
+
+  rooms
+}
+
+fn survey_segment(layout: Layout, trace: Size, segment: Size) -> List<Room> {
+  slots = slots_on(layout, trace, segment)
+  obstacles = obstacles_near(layout, trace, segment)
+  lefts = slots.map(slot => height_at(slot, :left, obstacles, layout.limits))
+  rights = slots.map(slot => height_at(slot, :right, obstacles, layout.limits))
+
+  // A tie goes to the side that's roomier overall, which keeps a meander on one side.
+  lean = if lefts.sum() >= rights.sum() { precision } else { -precision }
+  var rooms = List<Room>()
+  for i, slot in slots {
+    side: Side = if lefts[i] + lean > rights[i] { :left } else { :right }
+    height = if side == :left { lefts[i] } else { rights[i] }
+    if height > 0.0 { rooms.push(Room { slot, position: 2 * i + 1 - slots.size, side, height }) }
+  }
+
+  rooms
+}
+
+// As many slots as fit end to end, in the middle of the segment and clear of its bends.
+fn slots_on(layout: Layout, trace: Size, segment: Size) -> List<Slot> {
+  route = layout.board.traces[trace]
+  (from, to) = (route.corner(segment).vector(), route.corner(segment + 1).vector())
+  (radius, trace_radius) = (F64(layout.limits.fold_radius_nm()), layout.limits.trace_radius_nm())
+  margin = F64(2 * trace_radius + layout.limits.clearance_nm()) + precision
+  count = (((to - from).length() - 2.0 * margin) / (4.0 * radius)).floor().to_int_clamped(low: 0)
+  forward = (to - from).unit()
+  List.filled_by(count, i => {
+    middle = (from + to) / 2.0 + forward * (F64(2 * i + 1 - count) * 2.0 * radius)
+    Slot { trace, segment, middle, forward, radius, trace_radius }
+  })
+}
+
+// Everything that's within reach of the highest folds that a segment could have.
+fn obstacles_near(layout: Layout, trace: Size, segment: Size) -> List<Shape> {
+  (radius, clearance) = (layout.limits.trace_radius_nm(), layout.limits.clearance_nm())
+  reach = layout.board.traces[trace].copper(segment, radius + layout.limits.fold_height_nm())
+  var near = List<Shape>()
+  for part in layout.board.parts {
+    if not is_clear(reach, part.shape, clearance) { near.push(part.shape) }
+  }
+
+  for index, other in layout.board.traces {
+    for other_segment in 0..other.segment_count() {
+      if (index, other_segment) == (trace, segment) { continue }
+      copper = other.copper(other_segment, radius)
+      if not is_clear(reach, copper, clearance) { near.push(copper) }
+    }
+  }
+
+  for fold in layout.folds {
+    if (fold.slot.trace, fold.slot.segment) == (trace, segment) { continue }
+    for outline in [fold.foot, fold.body] {
+      if not is_clear(reach, outline, clearance) { near.push(outline) }
+    }
+  }
+
+  near
+}
+
+// The height of the highest fold that fits, or zero.
+fn height_at(slot: Slot, side: Side, obstacles: [Shape], limits: Limits) -> F64 {
+  var low = least_height, high = F64(limits.fold_height_nm())
+  highest = Fold(slot, side, high)
+  in_the_way = obstacles.filter(obstacle => not misses(highest, obstacle, limits))
+  if in_the_way.is_empty() { return high }
+  if not fits(Fold(slot, side, low), in_the_way, limits) { return 0.0 }
+  while high - low > precision {
+    middle = (low + high) / 2.0
+    if fits(Fold(slot, side, middle), in_the_way, limits) { low = middle } else { high = middle }
+  }
+
+  low
+}
+
+fn fits(fold: Fold, obstacles: [Shape], limits: Limits) -> Bool {
+  obstacles.all(obstacle => misses(fold, obstacle, limits))
+}
+
+fn misses(fold: Fold, obstacle: Shape, limits: Limits) -> Bool {
+  is_clear(fold.body, obstacle, limits.clearance_nm()) and is_clear(fold.foot, obstacle, limits.clearance_nm())
+}
+
+// Measures rooms on one segment again, since newer folds may have reached into them.
+pub fn resurvey(layout: Layout, rooms: [Room]) -> List<Room> {
+  first = rooms.first() else return []
+  obstacles = obstacles_near(layout, first.slot.trace, first.slot.segment)
+  rooms.map(room => Room { ..room, height: height_at(room.slot, room.side, obstacles, layout.limits) })
+}

@@ -1,0 +1,100 @@
+// Decides where the meanders go. It only proposes folds: the Layout checks each one.
+import ./board { Board }
+import ./fold { Fold }
+import ./layout { Layout }
+import ./limits { Limits }
+import ./point { mm }
+import ./rooms { Room }
+
+// Light crosses this in a few thousandths of a picosecond, so it isn't worth a fold.
+const negligible = F64(mm(0.001))
+
+// Folds length into each trace until it's as long as the longest, or has run out of room.
+pub fn tune(board: Board, limits: Limits) -> Layout {
+  claim identical(result.board, board) and result.limits == limits
+
+  indexes = List.filled_by(board.traces.size, index => Size(index))
+  first_try = tune_in_order(board, limits, indexes.sorted_by(index => board.traces[index].length()))
+  missing = missing_lengths(first_try)
+  if missing.all(length => F64(length) <= negligible) { return first_try }
+
+  // A neighbor may have taken the only room that a trace had, so those that fell short go first.
+  second_try = tune_in_order(board, limits, indexes.sorted_by(index => -missing[index]))
+  if badness(missing_lengths(second_try)) < badness(missing) { second_try } else { first_try }
+}
+
+fn missing_lengths(layout: Layout) -> List<Int> {
+  target = layout.board.longest_route()
+  List.filled_by(layout.board.traces.size, index => target - layout.path(index).length())
+}
+
+// The worst trace counts most. Lengths are in microns here, so that rounding doesn't decide.
+fn badness(missing: [Int]) -> (Int, Int) { ((missing.max() else 0) / 1000, missing.sum() / 1000) }
+
+fn tune_in_order(board: Board, limits: Limits, order: [Size]) -> Layout {
+  claim identical(result.board, board) and result.limits == limits
+
+  var layout = Layout(board, limits)
+  target = board.longest_route()
+  for index in order {
+    catch_up(edit layout, index, F64(target - board.traces[index].length()))
+  }
+
+  layout
+}
+
+// Adds one meander after another, each in the best run of rooms that's left.
+fn catch_up(edit layout: Layout, trace: Size, missing: F64) {
+  claim identical(layout.board, old layout.board) and layout.limits == old layout.limits
+
+  if missing <= negligible { return }
+  var needed = missing, free = rooms.survey(layout, trace)
+  while needed > negligible and not free.is_empty() {
+    (start, end) = best_run(free, needed)
+    for proposed in meander(rooms.resurvey(layout, free[start..end]), needed) {
+      if layout.add(proposed) { needed -= proposed.added_length() }
+    }
+
+    free.remove_range(start, end)
+  }
+}
+
+// Of the runs of neighboring rooms, the best leaves the least missing. Then it has the fewest
+// folds, then the most room to spare, and then it's the nearest to the middle of its segment.
+fn best_run(free: [Room], needed: F64) -> (Size, Size) {
+  runs = List.filled_by(free.size, start => (start, end_of_run(free, start, needed)))
+  best = runs.min_by(((start, end)) => {
+    capacity = free[start..end].sum(room => room.capacity())
+    off_center = (free[start].position + free[end - 1].position).abs()
+    (point.rounded(max(needed - capacity, 0.0)), end - start, -point.rounded(capacity), off_center)
+  })
+
+  best else panic("there's a run for every room")
+}
+
+// A run goes on until it has enough room, or the next room isn't its neighbor.
+fn end_of_run(free: [Room], start: Size, needed: F64) -> Size {
+  var end = start + 1, capacity = free[start].capacity()
+  while capacity < needed and end < free.size and free[end].follows(free[end - 1]) {
+    capacity += free[end].capacity()
+    end += 1
+  }
+
+  end
+}
+
+// A fold for each room. They rise together until they've added enough, and any that meets the top
+// of its room stops there.
+fn meander(run: [Room], needed: F64) -> List<Fold> {
+  var low = 0.0, high = 0.0
+  for room in run { high = max(high, room.height) }
+  while high - low > 0.01 {
+    level = (low + high) / 2.0
+    added = run.sum(room => fold.added_length(room.slot.radius, min(room.height, level)))
+    if added < needed { low = level } else { high = level }
+  }
+
+  run
+    .filter(room => room.height > 0.0)
+    .map(room => Fold(room.slot, room.side, min(room.height, high)))
+}

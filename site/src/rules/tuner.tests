@@ -1,0 +1,148 @@
+import ./fold { Side }
+import ./path { Arc, Piece }
+import ./point { Vector, in_mm }
+import ./samples { distance_to_line, distance_to_shape, samples_of }
+import ./sketches { board_of }
+
+// It's 40 mm long.
+const pace_setter: List<(F64, F64)> = [(5.0, 28.0), (45.0, 28.0)]
+
+fn missing_mm(layout: Layout) -> List<F64> {
+  missing_lengths(layout).map(length => in_mm(length).round_to(3))
+}
+
+// A straight trace of 30 mm, between walls that are this far above and below it.
+fn corridor(above: F64, below: F64) -> Board {
+  var board = board_of([[(5.0, 10.0), (35.0, 10.0)], pace_setter])
+  board.add_block("the upper wall", :chip, (20.0, 9.0 - above), (36.0, 2.0))
+  board.add_block("the lower wall", :chip, (20.0, 11.0 + below), (36.0, 2.0))
+  board
+}
+
+test "in open space, a trace catches up in as few folds as it can, all of one height" {
+  layout = tune(corridor(5.0, 5.0), Limits {})
+  expect missing_mm(layout) == [0.0, 0.0]
+
+  // A fold of 1.6 mm adds 2.685 mm, so 10 mm takes four. Each adds 2.5 mm, at a height of 1.508.
+  expect layout.folds.map(fold => (fold.height / 1e6).round_to(3)) == [1.508, 1.508, 1.508, 1.508]
+}
+
+test "folds go on the side that has room" {
+  expect tune(corridor(0.425, 3.0), Limits {}).folds.map(fold => fold.side)
+    == List.filled(4, Side.right)
+  expect tune(corridor(3.0, 0.425), Limits {}).folds.map(fold => fold.side)
+    == List.filled(4, Side.left)
+}
+
+test "a trace with no room gets no folds, and is missing all of the difference" {
+  layout = tune(corridor(0.5, 0.5), Limits {})
+  expect layout.folds.is_empty() and missing_mm(layout) == [10.0, 0.0]
+}
+
+test "a trace with too little room uses all that there is" {
+  // There are 24 slots. The wall leaves 0.3 mm for each fold, which adds 0.217 mm.
+  layout = tune(corridor(0.725, 0.5), Limits {})
+  expect layout.folds.size == 24 and missing_mm(layout)[0].is_near(10.0 - 24.0 * 0.2174, 0.06)
+}
+
+test "a tiny difference is made up by one ripple, and none by nothing" {
+  ripple = tune(board_of([[(5.0, 10.0), (44.99, 10.0)], pace_setter]), Limits {})
+  expect ripple.folds.size == 1 and missing_mm(ripple) == [0.0, 0.0]
+  expect tune(board_of([[(5.0, 10.0), (45.0, 10.0)], pace_setter]), Limits {}).folds.is_empty()
+  expect tune(Board.empty(), Limits {}).folds.is_empty()
+}
+
+test "folds on a slant fit side by side when their gap is the clearance" {
+  layout = tune(board_of([[(5.0, 3.0), (21.0, 14.3)], pace_setter]), Limits { fold_gap: 0.1 })
+  expect missing_mm(layout) == [0.0, 0.0]
+  for i in 1..layout.folds.size {
+    expect layout.folds[i].rise.from.distance_to(layout.folds[i - 1].fall.to) < 2.0
+  }
+}
+
+test "a trace leaves its neighbor the only room that the neighbor has" {
+  // T0 is shorter, so it goes first. It has room further on, where T1 doesn't.
+  var board = board_of([[(2.0, 10.0), (30.0, 10.0)], [(10.0, 12.2), (42.0, 12.2)], pace_setter])
+  board.add_block("over T0", :chip, (16.0, 8.5), (30.0, 2.0))
+  board.add_block("under T1", :chip, (26.0, 13.7), (34.0, 2.0))
+  board.add_block("over T1", :chip, (32.0, 11.1), (26.0, 1.2))
+  board.add_block("under T0", :chip, (5.0, 11.5), (8.0, 1.0))
+  expect missing_mm(tune_in_order(board, Limits {}, [0, 1, 2]))[1] > 0.0
+  expect missing_mm(tune(board, Limits {})) == [0.0, 0.0, 0.0]
+}
+
+type Across = Int where 0 <= it <= 56
+type Down = Int where 0 <= it <= 30
+type Bends = List<(Across, Down)> where it.size <= 4
+type Vias = List<(Across, Down)> where it.size <= 12
+
+fn tangle(routes: [Bends], vias: Vias) -> Board {
+  var sketches = List<List<(F64, F64)>>()
+  for i, bends in routes {
+    y = 12.0 + 2.0 * F64(i)
+    sketches.push([(6.0, y)] + bends.map(((x, down)) => (F64(x), F64(down))) + [(50.0, y)])
+  }
+
+  var board = board_of(sketches)
+  board.add_block("a chip", :chip, (28.0, 9.0), (6.0, 3.0))
+  for (x, y) in vias { board.add_disc("a via", :via, (F64(x), F64(y)), 0.4) }
+  board
+}
+
+// Places on the center line of a finished trace that aren't on its hand-drawn route.
+fn added_places(layout: Layout, index: Size) -> List<Vector> {
+  trace = layout.board.traces[index]
+  layout.path(index).pieces.flat_map(piece => samples_of(piece, 4)).filter(place => {
+    trace.segment_count().all_below(segment => {
+      distance_to_line(place, trace.corner(segment).vector(), trace.corner(segment + 1).vector())
+        > 2.0
+    })
+  })
+}
+
+fn distance_to_piece(place: Vector, piece: Piece) -> F64 {
+  :arc(arc) =
+    piece else return distance_to_line(place, piece.start().vector(), piece.end().vector())
+  to_place = Arc { ..arc, to: place.point() }
+  if to_place.sweep() <= arc.sweep() {
+    return ((place - arc.center.vector()).length() - arc.radius()).abs()
+  }
+
+  min((place - arc.from.vector()).length(), (place - arc.to.vector()).length())
+}
+
+// This measures the finished lines and arcs themselves, and not the outlines that the proof is
+// about.
+test "on any board, added copper keeps the clearance" (
+  routes: (Bends, Bends, Bends),
+  vias: Vias,
+  limits: Limits,
+) {
+  set_time_limit(300s)
+  layout = tune(tangle([routes.0, routes.1, routes.2], vias), limits)
+  radius = F64(limits.trace_width.units) * 5000.0
+  least = F64(limits.clearance.units) * 10_000.0 - 5.0
+  for index in 0..3 {
+    others = layout.path((index + 1) % 3).pieces + layout.path((index + 2) % 3).pieces
+    for place in added_places(layout, index) {
+      expect layout.board.parts.all(part => distance_to_shape(place, part.shape) - radius >= least)
+      expect others.all(piece => distance_to_piece(place, piece) - 2.0 * radius >= least)
+      expect 0.0 < place.x < 56e6 and 0.0 < place.y < 30e6
+    }
+  }
+}
+
+test "on any board, a trace grows by what its folds add, and never past the longest" (
+  routes: (Bends, Bends, Bends),
+  vias: Vias,
+  limits: Limits,
+) {
+  set_time_limit(300s)
+  layout = tune(tangle([routes.0, routes.1, routes.2], vias), limits)
+  for index, trace in layout.board.traces {
+    (length, folds) = (layout.path(index).length(), layout.folds_of(index))
+    expect F64(length - trace.length()).is_near(folds.sum(it => it.added_length()), 1000.0)
+    expect length <= layout.board.longest_route() + 1000
+    expect folds.all(fold => 0.0 < fold.height <= F64(limits.fold_height.units) * 10_000.0)
+  }
+}
