@@ -1,0 +1,84 @@
+// Measures the finished traces, and says how far apart their signals arrive.
+import ./layout { Layout }
+import ./limits { Limits }
+import ./path { Path }
+import ./point { in_mm, mm }
+
+// Lengths are shown to a hundredth of a millimeter, so anything less than this would show as zero.
+const too_small_to_show = mm(0.005)
+
+// Lengths are in nanometers.
+pub data Reading {
+  name: Text,
+  path: Path,
+  // The length as it was drawn, before any meanders.
+  routed: Int,
+  length: Int,
+  folds: Size,
+  // How much shorter it is than the longest trace.
+  missing: Int,
+}
+
+pub data Timing { readings: List<Reading>, limits: Limits }
+
+pub fn measure(layout: Layout) -> Timing {
+  claim result.readings.size == layout.board.traces.size and result.limits == layout.limits
+
+  // With its missing length, each trace would be exactly as long as the longest.
+  claim every reading in result.readings {
+    reading.length == reading.path.length()
+      and (every other in result.readings { other.length <= reading.length + reading.missing })
+      and (any other in result.readings { other.length == reading.length + reading.missing })
+  }
+
+  var readings = List.filled_by(layout.board.traces.size, index => read(layout, index))
+  longest = readings.map(reading => reading.length).max() else 0
+  for edit reading in readings { reading.missing = longest - reading.length }
+  Timing { readings, limits: layout.limits }
+}
+
+fn read(layout: Layout, index: Size) -> Reading {
+  claim result.length == result.path.length()
+
+  (trace, path) = (layout.board.traces[index], layout.path(index))
+  folds = layout.folds.count(fold => fold.slot.trace == index)
+  Reading {
+    name: trace.name,
+    routed: trace.length(),
+    length: path.length(),
+    folds,
+    missing: 0,
+    path,
+  }
+}
+
+pub fn Reading.added(self) -> Int { max(@length - @routed, 0) }
+
+pub fn Reading.has_caught_up(self) -> Bool { @missing < too_small_to_show }
+
+// How long a signal takes to go this far.
+pub fn Timing.picoseconds(self, nanometers: Int) -> F64 {
+  in_mm(nanometers) * F64(@limits.delay.units) / 100.0
+}
+
+// Whether its signal arrives within the tolerance of the last one.
+pub fn Timing.is_in_time(self, reading: Reading) -> Bool {
+  reading.missing * @limits.delay.units <= @limits.tolerance.units * point.nanometers_per_mm
+}
+
+// The time between the first signal's arrival and the last one's, in picoseconds.
+pub fn Timing.skew(self) -> F64 {
+  @picoseconds(@readings.map(reading => reading.missing).max() else 0)
+}
+
+// The same, if there were no meanders.
+pub fn Timing.routed_skew(self) -> F64 {
+  lengths = @readings.map(reading => reading.routed)
+  @picoseconds((lengths.max() else 0) - (lengths.min() else 0))
+}
+
+// The position of the trace that the others have to catch up with.
+pub fn Timing.pace_setter(self) -> Size? {
+  longest = try @readings.map(reading => reading.routed).max()
+  @readings.find_where(reading => reading.routed == longest)
+}
