@@ -102,3 +102,9 @@ pub fn Fold.add_to(self, edit path: Path) {
   path.add_arc(@crest)
   path.add_arc(@fall)
 }
+
+pub fn Fold.path(self) -> Path {
+  var path = Path(@rise.from)
+  @add_to(edit path)
+  path
+}

@@ -17,14 +17,8 @@ fn slot_at(degrees: Degrees, radius: RadiusMicrons) -> Slot {
   }
 }
 
-fn path_of(fold: Fold) -> Path {
-  var path = Path(fold.rise.from)
-  fold.add_to(edit path)
-  path
-}
-
 test "a tall fold is a quarter turn, a leg, a half turn, a leg and a quarter turn" {
-  path = path_of(Fold(slot_at(0, 500), :left, 3e6))
+  path = Fold(slot_at(0, 500), :left, 3e6).path()
   expect path.start == at(19.0, 10.0)
   expect path.pieces.map(piece => piece.end())
     == [at(19.5, 9.5), at(19.5, 7.5), at(20.5, 7.5), at(20.5, 9.5), at(21.0, 10.0)]
@@ -38,7 +32,7 @@ test "a fold adds the length that it's meant to" (
   height: Microns,
 ) {
   fold = Fold(slot_at(degrees, radius), side, F64(height) * 1000.0)
-  path = path_of(fold)
+  path = fold.path()
   added = F64(path.length()) - path.start.distance_to(path.end)
   expect added.is_near(added_length(fold.slot.radius, fold.height), 15.0)
 }
@@ -50,7 +44,7 @@ test "a fold's copper is inside its foot and its body" (
   height: Microns,
 ) {
   fold = Fold(slot_at(degrees, radius), side, F64(height) * 1000.0)
-  for piece in path_of(fold).pieces {
+  for piece in fold.path().pieces {
     is_in_foot = piece == :arc(fold.rise) or piece == :arc(fold.fall)
     outline = if is_in_foot { fold.foot } else { fold.body }
 
@@ -69,7 +63,7 @@ test "a fold has no kinks, and rejoins its trace" (
 ) {
   fold = Fold(slot_at(degrees, radius), side, F64(height) * 1000.0)
   var heading = fold.slot.forward
-  for piece in path_of(fold).pieces {
+  for piece in fold.path().pieces {
     expect (place_on(piece, 0.001) - place_on(piece, 0.0)).unit().dot(heading) > 0.999
     heading = (place_on(piece, 1.0) - place_on(piece, 0.999)).unit()
   }

@@ -44,7 +44,9 @@ fn survey_segment(layout: Layout, trace: Size, segment: Size) -> List<Room> {
   for i, slot in slots {
     side: Side = if lefts[i] + lean > rights[i] { :left } else { :right }
     height = if side == :left { lefts[i] } else { rights[i] }
-    if height > 0.0 { rooms.push(Room { slot, position: 2 * i + 1 - slots.size, side, height }) }
+    if height > 0.0 {
+      rooms.push(Room { slot, position: 2 * i + 1 - slots.size, side, height })
+    }
   }
 
   rooms
@@ -111,12 +113,16 @@ fn fits(fold: Fold, obstacles: [Shape], limits: Limits) -> Bool {
 }
 
 fn misses(fold: Fold, obstacle: Shape, limits: Limits) -> Bool {
-  is_clear(fold.body, obstacle, limits.clearance_nm()) and is_clear(fold.foot, obstacle, limits.clearance_nm())
+  is_clear(fold.body, obstacle, limits.clearance_nm())
+    and is_clear(fold.foot, obstacle, limits.clearance_nm())
 }
 
 // Measures rooms on one segment again, since newer folds may have reached into them.
 pub fn resurvey(layout: Layout, rooms: [Room]) -> List<Room> {
   first = rooms.first() else return []
   obstacles = obstacles_near(layout, first.slot.trace, first.slot.segment)
-  rooms.map(room => Room { ..room, height: height_at(room.slot, room.side, obstacles, layout.limits) })
+  rooms.map(room => Room {
+    ..room,
+    height: height_at(room.slot, room.side, obstacles, layout.limits),
+  })
 }

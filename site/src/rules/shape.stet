@@ -13,8 +13,8 @@ pub type Shape {
   pub readonly corners: List<Point>,
   pub readonly radius: Distance,
   // The box round the corners, which settles most pairs of shapes at once.
-  low: Point,
-  high: Point,
+  pub readonly low: Point,
+  pub readonly high: Point,
 }
   claim every corner in @corners {
     @low.x <= corner.x <= @high.x and @low.y <= corner.y <= @high.y

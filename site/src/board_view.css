@@ -1,0 +1,11 @@
+.board { display: block; width: 100%; touch-action: none; user-select: none }
+.board path { fill: none; stroke-linecap: round; stroke-linejoin: round }
+
+.surface { fill: #11523a }
+.grid-dot { fill: #2b7659 }
+.clearances { stroke: #0a3a28 }
+
+.copper { stroke: var(--copper) }
+.meanders { stroke: var(--bright-copper) }
+
+.pin { fill: #dfe6e3; font: 0.8px var(--font-figures); dominant-baseline: central }

@@ -1,0 +1,74 @@
+// The board, drawn in millimeters from the bottom layer up.
+import ./bench
+import ./parts { PartDrawing }
+import ./rules/board
+import ./rules/point { in_mm }
+import ./rules/svg
+import ./rules/timing { Reading }
+
+pub view BoardView() {
+  <svg
+    class="board"
+    viewBox="0 0 {in_mm(board.width)} {in_mm(board.height)}"
+    role="group"
+    aria-label="The circuit board"
+  >
+    <Surface/>
+    <Clearances/>
+    for index, part in bench.board.parts key index {
+      <PartDrawing
+        part={part}
+        is_hit={bench.found_clashes.any(clash => clash.obstacle == :part(index))}
+      />
+    }
+    <g stroke-width={in_mm(2 * bench.limits.trace_radius_nm())}>
+      for index, reading in bench.measured.readings key index {
+        <Copper index={index} reading={reading}/>
+      }
+    </g>
+  </svg>
+}
+
+view Surface() {
+  <pattern id="grid" x="-0.5" y="-0.5" width="1" height="1" patternUnits="userSpaceOnUse">
+    <circle class="grid-dot" cx="0.5" cy="0.5" r="0.04"/>
+  </pattern>
+  <rect class="surface" width="100%" height="100%"/>
+  <rect width="100%" height="100%" fill="url(#grid)"/>
+}
+
+// A darker margin, as wide as the clearance, round everything. No other copper may enter it.
+view Clearances() {
+  clearance = bench.limits.clearance_nm()
+
+  <g class="clearances">
+    for index, part in bench.board.parts key index {
+      <path
+        d={svg.polygon_data(part.shape.corners)}
+        stroke-width={in_mm(2 * (part.shape.radius + clearance))}
+      />
+    }
+    for index, reading in bench.measured.readings key index {
+      <path
+        d={svg.path_data(reading.path.pieces)}
+        stroke-width={in_mm(2 * (bench.limits.trace_radius_nm() + clearance))}
+      />
+    }
+  </g>
+}
+
+view Copper(index: Size, reading: Reading) {
+  (start, end) = (reading.path.start, reading.path.end)
+
+  <g class="trace" data-trace={reading.name}>
+    <path class="copper" d={svg.path_data(reading.path.pieces)}/>
+    <path
+      class="meanders"
+      d={svg.path_data(bench.layout.folds_of(index).flat_map(fold => fold.path().pieces))}
+    />
+    <text class="pin" x={in_mm(start.x) - 1.7} y={in_mm(start.y)} text-anchor="end">
+      {reading.name}
+    </text>
+    <text class="pin" x={in_mm(end.x) + 1.7} y={in_mm(end.y)}>{reading.name}</text>
+  </g>
+}
