@@ -20,3 +20,22 @@
 .top hgroup { margin-inline-end: auto }
 .top h1 { font-size: 1.35rem }
 .top p { margin: 0 }
+
+.bench main {
+  display: grid;
+  grid-template: "stage side" auto "lengths side" 1fr / minmax(0, 1fr) 340px;
+  gap: 12px 16px;
+  align-items: start;
+}
+
+.stage { grid-area: stage }
+.bench aside { grid-area: side; display: grid; gap: 12px }
+.bench aside > section { padding: 12px 14px; border-radius: 8px; background: var(--card) }
+
+.bench .lengths { grid-area: lengths }
+.bench .lengths :is(td, th) { height: auto; padding-block: 4px }
+
+@media (max-width: 900px) {
+  .bench { padding-inline: 10px }
+  .bench main { grid-template: "stage" "side" "lengths" / minmax(0, 1fr) }
+}

@@ -1,5 +1,6 @@
 import ./bench
 import ./board_view { BoardView }
+import ./report { Lengths, Verdict }
 import ./rules/exercises { Exercise }
 
 view Page() {
@@ -22,6 +23,10 @@ view Page() {
         <p class="brief">{bench.exercise.brief}</p>
         <BoardView/>
       </section>
+      <aside>
+        <Verdict/>
+      </aside>
+      <Lengths/>
     </main>
   </div>
 }

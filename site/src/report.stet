@@ -1,0 +1,109 @@
+// What the measurements come to: a verdict on the board, and a row for each trace.
+import fields
+import icons { Icon }
+import extra/data_table
+import ./bench
+import ./words
+
+pub view Verdict() {
+  live timing = bench.measured
+  live short = @timing.readings.filter(reading => not reading.has_caught_up())
+  live clashes = words.clash_sentences(bench.found_clashes, bench.board)
+  live is_in_time = @timing.readings.all(reading => @timing.is_in_time(reading))
+  live is_done = @is_in_time and @clashes.is_empty()
+
+  <section class="verdict" class.done={@is_done} aria-label="Verdict">
+    <h2 role="status">
+      <Icon name={if @is_done { icons.circle_check } else { icons.triangle_alert }}/>
+      if not @clashes.is_empty() {
+        "The routes break the clearance"
+      } else if @is_in_time {
+        "The signals arrive together"
+      } else {
+        "The signals arrive apart"
+      }
+    </h2>
+    <dl>
+      <div><dt>"First to last"</dt><dd class="skew">{words.time(@timing.skew())}</dd></div>
+      <div><dt>"Without meanders"</dt><dd>{words.time(@timing.routed_skew())}</dd></div>
+    </dl>
+    <ul class="findings">
+      for sentence in @clashes { <li>{sentence}</li> }
+      for reading in @short key reading.name {
+        <li>"{reading.name} has no room for its last {words.length(reading.missing)}."</li>
+      }
+      if @clashes.is_empty() and @short.is_empty() {
+        <li>"Every trace is as long as the longest."</li>
+      }
+    </ul>
+  </section>
+}
+
+// Lengths are in nanometers.
+data Row {
+  index: Int,
+  name: Text,
+  routed: Int,
+  added: Int,
+  folds: Int,
+  length: Int,
+  early: F64,
+  missing: Int,
+}
+
+Row is fields.Fields
+
+live rows = List.filled_by(bench.measured.readings.size, index => {
+  reading = bench.measured.readings[index]
+  Row {
+    index,
+    name: reading.name,
+    routed: reading.routed,
+    added: reading.added(),
+    folds: reading.folds,
+    length: reading.length,
+    early: bench.measured.picoseconds(reading.missing),
+    missing: reading.missing,
+  }
+})
+
+pub view Lengths() {
+  live columns = [
+    data_table.column("name", "Trace"),
+    data_table.column("routed", "Routed", numeric: true),
+    data_table.column("added", "Added", numeric: true),
+    data_table.column("folds", "Folds", numeric: true),
+    data_table.column("length", "Total", numeric: true),
+    data_table.column("early", "Early by", numeric: true),
+    data_table.column("missing", "Result"),
+  ]
+  live table = data_table.table(@rows, row => row.name, @columns)
+
+  <data_table.Table table={@table} label="Trace lengths" class="lengths">
+    view cell(row, field) {
+      match field {
+        "name" => <strong>{row.name}</strong>
+        "routed" => "{words.length(row.routed)}"
+        "added" => "{words.length(row.added)}"
+        "folds" => "{row.folds}"
+        "length" => "{words.length(row.length)}"
+        "early" => "{words.time(row.early)}"
+        else => <Outcome index={row.index}/>
+      }
+    }
+  </data_table.Table>
+}
+
+view Outcome(index: Int) {
+  reading = bench.measured.readings.get(index) else return
+
+  if bench.measured.pace_setter() == index {
+    <span class="status">"Longest"</span>
+  } else if reading.has_caught_up() {
+    <span class="status success">"Matched"</span>
+  } else if bench.measured.is_in_time(reading) {
+    <span class="status warning">"{words.length(reading.missing)} short, but in time"</span>
+  } else {
+    <span class="status danger">"{words.length(reading.missing)} short"</span>
+  }
+}
