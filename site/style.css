@@ -31,6 +31,7 @@
 .stage { grid-area: stage }
 .bench aside { grid-area: side; display: grid; gap: 12px }
 .bench aside > section { padding: 12px 14px; border-radius: 8px; background: var(--card) }
+.bench aside h2 { margin: 0; font-size: 1.05rem }
 
 .bench .lengths { grid-area: lengths }
 .bench .lengths :is(td, th) { height: auto; padding-block: 4px }

@@ -1,5 +1,7 @@
+import widgets/toasts
 import ./bench
 import ./board_view { BoardView }
+import ./limits_panel { LimitsPanel }
 import ./report { Lengths, Verdict }
 import ./rules/exercises { Exercise }
 
@@ -25,8 +27,10 @@ view Page() {
       </section>
       <aside>
         <Verdict/>
+        <LimitsPanel/>
       </aside>
       <Lengths/>
     </main>
+    <toasts.ToastList/>
   </div>
 }

@@ -21,7 +21,7 @@ pub view BoardView() {
         is_hit={bench.found_clashes.any(clash => clash.obstacle == :part(index))}
       />
     }
-    <g stroke-width={in_mm(2 * bench.limits.trace_radius_nm())}>
+    <g class="traces" stroke-width={in_mm(2 * bench.limits.trace_radius_nm())}>
       for index, reading in bench.measured.readings key index {
         <Copper index={index} reading={reading}/>
       }

@@ -1,7 +1,7 @@
 .verdict { --tone: var(--alarm); border-top: 3px solid var(--tone) }
 .verdict.done { --tone: var(--good) }
 
-h2 { display: flex; align-items: center; gap: 8px; color: var(--tone); font-size: 1.05rem }
+h2 { display: flex; align-items: center; gap: 8px; color: var(--tone) }
 
 dl { display: grid; grid-template-columns: 1fr 1fr; align-items: end; margin: 8px 0 }
 dl div { display: flex; flex-direction: column-reverse }

@@ -1,10 +1,7 @@
-import test_tabs { BrowserTab, css, open_tab }
+import test_tabs { css, open_tab }
+import ./steps { row }
 
 with test_tabs
-
-fn row(tab: BrowserTab, number: Int) -> List<Text> {
-  tab.texts(css("tbody tr:nth-of-type({number}) td"))
-}
 
 test "the table gives each trace's lengths" {
   tab = open_tab("/")

@@ -2,14 +2,14 @@
 import json { Json }
 import ./point { Distance }
 
-pub type Hundredths = Decimal(2)
+pub type Thousandths = Decimal(3)
 
-pub type Clearance = Hundredths where 0.1 <= it <= 1, "Enter a clearance from 0.1 to 1 mm."
-pub type FoldGap = Hundredths where 0.1 <= it <= 2, "Enter a gap from 0.1 to 2 mm."
-pub type FoldHeight = Hundredths where 0.2 <= it <= 5, "Enter a height from 0.2 to 5 mm."
-pub type TraceWidth = Hundredths where 0.1 <= it <= 0.6, "Enter a width from 0.1 to 0.6 mm."
-pub type Tolerance = Hundredths where 0.1 <= it <= 50, "Enter a tolerance from 0.1 to 50 ps."
-pub type Delay = Hundredths where 3.3 <= it <= 12, "Enter a delay from 3.3 to 12 ps per mm."
+type Clearance = Thousandths where 0.1 <= it <= 1
+type FoldGap = Thousandths where 0.1 <= it <= 2
+type FoldHeight = Thousandths where 0.2 <= it <= 5
+type TraceWidth = Thousandths where 0.1 <= it <= 0.6
+type Tolerance = Thousandths where 0.1 <= it <= 50
+type Delay = Thousandths where 3.3 <= it <= 12
 
 pub data Limits {
   // From the edge of any copper to the edge of anything else.
@@ -26,20 +26,53 @@ pub data Limits {
 
 Limits is Json
 
-const nanometers_per_hundredth = 10_000
+pub table Setting | label: Str     | unit: Str | least: F64 | most: F64 | step: F64 {
+  clearance       | "Clearance"    | "mm"      | 0.1        | 1.0       | 0.01
+  fold_gap        | "Fold spacing" | "mm"      | 0.1        | 2.0       | 0.01
+  fold_height     | "Highest fold" | "mm"      | 0.2        | 5.0       | 0.05
+  trace_width     | "Trace width"  | "mm"      | 0.1        | 0.6       | 0.01
+  tolerance       | "Tolerance"    | "ps"      | 0.1        | 50.0      | 0.1
+  delay           | "Signal delay" | "ps/mm"   | 3.3        | 12.0      | 0.1
+}
+
+pub fn Limits.get(self, setting: Setting) -> F64 {
+  thousandths = match setting {
+    :clearance => @clearance.units
+    :fold_gap => @fold_gap.units
+    :fold_height => @fold_height.units
+    :trace_width => @trace_width.units
+    :tolerance => @tolerance.units
+    :delay => @delay.units
+  }
+
+  F64(thousandths) / 1000.0
+}
+
+// Returns none if the number is outside the setting's range.
+pub fn Limits.changed(self, setting: Setting, to: F64) -> Limits? {
+  number = try Thousandths.from_float(to, :half_up)
+  match setting {
+    :clearance => Limits { ..self, clearance: try Clearance.of(number) }
+    :fold_gap => Limits { ..self, fold_gap: try FoldGap.of(number) }
+    :fold_height => Limits { ..self, fold_height: try FoldHeight.of(number) }
+    :trace_width => Limits { ..self, trace_width: try TraceWidth.of(number) }
+    :tolerance => Limits { ..self, tolerance: try Tolerance.of(number) }
+    :delay => Limits { ..self, delay: try Delay.of(number) }
+  }
+}
+
+const nanometers_per_micron = 1000
 
 // Rounding moves a leg by a nanometer or two, so legs stay this much beyond the clearance.
 const rounding_margin = 20
 
-pub fn Limits.clearance_nm(self) -> Distance { @clearance.units * nanometers_per_hundredth }
+pub fn Limits.clearance_nm(self) -> Distance { @clearance.units * nanometers_per_micron }
 
-pub fn Limits.fold_gap_nm(self) -> Distance { @fold_gap.units * nanometers_per_hundredth }
+pub fn Limits.fold_gap_nm(self) -> Distance { @fold_gap.units * nanometers_per_micron }
 
-pub fn Limits.fold_height_nm(self) -> Distance { @fold_height.units * nanometers_per_hundredth }
+pub fn Limits.fold_height_nm(self) -> Distance { @fold_height.units * nanometers_per_micron }
 
-pub fn Limits.trace_radius_nm(self) -> Distance {
-  @trace_width.units * nanometers_per_hundredth / 2
-}
+pub fn Limits.trace_radius_nm(self) -> Distance { @trace_width.units * nanometers_per_micron / 2 }
 
 // The radius of a fold's arcs. Its legs' center lines are twice that apart.
 pub fn Limits.fold_radius_nm(self) -> Distance {
@@ -52,3 +85,17 @@ pub fn Limits.fold_radius_nm(self) -> Distance {
 expect Limits {}.clearance_nm() == 300_000 and Limits {}.trace_radius_nm() == 125_000
 expect Limits {}.fold_radius_nm() == 300_000 and Limits {}.fold_height_nm() == 1_600_000
 expect Limits { clearance: 0.75 }.fold_radius_nm() == 500_010
+
+test "a setting takes the range that it states, and changes nothing else" (setting: Setting) {
+  before = Limits {}
+  for number in [setting.least, setting.most] {
+    after = before.changed(setting, to: number) else panic("that's in range")
+    for other in Setting.all {
+      expect after.get(other) == (if other == setting { number } else { before.get(other) })
+    }
+  }
+
+  for number in [setting.least - 0.001, setting.most + 0.001, F64.nan(), 1e300] {
+    expect before.changed(setting, to: number) is none
+  }
+}

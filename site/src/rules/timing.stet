@@ -57,9 +57,7 @@ pub fn Reading.added(self) -> Int { max(@length - @routed, 0) }
 pub fn Reading.has_caught_up(self) -> Bool { @missing < too_small_to_show }
 
 // How long a signal takes to go this far.
-pub fn Timing.picoseconds(self, nanometers: Int) -> F64 {
-  in_mm(nanometers) * F64(@limits.delay.units) / 100.0
-}
+pub fn Timing.picoseconds(self, nanometers: Int) -> F64 { in_mm(nanometers) * @limits.get(:delay) }
 
 // Whether its signal arrives within the tolerance of the last one.
 pub fn Timing.is_in_time(self, reading: Reading) -> Bool {

@@ -120,8 +120,8 @@ test "on any board, added copper keeps the clearance" (
 ) {
   set_time_limit(300s)
   layout = tune(tangle([routes.0, routes.1, routes.2], vias), limits)
-  radius = F64(limits.trace_width.units) * 5000.0
-  least = F64(limits.clearance.units) * 10_000.0 - 5.0
+  radius = limits.get(:trace_width) * 1e6 / 2.0
+  least = limits.get(:clearance) * 1e6 - 5.0
   for index in 0..3 {
     others = layout.path((index + 1) % 3).pieces + layout.path((index + 2) % 3).pieces
     for place in added_places(layout, index) {
@@ -143,6 +143,6 @@ test "on any board, a trace grows by what its folds add, and never past the long
     (length, folds) = (layout.path(index).length(), layout.folds_of(index))
     expect F64(length - trace.length()).is_near(folds.sum(it => it.added_length()), 1000.0)
     expect length <= layout.board.longest_route() + 1000
-    expect folds.all(fold => 0.0 < fold.height <= F64(limits.fold_height.units) * 10_000.0)
+    expect folds.all(fold => 0.0 < fold.height <= F64(limits.fold_height.units) * 1000.0)
   }
 }
