@@ -6,7 +6,7 @@ import ./report { Lengths, Verdict }
 import ./rules/exercises { Exercise }
 
 view Page() {
-  <div class="bench dark">
+  <div class="bench dark" on.keydown.escape={bench.let_go_of_everything()}>
     <header class="top">
       <hgroup>
         <h1>"Matching Trace Lengths"</h1>

@@ -9,3 +9,6 @@
 .meanders { stroke: var(--bright-copper) }
 
 .pin { fill: #dfe6e3; font: 0.8px var(--font-figures); dominant-baseline: central }
+
+.can-grab { cursor: grab }
+.holding { cursor: grabbing }

@@ -1,6 +1,8 @@
 // The board, drawn in millimeters from the bottom layer up.
 import ./bench
+import ./handles { ClashGlow, Handles, ShortTags }
 import ./parts { PartDrawing }
+import ./pointer
 import ./rules/board
 import ./rules/point { in_mm }
 import ./rules/svg
@@ -12,6 +14,13 @@ pub view BoardView() {
     viewBox="0 0 {in_mm(board.width)} {in_mm(board.height)}"
     role="group"
     aria-label="The circuit board"
+    class.can-grab={pointer.hovered is not none}
+    class.holding={bench.held is not none}
+    on.pointerdown={pointer.press(event)}
+    on.pointermove={pointer.move(event)}
+    on.pointerup={pointer.lift(event)}
+    on.pointercancel={pointer.cancel(event)}
+    on.pointerleave={pointer.leave()}
   >
     <Surface/>
     <Clearances/>
@@ -21,11 +30,16 @@ pub view BoardView() {
         is_hit={bench.found_clashes.any(clash => clash.obstacle == :part(index))}
       />
     }
+    <ClashGlow/>
     <g class="traces" stroke-width={in_mm(2 * bench.limits.trace_radius_nm())}>
       for index, reading in bench.measured.readings key index {
         <Copper index={index} reading={reading}/>
       }
     </g>
+    <g class="editing">
+      for index, trace in bench.board.traces key index { <Handles index={index} trace={trace}/> }
+    </g>
+    <ShortTags/>
   </svg>
 }
 

@@ -25,3 +25,24 @@ pub fn findings(tab: BrowserTab) -> List<Text> { tab.texts(css(".findings li")) 
 pub fn copper(tab: BrowserTab, name: Str) -> Text {
   tab.attribute(css("[data-trace={name}] .copper"), "d") else panic("a trace has a path")
 }
+
+// Moves the pointer to a place on the board, in millimeters.
+pub fn point_at(tab: BrowserTab, x: F64, y: F64) { tab.point_at(css(".board"), x, y) }
+
+// The pointer is still down afterward.
+pub fn pull(tab: BrowserTab, from: (F64, F64), to: (F64, F64)) {
+  point_at(tab, from.0, from.1)
+  tab.pointer_down()
+  point_at(tab, to.0, to.1)
+}
+
+pub fn drag(tab: BrowserTab, from: (F64, F64), to: (F64, F64)) {
+  pull(tab, from, to)
+  tab.pointer_up()
+}
+
+// A trace's corners as they're drawn by hand, in millimeters. Traces count from 1.
+pub fn route(tab: BrowserTab, number: Int) -> Text {
+  tab.attribute(css(".editing > :nth-child({number}) .route"), "d")
+    else panic("a trace has a route")
+}

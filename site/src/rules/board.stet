@@ -39,6 +39,10 @@ pub fn Trace.corner(self, index: Int) -> Point {
   if index <= 0 { @from } else if index <= @bends.size { @bends[index - 1] } else { @to }
 }
 
+pub fn Trace.corners(self) -> List<Point> {
+  List.filled_by(@bends.size + 2, index => @corner(index))
+}
+
 pub fn Trace.segment_length(self, segment: Int) -> F64 {
   @corner(segment).distance_to(@corner(segment + 1))
 }

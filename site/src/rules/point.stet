@@ -1,6 +1,8 @@
 // Places on a board. They're whole nanometers from its top left corner, with y pointing down, so
 // that comparing them involves no rounding.
 
+import json { Json }
+
 pub const nanometers_per_mm = 1_000_000
 
 // A meter each way is far more than any board needs, and keeps every product within a browser's
@@ -11,6 +13,7 @@ pub type Coordinate = Int where -farthest <= it <= farthest
 pub type Distance = Int where 0 <= it <= farthest
 
 pub data Point { x: Coordinate, y: Coordinate }
+Point is Json
 
 // A place or a direction, for working things out before they're rounded to a Point.
 pub data Vector { x: F64, y: F64 }

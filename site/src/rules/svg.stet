@@ -25,7 +25,9 @@ pub fn path_data(pieces: [Piece]) -> Text {
   commands.join(" ")
 }
 
-pub fn polygon_data(corners: [Point]) -> Text { "M{corners.map(pair).join(" L")} Z" }
+pub fn line_data(corners: [Point]) -> Text { "M{corners.map(pair).join(" L")}" }
+
+pub fn polygon_data(corners: [Point]) -> Text { "{line_data(corners)} Z" }
 
 test "lines and arcs are written as they're drawn" {
   (a, b, c) = (point.at(1.0, 2.0), point.at(3.5, 2.0), point.at(4.0, 2.5))

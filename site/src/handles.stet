@@ -1,0 +1,53 @@
+// What's drawn over the copper to work on it: a handle on each bend, and tags that say what's
+// wrong.
+import ./bench { Selection }
+import ./pointer
+import ./rules/board { Trace }
+import ./rules/drag { Grip }
+import ./rules/point { in_mm }
+import ./rules/svg
+import ./words
+
+pub view Handles(index: Size, trace: Trace) {
+  is_active = bench.selection?.trace == index or pointer.hovered?.trace == index
+
+  <g class="handles" class.active={is_active}>
+    <path class="route" d={svg.line_data(trace.corners())}/>
+    for bend, place in trace.bends key bend {
+      <circle
+        class="bend"
+        class.selected={bench.selection == Selection { trace: index, bend }}
+        class.hovered={pointer.hovered == Grip { kind: :bend, trace: index, index: bend }}
+        cx={in_mm(place.x)}
+        cy={in_mm(place.y)}
+        r="0.34"
+      />
+    }
+  </g>
+}
+
+// A red glow under each segment that's too close to something.
+pub view ClashGlow() {
+  segments = bench.found_clashes.map(clash => {
+    trace = bench.board.traces[clash.trace]
+    svg.line_data([trace.corner(clash.segment), trace.corner(clash.segment + 1)])
+  })
+
+  <path class="clash" d={segments.join(" ")}/>
+}
+
+// A tag on the receiving chip for each trace that hasn't caught up.
+pub view ShortTags() {
+  for reading in bench.measured.readings key reading.name {
+    if reading.has_caught_up() { continue }
+    end = reading.path.end
+    <g
+      class="tag"
+      class.in-time={bench.measured.is_in_time(reading)}
+      transform="translate({in_mm(end.x)} {in_mm(end.y)})"
+    >
+      <rect x="3.45" y="-0.62" width="5.2" height="1.24" rx="0.3"/>
+      <text x="6.05">"−{words.length(reading.missing)}"</text>
+    </g>
+  }
+}

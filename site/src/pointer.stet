@@ -1,0 +1,52 @@
+// Turns the pointer's events on the board into drags. Lengths here are in screen pixels.
+import ./bench
+import ./rules/board
+import ./rules/drag { Grip }
+import ./rules/point { Vector }
+
+const mouse_reach = 11.0
+const finger_reach = 20.0
+const click_slack = 3.0
+
+// What a press would take hold of.
+pub var hovered: Grip? = none
+
+// Only the pointer that began a drag can move or end it.
+var holder = 0
+
+fn scale(event: PointerEvent) -> F64 { F64(board.width) / max(event.width, 1.0) }
+
+fn place_of(event: PointerEvent) -> Vector { Vector { x: event.x, y: event.y } * scale(event) }
+
+fn grip_under(event: PointerEvent) -> Grip? {
+  reach = if event.touch { finger_reach } else { mouse_reach }
+  drag.grip_at(bench.layout, place_of(event), reach * scale(event))
+}
+
+fn is_holding(event: PointerEvent) -> Bool { bench.held is not none and event.id == @holder }
+
+pub fn press(event: PointerEvent) {
+  if event.button != 0 or bench.held is not none { return }
+  grip = grip_under(event) else return bench.let_go_of_everything()
+  @holder = event.id
+  @hovered = none
+  bench.take_hold(grip, place_of(event))
+}
+
+pub fn move(event: PointerEvent) {
+  if is_holding(event) {
+    bench.drag_to(place_of(event), click_slack * scale(event), squares_up: not event.alt)
+  } else if bench.held is none and not event.touch {
+    @hovered = grip_under(event)
+  }
+}
+
+pub fn lift(event: PointerEvent) {
+  if is_holding(event) { bench.drop() }
+}
+
+pub fn cancel(event: PointerEvent) {
+  if is_holding(event) { bench.let_go_of_everything() }
+}
+
+pub fn leave() { @hovered = none }

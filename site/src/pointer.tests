@@ -1,0 +1,75 @@
+import test_tabs { css }
+import ./steps { copper, findings, open_board, pull, route, row, verdict }
+
+with test_tabs
+
+const straight = "M8.9 17 L47.1 17"
+
+test "the other traces grow while the longest is still being dragged" {
+  tab = open_board("First steps")
+  pull(tab, (16.0, 7.0), (13.0, 7.0))
+
+  // Segments of 4 and 4.950 mm have become 5 and 7.382.
+  expect row(tab, 1)[1] == "55.02 mm"
+  expect row(tab, 2) == ["CMD", "38.20 mm", "16.82 mm", "7", "55.02 mm", "0.0 ps", "Matched"]
+  tab.pointer_up()
+  steps.point_at(tab, 11.0, 5.0)
+  expect row(tab, 1)[1] == "55.02 mm"
+}
+
+test "pulling a trace makes a bend, and clicking it or pulling the bare board doesn't" {
+  tab = open_board("First steps")
+  steps.drag(tab, (14.0, 17.0), (14.0, 17.0))
+  steps.drag(tab, (48.0, 6.0), (44.0, 17.0))
+  expect route(tab, 2) == straight
+  steps.drag(tab, (14.0, 17.0), (14.0, 18.5))
+  expect route(tab, 2) == "M8.9 17 L14 18.5 L47.1 17"
+}
+
+test "pulling at a trace's end leaves the end on its pad" {
+  tab = open_board("First steps")
+  steps.drag(tab, (47.1, 17.0), (44.0, 18.5))
+  expect copper(tab, "CMD").starts_with("M8.9 17 ")
+    and copper(tab, "CMD").ends_with("L44 18.5 L47.1 17")
+}
+
+test "a trace that's dragged across a part is flagged until it's dragged off" {
+  tab = open_board("First steps")
+  steps.drag(tab, (28.0, 25.0), (28.0, 21.0))
+  expect verdict(tab) == "The routes break the clearance"
+  expect findings(tab) == ["DAT is too close to C1."]
+  expect tab.texts(css(".part.hit")) == ["C1"]
+  expect tab.attribute(css(".clash"), "d") == "M18 25 L28 21 M28 21 L38 25"
+  steps.drag(tab, (28.0, 21.0), (28.0, 26.0))
+  expect verdict(tab) == "The signals arrive together" and tab.count(css(".part.hit")) == 0
+}
+
+test "moving DQ3 away lets DQ4 catch up, as the brief says" {
+  tab = open_board("Memory bus")
+  expect tab.texts(css(".tag")) == ["−4.65 mm"]
+  steps.drag(tab, (11.8, 20.3), (11.8, 19.0))
+  expect verdict(tab) == "The signals arrive together" and tab.count(css(".tag")) == 0
+}
+
+test "Escape abandons a drag, even if the pointer goes on moving" {
+  tab = open_board("First steps")
+  pull(tab, (14.0, 17.0), (14.0, 18.5))
+  tab.press("escape")
+  steps.point_at(tab, 15.0, 19.0)
+  tab.pointer_up()
+  expect route(tab, 2) == straight
+}
+
+test "a second finger doesn't disturb a drag, and a canceled touch undoes it" {
+  tab = open_board("First steps")
+  board = css(".board")
+  tab.finger_down(board, 14.0, 17.0)
+  tab.finger_move(board, 14.0, 18.5)
+  tab.finger_down(board, 38.0, 25.0, finger: 2)
+  tab.finger_move(board, 40.0, 28.0, finger: 2)
+  tab.finger_up(finger: 2)
+  expect route(tab, 2) == "M8.9 17 L14 18.5 L47.1 17"
+  expect route(tab, 3) == "M8.9 20 L13 20 L18 25 L38 25 L43 20 L47.1 20"
+  tab.cancel_touch()
+  expect route(tab, 2) == straight
+}

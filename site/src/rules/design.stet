@@ -1,0 +1,35 @@
+// The trainee's own work: which board is open, and the traces that she has rerouted.
+import json { Json }
+import ./board { Bend, Board, Trace }
+import ./exercises { Exercise }
+
+// Only bends are kept, under their trace's name, so no edit can reach a trace's ends or a part.
+pub data Design { exercise: Exercise = :memory_bus, routes: Map<Text, List<Bend>> = Map() }
+Design is Json
+
+pub fn Design.board(self) -> Board {
+  spec given = @exercise.board()
+  claim identical(result.parts, given.parts) and result.traces.size == given.traces.size
+  claim every i, trace in result.traces {
+    trace.from == given.traces[i].from and trace.to == given.traces[i].to
+  }
+
+  var board = @exercise.board()
+  for edit trace in board.traces {
+    if @routes.get(trace.name) is some(bends) { trace.bends = bends }
+  }
+
+  board
+}
+
+pub fn Design.reroute(edit self, trace: Trace) { @routes[trace.name] = trace.bends }
+
+// Puts the open board's traces back as they were given.
+pub fn Design.start_over(edit self) {
+  for trace in @exercise.board().traces { _ = @routes.swap_remove(trace.name) }
+}
+
+test "no two traces share a name, even on different boards" {
+  names = Exercise.all.flat_map(exercise => exercise.board().traces.map(trace => trace.name))
+  expect Set.of(names).size == names.size
+}

@@ -1,0 +1,101 @@
+// Taking hold of a trace, and moving one of its bends.
+import ./board { Bend, Trace }
+import ./layout { Layout }
+import ./point { Point, Vector }
+
+// What's under the pointer. `index` counts the trace's bends, or its segments.
+pub type GripKind = bend | segment
+pub data Grip { kind: GripKind, trace: Size, index: Size }
+
+// The nearest bend that's within reach, or else the nearest copper.
+pub fn grip_at(layout: Layout, place: Vector, reach: F64) -> Grip? {
+  var candidates = List<(Grip, F64)>()
+  for trace, route in layout.board.traces {
+    for index, bend in route.bends {
+      candidates.push((Grip { kind: :bend, trace, index }, (bend.vector() - place).length()))
+    }
+
+    for index in 0..route.segment_count() {
+      distance = distance_to_line(place, route.corner(index), route.corner(index + 1))
+      candidates.push((Grip { kind: :segment, trace, index }, distance))
+    }
+  }
+
+  // A fold counts as part of the segment that it grows from.
+  for fold in layout.folds {
+    distance =
+      distance_to_line(place, fold.slot.middle.point(), fold.crest.center) - fold.slot.radius
+    grip = Grip { kind: :segment, trace: fold.slot.trace, index: fold.slot.segment }
+    candidates.push((grip, max(distance, 0.0)))
+  }
+
+  candidates.retain(((_, distance)) => distance <= reach)
+  (try candidates.min_by(((grip, distance)) => (Int(grip.kind), point.rounded(distance)))).0
+}
+
+fn distance_to_line(place: Vector, from: Point, to: Point) -> F64 {
+  (place.nearest_on(from.vector(), to.vector()) - place).length()
+}
+
+pub type Drag {
+  pub readonly grip: Grip,
+  // The trace as it would be if it were let go now.
+  pub readonly route: Trace,
+  pub readonly has_moved: Bool = false,
+  pressed_at: Vector,
+  // Where the bend was at the press. It keeps that distance from the pointer, so it doesn't jump.
+  origin: Vector,
+}
+
+pub fn Drag.new(route: Trace, grip: Grip, pressed_at: Vector) -> Drag {
+  (from, to) = (route.corner(grip.index).vector(), route.corner(grip.index + 1).vector())
+  origin = if grip.kind == :bend { to } else { pressed_at.nearest_on(from, to) }
+  Drag { grip, route, pressed_at, origin }
+}
+
+// A press isn't a drag until it has gone further than `slack`. A segment gets a new bend then.
+pub fn Drag.follow(edit self, place: Vector, slack: F64, squares_up: Bool) {
+  if not @has_moved {
+    if (place - @pressed_at).length() <= slack { return }
+    if @grip.kind == :segment { @route.bends.insert(@grip.index, board.bend_near(@origin)) }
+    @has_moved = true
+  }
+
+  wanted = @origin + place - @pressed_at
+  neighbors = [@route.corner(@grip.index), @route.corner(@grip.index + 2)]
+  @route.bends[@grip.index] = if squares_up {
+    squared_up(wanted, neighbors)
+  } else {
+    board.bend_near(wanted)
+  }
+}
+
+// How many steps of the grid a bend will move to line up with its neighbors.
+const pull = 2
+
+// Traces are usually level, upright or at 45 degrees. This picks the nearby place on the grid that
+// makes the most of the bend's two segments so.
+fn squared_up(wanted: Vector, neighbors: [Point]) -> Bend {
+  var nearby = List<Bend>()
+  for across in -pull..=pull {
+    for down in -pull..=pull {
+      nearby.push(
+        board.bend_near(wanted + Vector { x: F64(across), y: F64(down) } * F64(board.grid))
+      )
+    }
+  }
+
+  center = board.bend_near(wanted)
+  best = nearby.min_by(bend => {
+    (
+      -neighbors.count(neighbor => is_square(bend, neighbor)),
+      point.rounded(bend.distance_to(center)),
+    )
+  })
+
+  best else center
+}
+
+fn is_square(a: Point, b: Point) -> Bool {
+  a.x == b.x or a.y == b.y or (a.x - b.x).abs() == (a.y - b.y).abs()
+}
