@@ -29,6 +29,9 @@
 }
 
 .stage { grid-area: stage }
+.toolbar { display: flex; flex-wrap: wrap; align-items: center; gap: 2px; margin-bottom: 6px }
+.brief { flex: 1 1 16em; margin: 0 }
+
 .bench aside { grid-area: side; display: grid; gap: 12px }
 .bench aside > section { padding: 12px 14px; border-radius: 8px; background: var(--card) }
 .bench aside h2 { margin: 0; font-size: 1.05rem }

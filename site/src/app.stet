@@ -1,12 +1,15 @@
+import icons
 import widgets/toasts
+import widgets/tooltips
 import ./bench
 import ./board_view { BoardView }
+import ./commands
 import ./limits_panel { LimitsPanel }
 import ./report { Lengths, Verdict }
 import ./rules/exercises { Exercise }
 
 view Page() {
-  <div class="bench dark" on.keydown.escape={bench.let_go_of_everything()}>
+  <div class="bench dark" on.keydown={commands.press(event)}>
     <header class="top">
       <hgroup>
         <h1>"Matching Trace Lengths"</h1>
@@ -22,7 +25,12 @@ view Page() {
     </header>
     <main>
       <section class="stage" aria-label="Board">
-        <p class="brief">{bench.exercise.brief}</p>
+        <div class="toolbar">
+          <p class="brief">{bench.exercise.brief}</p>
+          <commands.Tool command={:undo} icon={icons.undo_2}/>
+          <commands.Tool command={:redo} icon={icons.redo_2}/>
+          <commands.Tool command={:start_over} icon={icons.rotate_ccw}/>
+        </div>
         <BoardView/>
       </section>
       <aside>
@@ -32,5 +40,6 @@ view Page() {
       <Lengths/>
     </main>
     <toasts.ToastList/>
+    <tooltips.Tooltips/>
   </div>
 }

@@ -1,0 +1,70 @@
+import test_tabs { open_tab }
+import ./steps { open_board, pull, route }
+
+with test_tabs
+
+const straight = "M8.9 17 L47.1 17"
+const bent = "M8.9 17 L14 18.5 L47.1 17"
+
+test "a drag is one step to undo and redo, and a click is none" {
+  tab = open_board("First steps")
+  steps.drag(tab, (16.0, 7.0), (16.0, 7.0))
+  expect tab.is_disabled("Undo")
+  pull(tab, (14.0, 17.0), (15.0, 19.0))
+  steps.point_at(tab, 14.0, 18.5)
+  tab.pointer_up()
+  tab.click("Undo")
+  expect route(tab, 2) == straight and tab.is_disabled("Undo")
+  tab.press("ctrl+shift+z")
+  expect route(tab, 2) == bent and tab.is_disabled("Redo")
+}
+
+test "undoing in the middle of a drag abandons the drag too" {
+  tab = open_board("First steps")
+  steps.drag(tab, (14.0, 17.0), (14.0, 18.5))
+  pull(tab, (14.0, 18.5), (15.0, 19.0))
+  tab.press("ctrl+z")
+  steps.point_at(tab, 16.0, 19.0)
+  tab.pointer_up()
+  expect route(tab, 2) == straight
+}
+
+test "starting over leaves the other boards alone, and can be undone from one of them" {
+  tab = open_board("Memory bus")
+  expect tab.is_disabled("Start this board over")
+  steps.drag(tab, (15.0, 15.0), (18.0, 15.0))
+  tab.click("First steps")
+  steps.drag(tab, (14.0, 17.0), (14.0, 18.5))
+  tab.click("Start this board over")
+  expect route(tab, 2) == straight
+  tab.click("Memory bus")
+  expect route(tab, 3) == "M8.9 17 L13 17 L18 15 L47.1 15"
+  tab.click("Undo")
+  expect route(tab, 2) == bent
+}
+
+test "the board, its routes and the limits are still there after a reload" {
+  tab = open_board("First steps")
+  steps.drag(tab, (14.0, 17.0), (14.0, 18.5))
+  steps.enter(tab, "Clearance", "0.127")
+  tab.reload()
+  expect route(tab, 2) == bent and tab.value("Clearance") == "0.127"
+}
+
+test "when another tab opens a smaller board, a drag and the history are dropped" {
+  tab = open_board("Memory bus")
+  steps.drag(tab, (15.0, 15.0), (18.0, 15.0))
+  pull(tab, (16.5, 27.5), (17.0, 26.0))
+  tab.store(:local, "design", `{"exercise":"first_steps"}`)
+  steps.point_at(tab, 18.0, 26.0)
+  tab.pointer_up()
+  expect route(tab, 2) == straight and tab.is_disabled("Undo")
+}
+
+test "saved work that's off the board or out of range is ignored" {
+  tab = open_tab("/")
+  tab.store(:local, "design", `{"exercise":"first_steps","routes":{"CMD":[{"x":-5,"y":0}]}}`)
+  tab.store(:local, "limits", `{"clearance":0}`)
+  tab.reload()
+  expect steps.row(tab, 1)[0] == "DQ0" and tab.value("Clearance") == "0.3"
+}
