@@ -27,6 +27,8 @@ view Page() {
       <section class="stage" aria-label="Board">
         <div class="toolbar">
           <p class="brief">{bench.exercise.brief}</p>
+          <commands.Tool command={:add_bend} icon={icons.circle_plus}/>
+          <commands.Tool command={:remove_bend} icon={icons.circle_minus}/>
           <commands.Tool command={:undo} icon={icons.undo_2}/>
           <commands.Tool command={:redo} icon={icons.redo_2}/>
           <commands.Tool command={:start_over} icon={icons.rotate_ccw}/>

@@ -1,7 +1,7 @@
 // What's on the workbench, and everything that follows from it.
 import storage
 import extra/undo
-import ./rules/board { Trace }
+import ./rules/board { Trace, bend_near }
 import ./rules/clashes
 import ./rules/design { Design }
 import ./rules/drag { Drag, Grip }
@@ -77,6 +77,40 @@ pub fn drag_to(place: Vector, slack: F64, squares_up: Bool) {
 pub fn drop() {
   dropped = @held.take() else return
   if dropped.has_moved { reroute(dropped.route) }
+}
+
+pub fn select(selection: Selection) {
+  if @held is none { @selection = selection }
+}
+
+// The selected trace and bend, unless a drag is busy with them.
+fn idle_selection() -> Selection? {
+  if @held is none { @selection } else { none }
+}
+
+pub fn nudge(by: Vector) {
+  Selection { trace, bend: some(bend) } = idle_selection() else return
+  var route = copy @board.traces[trace]
+  route.bends[bend] = bend_near(route.bends[bend].vector() + by)
+  reroute(route)
+}
+
+// The new bend goes after the selected one, or else where there's most room for it.
+pub fn add_bend() {
+  Selection { trace, bend } = idle_selection() else return
+  var route = copy @board.traces[trace]
+  segment = if bend is some(before) { before + 1 } else { route.longest_segment() }
+  route.split(segment)
+  reroute(route)
+  @selection = Selection { trace, bend: segment }
+}
+
+pub fn remove_bend() {
+  Selection { trace, bend: some(bend) } = idle_selection() else return
+  var route = copy @board.traces[trace]
+  _ = route.bends.remove(bend)
+  reroute(route)
+  @selection = Selection { trace }
 }
 
 fn reroute(trace: Trace) {

@@ -1,6 +1,7 @@
 // The board, drawn in millimeters from the bottom layer up.
 import ./bench
 import ./handles { ClashGlow, Handles, ShortTags }
+import ./keyboard
 import ./parts { PartDrawing }
 import ./pointer
 import ./rules/board
@@ -20,6 +21,7 @@ pub view BoardView() {
     on.pointermove={pointer.move(event)}
     on.pointerup={pointer.lift(event)}
     on.pointercancel={pointer.cancel(event)}
+    on.dblclick={pointer.double_click(event)}
     on.pointerleave={pointer.leave()}
   >
     <Surface/>
@@ -36,7 +38,7 @@ pub view BoardView() {
         <Copper index={index} reading={reading}/>
       }
     </g>
-    <g class="editing">
+    <g class="editing" on.keydown={keyboard.press(event)}>
       for index, trace in bench.board.traces key index { <Handles index={index} trace={trace}/> }
     </g>
     <ShortTags/>

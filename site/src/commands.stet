@@ -2,11 +2,14 @@
 import icons { Icon }
 import widgets/shortcuts
 import ./bench
+import ./keyboard
 
 pub table Command | label: Str              | keys: Str {
   undo            | "Undo"                  | "mod+z"
   redo            | "Redo"                  | "mod+shift+z"
   start_over      | "Start this board over" | ""
+  add_bend        | "Add a bend"            | ""
+  remove_bend     | "Remove the bend"       | ""
   let_go          | "Abandon a drag"        | "escape"
 }
 
@@ -28,6 +31,8 @@ fn is_available(command: Command) -> Bool {
     :undo => bench.can_undo
     :redo => bench.can_redo
     :start_over => not bench.is_as_given
+    :add_bend => bench.selection is not none
+    :remove_bend => bench.selection?.bend is not none
     :let_go => true
   }
 }
@@ -37,6 +42,8 @@ fn run(command: Command) {
     :undo => bench.undo_step()
     :redo => bench.redo_step()
     :start_over => bench.start_over()
+    :add_bend => keyboard.add_bend()
+    :remove_bend => keyboard.remove_bend()
     :let_go => bench.let_go_of_everything()
   }
 }

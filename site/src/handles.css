@@ -1,12 +1,12 @@
 path { fill: none; stroke-linecap: round; stroke-linejoin: round }
 
 .route { stroke: transparent; stroke-width: 0.07; stroke-dasharray: 0.2 0.25; outline: none }
-.active .route { stroke: white }
+.active .route, .route:focus-visible { stroke: white }
 
 .bend { fill: #0a3a28; stroke: #e9f2ee; stroke-width: 0.1; outline: none; transition: r 0.1s }
 .active .bend { fill: #e9f2ee }
 .bend.hovered { r: 0.48px }
-.bend.selected { r: 0.48px; fill: var(--signal); stroke: white }
+.bend:is(.selected, :focus-visible) { r: 0.48px; fill: var(--signal); stroke: white }
 
 .clash { stroke: #ff3b3b; stroke-width: 1; opacity: 0.75 }
 

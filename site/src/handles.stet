@@ -8,19 +8,35 @@ import ./rules/point { in_mm }
 import ./rules/svg
 import ./words
 
+// Undo clears the selection and leaves the focus where it was, so a key selects a handle again.
 pub view Handles(index: Size, trace: Trace) {
   is_active = bench.selection?.trace == index or pointer.hovered?.trace == index
 
   <g class="handles" class.active={is_active}>
-    <path class="route" d={svg.line_data(trace.corners())}/>
+    <path
+      class="route"
+      id="trace-{index}"
+      role="button"
+      tabindex="0"
+      aria-label="Trace {trace.name}"
+      d={svg.line_data(trace.corners())}
+      on.focus={bench.select(Selection { trace: index })}
+      on.keydown={bench.select(Selection { trace: index })}
+    />
     for bend, place in trace.bends key bend {
       <circle
         class="bend"
+        id="trace-{index}-bend-{bend}"
+        role="button"
+        tabindex="0"
+        aria-label="{trace.name} bend {bend + 1}, at {svg.number(place.x)}, {svg.number(place.y)}"
         class.selected={bench.selection == Selection { trace: index, bend }}
         class.hovered={pointer.hovered == Grip { kind: :bend, trace: index, index: bend }}
         cx={in_mm(place.x)}
         cy={in_mm(place.y)}
         r="0.34"
+        on.focus={bench.select(Selection { trace: index, bend })}
+        on.keydown={bench.select(Selection { trace: index, bend })}
       />
     }
   </g>

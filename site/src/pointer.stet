@@ -1,5 +1,6 @@
 // Turns the pointer's events on the board into drags. Lengths here are in screen pixels.
 import ./bench
+import ./keyboard
 import ./rules/board
 import ./rules/drag { Grip }
 import ./rules/point { Vector }
@@ -42,7 +43,16 @@ pub fn move(event: PointerEvent) {
 }
 
 pub fn lift(event: PointerEvent) {
-  if is_holding(event) { bench.drop() }
+  if not is_holding(event) { return }
+  bench.drop()
+  keyboard.focus_selection()
+}
+
+pub fn double_click(event: PointerEvent) {
+  Grip { kind: :bend, trace, index } = grip_under(event) else return
+  bench.select(bench.Selection { trace, bend: index })
+  keyboard.remove_bend()
+  @hovered = none
 }
 
 pub fn cancel(event: PointerEvent) {

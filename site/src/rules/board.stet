@@ -54,6 +54,21 @@ pub fn Trace.length(self) -> Int {
   point.rounded(length)
 }
 
+// Adds a bend on the grid, about halfway along a segment.
+pub fn Trace.split(edit self, segment: Size) {
+  middle = (@corner(segment).vector() + @corner(segment + 1).vector()) / 2.0
+  @bends.insert(segment, bend_near(middle))
+}
+
+pub fn Trace.longest_segment(self) -> Size {
+  var longest = 0
+  for segment in 1..@segment_count() {
+    if @segment_length(segment) > @segment_length(longest) { longest = segment }
+  }
+
+  longest
+}
+
 pub fn Trace.copper(self, segment: Int, radius: Distance) -> Shape {
   claim result.corners == [@corner(segment), @corner(segment + 1)] and result.radius == radius
 

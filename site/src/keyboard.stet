@@ -1,0 +1,45 @@
+// The keys that work on the trace or the bend that has the focus.
+import ./bench
+import ./rules/board
+import ./rules/point { Vector }
+
+table direction(key: Str) -> Vector? {
+  "ArrowLeft"  => Vector { x: -1.0, y: 0.0 }
+  "ArrowRight" => Vector { x: 1.0, y: 0.0 }
+  "ArrowUp"    => Vector { x: 0.0, y: -1.0 }
+  "ArrowDown"  => Vector { x: 0.0, y: 1.0 }
+  else         => none
+}
+
+pub fn press(event: KeyEvent) {
+  if event.ctrl or event.meta or event.alt { return }
+  match event.key {
+    "Enter" | " " => if not event.repeat { add_bend() }
+    "Delete" | "Backspace" => remove_bend()
+    else => {
+      way = direction(event.key) else return
+      bench.nudge(way * F64(if event.shift { 10 * board.grid } else { board.grid }))
+    }
+  }
+
+  event.prevent_default()
+  event.stop_propagation()
+}
+
+pub fn add_bend() {
+  bench.add_bend()
+  focus_selection()
+}
+
+pub fn remove_bend() {
+  bench.remove_bend()
+  focus_selection()
+}
+
+pub fn focus_selection() {
+  selection = bench.selection else return
+  Window.focus(match selection.bend {
+    some(bend) => "trace-{selection.trace}-bend-{bend}"
+    none => "trace-{selection.trace}"
+  })
+}
