@@ -1,4 +1,5 @@
 import icons
+import extra/zoomable { Zoomable }
 import widgets/toasts
 import widgets/tooltips
 import ./bench
@@ -33,7 +34,7 @@ view Page() {
           <commands.Tool command={:redo} icon={icons.redo_2}/>
           <commands.Tool command={:start_over} icon={icons.rotate_ccw}/>
         </div>
-        <BoardView/>
+        <Zoomable key={bench.exercise} label="Board view" most={6.0}><BoardView/></Zoomable>
       </section>
       <aside>
         <Verdict/>

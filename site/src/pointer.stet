@@ -26,9 +26,12 @@ fn grip_under(event: PointerEvent) -> Grip? {
 
 fn is_holding(event: PointerEvent) -> Bool { bench.held is not none and event.id == @holder }
 
+// A press on bare board goes on to the frame round it, which pans and zooms.
 pub fn press(event: PointerEvent) {
-  if event.button != 0 or bench.held is not none { return }
+  if bench.held is not none { return event.stop_propagation() }
+  if event.button != 0 { return }
   grip = grip_under(event) else return bench.let_go_of_everything()
+  event.stop_propagation()
   @holder = event.id
   @hovered = none
   bench.take_hold(grip, place_of(event))
@@ -50,6 +53,7 @@ pub fn lift(event: PointerEvent) {
 
 pub fn double_click(event: PointerEvent) {
   Grip { kind: :bend, trace, index } = grip_under(event) else return
+  event.stop_propagation()
   bench.select(bench.Selection { trace, bend: index })
   keyboard.remove_bend()
   @hovered = none

@@ -1,4 +1,4 @@
-import test_tabs { css }
+import test_tabs { css, wait }
 import ./steps { copper, findings, open_board, pull, route, row, verdict }
 
 with test_tabs
@@ -72,4 +72,17 @@ test "a second finger doesn't disturb a drag, and a canceled touch undoes it" {
   expect route(tab, 3) == "M8.9 20 L13 20 L18 25 L38 25 L43 20 L47.1 20"
   tab.cancel_touch()
   expect route(tab, 2) == straight
+}
+
+test "zoomed in, a bend still follows the pointer, and only the bare board pans" {
+  tab = open_board("First steps")
+  whole = tab.bounding_box(css(".board"))
+  tab.click("Zoom in")
+  wait(1s)
+  zoomed = tab.bounding_box(css(".board"))
+  expect zoomed.width.is_near(2.0 * whole.width, 1.0)
+  steps.drag(tab, (18.0, 17.0), (20.0, 18.5))
+  expect route(tab, 2) == "M8.9 17 L20 18.5 L47.1 17" and tab.bounding_box(css(".board")) == zoomed
+  steps.drag(tab, (21.0, 11.0), (23.0, 11.0))
+  expect tab.bounding_box(css(".board")).x > zoomed.x
 }
