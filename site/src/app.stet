@@ -1,4 +1,4 @@
-import icons
+import icons { Icon }
 import extra/zoomable { Zoomable }
 import widgets/toasts
 import widgets/tooltips
@@ -6,7 +6,8 @@ import ./bench
 import ./board_view { BoardView }
 import ./commands
 import ./limits_panel { LimitsPanel }
-import ./report { Lengths, Verdict }
+import ./motion
+import ./report { Findings, Lengths, Verdict }
 import ./rules/exercises { Exercise }
 
 view Page() {
@@ -28,6 +29,18 @@ view Page() {
       <section class="stage" aria-label="Board">
         <div class="toolbar">
           <p class="brief">{bench.exercise.brief}</p>
+          <label class="switch">
+            <input
+              type="checkbox"
+              role="switch"
+              checked={bench.has_meanders}
+              on.change={bench.set_meanders(checked)}
+            />
+            "Meanders"
+          </label>
+          <button class="ghost" on.click={motion.race()}>
+            <Icon name={icons.zap}/>"Send a signal"
+          </button>
           <commands.Tool command={:add_bend} icon={icons.circle_plus}/>
           <commands.Tool command={:remove_bend} icon={icons.circle_minus}/>
           <commands.Tool command={:undo} icon={icons.undo_2}/>
@@ -39,6 +52,7 @@ view Page() {
       <aside>
         <Verdict/>
         <LimitsPanel/>
+        <Findings/>
       </aside>
       <Lengths/>
     </main>

@@ -6,6 +6,7 @@ import ./rules/clashes
 import ./rules/design { Design }
 import ./rules/drag { Drag, Grip }
 import ./rules/exercises { Exercise }
+import ./rules/layout { Layout }
 import ./rules/limits { Limits, Setting }
 import ./rules/point { Vector }
 import ./rules/timing
@@ -17,6 +18,7 @@ live saved_design = storage.slot("design", Design {}, on.outside_change: follow_
 live saved_limits = storage.slot("limits", Limits {})
 
 var history = undo.History<Design>.new()
+pub var has_meanders = true
 pub var selection: Selection? = none
 
 // A drag only changes the design when it's let go, so one that's interrupted leaves nothing behind.
@@ -26,7 +28,7 @@ live design = @saved_design.value
 pub live limits = @saved_limits.value
 pub live exercise = @design.exercise
 pub live board = shown_design().board()
-pub live layout = tuner.tune(@board, @limits)
+pub live layout = if @has_meanders { tuner.tune(@board, @limits) } else { Layout(@board, @limits) }
 pub live measured = timing.measure(@layout)
 pub live found_clashes = clashes.find(@board, @limits)
 pub live can_undo = @history.can_undo()
@@ -56,6 +58,8 @@ pub fn set_limit(setting: Setting, number: F64) -> Bool {
 }
 
 pub fn reset_limits() { @saved_limits.set(Limits {}) }
+
+pub fn set_meanders(is_on: Bool) { @has_meanders = is_on }
 
 pub fn take_hold(grip: Grip, place: Vector) {
   @held = Drag(@board.traces[grip.trace], grip, place)

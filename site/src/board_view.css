@@ -8,6 +8,20 @@
 .copper { stroke: var(--copper) }
 .meanders { stroke: var(--bright-copper) }
 
+.lit { stroke: var(--signal) }
+.front { stroke: white; stroke-width: 0.8 }
+
+.arrived {
+  fill: white;
+  stroke: var(--signal);
+  stroke-width: 0.3;
+  animation: arrive 0.6s ease-out;
+}
+
+@keyframes arrive {
+  from { stroke-width: 2.4; stroke-opacity: 0.6 }
+}
+
 .pin { fill: #dfe6e3; font: 0.8px var(--font-figures); dominant-baseline: central }
 
 .can-grab { cursor: grab }

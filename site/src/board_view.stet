@@ -2,12 +2,17 @@
 import ./bench
 import ./handles { ClashGlow, Handles, ShortTags }
 import ./keyboard
+import ./motion
 import ./parts { PartDrawing }
 import ./pointer
 import ./rules/board
 import ./rules/point { in_mm }
 import ./rules/svg
-import ./rules/timing { Reading }
+
+// Signals that are within this many millimeters of each other are shown arriving at once.
+const photo_finish = 0.005
+
+live paths = List.filled_by(motion.drawn.board.traces.size, index => motion.drawn.path(index))
 
 pub view BoardView() {
   <svg
@@ -34,8 +39,8 @@ pub view BoardView() {
     }
     <ClashGlow/>
     <g class="traces" stroke-width={in_mm(2 * bench.limits.trace_radius_nm())}>
-      for index, reading in bench.measured.readings key index {
-        <Copper index={index} reading={reading}/>
+      for index, trace in motion.drawn.board.traces key index {
+        <Copper index={index} name={trace.name}/>
       }
     </g>
     <g class="editing" on.keydown={keyboard.press(event)}>
@@ -64,27 +69,35 @@ view Clearances() {
         stroke-width={in_mm(2 * (part.shape.radius + clearance))}
       />
     }
-    for index, reading in bench.measured.readings key index {
+    for index, path in @paths key index {
       <path
-        d={svg.path_data(reading.path.pieces)}
+        d={svg.path_data(path.pieces)}
         stroke-width={in_mm(2 * (bench.limits.trace_radius_nm() + clearance))}
       />
     }
   </g>
 }
 
-view Copper(index: Size, reading: Reading) {
-  (start, end) = (reading.path.start, reading.path.end)
+view Copper(index: Size, name: Str) {
+  path = @paths.get(index) else return
+  data = svg.path_data(path.pieces)
+  (start, end) = (path.start, path.end)
 
-  <g class="trace" data-trace={reading.name}>
-    <path class="copper" d={svg.path_data(reading.path.pieces)}/>
+  <g class="trace" data-trace={name}>
+    <path class="copper" d={data}/>
     <path
       class="meanders"
-      d={svg.path_data(bench.layout.folds_of(index).flat_map(fold => fold.path().pieces))}
+      d={svg.path_data(motion.drawn.folds_of(index).flat_map(fold => fold.path().pieces))}
     />
-    <text class="pin" x={in_mm(start.x) - 1.7} y={in_mm(start.y)} text-anchor="end">
-      {reading.name}
-    </text>
-    <text class="pin" x={in_mm(end.x) + 1.7} y={in_mm(end.y)}>{reading.name}</text>
+    <text class="pin" x={in_mm(start.x) - 1.7} y={in_mm(start.y)} text-anchor="end">{name}</text>
+    <text class="pin" x={in_mm(end.x) + 1.7} y={in_mm(end.y)}>{name}</text>
+    if motion.traveled is some(traveled) {
+      // One dash lights the trace as far as the signal has gone, and another is its bright front.
+      <path class="lit" d={data} stroke-dasharray="{traveled} 9999"/>
+      <path class="front" d={data} stroke-dasharray="0.01 9999" stroke-dashoffset={-traveled}/>
+      if traveled + photo_finish >= in_mm(path.length()) {
+        <circle class="arrived" cx={in_mm(end.x) + 0.5} cy={in_mm(end.y)} r="0.6"/>
+      }
+    }
   </g>
 }

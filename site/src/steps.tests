@@ -1,9 +1,12 @@
 // What the page tests do and read, in the trainee's terms.
-import test_tabs { BrowserTab, css, open_tab }
+import test_tabs { BrowserTab, css, open_tab, wait }
 
+// This waits for the meanders to finish growing.
 pub fn open_board(title: Str) -> BrowserTab {
   tab = open_tab("/")
+  tab.set_frame_rate(10)
   tab.click(title)
+  wait(1.2s)
   tab
 }
 

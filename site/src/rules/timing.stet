@@ -56,6 +56,8 @@ pub fn Reading.added(self) -> Int { max(@length - @routed, 0) }
 
 pub fn Reading.has_caught_up(self) -> Bool { @missing < too_small_to_show }
 
+pub fn Timing.longest(self) -> Int { @readings.map(reading => reading.length).max() else 0 }
+
 // How long a signal takes to go this far.
 pub fn Timing.picoseconds(self, nanometers: Int) -> F64 { in_mm(nanometers) * @limits.get(:delay) }
 

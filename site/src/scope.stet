@@ -1,0 +1,92 @@
+// The signals as an oscilloscope would show them at the receiver. Each steps up as it arrives.
+import ./bench
+import ./motion
+import ./rules/point { mm }
+import ./rules/timing { Reading }
+import ./words
+
+const width = 312.0
+const left = 36.0
+const row_height = 23.0
+const axis_height = 18.0
+
+// The last signal arrives here, and the axis goes back four ticks from it.
+const last_arrival = 284.0
+const tick_width = 60.0
+
+live tolerance = bench.limits.get(:tolerance)
+live picoseconds_per_tick = round_step(max(bench.measured.routed_skew(), @tolerance) / 4.0)
+live rows_height = row_height * F64(bench.measured.readings.size)
+
+// The smallest round number that's at least this large.
+fn round_step(least: F64) -> F64 {
+  var decade = 1.0
+  loop {
+    for multiple in [1.0, 2.0, 3.0, 5.0] {
+      if multiple * decade >= least { return multiple * decade }
+    }
+
+    decade *= 10.0
+  }
+}
+
+expect [0.1, 2.0, 23.5, 51.0].map(round_step) == [1.0, 2.0, 30.0, 100.0]
+
+fn x_before_last(picoseconds: F64) -> F64 {
+  (last_arrival - picoseconds / @picoseconds_per_tick * tick_width).round_to(1)
+}
+
+// Where on the axis a signal has gone this far.
+fn x_after(nanometers: Int) -> F64 {
+  x_before_last(bench.measured.picoseconds(bench.measured.longest() - nanometers))
+}
+
+fn wave(arrival: F64) -> Text { "M{left} 19 H{arrival} V5 H{width}" }
+
+pub view Scope() {
+  <svg
+    class="scope"
+    viewBox="0 0 {width} {@rows_height + axis_height}"
+    role="img"
+    aria-label="Arrival times. The first signal is {words.time(bench.measured.skew())} ahead of the last."
+  >
+    <rect
+      class="tolerance"
+      x={x_before_last(@tolerance)}
+      width={(last_arrival - x_before_last(@tolerance)).round_to(1)}
+      height={@rows_height}
+    />
+    for tick in 0..=4 { <Tick picoseconds={F64(tick) * @picoseconds_per_tick}/> }
+    for row, reading in bench.measured.readings key row { <Wave row={row} reading={reading}/> }
+    if motion.traveled is some(traveled) {
+      x = x_after(mm(traveled))
+      if x >= left { <line class="now" x1={x} x2={x} y2={@rows_height}/> }
+    }
+  </svg>
+  <p class="key">
+    <span class="key-wave">"Arrives"</span>
+    <span class="key-ghost">"Without meanders"</span>
+    <span class="key-tolerance">"Tolerance"</span>
+  </p>
+}
+
+view Tick(picoseconds: F64) {
+  x = x_before_last(picoseconds)
+
+  <line class="tick" x1={x} x2={x} y2={@rows_height + 3.0}/>
+  <text class="time" x={x} y={@rows_height + 15.0}>
+    if picoseconds == 0.0 { "last" } else { "−{picoseconds} ps" }
+  </text>
+}
+
+view Wave(row: Size, reading: Reading) {
+  <g data-signal={reading.name} transform="translate(0 {F64(row) * row_height})">
+    <text class="name" y="17">{reading.name}</text>
+    <path class="ghost" d={wave(x_after(reading.routed))}/>
+    <path
+      class="wave"
+      class.early={not bench.measured.is_in_time(reading)}
+      d={wave(x_after(reading.length))}
+    />
+  </g>
+}
