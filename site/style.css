@@ -43,3 +43,5 @@
   .bench { padding-inline: 10px }
   .bench main { grid-template: "stage" "side" "lengths" / minmax(0, 1fr) }
 }
+
+dialog.export { --code-max-height: 40vh; width: min(860px, 94vw); max-width: none }

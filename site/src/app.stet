@@ -5,12 +5,15 @@ import widgets/tooltips
 import ./bench
 import ./board_view { BoardView }
 import ./commands
+import ./export_dialog { ExportDialog }
 import ./limits_panel { LimitsPanel }
 import ./motion
 import ./report { Findings, Lengths, Verdict }
 import ./rules/exercises { Exercise }
 
 view Page() {
+  var is_exporting = false
+
   <div class="bench dark" on.keydown={commands.press(event)}>
     <header class="top">
       <hgroup>
@@ -24,6 +27,9 @@ view Page() {
           </button>
         }
       </div>
+      <button class="primary" on.click={@is_exporting = true}>
+        <Icon name={icons.download}/>"Export"
+      </button>
     </header>
     <main>
       <section class="stage" aria-label="Board">
@@ -56,6 +62,7 @@ view Page() {
       </aside>
       <Lengths/>
     </main>
+    if @is_exporting { <ExportDialog on.close={@is_exporting = false}/> }
     <toasts.ToastList/>
     <tooltips.Tooltips/>
   </div>

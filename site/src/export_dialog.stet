@@ -1,0 +1,48 @@
+// Shows the finished traces in a chosen format, to copy or download.
+import browser
+import icons { Icon }
+import extra/code_view
+import widgets/dialog
+import widgets/tabs
+import ./bench
+import ./rules/formats { Format }
+
+pub view ExportDialog(on.close) {
+  var format = Format.spreadsheet
+  live text = formats.write(bench.measured, @format)
+  live file_name = "{bench.exercise.name}.{@format.extension}"
+  live short = bench.measured.readings
+    .filter(reading => not reading.has_caught_up())
+    .map(reading => reading.name)
+
+  <dialog.Dialog class="export" aria-label="Export" on.close={on.close()}>
+    <h2>"Export as lines and arcs"</h2>
+    if not bench.found_clashes.is_empty() {
+      <p class="alert danger">
+        "Some of the routes break the clearance, and are exported as they are."
+      </p>
+    }
+    if not @short.is_empty() {
+      <p class="alert warning">"Still short: {@short.join(", ")}."</p>
+    }
+    <tabs.Tabs
+      id="formats"
+      aria-label="Formats"
+      items={Format.all}
+      selected={@format}
+      on.select={@format = value}
+    >
+      view label(choice) { {choice.label} }
+    </tabs.Tabs>
+    <tabs.Panel id="formats">
+      <p class="muted">{@format.description}</p>
+      <code_view.Code text={@text} title={@file_name}/>
+    </tabs.Panel>
+    <footer>
+      <button on.click={on.close()}>"Close"</button>
+      <button class="primary" on.click={Files.download(File([@text], @file_name))}>
+        <Icon name={icons.download}/>"Download"
+      </button>
+    </footer>
+  </dialog.Dialog>
+}
