@@ -14,9 +14,10 @@
   --signal: #8ee9ff;
 }
 
-.bench { max-width: 1560px; margin: 0 auto; padding: 12px 20px 20px }
+/* The board's height follows its width, so a short window limits the width to keep the table in view. */
+.bench { max-width: max(1280px, (100dvh - 380px) * 56 / 30 + 396px); margin: 0 auto; padding: 12px 20px }
 
-.top { display: flex; flex-wrap: wrap; align-items: center; gap: 8px 16px; margin-bottom: 12px }
+.top { display: flex; flex-wrap: wrap; align-items: center; gap: 8px 10px; margin-bottom: 12px }
 .top hgroup { margin-inline-end: auto }
 .top h1 { font-size: 1.35rem }
 .top p { margin: 0 }
@@ -24,24 +25,37 @@
 .bench main {
   display: grid;
   grid-template: "stage side" auto "lengths side" 1fr / minmax(0, 1fr) 340px;
-  gap: 12px 16px;
+  gap: 0 16px;
   align-items: start;
 }
 
 .stage { grid-area: stage }
-.toolbar { display: flex; flex-wrap: wrap; align-items: center; gap: 2px; margin-bottom: 6px }
+.toolbar { display: flex; flex-wrap: wrap; align-items: center; gap: 6px 14px; margin-bottom: 8px }
+.tools { display: flex }
 .brief { flex: 1 1 16em; margin: 0 }
+
+.stage .zoomable-frame { border-radius: 10px }
+
+/* The zoom buttons go under the board, beside the hint, so that they cover no copper. */
+.stage .zoomable-buttons { inset: calc(100% + 4px) 0 auto auto }
+.hint { min-height: 36px; margin: 0; padding: 10px 130px 0 0; color: var(--muted-foreground); font-size: 0.9rem }
 
 .bench aside { grid-area: side; display: grid; gap: 12px }
 .bench aside > section { padding: 12px 14px; border-radius: 8px; background: var(--card) }
 .bench aside h2 { margin: 0; font-size: 1.05rem }
 
 .bench .lengths { grid-area: lengths }
-.bench .lengths :is(td, th) { height: auto; padding-block: 4px }
+.bench .lengths :is(td, th) { height: auto; padding-block: 3px; white-space: nowrap }
 
 @media (max-width: 900px) {
   .bench { padding-inline: 10px }
-  .bench main { grid-template: "stage" "side" "lengths" / minmax(0, 1fr) }
+  .bench main { grid-template: "stage" "side" "lengths" / minmax(0, 1fr); gap: 12px }
+}
+
+/* A phone has room for the folds, the timing and the result, and not for the three lengths. */
+@media (max-width: 560px) {
+  .bench .lengths :is(td, th):is(:nth-child(2), :nth-child(3), :nth-child(5)) { display: none }
 }
 
 dialog.export { --code-max-height: 40vh; width: min(860px, 94vw); max-width: none }
+dialog.help { width: min(680px, 94vw); max-width: none }

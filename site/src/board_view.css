@@ -1,4 +1,4 @@
-.board { display: block; width: 100%; touch-action: none; user-select: none }
+.board { display: block; width: 100%; touch-action: none; user-select: none; text-rendering: geometricPrecision }
 .board path { fill: none; stroke-linecap: round; stroke-linejoin: round }
 
 .surface { fill: #11523a }
@@ -22,7 +22,7 @@
   from { stroke-width: 2.4; stroke-opacity: 0.6 }
 }
 
-.pin { fill: #dfe6e3; font: 0.8px var(--font-figures); dominant-baseline: central }
+.pin { fill: #dfe6e3; font: 0.8px var(--font-figures) }
 
 .can-grab { cursor: grab }
 .holding { cursor: grabbing }

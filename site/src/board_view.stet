@@ -89,8 +89,10 @@ view Copper(index: Size, name: Str) {
       class="meanders"
       d={svg.path_data(motion.drawn.folds_of(index).flat_map(fold => fold.path().pieces))}
     />
-    <text class="pin" x={in_mm(start.x) - 1.7} y={in_mm(start.y)} text-anchor="end">{name}</text>
-    <text class="pin" x={in_mm(end.x) + 1.7} y={in_mm(end.y)}>{name}</text>
+    <text dy="0.35em" class="pin" x={in_mm(start.x) - 1.7} y={in_mm(start.y)} text-anchor="end">
+      {name}
+    </text>
+    <text dy="0.35em" class="pin" x={in_mm(end.x) + 1.7} y={in_mm(end.y)}>{name}</text>
     if motion.traveled is some(traveled) {
       // One dash lights the trace as far as the signal has gone, and another is its bright front.
       <path class="lit" d={data} stroke-dasharray="{traveled} 9999"/>

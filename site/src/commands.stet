@@ -48,6 +48,10 @@ fn run(command: Command) {
   }
 }
 
+pub view Keys() {
+  <shortcuts.Sheet commands={@listed}/>
+}
+
 pub view Tool(command: Command, icon: icons.Drawing) {
   <button
     class="ghost icon"

@@ -17,5 +17,4 @@ path { fill: none; stroke-linecap: round; stroke-linejoin: round }
   fill: #240606;
   font: 700 0.85px var(--font-figures);
   text-anchor: middle;
-  dominant-baseline: central;
 }

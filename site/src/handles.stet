@@ -63,7 +63,7 @@ pub view ShortTags() {
       transform="translate({in_mm(end.x)} {in_mm(end.y)})"
     >
       <rect x="3.45" y="-0.62" width="5.2" height="1.24" rx="0.3"/>
-      <text x="6.05">"−{words.length(reading.missing)}"</text>
+      <text dy="0.35em" x="6.05">"−{words.length(reading.missing)}"</text>
     </g>
   }
 }

@@ -9,7 +9,6 @@ text {
   fill: #8d979f;
   font: 600 1px var(--font-figures);
   text-anchor: middle;
-  dominant-baseline: central;
 }
 
 .part-capacitor .body { fill: #a8835a; stroke: none }

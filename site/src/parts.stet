@@ -19,22 +19,22 @@ pub view PartDrawing(part: Part, is_hit: Bool) {
       :chip => {
         <Block class="body" width={width} height={height} corner={0.3}/>
         <circle class="dimple" cx={0.7 - width / 2.0} cy={0.7 - height / 2.0} r="0.22"/>
-        <text y={height / 2.0 - 0.8}>{part.name}</text>
+        <text dy="0.35em" y={height / 2.0 - 0.8}>{part.name}</text>
       }
       :capacitor => {
         <Block class="tin" width={width} height={height} corner={0.15}/>
         <Block class="body" width={width - 1.0} height={height} corner={0.0}/>
-        <text>{part.name}</text>
+        <text dy="0.35em">{part.name}</text>
       }
       :crystal => {
         <Block class="body" width={width} height={height} corner={0.3}/>
         <Block class="tin" width={width - 0.6} height={height - 0.6} corner={height / 2.0 - 0.3}/>
-        <text>{part.name}</text>
+        <text dy="0.35em">{part.name}</text>
       }
       :coil => {
         <Block class="body" width={width} height={height} corner={0.4}/>
         <circle class="winding" r={width * 0.38}/>
-        <text>{part.name}</text>
+        <text dy="0.35em">{part.name}</text>
       }
     }
   </g>

@@ -95,7 +95,7 @@ pub view Lengths() {
   ]
   live table = data_table.table(@rows, row => row.name, @columns)
 
-  <data_table.Table table={@table} label="Trace lengths" class="lengths">
+  <data_table.Table table={@table} label="Trace lengths" class="lengths pin-first" cards={false}>
     view cell(row, field) {
       match field {
         "name" => <strong>{row.name}</strong>
