@@ -75,7 +75,12 @@ pub spec fn are_apart(a: Shape, b: Shape, gap: Distance) -> Bool {
 pub fn is_clear(a: Shape, b: Shape, gap: Distance) -> Bool {
   claim if result { are_apart(a, b, gap) and are_apart(b, a, gap) }
 
-  heading = boxes_heading(a, b, gap) else proposed_heading(a, b)
+  if boxes_heading(a, b, gap) is some(axis) {
+    proof separated_shapes_are_apart(axis, a, b, gap)
+    return true
+  }
+
+  heading = proposed_heading(a, b)
   if not separates(heading, a, b, gap) { return false }
   proof separated_shapes_are_apart(heading, a, b, gap)
   true
@@ -87,7 +92,10 @@ fn separates(heading: Heading, a: Shape, b: Shape, gap: Distance) -> Bool {
     and a.corners.all(p => b.corners.all(q => heading.reach(q) - heading.reach(p) >= needed))
 }
 
+// A direction in which even the shapes' boxes are far enough apart, if there's one.
 fn boxes_heading(a: Shape, b: Shape, gap: Distance) -> Heading? {
+  claim if result is some(axis) { separates(axis, a, b, gap) }
+
   needed = a.radius + gap + b.radius
   if b.low.x - a.high.x >= needed { return Heading { x: unit, y: 0 } }
   if a.low.x - b.high.x >= needed { return Heading { x: -unit, y: 0 } }
