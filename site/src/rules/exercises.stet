@@ -4,9 +4,9 @@ import ./board { Bend, Board, Trace }
 import ./point { at }
 
 pub table Exercise | title: Str      | brief: Str {
-  first_steps      | "First steps"   | "Pull any trace longer, and watch the other two fold to keep up."
-  memory_bus       | "Memory bus"    | "DQ4 is boxed in. Move DQ3 away from it, or shorten DQ0."
-  tight_squeeze    | "Tight squeeze" | "TX1 has nowhere to fold. Move its neighbors out of the way."
+  first_steps      | "First steps"   | "Pull CLK longer, and watch the other two fold to keep up."
+  memory_bus       | "Memory bus"    | "Help DQ4 catch up: move DQ3 away from it, or shorten DQ0."
+  tight_squeeze    | "Tight squeeze" | "Make room for TX1 to fold, by moving its neighbors out of the way."
 }
 
 Exercise is Json

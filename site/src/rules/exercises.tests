@@ -26,3 +26,9 @@ test "the tight squeeze can be solved as its brief says" {
   ])
   expect late_traces(board) == [] and clashes.find(board, Limits {}) == []
 }
+
+test "shortening DQ0 lets DQ4 catch up" {
+  var board = memory_bus()
+  route(edit board, 0, [(10.5, 13.0), (14.6, 4.3), (24.3, 3.1), (40.5, 3.1), (45.5, 11.0)])
+  expect late_traces(board) == [] and clashes.find(board, Limits {}) == []
+}

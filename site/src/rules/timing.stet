@@ -24,6 +24,8 @@ pub data Timing { readings: List<Reading>, limits: Limits }
 pub fn measure(layout: Layout) -> Timing {
   claim result.readings.size == layout.board.traces.size and result.limits == layout.limits
 
+  claim every index, reading in result.readings { identical(reading.path, layout.path(index)) }
+
   // With its missing length, each trace would be exactly as long as the longest.
   claim every reading in result.readings {
     reading.length == reading.path.length()
@@ -38,7 +40,7 @@ pub fn measure(layout: Layout) -> Timing {
 }
 
 fn read(layout: Layout, index: Size) -> Reading {
-  claim result.length == result.path.length()
+  claim identical(result.path, layout.path(index)) and result.length == result.path.length()
 
   (trace, path) = (layout.board.traces[index], layout.path(index))
   folds = layout.folds.count(fold => fold.slot.trace == index)

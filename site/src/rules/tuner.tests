@@ -1,3 +1,4 @@
+import ./board { Trace }
 import ./fold { Side }
 import ./path { Arc, Piece }
 import ./point { Vector, in_mm }
@@ -89,15 +90,17 @@ fn tangle(routes: [Bends], vias: Vias) -> Board {
   board
 }
 
+fn is_on_route(place: Vector, trace: Trace) -> Bool {
+  trace.segment_count().any_below(segment => {
+    distance_to_line(place, trace.corner(segment).vector(), trace.corner(segment + 1).vector())
+      <= 2.0
+  })
+}
+
 // Places on the center line of a finished trace that aren't on its hand-drawn route.
 fn added_places(layout: Layout, index: Size) -> List<Vector> {
-  trace = layout.board.traces[index]
-  layout.path(index).pieces.flat_map(piece => samples_of(piece, 4)).filter(place => {
-    trace.segment_count().all_below(segment => {
-      distance_to_line(place, trace.corner(segment).vector(), trace.corner(segment + 1).vector())
-        > 2.0
-    })
-  })
+  places = layout.path(index).pieces.flat_map(piece => samples_of(piece, 4))
+  places.filter(place => not is_on_route(place, layout.board.traces[index]))
 }
 
 fn distance_to_piece(place: Vector, piece: Piece) -> F64 {
@@ -128,6 +131,30 @@ test "on any board, added copper keeps the clearance" (
       expect layout.board.parts.all(part => distance_to_shape(place, part.shape) - radius >= least)
       expect others.all(piece => distance_to_piece(place, piece) - 2.0 * radius >= least)
       expect 0.0 < place.x < 56e6 and 0.0 < place.y < 30e6
+    }
+  }
+}
+
+// Along a half turn, a trace is bound to be near itself. Beyond that, it has to keep its distance.
+test "on any board, added copper keeps the clearance from its own trace" (
+  routes: (Bends, Bends),
+  limits: Limits,
+) {
+  set_time_limit(300s)
+  layout = tune(tangle([routes.0, routes.1], []), limits)
+  least = (limits.get(:trace_width) + limits.get(:clearance)) * 1e6 - 5.0
+  half_turn = 3.15 * F64(limits.fold_radius_nm())
+  for index, trace in layout.board.traces {
+    pieces = layout.path(index).pieces
+    starts = List.filled_by(pieces.size + 1, i => pieces[..i].sum(piece => piece.length()))
+    for i, piece in pieces {
+      place = samples.place_on(piece, 0.5)
+      if is_on_route(place, trace) { continue }
+      along = (starts[i] + starts[i + 1]) / 2.0
+      for j, other in pieces {
+        is_beyond = starts[j] > along + half_turn or starts[j + 1] < along - half_turn
+        if is_beyond { expect distance_to_piece(place, other) >= least }
+      }
     }
   }
 }
