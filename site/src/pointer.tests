@@ -86,3 +86,12 @@ test "zoomed in, a bend still follows the pointer, and only the bare board pans"
   steps.drag(tab, (21.0, 11.0), (23.0, 11.0))
   expect tab.bounding_box(css(".board")).x > zoomed.x
 }
+
+test "a bend settles on a level line, unless Alt is held" {
+  tab = open_board("First steps")
+  steps.drag(tab, (18.0, 25.0), (20.0, 25.2))
+  expect route(tab, 3).contains("L20 25 ")
+  tab.key_down("alt")
+  steps.drag(tab, (20.0, 25.0), (22.0, 25.2))
+  expect route(tab, 3).contains("L22 25.2 ")
+}

@@ -72,6 +72,17 @@ test "a trace leaves its neighbor the only room that the neighbor has" {
   expect missing_mm(tune(board, Limits {})) == [0.0, 0.0, 0.0]
 }
 
+test "the two arms of a U share the room between them" {
+  var board = board_of([[(5.0, 10.0), (12.0, 10.0), (12.0, 13.0), (5.0, 13.0)], pace_setter])
+  board.add_block("above", :chip, (9.0, 8.5), (12.0, 2.0))
+  board.add_block("below", :chip, (9.0, 14.5), (12.0, 2.0))
+
+  // One arm's folds are 1.6 mm high, which leaves 0.85 mm of the 3 mm for the other's.
+  folds = tune(board, Limits {}).folds_of(0).filter(it => it.slot.segment != 1)
+  expect folds.map(it => (it.height / 1e6).round_to(2)).sorted_by(height => point.mm(height))
+    == List.filled(4, 0.85) + List.filled(4, 1.6)
+}
+
 type Across = Int where 0 <= it <= 56
 type Down = Int where 0 <= it <= 30
 type Bends = List<(Across, Down)> where it.size <= 4
