@@ -82,6 +82,8 @@ pub fn is_clear(a: Shape, b: Shape, gap: Distance) -> Bool {
 
   heading = proposed_heading(a, b)
   if not separates(heading, a, b, gap) { return false }
+
+  // A gap between the corners in one direction is a gap between all of the shapes' points.
   proof separated_shapes_are_apart(heading, a, b, gap)
   true
 }

@@ -42,8 +42,6 @@ proof fn length_is_at_least_reach(x: Int, y: Int, dx: Int, dy: Int, gap: Int) {
 
   prove (unit * dx - gap * x) * (unit * dx - gap * x) >= 0
   prove (unit * dy - gap * y) * (unit * dy - gap * y) >= 0
-  prove gap * (x * dx + y * dy) >= gap * gap * unit
-  prove gap * gap * (x * x + y * y) <= gap * gap * unit * unit
 }
 
 // So that `covers` can't be too narrow: a stretch of trace covers every point within its radius of
@@ -94,9 +92,6 @@ proof fn reach_is_between(
 
   spec whole = heading.reach(to) - heading.reach(from)
   spec part = heading.reach(center) - heading.reach(from)
-  prove heading.x * (center.x - from.x) * parts == heading.x * (to.x - from.x) * along
-  prove heading.y * (center.y - from.y) * parts == heading.y * (to.y - from.y) * along
-  prove part * parts == whole * along
   share_is_at_most_whole(part, whole, along, parts)
 }
 
@@ -111,6 +106,4 @@ proof fn reach_is_at_most_length(x: Int, y: Int, dx: Int, dy: Int, length: Int) 
 
   prove (unit * dx - length * x) * (unit * dx - length * x) >= 0
   prove (unit * dy - length * y) * (unit * dy - length * y) >= 0
-  prove length * length * (x * x + y * y) <= length * length * unit * unit
-  prove length * (x * dx + y * dy) <= length * length * unit
 }
