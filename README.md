@@ -47,10 +47,10 @@ picoseconds and showing the figures are only tested.
 It's also proved that if no clash is reported, the hand-drawn routes keep the clearance from each
 other, the edge and every part but their own pads.
 
-**Only tested:** that the search finds the room that's there, keeps to the highest fold and doesn't
-overshoot; noticing a route that doubles back on itself; the three file formats; and everything that
-the page draws and does. The Gerber file is compared with one written by hand, and hasn't been
-opened in a board maker's tools.
+**Only tested:** turning the entered limits into nanometers; that the search finds the room that's
+there, keeps to the highest fold and doesn't overshoot; noticing a route that doubles back on
+itself; the three file formats; and everything that the page draws and does. The Gerber file is
+compared with one written by hand, and hasn't been opened in a board maker's tools.
 
 ## What was decided
 

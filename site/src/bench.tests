@@ -1,4 +1,4 @@
-import test_tabs { open_tab }
+import test_tabs { css, open_tab, wait }
 import ./steps { open_board, pull, route }
 
 with test_tabs
@@ -67,4 +67,29 @@ test "saved work that's off the board or out of range is ignored" {
   tab.store(:local, "limits", `{"clearance":0}`)
   tab.reload()
   expect steps.row(tab, 1)[0] == "DQ0" and tab.value("Clearance") == "0.3"
+}
+
+test "a trace that has been zigzagged to over a meter is still measured" {
+  tab = open_board("First steps")
+  bends = List.filled_by(30, i => "\{\"x\":{if i % 2 == 0 { 2 } else { 54 }}000000,\"y\":17000000}")
+  tab.store(
+    :local,
+    "design",
+    "\{\"exercise\":\"first_steps\",\"routes\":\{\"CMD\":[{bends.join(",")}]}}",
+  )
+
+  // That's 29 crossings of 52 mm, and 6.9 mm at each end.
+  expect steps.row(tab, 2)[..2] == ["CMD", "1521.80 mm"]
+  tab.click("Send a signal")
+  wait(3.5s)
+  expect tab.count(css("[data-trace=CMD] .arrived")) == 1 and tab.count(css(".scope .now")) == 1
+}
+
+test "the board can still be edited when the browser's storage is full" {
+  tab = open_board("First steps")
+  tab.set_storage_full(true)
+  tab.focus("Trace CMD")
+  tab.press("enter")
+  tab.press("down")
+  expect route(tab, 2) == "M8.9 17 L28 17.1 L47.1 17"
 }

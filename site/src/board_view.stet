@@ -81,7 +81,7 @@ view Clearances() {
 view Copper(index: Size, name: Str) {
   path = @paths.get(index) else return
   data = svg.path_data(path.pieces)
-  (start, end) = (path.start, path.end)
+  (start, end, whole) = (path.start, path.end, in_mm(path.length()))
 
   <g class="trace" data-trace={name}>
     <path class="copper" d={data}/>
@@ -95,9 +95,14 @@ view Copper(index: Size, name: Str) {
     <text dy="0.35em" class="pin" x={in_mm(end.x) + 1.7} y={in_mm(end.y)}>{name}</text>
     if motion.traveled is some(traveled) {
       // One dash lights the trace as far as the signal has gone, and another is its bright front.
-      <path class="lit" d={data} stroke-dasharray="{traveled} 9999"/>
-      <path class="front" d={data} stroke-dasharray="0.01 9999" stroke-dashoffset={-traveled}/>
-      if traveled + photo_finish >= in_mm(path.length()) {
+      <path class="lit" d={data} stroke-dasharray="{traveled} {whole}"/>
+      <path
+        class="front"
+        d={data}
+        stroke-dasharray="0.01 {whole + traveled}"
+        stroke-dashoffset={-traveled}
+      />
+      if traveled + photo_finish >= whole {
         <circle class="arrived" cx={in_mm(end.x) + 0.5} cy={in_mm(end.y)} r="0.6"/>
       }
     }

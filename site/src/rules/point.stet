@@ -19,15 +19,16 @@ Point is Json
 pub data Vector { x: F64, y: F64 }
 pub Vector is vector
 
-pub fn mm(millimeters: F64) -> Coordinate { rounded(millimeters * F64(nanometers_per_mm)) }
+pub fn mm(millimeters: F64) -> Int { rounded(millimeters * F64(nanometers_per_mm)) }
 
 pub fn in_mm(nanometers: Int) -> F64 { F64(nanometers) / F64(nanometers_per_mm) }
 
 // The point that's this many millimeters across and down.
 pub fn at(x: F64, y: F64) -> Point { Point { x: mm(x), y: mm(y) } }
 
-pub fn rounded(nanometers: F64) -> Coordinate {
-  nanometers.round().to_int(-farthest, farthest) else panic("that's far beyond any board")
+// This isn't limited as a Coordinate is, since a trace that zigzags can be of any length.
+pub fn rounded(nanometers: F64) -> Int {
+  nanometers.round().to_int() else panic("a length is always finite")
 }
 
 pub fn Point.vector(self) -> Vector { Vector { x: F64(@x), y: F64(@y) } }
