@@ -32,3 +32,22 @@ test "shortening DQ0 lets DQ4 catch up" {
   route(edit board, 0, [(10.5, 13.0), (14.6, 4.3), (24.3, 3.1), (40.5, 3.1), (45.5, 11.0)])
   expect late_traces(board) == [] and clashes.find(board, Limits {}) == []
 }
+
+// First steps, with bends along CMD that leave it as straight as it was.
+fn with_bends_on_cmd(first_x: Int, every_mm: Size) -> Board {
+  var board = first_steps()
+  count = (45 - first_x) / every_mm + 1
+  route(edit board, 1, List.filled_by(count, i => (F64(first_x + i * every_mm), 17.0)))
+  board
+}
+
+test "a bend every 2 mm leaves a straight CMD with the same folds" {
+  bent = timing.measure(tuner.tune(with_bends_on_cmd(11, 2), Limits {})).readings[1]
+  expect bent.has_caught_up() and bent.added() / 10_000 == 1338 and bent.length / 10_000 == 5158
+  expect bent.path == tuner.tune(first_steps(), Limits {}).path(1)
+}
+
+test "CMD catches up with folds that are wider than the space between its bends" {
+  measured = timing.measure(tuner.tune(with_bends_on_cmd(12, 3), Limits { fold_gap: 1 }))
+  expect measured.readings[1].has_caught_up()
+}
