@@ -1,4 +1,4 @@
-import ./board { Trace }
+import ./board { Bend, Trace }
 import ./fold { Side }
 import ./path { Arc, Piece }
 import ./point { Vector, in_mm }
@@ -182,5 +182,42 @@ test "on any board, a trace grows by what its folds add, and never past the long
     expect F64(length - trace.length()).is_near(folds.sum(it => it.added_length()), 1000.0)
     expect length <= layout.board.longest_route() + 1000
     expect folds.all(fold => 0.0 < fold.height <= F64(limits.fold_height.units) * 1000.0)
+  }
+}
+
+// How far along a segment each new bend is. At 0 or 10 it's on top of a corner.
+type Tenths = List<Tenth> where it.size <= 4
+type Tenth = Int where 0 <= it <= 10
+
+fn with_straight_bends(trace: Trace, tenths: Tenths) -> Trace {
+  var bends = List<Bend>()
+  for segment in 0..trace.segment_count() {
+    (from, to) = (trace.corner(segment).vector(), trace.corner(segment + 1).vector())
+    if segment > 0 { bends.push(trace.bends[segment - 1]) }
+    for tenth in tenths.sorted() {
+      bends.push((from + (to - from) * (F64(tenth) / 10.0)).point())
+    }
+  }
+
+  Trace(trace.name, trace.from, bends, trace.to)
+}
+
+test "on any board, bends that go straight on change no meander" (
+  routes: (Bends, Bends, Bends),
+  vias: Vias,
+  limits: Limits,
+  tenths: (Tenths, Tenths, Tenths),
+) {
+  set_time_limit(300s)
+  plain = tangle([routes.0, routes.1, routes.2], vias)
+  var bent = copy plain
+  for index, added in [tenths.0, tenths.1, tenths.2] {
+    bent.traces[index] = with_straight_bends(plain.traces[index], added)
+  }
+
+  (expected, actual) = (tune(plain, limits), tune(bent, limits))
+  for index in 0..3 {
+    expect actual.folds_of(index).size == expected.folds_of(index).size
+    expect actual.path(index) == expected.path(index)
   }
 }
