@@ -58,6 +58,8 @@ compared with one written by hand, and hasn't been opened in a board maker's too
   One that's shorter is always reported, even if its signal is within the tolerance.
 - A bend can be dragged anywhere, so that a trace can get to the other side of a part. A route that
   breaks the clearance turns red, and fails the board. It can still be exported, with a warning.
+- A bend at which a trace goes exactly straight on makes no difference to any meander, so a fold may
+  pass over it. It keeps its handle, but isn't a corner of the finished or exported path.
 - If the fold spacing is less than the clearance, the clearance is used.
 - The search is greedy. It tries evenly spaced places along each segment, one side at each, and two
   orders of the traces. So "no room" means that it found none, and a person might fit in more.

@@ -26,6 +26,20 @@ test "pulling a trace makes a bend, and clicking it or pulling the bare board do
   expect route(tab, 2) == "M8.9 17 L14 18.5 L47.1 17"
 }
 
+test "a bend that goes straight on changes no fold, and can still be dragged or removed" {
+  tab = open_board("First steps")
+  folded = copper(tab, "CMD")
+  tab.focus("Trace CMD")
+  tab.press("enter")
+  expect route(tab, 2) == "M8.9 17 L28 17 L47.1 17" and copper(tab, "CMD") == folded
+  steps.drag(tab, (28.0, 17.0), (28.0, 18.0))
+  expect route(tab, 2) == "M8.9 17 L28 18 L47.1 17" and copper(tab, "CMD").contains("L28 18 ")
+  tab.click("Undo")
+  tab.focus("CMD bend 1, at 28, 17")
+  tab.press("delete")
+  expect route(tab, 2) == straight and copper(tab, "CMD") == folded
+}
+
 test "pulling at a trace's end leaves the end on its pad" {
   tab = open_board("First steps")
   steps.drag(tab, (47.1, 17.0), (44.0, 18.5))

@@ -54,6 +54,18 @@ pub fn Trace.length(self) -> Int {
   point.rounded(length)
 }
 
+// The same copper, without the bends at which it goes exactly straight on.
+pub fn Trace.straightened(self) -> Trace {
+  var turns = List<Bend>(), last_turn = @from
+  for index, bend in @bends {
+    if shape.is_between(last_turn, bend, @corner(index + 2)) { continue }
+    turns.push(bend)
+    last_turn = bend
+  }
+
+  Trace { ..self, bends: turns }
+}
+
 // Adds a bend on the grid, about halfway along a segment.
 pub fn Trace.split(edit self, segment: Size) {
   middle = (@corner(segment).vector() + @corner(segment + 1).vector()) / 2.0
@@ -140,3 +152,14 @@ pub fn Board.add_disc(edit self, name: Str, kind: PartKind, middle: (F64, F64), 
 expect bend_near(Vector { x: 1.26e6, y: 2.04e6 }) == at(1.3, 2.0)
 expect bend_near(Vector { x: -5e6, y: 1e12 }) == at(0.0, 30.0)
 expect Trace("A", at(0.0, 0.0), [at(3.0, 4.0)], at(3.0, 6.0)).length() == mm(7.0)
+
+test "straightening drops the bends that go straight on or are doubled, and keeps any turn" {
+  (from, turn, to) = (at(0.0, 0.0), at(6.0, 3.0), at(6.0, 9.0))
+  bent = Trace("A", from, [from, at(2.0, 1.0), at(4.0, 2.0), turn, turn, at(6.0, 5.0), to], to)
+  expect bent.straightened() == Trace("A", from, [turn], to)
+
+  // One goes back the way that it came, and the other is off the line by a nanometer.
+  for bend in [at(12.0, 18.0), at(2.0, 3.000001)] {
+    expect Trace("A", from, [bend], to).straightened().bends == [bend]
+  }
+}

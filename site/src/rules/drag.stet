@@ -21,16 +21,25 @@ pub fn grip_at(layout: Layout, place: Vector, reach: F64) -> Grip? {
     }
   }
 
-  // A fold counts as part of the segment that it grows from.
+  // A fold counts as part of the drawn segment that's under its middle.
   for fold in layout.folds {
     distance =
       distance_to_line(place, fold.slot.middle.point(), fold.crest.center) - fold.slot.radius
-    grip = Grip { kind: :segment, trace: fold.slot.trace, index: fold.slot.segment }
-    candidates.push((grip, max(distance, 0.0)))
+    index = nearest_segment(layout.board.traces[fold.slot.trace], fold.slot.middle)
+    candidates.push((Grip { kind: :segment, trace: fold.slot.trace, index }, max(distance, 0.0)))
   }
 
   candidates.retain(((_, distance)) => distance <= reach)
   (try candidates.min_by(((grip, distance)) => (Int(grip.kind), point.rounded(distance)))).0
+}
+
+fn nearest_segment(route: Trace, place: Vector) -> Size {
+  segments = List.filled_by(route.segment_count(), index => Size(index))
+  nearest = segments.min_by(index => {
+    point.rounded(distance_to_line(place, route.corner(index), route.corner(index + 1)))
+  })
+
+  nearest else panic("a trace has a segment")
 }
 
 fn distance_to_line(place: Vector, from: Point, to: Point) -> F64 {

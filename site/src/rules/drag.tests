@@ -32,6 +32,13 @@ test "a trace can be taken by the top of a fold" {
   expect grip_at(sketch(), sketch().folds[0].crest.center.vector(), 0.1e6)?.trace == 1
 }
 
+test "a fold is taken as the drawn segment under it, where bends go straight on" {
+  bent: List<(F64, F64)> = [(5.0, 10.0), (8.0, 10.0), (12.0, 10.0), (33.0, 10.0), (35.0, 10.0)]
+  layout = tuner.tune(board_of([bent, [(5.0, 28.0), (37.5, 28.0)]]), Limits {})
+  expect grip_at(layout, layout.folds[0].crest.center.vector(), 0.1e6)
+    == Grip { kind: :segment, trace: 0, index: 2 }
+}
+
 test "a bend moves as far as the pointer does, and stays on the board" {
   expect dragged(place(10.3, 10.3), place(13.3, 17.3)) == [at(13.0, 17.0)]
   expect dragged(place(10.0, 10.0), place(-9.0, 99.0)) == [at(0.0, 30.0)]

@@ -12,7 +12,8 @@ import ./shape { Shape }
 
 pub type Side = left | right
 
-// A place for a fold on a trace. It's four radii long, and `middle` is on the trace.
+// A place for a fold on a trace. It's four radii long, and `middle` is on the trace. `segment`
+// counts the segments of the straightened trace, so it may span several that were drawn.
 pub data Slot {
   trace: Size,
   segment: Size,

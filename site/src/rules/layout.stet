@@ -1,6 +1,6 @@
 // A board with meanders on it. This is where the page's rules are kept: whatever proposes a fold,
 // it only gets into a Layout by `add`, and only leaves as part of a whole path.
-import ./board { Board }
+import ./board { Board, Trace }
 import ./fold { Fold }
 import ./limits { Limits }
 import ./path { Path }
@@ -8,6 +8,9 @@ import ./shape { Shape, are_apart, is_clear }
 
 pub type Layout {
   pub readonly board: Board,
+  // The board's traces, straightened. Folds grow from these, so a bend that doesn't turn its trace
+  // makes no difference to them.
+  pub readonly routes: List<Trace>,
   pub readonly limits: Limits,
   pub readonly folds: List<Fold>,
 }
@@ -49,7 +52,7 @@ fn own_segment(fold: Fold, trace: Size) -> Int? {
 pub fn Layout.new(board: Board, limits: Limits) -> Layout {
   claim result.board == board and result.limits == limits and result.folds.is_empty()
 
-  Layout { board, limits, folds: [] }
+  Layout { board, routes: board.traces.map(trace => trace.straightened()), limits, folds: [] }
 }
 
 // Returns false, and changes nothing, if the fold would break the clearance.
@@ -71,8 +74,8 @@ fn Layout.is_clear_of_board(self, outline: Shape, fold: Fold) -> Bool {
   claim if result { is_apart_from_board(outline, fold, @board, @limits) }
 
   @board.parts.all(part => is_clear(outline, part.shape, @limits.clearance_nm()))
-    and @board.traces.size.all_below(index => {
-      @board.traces[index].is_clear_of(outline, @limits, except: own_segment(fold, index))
+    and @routes.size.all_below(index => {
+      @routes[index].is_clear_of(outline, @limits, except: own_segment(fold, index))
     })
 }
 
@@ -103,7 +106,7 @@ pub fn Layout.path(self, index: Size) -> Path {
   claim result.arcs() == @folds_of(index).flat_map(fold => fold.arcs())
   claim result.arcs().size == 3 * @folds.count(fold => fold.slot.trace == index)
 
-  trace = @board.traces[index]
+  trace = @routes[index]
   var path = Path(trace.from), segment = 0
   folds = @folds_of(index)
   for done, fold in folds {

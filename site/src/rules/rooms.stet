@@ -25,7 +25,7 @@ pub fn Room.follows(self, other: Room) -> Bool {
 // The rooms along a trace, in order. Each is on the side of the trace that has more height.
 pub fn survey(layout: Layout, trace: Size) -> List<Room> {
   var rooms = List<Room>()
-  for segment in 0..layout.board.traces[trace].segment_count() {
+  for segment in 0..layout.routes[trace].segment_count() {
     rooms.append(survey_segment(layout, trace, segment))
   }
 
@@ -54,7 +54,7 @@ fn survey_segment(layout: Layout, trace: Size, segment: Size) -> List<Room> {
 
 // As many slots as fit end to end, in the middle of the segment and clear of its bends.
 fn slots_on(layout: Layout, trace: Size, segment: Size) -> List<Slot> {
-  route = layout.board.traces[trace]
+  route = layout.routes[trace]
   (from, to) = (route.corner(segment).vector(), route.corner(segment + 1).vector())
   (radius, trace_radius) = (F64(layout.limits.fold_radius_nm()), layout.limits.trace_radius_nm())
   margin = F64(2 * trace_radius + layout.limits.clearance_nm()) + precision
@@ -69,13 +69,13 @@ fn slots_on(layout: Layout, trace: Size, segment: Size) -> List<Slot> {
 // Everything that's within reach of the highest folds that a segment could have.
 fn obstacles_near(layout: Layout, trace: Size, segment: Size) -> List<Shape> {
   (radius, clearance) = (layout.limits.trace_radius_nm(), layout.limits.clearance_nm())
-  reach = layout.board.traces[trace].copper(segment, radius + layout.limits.fold_height_nm())
+  reach = layout.routes[trace].copper(segment, radius + layout.limits.fold_height_nm())
   var near = List<Shape>()
   for part in layout.board.parts {
     if not is_clear(reach, part.shape, clearance) { near.push(part.shape) }
   }
 
-  for index, other in layout.board.traces {
+  for index, other in layout.routes {
     for other_segment in 0..other.segment_count() {
       if (index, other_segment) == (trace, segment) { continue }
       copper = other.copper(other_segment, radius)

@@ -71,6 +71,13 @@ pub spec fn are_apart(a: Shape, b: Shape, gap: Distance) -> Bool {
   }
 }
 
+// Whether a place is exactly on the line from `from` to `to`, which includes its ends.
+pub fn is_between(from: Point, place: Point, to: Point) -> Bool {
+  (x, y) = (place.x - from.x, place.y - from.y)
+  (next_x, next_y) = (to.x - place.x, to.y - place.y)
+  x * next_y == y * next_x and x * next_x + y * next_y >= 0
+}
+
 // On a slant, this may refuse shapes that are clear by less than a ten-thousandth of a millimeter.
 pub fn is_clear(a: Shape, b: Shape, gap: Distance) -> Bool {
   claim if result { are_apart(a, b, gap) and are_apart(b, a, gap) }
