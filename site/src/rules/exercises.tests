@@ -51,3 +51,30 @@ test "CMD catches up with folds that are wider than the space between its bends"
   measured = timing.measure(tuner.tune(with_bends_on_cmd(12, 3), Limits { fold_gap: 1 }))
   expect measured.readings[1].has_caught_up()
 }
+
+test "every trace on the memory bus catches up" {
+  measured = timing.measure(tuner.tune(memory_bus(), Limits {}))
+  expect measured.readings.all(reading => reading.has_caught_up())
+  expect measured.longest() / 1000 == 54_685 and measured.skew() < 0.05
+}
+
+test "DQ4 catches up at each fold spacing that lets a fold between the capacitors" {
+  for hundredths in 30..=38 {
+    limits = Limits {}.changed(:fold_gap, to: F64(hundredths) / 100.0) else panic("it's in range")
+    expect timing.measure(tuner.tune(memory_bus(), limits)).readings[4].has_caught_up()
+  }
+}
+
+test "a straight bend on DQ4 changes none of the memory bus's readings" {
+  var bent = memory_bus()
+  bent.traces[4].bends.insert(0, at(30.0, 21.0))
+  measured = timing.measure(tuner.tune(bent, Limits {}))
+  expect measured.readings[4].has_caught_up()
+  expect measured == timing.measure(tuner.tune(memory_bus(), Limits {}))
+}
+
+test "in the tight squeeze, TX1 really has too little room" {
+  measured = timing.measure(tuner.tune(tight_squeeze(), Limits {}))
+  expect measured.readings.map(reading => reading.has_caught_up()) == [true, false, true, true]
+  expect measured.readings[1].missing < point.mm(11.585)
+}
