@@ -13,3 +13,21 @@ pub fn board_of(routes: [List<(F64, F64)>]) -> Board {
 
   board
 }
+
+type Across = Int where 0 <= it <= 56
+type Down = Int where 0 <= it <= 30
+pub type Bends = List<(Across, Down)> where it.size <= 4
+pub type Vias = List<(Across, Down)> where it.size <= 12
+
+pub fn tangle(routes: [Bends], vias: Vias) -> Board {
+  var sketches = List<List<(F64, F64)>>()
+  for i, bends in routes {
+    y = 12.0 + 2.0 * F64(i)
+    sketches.push([(6.0, y)] + bends.map(((x, down)) => (F64(x), F64(down))) + [(50.0, y)])
+  }
+
+  var board = board_of(sketches)
+  board.add_block("a chip", :chip, (28.0, 9.0), (6.0, 3.0))
+  for (x, y) in vias { board.add_disc("a via", :via, (F64(x), F64(y)), 0.4) }
+  board
+}

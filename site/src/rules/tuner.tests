@@ -3,7 +3,7 @@ import ./fold { Side }
 import ./path { Arc, Piece }
 import ./point { Vector, in_mm }
 import ./samples { distance_to_line, distance_to_shape, samples_of }
-import ./sketches { board_of }
+import ./sketches { Bends, Vias, board_of, tangle }
 
 // It's 40 mm long.
 const pace_setter: List<(F64, F64)> = [(5.0, 28.0), (45.0, 28.0)]
@@ -81,24 +81,6 @@ test "the two arms of a U share the room between them" {
   folds = tune(board, Limits {}).folds_of(0).filter(it => it.slot.segment != 1)
   expect folds.map(it => (it.height / 1e6).round_to(2)).sorted_by(height => point.mm(height))
     == List.filled(4, 0.85) + List.filled(4, 1.6)
-}
-
-type Across = Int where 0 <= it <= 56
-type Down = Int where 0 <= it <= 30
-type Bends = List<(Across, Down)> where it.size <= 4
-type Vias = List<(Across, Down)> where it.size <= 12
-
-fn tangle(routes: [Bends], vias: Vias) -> Board {
-  var sketches = List<List<(F64, F64)>>()
-  for i, bends in routes {
-    y = 12.0 + 2.0 * F64(i)
-    sketches.push([(6.0, y)] + bends.map(((x, down)) => (F64(x), F64(down))) + [(50.0, y)])
-  }
-
-  var board = board_of(sketches)
-  board.add_block("a chip", :chip, (28.0, 9.0), (6.0, 3.0))
-  for (x, y) in vias { board.add_disc("a via", :via, (F64(x), F64(y)), 0.4) }
-  board
 }
 
 fn is_on_route(place: Vector, trace: Trace) -> Bool {
