@@ -48,9 +48,31 @@ It's also proved that if no clash is reported, the hand-drawn routes keep the cl
 other, the edge and every part but their own pads.
 
 **Only tested:** turning the entered limits into nanometers; that the search finds the room that's
-there, keeps to the highest fold and doesn't overshoot; noticing a route that doubles back on
-itself; the three file formats; and everything that the page draws and does. The Gerber file is
-compared with one written by hand, and hasn't been opened in a board maker's tools.
+there, keeps to the fold spacing and the highest fold, and doesn't overshoot; that a bend which goes
+straight on changes no meander; noticing a route that doubles back on itself; the three file
+formats; and everything that the page draws and does. The Gerber file is compared with one written
+by hand, and hasn't been opened in a board maker's tools.
+
+## How room is found, and what can be missed
+
+A trace gets evenly spaced folds if those are enough. If they aren't, each of its straight stretches
+is packed, longest first, with the folds that add the most. So a gap that takes a fold with 0.05 mm
+to spare on each side gets one, wherever it lies, and low ripples give way to it. It's only passed
+over if the folds in its way add as much.
+
+That isn't the best possible packing, and "no room" can still miss:
+
+- **A tighter gap.** Places and heights are tried about 0.05 mm apart. That can also put a fold
+  where it's up to 0.05 mm lower than it could be.
+- **Room that other folds took first,** on another trace or another stretch of the same one. Two
+  orders of the traces are tried, and folds aren't moved aside afterward.
+- **Room for less than a whole place.** Even a low ripple takes as much of its stretch as a full
+  fold, which is twice the fold spacing and the trace width, and stays a trace width and a clearance
+  from each turn. With the defaults, a stretch under 2.3 mm gets nothing. No fold goes round a turn,
+  however slight, and room under 0.15 mm high doesn't count.
+- **A gap whose corners are very near the trace.** It's the fold's outline that has to fit, and that
+  cuts straight across the curve at each foot. With the defaults, a gap needs to be up to 0.1 mm
+  wider if its corners are right at the clearance. Wider fold spacings need more.
 
 ## What was decided
 
@@ -61,15 +83,13 @@ compared with one written by hand, and hasn't been opened in a board maker's too
 - A bend at which a trace goes exactly straight on makes no difference to any meander, so a fold may
   pass over it. It keeps its handle, but isn't a corner of the finished or exported path.
 - If the fold spacing is less than the clearance, the clearance is used.
-- The search is greedy. It tries evenly spaced places along each segment, one side at each, and two
-  orders of the traces. So "no room" means that it found none, and a person might fit in more.
 - Delay is length times one figure. Real meanders are a little faster, since their legs couple.
 
 ## The code
 
 site/src/rules/ has no vars or views. Start at layout.stet, which keeps the rules, and shape.stet,
-which says what clearance means. rooms.stet and tuner.stet propose the folds. In site/src/,
-bench.stet has the state, and the other files are views and input.
+which says what clearance means. rooms.stet, packing.stet and tuner.stet propose the folds. In
+site/src/, bench.stet has the state, and the other files are views and input.
 
 The page uses Stet's look, data_table, zoomable, code_view, undo, icons, dialog, tabs, toasts,
 tooltips and shortcuts. It leaves out extra/panes, since the board has one shape and a divider would

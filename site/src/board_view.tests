@@ -17,7 +17,8 @@ test "a part is drawn where it is, at its size" {
 test "a handle is drawn on its bend, and a tag beside its trace's end" {
   tab = open_board("Memory bus")
   expect attributes(tab, "DQ5 bend 2, at 16.5, 27.5", ["cx", "cy"]) == ["16.5", "27.5"]
-  expect tab.attribute(css(".tag"), "transform") == "translate(47.1 19)"
+  tab.click("Tight squeeze")
+  expect tab.attribute(css(".tag"), "transform") == "translate(47.1 14)"
 }
 
 test "the dark margins are as wide as the clearance" {

@@ -25,9 +25,9 @@ test "the download is the chosen format, and has the copper that's drawn" {
 }
 
 test "an unfinished board is exported with a warning" {
-  tab = open_board("Memory bus")
+  tab = open_board("Tight squeeze")
   tab.click("Export")
-  expect tab.texts(css(".alert")) == ["Still short: DQ4."]
+  expect tab.texts(css(".alert")) == ["Still short: TX1."]
   tab.press("escape")
   steps.enter(tab, "Clearance", "0.6")
   tab.click("Export")

@@ -26,12 +26,13 @@ test "the gap and the width set the folds' radius, unless the clearance is wider
 
 test "a trace that's short but within the tolerance is still reported" {
   tab = open_board("Memory bus")
-  steps.enter(tab, "Tolerance", "28")
+  steps.enter(tab, "Fold spacing", "0.52")
+  steps.enter(tab, "Tolerance", "23")
   expect verdict(tab) == "The signals arrive together"
-  expect row(tab, 5)[6] == "4.65 mm short, but in time"
-  expect findings(tab) == ["DQ4 has no room for its last 4.65 mm."]
+  expect row(tab, 5)[6] == "3.69 mm short, but in time"
+  expect findings(tab) == ["DQ4 has no room for its last 3.69 mm."]
   steps.enter(tab, "Signal delay", "7")
-  expect verdict(tab) == "The signals arrive apart" and row(tab, 5)[5] == "32.5 ps"
+  expect verdict(tab) == "The signals arrive apart" and row(tab, 5)[5] == "25.9 ps"
 }
 
 test "raising the clearance shows which routes no longer keep it" {

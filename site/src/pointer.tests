@@ -58,9 +58,21 @@ test "a trace that's dragged across a part is flagged until it's dragged off" {
   expect verdict(tab) == "The signals arrive together" and tab.count(css(".part.hit")) == 0
 }
 
-test "moving DQ3 away lets DQ4 catch up, as the brief says" {
+test "DQ0 can be dragged under 50 mm with every trace matched, as the brief says" {
   tab = open_board("Memory bus")
-  expect tab.texts(css(".tag")) == ["−4.65 mm"]
+  expect tab.is_visible("Shorten DQ0 to under 50 mm, and keep every trace matched.")
+  steps.drag(tab, (11.5, 4.0), (14.6, 4.3))
+  steps.drag(tab, (13.5, 2.0), (24.3, 3.1))
+  steps.drag(tab, (42.5, 2.0), (40.5, 3.1))
+  steps.drag(tab, (44.5, 4.0), (42.5, 6.5))
+  expect row(tab, 1)[4..] == ["48.28 mm", "0.0 ps", "Longest"]
+  expect findings(tab) == ["Every trace is as long as the longest, and keeps the clearance."]
+}
+
+test "when folds are too wide for the capacitors' gaps, moving DQ3 away lets DQ4 catch up" {
+  tab = open_board("Memory bus")
+  steps.enter(tab, "Fold spacing", "0.52")
+  expect tab.texts(css(".tag")) == ["−3.69 mm"]
   steps.drag(tab, (11.8, 20.3), (11.8, 19.0))
   expect verdict(tab) == "The signals arrive together" and tab.count(css(".tag")) == 0
 }

@@ -16,13 +16,24 @@ test "the table gives each trace's lengths" {
   expect tab.texts(css(".verdict dd")) == ["0.0 ps", "80.3 ps"]
 }
 
+test "the memory bus opens with every trace matched" {
+  tab = open_tab("/")
+  expect row(tab, 5) == ["DQ4", "39.03 mm", "15.66 mm", "7", "54.69 mm", "0.0 ps", "Matched"]
+  for number in 2..=6 {
+    expect row(tab, number)[4..] == ["54.69 mm", "0.0 ps", "Matched"]
+  }
+
+  expect tab.texts(css(".verdict h2")) == ["The signals arrive together"]
+  expect tab.texts(css(".verdict dd")) == ["0.0 ps", "93.9 ps"]
+}
+
 test "a trace without room is reported with its missing length" {
   tab = open_tab("/")
+  tab.click("Tight squeeze")
 
-  // DQ4 is routed 39.03 mm and DQ0 54.69 mm. Each missing millimeter is 6 ps.
-  expect row(tab, 5)
-    == ["DQ4", "39.03 mm", "11.01 mm", "29", "50.04 mm", "27.9 ps", "4.65 mm short"]
+  // TX1 is routed 38.20 mm and TX3 52.34 mm. Each missing millimeter is 6 ps.
+  expect row(tab, 2) == ["TX1", "38.20 mm", "3.56 mm", "2", "41.76 mm", "63.5 ps", "10.58 mm short"]
   expect tab.texts(css(".verdict h2")) == ["The signals arrive apart"]
-  expect tab.texts(css(".verdict dd")) == ["27.9 ps", "93.9 ps"]
-  expect tab.texts(css(".findings li")) == ["DQ4 has no room for its last 4.65 mm."]
+  expect tab.texts(css(".verdict dd")) == ["63.5 ps", "84.9 ps"]
+  expect tab.texts(css(".findings li")) == ["TX1 has no room for its last 10.58 mm."]
 }

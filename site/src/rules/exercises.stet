@@ -5,7 +5,7 @@ import ./point { at }
 
 pub table Exercise | title: Str      | brief: Str {
   first_steps      | "First steps"   | "Pull CLK longer, and watch the other two fold to keep up."
-  memory_bus       | "Memory bus"    | "Help DQ4 catch up: move DQ3 away from it, or shorten DQ0."
+  memory_bus       | "Memory bus"    | "Shorten DQ0 to under 50 mm, and keep every trace matched."
   tight_squeeze    | "Tight squeeze" | "Make room for TX1 to fold, by moving its neighbors out of the way."
 }
 

@@ -14,7 +14,7 @@ test "no board starts with a clash" (exercise: Exercise) {
 
 test "each board starts as its brief says" {
   expect late_traces(first_steps()) == []
-  expect late_traces(memory_bus()) == ["DQ4"]
+  expect late_traces(memory_bus()) == [] and memory_bus().traces[0].length() > point.mm(50.0)
   expect late_traces(tight_squeeze()) == ["TX1"]
 }
 
@@ -27,9 +27,11 @@ test "the tight squeeze can be solved as its brief says" {
   expect late_traces(board) == [] and clashes.find(board, Limits {}) == []
 }
 
-test "shortening DQ0 lets DQ4 catch up" {
+test "the memory bus can be solved as its brief says" {
   var board = memory_bus()
   route(edit board, 0, [(10.5, 13.0), (14.6, 4.3), (24.3, 3.1), (40.5, 3.1), (45.5, 11.0)])
+  expect board.longest_route() < point.mm(50.0)
+  expect timing.measure(tuner.tune(board, Limits {})).readings.all(it => it.has_caught_up())
   expect late_traces(board) == [] and clashes.find(board, Limits {}) == []
 }
 

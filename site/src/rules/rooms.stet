@@ -6,23 +6,25 @@ import ./point { mm }
 import ./shape { Shape, is_clear }
 
 // A fold that's lower than this adds next to nothing, so less room than this counts as none.
-const least_height = F64(mm(0.15))
+pub const least_height = F64(mm(0.15))
 
 // The height of a room is found to within this.
-const precision = F64(mm(0.002))
+pub const precision = F64(mm(0.002))
 
-// `position` counts the slots of a segment from its middle, in half slots.
-pub data Room { slot: Slot, position: Int, side: Side, height: F64 }
+// `offset` is how far the slot is past the middle of its segment.
+pub data Room { slot: Slot, offset: F64, side: Side, height: F64 }
 
 // The most that a fold here could add to its trace.
 pub fn Room.capacity(self) -> F64 { fold.added_length(@slot.radius, @height) }
 
 // Whether folds in the two rooms would be neighbors in one meander.
 pub fn Room.follows(self, other: Room) -> Bool {
-  @slot.shares_segment_with(other.slot) and @side == other.side and @position == other.position + 2
+  @slot.shares_segment_with(other.slot)
+    and @side == other.side
+    and (@offset - other.offset).is_near(4.0 * @slot.radius, 1.0)
 }
 
-// The rooms along a trace, in order. Each is on the side of the trace that has more height.
+// Evenly spaced rooms along a trace, in order.
 pub fn survey(layout: Layout, trace: Size) -> List<Room> {
   var rooms = List<Room>()
   for segment in 0..layout.routes[trace].segment_count() {
@@ -32,11 +34,20 @@ pub fn survey(layout: Layout, trace: Size) -> List<Room> {
   rooms
 }
 
+// As many slots as fit end to end, in the middle of the segment.
 fn survey_segment(layout: Layout, trace: Size, segment: Size) -> List<Room> {
-  slots = slots_on(layout, trace, segment)
-  obstacles = obstacles_near(layout, trace, segment)
-  lefts = slots.map(slot => height_at(slot, :left, obstacles, layout.limits))
-  rights = slots.map(slot => height_at(slot, :right, obstacles, layout.limits))
+  middle = middle_slot(layout, trace, segment)
+  count =
+    (usable_length(layout, trace, segment) / (4.0 * middle.radius)).floor().to_int_clamped(low: 0)
+  offsets = List.filled_by(count, i => F64(2 * i + 1 - count) * 2.0 * middle.radius)
+  survey_at(middle, offsets, obstacles_near(layout, trace, segment), layout.limits)
+}
+
+// The rooms at these offsets from a segment's middle. Each is on the side that has more height.
+pub fn survey_at(middle: Slot, offsets: [F64], obstacles: [Shape], limits: Limits) -> List<Room> {
+  slots = offsets.map(offset => Slot { ..middle, middle: middle.middle + middle.forward * offset })
+  lefts = slots.map(slot => height_at(slot, :left, obstacles, limits))
+  rights = slots.map(slot => height_at(slot, :right, obstacles, limits))
 
   // A tie goes to the side that's roomier overall, which keeps a meander on one side.
   lean = if lefts.sum() >= rights.sum() { precision } else { -precision }
@@ -44,30 +55,34 @@ fn survey_segment(layout: Layout, trace: Size, segment: Size) -> List<Room> {
   for i, slot in slots {
     side: Side = if lefts[i] + lean > rights[i] { :left } else { :right }
     height = if side == :left { lefts[i] } else { rights[i] }
-    if height > 0.0 {
-      rooms.push(Room { slot, position: 2 * i + 1 - slots.size, side, height })
-    }
+    if height > 0.0 { rooms.push(Room { slot, offset: offsets[i], side, height }) }
   }
 
   rooms
 }
 
-// As many slots as fit end to end, in the middle of the segment and clear of its bends.
-fn slots_on(layout: Layout, trace: Size, segment: Size) -> List<Slot> {
+pub fn middle_slot(layout: Layout, trace: Size, segment: Size) -> Slot {
   route = layout.routes[trace]
   (from, to) = (route.corner(segment).vector(), route.corner(segment + 1).vector())
   (radius, trace_radius) = (F64(layout.limits.fold_radius_nm()), layout.limits.trace_radius_nm())
-  margin = F64(2 * trace_radius + layout.limits.clearance_nm()) + precision
-  count = (((to - from).length() - 2.0 * margin) / (4.0 * radius)).floor().to_int_clamped(low: 0)
-  forward = (to - from).unit()
-  List.filled_by(count, i => {
-    middle = (from + to) / 2.0 + forward * (F64(2 * i + 1 - count) * 2.0 * radius)
-    Slot { trace, segment, middle, forward, radius, trace_radius }
-  })
+  Slot {
+    trace,
+    segment,
+    middle: (from + to) / 2.0,
+    forward: (to - from).unit(),
+    radius,
+    trace_radius,
+  }
+}
+
+// How much of a segment is clear of its bends. It's negative for a very short one.
+pub fn usable_length(layout: Layout, trace: Size, segment: Size) -> F64 {
+  margin = F64(2 * layout.limits.trace_radius_nm() + layout.limits.clearance_nm()) + precision
+  layout.routes[trace].segment_length(segment) - 2.0 * margin
 }
 
 // Everything that's within reach of the highest folds that a segment could have.
-fn obstacles_near(layout: Layout, trace: Size, segment: Size) -> List<Shape> {
+pub fn obstacles_near(layout: Layout, trace: Size, segment: Size) -> List<Shape> {
   (radius, clearance) = (layout.limits.trace_radius_nm(), layout.limits.clearance_nm())
   reach = layout.routes[trace].copper(segment, radius + layout.limits.fold_height_nm())
   var near = List<Shape>()

@@ -29,7 +29,10 @@ fn walled_in(
 
   keep_out = F64(limits.trace_radius_nm() + limits.clearance_nm())
   (near, gap) = (keep_out + F64(headroom + 1) * 1000.0, F64(offset) * 1000.0)
-  half_gap = F64(limits.fold_radius_nm()) + keep_out + 0.05e6
+
+  // The wall's corners have to clear the legs, and the straight slopes of the foot's outline.
+  radius = F64(limits.fold_radius_nm())
+  half_gap = max(radius + keep_out, 2.0 * radius + (2.0).sqrt() * keep_out - near) + 0.05e6
   for (from, to, toward) in [
     (-11e6, gap - half_gap, out),
     (gap + half_gap, 11e6, out),

@@ -3,6 +3,7 @@ import ./board { Board }
 import ./fold { Fold }
 import ./layout { Layout }
 import ./limits { Limits }
+import ./packing
 import ./point { mm }
 import ./rooms { Room }
 
@@ -43,20 +44,78 @@ fn tune_in_order(board: Board, limits: Limits, order: [Size]) -> Layout {
   layout
 }
 
-// Adds one meander after another, each in the best run of rooms that's left.
+// Evenly spaced folds are tidier, and stay still during a drag, so they're used if they're enough.
 fn catch_up(edit layout: Layout, trace: Size, missing: F64) {
   claim identical(layout.board, old layout.board) and layout.limits == old layout.limits
 
   if missing <= negligible { return }
-  var needed = missing, free = rooms.survey(layout, trace)
-  while needed > negligible and not free.is_empty() {
-    (start, end) = best_run(free, needed)
-    for proposed in meander(rooms.resurvey(layout, free[start..end]), needed) {
-      if layout.add(proposed) { needed -= proposed.added_length() }
-    }
+  if with_even_meanders(layout, trace, missing) is some(tidy) {
+    layout = tidy
+  } else {
+    add_packed_folds(edit layout, trace, missing)
+  }
+}
 
+// Adds one meander after another, each in the best run of rooms that's left. It's none if the trace
+// would still be short.
+fn with_even_meanders(before: Layout, trace: Size, missing: F64) -> Layout? {
+  claim if result is some(after) {
+    identical(after.board, before.board) and after.limits == before.limits
+  }
+
+  var free = rooms.survey(before, trace)
+  if missing - free.sum(room => room.capacity()) > negligible { return none }
+  var layout = copy before, needed = missing
+  while needed > negligible {
+    if free.is_empty() { return none }
+    (start, end) = best_run(free, needed)
+    needed -= add_meander(edit layout, rooms.resurvey(layout, free[start..end]), needed)
     free.remove_range(start, end)
   }
+
+  layout
+}
+
+// Fills one segment after another, from the longest. If a segment has more room than is needed,
+// its lowest rooms are left empty.
+fn add_packed_folds(edit layout: Layout, trace: Size, missing: F64) {
+  claim identical(layout.board, old layout.board) and layout.limits == old layout.limits
+
+  var needed = missing
+  route = layout.routes[trace]
+  segments = List.filled_by(route.segment_count(), index => Size(index))
+  for segment in segments.sorted_by(index => -point.rounded(route.segment_length(index))) {
+    if needed <= negligible { return }
+    needed -= add_meander(
+      edit layout,
+      highest_rooms(packing.pack(layout, trace, segment), needed),
+      needed,
+    )
+  }
+}
+
+// As few of the rooms as have enough capacity, or else all of them.
+fn highest_rooms(free: [Room], needed: F64) -> List<Room> {
+  var chosen = List<Room>(), capacity = 0.0
+  for room in free.sorted_by(room => -point.rounded(room.height)) {
+    if capacity >= needed { break }
+    chosen.push(room)
+    capacity += room.capacity()
+  }
+
+  chosen
+}
+
+// Returns the length that was added.
+fn add_meander(edit layout: Layout, run: [Room], needed: F64) -> F64 {
+  claim identical(layout.board, old layout.board) and layout.limits == old layout.limits
+
+  var added = 0.0
+  for proposed in meander(run, needed) {
+    if layout.add(proposed) { added += proposed.added_length() }
+  }
+
+  added
 }
 
 // Of the runs of neighboring rooms, the best leaves the least missing. Then it has the fewest
@@ -65,7 +124,7 @@ fn best_run(free: [Room], needed: F64) -> (Size, Size) {
   runs = List.filled_by(free.size, start => (start, end_of_run(free, start, needed)))
   best = runs.min_by(((start, end)) => {
     capacity = free[start..end].sum(room => room.capacity())
-    off_center = (free[start].position + free[end - 1].position).abs()
+    off_center = point.rounded(free[start].offset + free[end - 1].offset).abs()
     (point.rounded(max(needed - capacity, 0.0)), end - start, -point.rounded(capacity), off_center)
   })
 

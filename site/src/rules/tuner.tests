@@ -77,10 +77,11 @@ test "the two arms of a U share the room between them" {
   board.add_block("above", :chip, (9.0, 8.5), (12.0, 2.0))
   board.add_block("below", :chip, (9.0, 14.5), (12.0, 2.0))
 
-  // One arm's folds are 1.6 mm high, which leaves 0.85 mm of the 3 mm for the other's.
+  // One arm's folds are 1.6 mm high. That leaves 0.85 mm of the 3 mm straight across from them, but
+  // 1.02 mm between two crests, and more past the last one.
   folds = tune(board, Limits {}).folds_of(0).filter(it => it.slot.segment != 1)
   expect folds.map(it => (it.height / 1e6).round_to(2)).sorted_by(height => point.mm(height))
-    == List.filled(4, 0.85) + List.filled(4, 1.6)
+    == List.filled(3, 1.02) + [1.43] + List.filled(4, 1.6)
 }
 
 fn is_on_route(place: Vector, trace: Trace) -> Bool {
@@ -164,6 +165,25 @@ test "on any board, a trace grows by what its folds add, and never past the long
     expect F64(length - trace.length()).is_near(folds.sum(it => it.added_length()), 1000.0)
     expect length <= layout.board.longest_route() + 1000
     expect folds.all(fold => 0.0 < fold.height <= F64(limits.fold_height.units) * 1000.0)
+  }
+}
+
+test "on any board, folds keep the fold spacing, and a path never runs backward between them" (
+  routes: (Bends, Bends, Bends),
+  vias: Vias,
+  limits: Limits,
+) {
+  set_time_limit(300s)
+  layout = tune(tangle([routes.0, routes.1, routes.2], vias), limits)
+  least = (limits.get(:trace_width) + limits.get(:fold_gap)) * 1e6 - 5.0
+  for index in 0..3 {
+    folds = layout.folds_of(index)
+    for i in 1..folds.size {
+      (before, after) = (folds[i - 1], folds[i])
+      if not before.slot.shares_segment_with(after.slot) { continue }
+      expect (after.rise.to.vector() - before.fall.from.vector()).dot(after.slot.forward) >= least
+      expect (after.rise.from.vector() - before.fall.to.vector()).dot(after.slot.forward) >= -5.0
+    }
   }
 }
 
