@@ -26,14 +26,16 @@ Routes and limits are kept in the browser. Changes to routes can be undone.
 **Meanders never move a trace's ends.** It's proved that a finished trace is one unbroken run of
 lines and arcs between the two points that its board gives it, whatever bends were saved.
 
-**Meanders never break the clearance.** Each fold has an outline round its copper. It's proved that
-every point of that outline is at least the clearance away from every part and pad, the board's
-edge, every other trace, the other segments of its own trace, and the folds on any other segment.
-Folds on one segment are joined at their feet, so there it's proved for the rest of them. This holds
-because every fold is checked as it's added, and left out if it fails. Two links are only tested:
-that a fold's lines and arcs are inside its outline, and that the lines between folds stay on the
-drawn route. Those tests allow up to 5 nanometers for rounding. Others measure the finished copper
-itself, on generated boards and limits.
+**Meanders never break the clearance.** Each fold grows from a straight stretch, which runs from one
+turn of its trace to the next, and has an outline round its copper. It's proved that every point of
+that outline is at least the clearance away from every part and pad, the board's edge, every other
+trace, whatever of its own trace doesn't lie on that stretch, and the folds on any other stretch.
+That goes for the routes as they were drawn, with all their bends. Folds on one stretch are joined
+at their feet, so there it's proved for the rest of them. This holds because every fold is checked
+as it's added, and left out if it fails. Two links are only tested: that a fold's lines and arcs are
+inside its outline, and that the lines between folds stay on the drawn route. Those tests allow up
+to 5 nanometers for rounding. Others measure the finished copper itself, on generated boards and
+limits.
 
 **A meander has a whole number of folds.** It's proved that a trace's arcs are exactly those of its
 folds, three for each. A fold is a rise, a crest and a fall, and it's tested that it leaves and

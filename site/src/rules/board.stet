@@ -1,7 +1,7 @@
 // A circuit board: parts that stay where they are, and traces whose bends can be moved.
 import ./limits { Limits }
 import ./point { Distance, Point, Vector, at, mm }
-import ./shape { Shape, are_apart, is_clear }
+import ./shape { Shape, are_apart, is_clear, lies_on }
 
 pub const width = mm(56.0)
 pub const height = mm(30.0)
@@ -54,16 +54,40 @@ pub fn Trace.length(self) -> Int {
   point.rounded(length)
 }
 
+// This trace has the other's ends, and each of the other's segments lies on one of its own.
+pub spec fn Trace.takes_in(self, drawn: Trace) -> Bool {
+  @from == drawn.from
+    and @to == drawn.to
+    and (every segment in 0..drawn.segment_count() {
+      any own in 0..@segment_count() { drawn.runs_along(segment, @corner(own), @corner(own + 1)) }
+    })
+}
+
+pub spec fn Trace.runs_along(self, segment: Int, from: Point, to: Point) -> Bool {
+  lies_on(@corner(segment), from, to) and lies_on(@corner(segment + 1), from, to)
+}
+
 // The same copper, without the bends at which it goes exactly straight on.
 pub fn Trace.straightened(self) -> Trace {
-  var turns = List<Bend>(), last_turn = @from
+  claim result.takes_in(self)
+
+  var route = Trace { ..self, bends: [] }
   for index, bend in @bends {
-    if shape.is_between(last_turn, bend, @corner(index + 2)) { continue }
-    turns.push(bend)
-    last_turn = bend
+    // Each segment so far lies on a finished stretch, or on the one that has got as far as this
+    // bend.
+    invariant route.from == @from and route.to == @to
+    invariant every segment in 0..=index {
+      @runs_along(segment, route.corner(route.bends.size), @corner(index + 1))
+        or (any own in 0..route.bends.size {
+          @runs_along(segment, route.corner(own), route.corner(own + 1))
+        })
+    }
+
+    last_turn = route.corner(route.bends.size)
+    if not shape.is_between(last_turn, bend, @corner(index + 2)) { route.bends.push(bend) }
   }
 
-  Trace { ..self, bends: turns }
+  route
 }
 
 // Adds a bend on the grid, about halfway along a segment.
@@ -92,6 +116,48 @@ pub spec fn Trace.is_apart_from(self, shape: Shape, limits: Limits, except: Int?
   every segment in 0..@segment_count() {
     segment == except
       or are_apart(shape, @copper(segment, limits.trace_radius_nm()), limits.clearance_nm())
+  }
+}
+
+// The same, apart from all the segments that lie on one segment of the straightened `route`.
+pub spec fn Trace.is_apart_except_along(
+  self,
+  shape: Shape,
+  limits: Limits,
+  route: Trace,
+  except: Int?,
+) -> Bool {
+  every segment in 0..@segment_count() {
+    (any own in 0..route.segment_count() {
+      own == except and @runs_along(segment, route.corner(own), route.corner(own + 1))
+    }) or are_apart(shape, @copper(segment, limits.trace_radius_nm()), limits.clearance_nm())
+  }
+}
+
+// So it's enough to check a shape against the straightened trace.
+pub proof fn apart_as_drawn(
+  drawn: Trace,
+  route: Trace,
+  outline: Shape,
+  limits: Limits,
+  except: Int?,
+) {
+  require route.takes_in(drawn)
+  claim if route.is_apart_from(outline, limits, except) {
+    drawn.is_apart_except_along(outline, limits, route, except)
+  }
+
+  spec radius = limits.trace_radius_nm()
+  spec gap = limits.clearance_nm()
+  prove every segment in 0..drawn.segment_count() {
+    every own in 0..route.segment_count() {
+      if drawn.runs_along(segment, route.corner(own), route.corner(own + 1))
+          and are_apart(outline, route.copper(own, radius), gap) {
+        are_apart(outline, drawn.copper(segment, radius), gap)
+      }
+    }
+  } by {
+    shape.apart_from_piece(outline, route.copper(own, radius), drawn.copper(segment, radius), gap)
   }
 }
 

@@ -14,24 +14,41 @@ pub type Layout {
   pub readonly limits: Limits,
   pub readonly folds: List<Fold>,
 }
+  // Straightening loses none of the copper that was drawn.
+  claim @routes.size == @board.traces.size
+  claim every index, route in @routes { route.takes_in(@board.traces[index]) }
   // No fold is nearer than the clearance to a part, the board's edge or a trace.
-  claim every fold in @folds { fits_board(fold, @board, @limits) }
+  claim every fold in @folds { fits_board(fold, @board, @routes, @limits) }
   // Nor is it nearer than that to another fold.
   claim every later in 0..@folds.size {
     every earlier in 0..later { are_folds_apart(@folds[later], @folds[earlier], @limits) }
   }
 
-spec fn fits_board(fold: Fold, board: Board, limits: Limits) -> Bool {
+spec fn fits_board(fold: Fold, board: Board, routes: [Trace], limits: Limits) -> Bool {
   fold.slot.trace_radius == limits.trace_radius_nm()
-    and is_apart_from_board(fold.foot, fold, board, limits)
-    and is_apart_from_board(fold.body, fold, board, limits)
+    and is_apart_from_board(fold.foot, fold, board, routes, limits)
+    and is_apart_from_board(fold.body, fold, board, routes, limits)
 }
 
-// The only copper that a fold may be near is the segment that it grows from.
-spec fn is_apart_from_board(outline: Shape, fold: Fold, board: Board, limits: Limits) -> Bool {
+// The only copper that a fold may be near is the straight stretch that it grows from. That goes for
+// the traces as they were drawn, and as they're finished.
+spec fn is_apart_from_board(
+  outline: Shape,
+  fold: Fold,
+  board: Board,
+  routes: [Trace],
+  limits: Limits,
+) -> Bool {
   (every part in board.parts { are_apart(outline, part.shape, limits.clearance_nm()) })
-    and (every index, trace in board.traces {
-      trace.is_apart_from(outline, limits, own_segment(fold, index))
+    and routes.size == board.traces.size
+    and (every index, route in routes {
+      route.is_apart_from(outline, limits, own_segment(fold, index))
+        and board.traces[index].is_apart_except_along(
+          outline,
+          limits,
+          route,
+          own_segment(fold, index),
+        )
     })
 }
 
@@ -71,7 +88,15 @@ pub fn Layout.add(edit self, fold: Fold) -> Bool {
 }
 
 fn Layout.is_clear_of_board(self, outline: Shape, fold: Fold) -> Bool {
-  claim if result { is_apart_from_board(outline, fold, @board, @limits) }
+  claim if result { is_apart_from_board(outline, fold, @board, @routes, @limits) }
+
+  prove every index, route in @routes {
+    if route.is_apart_from(outline, @limits, own_segment(fold, index)) {
+      @board.traces[index].is_apart_except_along(outline, @limits, route, own_segment(fold, index))
+    }
+  } by {
+    board.apart_as_drawn(@board.traces[index], route, outline, @limits, own_segment(fold, index))
+  }
 
   @board.parts.all(part => is_clear(outline, part.shape, @limits.clearance_nm()))
     and @routes.size.all_below(index => {

@@ -56,6 +56,13 @@ pub spec fn Shape.covers(self, point: Point) -> Bool {
   }
 }
 
+// A point lies on a line if there's no direction in which it lies beyond both of the line's ends.
+pub spec fn lies_on(point: Point, from: Point, to: Point) -> Bool {
+  every heading: Heading {
+    heading.reach(point) <= max(heading.reach(from), heading.reach(to))
+  }
+}
+
 spec fn distance_squared(p: Point, q: Point) -> Int {
   (q.x - p.x) * (q.x - p.x) + (q.y - p.y) * (q.y - p.y)
 }
@@ -73,9 +80,13 @@ pub spec fn are_apart(a: Shape, b: Shape, gap: Distance) -> Bool {
 
 // Whether a place is exactly on the line from `from` to `to`, which includes its ends.
 pub fn is_between(from: Point, place: Point, to: Point) -> Bool {
+  claim if result { lies_on(place, from, to) }
+
   (x, y) = (place.x - from.x, place.y - from.y)
   (next_x, next_y) = (to.x - place.x, to.y - place.y)
-  x * next_y == y * next_x and x * next_x + y * next_y >= 0
+  if x * next_y != y * next_x or x * next_x + y * next_y < 0 { return false }
+  proof going_straight_on_is_lying_on(from, place, to)
+  true
 }
 
 // On a slant, this may refuse shapes that are clear by less than a ten-thousandth of a millimeter.

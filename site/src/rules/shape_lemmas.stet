@@ -107,3 +107,43 @@ proof fn reach_is_at_most_length(x: Int, y: Int, dx: Int, dy: Int, length: Int) 
   prove (unit * dx - length * x) * (unit * dx - length * x) >= 0
   prove (unit * dy - length * y) * (unit * dy - length * y) >= 0
 }
+
+proof fn going_straight_on_is_lying_on(from: Point, place: Point, to: Point) {
+  require (place.x - from.x) * (to.y - place.y) == (place.y - from.y) * (to.x - place.x)
+  require (place.x - from.x) * (to.x - place.x) + (place.y - from.y) * (to.y - place.y) >= 0
+  claim lies_on(place, from, to)
+
+  prove every heading: Heading {
+    heading.reach(place) <= max(heading.reach(from), heading.reach(to))
+  } by {
+    parallel_steps_agree(
+      heading.x,
+      heading.y,
+      place.x - from.x,
+      place.y - from.y,
+      to.x - place.x,
+      to.y - place.y,
+    )
+  }
+}
+
+// If two steps go the same way, the second doesn't go back in a direction that the first went on
+// in.
+proof fn parallel_steps_agree(x: Int, y: Int, dx: Int, dy: Int, next_dx: Int, next_dy: Int) {
+  require dx * next_dy == dy * next_dx, dx * next_dx + dy * next_dy >= 0
+  claim x * dx + y * dy <= 0 or x * next_dx + y * next_dy >= 0
+
+  prove (x * next_dx + y * next_dy) * (dx * dx + dy * dy)
+    == (x * dx + y * dy) * (dx * next_dx + dy * next_dy)
+}
+
+// What keeps its distance from a stretch of trace keeps it from any piece of that stretch.
+pub proof fn apart_from_piece(other: Shape, whole: Shape, piece: Shape, gap: Distance) {
+  require whole.corners.size == 2, piece.radius == whole.radius, are_apart(other, whole, gap)
+  require every corner in piece.corners { lies_on(corner, whole.corners[0], whole.corners[1]) }
+  claim are_apart(other, piece, gap)
+
+  prove every q: Point {
+    if piece.covers(q) { whole.covers(q) }
+  }
+}
