@@ -132,9 +132,6 @@ proof fn going_straight_on_is_lying_on(from: Point, place: Point, to: Point) {
 proof fn parallel_steps_agree(x: Int, y: Int, dx: Int, dy: Int, next_dx: Int, next_dy: Int) {
   require dx * next_dy == dy * next_dx, dx * next_dx + dy * next_dy >= 0
   claim x * dx + y * dy <= 0 or x * next_dx + y * next_dy >= 0
-
-  prove (x * next_dx + y * next_dy) * (dx * dx + dy * dy)
-    == (x * dx + y * dy) * (dx * next_dx + dy * next_dy)
 }
 
 // What keeps its distance from a stretch of trace keeps it from any piece of that stretch.
