@@ -69,12 +69,13 @@ That isn't the best possible packing, and "no room" can still miss:
 - **Room that other folds took first,** on another trace or another stretch of the same one. Two
   orders of the traces are tried, and folds aren't moved aside afterward.
 - **Room for less than a whole place.** Even a low ripple takes as much of its stretch as a full
-  fold, which is twice the fold spacing and the trace width, and stays a trace width and a clearance
-  from each turn. With the defaults, a stretch under 2.3 mm gets nothing. No fold goes round a turn,
-  however slight, and room under 0.15 mm high doesn't count.
+  fold, and stays a trace width and a clearance from each turn. With the defaults that's 1.2 mm and
+  0.55 mm, so a stretch of 2.3 mm gets nothing. No fold goes round a turn, however slight, and room
+  under 0.15 mm high doesn't count.
 - **A gap whose corners are very near the trace.** It's the fold's outline that has to fit, and that
-  cuts straight across the curve at each foot. With the defaults, a gap needs to be up to 0.1 mm
-  wider if its corners are right at the clearance. Wider fold spacings need more.
+  cuts straight across the curve at each foot. With the defaults, a gap has to be about 0.1 mm
+  wider if its corners are right at the clearance, and no wider once they're 0.06 mm beyond it. The
+  effect grows with the fold spacing.
 
 ## What was decided
 

@@ -73,9 +73,9 @@ pub fn Trace.straightened(self) -> Trace {
 
   var route = Trace { ..self, bends: [] }
   for index, bend in @bends {
-    // Each segment so far lies on a finished stretch, or on the one that has got as far as this
-    // bend.
     invariant route.from == @from and route.to == @to
+
+    // Each segment so far lies on a finished stretch, or on the one that has reached this bend.
     invariant every segment in 0..=index {
       @runs_along(segment, route.corner(route.bends.size), @corner(index + 1))
         or (any own in 0..route.bends.size {

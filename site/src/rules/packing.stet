@@ -44,6 +44,8 @@ fn capacities(ruler: Ruler, middle: Slot, obstacles: [Shape], limits: Limits) ->
   sides = [-right, right].map(out => {
     var side = List.filled(ruler.size(), most)
     outlines = obstacles.map(obstacle => Outline(obstacle, middle.middle, middle.forward, out))
+
+    // The order makes no difference to the answer, but near obstacles save work on those behind.
     for fixed in outlines.sorted_by(outline => outline.nearness()) {
       slide_past(edit side, ruler, feet, fixed, limits)
       slide_past(edit side, ruler, bodies, fixed, limits)

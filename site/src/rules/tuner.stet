@@ -86,11 +86,8 @@ fn add_packed_folds(edit layout: Layout, trace: Size, missing: F64) {
   segments = List.filled_by(route.segment_count(), index => Size(index))
   for segment in segments.sorted_by(index => -point.rounded(route.segment_length(index))) {
     if needed <= negligible { return }
-    needed -= add_meander(
-      edit layout,
-      highest_rooms(packing.pack(layout, trace, segment), needed),
-      needed,
-    )
+    chosen = highest_rooms(packing.pack(layout, trace, segment), needed)
+    needed -= add_meander(edit layout, chosen, needed)
   }
 }
 
