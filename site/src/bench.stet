@@ -2,14 +2,13 @@
 import storage
 import extra/undo
 import ./rules/board { Trace, bend_near }
-import ./rules/clashes
 import ./rules/design { Design }
 import ./rules/drag { Drag, Grip }
 import ./rules/exercises { Exercise }
 import ./rules/layout { Layout }
 import ./rules/limits { Limits, Setting }
 import ./rules/point { Vector }
-import ./rules/timing
+import ./rules/review { Review }
 import ./rules/tuner
 
 pub data Selection { trace: Size, bend: Size? = none }
@@ -29,8 +28,9 @@ pub live limits = @saved_limits.value
 pub live exercise = @design.exercise
 pub live board = shown_design().board()
 pub live layout = if @has_meanders { tuner.tune(@board, @limits) } else { Layout(@board, @limits) }
-pub live measured = timing.measure(@layout)
-pub live found_clashes = clashes.find(@board, @limits)
+pub live reviewed = Review(@layout)
+pub live measured = @reviewed.timing
+pub live found_clashes = @reviewed.clashes
 pub live can_undo = @history.can_undo()
 pub live can_redo = @history.can_redo()
 pub live is_as_given = @board.traces == @exercise.board().traces

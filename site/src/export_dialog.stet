@@ -11,9 +11,7 @@ pub view ExportDialog(on.close) {
   var format = Format.spreadsheet
   live text = formats.write(bench.measured, @format)
   live file_name = "{bench.exercise.name}.{@format.extension}"
-  live short = bench.measured.readings
-    .filter(reading => not reading.has_caught_up())
-    .map(reading => reading.name)
+  live short = bench.measured.short_readings().map(reading => reading.name)
 
   <dialog.Dialog class="export" aria-label="Export" on.close={on.close()}>
     <h2>"Export as lines and arcs"</h2>

@@ -6,23 +6,15 @@ import ./bench
 import ./scope { Scope }
 import ./words
 
-live clashes = words.clash_sentences(bench.found_clashes, bench.board)
-
 pub view Verdict() {
   timing = bench.measured
-  is_in_time = timing.readings.all(reading => timing.is_in_time(reading))
-  is_done = is_in_time and @clashes.is_empty()
+  verdict = bench.reviewed.verdict()
+  is_done = verdict == :together
 
   <section class="verdict" class.done={is_done} aria-label="Verdict">
     <h2 aria-live="polite">
       <Icon name={if is_done { icons.circle_check } else { icons.triangle_alert }}/>
-      if not @clashes.is_empty() {
-        "The routes break the clearance"
-      } else if is_in_time {
-        "The signals arrive together"
-      } else {
-        "The signals arrive apart"
-      }
+      {verdict.heading}
     </h2>
     <dl>
       <div><dt>"First to last"</dt><dd class="skew">{words.time(timing.skew())}</dd></div>
@@ -34,22 +26,19 @@ pub view Verdict() {
 
 // This goes last in its column, so that the controls don't jump about as it grows.
 pub view Findings() {
-  short = bench.measured.readings.filter(reading => not reading.has_caught_up())
-
   <section aria-label="Findings">
     <h2>"Findings"</h2>
     <ul class="findings">
-      for sentence in @clashes { <li class="too-close">{sentence}</li> }
-      for reading in short key reading.name {
-        missing = words.length(reading.missing)
-        if bench.has_meanders {
-          <li>"{reading.name} has no room for its last {missing}."</li>
-        } else {
-          <li>"{reading.name} is {missing} short, with meanders off."</li>
+      for index, finding in bench.reviewed.findings() key index {
+        match finding {
+          :too_close(sentence) => <li class="too-close">{sentence}</li>
+          :short(name, missing) => if bench.has_meanders {
+            <li>"{name} has no room for its last {words.length(missing)}."</li>
+          } else {
+            <li>"{name} is {words.length(missing)} short, with meanders off."</li>
+          }
+          :all_well => <li>"Every trace is as long as the longest, and keeps the clearance."</li>
         }
-      }
-      if @clashes.is_empty() and short.is_empty() {
-        <li>"Every trace is as long as the longest, and keeps the clearance."</li>
       }
     </ul>
   </section>

@@ -10,13 +10,21 @@ pub type Obstacle = part(Size) | trace(Size) | itself
 
 pub data Clash { trace: Size, segment: Int, obstacle: Obstacle }
 
+pub fn Clash.sentence(self, board: Board) -> Text {
+  name = board.traces[@trace].name
+  match @obstacle {
+    :part(index) => "{name} is too close to {board.parts[index].name}."
+    :trace(index) => {
+      (first, second) = (min(index, @trace), max(index, @trace))
+      "{board.traces[first].name} is too close to {board.traces[second].name}."
+    }
+    :itself => "{name} doubles back too close to itself."
+  }
+}
+
 // A clash between two traces is listed for each of them.
 pub fn find(board: Board, limits: Limits) -> List<Clash> {
-  claim if result.is_empty() {
-    every index, trace in board.traces {
-      every segment in 0..trace.segment_count() { is_segment_clear(board, limits, index, segment) }
-    }
-  }
+  claim if result.is_empty() { are_routes_clear(board, limits) }
 
   var clashes = List<Clash>()
   for index, trace in board.traces {
@@ -30,8 +38,14 @@ pub fn find(board: Board, limits: Limits) -> List<Clash> {
   clashes
 }
 
+pub spec fn are_routes_clear(board: Board, limits: Limits) -> Bool {
+  every index, trace in board.traces {
+    every segment in 0..trace.segment_count() { is_segment_clear(board, limits, index, segment) }
+  }
+}
+
 // The segment keeps the clearance from every other trace, and every part but its own pads.
-spec fn is_segment_clear(board: Board, limits: Limits, index: Size, segment: Int) -> Bool {
+pub spec fn is_segment_clear(board: Board, limits: Limits, index: Size, segment: Int) -> Bool {
   require index < board.traces.size
 
   (radius, gap) = (limits.trace_radius_nm(), limits.clearance_nm())

@@ -19,18 +19,21 @@ pub data Reading {
   missing: Int,
 }
 
-pub data Timing { readings: List<Reading>, limits: Limits }
+pub type Timing { pub readonly readings: List<Reading>, pub readonly limits: Limits }
+  // With its missing length, each trace would be exactly as long as the longest.
+  claim every reading in @readings {
+    reading.length == reading.path.length()
+      and (every other in @readings { other.length <= reading.length + reading.missing })
+      and (any other in @readings { other.length == reading.length + reading.missing })
+  }
 
 pub fn measure(layout: Layout) -> Timing {
   claim result.readings.size == layout.board.traces.size and result.limits == layout.limits
 
-  claim every index, reading in result.readings { identical(reading.path, layout.path(index)) }
-
-  // With its missing length, each trace would be exactly as long as the longest.
-  claim every reading in result.readings {
-    reading.length == reading.path.length()
-      and (every other in result.readings { other.length <= reading.length + reading.missing })
-      and (any other in result.readings { other.length == reading.length + reading.missing })
+  claim every index, reading in result.readings {
+    identical(reading.path, layout.path(index))
+      and reading.name == layout.board.traces[index].name
+      and reading.folds == layout.folds.count(fold => fold.slot.trace == index)
   }
 
   var readings = List.filled_by(layout.board.traces.size, index => read(layout, index))
@@ -41,6 +44,8 @@ pub fn measure(layout: Layout) -> Timing {
 
 fn read(layout: Layout, index: Size) -> Reading {
   claim identical(result.path, layout.path(index)) and result.length == result.path.length()
+  claim result.name == layout.board.traces[index].name
+  claim result.folds == layout.folds.count(fold => fold.slot.trace == index)
 
   (trace, path) = (layout.board.traces[index], layout.path(index))
   folds = layout.folds.count(fold => fold.slot.trace == index)
@@ -58,6 +63,28 @@ pub fn Reading.added(self) -> Int { max(@length - @routed, 0) }
 
 pub fn Reading.has_caught_up(self) -> Bool { @missing < too_small_to_show }
 
+// Some trace is at least 0.005 mm longer than this one.
+pub spec fn Timing.is_short(self, reading: Reading) -> Bool {
+  any other in @readings { other.length - reading.length >= 5_000 }
+}
+
+// No signal arrives more than the tolerance after this one. The delay is per million nanometers.
+pub spec fn Timing.is_within_tolerance(self, reading: Reading) -> Bool {
+  every other in @readings {
+    (other.length - reading.length) * @limits.delay.units <= @limits.tolerance.units * 1_000_000
+  }
+}
+
+pub proof fn catching_up_is_not_being_short(timing: Timing) {
+  claim every reading in timing.readings { reading.has_caught_up() == not timing.is_short(reading) }
+}
+
+pub fn Timing.short_readings(self) -> List<Reading> {
+  claim identical(result, @readings.filter(reading => @is_short(reading)))
+
+  @readings.filter(reading => not reading.has_caught_up())
+}
+
 pub fn Timing.longest(self) -> Int { @readings.map(reading => reading.length).max() else 0 }
 
 // How long a signal takes to go this far.
@@ -65,6 +92,10 @@ pub fn Timing.picoseconds(self, nanometers: Int) -> F64 { in_mm(nanometers) * @l
 
 // Whether its signal arrives within the tolerance of the last one.
 pub fn Timing.is_in_time(self, reading: Reading) -> Bool {
+  claim every own in @readings {
+    if identical(own, reading) { result == @is_within_tolerance(reading) }
+  }
+
   reading.missing * @limits.delay.units <= @limits.tolerance.units * point.nanometers_per_mm
 }
 
