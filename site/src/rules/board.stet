@@ -1,7 +1,10 @@
 // A circuit board: parts that stay where they are, and traces whose bends can be moved.
+import ./exact { Place }
 import ./limits { Limits }
 import ./point { Distance, Point, Vector, at, mm }
 import ./shape { Shape, are_apart, is_clear, lies_on }
+
+part board_lemmas
 
 pub const width = mm(56.0)
 pub const height = mm(30.0)
@@ -67,11 +70,29 @@ pub spec fn Trace.runs_along(self, segment: Int, from: Point, to: Point) -> Bool
   lies_on(@corner(segment), from, to) and lies_on(@corner(segment + 1), from, to)
 }
 
+pub spec fn Trace.runs_beside(self, place: Place, reach: Distance) -> Bool {
+  any segment in 0..@segment_count() {
+    place.is_beside(@corner(segment), @corner(segment + 1), reach)
+  }
+}
+
+// Whatever is on this trace's center line is on the other's, and so is whatever is near it.
+pub spec fn Trace.adds_nothing_to(self, drawn: Trace) -> Bool {
+  opaque
+
+  every place: Place {
+    every reach: Distance {
+      if @runs_beside(place, reach) { drawn.runs_beside(place, reach) }
+    }
+  }
+}
+
 // The same copper, without the bends at which it goes exactly straight on.
 pub fn Trace.straightened(self) -> Trace {
-  claim result.takes_in(self)
+  claim result.takes_in(self) and result.adds_nothing_to(self)
 
   var route = Trace { ..self, bends: [] }
+  proof includes_its_segment(self, 0)
   for index, bend in @bends {
     invariant route.from == @from and route.to == @to
 
@@ -83,7 +104,15 @@ pub fn Trace.straightened(self) -> Trace {
         })
     }
 
+    // And those stretches are made of nothing but segments.
+    invariant @includes_line(route.corner(route.bends.size), @corner(index + 1))
+    invariant every own in 0..route.bends.size {
+      @includes_line(route.corner(own), route.corner(own + 1))
+    }
+
     last_turn = route.corner(route.bends.size)
+    proof includes_its_segment(self, index + 1)
+    proof includes_both_parts(self, last_turn, bend, @corner(index + 2))
     if not shape.is_between(last_turn, bend, @corner(index + 2)) { route.bends.push(bend) }
   }
 
@@ -131,33 +160,6 @@ pub spec fn Trace.is_apart_except_along(
     (any own in 0..route.segment_count() {
       own == except and @runs_along(segment, route.corner(own), route.corner(own + 1))
     }) or are_apart(shape, @copper(segment, limits.trace_radius_nm()), limits.clearance_nm())
-  }
-}
-
-// So it's enough to check a shape against the straightened trace.
-pub proof fn apart_as_drawn(
-  drawn: Trace,
-  route: Trace,
-  outline: Shape,
-  limits: Limits,
-  except: Int?,
-) {
-  require route.takes_in(drawn)
-  claim if route.is_apart_from(outline, limits, except) {
-    drawn.is_apart_except_along(outline, limits, route, except)
-  }
-
-  spec radius = limits.trace_radius_nm()
-  spec gap = limits.clearance_nm()
-  prove every segment in 0..drawn.segment_count() {
-    every own in 0..route.segment_count() {
-      if drawn.runs_along(segment, route.corner(own), route.corner(own + 1))
-          and are_apart(outline, route.copper(own, radius), gap) {
-        are_apart(outline, drawn.copper(segment, radius), gap)
-      }
-    }
-  } by {
-    shape.apart_from_piece(outline, route.copper(own, radius), drawn.copper(segment, radius), gap)
   }
 }
 

@@ -14,9 +14,10 @@ pub type Layout {
   pub readonly limits: Limits,
   pub readonly folds: List<Fold>,
 }
-  // Straightening loses none of the copper that was drawn.
+  // Straightening loses none of the copper that was drawn, and adds none.
   claim @routes.size == @board.traces.size
   claim every index, route in @routes { route.takes_in(@board.traces[index]) }
+  claim every index, route in @routes { route.adds_nothing_to(@board.traces[index]) }
   // No fold is nearer than the clearance to a part, the board's edge or a trace.
   claim every fold in @folds { fits_board(fold, @board, @routes, @limits) }
   // Nor is it nearer than that to another fold.

@@ -3,6 +3,7 @@
 // Floating-point code proposes a direction in which the two lie apart, and a small check in whole
 // numbers decides. So a slip in the first can refuse shapes that are clear, but can't pass shapes
 // that are too close.
+import ./exact
 import ./point { Distance, Point, Vector }
 
 part shape_lemmas
@@ -80,6 +81,7 @@ pub spec fn are_apart(a: Shape, b: Shape, gap: Distance) -> Bool {
 
 // Whether a place is exactly on the line from `from` to `to`, which includes its ends.
 pub fn is_between(from: Point, place: Point, to: Point) -> Bool {
+  claim result == exact.is_straight(from, place, to)
   claim if result { lies_on(place, from, to) }
 
   (x, y) = (place.x - from.x, place.y - from.y)

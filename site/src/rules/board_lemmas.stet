@@ -1,0 +1,59 @@
+// Why a straightened trace can stand in for the one that was drawn. None of it runs.
+part of board
+
+// So it's enough to check a shape against the straightened trace.
+pub proof fn apart_as_drawn(
+  drawn: Trace,
+  route: Trace,
+  outline: Shape,
+  limits: Limits,
+  except: Int?,
+) {
+  require route.takes_in(drawn)
+  claim if route.is_apart_from(outline, limits, except) {
+    drawn.is_apart_except_along(outline, limits, route, except)
+  }
+
+  spec radius = limits.trace_radius_nm()
+  spec gap = limits.clearance_nm()
+  prove every segment in 0..drawn.segment_count() {
+    every own in 0..route.segment_count() {
+      if drawn.runs_along(segment, route.corner(own), route.corner(own + 1))
+          and are_apart(outline, route.copper(own, radius), gap) {
+        are_apart(outline, drawn.copper(segment, radius), gap)
+      }
+    }
+  } by {
+    shape.apart_from_piece(outline, route.copper(own, radius), drawn.copper(segment, radius), gap)
+  }
+}
+
+spec fn Trace.includes_line(self, from: Point, to: Point) -> Bool {
+  opaque
+
+  every place: Place {
+    every reach: Distance {
+      if place.is_beside(from, to, reach) { @runs_beside(place, reach) }
+    }
+  }
+}
+
+proof fn includes_its_segment(drawn: Trace, segment: Int) {
+  require 0 <= segment < drawn.segment_count()
+  claim drawn.includes_line(drawn.corner(segment), drawn.corner(segment + 1))
+}
+
+proof fn includes_both_parts(drawn: Trace, from: Point, bend: Point, to: Point) {
+  require drawn.includes_line(from, bend), drawn.includes_line(bend, to)
+  claim if exact.is_straight(from, bend, to) { drawn.includes_line(from, to) }
+
+  prove every place: Place {
+    every reach: Distance {
+      if exact.is_straight(from, bend, to) and place.is_beside(from, to, reach) {
+        drawn.runs_beside(place, reach)
+      }
+    }
+  } by {
+    exact.beside_a_part(place, from, bend, to, reach)
+  }
+}

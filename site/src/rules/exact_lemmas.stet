@@ -1,0 +1,80 @@
+// The facts about lines that other proofs use.
+part of exact
+
+// Whatever is beside a line is beside one of the two parts that a straight bend cuts it into.
+pub proof fn beside_a_part(place: Place, from: Point, bend: Point, to: Point, reach: Distance) {
+  require is_straight(from, bend, to), place.is_beside(from, to, reach)
+  claim place.is_beside(from, bend, reach) or place.is_beside(bend, to, reach)
+
+  spec (line, first, second) = (step(from, to), step(from, bend), step(bend, to))
+  spec (way, rest) = (place.seen_from(from), place.seen_from(bend))
+  prove line.squared() == line.dot(first) + line.dot(second)
+  prove line.dot(first) == first.squared() + first.dot(second)
+  prove line.dot(second) == second.squared() + first.dot(second)
+  prove line.dot(first) >= 0 and line.dot(second) >= 0
+  prove line.cross(first) == 0 and line.cross(second) == 0
+  prove line.dot(rest) == line.dot(way) - line.dot(first) * place.parts
+  prove line.cross(rest) == line.cross(way)
+  prove flanks(way, line, place.parts, reach * place.parts)
+  if line.dot(first) > 0 and line.dot(rest) <= 0 or line.dot(second) == 0 {
+    flanks_a_part(way, line, first, place.parts, reach * place.parts)
+  } else {
+    flanks_a_part(rest, line, second, place.parts, reach * place.parts)
+  }
+}
+
+proof fn flanks_a_part(way: Step, line: Step, part: Step, parts: Int, reach: Int) {
+  require line.squared() > 0, line.cross(part) == 0, line.dot(part) > 0
+  require 0 <= line.dot(way) <= line.dot(part) * parts
+  require line.cross(way) * line.cross(way) <= reach * reach * line.squared()
+  claim flanks(way, part, parts, reach)
+
+  measured_along(line, part, way)
+  measured_along(line, part, part)
+  scaled_flanks(
+    line.squared(),
+    line.dot(part),
+    part.squared(),
+    line.dot(way),
+    part.dot(way),
+    line.cross(way),
+    part.cross(way),
+    parts,
+    reach,
+  )
+}
+
+proof fn scaled_flanks(
+  whole: Int,
+  share: Int,
+  part: Int,
+  along: Int,
+  part_along: Int,
+  aside: Int,
+  part_aside: Int,
+  parts: Int,
+  reach: Int,
+) {
+  require whole > 0, share > 0, whole * part == share * share
+  require whole * part_along == share * along, whole * part_aside == share * aside
+  require 0 <= along <= share * parts, aside * aside <= reach * reach * whole
+  claim part > 0 and 0 <= part_along <= part * parts
+  claim part_aside * part_aside <= reach * reach * part
+
+  prove whole * whole * (part_aside * part_aside) == share * share * (aside * aside)
+  prove whole * whole * (reach * reach * part) == share * share * (reach * reach * whole)
+
+  mul_monotonic(aside * aside, reach * reach * whole, share * share)
+  cancel(part_aside * part_aside, reach * reach * part, whole * whole)
+}
+
+proof fn cancel(a: Int, b: Int, factor: Int) {
+  require factor > 0, factor * a <= factor * b
+  claim a <= b
+}
+
+// Two steps' products can be worked out from how each lies against a third.
+pub proof fn measured_along(line: Step, a: Step, b: Step) {
+  claim line.squared() * a.dot(b) == line.dot(a) * line.dot(b) + line.cross(a) * line.cross(b)
+  claim line.squared() * a.cross(b) == line.dot(a) * line.cross(b) - line.cross(a) * line.dot(b)
+}
