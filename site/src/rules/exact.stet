@@ -15,6 +15,15 @@ pub spec fn Step.cross(self, other: Step) -> Int { @x * other.y - @y * other.x }
 
 pub spec fn Step.squared(self) -> Int { @dot(self) }
 
+pub spec fn Step.is_at_most(self, length: Int) -> Bool {
+  length >= 0 and @squared() <= length * length
+}
+
+// This goes at least `least` in the direction of `line`, however long that is.
+pub spec fn Step.goes_along(self, line: Step, least: Int) -> Bool {
+  @dot(line) >= 0 and @dot(line) * @dot(line) >= least * least * line.squared()
+}
+
 // It's x / parts nanometers across, and y / parts down.
 pub spec data Place { x: Int, y: Int, parts: Int } where parts > 0
 
@@ -40,4 +49,21 @@ pub spec fn flanks(way: Step, line: Step, parts: Int, reach: Int) -> Bool {
 // A point at which a line goes exactly straight on.
 pub spec fn is_straight(from: Point, bend: Point, to: Point) -> Bool {
   step(from, bend).cross(step(bend, to)) == 0 and step(from, bend).dot(step(bend, to)) >= 0
+}
+
+// A way to look, with a length that's at least that of its step.
+pub spec data Direction { step: Step, length: Int } where step.is_at_most(length)
+
+// The place is at most `reach` from the convex polygon that has these corners, since there's no
+// direction in which it lies further than that beyond them all.
+pub spec fn Place.is_within(self, reach: Int, corners: [Point]) -> Bool {
+  opaque
+
+  every direction: Direction {
+    any corner in corners { @is_at_most_beyond(corner, direction, reach) }
+  }
+}
+
+pub spec fn Place.is_at_most_beyond(self, corner: Point, direction: Direction, reach: Int) -> Bool {
+  direction.step.dot(@seen_from(corner)) <= direction.length * reach * @parts
 }

@@ -68,7 +68,7 @@ proof fn scaled_flanks(
   cancel(part_aside * part_aside, reach * reach * part, whole * whole)
 }
 
-proof fn cancel(a: Int, b: Int, factor: Int) {
+pub proof fn cancel(a: Int, b: Int, factor: Int) {
   require factor > 0, factor * a <= factor * b
   claim a <= b
 }
@@ -77,4 +77,58 @@ proof fn cancel(a: Int, b: Int, factor: Int) {
 pub proof fn measured_along(line: Step, a: Step, b: Step) {
   claim line.squared() * a.dot(b) == line.dot(a) * line.dot(b) + line.cross(a) * line.cross(b)
   claim line.squared() * a.cross(b) == line.dot(a) * line.cross(b) - line.cross(a) * line.dot(b)
+}
+
+// Cauchy and Schwarz's inequality.
+pub proof fn dot_is_at_most(a: Step, a_length: Int, b: Step, b_length: Int) {
+  require a.is_at_most(a_length), b.is_at_most(b_length)
+  claim -a_length * b_length <= a.dot(b) <= a_length * b_length
+
+  measured_along(a, b, b)
+  product_grows(a.squared(), b.squared(), a_length * a_length, b_length * b_length)
+  root_is_at_most(a.dot(b), a_length * b_length)
+}
+
+pub proof fn root_is_at_most(a: Int, most: Int) {
+  require most >= 0, a * a <= most * most
+  claim -most <= a <= most
+}
+
+// What's beside a line lies no further than that beyond both its ends, in any direction.
+pub proof fn beside_is_between(
+  place: Place,
+  from: Point,
+  to: Point,
+  reach: Distance,
+  direction: Direction,
+) {
+  require place.is_beside(from, to, reach)
+  claim place.is_at_most_beyond(from, direction, reach)
+    or place.is_at_most_beyond(to, direction, reach)
+
+  spec (line, way, look) = (step(from, to), place.seen_from(from), direction.step)
+  spec (whole, most) = (line.squared(), direction.length * reach * place.parts)
+  prove flanks(way, line, place.parts, reach * place.parts)
+  measured_along(line, look, way)
+  sideways_is_at_most(line, look, direction.length, way, reach * place.parts)
+  share_is_at_most(line.dot(look), line.dot(way), whole * place.parts)
+  cancel(look.dot(way), max(line.dot(look), 0) * place.parts + most, whole)
+  prove look.dot(place.seen_from(to)) == look.dot(way) - line.dot(look) * place.parts
+}
+
+proof fn sideways_is_at_most(line: Step, look: Step, length: Int, way: Step, reach: Int) {
+  require look.is_at_most(length), reach >= 0
+  require line.cross(way) * line.cross(way) <= reach * reach * line.squared()
+  claim line.cross(look) * line.cross(way) <= line.squared() * length * reach
+
+  spec (whole, a, b) = (line.squared(), line.cross(look), line.cross(way))
+  measured_along(line, look, look)
+  mul_monotonic(look.squared(), length * length, whole)
+  product_grows(a * a, b * b, length * length * whole, reach * reach * whole)
+  root_is_at_most(a * b, whole * length * reach)
+}
+
+proof fn share_is_at_most(amount: Int, share: Int, whole: Int) {
+  require 0 <= share <= whole
+  claim amount * share <= max(amount, 0) * whole
 }

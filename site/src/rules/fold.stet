@@ -6,7 +6,7 @@
 //
 // Every arc has the same radius, so a low fold is a gentle ripple and never a sharp kink.
 import math { pi }
-import ./path { Arc, Path }
+import ./path { Arc, Path, Piece, line_between }
 import ./point { Distance, Vector }
 import ./shape { Shape }
 
@@ -96,8 +96,37 @@ pub fn Fold.added_length(self) -> F64 { added_length(@slot.radius, @height) }
 
 pub spec fn Fold.arcs(self) -> [Arc] { [@rise, @crest, @fall] }
 
+pub spec fn Fold.pieces(self) -> [Piece] {
+  [Piece.arc(@rise)]
+    + line_between(@rise.to, @crest.from)
+    + [Piece.arc(@crest)]
+    + line_between(@crest.to, @fall.from)
+    + [Piece.arc(@fall)]
+}
+
+pub spec fn Fold.is_inside_outline(self) -> Bool {
+  opaque
+
+  every piece in @pieces() {
+    @foot.encloses(piece, @slot.trace_radius) or @body.encloses(piece, @slot.trace_radius)
+  }
+}
+
+pub fn Fold.fits_outline(self) -> Bool {
+  claim if result { @is_inside_outline() }
+
+  radius = @slot.trace_radius
+  @foot.has_inside(:arc(@rise), radius)
+    and @body.has_inside(:line(from: @rise.to, to: @crest.from), radius)
+    and @body.has_inside(:arc(@crest), radius)
+    and @body.has_inside(:line(from: @crest.to, to: @fall.from), radius)
+    and @foot.has_inside(:arc(@fall), radius)
+}
+
 pub fn Fold.add_to(self, edit path: Path) {
   claim path.start == old path.start and path.arcs() == old path.arcs() + @arcs()
+  claim path.pieces == old path.pieces + line_between(old path.end, @rise.from) + @pieces()
+  claim path.end == @fall.to
 
   path.add_arc(@rise)
   path.add_arc(@crest)

@@ -1,3 +1,4 @@
+import random
 import ./point { at, mm }
 import ./samples { distance_to_shape, place_on, samples_of }
 
@@ -73,3 +74,33 @@ test "a fold has no kinks, and rejoins its trace" (
     expect (end.vector() - fold.slot.middle).dot(fold.slot.forward.turned_right()).abs() < 1.0
   }
 }
+
+test "a fold passes the check of its outline, however it's rounded" (seed: u64) {
+  var rng = random.new(seed)
+  for _ in 0..100 {
+    var slot = slot_at(0, 100 + rng.below(1401))
+    angle = rng.float() * 2.0 * pi
+    slot.forward = Vector { x: angle.cos(), y: angle.sin() }
+    slot.middle += Vector { x: rng.float(), y: rng.float() }
+
+    // The hard heights are the lowest, and those at which the crest is nearly a half turn.
+    for height in [
+      5000.0 + rng.float() * 20_000.0,
+      5000.0 + rng.float() * 5e6,
+      2.0 * slot.radius + 2.0 - rng.float() * 40.0,
+    ] {
+      expect Side.all.all(side => Fold(slot, side, height).fits_outline())
+    }
+  }
+}
+
+test "a fold fails that check if one of its arcs is bent the wrong way, or moved" {
+  for height in [0.3e6, 3e6] {
+    fold = Fold(slot_at(0, 500), :left, height)
+    expect not Fold { ..fold, rise: reversed(fold.rise) }.fits_outline()
+    expect not Fold { ..fold, fall: reversed(fold.fall) }.fits_outline()
+    expect not Fold { ..fold, crest: Fold(fold.slot, :left, height + 20.0).crest }.fits_outline()
+  }
+}
+
+fn reversed(arc: Arc) -> Arc { Arc { ..arc, is_clockwise: not arc.is_clockwise } }

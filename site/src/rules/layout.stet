@@ -18,6 +18,8 @@ pub type Layout {
   claim @routes.size == @board.traces.size
   claim every index, route in @routes { route.takes_in(@board.traces[index]) }
   claim every index, route in @routes { route.adds_nothing_to(@board.traces[index]) }
+  // A fold's lines and arcs are inside its outline, which is what keeps the clearance.
+  claim every fold in @folds { fold.is_inside_outline() }
   // No fold is nearer than the clearance to a part, the board's edge or a trace.
   claim every fold in @folds { fits_board(fold, @board, @routes, @limits) }
   // Nor is it nearer than that to another fold.
@@ -78,7 +80,7 @@ pub fn Layout.add(edit self, fold: Fold) -> Bool {
   claim identical(@board, old @board) and @limits == old @limits
   claim identical(@folds, if result { old @folds + [fold] } else { old @folds })
 
-  if fold.slot.trace_radius != @limits.trace_radius_nm() { return false }
+  if fold.slot.trace_radius != @limits.trace_radius_nm() or not fold.fits_outline() { return false }
   if not @is_clear_of_board(fold.foot, fold) or not @is_clear_of_board(fold.body, fold) {
     return false
   }

@@ -1,5 +1,6 @@
 // The center line of a finished trace, as lines and arcs.
 import math { tau }
+import ./exact { Place, step }
 import ./point { Point }
 
 // It's clockwise as the board is seen from above.
@@ -37,6 +38,58 @@ pub fn Piece.length(self) -> F64 {
   }
 }
 
+// The arc's two ends, in clockwise order.
+pub fn Arc.ends(self) -> (Point, Point) {
+  if @is_clockwise { (@from, @to) } else { (@to, @from) }
+}
+
+// Rounding can leave an arc's ends at slightly different distances from its center, so this takes
+// in every distance between the two.
+pub spec fn Arc.passes_through(self, place: Place) -> Bool {
+  (start, end) = (step(@center, @ends().0), step(@center, @ends().1))
+  (way, scale) = (place.seen_from(@center), place.parts * place.parts)
+  (is_past_start, is_before_end) = (start.cross(way) >= 0, way.cross(end) >= 0)
+  is_under_half_a_turn = start.cross(end) > 0
+  min(start.squared(), end.squared()) * scale <= way.squared()
+    and way.squared() <= max(start.squared(), end.squared()) * scale
+    and (if is_under_half_a_turn {
+      is_past_start and is_before_end
+    } else {
+      is_past_start or is_before_end
+    })
+}
+
+pub spec fn Piece.passes_through(self, place: Place) -> Bool {
+  opaque
+
+  match self {
+    :line(from, to) => place.is_beside(from, to, 0)
+    :arc(arc) => arc.passes_through(place)
+  }
+}
+
+// All of the piece is at most `reach` from the convex polygon that has these corners.
+pub spec fn Piece.is_within(self, reach: Int, corners: [Point]) -> Bool {
+  opaque
+
+  every place: Place {
+    if @passes_through(place) { place.is_within(reach, corners) }
+  }
+}
+
+// The point is within `radius` of the center line, so it's copper if a trace has that radius.
+pub spec fn Piece.has_copper_at(self, point: Point, radius: Int) -> Bool {
+  opaque
+
+  any center: Place {
+    @passes_through(center) and center.seen_from(point).is_at_most(radius * center.parts)
+  }
+}
+
+pub spec fn line_between(from: Point, to: Point) -> [Piece] {
+  if from == to { [] } else { [Piece.line(from, to)] }
+}
+
 // An unbroken run of pieces, each of which starts where the one before it ends.
 pub type Path {
   pub readonly start: Point,
@@ -58,6 +111,7 @@ pub spec fn Path.arcs(self) -> [Arc] {
 
 pub fn Path.line_to(edit self, to: Point) {
   claim @start == old @start and @end == to and @arcs() == old @arcs()
+  claim @pieces == old @pieces + line_between(old @end, to)
 
   if to == @end { return }
   @pieces.push(:line(from: @end, to))
@@ -67,6 +121,7 @@ pub fn Path.line_to(edit self, to: Point) {
 // Goes straight to the start of the arc, and then round it.
 pub fn Path.add_arc(edit self, arc: Arc) {
   claim @start == old @start and @end == arc.to and @arcs() == old @arcs() + [arc]
+  claim @pieces == old @pieces + line_between(old @end, arc.from) + [Piece.arc(arc)]
 
   @line_to(arc.from)
   @pieces.push(:arc(arc))

@@ -12,6 +12,9 @@ const farthest = 1_000_000_000
 pub type Coordinate = Int where -farthest <= it <= farthest
 pub type Distance = Int where 0 <= it <= farthest
 
+// Rounding to Points moves a line or an arc by a few nanometers. The checks allow this many.
+pub const allowance = 10
+
 pub data Point { x: Coordinate, y: Coordinate }
 Point is Json
 

@@ -3,8 +3,10 @@
 // Floating-point code proposes a direction in which the two lie apart, and a small check in whole
 // numbers decides. So a slip in the first can refuse shapes that are clear, but can't pass shapes
 // that are too close.
-import ./exact
-import ./point { Distance, Point, Vector }
+import ./enclosure
+import ./exact { Direction, Place, Step }
+import ./path { Piece }
+import ./point { Distance, Point, Vector, allowance }
 
 part shape_lemmas
 
@@ -55,6 +57,18 @@ pub spec fn Shape.covers(self, point: Point) -> Bool {
       }
     }
   }
+}
+
+// The copper of a piece of trace with this radius is inside the shape, give or take the allowance.
+pub spec fn Shape.encloses(self, piece: Piece, radius: Distance) -> Bool {
+  piece.is_within(@radius - radius + allowance, @corners)
+}
+
+pub fn Shape.has_inside(self, piece: Piece, radius: Distance) -> Bool {
+  claim if result { @encloses(piece, radius) }
+
+  reach = Distance.of(@radius - radius + allowance) else return false
+  enclosure.is_within(piece, reach, @corners)
 }
 
 // A point lies on a line if there's no direction in which it lies beyond both of the line's ends.

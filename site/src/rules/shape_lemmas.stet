@@ -144,3 +144,46 @@ pub proof fn apart_from_piece(other: Shape, whole: Shape, piece: Shape, gap: Dis
     if piece.covers(q) { whole.covers(q) }
   }
 }
+
+// A shape that encloses a piece covers all of its copper, but for the allowance round the edge.
+pub proof fn covers_enclosed_copper(shape: Shape, piece: Piece, radius: Distance, copper: Point) {
+  require shape.encloses(piece, radius), piece.has_copper_at(copper, radius - allowance)
+  claim shape.covers(copper)
+
+  prove every center: Place {
+    if piece.passes_through(center)
+        and center.seen_from(copper).is_at_most((radius - allowance) * center.parts) {
+      shape.covers(copper)
+    }
+  } by {
+    covers_around(shape, center, copper, radius - allowance)
+  }
+}
+
+pub proof fn covers_around(shape: Shape, center: Place, copper: Point, radius: Int) {
+  require center.is_within(shape.radius - radius, shape.corners)
+  require center.seen_from(copper).is_at_most(radius * center.parts)
+  claim shape.covers(copper)
+
+  prove every heading: Heading {
+    if heading.is_direction() {
+      any corner in shape.corners {
+        heading.reach(copper) <= heading.reach(corner) + shape.radius * unit
+      }
+    }
+  } by {
+    spec direction = Direction { step: Step { x: heading.x, y: heading.y }, length: unit }
+    prove any corner in shape.corners {
+      center.is_at_most_beyond(corner, direction, shape.radius - radius)
+    }
+
+    prove every corner in shape.corners {
+      if center.is_at_most_beyond(corner, direction, shape.radius - radius) {
+        heading.reach(copper) <= heading.reach(corner) + shape.radius * unit
+      }
+    } by {
+      exact.dot_is_at_most(direction.step, unit, center.seen_from(copper), radius * center.parts)
+      exact.cancel(heading.reach(copper), heading.reach(corner) + shape.radius * unit, center.parts)
+    }
+  }
+}
