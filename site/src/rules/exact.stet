@@ -27,6 +27,8 @@ pub spec fn Step.goes_along(self, line: Step, least: Int) -> Bool {
 // It's x / parts nanometers across, and y / parts down.
 pub spec data Place { x: Int, y: Int, parts: Int } where parts > 0
 
+pub spec fn place_of(point: Point) -> Place { Place { x: point.x, y: point.y, parts: 1 } }
+
 // The step from a point to this place, counted in the place's parts.
 pub spec fn Place.seen_from(self, origin: Point) -> Step {
   Step { x: @x - origin.x * @parts, y: @y - origin.y * @parts }

@@ -82,9 +82,6 @@ pub fn Slot.shares_segment_with(self, other: Slot) -> Bool {
   @trace == other.trace and @segment == other.segment
 }
 
-// Sorts the slots of a trace from its start to its end.
-pub fn Slot.order(self) -> (Size, Int) { (@segment, point.rounded(@middle.dot(@forward))) }
-
 // How much longer a fold makes its trace.
 pub fn added_length(radius: F64, height: F64) -> F64 {
   if height >= 2.0 * radius { return 2.0 * height + (2.0 * pi - 8.0) * radius }

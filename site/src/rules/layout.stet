@@ -3,8 +3,11 @@
 import ./board { Board, Trace }
 import ./fold { Fold }
 import ./limits { Limits }
-import ./path { Path }
+import ./path { Path, Piece }
 import ./shape { Shape, are_apart, is_clear }
+import ./stretch { Stretch }
+
+part layout_lemmas
 
 pub type Layout {
   pub readonly board: Board,
@@ -18,6 +21,9 @@ pub type Layout {
   claim @routes.size == @board.traces.size
   claim every index, route in @routes { route.takes_in(@board.traces[index]) }
   claim every index, route in @routes { route.adds_nothing_to(@board.traces[index]) }
+  // Each fold sits on the stretch that it names, and those on one stretch come one after another.
+  claim every fold in @folds { is_seated(fold, @routes) }
+  claim are_in_turn(@folds, @routes)
   // A fold's lines and arcs are inside its outline, which is what keeps the clearance.
   claim every fold in @folds { fold.is_inside_outline() }
   // No fold is nearer than the clearance to a part, the board's edge or a trace.
@@ -26,6 +32,26 @@ pub type Layout {
   claim every later in 0..@folds.size {
     every earlier in 0..later { are_folds_apart(@folds[later], @folds[earlier], @limits) }
   }
+
+spec fn is_seated(fold: Fold, routes: [Trace]) -> Bool {
+  fold.slot.trace < routes.size
+    and fold.slot.segment < routes[fold.slot.trace].segment_count()
+    and Stretch(routes[fold.slot.trace], fold.slot.segment).carries(fold)
+}
+
+spec fn are_in_turn(folds: [Fold], routes: [Trace]) -> Bool {
+  every i, a in folds {
+    every j, b in folds { i == j or waits_for(a, b, routes) }
+  }
+}
+
+spec fn waits_for(a: Fold, b: Fold, routes: [Trace]) -> Bool {
+  opaque
+
+  if a.slot.trace < routes.size and a.slot.shares_segment_with(b.slot) {
+    Stretch(routes[a.slot.trace], a.slot.segment).waits_for(a, b)
+  }
+}
 
 spec fn fits_board(fold: Fold, board: Board, routes: [Trace], limits: Limits) -> Bool {
   fold.slot.trace_radius == limits.trace_radius_nm()
@@ -75,12 +101,13 @@ pub fn Layout.new(board: Board, limits: Limits) -> Layout {
   Layout { board, routes: board.traces.map(trace => trace.straightened()), limits, folds: [] }
 }
 
-// Returns false, and changes nothing, if the fold would break the clearance.
+// Returns false, and changes nothing, if the fold would break a rule.
 pub fn Layout.add(edit self, fold: Fold) -> Bool {
   claim identical(@board, old @board) and @limits == old @limits
   claim identical(@folds, if result { old @folds + [fold] } else { old @folds })
 
   if fold.slot.trace_radius != @limits.trace_radius_nm() or not fold.fits_outline() { return false }
+  if not @has_seat_for(fold) { return false }
   if not @is_clear_of_board(fold.foot, fold) or not @is_clear_of_board(fold.body, fold) {
     return false
   }
@@ -88,6 +115,23 @@ pub fn Layout.add(edit self, fold: Fold) -> Bool {
   if not @folds.all(other => are_folds_clear(fold, other, @limits)) { return false }
   @folds.push(fold)
   true
+}
+
+fn Layout.has_seat_for(self, fold: Fold) -> Bool {
+  claim if result { is_seated(fold, @routes) }
+  claim if result {
+    every other in @folds {
+      waits_for(fold, other, @routes) and waits_for(other, fold, @routes)
+    }
+  }
+
+  route = @routes.get(fold.slot.trace) else return false
+  own = Stretch(route, fold.slot.segment)
+  fold.slot.segment < route.segment_count()
+    and own.can_carry(fold)
+    and @folds.all(
+      other => not other.slot.shares_segment_with(fold.slot) or own.are_in_turn(fold, other)
+    )
 }
 
 fn Layout.is_clear_of_board(self, outline: Shape, fold: Fold) -> Bool {
@@ -120,7 +164,67 @@ fn are_folds_clear(a: Fold, b: Fold, limits: Limits) -> Bool {
 
 // A trace's folds, from its start to its end.
 pub fn Layout.folds_of(self, trace: Size) -> List<Fold> {
-  @folds.filter(fold => fold.slot.trace == trace).sorted_by(fold => fold.slot.order())
+  require trace < @routes.size
+  claim is_permutation(result, @folds.filter(fold => fold.slot.trace == trace))
+  claim result.size == @folds.count(fold => fold.slot.trace == trace)
+  claim @are_lined_up(trace, result)
+
+  route = @routes[trace]
+  own = @folds.filter(fold => fold.slot.trace == trace)
+  prove every fold in own { @holds(trace, fold) }
+  prove are_in_turn(own, @routes)
+  sorted = own.sorted_by(
+    fold => (fold.slot.segment, Stretch(route, fold.slot.segment).along(fold.rise.from))
+  )
+  prove every fold in sorted { @holds(trace, fold) }
+  prove are_in_turn(sorted, @routes)
+  sorted
+}
+
+spec fn Layout.holds(self, trace: Size, fold: Fold) -> Bool {
+  opaque
+
+  fold.slot.trace == trace and any own in @folds { identical(own, fold) }
+}
+
+// These are some of a trace's folds, in their order along it.
+spec fn Layout.are_lined_up(self, trace: Size, folds: [Fold]) -> Bool {
+  opaque
+
+  require trace < @routes.size
+
+  (every fold in folds { @holds(trace, fold) })
+    and are_in_turn(folds, @routes)
+    and every later, b in folds {
+      every a in folds[..later] {
+        own = Stretch(@routes[trace], a.slot.segment)
+        a.slot.segment < b.slot.segment
+          or (a.slot.segment == b.slot.segment and own.along(a.rise.from) <= own.along(b.rise.from))
+      }
+    }
+}
+
+// The piece is a line forward along this stretch, or part of a fold that sits on it.
+pub spec fn Layout.belongs_on(self, index: Size, segment: Size, piece: Piece) -> Bool {
+  opaque
+
+  index < @routes.size
+    and (Stretch(@routes[index], segment).leads(piece) or any fold in @folds {
+      fold.slot.trace == index and fold.slot.segment == segment and fold.pieces().has(piece)
+    })
+}
+
+// The pieces follow the first `count` stretches of a route, in order and from turn to turn.
+pub spec fn Layout.is_followed(self, index: Size, count: Size, pieces: [Piece]) -> Bool {
+  require index < @routes.size
+  decreases count
+
+  if count == 0 { return pieces.is_empty() }
+  (pieces.last()?.end() else @routes[index].from) == @routes[index].corner(count)
+    and any turn in 0..=pieces.size {
+      @is_followed(index, count - 1, pieces[..turn])
+        and every piece in pieces[turn..] { @belongs_on(index, count - 1, piece) }
+    }
 }
 
 // The finished trace, as it's drawn, measured and exported.
@@ -134,18 +238,50 @@ pub fn Layout.path(self, index: Size) -> Path {
   claim result.arcs() == @folds_of(index).flat_map(fold => fold.arcs())
   claim result.arcs().size == 3 * @folds.count(fold => fold.slot.trace == index)
 
-  trace = @routes[index]
-  var path = Path(trace.from), segment = 0
-  folds = @folds_of(index)
-  for done, fold in folds {
-    invariant path.arcs().size == 3 * done
+  // It goes through each of its route's turns, and only leaves the route in a fold.
+  claim @is_followed(index, @routes[index].segment_count(), result.pieces)
 
-    for passed in segment..fold.slot.segment { path.line_to(trace.corner(passed + 1)) }
-    segment = fold.slot.segment
-    fold.add_to(edit path)
+  (route, folds) = (@routes[index], @folds_of(index))
+  proof lined_up_by_segment(self, index, folds)
+  var path = Path(route.from), done = 0
+  for segment in 0..route.segment_count() {
+    invariant 0 <= done <= folds.size
+      and path.start == route.from
+      and path.end == route.corner(segment)
+    invariant every i, fold in folds { (i < done) == (fold.slot.segment < segment) }
+    invariant path.arcs() == folds[..done].flat_map(fold => fold.arcs())
+    invariant @is_followed(index, segment, path.pieces)
+
+    end = folds.partition_point(fold => fold.slot.segment <= segment)
+    prove every i, fold in folds { (i < end) == (fold.slot.segment <= segment) }
+    prove done <= end
+    proof lined_up_in_part(self, index, folds, done, end)
+    @follow(edit path, index, segment, folds[done..end])
+    proof flat_map_join(folds[..done], folds[done..end], fold => fold.arcs())
+    prove identical(folds[..end], folds[..done] + folds[done..end])
+    done = end
   }
 
-  for bend in segment..trace.bends.size { path.line_to(trace.bends[bend]) }
-  path.line_to(trace.to)
+  prove done == folds.size
+  proof three_arcs_each(folds)
   path
+}
+
+// Takes a path along one more stretch.
+fn Layout.follow(self, edit path: Path, index: Size, segment: Size, folds: [Fold]) {
+  proved require index < @routes.size and segment < @routes[index].segment_count()
+  proved require @are_lined_up(index, folds)
+    and every fold in folds { fold.slot.segment == segment }
+  proved require path.start == @routes[index].from and path.end == @routes[index].corner(segment)
+  proved require @is_followed(index, segment, path.pieces)
+  claim path.start == old path.start and path.end == @routes[index].corner(segment + 1)
+  claim path.arcs() == old path.arcs() + folds.flat_map(fold => fold.arcs())
+  claim @is_followed(index, segment + 1, path.pieces)
+
+  spec before = path.pieces
+  prove every fold in folds { @holds(index, fold) }
+  prove every fold in folds { is_seated(fold, @routes) and fold.slot.trace == index }
+  Stretch(@routes[index], segment).add_to(edit path, folds)
+  prove every piece in path.pieces[before.size..] { @belongs_on(index, segment, piece) }
+  prove @is_followed(index, segment, path.pieces[..before.size])
 }

@@ -53,3 +53,27 @@ test "a path takes in its bends and folds in order, however they were added" {
   expect ends
     == [at(6.4, 5.0), at(10.0, 5.0), at(13.0, 9.0), at(16.2, 9.0), at(20.0, 9.0), at(20.0, 12.0)]
 }
+
+test "a fold has to sit on the stretch that it names" {
+  var layout = two_traces()
+  expect not layout.add(fold_at(0, 10.0, 5.000011, :left, 1.0))
+  expect not layout.add(fold_at(0, 25.0, 5.0, :left, 1.0))
+  expect not layout.add(fold_at(0, 19.5, 5.0, :left, 1.0))
+  expect not layout.add(fold_at(0, 5.5, 5.0, :left, 1.0))
+  expect not layout.add(fold_at(0, 10.0, 15.0, :left, 1.0, segment: 1))
+  expect not layout.add(fold_at(2, 10.0, 15.0, :left, 1.0))
+  expect layout.add(fold_at(0, 10.0, 5.00001, :left, 1.0))
+}
+
+test "a fold can't run against its trace" {
+  var layout = Layout(board_of([[(20.0, 5.0), (5.0, 5.0)]]), Limits {})
+  expect not layout.add(fold_at(0, 10.0, 5.0, :left, 1.0))
+}
+
+test "two folds' feet can't overlap, even if their bodies are clear" (is_later_first: Bool) {
+  var layout = two_traces()
+  (first, way) = if is_later_first { (12.0, -1.0) } else { (10.0, 1.0) }
+  expect layout.add(fold_at(0, first, 5.0, :left, 1.0))
+  expect not layout.add(fold_at(0, first + way * 1.19998, 5.0, :right, 1.0))
+  expect layout.add(fold_at(0, first + way * 1.2, 5.0, :right, 1.0))
+}

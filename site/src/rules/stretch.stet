@@ -1,0 +1,113 @@
+// A straight stretch of trace, from one turn to the next, and how its folds have to lie on it.
+import ./board { Trace }
+import ./exact
+import ./fold { Fold }
+import ./offset { Offset }
+import ./path { Path, Piece }
+import ./point { Distance, Point, allowance }
+
+pub data Stretch { from: Point, to: Point }
+
+pub fn Stretch.new(route: Trace, segment: Int) -> Stretch {
+  Stretch { from: route.corner(segment), to: route.corner(segment + 1) }
+}
+
+// How far along the stretch a point is, times the stretch's length.
+pub fn Stretch.along(self, point: Point) -> Int { Offset(@from, @to).dot(Offset(@from, point)) }
+
+pub fn Stretch.has_beside(self, point: Point, reach: Distance) -> Bool {
+  claim result == exact.place_of(point).is_beside(@from, @to, reach)
+
+  line = Offset(@from, @to)
+  aside = i128(line.cross(Offset(@from, point)))
+  line.squared() > 0
+    and 0 <= @along(point) <= line.squared()
+    and aside * aside <= i128(reach) * reach * line.squared()
+}
+
+// Where two folds meet, rounding can start the second a nanometer before the first one's end.
+fn Stretch.goes_forward(self, from: Point, to: Point) -> Bool {
+  @along(from) <= @along(to) or Offset(from, to).is_at_most(allowance)
+}
+
+// The fold leaves the stretch and comes back to it further on, and its foot is between the two.
+pub spec fn Stretch.carries(self, fold: Fold) -> Bool {
+  opaque
+
+  exact.place_of(fold.rise.from).is_beside(@from, @to, allowance)
+    and exact.place_of(fold.fall.to).is_beside(@from, @to, allowance)
+    and @along(fold.rise.from)
+      < @along(fold.rise.to)
+      < @along(fold.fall.from)
+      < @along(fold.fall.to)
+}
+
+pub fn Stretch.can_carry(self, fold: Fold) -> Bool {
+  claim result == @carries(fold)
+
+  @has_beside(fold.rise.from, allowance)
+    and @has_beside(fold.fall.to, allowance)
+    and @along(fold.rise.from)
+      < @along(fold.rise.to)
+      < @along(fold.fall.from)
+      < @along(fold.fall.to)
+}
+
+// Unless `a` starts after `b` does, it has ended by then.
+pub spec fn Stretch.waits_for(self, a: Fold, b: Fold) -> Bool {
+  opaque
+
+  if @along(a.rise.from) <= @along(b.rise.from) { @goes_forward(a.fall.to, b.rise.from) }
+}
+
+pub fn Stretch.are_in_turn(self, a: Fold, b: Fold) -> Bool {
+  claim result == (@waits_for(a, b) and @waits_for(b, a))
+
+  (a_start, b_start) = (@along(a.rise.from), @along(b.rise.from))
+  (a_start > b_start or @goes_forward(a.fall.to, b.rise.from))
+    and (b_start > a_start or @goes_forward(b.fall.to, a.rise.from))
+}
+
+// The piece is a line that stays on the stretch, and goes forward along it.
+pub spec fn Stretch.leads(self, piece: Piece) -> Bool {
+  opaque
+
+  :line(from, to) = piece else return false
+  @has_beside(from, allowance) and @has_beside(to, allowance) and @goes_forward(from, to)
+}
+
+// Goes on to the end of the stretch, by way of these folds.
+pub fn Stretch.add_to(self, edit path: Path, folds: [Fold]) {
+  proved require path.end == @from
+  proved require every fold in folds { @carries(fold) }
+  proved require every i in 1..folds.size {
+    @along(folds[i - 1].rise.from) <= @along(folds[i].rise.from)
+      and @waits_for(folds[i - 1], folds[i])
+  }
+
+  claim path.start == old path.start and path.end == @to
+  claim path.arcs() == old path.arcs() + folds.flat_map(fold => fold.arcs())
+  claim path.pieces.size >= old path.pieces.size
+    and path.pieces[..old path.pieces.size] == old path.pieces
+  claim every piece in path.pieces[old path.pieces.size..] {
+    @leads(piece) or any fold in folds { fold.pieces().has(piece) }
+  }
+
+  for done, fold in folds {
+    invariant path.end == if done == 0 { @from } else { folds[done - 1].fall.to }
+    invariant path.pieces.size >= old path.pieces.size
+      and path.pieces[..old path.pieces.size] == old path.pieces
+    invariant every piece in path.pieces[old path.pieces.size..] {
+      @leads(piece) or any own in folds { own.pieces().has(piece) }
+    }
+
+    prove if path.end != fold.rise.from { @leads(:line(from: path.end, to: fold.rise.from)) } by {
+      unfold @carries(fold)
+    }
+
+    fold.add_to(edit path)
+  }
+
+  prove if path.end != @to { @leads(:line(from: path.end, to: @to)) }
+  path.line_to(@to)
+}
