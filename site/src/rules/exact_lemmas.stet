@@ -132,3 +132,55 @@ proof fn share_is_at_most(amount: Int, share: Int, whole: Int) {
   require 0 <= share <= whole
   claim amount * share <= max(amount, 0) * whole
 }
+
+// What's near a polygon whose corners are beside a line is near that line.
+pub proof fn within_both_reaches(
+  place: Place,
+  reach: Int,
+  corners: [Point],
+  aside: Distance,
+  from: Point,
+  to: Point,
+) {
+  require place.is_within(reach, corners)
+  require every corner in corners { place_of(corner).is_beside(from, to, aside) }
+  claim place.is_within(reach + aside, [from, to])
+
+  prove every direction: Direction {
+    place.is_at_most_beyond(from, direction, reach + aside)
+      or place.is_at_most_beyond(to, direction, reach + aside)
+  } by {
+    prove any corner in corners { place.is_at_most_beyond(corner, direction, reach) }
+    prove every corner in corners {
+      if place.is_at_most_beyond(corner, direction, reach) {
+        place.is_at_most_beyond(from, direction, reach + aside)
+          or place.is_at_most_beyond(to, direction, reach + aside)
+      }
+    } by {
+      beside_is_between(place_of(corner), from, to, aside, direction)
+      beyond_in_two_steps(place, direction, corner, reach, from, aside)
+      beyond_in_two_steps(place, direction, corner, reach, to, aside)
+    }
+  }
+}
+
+proof fn beyond_in_two_steps(
+  place: Place,
+  direction: Direction,
+  corner: Point,
+  reach: Int,
+  end: Point,
+  aside: Int,
+) {
+  claim if place.is_at_most_beyond(corner, direction, reach)
+      and place_of(corner).is_at_most_beyond(end, direction, aside) {
+    place.is_at_most_beyond(end, direction, reach + aside)
+  }
+
+  spec (look, gap) = (direction.step, step(end, corner))
+  if look.dot(gap) <= direction.length * aside {
+    mul_monotonic(look.dot(gap), direction.length * aside, place.parts)
+    prove look.dot(place.seen_from(end))
+      == look.dot(place.seen_from(corner)) + look.dot(gap) * place.parts
+  }
+}

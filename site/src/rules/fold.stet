@@ -93,19 +93,28 @@ pub fn Fold.added_length(self) -> F64 { added_length(@slot.radius, @height) }
 
 pub spec fn Fold.arcs(self) -> [Arc] { [@rise, @crest, @fall] }
 
+// The crest, and the legs if it has any.
+pub spec fn Fold.upper_pieces(self) -> [Piece] {
+  line_between(@rise.to, @crest.from) + [Piece.arc(@crest)] + line_between(@crest.to, @fall.from)
+}
+
 pub spec fn Fold.pieces(self) -> [Piece] {
-  [Piece.arc(@rise)]
-    + line_between(@rise.to, @crest.from)
-    + [Piece.arc(@crest)]
-    + line_between(@crest.to, @fall.from)
-    + [Piece.arc(@fall)]
+  [Piece.arc(@rise)] + @upper_pieces() + [Piece.arc(@fall)]
 }
 
 pub spec fn Fold.is_inside_outline(self) -> Bool {
   opaque
 
-  every piece in @pieces() {
-    @foot.encloses(piece, @slot.trace_radius) or @body.encloses(piece, @slot.trace_radius)
+  @foot.encloses(:arc(@rise), @slot.trace_radius)
+    and @foot.encloses(:arc(@fall), @slot.trace_radius)
+    and every piece in @upper_pieces() { @body.encloses(piece, @slot.trace_radius) }
+}
+
+pub proof fn each_piece_is_enclosed(fold: Fold) {
+  require fold.is_inside_outline()
+  claim every piece in fold.pieces() {
+    fold.foot.encloses(piece, fold.slot.trace_radius)
+      or fold.body.encloses(piece, fold.slot.trace_radius)
   }
 }
 
@@ -119,6 +128,12 @@ pub fn Fold.fits_outline(self) -> Bool {
     and @body.has_inside(:line(from: @crest.to, to: @fall.from), radius)
     and @foot.has_inside(:arc(@fall), radius)
 }
+
+pub fn Fold.has_legs(self) -> Bool { @rise.to != @crest.from or @crest.to != @fall.from }
+
+pub fn Fold.first_leg(self) -> Shape { Shape([@rise.to, @crest.from], @slot.trace_radius) }
+
+pub fn Fold.second_leg(self) -> Shape { Shape([@crest.to, @fall.from], @slot.trace_radius) }
 
 pub fn Fold.add_to(self, edit path: Path) {
   claim path.start == old path.start and path.arcs() == old path.arcs() + @arcs()

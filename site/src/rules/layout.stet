@@ -4,6 +4,7 @@ import ./board { Board, Trace }
 import ./fold { Fold }
 import ./limits { Limits }
 import ./path { Path, Piece }
+import ./point { allowance }
 import ./shape { Shape, are_apart, is_clear }
 import ./stretch { Stretch }
 
@@ -26,9 +27,13 @@ pub type Layout {
   claim are_in_turn(@folds, @routes)
   // A fold's lines and arcs are inside its outline, which is what keeps the clearance.
   claim every fold in @folds { fold.is_inside_outline() }
+  // None is higher than the highest fold, and its two legs keep the fold spacing.
+  claim every fold in @folds {
+    is_low_enough(fold, @routes, @limits) and is_wide_enough(fold, @limits)
+  }
   // No fold is nearer than the clearance to a part, the board's edge or a trace.
   claim every fold in @folds { fits_board(fold, @board, @routes, @limits) }
-  // Nor is it nearer than that to another fold.
+  // Nor is it nearer than that to another fold, or than the fold spacing to one on its stretch.
   claim every later in 0..@folds.size {
     every earlier in 0..later { are_folds_apart(@folds[later], @folds[earlier], @limits) }
   }
@@ -50,6 +55,18 @@ spec fn waits_for(a: Fold, b: Fold, routes: [Trace]) -> Bool {
 
   if a.slot.trace < routes.size and a.slot.shares_segment_with(b.slot) {
     Stretch(routes[a.slot.trace], a.slot.segment).waits_for(a, b)
+  }
+}
+
+spec fn is_low_enough(fold: Fold, routes: [Trace], limits: Limits) -> Bool {
+  fold.slot.trace < routes.size
+    and Stretch(routes[fold.slot.trace], fold.slot.segment)
+      .keeps_within(fold, limits.fold_height_nm() + 2 * allowance)
+}
+
+spec fn is_wide_enough(fold: Fold, limits: Limits) -> Bool {
+  if fold.has_legs() {
+    are_apart(fold.first_leg(), fold.second_leg(), limits.leg_gap_nm())
   }
 }
 
@@ -84,11 +101,11 @@ spec fn is_apart_from_board(
 // Folds on one segment are joined through their feet, so there it's their bodies that keep apart.
 spec fn are_folds_apart(a: Fold, b: Fold, limits: Limits) -> Bool {
   gap = limits.clearance_nm()
+  if a.slot.shares_segment_with(b.slot) { return are_apart(a.body, b.body, limits.leg_gap_nm()) }
   are_apart(a.body, b.body, gap)
-    and (a.slot.shares_segment_with(b.slot)
-      or (are_apart(a.body, b.foot, gap)
-        and are_apart(a.foot, b.body, gap)
-        and are_apart(a.foot, b.foot, gap)))
+    and are_apart(a.body, b.foot, gap)
+    and are_apart(a.foot, b.body, gap)
+    and are_apart(a.foot, b.foot, gap)
 }
 
 fn own_segment(fold: Fold, trace: Size) -> Int? {
@@ -107,7 +124,7 @@ pub fn Layout.add(edit self, fold: Fold) -> Bool {
   claim identical(@folds, if result { old @folds + [fold] } else { old @folds })
 
   if fold.slot.trace_radius != @limits.trace_radius_nm() or not fold.fits_outline() { return false }
-  if not @has_seat_for(fold) { return false }
+  if not @has_seat_for(fold) or not @is_within_limits(fold) { return false }
   if not @is_clear_of_board(fold.foot, fold) or not @is_clear_of_board(fold.body, fold) {
     return false
   }
@@ -134,6 +151,16 @@ fn Layout.has_seat_for(self, fold: Fold) -> Bool {
     )
 }
 
+fn Layout.is_within_limits(self, fold: Fold) -> Bool {
+  require fold.slot.trace < @routes.size
+  claim if result and fold.is_inside_outline() { is_low_enough(fold, @routes, @limits) }
+  claim if result { is_wide_enough(fold, @limits) }
+
+  own = Stretch(@routes[fold.slot.trace], fold.slot.segment)
+  own.keeps_low(fold, @limits.fold_height_nm())
+    and (not fold.has_legs() or is_clear(fold.first_leg(), fold.second_leg(), @limits.leg_gap_nm()))
+}
+
 fn Layout.is_clear_of_board(self, outline: Shape, fold: Fold) -> Bool {
   claim if result { is_apart_from_board(outline, fold, @board, @routes, @limits) }
 
@@ -155,11 +182,11 @@ fn are_folds_clear(a: Fold, b: Fold, limits: Limits) -> Bool {
   claim if result { are_folds_apart(a, b, limits) }
 
   gap = limits.clearance_nm()
-  if not is_clear(a.body, b.body, gap) { return false }
-  a.slot.shares_segment_with(b.slot)
-    or (is_clear(a.body, b.foot, gap)
-      and is_clear(a.foot, b.body, gap)
-      and is_clear(a.foot, b.foot, gap))
+  if a.slot.shares_segment_with(b.slot) { return is_clear(a.body, b.body, limits.leg_gap_nm()) }
+  is_clear(a.body, b.body, gap)
+    and is_clear(a.body, b.foot, gap)
+    and is_clear(a.foot, b.body, gap)
+    and is_clear(a.foot, b.foot, gap)
 }
 
 // A trace's folds, from its start to its end.

@@ -74,6 +74,13 @@ pub fn Limits.fold_height_nm(self) -> Distance { @fold_height.units * nanometers
 
 pub fn Limits.trace_radius_nm(self) -> Distance { @trace_width.units * nanometers_per_micron / 2 }
 
+// The least space between one leg of a meander and the next.
+pub fn Limits.leg_gap_nm(self) -> Distance {
+  claim result >= @clearance_nm() and result >= @fold_gap_nm() - 20
+
+  max(@fold_gap_nm() - rounding_margin, @clearance_nm())
+}
+
 // The radius of a fold's arcs. Its legs' center lines are twice that apart.
 pub fn Limits.fold_radius_nm(self) -> Distance {
   spec between_legs = 2 * (result - @trace_radius_nm())

@@ -1,7 +1,7 @@
 // The center line of a finished trace, as lines and arcs.
 import math { tau }
 import ./exact { Place, step }
-import ./point { Point }
+import ./point { Distance, Point }
 
 // It's clockwise as the board is seen from above.
 pub data Arc { from: Point, to: Point, center: Point, is_clockwise: Bool }
@@ -74,6 +74,26 @@ pub spec fn Piece.is_within(self, reach: Int, corners: [Point]) -> Bool {
 
   every place: Place {
     if @passes_through(place) { place.is_within(reach, corners) }
+  }
+}
+
+// What's near a polygon whose corners are beside a line is near that line.
+pub proof fn within_both_reaches(
+  piece: Piece,
+  reach: Int,
+  corners: [Point],
+  aside: Distance,
+  from: Point,
+  to: Point,
+) {
+  require piece.is_within(reach, corners)
+  require every corner in corners { exact.place_of(corner).is_beside(from, to, aside) }
+  claim piece.is_within(reach + aside, [from, to])
+
+  prove every place: Place {
+    if piece.passes_through(place) { place.is_within(reach + aside, [from, to]) }
+  } by {
+    exact.within_both_reaches(place, reach, corners, aside, from, to)
   }
 }
 

@@ -1,10 +1,11 @@
 // A straight stretch of trace, from one turn to the next, and how its folds have to lie on it.
 import ./board { Trace }
 import ./exact
-import ./fold { Fold }
+import ./fold { Fold, each_piece_is_enclosed }
 import ./offset { Offset }
 import ./path { Path, Piece }
 import ./point { Distance, Point, allowance }
+import ./shape { Shape }
 
 pub data Stretch { from: Point, to: Point }
 
@@ -66,6 +67,52 @@ pub fn Stretch.are_in_turn(self, a: Fold, b: Fold) -> Bool {
   (a_start, b_start) = (@along(a.rise.from), @along(b.rise.from))
   (a_start > b_start or @goes_forward(a.fall.to, b.rise.from))
     and (b_start > a_start or @goes_forward(b.fall.to, a.rise.from))
+}
+
+// No place on the fold's center line is further than this from the stretch.
+pub spec fn Stretch.keeps_within(self, fold: Fold, reach: Int) -> Bool {
+  opaque
+
+  every piece in fold.pieces() { piece.is_within(reach, [@from, @to]) }
+}
+
+// One allowance is for the fold's outline, and the other for the lines and arcs inside that.
+pub fn Stretch.keeps_low(self, fold: Fold, highest: Distance) -> Bool {
+  claim if result and fold.is_inside_outline() { @keeps_within(fold, highest + 2 * allowance) }
+
+  radius = fold.slot.trace_radius
+  if not @has_outline_beside(fold.foot, radius, highest)
+      or not @has_outline_beside(fold.body, radius, highest) {
+    return false
+  }
+
+  proof if fold.is_inside_outline() { each_piece_is_enclosed(fold) }
+  true
+}
+
+fn Stretch.has_outline_beside(self, outline: Shape, radius: Distance, highest: Distance) -> Bool {
+  claim if result {
+    every piece: Piece {
+      if outline.encloses(piece, radius) { piece.is_within(highest + 2 * allowance, [@from, @to]) }
+    }
+  }
+
+  reach = Distance.of(highest + allowance - (outline.radius - radius)) else return false
+  if not outline.corners.all(corner => @has_beside(corner, reach)) { return false }
+  prove every piece: Piece {
+    if outline.encloses(piece, radius) { piece.is_within(highest + 2 * allowance, [@from, @to]) }
+  } by {
+    path.within_both_reaches(
+      piece,
+      outline.radius - radius + allowance,
+      outline.corners,
+      reach,
+      @from,
+      @to,
+    )
+  }
+
+  true
 }
 
 // The piece is a line that stays on the stretch, and goes forward along it.
