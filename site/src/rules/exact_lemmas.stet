@@ -184,3 +184,80 @@ proof fn beyond_in_two_steps(
       == look.dot(place.seen_from(corner)) + look.dot(gap) * place.parts
   }
 }
+
+pub proof fn beside_is_within(place: Place, from: Point, to: Point, reach: Distance) {
+  require place.is_beside(from, to, reach)
+  claim place.is_within(reach, [from, to])
+
+  prove every direction: Direction {
+    place.is_at_most_beyond(from, direction, reach) or place.is_at_most_beyond(to, direction, reach)
+  } by {
+    beside_is_between(place, from, to, reach, direction)
+  }
+}
+
+// If both ends of one line are beside another, then so is every place between them.
+pub proof fn stays_beside(
+  place: Place,
+  start: Point,
+  end: Point,
+  from: Point,
+  to: Point,
+  reach: Distance,
+) {
+  require place.is_beside(start, end, 0)
+  require place_of(start).is_beside(from, to, reach), place_of(end).is_beside(from, to, reach)
+  claim place.is_beside(from, to, reach)
+
+  spec (line, way) = (step(from, to), place.seen_from(from))
+  spec (first, last) = (step(from, start), step(from, end))
+  prove flanks(first, line, 1, reach) and flanks(last, line, 1, reach)
+  is_no_further_than_an_end(place, start, end, from, line)
+  is_no_further_than_an_end(place, start, end, from, Step { x: -line.x, y: -line.y })
+  is_no_further_than_an_end(place, start, end, from, Step { x: -line.y, y: line.x })
+  is_no_further_than_an_end(place, start, end, from, Step { x: line.y, y: -line.x })
+  stays_in_range(line.dot(way), line.dot(first), line.dot(last), place.parts, line.squared())
+  square_stays_under(
+    line.cross(way),
+    line.cross(first),
+    line.cross(last),
+    place.parts,
+    reach * reach * line.squared(),
+  )
+}
+
+proof fn is_no_further_than_an_end(
+  place: Place,
+  start: Point,
+  end: Point,
+  origin: Point,
+  look: Step,
+) {
+  spec way = place.seen_from(origin)
+
+  require place.is_beside(start, end, 0)
+
+  claim look.dot(way) <= look.dot(step(origin, start)) * place.parts
+    or look.dot(way) <= look.dot(step(origin, end)) * place.parts
+
+  prove look.squared() >= 0
+  prove look.is_at_most(look.squared())
+  beside_is_between(place, start, end, 0, Direction { step: look, length: look.squared() })
+}
+
+proof fn stays_in_range(middle: Int, a: Int, b: Int, parts: Int, most: Int) {
+  require parts > 0, min(a * parts, b * parts) <= middle <= max(a * parts, b * parts)
+  require 0 <= a <= most, 0 <= b <= most
+  claim 0 <= middle <= most * parts
+}
+
+proof fn square_stays_under(middle: Int, a: Int, b: Int, parts: Int, most: Int) {
+  require parts > 0, min(a * parts, b * parts) <= middle <= max(a * parts, b * parts)
+  require a * a <= most, b * b <= most
+  claim middle * middle <= most * parts * parts
+
+  spec furthest = max((a * parts).abs(), (b * parts).abs())
+  product_grows(middle.abs(), middle.abs(), furthest, furthest)
+  mul_monotonic(a * a, most, parts * parts)
+  mul_monotonic(b * b, most, parts * parts)
+}

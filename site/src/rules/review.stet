@@ -1,6 +1,7 @@
 // What a layout comes to: a verdict on the board, and a list of what's wrong with it.
 import ./board { Board }
 import ./clashes { Clash }
+import ./copper
 import ./layout { Layout }
 import ./timing { Timing }
 
@@ -18,15 +19,16 @@ pub type Review { layout: Layout, pub readonly timing: Timing, pub readonly clas
   claim identical(@timing, timing.measure(@layout))
   claim identical(@clashes, clashes.find(@layout.board, @layout.limits))
   claim if @clashes.is_empty() { clashes.are_routes_clear(@layout.board, @layout.limits) }
+  // Meanders never break the clearance. If no clash is found, then none of the copper does.
+  claim copper.is_added_copper_clear(@layout, @timing.paths())
+  claim if @clashes.is_empty() { copper.is_all_copper_clear(@layout, @timing.paths()) }
 
 pub fn Review.new(layout: Layout) -> Review {
   claim identical(result.layout, layout)
 
-  Review {
-    layout,
-    timing: timing.measure(layout),
-    clashes: clashes.find(layout.board, layout.limits),
-  }
+  measured = timing.measure(layout)
+  proof copper.finished_copper_is_clear(layout, measured.paths())
+  Review { layout, timing: measured, clashes: clashes.find(layout.board, layout.limits) }
 }
 
 pub fn Review.verdict(self) -> Verdict {
@@ -34,8 +36,9 @@ pub fn Review.verdict(self) -> Verdict {
   claim (result == :too_close) == not @clashes.is_empty()
   claim (result == :together) == (@clashes.is_empty() and is_in_time)
 
-  // A board never passes while a route is too close to something.
+  // A board never passes while a route, or any of the finished copper, is too close to something.
   claim if result == :together { clashes.are_routes_clear(@layout.board, @layout.limits) }
+  claim if result == :together { copper.is_all_copper_clear(@layout, @timing.paths()) }
 
   if not @clashes.is_empty() { return :too_close }
   if @timing.readings.all(reading => @timing.is_in_time(reading)) { :together } else { :apart }

@@ -78,7 +78,7 @@ pub spec fn lies_on(point: Point, from: Point, to: Point) -> Bool {
   }
 }
 
-spec fn distance_squared(p: Point, q: Point) -> Int {
+pub spec fn distance_squared(p: Point, q: Point) -> Int {
   (q.x - p.x) * (q.x - p.x) + (q.y - p.y) * (q.y - p.y)
 }
 

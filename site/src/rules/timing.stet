@@ -32,6 +32,7 @@ pub fn measure(layout: Layout) -> Timing {
 
   claim every index, reading in result.readings {
     identical(reading.path, layout.path(index))
+      and layout.is_followed(index, layout.routes[index].segment_count(), reading.path.pieces)
       and reading.name == layout.board.traces[index].name
       and reading.folds == layout.folds.count(fold => fold.slot.trace == index)
   }
@@ -44,6 +45,7 @@ pub fn measure(layout: Layout) -> Timing {
 
 fn read(layout: Layout, index: Size) -> Reading {
   claim identical(result.path, layout.path(index)) and result.length == result.path.length()
+  claim layout.is_followed(index, layout.routes[index].segment_count(), result.path.pieces)
   claim result.name == layout.board.traces[index].name
   claim result.folds == layout.folds.count(fold => fold.slot.trace == index)
 
@@ -84,6 +86,8 @@ pub fn Timing.short_readings(self) -> List<Reading> {
 
   @readings.filter(reading => not reading.has_caught_up())
 }
+
+pub spec fn Timing.paths(self) -> [Path] { @readings.map(reading => reading.path) }
 
 pub fn Timing.longest(self) -> Int { @readings.map(reading => reading.length).max() else 0 }
 
