@@ -29,6 +29,12 @@ fn missing_lengths(layout: Layout) -> List<Int> {
   List.filled_by(layout.board.traces.size, index => target - layout.path(index).length())
 }
 
+// This measures the path. Adding up what the folds were meant to add would drift, since rounding
+// can change every fold's length in the same way.
+fn still_missing(layout: Layout, trace: Size) -> F64 {
+  F64(layout.board.longest_route() - layout.path(trace).length())
+}
+
 // The worst trace counts most. Lengths are in microns here, so that rounding doesn't decide.
 fn badness(missing: [Int]) -> (Int, Int) { ((missing.max() else 0) / 1000, missing.sum() / 1000) }
 
@@ -69,7 +75,8 @@ fn with_even_meanders(before: Layout, trace: Size, missing: F64) -> Layout? {
   while needed > negligible {
     if free.is_empty() { return none }
     (start, end) = best_run(free, needed)
-    needed -= add_meander(edit layout, rooms.resurvey(layout, free[start..end]), needed)
+    add_meander(edit layout, rooms.resurvey(layout, free[start..end]), needed)
+    needed = still_missing(layout, trace)
     free.remove_range(start, end)
   }
 
@@ -87,7 +94,9 @@ fn add_packed_folds(edit layout: Layout, trace: Size, missing: F64) {
   for segment in segments.sorted_by(index => -point.rounded(route.segment_length(index))) {
     if needed <= negligible { return }
     chosen = highest_rooms(packing.pack(layout, trace, segment), needed)
-    needed -= add_meander(edit layout, chosen, needed)
+    if chosen.is_empty() { continue }
+    add_meander(edit layout, chosen, needed)
+    needed = still_missing(layout, trace)
   }
 }
 
@@ -103,16 +112,10 @@ fn highest_rooms(free: [Room], needed: F64) -> List<Room> {
   chosen
 }
 
-// Returns the length that was added.
-fn add_meander(edit layout: Layout, run: [Room], needed: F64) -> F64 {
+fn add_meander(edit layout: Layout, run: [Room], needed: F64) {
   claim identical(layout.board, old layout.board) and layout.limits == old layout.limits
 
-  var added = 0.0
-  for proposed in meander(run, needed) {
-    if layout.add(proposed) { added += proposed.added_length() }
-  }
-
-  added
+  for proposed in meander(run, needed) { _ = layout.add(proposed) }
 }
 
 // Of the runs of neighboring rooms, the best leaves the least missing. Then it has the fewest

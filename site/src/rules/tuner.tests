@@ -223,3 +223,15 @@ test "on any board, bends that go straight on change no meander" (
     expect actual.path(index) == expected.path(index)
   }
 }
+
+// T0 goes to and fro in 25 rows, which take over 2,000 of the smallest folds. They're all rounded
+// to nanometers in the same way, so the errors don't cancel.
+test "thousands of folds still add up to the missing length" {
+  set_time_limit(300s)
+  rows =
+    List.filled_by(50, i => (if i % 4 == 0 or i % 4 == 3 { 2.0 } else { 50.0 }, F64(1 + i / 2)))
+  zigzag = List.filled_by(70, i => (54.0, if i % 2 == 0 { 2.0 } else { 28.0 }))
+  limits = Limits { clearance: 0.1, fold_gap: 0.12, fold_height: 0.2, trace_width: 0.1 }
+  layout = tune(board_of([rows, zigzag]), limits)
+  expect layout.folds.size > 2000 and missing_lengths(layout)[0].abs() <= 1000
+}
