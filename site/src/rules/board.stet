@@ -195,7 +195,12 @@ pub fn Board.empty() -> Board {
 }
 
 // The length that every trace has to reach, in nanometers.
-pub fn Board.longest_route(self) -> Int { @traces.map(trace => trace.length()).max() else 0 }
+pub fn Board.longest_route(self) -> Int {
+  claim every trace in @traces { trace.length() <= result }
+  claim @traces.is_empty() or any trace in @traces { trace.length() == result }
+
+  @traces.map(trace => trace.length()).max() else 0
+}
 
 // Adds a rectangular part, by its middle and its size in millimeters.
 pub fn Board.add_block(

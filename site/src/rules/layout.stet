@@ -121,17 +121,22 @@ pub fn Layout.new(board: Board, limits: Limits) -> Layout {
 // Returns false, and changes nothing, if the fold would break a rule.
 pub fn Layout.add(edit self, fold: Fold) -> Bool {
   claim identical(@board, old @board) and @limits == old @limits
+  claim result == (old self).would_take(fold)
   claim identical(@folds, if result { old @folds + [fold] } else { old @folds })
 
-  if fold.slot.trace_radius != @limits.trace_radius_nm() or not fold.fits_outline() { return false }
-  if not @has_seat_for(fold) or not @is_within_limits(fold) { return false }
-  if not @is_clear_of_board(fold.foot, fold) or not @is_clear_of_board(fold.body, fold) {
-    return false
-  }
-
-  if not @folds.all(other => are_folds_clear(fold, other, @limits)) { return false }
+  if not @would_take(fold) { return false }
   @folds.push(fold)
   true
+}
+
+pub fn Layout.would_take(self, fold: Fold) -> Bool {
+  fold.slot.trace_radius == @limits.trace_radius_nm()
+    and fold.fits_outline()
+    and @has_seat_for(fold)
+    and @is_within_limits(fold)
+    and @is_clear_of_board(fold.foot, fold)
+    and @is_clear_of_board(fold.body, fold)
+    and @folds.all(other => are_folds_clear(fold, other, @limits))
 }
 
 fn Layout.has_seat_for(self, fold: Fold) -> Bool {

@@ -1,4 +1,5 @@
 // Decides where the meanders go. It only proposes folds: the Layout checks each one.
+import ./backstop
 import ./board { Board }
 import ./fold { Fold }
 import ./layout { Layout }
@@ -12,6 +13,13 @@ const negligible = F64(mm(0.001))
 
 // Folds length into each trace until it's as long as the longest, or has run out of room.
 pub fn tune(board: Board, limits: Limits) -> Layout {
+  claim identical(result.board, board) and result.limits == limits
+  claim backstop.is_within_longest(result) and backstop.leaves_no_plain_room(result)
+
+  backstop.finish(search(board, limits))
+}
+
+fn search(board: Board, limits: Limits) -> Layout {
   claim identical(result.board, board) and result.limits == limits
 
   indexes = List.filled_by(board.traces.size, index => Size(index))

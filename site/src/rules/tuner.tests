@@ -235,3 +235,25 @@ test "thousands of folds still add up to the missing length" {
   layout = tune(board_of([rows, zigzag]), limits)
   expect layout.folds.size > 2000 and missing_lengths(layout)[0].abs() <= 1000
 }
+
+// The backstop's claim would hold of a search that found nothing, so this asks for all of it.
+test "in open space, a trace catches up at any angle and any limits" (
+  degrees: Degrees,
+  share: Tenth,
+  limits: Limits,
+) {
+  set_time_limit(300s)
+  angle = F64(degrees).to_radians()
+  (x, y) = (8.0 * angle.cos(), 8.0 * angle.sin())
+
+  // Even at the widest limits, these 16 mm have room for two folds. A fold adds at least as much as
+  // a plain triangle that's as high, and at least as wide.
+  (radius, height) = (in_mm(limits.fold_radius_nm()), limits.get(:fold_height))
+  half_width = 2.0 * min(radius, (height * radius).sqrt())
+  extra = 4.0 * (half_width.hypot(height) - half_width) * F64(share + 1) / 11.0
+  board =
+    board_of([[(15.0 - x, 14.0 - y), (15.0 + x, 14.0 + y)], [(10.0, 29.9), (26.0 + extra, 29.9)]])
+  expect missing_lengths(tune(board, limits)).all(missing => missing.abs() <= 1000)
+}
+
+type Degrees = Int where 0 <= it < 360

@@ -1,0 +1,93 @@
+// The search for room is floating-point code, and only tested. So each of its answers goes through
+// here, and that's what keeps these two rules.
+import ./fold { Fold, Side }
+import ./layout { Layout }
+import ./point { mm }
+import ./rooms { least_height }
+
+// The search measures a trace again after each stretch. That has at most 160 folds, and rounding
+// changes the length of each by at most 15 nanometers.
+const most_overshoot = mm(0.003)
+
+// The lowest ripple adds less than this, whatever its radius.
+const worth_a_ripple = mm(0.15)
+
+// No trace is more than 0.003 mm longer than the longest route, which is too little to show.
+pub spec fn is_within_longest(layout: Layout) -> Bool {
+  opaque
+
+  every trace in 0..layout.routes.size {
+    layout.path(trace).length() <= layout.board.longest_route() + 3_000
+  }
+}
+
+// No trace is over 0.15 mm short while a stretch of it has no fold, and would take one in its
+// middle.
+pub spec fn leaves_no_plain_room(layout: Layout) -> Bool {
+  opaque
+
+  every trace, route in layout.routes {
+    if layout.path(trace).length() < layout.board.longest_route() - 150_000 {
+      every segment in 0..route.segment_count() { not has_plain_room(layout, trace, segment) }
+    }
+  }
+}
+
+spec fn has_plain_room(layout: Layout, trace: Size, segment: Size) -> Bool {
+  (every fold in layout.folds { fold.slot.trace != trace or fold.slot.segment != segment })
+    and any side: Side {
+      middle_ripple(layout, trace, segment, side) is some(ripple) and layout.would_take(ripple)
+    }
+}
+
+pub fn finish(take layout: Layout) -> Layout {
+  claim identical(result.board, layout.board) and result.limits == layout.limits
+  claim is_within_longest(result) and leaves_no_plain_room(result)
+
+  while overlooked_ripple(layout) is some(ripple) { _ = layout.add(ripple) }
+  layout
+}
+
+// It's none only if the layout keeps both rules.
+fn overlooked_ripple(layout: Layout) -> Fold? {
+  claim if result is none { is_within_longest(layout) and leaves_no_plain_room(layout) }
+  claim if result is some(ripple) { layout.would_take(ripple) }
+
+  target = layout.board.longest_route()
+  for trace, route in layout.routes {
+    missing = target - layout.path(trace).length()
+    if missing < -most_overshoot { panic("a trace has overshot the longest") }
+    if missing <= worth_a_ripple { continue }
+    for segment in 0..route.segment_count() {
+      if ripple_for(layout, trace, segment) is some(ripple) { return ripple }
+    }
+  }
+
+  none
+}
+
+fn ripple_for(layout: Layout, trace: Size, segment: Size) -> Fold? {
+  claim if result is some(ripple) {
+    layout.would_take(ripple)
+  } else {
+    not has_plain_room(layout, trace, segment)
+  }
+
+  if layout.folds.any(fold => fold.slot.trace == trace and fold.slot.segment == segment) {
+    return none
+  }
+
+  for side in [Side.left, :right] {
+    ripple = try middle_ripple(layout, trace, segment, side)
+    if layout.would_take(ripple) { return ripple }
+  }
+
+  none
+}
+
+// The lowest fold that counts. It's none if the stretch is too short for a place.
+fn middle_ripple(layout: Layout, trace: Size, segment: Size, side: Side) -> Fold? {
+  slot = rooms.middle_slot(layout, trace, segment)
+  if rooms.usable_length(layout, trace, segment) < 4.0 * slot.radius { return none }
+  Fold(slot, side, least_height)
+}
