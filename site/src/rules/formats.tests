@@ -2,8 +2,10 @@ import ./exercises { Exercise }
 import ./fold { Fold, Slot }
 import ./layout { Layout }
 import ./limits { Limits }
+import ./path { Arc }
 import ./point { Vector, at, mm }
-import ./sketches { board_of }
+import ./samples
+import ./sketches { Bends, board_of, tangle }
 import ./tuner
 
 // A trace that runs to the right, with one fold up the board that has no legs.
@@ -55,5 +57,90 @@ test "each trace's rows join up, and add up to its reported length" (exercise: E
     total = own.sum(row => row[6].to_float() else panic("a length is a number"))
     expect total.is_near(point.in_mm(reading.length), 0.0001)
     expect own.count(row => row[1] == "arc") == 3 * reading.folds
+  }
+}
+
+// The proofs stop at the paths, so these read each file as another program would.
+fn nanometers(millimeters: Str) -> Int { mm(millimeters.to_float() else panic("it's a number")) }
+
+fn read_point(x: Str, y: Str) -> Point { Point { x: nanometers(x), y: nanometers(y) } }
+
+fn read_spreadsheet(text: Str, name: Str) -> List<Piece> {
+  rows = text.lines().map(line => line.split(',').list()).filter(row => row[0] == name)
+  rows.map(row => {
+    (from, to) = (read_point(row[2], row[3]), read_point(row[4], row[5]))
+    if row[1] == "line" { return Piece.line(from, to) }
+    center = read_point(row[8], row[9])
+    Piece.arc(Arc { from, to, center, is_clockwise: row[11] == "clockwise" })
+  })
+}
+
+fn read_gerber(text: Str, name: Str) -> List<Piece> {
+  var pieces = List<Piece>(), net = "", mode = "", pen = at(0.0, 0.0)
+  for line in text.lines() {
+    if line.strip_prefix("%TO.N,") is some(rest) { net = rest.replace("*%", "") }
+    if line.starts_with("G") { mode = line }
+    if not line.starts_with("X") or net != name { continue }
+    spaced = line[1..line.size - 4].replace("Y", " ").replace("I", " ").replace("J", " ")
+    numbers = spaced.words().list().map(word => word.to_int() else panic("it's a number"))
+    to = Point { x: numbers[0], y: mm(30.0) - numbers[1] }
+    if numbers.size == 4 {
+      center = Point { x: pen.x + numbers[2], y: pen.y - numbers[3] }
+      pieces.push(:arc(Arc { from: pen, to, center, is_clockwise: mode == "G02*" }))
+    } else if line.ends_with("D01*") and mode == "G01*" {
+      pieces.push(:line(from: pen, to))
+    }
+
+    pen = to
+  }
+
+  pieces
+}
+
+// SVG gives an arc's radius and not its center, so this returns the middle of each piece. That's
+// found as the SVG standard says, for the smaller of two arcs.
+fn middles_in_drawing(text: Str, name: Str) -> List<Vector> {
+  line = text.lines().first_where(it => it.contains("id=\"{name}\"")) else panic("it has a path")
+  data = line.split('"').list()[3]
+  var middles = List<Vector>(), pen = Vector { x: 0.0, y: 0.0 }
+  for command in data.replace(" L", ";L").replace(" A", ";A").split(';') {
+    words = command[1..].words().list()
+    to = read_point(words[words.size - 2], words[words.size - 1]).vector()
+    var middle = (pen + to) / 2.0
+    if command.starts_with("A") {
+      half = (to - pen).length() / 2.0
+      radius = max(F64(nanometers(words[0])), half)
+      bulge = radius - (radius * radius - half * half).sqrt()
+      middle += (to - pen).unit().turned_right() * (if words[4] == "1" { -bulge } else { bulge })
+    }
+
+    if not command.starts_with("M") { middles.push(middle) }
+    pen = to
+  }
+
+  middles
+}
+
+test "on any board, each file reads back as the paths that were measured" (
+  routes: (Bends, Bends),
+  limits: Limits,
+) {
+  set_time_limit(300s)
+  measured = timing.measure(tuner.tune(tangle([routes.0, routes.1], []), limits))
+  (rows, strokes) = (write(measured, :spreadsheet), write(measured, :gerber))
+  picture = write(measured, :drawing)
+  width = "{limits.get(:trace_width)}"
+  expect rows.lines()[1..].all(row => row.split(',').list()[7] == width)
+  expect strokes.contains("%ADD10C,{width}*%") and picture.contains("stroke-width=\"{width}\"")
+  for reading in measured.readings {
+    expect read_spreadsheet(rows, reading.name) == reading.path.pieces
+    expect read_gerber(strokes, reading.name) == reading.path.pieces
+    middles = middles_in_drawing(picture, reading.name)
+    expect middles.size == reading.path.pieces.size
+
+    // A nanometer in the radius of a half turn moves its top by up to 0.003 mm.
+    for i, piece in reading.path.pieces {
+      expect (middles[i] - samples.place_on(piece, 0.5)).length() <= 3000.0
+    }
   }
 }
