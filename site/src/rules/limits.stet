@@ -74,6 +74,14 @@ pub fn Limits.fold_height_nm(self) -> Distance { @fold_height.units * nanometers
 
 pub fn Limits.trace_radius_nm(self) -> Distance { @trace_width.units * nanometers_per_micron / 2 }
 
+// The claims about the layout call those four, so this ties them to the millimeters entered.
+pub proof fn are_as_entered(limits: Limits) {
+  claim limits.clearance_nm() * 1000 == limits.clearance.units * 1_000_000
+  claim limits.fold_gap_nm() * 1000 == limits.fold_gap.units * 1_000_000
+  claim limits.fold_height_nm() * 1000 == limits.fold_height.units * 1_000_000
+  claim 2 * limits.trace_radius_nm() * 1000 == limits.trace_width.units * 1_000_000
+}
+
 // The least space between one leg of a meander and the next.
 pub fn Limits.leg_gap_nm(self) -> Distance {
   claim result >= @clearance_nm() and result >= @fold_gap_nm() - 20

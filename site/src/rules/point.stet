@@ -14,6 +14,7 @@ pub type Distance = Int where 0 <= it <= farthest
 
 // Rounding to Points moves a line or an arc by a few nanometers. The checks allow this many.
 pub const allowance = 10
+expect allowance <= mm(0.00001)  // README.md promises this, and the claims would follow any change.
 
 pub data Point { x: Coordinate, y: Coordinate }
 Point is Json
