@@ -92,10 +92,7 @@ pub fn Trace.straightened(self) -> Trace {
   claim result.takes_in(self) and result.adds_nothing_to(self)
 
   var route = Trace { ..self, bends: [] }
-  proof includes_its_segment(self, 0)
   for index, bend in @bends {
-    invariant route.from == @from and route.to == @to
-
     // Each segment so far lies on a finished stretch, or on the one that has reached this bend.
     invariant every segment in 0..=index {
       @runs_along(segment, route.corner(route.bends.size), @corner(index + 1))
@@ -111,7 +108,6 @@ pub fn Trace.straightened(self) -> Trace {
     }
 
     last_turn = route.corner(route.bends.size)
-    proof includes_its_segment(self, index + 1)
     proof includes_both_parts(self, last_turn, bend, @corner(index + 2))
     if not shape.is_between(last_turn, bend, @corner(index + 2)) { route.bends.push(bend) }
   }

@@ -38,11 +38,6 @@ spec fn Trace.includes_line(self, from: Point, to: Point) -> Bool {
   }
 }
 
-proof fn includes_its_segment(drawn: Trace, segment: Int) {
-  require 0 <= segment < drawn.segment_count()
-  claim drawn.includes_line(drawn.corner(segment), drawn.corner(segment + 1))
-}
-
 proof fn includes_both_parts(drawn: Trace, from: Point, bend: Point, to: Point) {
   require drawn.includes_line(from, bend), drawn.includes_line(bend, to)
   claim if exact.is_straight(from, bend, to) { drawn.includes_line(from, to) }

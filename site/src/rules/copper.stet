@@ -2,7 +2,7 @@
 // layout's own claims are about outlines and drawn routes, and this joins them up. None of it runs.
 import ./clashes
 import ./exact { Place }
-import ./fold { Fold, each_piece_is_enclosed }
+import ./fold { Fold }
 import ./layout { Layout }
 import ./path { Path, Piece }
 import ./point { Point, allowance }

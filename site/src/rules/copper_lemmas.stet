@@ -63,8 +63,6 @@ proof fn piece_is_accounted_for(
   decreases count
   claim was_drawn(layout, index, point) or is_folded(layout, index, point)
 
-  prove count > 0
-
   if layout.belongs_on(index, count - 1, pieces[i]) {
     if Stretch(layout.routes[index], count - 1).leads(pieces[i]) {
       joining_line_was_drawn(layout, index, count - 1, pieces[i], point)
@@ -72,7 +70,6 @@ proof fn piece_is_accounted_for(
       prove every fold in layout.folds {
         if fold.pieces().has(pieces[i]) { is_in_outline(fold, point) }
       } by {
-        prove fold.slot.trace_radius == layout.limits.trace_radius_nm()
         fold_covers_its_copper(fold, pieces[i], point)
       }
     }
@@ -96,7 +93,6 @@ proof fn fold_covers_its_copper(fold: Fold, piece: Piece, point: Point) {
 
   claim is_in_outline(fold, point)
 
-  each_piece_is_enclosed(fold)
   spec outline = if fold.foot.encloses(piece, radius) { fold.foot } else { fold.body }
   shape.covers_enclosed_copper(outline, piece, radius, point)
 }
@@ -273,12 +269,12 @@ proof fn point_is_clear_of_path(layout: Layout, index: Size, p: Point, other: Si
   prove every q: Point {
     if is_copper(layout, path, q) { are_far_enough(layout, p, q) }
   } by {
-    prove was_drawn(layout, other, q) or is_folded(layout, other, q)
     if is_folded(layout, index, p) and is_folded(layout, other, q) {
       folded_is_far_from_folded(layout, index, p, other, q)
     } else if is_folded(layout, index, p) {
       folded_is_far_from_drawn(layout, index, p, other, q)
     } else if is_folded(layout, other, q) {
+      // This is the case above, seen from the other trace.
       folded_is_far_from_drawn(layout, other, q, index, p)
     } else {
       drawn_is_far_from_drawn(layout, index, p, other, q)

@@ -60,8 +60,6 @@ proof fn reaches_add_up(
   spec (look, gap) = (direction.step, step(corner, end))
   exact.dot_is_at_most(look, direction.length, gap, reach - slack)
   mul_monotonic(look.dot(gap), direction.length * (reach - slack), place.parts)
-  prove look.dot(place.seen_from(corner))
-    == look.dot(place.seen_from(end)) + look.dot(gap) * place.parts
 }
 
 proof fn stays_in_ring(arc: Arc, inner: Int, outer: Int, place: Place) {
@@ -176,21 +174,19 @@ proof fn behind_a_corner(
   spec (look, way, out) = (direction.step, place.seen_from(center), step(center, corner))
   spec least = max(outer - reach, 0)
   spec radius = (least + reach) * place.parts
-  mul_monotonic(outer, least + reach, place.parts)
-  product_grows(outer * place.parts, outer * place.parts, radius, radius)
   share_is_behind(out, start, least, way, radius)
   share_is_behind(out, end, least, way, radius)
   spec lead = Step { x: radius * out.x - least * way.x, y: radius * out.y - least * way.y }
   between_stays_ahead(look, start, end, lead)
+
+  // So in this direction, the corner is at least as far out as the first share of the radius.
   prove least * look.dot(way) <= radius * look.dot(out)
   exact.dot_is_at_most(look, direction.length, way, radius)
-  mul_monotonic(look.dot(way), direction.length * radius, reach)
   exact.cancel(
     look.dot(way),
     (look.dot(out) + direction.length * reach) * place.parts,
     least + reach,
   )
-  prove look.dot(place.seen_from(corner)) == look.dot(way) - look.dot(out) * place.parts
 }
 
 proof fn between_stays_ahead(look: Step, start: Step, end: Step, lead: Step) {
@@ -198,9 +194,6 @@ proof fn between_stays_ahead(look: Step, start: Step, end: Step, lead: Step) {
   claim look.dot(lead) >= 0
 
   blend(look, start, end, lead)
-  mul_nonnegative(look.cross(end), start.dot(lead))
-  mul_nonnegative(start.cross(look), end.dot(lead))
-  exact.cancel(0, look.dot(lead), start.cross(end))
 }
 
 proof fn share_is_behind(out: Step, line: Step, least: Int, way: Step, radius: Int) {
@@ -232,7 +225,6 @@ proof fn behind_its_ends(
   spec look = direction.step
   prove look.dot(place.seen_from(from)) == look.dot(way) - look.dot(start) * place.parts
   prove look.dot(place.seen_from(to)) == look.dot(way) - look.dot(end) * place.parts
-  prove inner > 0
   outside_the_wedge(look, start, end)
   if look.dot(end) > 0 and end.cross(look) >= 0 {
     behind_the_nearer_end(direction, end, way, place.parts, inner, outer)
@@ -272,15 +264,11 @@ proof fn behind_the_nearer_end(
 
   spec (whole, along) = (end.squared(), look.dot(end))
   exact.measured_along(end, look, way)
-  mul_monotonic(inner * inner, whole, whole)
   exact.dot_is_at_most(Step { x: inner * end.x, y: inner * end.y }, whole, way, outer * parts)
   mul_monotonic(inner * end.dot(way), whole * outer * parts, along)
-  mul_monotonic(whole * look.dot(way), along * end.dot(way), inner)
   exact.cancel(inner * look.dot(way), along * outer * parts, whole)
   exact.dot_is_at_most(look, direction.length, end, outer)
   mul_monotonic(along, direction.length * outer, (outer - inner) * parts)
-  mul_monotonic(outer * (outer - inner), unevenness * inner, direction.length * parts)
-  exact.cancel(look.dot(way), (along + direction.length * unevenness) * parts, inner)
 }
 
 // It stays on the far side of the line between its ends, from a direction that faces neither.
@@ -306,8 +294,6 @@ proof fn behind_the_chord(
   spec most = max(look.dot(start), look.dot(end))
   weights_are_enough(start, end, way, inner * parts, outer)
   blend(way, start, end, look)
-  mul_monotonic(look.dot(start), most, a)
-  mul_monotonic(look.dot(end), most, b)
   exact.dot_is_at_most(look, direction.length, start, outer)
   nearly_as_far_back(look.dot(way), most, whole, a + b, direction.length, parts, inner, outer)
 }
@@ -321,10 +307,6 @@ proof fn weights_are_enough(start: Step, end: Step, way: Step, least: Int, outer
   prove whole * whole * way.squared()
     == a * a * start.squared() + 2 * a * b * start.dot(end) + b * b * end.squared()
   exact.dot_is_at_most(start, outer, end, outer)
-  mul_monotonic(start.squared(), outer * outer, a * a)
-  mul_monotonic(start.dot(end), outer * outer, a * b)
-  mul_monotonic(end.squared(), outer * outer, b * b)
-  mul_monotonic(least * least, way.squared(), whole * whole)
   exact.root_is_at_most(whole * least, (a + b) * outer)
 }
 
@@ -349,10 +331,5 @@ proof fn nearly_as_far_back(
   claim along <= (most + length * unevenness) * parts
 
   mul_monotonic(whole * inner * parts, weight * outer, -most)
-  mul_monotonic(whole * along, weight * most, outer)
-  exact.cancel(outer * along, inner * parts * most, whole)
   mul_monotonic(-most, length * outer, (outer - inner) * parts)
-  prove outer - inner <= unevenness
-  mul_monotonic(outer - inner, unevenness, length * outer * parts)
-  exact.cancel(along, (most + length * unevenness) * parts, outer)
 }

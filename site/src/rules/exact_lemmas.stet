@@ -9,10 +9,6 @@ pub proof fn beside_a_part(place: Place, from: Point, bend: Point, to: Point, re
   spec (line, first, second) = (step(from, to), step(from, bend), step(bend, to))
   spec (way, rest) = (place.seen_from(from), place.seen_from(bend))
   prove line.squared() == line.dot(first) + line.dot(second)
-  prove line.dot(first) == first.squared() + first.dot(second)
-  prove line.dot(second) == second.squared() + first.dot(second)
-  prove line.dot(first) >= 0 and line.dot(second) >= 0
-  prove line.cross(first) == 0 and line.cross(second) == 0
   prove line.dot(rest) == line.dot(way) - line.dot(first) * place.parts
   prove line.cross(rest) == line.cross(way)
   prove flanks(way, line, place.parts, reach * place.parts)
@@ -29,8 +25,6 @@ proof fn flanks_a_part(way: Step, line: Step, part: Step, parts: Int, reach: Int
   require line.cross(way) * line.cross(way) <= reach * reach * line.squared()
   claim flanks(way, part, parts, reach)
 
-  measured_along(line, part, way)
-  measured_along(line, part, part)
   scaled_flanks(
     line.squared(),
     line.dot(part),
@@ -61,9 +55,6 @@ proof fn scaled_flanks(
   claim part > 0 and 0 <= part_along <= part * parts
   claim part_aside * part_aside <= reach * reach * part
 
-  prove whole * whole * (part_aside * part_aside) == share * share * (aside * aside)
-  prove whole * whole * (reach * reach * part) == share * share * (reach * reach * whole)
-
   mul_monotonic(aside * aside, reach * reach * whole, share * share)
   cancel(part_aside * part_aside, reach * reach * part, whole * whole)
 }
@@ -85,7 +76,6 @@ pub proof fn dot_is_at_most(a: Step, a_length: Int, b: Step, b_length: Int) {
   claim -a_length * b_length <= a.dot(b) <= a_length * b_length
 
   measured_along(a, b, b)
-  product_grows(a.squared(), b.squared(), a_length * a_length, b_length * b_length)
   root_is_at_most(a.dot(b), a_length * b_length)
 }
 
@@ -111,7 +101,6 @@ pub proof fn beside_is_between(
   prove flanks(way, line, place.parts, reach * place.parts)
   measured_along(line, look, way)
   sideways_is_at_most(line, look, direction.length, way, reach * place.parts)
-  share_is_at_most(line.dot(look), line.dot(way), whole * place.parts)
   cancel(look.dot(way), max(line.dot(look), 0) * place.parts + most, whole)
   prove look.dot(place.seen_from(to)) == look.dot(way) - line.dot(look) * place.parts
 }
@@ -123,14 +112,8 @@ proof fn sideways_is_at_most(line: Step, look: Step, length: Int, way: Step, rea
 
   spec (whole, a, b) = (line.squared(), line.cross(look), line.cross(way))
   measured_along(line, look, look)
-  mul_monotonic(look.squared(), length * length, whole)
   product_grows(a * a, b * b, length * length * whole, reach * reach * whole)
   root_is_at_most(a * b, whole * length * reach)
-}
-
-proof fn share_is_at_most(amount: Int, share: Int, whole: Int) {
-  require 0 <= share <= whole
-  claim amount * share <= max(amount, 0) * whole
 }
 
 // What's near a polygon whose corners are beside a line is near that line.
@@ -150,7 +133,6 @@ pub proof fn within_both_reaches(
     place.is_at_most_beyond(from, direction, reach + aside)
       or place.is_at_most_beyond(to, direction, reach + aside)
   } by {
-    prove any corner in corners { place.is_at_most_beyond(corner, direction, reach) }
     prove every corner in corners {
       if place.is_at_most_beyond(corner, direction, reach) {
         place.is_at_most_beyond(from, direction, reach + aside)
@@ -175,13 +157,6 @@ proof fn beyond_in_two_steps(
   claim if place.is_at_most_beyond(corner, direction, reach)
       and place_of(corner).is_at_most_beyond(end, direction, aside) {
     place.is_at_most_beyond(end, direction, reach + aside)
-  }
-
-  spec (look, gap) = (direction.step, step(end, corner))
-  if look.dot(gap) <= direction.length * aside {
-    mul_monotonic(look.dot(gap), direction.length * aside, place.parts)
-    prove look.dot(place.seen_from(end))
-      == look.dot(place.seen_from(corner)) + look.dot(gap) * place.parts
   }
 }
 
@@ -240,8 +215,6 @@ proof fn is_no_further_than_an_end(
   claim look.dot(way) <= look.dot(step(origin, start)) * place.parts
     or look.dot(way) <= look.dot(step(origin, end)) * place.parts
 
-  prove look.squared() >= 0
-  prove look.is_at_most(look.squared())
   beside_is_between(place, start, end, 0, Direction { step: look, length: look.squared() })
 }
 
@@ -258,6 +231,4 @@ proof fn square_stays_under(middle: Int, a: Int, b: Int, parts: Int, most: Int) 
 
   spec furthest = max((a * parts).abs(), (b * parts).abs())
   product_grows(middle.abs(), middle.abs(), furthest, furthest)
-  mul_monotonic(a * a, most, parts * parts)
-  mul_monotonic(b * b, most, parts * parts)
 }

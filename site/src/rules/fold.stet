@@ -110,14 +110,6 @@ pub spec fn Fold.is_inside_outline(self) -> Bool {
     and every piece in @upper_pieces() { @body.encloses(piece, @slot.trace_radius) }
 }
 
-pub proof fn each_piece_is_enclosed(fold: Fold) {
-  require fold.is_inside_outline()
-  claim every piece in fold.pieces() {
-    fold.foot.encloses(piece, fold.slot.trace_radius)
-      or fold.body.encloses(piece, fold.slot.trace_radius)
-  }
-}
-
 pub fn Fold.fits_outline(self) -> Bool {
   claim if result { @is_inside_outline() }
 

@@ -203,12 +203,9 @@ pub fn Layout.folds_of(self, trace: Size) -> List<Fold> {
 
   route = @routes[trace]
   own = @folds.filter(fold => fold.slot.trace == trace)
-  prove every fold in own { @holds(trace, fold) }
-  prove are_in_turn(own, @routes)
   sorted = own.sorted_by(
     fold => (fold.slot.segment, Stretch(route, fold.slot.segment).along(fold.rise.from))
   )
-  prove every fold in sorted { @holds(trace, fold) }
   prove are_in_turn(sorted, @routes)
   sorted
 }
@@ -277,19 +274,12 @@ pub fn Layout.path(self, index: Size) -> Path {
   proof lined_up_by_segment(self, index, folds)
   var path = Path(route.from), done = 0
   for segment in 0..route.segment_count() {
-    invariant 0 <= done <= folds.size
-      and path.start == route.from
-      and path.end == route.corner(segment)
-    invariant every i, fold in folds { (i < done) == (fold.slot.segment < segment) }
-    invariant path.arcs() == folds[..done].flat_map(fold => fold.arcs())
+    // The path has followed the earlier stretches, and has just their folds.
     invariant @is_followed(index, segment, path.pieces)
+    invariant path.arcs() == folds[..done].flat_map(fold => fold.arcs())
 
     end = folds.partition_point(fold => fold.slot.segment <= segment)
-    prove every i, fold in folds { (i < end) == (fold.slot.segment <= segment) }
-    prove done <= end
-    proof lined_up_in_part(self, index, folds, done, end)
     @follow(edit path, index, segment, folds[done..end])
-    proof flat_map_join(folds[..done], folds[done..end], fold => fold.arcs())
     prove identical(folds[..end], folds[..done] + folds[done..end])
     done = end
   }
@@ -315,5 +305,4 @@ fn Layout.follow(self, edit path: Path, index: Size, segment: Size, folds: [Fold
   prove every fold in folds { is_seated(fold, @routes) and fold.slot.trace == index }
   Stretch(@routes[index], segment).add_to(edit path, folds)
   prove every piece in path.pieces[before.size..] { @belongs_on(index, segment, piece) }
-  prove @is_followed(index, segment, path.pieces[..before.size])
 }

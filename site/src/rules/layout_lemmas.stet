@@ -12,10 +12,3 @@ proof fn lined_up_by_segment(layout: Layout, index: Size, folds: [Fold]) {
     every earlier in 0..later { folds[earlier].slot.segment <= folds[later].slot.segment }
   }
 }
-
-proof fn lined_up_in_part(layout: Layout, index: Size, folds: [Fold], from: Int, to: Int) {
-  require index < layout.routes.size,
-    layout.are_lined_up(index, folds),
-    0 <= from <= to <= folds.size
-  claim layout.are_lined_up(index, folds[from..to])
-}

@@ -173,9 +173,6 @@ pub proof fn covers_around(shape: Shape, center: Place, copper: Point, radius: I
     }
   } by {
     spec direction = Direction { step: Step { x: heading.x, y: heading.y }, length: unit }
-    prove any corner in shape.corners {
-      center.is_at_most_beyond(corner, direction, shape.radius - radius)
-    }
 
     prove every corner in shape.corners {
       if center.is_at_most_beyond(corner, direction, shape.radius - radius) {
@@ -183,7 +180,6 @@ pub proof fn covers_around(shape: Shape, center: Place, copper: Point, radius: I
       }
     } by {
       exact.dot_is_at_most(direction.step, unit, center.seen_from(copper), radius * center.parts)
-      exact.cancel(heading.reach(copper), heading.reach(corner) + shape.radius * unit, center.parts)
     }
   }
 }

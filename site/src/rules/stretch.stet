@@ -1,7 +1,7 @@
 // A straight stretch of trace, from one turn to the next, and how its folds have to lie on it.
 import ./board { Trace }
 import ./exact
-import ./fold { Fold, each_piece_is_enclosed }
+import ./fold { Fold }
 import ./offset { Offset }
 import ./path { Path, Piece }
 import ./point { Distance, Point, allowance }
@@ -81,13 +81,8 @@ pub fn Stretch.keeps_low(self, fold: Fold, highest: Distance) -> Bool {
   claim if result and fold.is_inside_outline() { @keeps_within(fold, highest + 2 * allowance) }
 
   radius = fold.slot.trace_radius
-  if not @has_outline_beside(fold.foot, radius, highest)
-      or not @has_outline_beside(fold.body, radius, highest) {
-    return false
-  }
-
-  proof if fold.is_inside_outline() { each_piece_is_enclosed(fold) }
-  true
+  @has_outline_beside(fold.foot, radius, highest)
+    and @has_outline_beside(fold.body, radius, highest)
 }
 
 fn Stretch.has_outline_beside(self, outline: Shape, radius: Distance, highest: Distance) -> Bool {
