@@ -79,6 +79,9 @@ fn Slot.place(self, side: Side, along: F64, out: F64) -> point.Point {
 }
 
 pub fn Slot.shares_segment_with(self, other: Slot) -> Bool {
+  // Such folds are let off part of the clearance, so this mustn't take in any others.
+  claim result == ((@trace, @segment) == (other.trace, other.segment))
+
   @trace == other.trace and @segment == other.segment
 }
 

@@ -28,6 +28,9 @@ pub fn Stretch.has_beside(self, point: Point, reach: Distance) -> Bool {
 
 // Where two folds meet, rounding can start the second a nanometer before the first one's end.
 fn Stretch.goes_forward(self, from: Point, to: Point) -> Bool {
+  spec way = exact.step(from, to)
+  claim result == (exact.step(@from, @to).dot(way) >= 0 or way.is_at_most(allowance))
+
   @along(from) <= @along(to) or Offset(from, to).is_at_most(allowance)
 }
 
