@@ -23,37 +23,56 @@ Routes and limits are kept in the browser. Changes to routes can be undone.
 
 ## The rules
 
-**Meanders never move a trace's ends.** It's proved that a finished trace is one unbroken run of
-lines and arcs between the two points that its board gives it, whatever bends were saved.
+The proofs are about each trace's finished path, which is the lines and arcs that are drawn,
+measured and exported. Its points are whole nanometers, so the proofs allow for rounding: they leave
+out the outermost 10 nanometers of copper, and allow up to 20 on a fold's place, height and spacing.
+That's 0.00002 mm. Most rules about folds hold because every fold is checked as it's added, and left
+out if it fails. It's only tested that good folds pass those checks.
 
-**Meanders never break the clearance.** Each fold grows from a straight stretch, which runs from one
-turn of its trace to the next, and has an outline round its copper. It's proved that every point of
-that outline is at least the clearance away from every part and pad, the board's edge, every other
-trace, whatever of its own trace doesn't lie on that stretch, and the folds on any other stretch.
-That goes for the routes as they were drawn, with all their bends. Folds on one stretch are joined
-at their feet, so there it's proved for the rest of them. This holds because every fold is checked
-as it's added, and left out if it fails. Two links are only tested: that a fold's lines and arcs are
-inside its outline, and that the lines between folds stay on the drawn route. Those tests allow up
-to 5 nanometers for rounding. Others measure the finished copper itself, on generated boards and
-limits.
+**Meanders never move a trace's ends.** It's proved that a finished trace is one unbroken run of
+lines and arcs between the two points that its board gives it, whatever bends were saved. It goes
+through each of its route's turns in order. Along the straight stretch from one turn to the next,
+each piece is part of a fold that sits on that stretch, or a line that stays on it and goes forward.
+
+**Meanders never break the clearance.** It's proved that wherever a finished trace has copper that
+wasn't drawn by hand, that's at least the clearance away from every part and pad, the board's edge
+and every other finished trace. On its own trace, a fold keeps the clearance from the other
+stretches and their folds. What's checked is an outline round each fold, and it's proved that its
+lines and arcs are inside that. Tests measure the finished copper too, on generated boards and
+limits, and allow 5 nanometers.
+
+**Folds keep to the entered limits.** It's proved that no part of a fold's center line is further
+from its stretch than the highest fold. A fold's two legs are at least the fold spacing and the
+clearance apart, and so are the legs and crests of any two folds on one stretch. Such folds are
+joined at their feet, and one has ended before the next starts.
 
 **A meander has a whole number of folds.** It's proved that a trace's arcs are exactly those of its
-folds, three for each. A fold is a rise, a crest and a fall, and it's tested that it leaves and
-rejoins its trace with no kink. The last bit of length comes from lowering the folds, and never from
-part of one.
+folds, three for each, and that's the count of folds in its reading. A fold is a rise, a crest and a
+fall, and it's tested that it has no kink. The last bit of length comes from lowering the folds, and
+never from part of one.
 
-**A trace without room is reported with its missing length.** It's proved that this figure is the
-difference between the trace's finished path and the longest one. Measuring a path, converting to
-picoseconds and showing the figures are only tested.
+**A trace without room is reported with its missing length.** It's proved that the findings list
+just those traces that are 0.005 mm or more shorter than the longest, each with the difference
+between its finished path and that one. They list every clash that was found too, and only say that
+all is well if there's nothing else to say. Measuring a path is only tested.
 
-It's also proved that if no clash is reported, the hand-drawn routes keep the clearance from each
-other, the edge and every part but their own pads.
+**A board only passes if it's right.** It's proved that it passes just when no clash is found and
+every signal is within the tolerance of the last. If no clash is found, all of the finished copper
+keeps the clearance from the other traces, the edge and every part but its own pads. That a route
+which doubles back on itself is a clash is only tested, and so is that a clear route isn't one.
 
-**Only tested:** turning the entered limits into nanometers; that the search finds the room that's
-there, keeps to the fold spacing and the highest fold, and doesn't overshoot; that a bend which goes
-straight on changes no meander; noticing a route that doubles back on itself; the three file
-formats; and everything that the page draws and does. The Gerber file is compared with one written
-by hand, and hasn't been opened in a board maker's tools.
+**The search's answers are checked.** The search itself is only tested, so two rules are checked on
+every call. If a trace were more than 0.003 mm past the longest route, the page would stop with an
+error. And it's proved that no trace is left over 0.15 mm short while a stretch of it has no fold,
+is long enough for one, and would take the lowest fold in its middle. That's a low bar. It's only
+tested that this fold is placed rightly, that a trace with enough room catches up, and that the room
+beside a short one is used.
+
+**Also only tested:** reading the limits as they're typed; that a bend which goes straight on
+changes no meander; the figures in picoseconds; the three file formats, which are read back on
+generated boards; and everything that the page draws and does. SVG gives an arc by its radius, so a
+viewer can draw a crest up to 0.003 mm lower than it is. The Gerber file hasn't been opened in a
+board maker's tools. No proof says that the page never stops with an error.
 
 ## How room is found, and what can be missed
 
@@ -90,8 +109,10 @@ That isn't the best possible packing, and "no room" can still miss:
 
 ## The code
 
-site/src/rules/ has no vars or views. Start at layout.stet, which keeps the rules, and shape.stet,
-which says what clearance means. rooms.stet, packing.stet and tuner.stet propose the folds. In
+site/src/rules/ has no vars or views. Start at layout.stet, which keeps the rules for folds, and
+review.stet, which has the verdict and the findings. shape.stet says what clearance means, and
+copper.stet what that comes to for the finished copper. rooms.stet, packing.stet and tuner.stet
+propose the folds, and backstop.stet checks their answer. A reader can skip the _lemmas files. In
 site/src/, bench.stet has the state, and the other files are views and input.
 
 The page uses Stet's look, data_table, zoomable, code_view, undo, icons, dialog, tabs, toasts,
