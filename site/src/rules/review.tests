@@ -1,6 +1,9 @@
+import ./board { Bend }
+import ./exercises { Exercise }
 import ./limits { Limits }
-import ./point { mm }
+import ./point { at, mm }
 import ./sketches { board_of }
+import ./tuner
 
 // Two straight traces, 40 mm and a little less, with no meanders.
 fn pair(shorter_by: F64, apart: F64, limits: Limits = Limits {}) -> Review {
@@ -33,4 +36,19 @@ test "a clash doesn't hide a short trace" {
 test "a board with no traces has nothing wrong with it" {
   empty = Review(Layout(Board.empty(), Limits {}))
   expect empty.verdict() == :together and empty.findings() == [:all_well]
+}
+
+// First steps, with these bends on CMD, which runs from (8.9, 17) to (47.1, 17).
+fn with_bends_on_cmd(bends: [(F64, F64)]) -> Review {
+  var rerouted = Exercise.first_steps.board()
+  rerouted.traces[1].bends = bends.map(((x, y)) => Bend(at(x, y)))
+  Review(tuner.tune(rerouted, Limits {}))
+}
+
+test "a route that crosses its own pad, and loops round to it, fails the board" {
+  looped = with_bends_on_cmd([
+    (43.0, 17.0), (44.5, 15.5), (48.0, 15.5), (48.0, 18.5), (45.5, 18.5), (45.5, 17.0),
+  ])
+  expect looped.verdict() == :too_close
+  expect looped.findings() == [:too_close("CMD is too close to U2's CMD pad.")]
 }
