@@ -1,4 +1,5 @@
 import ./point { Vector }
+import ./samples { distance_to_shape }
 import ./sketches { board_of }
 
 fn obstacles(board: Board, limits: Limits = Limits {}) -> List<Obstacle> {
@@ -37,6 +38,23 @@ test "square corners and small jogs are fine, but a spike or a loop is a clash" 
   expect find(looped, Limits {}).map(clash => clash.segment) == [0, 3]
 }
 
+// Places on a route, each with how far along the route it is.
+fn places_along(trace: Trace, per_segment: Size) -> List<(Vector, F64)> {
+  corners = trace.corners().map(corner => corner.vector())
+  var places = List<(Vector, F64)>(), gone = 0.0
+  for i in 1..corners.size {
+    step = corners[i] - corners[i - 1]
+    for part in 0..=per_segment {
+      share = F64(part) / F64(per_segment)
+      places.push((corners[i - 1] + step * share, gone + step.length() * share))
+    }
+
+    gone += step.length()
+  }
+
+  places
+}
+
 // These are in steps of 0.3 mm, so that the corners are often a pitch or two apart.
 type Near = Int where 0 <= it <= 20
 type Scribble = List<(Near, Near)> where 2 <= it.size <= 7
@@ -48,18 +66,7 @@ test "any route that comes back too close to itself, five pitches on, is a clash
 ) {
   board = board_of([scribble.map(((x, y)) => (10.0 + 0.3 * F64(x), 10.0 + 0.3 * F64(y)))])
   pitch = (limits.get(:trace_width) + limits.get(:clearance)) * 1e6
-  corners = board.traces[0].corners().map(corner => corner.vector())
-  var places = List<(Vector, F64)>(), gone = 0.0
-  for i in 1..corners.size {
-    step = corners[i] - corners[i - 1]
-    for sixteenth in 0..=16 {
-      share = F64(sixteenth) / 16.0
-      places.push((corners[i - 1] + step * share, gone + step.length() * share))
-    }
-
-    gone += step.length()
-  }
-
+  places = places_along(board.traces[0], 16)
   comes_back = places.any(((first, start)) => {
     places.any(
       ((second, end)) => end - start > 5.0 * pitch and (second - first).length() < pitch - 5.0
@@ -67,4 +74,26 @@ test "any route that comes back too close to itself, five pitches on, is a clash
   })
 
   if comes_back { expect obstacles(board, limits).has(:itself) }
+}
+
+// The pad is like those on the boards, so its far corners are 1.4 to 1.5 mm from the trace's end.
+test "any route is a clash with its own pad just if it's still near when it could have left" (
+  scribble: Scribble,
+  limits: Limits,
+  ends_there: Bool,
+) {
+  corners = [(13.0, 13.0)] + scribble.map(((x, y)) => (10.0 + 0.3 * F64(x), 10.0 + 0.3 * F64(y)))
+  var board = board_of([if ends_there { corners.reversed() } else { corners }])
+  board.add_block("its pad", :pad, (12.5, 13.0), (1.8, 0.8), trace: 0)
+  keep_out = (limits.get(:trace_width) / 2.0 + limits.get(:clearance)) * 1e6
+  places = places_along(board_of([corners]).traces[0], 200).map(((place, gone)) => {
+    (distance_to_shape(place, board.parts[4].shape) - keep_out, gone - keep_out)
+  })
+
+  // The places are under 0.05 mm apart.
+  if obstacles(board, limits).has(:part(4)) {
+    expect places.any(((spare, gone)) => spare < 0.05e6 and gone > 1.4e6)
+  } else {
+    expect places.all(((spare, gone)) => spare >= -5.0 or gone < 1.5e6)
+  }
 }
