@@ -50,12 +50,15 @@ pub fn Trace.segment_length(self, segment: Int) -> F64 {
   @corner(segment).distance_to(@corner(segment + 1))
 }
 
-// In whole nanometers.
-pub fn Trace.length(self) -> Int {
+// The way along the trace from one corner to another, in either direction.
+pub fn Trace.length_between(self, one: Int, other: Int) -> F64 {
   var length = 0.0
-  for segment in 0..@segment_count() { length += @segment_length(segment) }
-  point.rounded(length)
+  for segment in min(one, other)..max(one, other) { length += @segment_length(segment) }
+  length
 }
+
+// In whole nanometers.
+pub fn Trace.length(self) -> Int { point.rounded(@length_between(0, @segment_count())) }
 
 // This trace has the other's ends, and each of the other's segments lies on one of its own.
 pub spec fn Trace.takes_in(self, drawn: Trace) -> Bool {

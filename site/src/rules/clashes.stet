@@ -67,7 +67,8 @@ fn obstacles_near(board: Board, limits: Limits, index: Size, segment: Int) -> Li
       }
     }
 
-    if part.trace != index and not is_clear(copper, part.shape, limits.clearance_nm()) {
+    if is_clear(copper, part.shape, limits.clearance_nm()) { continue }
+    if part.trace != index or lingers_at(part.shape, board.traces[index], segment, limits) {
       found.push(:part(i))
     }
   }
@@ -86,6 +87,29 @@ fn obstacles_near(board: Board, limits: Limits, index: Size, segment: Int) -> Li
 
   if doubles_back(board.traces[index], segment, limits) { found.push(:itself) }
   found
+}
+
+// A trace has to touch its own pad, but the pad shorts out any length between two such touches. So
+// it's only let off for as far as it would take to go straight out past the pad's furthest corner.
+fn lingers_at(pad: Shape, trace: Trace, segment: Int, limits: Limits) -> Bool {
+  (end, near, far) = if reach(pad, trace.from) <= reach(pad, trace.to) {
+    (0, segment, segment + 1)
+  } else {
+    (trace.segment_count(), segment + 1, segment)
+  }
+
+  (radius, gap) = (limits.trace_radius_nm(), limits.clearance_nm())
+  way_out = reach(pad, trace.corner(end)) + F64(radius + gap)
+  trim = way_out - trace.length_between(end, near)
+  rest = shortened(trace.corner(far), trace.corner(near), trim) else return false
+  not is_clear(Shape(rest, radius), pad, gap)
+}
+
+// How far the furthest part of a pad is from a place.
+fn reach(pad: Shape, place: Point) -> F64 {
+  var furthest = 0.0
+  for corner in pad.corners { furthest = max(furthest, corner.distance_to(place)) }
+  furthest + F64(pad.radius)
 }
 
 fn doubles_back(trace: Trace, segment: Int, limits: Limits) -> Bool {
