@@ -52,3 +52,9 @@ test "a route that crosses its own pad, and loops round to it, fails the board" 
   expect looped.verdict() == :too_close
   expect looped.findings() == [:too_close("CMD is too close to U2's CMD pad.")]
 }
+
+test "a route that runs back over its own copper fails the board, however short the way back" {
+  stuttering = with_bends_on_cmd([(12.0, 17.0), (11.8, 17.0), (13.0, 17.0), (12.8, 17.0)])
+  expect stuttering.verdict() == :too_close
+  expect stuttering.findings() == [:too_close("CMD doubles back too close to itself.")]
+}
