@@ -76,6 +76,48 @@ test "any route that comes back too close to itself, five pitches on, is a clash
   if comes_back { expect obstacles(board, limits).has(:itself) }
 }
 
+type GridSteps = Int where 1 <= it <= 4
+
+// Within a pitch, a trace is too close to itself or touches, so the signal can cut across.
+test "any route with a shortcut of under a pitch, which saves over half the way, is a clash" (
+  scribble: Scribble,
+  scale: GridSteps,
+  limits: Limits,
+) {
+  step = 0.1 * F64(scale)
+  board = board_of([scribble.map(((x, y)) => (10.0 + step * F64(x), 10.0 + step * F64(y)))])
+  pitch = (limits.get(:trace_width) + limits.get(:clearance)) * 1e6
+  places = places_along(board.traces[0], 16)
+  has_shortcut = places.any(((first, start)) => {
+    places.any(((second, end)) => (second - first).length() + 5.0 < min(pitch, (end - start) / 2.0))
+  })
+
+  if has_shortcut { expect obstacles(board, limits).has(:itself) }
+}
+
+type Slope = Int where -17 <= it <= 17
+type Strides = List<(Near, Slope)> where 1 <= it.size <= 7
+
+// Slopes are in tenths, and 1.7 is just under 60 degrees.
+test "a route that keeps within 60 degrees of one heading never clashes with itself" (
+  strides: Strides,
+  limits: Limits,
+) {
+  var corners: List<(F64, F64)> = [(10.0, 15.0)]
+  for (forward, slope) in strides {
+    (x, y) = corners[corners.size - 1]
+    corners.push((x + 0.05 * F64(forward), y + 0.005 * F64(forward * slope)))
+  }
+
+  expect obstacles(board_of([corners]), limits) == []
+}
+
+test "a U with cut corners may have its arms at exactly the clearance" {
+  board = board_of([[(5.0, 5.0), (9.0, 5.0), (9.2, 5.2), (9.2, 5.4), (9.0, 5.6), (5.0, 5.6)]])
+  expect obstacles(board, Limits { clearance: 0.35 }) == []
+  expect obstacles(board, Limits { clearance: 0.351 }).has(:itself)
+}
+
 // The pad is like those on the boards, so its far corners are 1.4 to 1.5 mm from the trace's end.
 test "any route is a clash with its own pad just if it's still near when it could have left" (
   scribble: Scribble,
