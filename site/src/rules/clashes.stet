@@ -4,6 +4,7 @@ import ./board { Board, Trace }
 import ./limits { Limits }
 import ./point { Point }
 import ./shape { Shape, are_apart, is_clear }
+import ./shortcut
 
 // What a trace is too close to, by its position in the board's lists.
 pub type Obstacle = part(Size) | trace(Size) | itself
@@ -112,25 +113,14 @@ fn reach(pad: Shape, place: Point) -> F64 {
   furthest + F64(pad.radius)
 }
 
-fn doubles_back(trace: Trace, segment: Int, limits: Limits) -> Bool {
-  trace.segment_count().any_below(other => {
-    other != segment and are_too_close(trace, min(segment, other), max(segment, other), limits)
-  })
-}
-
-// A trace is bound to be close to itself on each side of a bend. So this leaves out what's within
-// two pitches along the trace, which allows any corner that's wider than 60 degrees.
-fn are_too_close(trace: Trace, earlier: Int, later: Int, limits: Limits) -> Bool {
-  radius = limits.trace_radius_nm()
-  var trim = F64(2 * radius + limits.clearance_nm())
-  for between in earlier + 1..later { trim -= trace.segment_length(between) / 2.0 }
-  first = shortened(trace.corner(earlier), trace.corner(earlier + 1), trim) else return false
-  second = shortened(trace.corner(later + 1), trace.corner(later), trim) else return false
-  not is_clear(Shape(first, radius), Shape(second, radius), limits.clearance_nm())
-}
-
 // The ends of a line that stops `trim` short of `to`, or none if that leaves nothing.
 fn shortened(from: Point, to: Point, trim: F64) -> List<Point>? {
   if from.distance_to(to) <= trim { return none }
   [from, (to.vector() + (from.vector() - to.vector()).unit() * max(trim, 0.0)).point()]
+}
+
+fn doubles_back(trace: Trace, segment: Int, limits: Limits) -> Bool {
+  trace.segment_count().any_below(other => {
+    other != segment and shortcut.exists(trace, min(segment, other), max(segment, other), limits)
+  })
 }

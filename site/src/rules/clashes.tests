@@ -124,7 +124,8 @@ test "any route is a clash with its own pad just if it's still near when it coul
   limits: Limits,
   ends_there: Bool,
 ) {
-  corners = [(13.0, 13.0)] + scribble.map(((x, y)) => (10.0 + 0.3 * F64(x), 10.0 + 0.3 * F64(y)))
+  bends = scribble.map(((x, y)) => (10.0 + 0.3 * F64(x), 10.0 + 0.3 * F64(y)))
+  corners = [(13.0, 13.0)] + bends + [(18.0, 13.0)]
   var board = board_of([if ends_there { corners.reversed() } else { corners }])
   board.add_block("its pad", :pad, (12.5, 13.0), (1.8, 0.8), trace: 0)
   keep_out = (limits.get(:trace_width) / 2.0 + limits.get(:clearance)) * 1e6
