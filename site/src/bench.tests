@@ -43,6 +43,15 @@ test "starting over leaves the other boards alone, and can be undone from one of
   expect route(tab, 2) == bent
 }
 
+test "redoing a step shows it, though it was undone from another board" {
+  tab = open_board("First steps")
+  tab.press_in("Trace CMD", "enter")
+  tab.click("Memory bus")
+  tab.click("Undo")
+  tab.click("Redo")
+  expect route(tab, 2) == "M8.9 17 L28 17 L47.1 17"
+}
+
 test "the board, its routes and the limits are still there after a reload" {
   tab = open_board("First steps")
   steps.drag(tab, (14.0, 17.0), (14.0, 18.5))
