@@ -52,6 +52,50 @@ test "redoing a step shows it, though it was undone from another board" {
   expect route(tab, 2) == "M8.9 17 L28 17 L47.1 17"
 }
 
+type Move = open(Exercise) | add_bend | start_over | undo | redo
+type Moves = List<Move> where it.size <= 10
+
+// The first trace's route is different on each board, so it also says which board is open.
+test "after any moves, Undo and Redo show the step that they take back or repeat" (moves: Moves) {
+  set_time_limit(300s)
+  tab = open_tab("/")
+  tab.click("Meanders")
+  var done = List<(Text, Text)>(), undone = List<(Text, Text)>()
+  for move in [Move.add_bend] + moves + [Move.undo, :redo] {
+    before = route(tab, 1)
+    match move {
+      :open(exercise) => tab.click(exercise.title)
+      :add_bend | :start_over => {
+        if move == :add_bend {
+          tab.press_in(css("#trace-0"), "enter")
+        } else if tab.is_disabled("Start this board over") {
+          continue
+        } else {
+          tab.click("Start this board over")
+        }
+
+        done.push((before, route(tab, 1)))
+        undone.clear()
+      }
+      :undo => {
+        step = done.pop() else continue
+        tab.click("Undo")
+        expect route(tab, 1) == step.0
+        undone.push(step)
+      }
+      :redo => {
+        step = undone.pop() else continue
+        tab.click("Redo")
+        expect route(tab, 1) == step.1
+        done.push(step)
+      }
+    }
+
+    expect tab.is_disabled("Undo") == done.is_empty()
+      and tab.is_disabled("Redo") == undone.is_empty()
+  }
+}
+
 test "the board, its routes and the limits are still there after a reload" {
   tab = open_board("First steps")
   steps.drag(tab, (14.0, 17.0), (14.0, 18.5))
