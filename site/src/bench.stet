@@ -2,7 +2,7 @@
 import storage
 import extra/undo
 import ./rules/board { Trace, bend_near }
-import ./rules/design { Design }
+import ./rules/design { Design, Routes }
 import ./rules/drag { Drag, Grip }
 import ./rules/exercises { Exercise }
 import ./rules/layout { Layout }
@@ -16,7 +16,7 @@ pub data Selection { trace: Size, bend: Size? = none }
 live saved_design = storage.slot("design", Design {}, on.outside_change: follow_other_tab())
 live saved_limits = storage.slot("limits", Limits {})
 
-var history = undo.History<Design>.new()
+var history = undo.History<Routes>.new()
 pub var has_meanders = true
 pub var selection: Selection? = none
 
@@ -119,28 +119,27 @@ pub fn remove_bend() {
 
 fn reroute(trace: Trace) {
   if @design.board().traces.has(trace) { return }
-  @history.record(@design)
+  @history.record(@design.routes)
   @saved_design.change(it => it.reroute(trace))
 }
 
 pub fn start_over() {
   let_go_of_everything()
   if @is_as_given { return }
-  @history.record(@design)
+  @history.record(@design.routes)
   @saved_design.change(it => it.start_over())
 }
 
-// A step remembers its board, so undoing it opens that board and shows what changed.
 pub fn undo_step() {
   let_go_of_everything()
-  var restored = copy @design
-  if @history.undo(edit restored) { @saved_design.set(restored) }
+  var routes = copy @design.routes
+  if @history.undo(edit routes) { @saved_design.change(it => it.restore(routes)) }
 }
 
 pub fn redo_step() {
   let_go_of_everything()
-  var restored = copy @design
-  if @history.redo(edit restored) { @saved_design.set(restored) }
+  var routes = copy @design.routes
+  if @history.redo(edit routes) { @saved_design.change(it => it.restore(routes)) }
 }
 
 // Undoing would now erase the other tab's work, and what was held may no longer be there.

@@ -4,7 +4,9 @@ import ./board { Bend, Board, Trace }
 import ./exercises { Exercise }
 
 // Only bends are kept, under their trace's name, so no edit can reach a trace's ends or a part.
-pub data Design { exercise: Exercise = :memory_bus, routes: Map<Text, List<Bend>> = Map() }
+pub type Routes = Map<Text, List<Bend>>
+
+pub data Design { exercise: Exercise = :memory_bus, routes: Routes = Map() }
 Design is Json
 
 pub fn Design.board(self) -> Board {
@@ -27,6 +29,15 @@ pub fn Design.reroute(edit self, trace: Trace) { @routes[trace.name] = trace.ben
 // Puts the open board's traces back as they were given.
 pub fn Design.start_over(edit self) {
   for trace in @exercise.board().traces { _ = @routes.swap_remove(trace.name) }
+}
+
+// Takes other routes, and opens a board that they change, so that the change is seen.
+pub fn Design.restore(edit self, routes: Routes) {
+  changed = Exercise.all.first_where(exercise => {
+    Design { exercise, routes }.board() != Design { exercise, routes: @routes }.board()
+  })
+
+  self = Design { exercise: changed else @exercise, routes }
 }
 
 test "no two traces share a name, even on different boards" {
