@@ -114,6 +114,16 @@ test "when another tab opens a smaller board, a drag and the history are dropped
   expect route(tab, 2) == straight and tab.is_disabled("Undo")
 }
 
+test "starting over can still be undone after another tab has only looked at a board" {
+  tab = open_board("First steps")
+  tab.press_in("Trace CMD", "enter")
+  tab.click("Start this board over")
+  _ = open_board("Memory bus")
+  expect not tab.is_disabled("Undo")
+  tab.click("Undo")
+  expect route(tab, 2) == "M8.9 17 L28 17 L47.1 17"
+}
+
 test "saved work that's off the board or out of range is ignored" {
   tab = open_tab("/")
   tab.store(:local, "design", `{"exercise":"first_steps","routes":{"CMD":[{"x":-5,"y":0}]}}`)
