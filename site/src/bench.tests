@@ -52,19 +52,35 @@ test "redoing a step shows it, though it was undone from another board" {
   expect route(tab, 2) == "M8.9 17 L28 17 L47.1 17"
 }
 
-type Move = open(Exercise) | add_bend | start_over | undo | redo
+type Move =
+  | open(Exercise)
+  | open_elsewhere(Exercise)
+  | add_bend_elsewhere
+  | add_bend
+  | start_over
+  | undo
+  | redo
+
 type Moves = List<Move> where it.size <= 10
 
 // The first trace's route is different on each board, so it also says which board is open.
 test "after any moves, Undo and Redo show the step that they take back or repeat" (moves: Moves) {
   set_time_limit(300s)
   tab = open_tab("/")
+  other = open_tab("/")
   tab.click("Meanders")
+  other.click("Meanders")
   var done = List<(Text, Text)>(), undone = List<(Text, Text)>()
   for move in [Move.add_bend] + moves + [Move.undo, :redo] {
     before = route(tab, 1)
     match move {
       :open(exercise) => tab.click(exercise.title)
+      :open_elsewhere(exercise) => other.click(exercise.title)
+      :add_bend_elsewhere => {
+        other.press_in(css("#trace-0"), "enter")
+        done.clear()
+        undone.clear()
+      }
       :add_bend | :start_over => {
         if move == :add_bend {
           tab.press_in(css("#trace-0"), "enter")
