@@ -17,6 +17,10 @@ live saved_design = storage.slot("design", Design {}, on.outside_change: follow_
 live saved_limits = storage.slot("limits", Limits {})
 
 var history = undo.History<Routes>.new()
+
+// The routes as this tab's last step left them, which is where its history leads back from.
+var latest_routes: Routes = Map()
+
 pub var has_meanders = true
 pub var selection: Selection? = none
 
@@ -121,6 +125,7 @@ fn reroute(trace: Trace) {
   if @design.board().traces.has(trace) { return }
   @history.record(@design.routes)
   @saved_design.change(it => it.reroute(trace))
+  @latest_routes = @design.routes
 }
 
 pub fn start_over() {
@@ -128,22 +133,28 @@ pub fn start_over() {
   if @is_as_given { return }
   @history.record(@design.routes)
   @saved_design.change(it => it.start_over())
+  @latest_routes = @design.routes
 }
 
 pub fn undo_step() {
   let_go_of_everything()
   var routes = copy @design.routes
-  if @history.undo(edit routes) { @saved_design.change(it => it.restore(routes)) }
+  if @history.undo(edit routes) { restore(routes) }
 }
 
 pub fn redo_step() {
   let_go_of_everything()
   var routes = copy @design.routes
-  if @history.redo(edit routes) { @saved_design.change(it => it.restore(routes)) }
+  if @history.redo(edit routes) { restore(routes) }
 }
 
-// Undoing would now erase the other tab's work, and what was held may no longer be there.
+fn restore(routes: Routes) {
+  @saved_design.change(it => it.restore(routes))
+  @latest_routes = routes
+}
+
+// What was held may no longer be there. If the other tab changed a route, undoing would erase that.
 fn follow_other_tab() {
   let_go_of_everything()
-  @history.clear()
+  if @design.routes != @latest_routes { @history.clear() }
 }
