@@ -56,3 +56,9 @@ test "a number that's out of range is refused, with the range" {
   steps.enter(tab, "Highest fold", "")
   expect copper(tab, "CMD") == before and tab.is_disabled("Use the defaults")
 }
+
+test "a clearance of 6 mil, which is 0.1524 mm, isn't rounded down" {
+  tab = open_board("First steps")
+  steps.enter(tab, "Clearance", "0.1524")
+  expect tab.value("Clearance") == "0.153"
+}
