@@ -114,3 +114,16 @@ test "a setting takes the range that it states, and changes nothing else" (setti
     expect before.changed(setting, to: number) is none
   }
 }
+
+type TenThousandths = Int where 0 <= it <= 5000
+
+test "a limit is never kept looser than it's typed, and three decimals are kept exactly" (
+  setting: Setting,
+  above_least: TenThousandths,
+) {
+  typed = ((setting.least * 10_000.0).round() + F64(above_least)) / 10_000.0
+  kept = (Limits {}.changed(setting, to: typed) else panic("that's in range")).get(setting)
+  expect if above_least % 10 == 0 { kept == typed } else { kept.is_near(typed, 0.00091) }
+  if setting is :clearance | :fold_gap { expect kept >= typed }
+  if setting is :fold_height | :tolerance { expect kept <= typed }
+}
