@@ -48,9 +48,16 @@ pub fn Limits.get(self, setting: Setting) -> F64 {
   F64(thousandths) / 1000.0
 }
 
+// A limit is kept to three decimals. It's rounded the strict way, so what was typed is still met.
+table rounding(setting: Setting) -> Round {
+  :clearance or :fold_gap    => :up
+  :fold_height or :tolerance => :down
+  :trace_width or :delay     => :half_up
+}
+
 // Returns none if the number is outside the setting's range.
 pub fn Limits.changed(self, setting: Setting, to: F64) -> Limits? {
-  number = try Thousandths.from_float(to, :half_up)
+  number = try Thousandths.from_float(to, rounding(setting))
   match setting {
     :clearance => Limits { ..self, clearance: try Clearance.of(number) }
     :fold_gap => Limits { ..self, fold_gap: try FoldGap.of(number) }
