@@ -97,28 +97,36 @@ fn read_gerber(text: Str, name: Str) -> List<Piece> {
   pieces
 }
 
-// SVG gives an arc's radius and not its center, so this returns the middle of each piece. That's
-// found as the SVG standard says, for the smaller of two arcs.
-fn middles_in_drawing(text: Str, name: Str) -> List<Vector> {
+// SVG gives an arc's radius and not its center. That's found as the SVG standard says, for the
+// smaller of two arcs.
+fn read_drawing(text: Str, name: Str) -> List<Piece> {
   line = text.lines().first_where(it => it.contains("id=\"{name}\"")) else panic("it has a path")
   data = line.split('"').list()[3]
-  var middles = List<Vector>(), pen = Vector { x: 0.0, y: 0.0 }
+  var pieces = List<Piece>(), pen = at(0.0, 0.0)
   for command in data.replace(" L", ";L").replace(" A", ";A").split(';') {
     words = command[1..].words().list()
-    to = read_point(words[words.size - 2], words[words.size - 1]).vector()
-    var middle = (pen + to) / 2.0
+    to = read_point(words[words.size - 2], words[words.size - 1])
+    if command.starts_with("L") { pieces.push(:line(from: pen, to)) }
     if command.starts_with("A") {
-      half = (to - pen).length() / 2.0
-      radius = max(F64(nanometers(words[0])), half)
-      bulge = radius - (radius * radius - half * half).sqrt()
-      middle += (to - pen).unit().turned_right() * (if words[4] == "1" { -bulge } else { bulge })
+      (half, is_clockwise) = ((to.vector() - pen.vector()) / 2.0, words[4] == "1")
+      radius = F64(nanometers(words[0]))
+      depth = max(radius * radius - half.dot(half), 0.0).sqrt()
+      inward = half.unit().turned_right() * (if is_clockwise { depth } else { -depth })
+      center = (pen.vector() + half + inward).point()
+      pieces.push(:arc(Arc { from: pen, to, center, is_clockwise }))
     }
 
-    if not command.starts_with("M") { middles.push(middle) }
     pen = to
   }
 
-  middles
+  pieces
+}
+
+test "a trace with many folds on a slant is as long in the SVG as it's reported to be" {
+  slanted = board_of([[(5.0, 3.0), (25.0, 23.0)], [(1.0, 1.0), (1.0, 29.0), (55.0, 29.0)]])
+  measured = timing.measure(tuner.tune(slanted, Limits { fold_gap: 0.38 }))
+  drawn = read_drawing(write(measured, :drawing), "T0").sum(piece => piece.length())
+  expect drawn.is_near(F64(measured.readings[0].length), 1000.0)
 }
 
 test "on any board, each file reads back as the paths that were measured" (
@@ -135,7 +143,7 @@ test "on any board, each file reads back as the paths that were measured" (
   for reading in measured.readings {
     expect read_spreadsheet(rows, reading.name) == reading.path.pieces
     expect read_gerber(strokes, reading.name) == reading.path.pieces
-    middles = middles_in_drawing(picture, reading.name)
+    middles = read_drawing(picture, reading.name).map(piece => samples.place_on(piece, 0.5))
     expect middles.size == reading.path.pieces.size
 
     // A nanometer in the radius of a half turn moves its top by up to 0.003 mm.
