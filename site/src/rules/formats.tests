@@ -122,6 +122,22 @@ fn read_drawing(text: Str, name: Str) -> List<Piece> {
   pieces
 }
 
+// Each piece is drawn whole or in halves, with its own ends, and its middle and length to 20 nm.
+fn is_drawing_of(pieces: [Piece], strokes: [Piece]) -> Bool {
+  var next = 0
+  for piece in pieces {
+    is_whole = strokes[next].end() == piece.end()
+    own = strokes[next..next + (if is_whole { 1 } else { 2 })]
+    if own[0].start() != piece.start() or own[own.size - 1].end() != piece.end() { return false }
+    middle = samples.place_on(own[0], if is_whole { 0.5 } else { 1.0 })
+    if (middle - samples.place_on(piece, 0.5)).length() > 20.0 { return false }
+    if not own.sum(stroke => stroke.length()).is_near(piece.length(), 20.0) { return false }
+    next += own.size
+  }
+
+  next == strokes.size
+}
+
 test "a trace with many folds on a slant is as long in the SVG as it's reported to be" {
   slanted = board_of([[(5.0, 3.0), (25.0, 23.0)], [(1.0, 1.0), (1.0, 29.0), (55.0, 29.0)]])
   measured = timing.measure(tuner.tune(slanted, Limits { fold_gap: 0.38 }))
@@ -143,12 +159,6 @@ test "on any board, each file reads back as the paths that were measured" (
   for reading in measured.readings {
     expect read_spreadsheet(rows, reading.name) == reading.path.pieces
     expect read_gerber(strokes, reading.name) == reading.path.pieces
-    middles = read_drawing(picture, reading.name).map(piece => samples.place_on(piece, 0.5))
-    expect middles.size == reading.path.pieces.size
-
-    // A nanometer in the radius of a half turn moves its top by up to 0.003 mm.
-    for i, piece in reading.path.pieces {
-      expect (middles[i] - samples.place_on(piece, 0.5)).length() <= 3000.0
-    }
+    expect is_drawing_of(reading.path.pieces, read_drawing(picture, reading.name))
   }
 }
