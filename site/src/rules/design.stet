@@ -33,11 +33,14 @@ pub fn Design.start_over(edit self) {
 
 // Takes other routes, and opens a board that they change, so that the change is seen.
 pub fn Design.restore(edit self, routes: Routes) {
-  changed = Exercise.all.first_where(exercise => {
-    Design { exercise, routes }.board() != Design { exercise, routes: @routes }.board()
-  })
+  var before = copy self, after = Design { routes }
+  for exercise in Exercise.all {
+    before.exercise = exercise
+    after.exercise = exercise
+    if before.board() != after.board() { @exercise = exercise }
+  }
 
-  self = Design { exercise: changed else @exercise, routes }
+  @routes = routes
 }
 
 test "no two traces share a name, even on different boards" {

@@ -1,6 +1,6 @@
-// Finds where a route is too close to itself. It's bound to be close on each side of a bend, so what
-// counts is a shortcut: two places that are under a pitch apart, and under half as far apart as they
-// are along the route. That allows any corner of 60 degrees or wider.
+// Finds where a route is too close to itself. It's bound to be close on each side of a bend, so
+// what counts is a shortcut: two places that are under a pitch apart, and under half as far apart
+// as they are along the route. That allows any corner of 60 degrees or wider.
 import ./board { Trace }
 import ./limits { Limits }
 import ./point { Vector }
