@@ -19,7 +19,9 @@ experimental, and this one has only been tried in Chromium.
   the Meanders switch shows the board without them.
 - **Export** each trace as lines and arcs, in CSV, SVG or Gerber.
 
-Routes and limits are kept in the browser. Changes to routes can be undone.
+Routes, limits and the open board are kept in the browser, and shared by its tabs. Changes to routes
+can be undone, until the page is reloaded or another tab changes a route. Undo and Redo open the
+board that they change.
 
 ## The rules
 
@@ -58,8 +60,9 @@ all is well if there's nothing else to say. Measuring a path is only tested.
 
 **A board only passes if it's right.** It's proved that it passes just when no clash is found and
 every signal is within the tolerance of the last. If no clash is found, all of the finished copper
-keeps the clearance from the other traces, the edge and every part but its own pads. That a route
-which doubles back on itself is a clash is only tested, and so is that a clear route isn't one.
+keeps the clearance from the other traces, the edge and every part but its own pads. It's only tested
+that a route which doubles back on itself or comes back to its own pad is a clash, and that a clear
+route isn't one. Either would give its signal a shortcut, so the timing rests on those tests too.
 
 **The search's answers are checked.** The search itself is only tested, so two rules are checked on
 every call. If a trace were more than 0.003 mm past the longest route, the page would stop with an
@@ -70,9 +73,8 @@ beside a short one is used.
 
 **Also only tested:** reading the limits as they're typed; that a bend which goes straight on
 changes no meander; the figures in picoseconds; the three file formats, which are read back on
-generated boards; and everything that the page draws and does. SVG gives an arc by its radius, so a
-viewer can draw a crest up to 0.003 mm lower than it is. The Gerber file hasn't been opened in a
-board maker's tools. No proof says that the page never stops with an error.
+generated boards; and everything that the page draws and does. The Gerber file hasn't been opened in
+a board maker's tools. No proof says that the page never stops with an error.
 
 ## How room is found, and what can be missed
 
@@ -84,7 +86,8 @@ over if the folds in its way add as much.
 That isn't the best possible packing, and "no room" can still miss:
 
 - **A tighter gap.** Places and heights are tried about 0.05 mm apart. That can also put a fold
-  where it's up to 0.05 mm lower than it could be.
+  where it's up to 0.05 mm lower than it could be. A tighter gap is found only by luck, so Memory
+  bus fails at a fold spacing of 0.48 or 0.49, and passes at 0.5.
 - **Room that other folds took first,** on another trace or another stretch of the same one. Two
   orders of the traces are tried, and folds aren't moved aside afterward.
 - **Room for less than a whole place.** Even a low ripple takes as much of its stretch as a full
@@ -102,18 +105,28 @@ That isn't the best possible packing, and "no room" can still miss:
   One that's shorter is always reported, even if its signal is within the tolerance.
 - A bend can be dragged anywhere, so that a trace can get to the other side of a part. A route that
   breaks the clearance turns red, and fails the board. It can still be exported, with a warning.
+- A route is too close to itself where two places on it are within the clearance, and the way
+  straight across is under half the way along. So a corner under 60 degrees is a clash, however
+  short its arms.
+- A route has to be clear of its own pad by the time that it could have gone straight out past the
+  pad's furthest corner. With the defaults, that's 1.88 mm from its end.
 - A bend at which a trace goes exactly straight on makes no difference to any meander, so a fold may
   pass over it. It keeps its handle, but isn't a corner of the finished or exported path.
 - If the fold spacing is less than the clearance, the clearance is used.
-- Delay is length times one figure. Real meanders are a little faster, since their legs couple.
+- Limits are kept to three decimals. The clearance and the fold spacing are rounded up, and the
+  highest fold and the tolerance down.
+- Delay is the center line's length times one figure. Real meanders are a little faster, since their
+  legs couple, and so is a zigzag that's drawn smaller than the trace is wide.
+- In SVG, a crest is written as two arcs if a viewer would flatten it as one.
 
 ## The code
 
 site/src/rules/ has no vars or views. Start at layout.stet, which keeps the rules for folds, and
 review.stet, which has the verdict and the findings. shape.stet says what clearance means, and
-copper.stet what that comes to for the finished copper. rooms.stet, packing.stet and tuner.stet
-propose the folds, and backstop.stet checks their answer. A reader can skip the _lemmas files. In
-site/src/, bench.stet has the state, and the other files are views and input.
+copper.stet what that comes to for the finished copper. clashes.stet and shortcut.stet check the
+drawn routes. rooms.stet, packing.stet and tuner.stet propose the folds, and backstop.stet checks
+their answer. A reader can skip the _lemmas files. In site/src/, bench.stet has the state, and the
+other files are views and input.
 
 The page uses Stet's look, data_table, zoomable, code_view, undo, icons, dialog, tabs, toasts,
 tooltips and shortcuts. It leaves out extra/panes, since the board has one shape and a divider would
