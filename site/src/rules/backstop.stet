@@ -34,6 +34,8 @@ pub spec fn leaves_no_plain_room(layout: Layout) -> Bool {
 }
 
 spec fn has_plain_room(layout: Layout, trace: Size, segment: Size) -> Bool {
+  opaque
+
   (every fold in layout.folds { fold.slot.trace != trace or fold.slot.segment != segment })
     and any side: Side {
       middle_ripple(layout, trace, segment, side) is some(ripple) and layout.would_take(ripple)
