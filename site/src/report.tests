@@ -1,5 +1,5 @@
 import test_tabs { css, open_tab }
-import ./steps { row }
+import ./steps { open_saved, row, table_lines }
 
 with test_tabs
 
@@ -36,4 +36,46 @@ test "a trace without room is reported with its missing length" {
   expect tab.texts(css(".verdict h2")) == ["The signals arrive apart"]
   expect tab.texts(css(".verdict dd")) == ["63.5 ps", "84.9 ps"]
   expect tab.texts(css(".findings li")) == ["TX1 has no room for its last 10.58 mm."]
+}
+
+test "the two harder boards open with these folds" {
+  tab = open_tab("/")
+  expect table_lines(tab) == [
+    "DQ0, 54.69 mm, 0.00 mm, 0, 54.69 mm, 0.0 ps, Longest",
+    "DQ1, 40.69 mm, 14.00 mm, 6, 54.69 mm, 0.0 ps, Matched",
+    "DQ2, 39.03 mm, 15.66 mm, 6, 54.69 mm, 0.0 ps, Matched",
+    "DQ3, 40.11 mm, 14.58 mm, 6, 54.69 mm, 0.0 ps, Matched",
+    "DQ4, 39.03 mm, 15.66 mm, 7, 54.69 mm, 0.0 ps, Matched",
+    "DQ5, 42.76 mm, 11.93 mm, 5, 54.69 mm, 0.0 ps, Matched",
+  ]
+  tab.click("Tight squeeze")
+  expect table_lines(tab) == [
+    "TX0, 39.36 mm, 12.98 mm, 6, 52.34 mm, 0.0 ps, Matched",
+    "TX1, 38.20 mm, 3.56 mm, 2, 41.76 mm, 63.5 ps, 10.58 mm short",
+    "TX2, 39.36 mm, 12.98 mm, 6, 52.34 mm, 0.0 ps, Matched",
+    "TX3, 52.34 mm, 0.00 mm, 0, 52.34 mm, 0.0 ps, Longest",
+  ]
+}
+
+test "with DQ0 just under 50 mm, DQ4 has a few tall folds" {
+  tab = open_saved("memory_bus", "DQ0", [
+    (10.5, 13.0), (11.5, 12.0), (11.5, 6.5), (15.0, 3.0), (39.5, 3.0), (41.5, 4.0), (44.5, 10.0),
+    (45.5, 11.0),
+  ])
+  for number in 2..=6 {
+    expect row(tab, number)[4..] == ["49.92 mm", "0.0 ps", "Matched"]
+  }
+
+  expect row(tab, 5)[..4] == ["DQ4", "39.03 mm", "10.89 mm", "5"]
+}
+
+test "with DQ0 shorter still, DQ4 has fewer" {
+  tab = open_saved("memory_bus", "DQ0", [
+    (10.5, 13.0), (14.5, 4.4), (16.0, 3.0), (39.5, 3.0), (41.0, 4.0), (45.5, 11.0),
+  ])
+  for number in 2..=6 {
+    expect row(tab, number)[4..] == ["48.36 mm", "0.0 ps", "Matched"]
+  }
+
+  expect row(tab, 5)[..4] == ["DQ4", "39.03 mm", "9.33 mm", "4"]
 }

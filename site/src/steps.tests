@@ -1,11 +1,24 @@
 // What the page tests do and read, in the trainee's terms.
+import json
 import test_tabs { BrowserTab, css, open_tab, wait }
+import ./rules/point { at }
 
 // This waits for the meanders to finish growing.
 pub fn open_board(title: Str) -> BrowserTab {
   tab = open_tab("/")
   tab.set_frame_rate(10)
   tab.click(title)
+  wait(1.2s)
+  tab
+}
+
+// Opens saved work, in which one trace has these bends.
+pub fn open_saved(exercise: Str, trace: Str, bends: [(F64, F64)]) -> BrowserTab {
+  tab = open_tab("/")
+  tab.set_frame_rate(10)
+  saved = json.encode(bends.map(((x, y)) => at(x, y)))
+  tab.store(:local, "design", "\{\"exercise\":\"{exercise}\",\"routes\":\{\"{trace}\":{saved}}}")
+  tab.reload()
   wait(1.2s)
   tab
 }
@@ -18,6 +31,10 @@ pub fn enter(tab: BrowserTab, label: Str, text: Str) {
 // The cells of the table's row, counting from 1.
 pub fn row(tab: BrowserTab, number: Int) -> List<Text> {
   tab.texts(css("tbody tr:nth-of-type({number}) td"))
+}
+
+pub fn table_lines(tab: BrowserTab) -> List<Text> {
+  List.filled_by(tab.count(css("tbody tr")), i => row(tab, i + 1).join(", "))
 }
 
 pub fn verdict(tab: BrowserTab) -> Text { tab.texts(css(".verdict h2")).join("") }
