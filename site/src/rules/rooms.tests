@@ -1,8 +1,8 @@
 // A trace is only left short when the room beside it has been used.
-import ./board { Board, Part, bend_near }
+import ./board { Board, Part }
 import ./exercises { Exercise }
 import ./point { Vector, at }
-import ./sketches { Bends, Vias, board_of, tangle }
+import ./sketches { Bends, Nudges, Vias, board_of, nudged, tangle }
 import ./timing
 import ./tuner
 
@@ -130,8 +130,6 @@ test "on any board, a trace that's left short has no place for a fold that would
   expect unused_room(tangle([routes.0, routes.1, routes.2], vias), limits) == []
 }
 
-type Nudge = Int where -15 <= it <= 15
-type Nudges = List<(u8, u8, Nudge, Nudge)> where it.size <= 5
 type Spacing = Int where 30 <= it <= 45
 
 test "nor on a practice board whose bends have been moved" (
@@ -140,14 +138,6 @@ test "nor on a practice board whose bends have been moved" (
   spacing: Spacing,
 ) {
   set_time_limit(300s)
-  var moved = exercise.board()
-  for (trace, bend, across, down) in nudges {
-    edit bends = moved.traces[Int(trace) % moved.traces.size].bends
-    if bends.is_empty() { continue }
-    edit place = bends[Int(bend) % bends.size]
-    place = bend_near(place.vector() + Vector { x: F64(across), y: F64(down) } * 0.1e6)
-  }
-
   limits = Limits {}.changed(:fold_gap, to: F64(spacing) / 100.0) else panic("it's in range")
-  expect unused_room(moved, limits) == []
+  expect unused_room(nudged(exercise.board(), nudges), limits) == []
 }

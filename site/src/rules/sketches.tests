@@ -1,6 +1,6 @@
 // Small boards for tests, written in millimeters.
-import ./board { Bend, Board, Trace }
-import ./point { at }
+import ./board { Bend, Board, Trace, bend_near }
+import ./point { Vector, at }
 
 pub fn board_of(routes: [List<(F64, F64)>]) -> Board {
   var board = Board.empty()
@@ -29,5 +29,20 @@ pub fn tangle(routes: [Bends], vias: Vias) -> Board {
   var board = board_of(sketches)
   board.add_block("a chip", :chip, (28.0, 9.0), (6.0, 3.0))
   for (x, y) in vias { board.add_disc("a via", :via, (F64(x), F64(y)), 0.4) }
+  board
+}
+
+// Each names a trace and one of its bends, and moves that by some steps of the grid.
+pub type Nudges = List<(u8, u8, Nudge, Nudge)> where it.size <= 5
+type Nudge = Int where -15 <= it <= 15
+
+pub fn nudged(take board: Board, nudges: Nudges) -> Board {
+  for (trace, bend, across, down) in nudges {
+    edit bends = board.traces[Int(trace) % board.traces.size].bends
+    if bends.is_empty() { continue }
+    edit place = bends[Int(bend) % bends.size]
+    place = bend_near(place.vector() + Vector { x: F64(across), y: F64(down) } * 0.1e6)
+  }
+
   board
 }

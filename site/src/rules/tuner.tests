@@ -1,9 +1,11 @@
 import ./board { Bend, Trace }
+import ./exercises { Exercise }
 import ./fold { Side }
+import ./limits { Thousandths }
 import ./path { Arc, Piece }
 import ./point { Vector, in_mm }
 import ./samples { distance_to_line, distance_to_shape, samples_of }
-import ./sketches { Bends, Vias, board_of, tangle }
+import ./sketches { Bends, Nudges, Vias, board_of, nudged, tangle }
 
 // It's 40 mm long.
 const pace_setter: List<(F64, F64)> = [(5.0, 28.0), (45.0, 28.0)]
@@ -257,3 +259,90 @@ test "in open space, a trace catches up at any angle and any limits" (
 }
 
 type Degrees = Int where 0 <= it < 360
+
+// How far each gap is from its usual place, in hundredths of a millimeter.
+type Gaps = List<Shift> where 1 <= it.size <= 4
+type Shift = Int where 0 <= it <= 300
+type Percent = Int where 1 <= it <= 100
+
+test "a trace never has twice the folds that the gaps in a wall would need" (
+  gaps: Gaps,
+  used: Percent,
+) {
+  set_time_limit(300s)
+
+  // A full fold adds 2.68 mm. Beside the wall there's only room for ripples of 0.3 mm.
+  needed = 2.68 * F64(gaps.size * used) / 100.0
+  var board = board_of([[(5.0, 10.0), (35.0, 10.0)], [(5.0, 28.0), (35.0 + needed, 28.0)]])
+  board.add_block("the lower wall", :chip, (20.0, 11.5), (36.0, 2.0))
+  starts = List.filled_by(gaps.size, i => 8.0 + 6.0 * F64(i) + F64(gaps[i]) / 100.0)
+  var left = 2.0
+  for right in starts + [38.0] {
+    board.add_block("the upper wall", :chip, ((left + right) / 2.0, 8.275), (right - left, 2.0))
+    left = right + 1.55
+  }
+
+  layout = tune(board, Limits {})
+  expect missing_mm(layout) == [0.0, 0.0]
+  expect F64(layout.folds.size) < 2.0 * (needed / 2.68).ceil()
+}
+
+// How many folds packing would match a trace with, among the other traces' finished folds.
+fn packed_count(layout: Layout, trace: Size) -> Size? {
+  var rest = Layout(layout.board, layout.limits)
+  for fold in layout.folds {
+    if fold.slot.trace != trace { _ = rest.add(fold) }
+  }
+
+  add_packed_folds(edit rest, trace, still_missing(rest, trace))
+  if still_missing(rest, trace) > negligible { return none }
+  rest.folds_of(trace).size
+}
+
+fn expect_tidy(board: Board, limits: Limits) {
+  (plain, finished) = (search(board, limits), tune(board, limits))
+  for trace in 0..board.traces.size {
+    (before, after) = (plain.folds_of(trace).size, finished.folds_of(trace).size)
+    if packed_count(finished, trace) is some(fewer) { expect after == 0 or 2 * fewer > after }
+    if still_missing(plain, trace) > negligible {
+      expect finished.path(trace).length() >= plain.path(trace).length()
+    } else {
+      expect still_missing(finished, trace).abs() <= negligible
+      expect finished.path(trace) == plain.path(trace) or 2 * after <= before
+    }
+  }
+}
+
+test "on any board, folds are halved if packing can do that, or else stay, and no length is lost" (
+  routes: (Bends, Bends, Bends),
+  vias: Vias,
+  limits: Limits,
+) {
+  set_time_limit(300s)
+  expect_tidy(tangle([routes.0, routes.1, routes.2], vias), limits)
+}
+
+type Spacing = Int where 20 <= it <= 60
+type Height = Int where 10 <= it <= 35
+
+test "and on a practice board, with its bends moved and DQ0 shortened" (
+  exercise: Exercise,
+  nudges: Nudges,
+  spacing: Spacing,
+  height: Height,
+) {
+  set_time_limit(300s)
+  var board = exercise.board()
+  if exercise == :memory_bus {
+    board.traces[0].bends = [(10.5, 13.0), (14.5, 4.4), (16.0, 3.0), (41.0, 3.0), (45.5, 11.0)].map(
+      ((x, y)) => Bend(point.at(x, y))
+    )
+  }
+
+  limits = Limits {
+    fold_gap: Thousandths.units(10 * spacing),
+    fold_height: Thousandths.units(100 * height),
+  }
+
+  expect_tidy(nudged(board, nudges), limits)
+}
