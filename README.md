@@ -64,12 +64,17 @@ keeps the clearance from the other traces, the edge and every part but its own p
 that a route which doubles back on itself or comes back to its own pad is a clash, and that a clear
 route isn't one. Either would give its signal a shortcut, so the timing rests on those tests too.
 
-**The search's answers are checked.** The search itself is only tested, so two rules are checked on
+**The search's answers are checked.** The search itself is only tested, so these rules are checked on
 every call. If a trace were more than 0.003 mm past the longest route, the page would stop with an
-error. And it's proved that no trace is left over 0.15 mm short while a stretch of it has no fold,
+error. It's proved that no trace is left over 0.15 mm short while a stretch of it has no fold,
 is long enough for one, and would take the lowest fold in its middle. That's a low bar. It's only
 tested that this fold is placed rightly, that a trace with enough room catches up, and that the room
 beside a short one is used.
+
+**Neatness never costs length.** It's proved that swapping ripples for tall folds leaves no trace
+shorter, unless it's still within 0.001 mm of the longest route, and that if every signal was in time
+they still are. That too is checked on every call, and the ripples stay if the check fails. It's only
+tested that ripples are swapped when they should be, and that other folds stay as they were.
 
 **Also only tested:** reading the limits as they're typed; that a bend which goes straight on
 changes no meander; the figures in picoseconds; the three file formats, which are read back on
@@ -78,10 +83,16 @@ a board maker's tools. No proof says that the page never stops with an error.
 
 ## How room is found, and what can be missed
 
-A trace gets evenly spaced folds if those are enough. If they aren't, each of its straight stretches
-is packed, longest first, with the folds that add the most. So a gap that takes a fold with 0.05 mm
-to spare on each side gets one, wherever it lies, and low ripples give way to it. It's only passed
-over if the folds in its way add as much.
+First, a trace gets evenly spaced folds if those are enough. If they aren't, each of its straight
+stretches is packed, longest first, with the folds that add the most. So a gap that takes a fold with
+0.05 mm to spare on each side gets one, wherever it lies, and low ripples give way to it. It's only
+passed over if the folds in its way add as much.
+
+Once every trace has had its turn, the board is tidied. If the highest of the gaps that packing finds
+along a whole trace would match it with half as many folds or fewer, it gets those instead. Otherwise
+its folds stay as they are. The gaps are looked for among the other traces' folds, so tidying takes
+no room from them, and a trace that's still short gets another try at the room that the ripples left.
+The result may not be the fewest folds possible.
 
 That isn't the best possible packing, and "no room" can still miss:
 
@@ -89,7 +100,7 @@ That isn't the best possible packing, and "no room" can still miss:
   where it's up to 0.05 mm lower than it could be. A tighter gap is found only by luck, so Memory
   bus fails at a fold spacing of 0.48 or 0.49, and passes at 0.5.
 - **Room that other folds took first,** on another trace or another stretch of the same one. Two
-  orders of the traces are tried, and folds aren't moved aside afterward.
+  orders of the traces are tried, and folds aren't moved aside to make room.
 - **Room for less than a whole place.** Even a low ripple takes as much of its stretch as a full
   fold, and stays a trace width and a clearance from each turn. With the defaults that's 1.2 mm and
   0.55 mm, so a stretch of 2.3 mm gets nothing. No fold goes round a turn, however slight, and room

@@ -1,9 +1,10 @@
 // The search for room is floating-point code, and only tested. So each of its answers goes through
-// here, and that's what keeps these two rules.
+// here, and that's what keeps these rules.
 import ./fold { Fold, Side }
 import ./layout { Layout }
 import ./point { mm }
 import ./rooms { least_height }
+import ./timing
 
 // The search measures a trace again after each stretch. That has at most 160 folds, and rounding
 // changes the length of each by at most 15 nanometers.
@@ -31,6 +32,19 @@ pub spec fn leaves_no_plain_room(layout: Layout) -> Bool {
       every segment in 0..route.segment_count() { not has_plain_room(layout, trace, segment) }
     }
   }
+}
+
+// No trace is shorter than it was, unless it's still within 0.001 mm of the longest route. And if
+// every signal was in time, they still are.
+pub spec fn loses_nothing(tidied: Layout, untidied: Layout) -> Bool {
+  opaque
+
+  tidied.routes.size == untidied.routes.size
+    and (every trace in 0..untidied.routes.size {
+      tidied.path(trace).length()
+        >= min(untidied.path(trace).length(), untidied.board.longest_route() - 1_000)
+    })
+    and if timing.measure(untidied).are_all_in_time() { timing.measure(tidied).are_all_in_time() }
 }
 
 spec fn has_plain_room(layout: Layout, trace: Size, segment: Size) -> Bool {
@@ -92,4 +106,20 @@ fn middle_ripple(layout: Layout, trace: Size, segment: Size, side: Side) -> Fold
   slot = rooms.middle_slot(layout, trace, segment)
   if rooms.usable_length(layout, trace, segment) < 4.0 * slot.radius { return none }
   Fold(slot, side, least_height)
+}
+
+// Tidying changes a length by a few nanometers of rounding, which could just tip a verdict.
+pub fn choose(take tidied: Layout, take untidied: Layout) -> Layout {
+  require tidied.routes.size == untidied.routes.size
+  claim identical(result, tidied) or identical(result, untidied)
+  claim loses_nothing(result, untidied)
+
+  (after, before) = (timing.measure(tidied), timing.measure(untidied))
+  if before.are_all_in_time() and not after.are_all_in_time() { return untidied }
+  caught_up = untidied.board.longest_route() - 1_000
+  for trace, was in before.readings {
+    if after.readings[trace].length < min(was.length, caught_up) { return untidied }
+  }
+
+  tidied
 }

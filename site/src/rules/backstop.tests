@@ -30,3 +30,10 @@ test "a ripple never takes a trace past the longest" (limits: Limits) {
   layout = finish(Layout(board_of([[(5.0, 5.0), (44.849999, 5.0)], pace_setter]), limits))
   expect layout.folds.size == 1 and layout.path(0).length() < mm(40.0)
 }
+
+test "a tidied layout is refused if a trace has lost length" {
+  bare = Layout(board_of([[(5.0, 5.0), (35.0, 5.0)], pace_setter]), Limits {})
+  rippled = finish(bare)
+  expect choose(tidied: bare, untidied: rippled) == rippled
+  expect choose(tidied: rippled, untidied: bare) == rippled
+}

@@ -129,6 +129,12 @@ pub fn Layout.add(edit self, fold: Fold) -> Bool {
   true
 }
 
+pub fn Layout.without_folds_of(self, trace: Size) -> Layout {
+  claim identical(result.board, @board) and result.limits == @limits
+
+  Layout { ..self, folds: @folds.filter(fold => fold.slot.trace != trace) }
+}
+
 pub fn Layout.would_take(self, fold: Fold) -> Bool {
   fold.slot.trace_radius == @limits.trace_radius_nm()
     and fold.fits_outline()

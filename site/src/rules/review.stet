@@ -41,7 +41,7 @@ pub fn Review.verdict(self) -> Verdict {
   claim if result == :together { copper.is_all_copper_clear(@layout, @timing.paths()) }
 
   if not @clashes.is_empty() { return :too_close }
-  if @timing.readings.all(reading => @timing.is_in_time(reading)) { :together } else { :apart }
+  if @timing.are_all_in_time() { :together } else { :apart }
 }
 
 pub fn Review.findings(self) -> List<Finding> {

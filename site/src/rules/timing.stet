@@ -103,6 +103,12 @@ pub fn Timing.is_in_time(self, reading: Reading) -> Bool {
   reading.missing * @limits.delay.units <= @limits.tolerance.units * point.nanometers_per_mm
 }
 
+pub fn Timing.are_all_in_time(self) -> Bool {
+  claim result == every reading in @readings { @is_within_tolerance(reading) }
+
+  @readings.all(reading => @is_in_time(reading))
+}
+
 // The time between the first signal's arrival and the last one's, in picoseconds.
 pub fn Timing.skew(self) -> F64 {
   @picoseconds(@readings.map(reading => reading.missing).max() else 0)

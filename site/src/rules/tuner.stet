@@ -1,6 +1,6 @@
 // Decides where the meanders go. It only proposes folds: the Layout checks each one.
 import ./backstop
-import ./board { Board }
+import ./board { Board, Trace }
 import ./fold { Fold }
 import ./layout { Layout }
 import ./limits { Limits }
@@ -16,7 +16,7 @@ pub fn tune(board: Board, limits: Limits) -> Layout {
   claim identical(result.board, board) and result.limits == limits
   claim backstop.is_within_longest(result) and backstop.leaves_no_plain_room(result)
 
-  backstop.finish(search(board, limits))
+  tidy(backstop.finish(search(board, limits)))
 }
 
 fn search(board: Board, limits: Limits) -> Layout {
@@ -58,13 +58,13 @@ fn tune_in_order(board: Board, limits: Limits, order: [Size]) -> Layout {
   layout
 }
 
-// Evenly spaced folds are tidier, and stay still during a drag, so they're used if they're enough.
+// Evenly spaced folds stay still during a drag, so they're tried first.
 fn catch_up(edit layout: Layout, trace: Size, missing: F64) {
   claim identical(layout.board, old layout.board) and layout.limits == old layout.limits
 
   if missing <= negligible { return }
-  if with_even_meanders(layout, trace, missing) is some(tidy) {
-    layout = tidy
+  if with_even_meanders(layout, trace, missing) is some(even) {
+    layout = even
   } else {
     add_packed_folds(edit layout, trace, missing)
   }
@@ -97,15 +97,18 @@ fn add_packed_folds(edit layout: Layout, trace: Size, missing: F64) {
   claim identical(layout.board, old layout.board) and layout.limits == old layout.limits
 
   var needed = missing
-  route = layout.routes[trace]
-  segments = List.filled_by(route.segment_count(), index => Size(index))
-  for segment in segments.sorted_by(index => -point.rounded(route.segment_length(index))) {
+  for segment in longest_first(layout.routes[trace]) {
     if needed <= negligible { return }
     chosen = highest_rooms(packing.pack(layout, trace, segment), needed)
     if chosen.is_empty() { continue }
     add_meander(edit layout, chosen, needed)
     needed = still_missing(layout, trace)
   }
+}
+
+fn longest_first(route: Trace) -> List<Size> {
+  segments = List.filled_by(route.segment_count(), index => Size(index))
+  segments.sorted_by(index => -point.rounded(route.segment_length(index)))
 }
 
 // As few of the rooms as have enough capacity, or else all of them.
@@ -164,4 +167,79 @@ fn meander(run: [Room], needed: F64) -> List<Fold> {
   run
     .filter(room => room.height > 0.0)
     .map(room => Fold(room.slot, room.side, min(room.height, high)))
+}
+
+// Swaps runs of ripples for a few tall folds. This comes after the search, so that it can't take
+// room that another trace has found.
+fn tidy(take found: Layout) -> Layout {
+  proved require backstop.is_within_longest(found) and backstop.leaves_no_plain_room(found)
+  claim identical(result.board, found.board) and result.limits == found.limits
+  claim backstop.is_within_longest(result) and backstop.leaves_no_plain_room(result)
+  claim backstop.loses_nothing(result, found)
+
+  // This ends, since each round halves one trace's folds, and only a short trace can gain any.
+  var tidied = with_one_trace_tidied(found) else return found
+  while with_one_trace_tidied(tidied) is some(tidier) { tidied = tidier }
+  backstop.choose(backstop.finish(tidied), found)
+}
+
+// It's none if no trace's folds can be halved.
+fn with_one_trace_tidied(before: Layout) -> Layout? {
+  claim if result is some(after) {
+    identical(after.board, before.board) and after.limits == before.limits
+  }
+
+  for trace in 0..before.routes.size {
+    var layout = with_half_the_folds(before, trace) else continue
+    retry_short_traces(edit layout)
+    return layout
+  }
+
+  none
+}
+
+// Swaps a trace's folds for tall ones in its gaps, if half as many would catch it up.
+fn with_half_the_folds(before: Layout, trace: Size) -> Layout? {
+  claim if result is some(after) {
+    identical(after.board, before.board) and after.limits == before.limits
+  }
+
+  most = before.folds.count(fold => fold.slot.trace == trace) / 2
+  needed = F64(before.board.longest_route() - before.board.traces[trace].length())
+
+  // Most traces have tall folds already, and looking for their gaps would slow a drag.
+  (radius, highest) = (before.limits.fold_radius_nm(), before.limits.fold_height_nm())
+  if most == 0 or F64(most) * fold.added_length(F64(radius), F64(highest)) < needed { return none }
+
+  var layout = before.without_folds_of(trace)
+  chosen = highest_rooms(packed_rooms(layout, trace), needed)
+  if chosen.size > most { return none }
+  add_meander(edit layout, chosen, needed)
+  if still_missing(layout, trace) > negligible { none } else { layout }
+}
+
+// The rooms that packing would fill along a whole trace. Each is filled as it's found, so that no
+// two are in each other's way at a turn.
+fn packed_rooms(take layout: Layout, trace: Size) -> List<Room> {
+  var found = List<Room>()
+  for segment in longest_first(layout.routes[trace]) {
+    for room in packing.pack(layout, trace, segment) {
+      if layout.add(Fold(room.slot, room.side, room.height)) { found.push(room) }
+    }
+  }
+
+  found
+}
+
+// The ripples that have just gone may have been in the room that a short trace needs.
+fn retry_short_traces(edit layout: Layout) {
+  claim identical(layout.board, old layout.board) and layout.limits == old layout.limits
+
+  for trace in 0..layout.routes.size {
+    missing = still_missing(layout, trace)
+    if missing <= negligible { continue }
+    var retried = layout.without_folds_of(trace)
+    catch_up(edit retried, trace, still_missing(retried, trace))
+    if still_missing(retried, trace) < missing - negligible { layout = retried }
+  }
 }

@@ -346,3 +346,18 @@ test "and on a practice board, with its bends moved and DQ0 shortened" (
 
   expect_tidy(nudged(board, nudges), limits)
 }
+
+test "the room that ripples leave goes to a neighbor that was short" {
+  // Both need 5.2 mm. There's room for one row of ripples between them, and only T0 has a gap.
+  var board = board_of([
+    [(5.0, 10.0), (35.0, 10.0)],
+    [(5.0, 10.9), (35.0, 10.9)],
+    [(5.0, 28.0), (40.2, 28.0)],
+  ])
+  for x in [7.0, 18.6, 30.2] { board.add_block("over T0", :chip, (x, 8.5), (10.0, 2.0)) }
+  board.add_block("under T1", :chip, (20.0, 12.4), (36.0, 2.0))
+  rippled = tune_in_order(board, Limits {}, [0, 1, 2])
+  expect rippled.folds_of(0).size > 10 and missing_mm(rippled)[1] > 1.0
+  tidied = tidy(backstop.finish(rippled))
+  expect tidied.folds_of(0).size == 2 and missing_mm(tidied) == [0.0, 0.0, 0.0]
+}
