@@ -1,5 +1,5 @@
 import test_tabs { css }
-import ./steps { open_board, route }
+import ./steps { exports, open_board, open_saved, route, table_lines }
 
 with test_tabs
 
@@ -51,4 +51,29 @@ test "a double click removes a bend" {
   steps.point_at(tab, 13.0, 20.0)
   tab.double_click(css(".board"))
   expect route(tab, 3) == "M8.9 20 L18 25 L38 25 L43 20 L47.1 20"
+}
+
+test "a bend that's added to a diagonal is on it, and changes no figure or export" {
+  tab = open_board("First steps")
+  (lines, files) = (table_lines(tab), exports(tab))
+  tab.focus("CLK bend 3, at 16, 7")
+  tab.click("Add a bend")
+  expect route(tab, 1).contains("L16 7 L17.7 5.3 L19.5 3.5 ")
+  expect table_lines(tab) == lines and files.size == 3 and exports(tab) == files
+}
+
+test "and so is one that Enter adds, on a diagonal that goes up" {
+  tab = open_board("Memory bus")
+  (lines, files) = (table_lines(tab), exports(tab))
+  tab.press_in("DQ3 bend 3, at 42.7, 20.3", "enter")
+  expect route(tab, 4).contains("L42.7 20.3 L44.3 18.7 L46 17 ")
+  tab.press_in("DQ5 bend 3, at 39.5, 27.5", "enter")
+  expect route(tab, 6).contains("L39.5 27.5 L42.7 24.3 L46 21 ")
+  expect table_lines(tab) == lines and exports(tab) == files
+}
+
+test "on a segment with no grid point, the bend goes on the grid beside its middle" {
+  tab = open_saved("first_steps", "CMD", [(28.0, 18.0)])
+  tab.press_in("CMD bend 1, at 28, 18", "enter")
+  expect route(tab, 2) == "M8.9 17 L28 18 L37.6 17.5 L47.1 17"
 }

@@ -1,6 +1,6 @@
 // What the page tests do and read, in the trainee's terms.
 import json
-import test_tabs { BrowserTab, css, open_tab, wait }
+import test_tabs { BrowserTab, css, open_tab, role, wait }
 import ./rules/point { at }
 
 // This waits for the meanders to finish growing.
@@ -40,6 +40,19 @@ pub fn table_lines(tab: BrowserTab) -> List<Text> {
 pub fn verdict(tab: BrowserTab) -> Text { tab.texts(css(".verdict h2")).join("") }
 
 pub fn findings(tab: BrowserTab) -> List<Text> { tab.texts(css(".findings li")) }
+
+// Downloads the CSV, the SVG and the Gerber file.
+pub fn exports(tab: BrowserTab) -> List<Text> {
+  earlier = tab.downloads().size
+  tab.click("Export")
+  for format in ["CSV", "SVG", "Gerber"] {
+    tab.click(role(:tab, format))
+    tab.click("Download")
+  }
+
+  tab.click("Close")
+  tab.downloads()[earlier..].map(file => file.text())
+}
 
 // The path data of a trace's copper.
 pub fn copper(tab: BrowserTab, name: Str) -> Text {
