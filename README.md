@@ -76,10 +76,10 @@ shorter, unless it's still within 0.001 mm of the longest route, and that if eve
 they still are. That too is checked on every call, and the ripples stay if the check fails. It's only
 tested that ripples are swapped when they should be, and that other folds stay as they were.
 
-**Also only tested:** reading the limits as they're typed; that a bend which goes straight on
-changes no meander; the figures in picoseconds; the three file formats, which are read back on
-generated boards; and everything that the page draws and does. The Gerber file hasn't been opened in
-a board maker's tools. No proof says that the page never stops with an error.
+**Also only tested:** reading the limits as they're typed; where a new bend goes; that a bend which
+goes straight on changes no meander; the figures in picoseconds; the three file formats, which are
+read back on generated boards; and everything that the page draws and does. The Gerber file hasn't
+been opened in a board maker's tools. No proof says that the page never stops with an error.
 
 ## How room is found, and what can be missed
 
@@ -123,6 +123,10 @@ That isn't the best possible packing, and "no room" can still miss:
   pad's furthest corner. With the defaults, that's 1.88 mm from its end.
 - A bend at which a trace goes exactly straight on makes no difference to any meander, so a fold may
   pass over it. It keeps its handle, but isn't a corner of the finished or exported path.
+- "Add a bend" and Enter put the bend on the point of the 0.1 mm grid that's exactly on the segment,
+  between its ends, and nearest to its middle. Of two as near, it's the first on the way from U1. The
+  table and the exports stay as they were. If the segment has no such point, the bend goes on the
+  grid point that's nearest to its middle, which kinks the trace a little.
 - If the fold spacing is less than the clearance, the clearance is used.
 - Limits are kept to three decimals. The clearance and the fold spacing are rounded up, and the
   highest fold and the tolerance down.

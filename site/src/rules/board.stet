@@ -118,10 +118,23 @@ pub fn Trace.straightened(self) -> Trace {
   route
 }
 
-// Adds a bend on the grid, about halfway along a segment.
+// Adds a bend at the segment's grid point that's nearest to its middle, or the earlier of two. If
+// it has none, the bend goes on the grid beside the middle.
 pub fn Trace.split(edit self, segment: Size) {
-  middle = (@corner(segment).vector() + @corner(segment + 1).vector()) / 2.0
-  @bends.insert(segment, bend_near(middle))
+  (from, to) = (@corner(segment), @corner(segment + 1))
+  middle = (from.vector() + to.vector()) / 2.0
+  on_line = grid_points_between(from, to)
+  nearest = on_line.min_by(bend => point.rounded((bend.vector() - middle).length()))
+  @bends.insert(segment, nearest else bend_near(middle))
+}
+
+// Those that are exactly on a line, in order along it, and without its ends.
+fn grid_points_between(from: Point, to: Point) -> List<Bend> {
+  // These steps are shorter than the grid's, so they miss no point. One may be listed twice.
+  steps = max((to.x - from.x).abs(), (to.y - from.y).abs()) / grid + 1
+  way = (to.vector() - from.vector()) / F64(steps)
+  nearby = List.filled_by(steps + 1, i => bend_near(from.vector() + way * F64(i)))
+  nearby.filter(bend => bend != from and bend != to and shape.is_between(from, bend, to))
 }
 
 pub fn Trace.longest_segment(self) -> Size {
