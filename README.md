@@ -13,6 +13,9 @@ experimental, and this one has only been tried in Chromium.
 
 - **Pick one of three boards,** and drag a bend. Pull a trace anywhere else to make a new bend, and
   double-click a bend to remove it. The keyboard does all of that too, as "How it works" explains.
+- **Zoom in** to work closely. When Tab reaches a bend, or one is added or nudged, the view pans
+  just far enough to show its whole handle. The pointer never pans it by pressing or dragging a
+  bend.
 - **Enter the limits:** the clearance, the spacing and height of folds, the trace width, the timing
   tolerance and the signal's delay. The meanders follow at once.
 - **Read the result** in the table and the waveforms. "Send a signal" plays it in slow motion, and
@@ -64,17 +67,18 @@ keeps the clearance from the other traces, the edge and every part but its own p
 that a route which doubles back on itself or comes back to its own pad is a clash, and that a clear
 route isn't one. Either would give its signal a shortcut, so the timing rests on those tests too.
 
-**The search's answers are checked.** The search itself is only tested, so these rules are checked on
-every call. If a trace were more than 0.003 mm past the longest route, the page would stop with an
-error. It's proved that no trace is left over 0.15 mm short while a stretch of it has no fold,
-is long enough for one, and would take the lowest fold in its middle. That's a low bar. It's only
+**The search's answers are checked.** The search itself is only tested, so these rules are checked
+on every call. If a trace were more than 0.003 mm past the longest route, the page would stop with
+an error. It's proved that no trace is left over 0.15 mm short while a stretch of it has no fold, is
+long enough for one, and would take the lowest fold in its middle. That's a low bar. It's only
 tested that this fold is placed rightly, that a trace with enough room catches up, and that the room
 beside a short one is used.
 
 **Neatness never costs length.** It's proved that swapping ripples for tall folds leaves no trace
-shorter, unless it's still within 0.001 mm of the longest route, and that if every signal was in time
-they still are. That too is checked on every call, and the ripples stay if the check fails. It's only
-tested that ripples are swapped when they should be, and that other folds stay as they were.
+shorter, unless it's still within 0.001 mm of the longest route, and that if every signal was in
+time they still are. That too is checked on every call, and the ripples stay if the check fails.
+It's only tested that ripples are swapped when they should be, and that other folds stay as they
+were.
 
 **Also only tested:** reading the limits as they're typed; where a new bend goes; that a bend which
 goes straight on changes no meander; the figures in picoseconds; the three file formats, which are
@@ -84,15 +88,15 @@ been opened in a board maker's tools. No proof says that the page never stops wi
 ## How room is found, and what can be missed
 
 First, a trace gets evenly spaced folds if those are enough. If they aren't, each of its straight
-stretches is packed, longest first, with the folds that add the most. So a gap that takes a fold with
-0.05 mm to spare on each side gets one, wherever it lies, and low ripples give way to it. It's only
-passed over if the folds in its way add as much.
+stretches is packed, longest first, with the folds that add the most. So a gap that takes a fold
+with 0.05 mm to spare on each side gets one, wherever it lies, and low ripples give way to it. It's
+only passed over if the folds in its way add as much.
 
-Once every trace has had its turn, the board is tidied. If the highest of the gaps that packing finds
-along a whole trace would match it with half as many folds or fewer, it gets those instead. Otherwise
-its folds stay as they are. The gaps are looked for among the other traces' folds, so tidying takes
-no room from them, and a trace that's still short gets another try at the room that the ripples left.
-The result may not be the fewest folds possible.
+Once every trace has had its turn, the board is tidied. If the highest of the gaps that packing
+finds along a whole trace would match it with half as many folds or fewer, it gets those instead.
+Otherwise its folds stay as they are. The gaps are looked for among the other traces' folds, so
+tidying takes no room from them, and a trace that's still short gets another try at the room that
+the ripples left. The result may not be the fewest folds possible.
 
 That isn't the best possible packing, and "no room" can still miss:
 
@@ -124,9 +128,9 @@ That isn't the best possible packing, and "no room" can still miss:
 - A bend at which a trace goes exactly straight on makes no difference to any meander, so a fold may
   pass over it. It keeps its handle, but isn't a corner of the finished or exported path.
 - "Add a bend" and Enter put the bend on the point of the 0.1 mm grid that's exactly on the segment,
-  between its ends, and nearest to its middle. Of two as near, it's the first on the way from U1. The
-  table and the exports stay as they were. If the segment has no such point, the bend goes on the
-  grid point that's nearest to its middle, which kinks the trace a little.
+  between its ends, and nearest to its middle. Of two as near, it's the first on the way from U1.
+  The table and the exports stay as they were. If the segment has no such point, the bend goes on
+  the grid point that's nearest to its middle, which kinks the trace a little.
 - If the fold spacing is less than the clearance, the clearance is used.
 - Limits are kept to three decimals. The clearance and the fold spacing are rounded up, and the
   highest fold and the tolerance down.

@@ -1,13 +1,14 @@
-// The page's frame. The rules are in rules/, and the state is in bench.stet.
+// The page's outline. The rules are in rules/, and the state is in bench.stet.
 import icons { Icon }
-import extra/zoomable { Zoomable }
 import widgets/toasts
 import widgets/tooltips
 import ./bench
 import ./board_view { BoardView }
 import ./commands { Tool }
 import ./export_dialog { ExportDialog }
+import ./frame { Frame }
 import ./help_dialog { HelpDialog }
+import ./keyboard
 import ./limits_panel { LimitsPanel }
 import ./motion
 import ./report { Findings, Lengths, Verdict }
@@ -17,13 +18,18 @@ type Popup = help | export
 
 var popup: Popup? = none
 
+fn press(event: KeyEvent) {
+  keyboard.notice_tab(event)
+  commands.press(event)
+}
+
 view Page() {
-  <div class="bench dark" on.keydown={commands.press(event)}>
+  <div class="bench dark" on.keydown={press(event)}>
     <Header/>
     <main>
       <section class="stage" aria-label="Board">
         <Toolbar/>
-        <Zoomable key={bench.exercise} label="Board view" most={6.0}><BoardView/></Zoomable>
+        <Frame><BoardView/></Frame>
         <p class="hint">
           "Drag a bend, or pull a trace to make one. Double-click a bend to remove it."
         </p>

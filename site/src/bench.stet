@@ -7,7 +7,7 @@ import ./rules/drag { Drag, Grip }
 import ./rules/exercises { Exercise }
 import ./rules/layout { Layout }
 import ./rules/limits { Limits, Setting }
-import ./rules/point { Vector }
+import ./rules/point { Point, Vector }
 import ./rules/review { Review }
 import ./rules/tuner
 
@@ -94,6 +94,12 @@ pub fn select(selection: Selection) {
 // The selected trace and bend, unless a drag is busy with them.
 fn idle_selection() -> Selection? {
   if @held is none { @selection } else { none }
+}
+
+// Where the selected bend is, unless a drag is busy with it.
+pub fn idle_bend() -> Point? {
+  Selection { trace, bend: some(bend) } = idle_selection() else return none
+  @board.traces[trace].bends[bend]
 }
 
 pub fn nudge(by: Vector) {

@@ -1,6 +1,7 @@
 // What's drawn over the copper to work on it: a handle on each bend, and tags that say what's
 // wrong.
 import ./bench { Selection }
+import ./keyboard
 import ./pointer
 import ./rules/board { Trace }
 import ./rules/drag { Grip }
@@ -35,7 +36,7 @@ pub view Handles(index: Size, trace: Trace) {
         cx={in_mm(place.x)}
         cy={in_mm(place.y)}
         r="0.34"
-        on.focus={bench.select(Selection { trace: index, bend })}
+        on.focus={keyboard.reach(Selection { trace: index, bend })}
         on.keydown={bench.select(Selection { trace: index, bend })}
       />
     }

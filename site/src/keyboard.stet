@@ -1,7 +1,32 @@
 // The keys that work on the trace or the bend that has the focus.
-import ./bench
+import ./bench { Selection }
+import ./frame
 import ./rules/board
 import ./rules/point { Vector }
+
+// The pointer gives a bend the focus too, and so does coming back to the window. Neither moves the
+// view, so it only follows the focus again after Tab.
+var follows_focus = true
+
+task leave_window {
+  loop {
+    await Window.wait_for(["blur"])
+    stop_following_focus()
+  }
+}
+
+pub fn stop_following_focus() { @follows_focus = false }
+
+pub fn notice_tab(event: KeyEvent) {
+  if event.key == "Tab" and bench.held is none { @follows_focus = true }
+}
+
+pub fn reach(selection: Selection) {
+  bench.select(selection)
+  if @follows_focus { show_bend() }
+}
+
+fn show_bend() { frame.show(bench.idle_bend() else return) }
 
 table direction(key: Str) -> Vector? {
   "ArrowLeft"  => Vector { x: -1.0, y: 0.0 }
@@ -19,6 +44,7 @@ pub fn press(event: KeyEvent) {
     else => {
       way = direction(event.key) else return
       bench.nudge(way * F64(if event.shift { 10 * board.grid } else { board.grid }))
+      show_bend()
     }
   }
 
@@ -28,6 +54,7 @@ pub fn press(event: KeyEvent) {
 
 pub fn add_bend() {
   bench.add_bend()
+  show_bend()
   focus_selection()
 }
 

@@ -28,6 +28,7 @@ fn is_holding(event: PointerEvent) -> Bool { bench.held is not none and event.id
 
 // A press on bare board goes on to the frame round it, which pans and zooms.
 pub fn press(event: PointerEvent) {
+  keyboard.stop_following_focus()
   if bench.held is not none { return event.stop_propagation() }
   if event.button != 0 { return }
   grip = grip_under(event) else return bench.let_go_of_everything()
