@@ -26,6 +26,50 @@ Routes, limits and the open board are kept in the browser, and shared by its tab
 can be undone, until the page is reloaded or another tab changes a route. Undo and Redo open the
 board that they change.
 
+## A board of your own
+
+"Open a board" reads a plain text file, and shows it under a fourth button, "My board". It replaces
+any earlier one. Undo brings that back with its routes, though not the limits, and "Start this board
+over" returns to the file's routes. "Save this board" works on all four. It writes the board, its
+task, the routes without meanders and all six limits, and only refuses a trace with over 100 bends.
+
+    # Two lines of an I2C bus
+    board 40 22
+    task Make SDA as long as SCL.
+    limit clearance 0.25
+    chip U1 3 10 4 10
+    chip U2 37 10 4 10
+    capacitor C1 20 7 6 3
+    via 20 17 0.8
+    pad SCL 6 7 2 0.8
+    pad SCL 34 7 2 0.8
+    pad SDA 6 13 2 0.8
+    pad SDA 34 13 2 0.8
+    trace SCL 6.5,7 11,7 14,3 26,3 29,7 33.5,7
+    trace SDA 6.5,13 33.5,13
+
+There's one item on each line, in any order, with spaces between its fields. Blank lines and lines
+that begin with # are skipped. Places are in mm from the top left corner, and X Y is a part's middle.
+Numbers have three decimals at most.
+
+| Item | Rules |
+|-|-|
+| `board WIDTH HEIGHT` | Exactly once. Each side is 10 to 120 mm. |
+| `task TEXT` | Once at most, and up to 120 characters. |
+| `chip NAME X Y WIDTH HEIGHT` | Likewise `capacitor`, `crystal` and `coil`. |
+| `via X Y DIAMETER` | Likewise `hole`. |
+| `pad TRACE X Y WIDTH HEIGHT` | Each trace has exactly two, which don't touch. Findings say "SDA's pad". |
+| `trace NAME X,Y X,Y …` | Its start, up to 100 bends, and its end. One end is in each pad, or on its edge. There are 2 to 16 traces, listed in the file's order. |
+| `limit NAME NUMBER` | Once at most for each of `clearance` (0.1 to 1), `fold-spacing` (0.1 to 2), `highest-fold` (0.2 to 5), `trace-width` (0.1 to 0.6), `tolerance` (0.1 to 50) and `delay` (3.3 to 12). Opening sets those, and leaves the others. |
+
+A name is 1 to 12 of A–Z, a–z, 0–9, `_`, `+` and `-`, and begins with a letter. No two traces share
+one. There are 300 parts at most, counting pads, and no size is under 0.1 mm. Everything lies within
+the board. Parts may overlap.
+
+Any other file is refused, with a message that says what's wrong and on which line, and nothing
+changes. Routes that break the clearance open, and fail as usual. Places off the 0.1 mm grid are kept
+exactly, and a bend only joins the grid when it's moved.
+
 ## The rules
 
 The proofs are about each trace's finished path, which is the lines and arcs that are drawn,
