@@ -1,7 +1,7 @@
 // What's on the workbench, and everything that follows from it.
 import storage
 import extra/undo
-import ./rules/board { Trace, bend_near }
+import ./rules/board { Trace }
 import ./rules/design { Design, Routes }
 import ./rules/drag { Drag, Grip }
 import ./rules/exercises { Exercise }
@@ -31,6 +31,7 @@ live design = @saved_design.value
 pub live limits = @saved_limits.value
 pub live exercise = @design.exercise
 pub live board = shown_design().board()
+pub live extent = @board.extent
 pub live layout = if @has_meanders { tuner.tune(@board, @limits) } else { Layout(@board, @limits) }
 pub live reviewed = Review(@layout)
 pub live measured = @reviewed.timing
@@ -66,7 +67,7 @@ pub fn reset_limits() { @saved_limits.set(Limits {}) }
 pub fn set_meanders(is_on: Bool) { @has_meanders = is_on }
 
 pub fn take_hold(grip: Grip, place: Vector) {
-  @held = Drag(@board.traces[grip.trace], grip, place)
+  @held = Drag(@board, grip, place)
   @selection = Selection {
     trace: grip.trace,
     bend: if grip.kind == :bend { grip.index } else { none },
@@ -105,7 +106,7 @@ pub fn idle_bend() -> Point? {
 pub fn nudge(by: Vector) {
   Selection { trace, bend: some(bend) } = idle_selection() else return
   var route = copy @board.traces[trace]
-  route.bends[bend] = bend_near(route.bends[bend].vector() + by)
+  route.bends[bend] = @extent.bend_near(route.bends[bend].vector() + by)
   reroute(route)
 }
 
@@ -114,7 +115,7 @@ pub fn add_bend() {
   Selection { trace, bend } = idle_selection() else return
   var route = copy @board.traces[trace]
   segment = if bend is some(before) { before + 1 } else { route.longest_segment() }
-  route.split(segment)
+  route.split(segment, @extent)
   reroute(route)
   @selection = Selection { trace, bend: segment }
 }

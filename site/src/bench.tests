@@ -148,6 +148,11 @@ test "saved work that's off the board or out of range is ignored" {
   expect steps.row(tab, 1)[0] == "DQ0" and tab.value("Clearance") == "0.3"
 }
 
+test "a saved bend is ignored past a given board's edge, though a larger board could hold it" {
+  tab = steps.open_saved("first_steps", "CMD", [(56.1, 17.0)])
+  expect steps.row(tab, 1)[0] == "DQ0"
+}
+
 test "a trace that has been zigzagged to over a meter is still measured" {
   tab = open_board("First steps")
   bends = List.filled_by(30, i => "\{\"x\":{if i % 2 == 0 { 2 } else { 54 }}000000,\"y\":17000000}")

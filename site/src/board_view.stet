@@ -5,7 +5,6 @@ import ./keyboard
 import ./motion
 import ./parts { PartDrawing }
 import ./pointer
-import ./rules/board
 import ./rules/point { in_mm }
 import ./rules/svg
 
@@ -17,7 +16,7 @@ live paths = List.filled_by(motion.drawn.board.traces.size, index => motion.draw
 pub view BoardView() {
   <svg
     class="board"
-    viewBox="0 0 {in_mm(board.width)} {in_mm(board.height)}"
+    viewBox="0 0 {in_mm(bench.extent.width)} {in_mm(bench.extent.height)}"
     role="group"
     aria-label="The circuit board"
     class.can-grab={pointer.hovered is not none}

@@ -9,7 +9,7 @@ import ./rules/formats { Format }
 
 pub view ExportDialog(on.close) {
   var format = Format.spreadsheet
-  live text = formats.write(bench.measured, @format)
+  live text = formats.write(bench.measured, bench.extent, @format)
   live file_name = "{bench.exercise.name}.{@format.extension}"
   live short = bench.measured.short_readings().map(reading => reading.name)
 

@@ -1,7 +1,6 @@
 // The frame round the board, and which part of the board it shows.
 import extra/zoomable { Zoom, Zoomable }
 import ./bench
-import ./rules/board
 import ./rules/point { Point, mm }
 
 // A selected handle's radius is 0.53 mm, and the rest keeps it out of the frame's rounded corners.
@@ -25,8 +24,8 @@ pub view Frame(children: view()) {
 pub fn show(bend: Point) {
   @zoom = Zoom(
     scale: @zoom.scale,
-    x: middle_showing(bend.x, board.width, @zoom.x),
-    y: middle_showing(bend.y, board.height, @zoom.y),
+    x: middle_showing(bend.x, bench.extent.width, @zoom.x),
+    y: middle_showing(bend.y, bench.extent.height, @zoom.y),
   )
 }
 

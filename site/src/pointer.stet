@@ -1,7 +1,6 @@
 // Turns the pointer's events on the board into drags. Lengths here are in screen pixels.
 import ./bench
 import ./keyboard
-import ./rules/board
 import ./rules/drag { Grip }
 import ./rules/point { Vector }
 
@@ -15,7 +14,7 @@ pub var hovered: Grip? = none
 // Only the pointer that began a drag can move or end it.
 var holder = 0
 
-fn scale(event: PointerEvent) -> F64 { F64(board.width) / max(event.width, 1.0) }
+fn scale(event: PointerEvent) -> F64 { F64(bench.extent.width) / max(event.width, 1.0) }
 
 fn place_of(event: PointerEvent) -> Vector { Vector { x: event.x, y: event.y } * scale(event) }
 

@@ -6,19 +6,31 @@ import ./shape { Shape, are_apart, is_clear, lies_on }
 
 part board_lemmas
 
-pub const width = mm(56.0)
-pub const height = mm(30.0)
+pub const shortest_side = mm(10.0)
+pub const longest_side = mm(120.0)
+
+pub type SideLength = Int where shortest_side <= it <= longest_side
+
+// How large a board is.
+pub data Extent { width: SideLength, height: SideLength }
 
 // Bends are put on a grid of this size.
 pub const grid = mm(0.1)
 
-pub type Bend = Point where 0 <= it.x <= width and 0 <= it.y <= height
+pub type Bend = Point where 0 <= it.x <= longest_side and 0 <= it.y <= longest_side
+
+// The board's edge counts as on it.
+pub fn Extent.holds(self, place: Point) -> Bool {
+  0 <= place.x <= @width and 0 <= place.y <= @height
+}
 
 // The nearest place on the board's grid.
-pub fn bend_near(place: Vector) -> Bend {
+pub fn Extent.bend_near(self, place: Vector) -> Bend {
+  claim @holds(result)
+
   Point {
-    x: (place.x / F64(grid)).round().to_int_clamped(0, width / grid) * grid,
-    y: (place.y / F64(grid)).round().to_int_clamped(0, height / grid) * grid,
+    x: (place.x / F64(grid)).round().to_int_clamped(0, @width / grid) * grid,
+    y: (place.y / F64(grid)).round().to_int_clamped(0, @height / grid) * grid,
   }
 }
 
@@ -120,20 +132,20 @@ pub fn Trace.straightened(self) -> Trace {
 
 // Adds a bend at the segment's grid point that's nearest to its middle, or the earlier of two. If
 // it has none, the bend goes on the grid beside the middle.
-pub fn Trace.split(edit self, segment: Size) {
+pub fn Trace.split(edit self, segment: Size, extent: Extent) {
   (from, to) = (@corner(segment), @corner(segment + 1))
   middle = (from.vector() + to.vector()) / 2.0
-  on_line = grid_points_between(from, to)
+  on_line = grid_points_between(from, to, extent)
   nearest = on_line.min_by(bend => point.rounded((bend.vector() - middle).length()))
-  @bends.insert(segment, nearest else bend_near(middle))
+  @bends.insert(segment, nearest else extent.bend_near(middle))
 }
 
 // Those that are exactly on a line, in order along it, and without its ends.
-fn grid_points_between(from: Point, to: Point) -> List<Bend> {
+fn grid_points_between(from: Point, to: Point, extent: Extent) -> List<Bend> {
   // These steps are shorter than the grid's, so they miss no point. One may be listed twice.
   steps = max((to.x - from.x).abs(), (to.y - from.y).abs()) / grid + 1
   way = (to.vector() - from.vector()) / F64(steps)
-  nearby = List.filled_by(steps + 1, i => bend_near(from.vector() + way * F64(i)))
+  nearby = List.filled_by(steps + 1, i => extent.bend_near(from.vector() + way * F64(i)))
   nearby.filter(bend => bend != from and bend != to and shape.is_between(from, bend, to))
 }
 
@@ -189,11 +201,11 @@ pub type PartKind = chip | pad | capacitor | crystal | coil | via | hole | edge
 // `trace` is the trace that ends on this part, if it's a pad that has one.
 pub data Part { name: Text, kind: PartKind, shape: Shape, trace: Size? = none }
 
-pub data Board { parts: List<Part>, traces: List<Trace> }
+pub data Board { extent: Extent, parts: List<Part>, traces: List<Trace> }
 
 // A board with nothing on it. Its edges are parts too, so that copper keeps clear of them.
-pub fn Board.empty() -> Board {
-  (right, bottom) = (point.in_mm(width), point.in_mm(height))
+pub fn Board.empty(extent: Extent) -> Board {
+  (right, bottom) = (point.in_mm(extent.width), point.in_mm(extent.height))
   corners = [at(0.0, 0.0), at(right, 0.0), at(right, bottom), at(0.0, bottom)]
   edges = List.filled_by(4, i => {
     Part {
@@ -203,7 +215,7 @@ pub fn Board.empty() -> Board {
     }
   })
 
-  Board { parts: edges, traces: [] }
+  Board { extent, parts: edges, traces: [] }
 }
 
 // The length that every trace has to reach, in nanometers.
@@ -234,8 +246,13 @@ pub fn Board.add_disc(edit self, name: Str, kind: PartKind, middle: (F64, F64), 
   @parts.push(Part { name, kind, shape: Shape([at(middle.0, middle.1)], mm(radius)) })
 }
 
-expect bend_near(Vector { x: 1.26e6, y: 2.04e6 }) == at(1.3, 2.0)
-expect bend_near(Vector { x: -5e6, y: 1e12 }) == at(0.0, 30.0)
+test "a bend goes on the nearest grid point that's on the board" {
+  extent = Extent { width: mm(40.075), height: mm(30.0) }
+  expect extent.bend_near(Vector { x: 1.26e6, y: 2.04e6 }) == at(1.3, 2.0)
+  expect extent.bend_near(Vector { x: -5e6, y: 1e12 }) == at(0.0, 30.0)
+  expect extent.bend_near(Vector { x: 40.075e6, y: 0.0 }) == at(40.0, 0.0)
+}
+
 expect Trace("A", at(0.0, 0.0), [at(3.0, 4.0)], at(3.0, 6.0)).length() == mm(7.0)
 
 test "straightening drops the bends that go straight on or are doubled, and keeps any turn" {

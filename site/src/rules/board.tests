@@ -1,5 +1,5 @@
 // Where "Add a bend" puts its bend.
-import ./exercises { Exercise }
+import ./exercises { Exercise, extent }
 import ./review { Review }
 import ./sketches { Nudges, nudged }
 import ./tuner
@@ -33,11 +33,15 @@ test "a new bend is on the segment's grid point that's nearest its middle, if it
   slope: (Slope, Slope),
   repeats: Repeats,
 ) {
-  from = Point { x: width / 2 + start.0 * grid / 2, y: height / 2 + start.1 * grid / 2 }
+  from = Point {
+    x: extent.width / 2 + start.0 * grid / 2,
+    y: extent.height / 2 + start.1 * grid / 2,
+  }
+
   to = Point { x: from.x + repeats * slope.0 * grid / 2, y: from.y + repeats * slope.1 * grid / 2 }
   var trace = Trace("A", from, [], to)
-  trace.split(0)
-  beside_middle = bend_near((from.vector() + to.vector()) / 2.0)
+  trace.split(0, extent)
+  beside_middle = extent.bend_near((from.vector() + to.vector()) / 2.0)
   expect trace.bends == [best_grid_point(from, to) else beside_middle]
 }
 
@@ -53,7 +57,7 @@ test "and then it changes no figure, export or verdict" (
   edit trace = edited.traces[Int(picked.0) % edited.traces.size]
   segment = Int(picked.1) % trace.segment_count()
   if best_grid_point(trace.corner(segment), trace.corner(segment + 1)) is none { return }
-  trace.split(segment)
+  trace.split(segment, extent)
   after = Review(tuner.tune(edited, Limits {}))
   expect after.timing == before.timing and after.verdict() == before.verdict()
 }

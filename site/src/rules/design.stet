@@ -3,8 +3,10 @@ import json { Json }
 import ./board { Bend, Board, Trace }
 import ./exercises { Exercise }
 
+type GivenBend = Bend where exercises.extent.holds(it)
+
 // Only bends are kept, under their trace's name, so no edit can reach a trace's ends or a part.
-pub type Routes = Map<Text, List<Bend>>
+pub type Routes = Map<Text, List<GivenBend>>
 
 pub data Design { exercise: Exercise = :memory_bus, routes: Routes = Map() }
 Design is Json
@@ -18,13 +20,15 @@ pub fn Design.board(self) -> Board {
 
   var board = @exercise.board()
   for edit trace in board.traces {
-    if @routes.get(trace.name) is some(bends) { trace.bends = bends }
+    if @routes.get(trace.name) is some(bends) { trace.bends = bends.map(bend => Bend(bend)) }
   }
 
   board
 }
 
-pub fn Design.reroute(edit self, trace: Trace) { @routes[trace.name] = trace.bends }
+pub fn Design.reroute(edit self, trace: Trace) {
+  @routes[trace.name] = trace.bends.map(bend => GivenBend(bend))
+}
 
 // Puts the open board's traces back as they were given.
 pub fn Design.start_over(edit self) {

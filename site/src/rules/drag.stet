@@ -1,5 +1,5 @@
 // Taking hold of a trace, and moving one of its bends.
-import ./board { Bend, Trace }
+import ./board { Bend, Board, Extent, Trace }
 import ./layout { Layout }
 import ./point { Point, Vector }
 
@@ -51,31 +51,33 @@ pub type Drag {
   // The trace as it would be if it were let go now.
   pub readonly route: Trace,
   pub readonly has_moved: Bool = false,
+  extent: Extent,
   pressed_at: Vector,
   // Where the bend was at the press. It keeps that distance from the pointer, so it doesn't jump.
   origin: Vector,
 }
 
-pub fn Drag.new(route: Trace, grip: Grip, pressed_at: Vector) -> Drag {
+pub fn Drag.new(board: Board, grip: Grip, pressed_at: Vector) -> Drag {
+  route = board.traces[grip.trace]
   (from, to) = (route.corner(grip.index).vector(), route.corner(grip.index + 1).vector())
   origin = if grip.kind == :bend { to } else { pressed_at.nearest_on(from, to) }
-  Drag { grip, route, pressed_at, origin }
+  Drag { grip, route, extent: board.extent, pressed_at, origin }
 }
 
 // A press isn't a drag until it has gone further than `slack`. A segment gets a new bend then.
 pub fn Drag.follow(edit self, place: Vector, slack: F64, squares_up: Bool) {
   if not @has_moved {
     if (place - @pressed_at).length() <= slack { return }
-    if @grip.kind == :segment { @route.bends.insert(@grip.index, board.bend_near(@origin)) }
+    if @grip.kind == :segment { @route.bends.insert(@grip.index, @extent.bend_near(@origin)) }
     @has_moved = true
   }
 
   wanted = @origin + place - @pressed_at
   neighbors = [@route.corner(@grip.index), @route.corner(@grip.index + 2)]
   @route.bends[@grip.index] = if squares_up {
-    squared_up(wanted, neighbors)
+    squared_up(wanted, neighbors, @extent)
   } else {
-    board.bend_near(wanted)
+    @extent.bend_near(wanted)
   }
 }
 
@@ -84,17 +86,17 @@ const pull = 2
 
 // Traces are usually level, upright or at 45 degrees. This picks the nearby place on the grid that
 // makes the most of the bend's two segments so.
-fn squared_up(wanted: Vector, neighbors: [Point]) -> Bend {
+fn squared_up(wanted: Vector, neighbors: [Point], extent: Extent) -> Bend {
   var nearby = List<Bend>()
   for across in -pull..=pull {
     for down in -pull..=pull {
       nearby.push(
-        board.bend_near(wanted + Vector { x: F64(across), y: F64(down) } * F64(board.grid))
+        extent.bend_near(wanted + Vector { x: F64(across), y: F64(down) } * F64(board.grid))
       )
     }
   }
 
-  center = board.bend_near(wanted)
+  center = extent.bend_near(wanted)
   best = nearby.min_by(bend => {
     (
       -neighbors.count(neighbor => is_square(bend, neighbor)),

@@ -16,7 +16,7 @@ fn sketch() -> Layout {
 fn dragged(from: Vector, to: Vector, squares_up: Bool = true) -> List<Bend> {
   layout = sketch()
   grip = grip_at(layout, from, 0.7e6) else panic("there's copper there")
-  var drag = Drag(layout.board.traces[grip.trace], grip, from)
+  var drag = Drag(layout.board, grip, from)
   drag.follow(to, 0.2e6, squares_up)
   drag.route.bends
 }

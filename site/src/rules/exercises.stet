@@ -1,7 +1,7 @@
 // The boards to practice on. Everything here is in millimeters.
 import json { Json }
-import ./board { Bend, Board, Trace }
-import ./point { at }
+import ./board { Bend, Board, Extent, Trace }
+import ./point { at, mm }
 
 pub table Exercise | title: Str      | brief: Str {
   first_steps      | "First steps"   | "Pull CLK longer, and watch the other two fold to keep up."
@@ -10,6 +10,8 @@ pub table Exercise | title: Str      | brief: Str {
 }
 
 Exercise is Json
+
+pub const extent = Extent { width: mm(56.0), height: mm(30.0) }
 
 pub fn Exercise.board(self) -> Board {
   match self {
@@ -79,7 +81,7 @@ fn tight_squeeze() -> Board {
 
 // A sender on the left, a receiver on the right, and a straight trace between each pair of pins.
 fn board_with_chips(names: [Str], sender_top: F64, receiver_top: F64, pitch: F64) -> Board {
-  var board = Board.empty()
+  var board = Board.empty(extent)
   span = pitch * F64(names.size - 1)
   board.add_block("U1", :chip, (4.5, sender_top + span / 2.0), (6.0, span + 4.4))
   board.add_block("U2", :chip, (51.5, receiver_top + span / 2.0), (6.0, span + 4.4))

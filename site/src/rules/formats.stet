@@ -1,6 +1,6 @@
 // Writes the finished traces as files of lines and arcs, exact to the nanometer.
 import csv
-import ./board
+import ./board { Extent }
 import ./path { Piece }
 import ./point { Point }
 import ./svg { number }
@@ -12,11 +12,11 @@ pub table Format | label: Str | extension: Str | description: Str {
   gerber         | "Gerber"   | "gbr"          | "What board makers read. It has the traces without their pads, measured from the bottom left corner."
 }
 
-pub fn write(timing: Timing, format: Format) -> Text {
+pub fn write(timing: Timing, extent: Extent, format: Format) -> Text {
   match format {
     :spreadsheet => spreadsheet(timing)
-    :drawing => drawing(timing)
-    :gerber => gerber(timing)
+    :drawing => drawing(timing, extent)
+    :gerber => gerber(timing, extent)
   }
 }
 
@@ -51,8 +51,8 @@ fn arc_cells(piece: Piece) -> List<Text> {
 fn cells(place: Point) -> List<Text> { [number(place.x), number(place.y)] }
 
 // Its only text is numbers and the traces' names, which are letters and digits.
-fn drawing(timing: Timing) -> Text {
-  (width, height) = (number(board.width), number(board.height))
+fn drawing(timing: Timing, extent: Extent) -> Text {
+  (width, height) = (number(extent.width), number(extent.height))
   paths = timing.readings.map(
     reading => "  <path id=\"{reading.name}\" d=\"{svg.path_data(reading.path.pieces)}\"/>"
   )
@@ -66,7 +66,7 @@ fn drawing(timing: Timing) -> Text {
 }
 
 // The header asks for millimeters with six decimals, a round pen, and arcs of any angle.
-fn gerber(timing: Timing) -> Text {
+fn gerber(timing: Timing, extent: Extent) -> Text {
   var lines: List<Text> = [
     "%FSLAX46Y46*%",
     "%MOMM*%",
@@ -76,18 +76,18 @@ fn gerber(timing: Timing) -> Text {
     "G75*",
   ]
   for reading in timing.readings {
-    lines.extend(["%TO.N,{reading.name}*%", "{gerber_place(reading.path.start)}D02*"])
-    for piece in reading.path.pieces { lines.extend(gerber_stroke(piece)) }
+    lines.extend(["%TO.N,{reading.name}*%", "{gerber_place(reading.path.start, extent)}D02*"])
+    for piece in reading.path.pieces { lines.extend(gerber_stroke(piece, extent)) }
   }
 
   (lines + ["%TD*%", "M02*", ""]).join("\n")
 }
 
-fn gerber_stroke(piece: Piece) -> List<Text> {
-  :arc(arc) = piece else return ["G01*", "{gerber_place(piece.end())}D01*"]
+fn gerber_stroke(piece: Piece, extent: Extent) -> List<Text> {
+  :arc(arc) = piece else return ["G01*", "{gerber_place(piece.end(), extent)}D01*"]
   to_center = "I{arc.center.x - arc.from.x}J{arc.from.y - arc.center.y}"
-  [if arc.is_clockwise { "G02*" } else { "G03*" }, "{gerber_place(arc.to)}{to_center}D01*"]
+  [if arc.is_clockwise { "G02*" } else { "G03*" }, "{gerber_place(arc.to, extent)}{to_center}D01*"]
 }
 
 // In Gerber, y points up.
-fn gerber_place(place: Point) -> Text { "X{place.x}Y{board.height - place.y}" }
+fn gerber_place(place: Point, extent: Extent) -> Text { "X{place.x}Y{extent.height - place.y}" }

@@ -1,4 +1,4 @@
-import ./exercises { Exercise }
+import ./exercises { Exercise, extent }
 import ./fold { Fold, Slot }
 import ./layout { Layout }
 import ./limits { Limits }
@@ -18,7 +18,7 @@ fn one_fold() -> Timing {
 }
 
 test "CSV has a row for each line and arc" {
-  expect write(one_fold(), :spreadsheet).lines() == [
+  expect write(one_fold(), extent, :spreadsheet).lines() == [
     "trace,kind,start_x,start_y,end_x,end_y,length,width,center_x,center_y,radius,turn",
     "T0,line,5,10,9,10,4,0.25,,,,",
     "T0,arc,9,10,9.5,9.5,0.785398,0.25,9,9.5,0.5,counterclockwise",
@@ -29,7 +29,7 @@ test "CSV has a row for each line and arc" {
 }
 
 test "SVG is at full size, with a path for each trace" {
-  text = write(one_fold(), :drawing)
+  text = write(one_fold(), extent, :drawing)
   expect text.contains(`width="56mm" height="30mm" viewBox="0 0 56 30"`)
     and text.contains(`stroke-width="0.25"`)
   data = "M5 10 L9 10 A0.5 0.5 0 0 0 9.5 9.5 A0.5 0.5 0 0 1 10.5 9.5 A0.5 0.5 0 0 0 11 10 L15 10"
@@ -37,7 +37,7 @@ test "SVG is at full size, with a path for each trace" {
 }
 
 test "Gerber has y pointing up, and each arc's center from its start" {
-  expect write(one_fold(), :gerber).lines()[3..] == [
+  expect write(one_fold(), extent, :gerber).lines()[3..] == [
     "%ADD10C,0.25*%", "D10*", "G75*", "%TO.N,T0*%", "X5000000Y20000000D02*",
     "G01*", "X9000000Y20000000D01*",
     "G03*", "X9500000Y20500000I0J500000D01*",
@@ -48,9 +48,16 @@ test "Gerber has y pointing up, and each arc's center from its start" {
   ]
 }
 
+test "the SVG and the Gerber file go by the board's own size" {
+  small = Extent { width: mm(20.5), height: mm(12.0) }
+  expect write(one_fold(), small, :drawing)
+    .contains(`width="20.5mm" height="12mm" viewBox="0 0 20.5 12"`)
+  expect write(one_fold(), small, :gerber).contains("\nX5000000Y2000000D02*\n")
+}
+
 test "each trace's rows join up, and add up to its reported length" (exercise: Exercise) {
   measured = timing.measure(tuner.tune(exercise.board(), Limits {}))
-  rows = write(measured, :spreadsheet).lines().map(line => line.split(',').list())
+  rows = write(measured, extent, :spreadsheet).lines().map(line => line.split(',').list())
   for reading in measured.readings {
     own = rows.filter(row => row[0] == reading.name)
     for i in 1..own.size { expect own[i][2..4] == own[i - 1][4..6] }
@@ -141,7 +148,7 @@ fn is_drawing_of(pieces: [Piece], strokes: [Piece]) -> Bool {
 test "a trace with many folds on a slant is as long in the SVG as it's reported to be" {
   slanted = board_of([[(5.0, 3.0), (25.0, 23.0)], [(1.0, 1.0), (1.0, 29.0), (55.0, 29.0)]])
   measured = timing.measure(tuner.tune(slanted, Limits { fold_gap: 0.38 }))
-  drawn = read_drawing(write(measured, :drawing), "T0").sum(piece => piece.length())
+  drawn = read_drawing(write(measured, extent, :drawing), "T0").sum(piece => piece.length())
   expect drawn.is_near(F64(measured.readings[0].length), 1000.0)
 }
 
@@ -151,8 +158,8 @@ test "on any board, each file reads back as the paths that were measured" (
 ) {
   set_time_limit(300s)
   measured = timing.measure(tuner.tune(tangle([routes.0, routes.1], []), limits))
-  (rows, strokes) = (write(measured, :spreadsheet), write(measured, :gerber))
-  picture = write(measured, :drawing)
+  (rows, strokes) = (write(measured, extent, :spreadsheet), write(measured, extent, :gerber))
+  picture = write(measured, extent, :drawing)
   width = "{limits.get(:trace_width)}"
   expect rows.lines()[1..].all(row => row.split(',').list()[7] == width)
   expect strokes.contains("%ADD10C,{width}*%") and picture.contains("stroke-width=\"{width}\"")

@@ -34,7 +34,7 @@ test "a clash doesn't hide a short trace" {
 }
 
 test "a board with no traces has nothing wrong with it" {
-  empty = Review(Layout(Board.empty(), Limits {}))
+  empty = Review(Layout(Board.empty(exercises.extent), Limits {}))
   expect empty.verdict() == :together and empty.findings() == [:all_well]
 }
 

@@ -1,9 +1,10 @@
 // Small boards for tests, written in millimeters.
-import ./board { Bend, Board, Trace, bend_near }
+import ./board { Bend, Board, Trace }
+import ./exercises
 import ./point { Vector, at }
 
 pub fn board_of(routes: [List<(F64, F64)>]) -> Board {
-  var board = Board.empty()
+  var board = Board.empty(exercises.extent)
   for i, route in routes {
     corners = route.map(((x, y)) => at(x, y))
     var bends = List<Bend>()
@@ -37,11 +38,12 @@ pub type Nudges = List<(u8, u8, Nudge, Nudge)> where it.size <= 5
 type Nudge = Int where -15 <= it <= 15
 
 pub fn nudged(take board: Board, nudges: Nudges) -> Board {
+  extent = board.extent
   for (trace, bend, across, down) in nudges {
     edit bends = board.traces[Int(trace) % board.traces.size].bends
     if bends.is_empty() { continue }
     edit place = bends[Int(bend) % bends.size]
-    place = bend_near(place.vector() + Vector { x: F64(across), y: F64(down) } * 0.1e6)
+    place = extent.bend_near(place.vector() + Vector { x: F64(across), y: F64(down) } * 0.1e6)
   }
 
   board

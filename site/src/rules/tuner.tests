@@ -52,7 +52,7 @@ test "a tiny difference is made up by one ripple, and none by nothing" {
   ripple = tune(board_of([[(5.0, 10.0), (44.99, 10.0)], pace_setter]), Limits {})
   expect ripple.folds.size == 1 and missing_mm(ripple) == [0.0, 0.0]
   expect tune(board_of([[(5.0, 10.0), (45.0, 10.0)], pace_setter]), Limits {}).folds.is_empty()
-  expect tune(Board.empty(), Limits {}).folds.is_empty()
+  expect tune(Board.empty(exercises.extent), Limits {}).folds.is_empty()
 }
 
 test "folds on a slant fit side by side when their gap is the clearance" {
