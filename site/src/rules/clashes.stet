@@ -93,7 +93,7 @@ fn obstacles_near(board: Board, limits: Limits, index: Size, segment: Int) -> Li
 // A trace has to touch its own pad, but the pad shorts out any length between two such touches. So
 // it's only let off for as far as it would take to go straight out past the pad's furthest corner.
 fn lingers_at(pad: Shape, trace: Trace, segment: Int, limits: Limits) -> Bool {
-  (end, near, far) = if reach(pad, trace.from) <= reach(pad, trace.to) {
+  (end, near, far) = if pad.has_in_box(trace.from) {
     (0, segment, segment + 1)
   } else {
     (trace.segment_count(), segment + 1, segment)

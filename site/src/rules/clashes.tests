@@ -26,6 +26,14 @@ test "a trace may touch its own pad, but not another's" {
   expect obstacles(board) == [:part(5)]
 }
 
+test "a long pad belongs to the end that's in it, though the other is nearer to its corners" {
+  route: List<(F64, F64)> = [(10.0, 10.0), (10.0, 5.0), (20.0, 5.0), (20.0, 8.0)]
+  var board = board_of([each(route, route.reversed())])
+  board.add_block("the long pad", :pad, (20.0, 10.0), (20.0, 1.0), trace: 0)
+  board.add_block("the short pad", :pad, (20.0, 8.0), (1.0, 1.0), trace: 0)
+  expect obstacles(board) == []
+}
+
 test "the board's edge needs its clearance too" {
   expect obstacles(board_of([[(5.0, 0.4), (20.0, 0.4)]])) == [:part(0)]
 }

@@ -36,6 +36,11 @@ pub fn Shape.new(take corners: List<Point>, radius: Distance) -> Shape {
   Shape { corners, radius, low, high }
 }
 
+// Whether a place is in the box round the corners, or on its edge.
+pub fn Shape.has_in_box(self, place: Point) -> Bool {
+  @low.x <= place.x <= @high.x and @low.y <= place.y <= @high.y
+}
+
 const unit = 1_000_000
 
 type Component = Int where -unit <= it <= unit
