@@ -218,6 +218,10 @@ pub fn Board.empty(extent: Extent) -> Board {
   Board { extent, parts: edges, traces: [] }
 }
 
+pub fn Board.pads_of(self, trace: Size) -> List<Shape> {
+  @parts.filter(part => part.trace == trace).map(part => part.shape)
+}
+
 // The length that every trace has to reach, in nanometers.
 pub fn Board.longest_route(self) -> Int {
   claim every trace in @traces { trace.length() <= result }

@@ -1,0 +1,57 @@
+// Board files for tests.
+
+pub const sample = """
+  board 40 22
+  chip U1 3 10 4 10
+  chip U2 37 10 4 10
+  capacitor C1 20 7 6 3
+  via 20 17 0.8
+  pad SCL 6 7 2 0.8
+  pad SCL 34 7 2 0.8
+  pad SDA 6 13 2 0.8
+  pad SDA 34 13 2 0.8
+  trace SCL 6.5,7 11,7 14,3 26,3 29,7 33.5,7
+  trace SDA 6.5,13 33.5,13
+
+  """
+
+pub const tall = """
+  board 12 120
+  task Match the two long lines.
+  trace DQ0 3.175,5 3.175,115
+  trace DQ1 8.255,10 8.255,62.525 8.255,115
+  pad DQ0 3.175 5 0.8 1.8
+  pad DQ0 3.175 115 0.8 1.8
+  pad DQ1 8.255 10 0.8 1.8
+  pad DQ1 8.255 115 0.8 1.8
+
+  """
+
+// The sample, with another line in place of one. Line 12 is added.
+pub fn sample_with(number: Size, line: Str) -> Text {
+  var lines = sample.split('\n').list()
+  lines[number - 1] = line
+  lines.join("\n")
+}
+
+// A board of 120 by 120 mm. Its traces go across in waves, each higher than the last, and the parts
+// that aren't their pads are vias between them.
+pub fn crowded(traces: Size = 16, bends: Size = 100, parts: Size = 300) -> Text {
+  var lines: List<Text> = ["board 120 120"]
+  for i in 0..traces {
+    y = 5.0 + 6.5 * F64(i)
+    wave = List.filled_by(bends, bend => {
+      x = 4.0 + 4.4 * F64(bend / 4) + [0.0, 0.4, 0.8, 1.2][bend % 4]
+      "{x.to_fixed(1)},{(if bend % 4 is 1 | 2 { y - 0.1 - 0.02 * F64(i) } else { y }).to_fixed(2)}"
+    })
+
+    lines.push("trace D{i} 2,{y} {wave.join(" ")} 118,{y}")
+    lines.extend(["pad D{i} 2 {y} 1.8 0.8", "pad D{i} 118 {y} 1.8 0.8"])
+  }
+
+  for i in 0..parts - 2 * traces {
+    lines.push("via {6 + 6 * (i % 18)} {6.5 + 6.5 * F64(i / 18)} 0.8")
+  }
+
+  lines.join("\n")
+}
