@@ -6,6 +6,7 @@ import ./bench
 import ./board_view { BoardView }
 import ./commands { Tool }
 import ./export_dialog { ExportDialog }
+import ./file_buttons { FileButtons }
 import ./frame { Frame }
 import ./help_dialog { HelpDialog }
 import ./keyboard
@@ -61,6 +62,7 @@ view Header() {
         </button>
       }
     </div>
+    <FileButtons/>
     <button on.click={@popup = :help}><Icon name={icons.book_open}/>"How it works"</button>
     <button class="primary" on.click={@popup = :export}>
       <Icon name={icons.download}/>"Export"

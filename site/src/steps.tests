@@ -54,6 +54,12 @@ pub fn exports(tab: BrowserTab) -> List<Text> {
   tab.downloads()[earlier..].map(file => file.text())
 }
 
+// The text of the file that "Save this board" downloads.
+pub fn save(tab: BrowserTab) -> Text {
+  tab.click("Save this board")
+  (tab.downloads().last() else panic("a file was saved")).text()
+}
+
 // The path data of a trace's copper.
 pub fn copper(tab: BrowserTab, name: Str) -> Text {
   tab.attribute(css("[data-trace={name}] .copper"), "d") else panic("a trace has a path")

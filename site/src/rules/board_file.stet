@@ -1,8 +1,9 @@
 // A board as a plain text file. README.md gives the format.
-import ./board { Bend, Board, Extent, PartKind, SideLength, Trace }
+import ./board { Bend, Board, Extent, Part, PartKind, SideLength, Trace }
 import ./limits { Limits, Setting, Thousandths }
 import ./point { Point, at, in_mm, mm }
 import ./shape { Shape }
+import ./svg
 
 const fewest_traces = 2
 const most_traces = 16
@@ -42,6 +43,52 @@ data Draft {
   parts: List<PartLine> = [],
   traces: List<TraceLine> = [],
   limits: List<(Setting, F64)> = [],
+}
+
+// The text for a board, with its routes as they're drawn by hand and all six limits.
+pub fn save(board: Board, task: Str, limits: Limits) -> Text {
+  claim fails == any trace in board.traces { trace.bends.size > 100 }
+
+  for trace in board.traces {
+    if trace.bends.size > most_bends { fail too_many_bends(trace.name) }
+  }
+
+  BoardFile { board, task, limits: Setting.all.map(it => (it, limits.get(it))) }.write()
+}
+
+fn BoardFile.write(self) -> Text {
+  var text = "board {numbers([@board.extent.width, @board.extent.height])}\n"
+  if not @task.is_empty() { text.add("task {@task}\n") }
+  for (setting, number) in @limits { text.add("limit {file_name(setting)} {number}\n") }
+  for part in @board.parts { text.add(part_line(part, @board)) }
+  for trace in @board.traces {
+    places = trace.corners().map(corner => "{svg.number(corner.x)},{svg.number(corner.y)}")
+    text.add("trace {trace.name} {places.join(" ")}\n")
+  }
+
+  text
+}
+
+fn part_line(part: Part, board: Board) -> Text {
+  Shape { low, high, radius, .. } = part.shape
+  name = if part.trace is some(index) { board.traces[index].name } else { part.name }
+  middle = numbers([(low.x + high.x) / 2, (low.y + high.y) / 2])
+  match part.kind {
+    :edge => ""
+    :via | :hole => "{part.kind.name} {middle} {svg.number(2 * radius)}\n"
+    else => "{part.kind.name} {name} {middle} {numbers([high.x - low.x, high.y - low.y])}\n"
+  }
+}
+
+fn numbers(nanometers: [Int]) -> Text { nanometers.map(svg.number).join(" ") }
+
+// The limits that she has once the file is open.
+pub fn BoardFile.applied_to(self, take limits: Limits) -> Limits {
+  for (setting, number) in @limits {
+    limits = limits.changed(setting, to: number) else panic("a file's limits are in range")
+  }
+
+  limits
 }
 
 pub fn read(text: Str) -> BoardFile {

@@ -1,4 +1,9 @@
+import ./exercises { Exercise }
 import ./files { crowded, sample, sample_with, tall }
+import ./formats { Format }
+import ./review { Review }
+import ./sketches { Nudges, nudged }
+import ./tuner
 
 // What she'd be told, or "opens".
 fn outcome(text: Str) -> Text {
@@ -128,4 +133,89 @@ test "whatever is put in the sample, it opens or is refused" (start: u8, cut: u8
   from = Int(start) % sample.size
   to = min(from + Int(cut) % 8, sample.size)
   expect not outcome(sample[..from] + put + sample[to..]).is_empty()
+}
+
+test "a file sets the limits that it gives, and leaves the others" {
+  expect read(sample + "limit clearance 0.4").applied_to(Limits { tolerance: 5 })
+    == Limits { clearance: 0.4, tolerance: 5 }
+}
+
+test "a limit is read exactly, at every value that it can have" (setting: Setting) {
+  set_time_limit(120s)
+  for thousandths in mm(setting.least) / 1000..=mm(setting.most) / 1000 {
+    number = read_number("{Thousandths.units(thousandths)}")
+    expect Limits {}.changed(setting, to: number)?.get(setting) == F64(thousandths) / 1000.0
+  }
+}
+
+test "a saved file has the board, its task, all six limits and the routes" {
+  file = read(tall + "hole 6 60 1.001")
+  expect save(file.board, file.task, Limits { clearance: 0.127 }).lines() == [
+    "board 12 120",
+    "task Match the two long lines.",
+    "limit clearance 0.127",
+    "limit fold-spacing 0.35",
+    "limit highest-fold 1.6",
+    "limit trace-width 0.25",
+    "limit tolerance 2",
+    "limit delay 6",
+    "pad DQ0 3.175 5 0.8 1.8",
+    "pad DQ0 3.175 115 0.8 1.8",
+    "pad DQ1 8.255 10 0.8 1.8",
+    "pad DQ1 8.255 115 0.8 1.8",
+    "hole 6 60 1.001",
+    "trace DQ0 3.175,5 3.175,115",
+    "trace DQ1 8.255,10 8.255,62.525 8.255,115",
+  ]
+}
+
+test "a trace is saved with 100 bends, and not with 101" {
+  var board = read(crowded()).board
+  expect read(save(board, "", Limits {})).board == board
+  board.traces[3].split(0, board.extent)
+  expect save(board, "", Limits {}) fails Refusal {
+    reason: "D3 has over 100 bends, which is more than a file can hold.",
+    ..,
+  }
+}
+
+test "a given board that's saved and opened has the same figures, verdict and exports" (
+  exercise: Exercise,
+  nudges: Nudges,
+  limits: Limits,
+) {
+  set_time_limit(300s)
+  edited = nudged(exercise.board(), nudges)
+  text = save(edited, exercise.brief, limits)
+  file = read(text)
+  expect file.applied_to(Limits {}) == limits and save(file.board, file.task, limits) == text
+  (before, after) = (Review(tuner.tune(edited, limits)), Review(tuner.tune(file.board, limits)))
+  expect after.timing == before.timing and after.clashes == before.clashes
+  for format in Format.all {
+    expect formats.write(after.timing, file.board.extent, format)
+      == formats.write(before.timing, edited.extent, format)
+  }
+}
+
+// In thousandths of a millimeter.
+type Inside = Int where 10_000 <= it <= 110_000
+type Across = Int where 100 <= it <= 20_000
+type Places = List<(Inside, Inside)> where it.size <= 6
+
+test "any board of her own is just the same once it's saved and opened" (
+  blocks: List<(Inside, Inside, Across, Across)>,
+  bends: Places,
+  task: Text,
+) {
+  var text = sample_with(1, "board 120 120")
+  for (x, y, width, height) in blocks[..min(blocks.size, 100)] {
+    place = "{Thousandths.units(x)} {Thousandths.units(y)} {Thousandths.units(width)}"
+    text.add("coil L {place} {Thousandths.units(height)}\nvia {place}\n")
+  }
+
+  places = bends.map(((x, y)) => "{Thousandths.units(x)},{Thousandths.units(y)}")
+  text.add("trace N+ 1,1 {places.join(" ")} 9,1\npad N+ 1 1 1 1\npad N+ 9 1 1 1\n")
+  file = read(text + "task #{task.replace("\n", " ").first_bytes(119)}")
+  again = read(save(file.board, file.task, Limits {}))
+  expect again.board == file.board and again.task == file.task
 }
