@@ -13,7 +13,6 @@ import ./keyboard
 import ./limits_panel { LimitsPanel }
 import ./motion
 import ./report { Findings, Lengths, Verdict }
-import ./rules/exercises { Exercise }
 
 type Popup = help | export
 
@@ -56,9 +55,9 @@ view Header() {
       <p>"Drag the copper. Wiggles grow so that every signal arrives together."</p>
     </hgroup>
     <div class="segmented" role="group" aria-label="Boards">
-      for exercise in Exercise.all {
-        <button aria-pressed={exercise == bench.exercise} on.click={bench.choose(exercise)}>
-          {exercise.title}
+      for index, choice in bench.choices key index {
+        <button aria-pressed={choice == bench.choice} on.click={bench.choose(choice)}>
+          {choice.title()}
         </button>
       }
     </div>
@@ -72,7 +71,7 @@ view Header() {
 
 view Toolbar() {
   <div class="toolbar">
-    <p class="brief">{bench.exercise.brief}</p>
+    <p class="brief">{bench.original.task}</p>
     <label>
       <input
         type="checkbox"

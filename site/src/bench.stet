@@ -1,10 +1,10 @@
 // What's on the workbench, and everything that follows from it.
 import storage
 import extra/undo
-import ./rules/board { Trace }
-import ./rules/design { Design, Routes }
+import ./rules/board { Board, Trace }
+import ./rules/board_file { BoardFile }
+import ./rules/design { Choice, Design, Work }
 import ./rules/drag { Drag, Grip }
-import ./rules/exercises { Exercise }
 import ./rules/layout { Layout }
 import ./rules/limits { Limits, Setting }
 import ./rules/point { Point, Vector }
@@ -16,10 +16,10 @@ pub data Selection { trace: Size, bend: Size? = none }
 live saved_design = storage.slot("design", Design {}, on.outside_change: follow_other_tab())
 live saved_limits = storage.slot("limits", Limits {})
 
-var history = undo.History<Routes>.new()
+var history = undo.History<Work>.new()
 
-// The routes as this tab's last step left them, which is where its history leads back from.
-var latest_routes: Routes = Map()
+// The work as this tab's last step left it, which is where its history leads back from.
+var latest_work = Work {}
 
 pub var has_meanders = true
 pub var selection: Selection? = none
@@ -29,8 +29,11 @@ pub var held: Drag? = none
 
 live design = @saved_design.value
 pub live limits = @saved_limits.value
-pub live exercise = @design.exercise
-pub live board = shown_design().board()
+pub live choices = @design.choices()
+pub live choice = @design.choice()
+pub live original = @design.original()
+live kept_board = @design.board()
+pub live board = shown_board()
 pub live extent = @board.extent
 pub live layout = if @has_meanders { tuner.tune(@board, @limits) } else { Layout(@board, @limits) }
 pub live reviewed = Review(@layout)
@@ -38,17 +41,25 @@ pub live measured = @reviewed.timing
 pub live found_clashes = @reviewed.clashes
 pub live can_undo = @history.can_undo()
 pub live can_redo = @history.can_redo()
-pub live is_as_given = @board.traces == @exercise.board().traces
+pub live is_as_given = @board.traces == @original.board.traces
 
-fn shown_design() -> Design {
-  var shown = copy @design
-  if @held is some(held) { shown.reroute(held.route) }
+fn shown_board() -> Board {
+  var shown = copy @kept_board
+  if @held is some(held) { shown.traces[held.grip.trace] = held.route }
   shown
 }
 
-pub fn choose(exercise: Exercise) {
+pub fn choose(choice: Choice) {
   let_go_of_everything()
-  @saved_design.change(it => it.exercise = exercise)
+  @saved_design.change(it => it.choose(choice))
+}
+
+pub fn open(file: BoardFile) {
+  let_go_of_everything()
+  @history.record(@design.work())
+  @saved_design.change(it => it.open(file))
+  @latest_work = @design.work()
+  @saved_limits.set(file.applied_to(@limits))
 }
 
 pub fn let_go_of_everything() {
@@ -129,39 +140,40 @@ pub fn remove_bend() {
 }
 
 fn reroute(trace: Trace) {
-  if @design.board().traces.has(trace) { return }
-  @history.record(@design.routes)
+  if @kept_board.traces.has(trace) { return }
+  @history.record(@design.work())
   @saved_design.change(it => it.reroute(trace))
-  @latest_routes = @design.routes
+  @latest_work = @design.work()
 }
 
 pub fn start_over() {
   let_go_of_everything()
   if @is_as_given { return }
-  @history.record(@design.routes)
+  @history.record(@design.work())
   @saved_design.change(it => it.start_over())
-  @latest_routes = @design.routes
+  @latest_work = @design.work()
 }
 
 pub fn undo_step() {
   let_go_of_everything()
-  var routes = copy @design.routes
-  if @history.undo(edit routes) { restore(routes) }
+  var work = @design.work()
+  if @history.undo(edit work) { restore(work) }
 }
 
 pub fn redo_step() {
   let_go_of_everything()
-  var routes = copy @design.routes
-  if @history.redo(edit routes) { restore(routes) }
+  var work = @design.work()
+  if @history.redo(edit work) { restore(work) }
 }
 
-fn restore(routes: Routes) {
-  @saved_design.change(it => it.restore(routes))
-  @latest_routes = routes
+fn restore(work: Work) {
+  @saved_design.change(it => it.restore(work))
+  @latest_work = work
 }
 
-// What was held may no longer be there. If the other tab changed a route, undoing would erase that.
+// What was held may no longer be there. If the other tab changed a route or opened a file, undoing
+// would erase that.
 fn follow_other_tab() {
   let_go_of_everything()
-  if @design.routes != @latest_routes { @history.clear() }
+  if @design.work() != @latest_work { @history.clear() }
 }

@@ -1,4 +1,5 @@
 import test_tabs { css, open_tab, wait }
+import ./rules/exercises { Exercise }
 import ./steps { open_board, pull, route }
 
 with test_tabs

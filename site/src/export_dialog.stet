@@ -10,7 +10,7 @@ import ./rules/formats { Format }
 pub view ExportDialog(on.close) {
   var format = Format.spreadsheet
   live text = formats.write(bench.measured, bench.extent, @format)
-  live file_name = "{bench.exercise.name}.{@format.extension}"
+  live file_name = "{bench.original.name}.{@format.extension}"
   live short = bench.measured.short_readings().map(reading => reading.name)
 
   <dialog.Dialog class="export" aria-label="Export" on.close={on.close()}>

@@ -9,13 +9,13 @@ const margin = mm(0.8)
 var zoom = Zoom()
 
 task show_whole_board {
-  restart on bench.exercise
+  restart on bench.choice
 
   @zoom = Zoom()
 }
 
 pub view Frame(children: view()) {
-  <Zoomable key={bench.exercise} label="Board view" most={6.0} zoom={edit @zoom}>
+  <Zoomable key={bench.choice} label="Board view" most={6.0} zoom={edit @zoom}>
     children()
   </Zoomable>
 }

@@ -29,7 +29,7 @@ fn partly_grown(grown: Layout, share: F64) -> Layout {
 }
 
 task grow {
-  restart on bench.exercise, bench.has_meanders
+  restart on bench.choice, bench.has_meanders
 
   race.stop()
   @traveled = none

@@ -54,6 +54,20 @@ pub fn exports(tab: BrowserTab) -> List<Text> {
   tab.downloads()[earlier..].map(file => file.text())
 }
 
+pub fn open_file(tab: BrowserTab, contents: [u8]) {
+  tab.add_file("board.txt", "text/plain", contents)
+  tab.type(css("input[type=file]"), "board.txt")
+  wait(1.2s)
+}
+
+// A new tab, in which she has opened this file.
+pub fn open_own(text: Str) -> BrowserTab {
+  tab = open_tab("/")
+  tab.set_frame_rate(10)
+  open_file(tab, text)
+  tab
+}
+
 // The text of the file that "Save this board" downloads.
 pub fn save(tab: BrowserTab) -> Text {
   tab.click("Save this board")

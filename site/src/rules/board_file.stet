@@ -56,7 +56,7 @@ pub fn save(board: Board, task: Str, limits: Limits) -> Text {
   BoardFile { board, task, limits: Setting.all.map(it => (it, limits.get(it))) }.write()
 }
 
-fn BoardFile.write(self) -> Text {
+pub fn BoardFile.write(self) -> Text {
   var text = "board {numbers([@board.extent.width, @board.extent.height])}\n"
   if not @task.is_empty() { text.add("task {@task}\n") }
   for (setting, number) in @limits { text.add("limit {file_name(setting)} {number}\n") }
