@@ -6,9 +6,9 @@ import ./point { mm }
 import ./rooms { least_height }
 import ./timing
 
-// The search measures a trace again after each stretch. That has at most 160 folds, and rounding
-// changes the length of each by at most 15 nanometers.
-const most_overshoot = mm(0.003)
+// Rounding changes a fold's length by at most 15 nanometers. The search measures a trace again after
+// each meander, and lowers one whose folds have added up to more than this.
+pub const most_overshoot = mm(0.003)
 
 // The lowest ripple adds less than this, whatever its radius.
 const worth_a_ripple = mm(0.15)

@@ -142,7 +142,7 @@ pub fn Design.work(self) -> Work { Work { routes: @routes, own: @own } }
 pub fn Design.restore(edit self, work: Work) {
   claim identical(@work(), work)
 
-  var before = Design { routes: @routes }, after = Design { routes: work.routes }
+  var before = Design { ..self, shows_own: false }, after = Design { ..before, routes: work.routes }
   for exercise in Exercise.all {
     before.exercise = exercise
     after.exercise = exercise

@@ -135,6 +135,13 @@ pub fn Layout.without_folds_of(self, trace: Size) -> Layout {
   Layout { ..self, folds: @folds.filter(fold => fold.slot.trace != trace) }
 }
 
+// Takes back the folds that were added since there were this many.
+pub fn Layout.keep_first(edit self, count: Size) {
+  claim identical(@board, old @board) and @limits == old @limits
+
+  @folds.truncate(count)
+}
+
 pub fn Layout.would_take(self, fold: Fold) -> Bool {
   fold.slot.trace_radius == @limits.trace_radius_nm()
     and fold.fits_outline()

@@ -83,8 +83,7 @@ fn with_even_meanders(before: Layout, trace: Size, missing: F64) -> Layout? {
   while needed > negligible {
     if free.is_empty() { return none }
     (start, end) = best_run(free, needed)
-    add_meander(edit layout, rooms.resurvey(layout, free[start..end]), needed)
-    needed = still_missing(layout, trace)
+    needed = add_meander(edit layout, trace, rooms.resurvey(layout, free[start..end]), needed)
     free.remove_range(start, end)
   }
 
@@ -101,8 +100,7 @@ fn add_packed_folds(edit layout: Layout, trace: Size, missing: F64) {
     if needed <= negligible { return }
     chosen = highest_rooms(packing.pack(layout, trace, segment), needed)
     if chosen.is_empty() { continue }
-    add_meander(edit layout, chosen, needed)
-    needed = still_missing(layout, trace)
+    needed = add_meander(edit layout, trace, chosen, needed)
   }
 }
 
@@ -123,10 +121,20 @@ fn highest_rooms(free: [Room], needed: F64) -> List<Room> {
   chosen
 }
 
-fn add_meander(edit layout: Layout, run: [Room], needed: F64) {
+// Returns what's still missing. On a large board a meander can have hundreds of folds, and their
+// rounding could take it past the longest route, so then it's made again a little lower.
+fn add_meander(edit layout: Layout, trace: Size, run: [Room], needed: F64) -> F64 {
   claim identical(layout.board, old layout.board) and layout.limits == old layout.limits
 
-  for proposed in meander(run, needed) { _ = layout.add(proposed) }
+  var aim = needed
+  loop {
+    earlier = layout.folds.size
+    for proposed in meander(run, aim) { _ = layout.add(proposed) }
+    missing = still_missing(layout, trace)
+    if missing >= -F64(backstop.most_overshoot) { return missing }
+    layout.keep_first(earlier)
+    aim += missing
+  }
 }
 
 // Of the runs of neighboring rooms, the best leaves the least missing. Then it has the fewest
@@ -214,8 +222,7 @@ fn with_half_the_folds(before: Layout, trace: Size) -> Layout? {
   var layout = before.without_folds_of(trace)
   chosen = highest_rooms(packed_rooms(layout, trace), needed)
   if chosen.size > most { return none }
-  add_meander(edit layout, chosen, needed)
-  if still_missing(layout, trace) > negligible { none } else { layout }
+  if add_meander(edit layout, trace, chosen, needed) > negligible { none } else { layout }
 }
 
 // The rooms that packing would fill along a whole trace. Each is filled as it's found, so that no

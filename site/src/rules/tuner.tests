@@ -1,9 +1,9 @@
-import ./board { Bend, Trace }
+import ./board { Bend, Extent, Trace }
 import ./exercises { Exercise }
 import ./fold { Side }
 import ./limits { Thousandths }
 import ./path { Arc, Piece }
-import ./point { Vector, in_mm }
+import ./point { Vector, at, in_mm }
 import ./samples { distance_to_line, distance_to_shape, samples_of }
 import ./sketches { Bends, Nudges, Vias, board_of, nudged, tangle }
 
@@ -236,6 +236,30 @@ test "thousands of folds still add up to the missing length" {
   limits = Limits { clearance: 0.1, fold_gap: 0.12, fold_height: 0.2, trace_width: 0.1 }
   layout = tune(board_of([rows, zigzag]), limits)
   expect layout.folds.size > 2000 and missing_lengths(layout)[0].abs() <= 1000
+}
+
+test "a meander that comes out too long is lowered" {
+  var layout = Layout(corridor(5.0, 5.0), Limits {})
+  missing = add_meander(edit layout, 0, rooms.survey(layout, 0)[..4], 10.004e6)
+  expect missing.abs() <= negligible and missing_mm(layout) == [0.0, 0.0]
+  expect layout.folds.size == 4
+}
+
+// In thousandths of a millimeter.
+type Drop = Int where 0 <= it <= 110_000
+type Extra = Int where 1 <= it <= 30_000
+
+test "on the largest board, hundreds of the smallest folds on one stretch match it" (
+  drop: Drop,
+  extra: Extra,
+) {
+  set_time_limit(300s)
+  var board = Board.empty(Extent { width: point.mm(120.0), height: point.mm(120.0) })
+  board.traces.push(Trace("A", at(1.0, 5.0), [], at(119.0, 5.0 + F64(drop) / 1000.0)))
+  beyond = (in_mm(board.traces[0].length()) - 118.0 + F64(extra) / 1000.0).round_to(3)
+  board.traces.push(Trace("B", at(0.2, 119.0 - beyond), [at(0.2, 119.0)], at(118.2, 119.0)))
+  limits = Limits { clearance: 0.1, fold_gap: 0.1, fold_height: 0.2, trace_width: 0.1 }
+  expect missing_lengths(tune(board, limits)).all(missing => missing.abs() <= 1000)
 }
 
 // The backstop's claim would hold of a search that found nothing, so this asks for all of it.
