@@ -13,6 +13,17 @@ const photo_finish = 0.005
 
 live paths = List.filled_by(motion.drawn.board.traces.size, index => motion.drawn.path(index))
 
+live hit_parts = parts_hit()
+
+fn parts_hit() -> List<Bool> {
+  var is_hit = List.filled(bench.board.parts.size, false)
+  for clash in bench.found_clashes {
+    if clash.obstacle is :part(index) { is_hit[index] = true }
+  }
+
+  is_hit
+}
+
 pub view BoardView() {
   <svg
     class="board"
@@ -31,10 +42,7 @@ pub view BoardView() {
     <Surface/>
     <Clearances/>
     for index, part in bench.board.parts key index {
-      <PartDrawing
-        part={part}
-        is_hit={bench.found_clashes.any(clash => clash.obstacle == :part(index))}
-      />
+      <PartDrawing part={part} is_hit={@hit_parts[index]}/>
     }
     <ClashGlow/>
     <g class="traces" stroke-width={in_mm(2 * bench.limits.trace_radius_nm())}>

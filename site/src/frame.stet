@@ -15,9 +15,7 @@ task show_whole_board {
 }
 
 pub view Frame(children: view()) {
-  <Zoomable key={bench.choice} label="Board view" most={6.0} zoom={edit @zoom}>
-    children()
-  </Zoomable>
+  <Zoomable key={bench.choice} label="Board view" most={6.0} zoom={edit @zoom}>children()</Zoomable>
 }
 
 // Pans just far enough to show a bend's whole handle, or as far as the board's edge allows.

@@ -3,7 +3,8 @@
 import ./bench { Selection }
 import ./keyboard
 import ./pointer
-import ./rules/board { Trace }
+import ./rules/board { Board, Trace }
+import ./rules/clashes { Clash }
 import ./rules/drag { Grip }
 import ./rules/point { in_mm }
 import ./rules/svg
@@ -45,12 +46,22 @@ pub view Handles(index: Size, trace: Trace) {
 
 // A red glow under each segment that's too close to something.
 pub view ClashGlow() {
-  segments = bench.found_clashes.map(clash => {
-    trace = bench.board.traces[clash.trace]
-    svg.line_data([trace.corner(clash.segment), trace.corner(clash.segment + 1)])
-  })
+  <path class="clash" d={glow_data(bench.board, bench.found_clashes)}/>
+}
 
-  <path class="clash" d={segments.join(" ")}/>
+// A segment's clashes are listed together, and it may have hundreds.
+fn glow_data(board: Board, clashes: [Clash]) -> Text {
+  var lines = List<Text>()
+  for i, clash in clashes {
+    if i > 0 and clashes[i - 1].trace == clash.trace and clashes[i - 1].segment == clash.segment {
+      continue
+    }
+
+    trace = board.traces[clash.trace]
+    lines.push(svg.line_data([trace.corner(clash.segment), trace.corner(clash.segment + 1)]))
+  }
+
+  lines.join(" ")
 }
 
 // A tag on the receiving chip for each trace that hasn't caught up.

@@ -6,8 +6,8 @@ import ./point { mm }
 import ./rooms { least_height }
 import ./timing
 
-// Rounding changes a fold's length by at most 15 nanometers. The search measures a trace again after
-// each meander, and lowers one whose folds have added up to more than this.
+// Rounding changes a fold's length by at most 15 nanometers. The search measures a trace again
+// after each meander, and lowers one whose folds have added up to more than this.
 pub const most_overshoot = mm(0.003)
 
 // The lowest ripple adds less than this, whatever its radius.

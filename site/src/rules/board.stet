@@ -190,10 +190,22 @@ pub spec fn Trace.is_apart_except_along(
 pub fn Trace.is_clear_of(self, shape: Shape, limits: Limits, except: Int?) -> Bool {
   claim if result { @is_apart_from(shape, limits, except) }
 
-  @segment_count().all_below(segment => {
-    segment == except
-      or is_clear(shape, @copper(segment, limits.trace_radius_nm()), limits.clearance_nm())
-  })
+  (radius, gap) = (limits.trace_radius_nm(), limits.clearance_nm())
+  @segment_count()
+    .all_below(segment => segment == except or @is_segment_clear_of(segment, shape, radius, gap))
+}
+
+pub fn Trace.is_segment_clear_of(
+  self,
+  segment: Int,
+  shape: Shape,
+  radius: Distance,
+  gap: Distance,
+) -> Bool {
+  claim if result { are_apart(shape, @copper(segment, radius), gap) }
+
+  shape.is_far_from(@corner(segment), @corner(segment + 1), radius, gap)
+    or is_clear(shape, @copper(segment, radius), gap)
 }
 
 pub type PartKind = chip | pad | capacitor | crystal | coil | via | hole | edge

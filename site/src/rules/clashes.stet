@@ -120,7 +120,11 @@ fn shortened(from: Point, to: Point, trim: F64) -> List<Point>? {
 }
 
 fn doubles_back(trace: Trace, segment: Int, limits: Limits) -> Bool {
+  (radius, gap) = (limits.trace_radius_nm(), limits.clearance_nm())
+  copper = trace.copper(segment, radius)
   trace.segment_count().any_below(other => {
-    other != segment and shortcut.exists(trace, min(segment, other), max(segment, other), limits)
+    other != segment
+      and not copper.is_far_from(trace.corner(other), trace.corner(other + 1), radius, gap)
+      and shortcut.exists(trace, min(segment, other), max(segment, other), limits)
   })
 }

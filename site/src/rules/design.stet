@@ -67,9 +67,8 @@ pub fn Design.choose(edit self, choice: Choice) {
 }
 
 pub fn Design.original(self) -> Original {
-  own = @shown_own() else {
-    return Original { name: @exercise.name, task: @exercise.brief, board: @exercise.board() }
-  }
+  own = @shown_own()
+    else return Original { name: @exercise.name, task: @exercise.brief, board: @exercise.board() }
 
   file = board_file.read(own.file) catch _ { panic("only a file that opens is kept") }
   Original { name: "my_board", task: file.task, board: file.board }

@@ -77,10 +77,12 @@ fn clash_findings(found: [Clash], board: Board) -> List<Finding> {
     any clash in found { finding == :too_close(clash.sentence(board)) }
   }
 
-  var findings = List<Finding>()
+  var findings = List<Finding>(), told = Set<Text>()
   for clash in found {
-    finding = Finding.too_close(clash.sentence(board))
-    if not findings.has(finding) { findings.push(finding) }
+    sentence = clash.sentence(board)
+    if told.has(sentence) { continue }
+    told.add(sentence)
+    findings.push(:too_close(sentence))
   }
 
   findings

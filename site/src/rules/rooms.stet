@@ -4,6 +4,7 @@ import ./layout { Layout }
 import ./limits { Limits }
 import ./point { mm }
 import ./shape { Shape, is_clear }
+import ./sliding { Outline, Span }
 
 // A fold that's lower than this adds next to nothing, so less room than this counts as none.
 pub const least_height = F64(mm(0.15))
@@ -39,6 +40,7 @@ fn survey_segment(layout: Layout, trace: Size, segment: Size) -> List<Room> {
   middle = middle_slot(layout, trace, segment)
   count =
     (usable_length(layout, trace, segment) / (4.0 * middle.radius)).floor().to_int_clamped(low: 0)
+  if count == 0 { return [] }
   offsets = List.filled_by(count, i => F64(2 * i + 1 - count) * 2.0 * middle.radius)
   survey_at(middle, offsets, obstacles_near(layout, trace, segment), layout.limits)
 }
@@ -46,8 +48,13 @@ fn survey_segment(layout: Layout, trace: Size, segment: Size) -> List<Room> {
 // The rooms at these offsets from a segment's middle. Each is on the side that has more height.
 pub fn survey_at(middle: Slot, offsets: [F64], obstacles: [Shape], limits: Limits) -> List<Room> {
   slots = offsets.map(offset => Slot { ..middle, middle: middle.middle + middle.forward * offset })
-  lefts = slots.map(slot => height_at(slot, :left, obstacles, limits))
-  rights = slots.map(slot => height_at(slot, :right, obstacles, limits))
+  spans = obstacles.map(obstacle => span_near(obstacle, middle, limits))
+  var lefts = List<F64>(), rights = List<F64>()
+  for i, slot in slots {
+    near = those_near(offsets[i], obstacles, spans)
+    lefts.push(height_at(slot, :left, near, limits))
+    rights.push(height_at(slot, :right, near, limits))
+  }
 
   // A tie goes to the side that's roomier overall, which keeps a meander on one side.
   lean = if lefts.sum() >= rights.sum() { precision } else { -precision }
@@ -59,6 +66,26 @@ pub fn survey_at(middle: Slot, offsets: [F64], obstacles: [Shape], limits: Limit
   }
 
   rooms
+}
+
+// The offsets outside which no fold can be near an obstacle. A long segment passes hundreds of
+// those, and only a few matter to each of its places.
+fn span_near(obstacle: Shape, middle: Slot, limits: Limits) -> Span {
+  reach = limits.fold_height_nm() + 2 * limits.fold_radius_nm() + limits.trace_radius_nm()
+  (origin, right) = (middle.middle, middle.forward.turned_right())
+  disc = Outline(Shape([origin.point()], reach), origin, middle.forward, right)
+  fixed = Outline(obstacle, origin, middle.forward, right)
+  sliding.too_close(disc, fixed, F64(limits.clearance_nm()) + precision)
+    else Span { from: F64.infinity(), to: -F64.infinity() }
+}
+
+fn those_near(offset: F64, obstacles: [Shape], spans: [Span]) -> List<read Shape> {
+  var near = List<read Shape>()
+  for i, span in spans {
+    if span.from <= offset <= span.to { near.push(obstacles[i]) }
+  }
+
+  near
 }
 
 pub fn middle_slot(layout: Layout, trace: Size, segment: Size) -> Slot {
@@ -93,8 +120,8 @@ pub fn obstacles_near(layout: Layout, trace: Size, segment: Size) -> List<Shape>
   for index, other in layout.routes {
     for other_segment in 0..other.segment_count() {
       if (index, other_segment) == (trace, segment) { continue }
-      copper = other.copper(other_segment, radius)
-      if not is_clear(reach, copper, clearance) { near.push(copper) }
+      if other.is_segment_clear_of(other_segment, reach, radius, clearance) { continue }
+      near.push(other.copper(other_segment, radius))
     }
   }
 
@@ -109,12 +136,17 @@ pub fn obstacles_near(layout: Layout, trace: Size, segment: Size) -> List<Shape>
 }
 
 // The height of the highest fold that fits, or zero.
-fn height_at(slot: Slot, side: Side, obstacles: [Shape], limits: Limits) -> F64 {
+fn height_at(slot: Slot, side: Side, obstacles: [read Shape], limits: Limits) -> F64 {
   var low = least_height, high = F64(limits.fold_height_nm())
-  highest = Fold(slot, side, high)
-  in_the_way = obstacles.filter(obstacle => not misses(highest, obstacle, limits))
+  (lowest, highest) = (Fold(slot, side, low), Fold(slot, side, high))
+  var in_the_way = List<read Shape>()
+  for obstacle in obstacles {
+    if misses(highest, obstacle, limits) { continue }
+    if not misses(lowest, obstacle, limits) { return 0.0 }
+    in_the_way.push(obstacle)
+  }
+
   if in_the_way.is_empty() { return high }
-  if not fits(Fold(slot, side, low), in_the_way, limits) { return 0.0 }
   while high - low > precision {
     middle = (low + high) / 2.0
     if fits(Fold(slot, side, middle), in_the_way, limits) { low = middle } else { high = middle }
@@ -123,7 +155,7 @@ fn height_at(slot: Slot, side: Side, obstacles: [Shape], limits: Limits) -> F64 
   low
 }
 
-fn fits(fold: Fold, obstacles: [Shape], limits: Limits) -> Bool {
+fn fits(fold: Fold, obstacles: [read Shape], limits: Limits) -> Bool {
   obstacles.all(obstacle => misses(fold, obstacle, limits))
 }
 
@@ -136,8 +168,9 @@ fn misses(fold: Fold, obstacle: Shape, limits: Limits) -> Bool {
 pub fn resurvey(layout: Layout, rooms: [Room]) -> List<Room> {
   first = rooms.first() else return []
   obstacles = obstacles_near(layout, first.slot.trace, first.slot.segment)
-  rooms.map(room => Room {
-    ..room,
-    height: height_at(room.slot, room.side, obstacles, layout.limits),
+  spans = obstacles.map(obstacle => span_near(obstacle, first.slot, layout.limits))
+  rooms.map(room => {
+    near = those_near(room.offset - first.offset, obstacles, spans)
+    Room { ..room, height: height_at(room.slot, room.side, near, layout.limits) }
   })
 }

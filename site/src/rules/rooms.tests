@@ -141,3 +141,17 @@ test "nor on a practice board whose bends have been moved" (
   limits = Limits {}.changed(:fold_gap, to: F64(spacing) / 100.0) else panic("it's in range")
   expect unused_room(nudged(exercise.board(), nudges), limits) == []
 }
+
+test "on any board, leaving out a place's distant obstacles changes no height" (
+  routes: (Bends, Bends),
+  vias: Vias,
+  limits: Limits,
+) {
+  set_time_limit(300s)
+  layout = Layout(tangle([routes.0, routes.1], vias), limits)
+  for room in survey(layout, 0) {
+    all = obstacles_near(layout, 0, room.slot.segment)
+    every_one = those_near(0.0, all, all.map(_ => Span { from: 0.0, to: 0.0 }))
+    expect room.height == height_at(room.slot, room.side, every_one, limits)
+  }
+}

@@ -110,7 +110,7 @@ pub fn is_between(from: Point, place: Point, to: Point) -> Bool {
   true
 }
 
-// On a slant, this may refuse shapes that are clear by less than a ten-thousandth of a millimeter.
+// On a slant, this may refuse shapes that are clear by less than a thousandth of a millimeter.
 pub fn is_clear(a: Shape, b: Shape, gap: Distance) -> Bool {
   claim if result { are_apart(a, b, gap) and are_apart(b, a, gap) }
 
@@ -125,6 +125,18 @@ pub fn is_clear(a: Shape, b: Shape, gap: Distance) -> Bool {
   // A gap between the corners in one direction is a gap between all of the shapes' points.
   proof separated_shapes_are_apart(heading, a, b, gap)
   true
+}
+
+// Whether the box round a line is `gap` clear of the shape's own. That's so for most of a large
+// board's segments, and this saves making a Shape for each.
+pub fn Shape.is_far_from(self, from: Point, to: Point, radius: Distance, gap: Distance) -> Bool {
+  claim if result { are_apart(self, Shape([from, to], radius), gap) }
+
+  needed = @radius + gap + radius
+  min(from.x, to.x) - @high.x >= needed
+    or @low.x - max(from.x, to.x) >= needed
+    or min(from.y, to.y) - @high.y >= needed
+    or @low.y - max(from.y, to.y) >= needed
 }
 
 fn separates(heading: Heading, a: Shape, b: Shape, gap: Distance) -> Bool {
