@@ -1,5 +1,6 @@
 // What's on the workbench, and everything that follows from it.
 import storage
+import worker
 import extra/undo
 import ./rules/board { Board, Trace }
 import ./rules/board_file { BoardFile }
@@ -27,6 +28,9 @@ pub var selection: Selection? = none
 // A drag only changes the design when it's let go, so one that's interrupted leaves nothing behind.
 pub var held: Drag? = none
 
+// The latest layout that a worker has found.
+var tuned_aside: Layout? = none
+
 live design = @saved_design.value
 pub live limits = @saved_limits.value
 pub live choices = @design.choices()
@@ -35,7 +39,9 @@ pub live original = @design.original()
 live kept_board = @design.board()
 pub live board = shown_board()
 pub live extent = @board.extent
-pub live layout = if @has_meanders { tuner.tune(@board, @limits) } else { Layout(@board, @limits) }
+pub live is_slow = @has_meanders and @choice is :own(_) and tuner.may_be_slow(@board, @limits)
+pub live is_waiting = @is_slow and not is_tuned_aside()
+pub live layout = shown_layout()
 pub live reviewed = Review(@layout)
 pub live measured = @reviewed.timing
 pub live found_clashes = @reviewed.clashes
@@ -47,6 +53,34 @@ fn shown_board() -> Board {
   var shown = copy @kept_board
   if @held is some(held) { shown.traces[held.grip.trace] = held.route }
   shown
+}
+
+fn is_tuned_aside() -> Bool {
+  @tuned_aside is some(tuned) and tuned.board == @board and tuned.limits == @limits
+}
+
+fn shown_layout() -> Layout {
+  if @is_waiting or not @has_meanders { return Layout(@board, @limits) }
+  if @is_slow and @tuned_aside is some(tuned) { return tuned }
+  tuner.tune(@board, @limits)
+}
+
+// A file can ask for minutes of searching, and would again after a reload. So that's left to a
+// worker, and the page shows the bare routes until it's done.
+task tune_aside {
+  run while @is_waiting
+  restart on @board, @limits
+
+  // A drag would otherwise start a worker at every step.
+  await sleep(150ms)
+  (shown, entered) = (@board, @limits)
+  loop {
+    @tuned_aside = await worker.run(() => tuner.tune(shown, entered))
+    if @tuned_aside is not none { return }
+
+    // The worker's script couldn't be loaded.
+    await sleep(2s)
+  }
 }
 
 pub fn choose(choice: Choice) {

@@ -1,6 +1,7 @@
-import test_tabs { css, open_tab, wait }
+import test_tabs { BrowserTab, css, open_tab, wait }
 import ./rules/exercises { Exercise }
-import ./steps { open_board, pull, route }
+import ./rules/files { crowded }
+import ./steps { open_board, pull, route, row, verdict }
 
 with test_tabs
 
@@ -177,4 +178,60 @@ test "the board can still be edited when the browser's storage is full" {
   tab.press("enter")
   tab.press("down")
   expect route(tab, 2) == "M8.9 17 L28 17.1 L47.1 17"
+}
+
+test "the largest board opens with its meanders, which follow a drag" {
+  set_time_limit(300s)
+  tab = steps.open_own(crowded())
+  expect tab.count(css(".bend")) == 1600 and tab.count(css(".part:not(.part-edge)")) == 300
+  expect verdict(tab) == "The signals arrive together"
+  pull(tab, (57.6, 102.1), (57.6, 100.0))
+  expect row(tab, 1)[6] == "Matched" and row(tab, 16)[6] == "Longest"
+  tab.pointer_up()
+  expect route(tab, 16).contains("L57.6 100 ")
+}
+
+const waiting = "Finding room for the meanders…"
+
+// The smallest folds have so many places on this board that it's left to a worker.
+fn open_slow_board() -> BrowserTab {
+  tab = open_tab("/")
+  tab.set_frame_rate(5)
+  finest = ["clearance", "fold-spacing", "trace-width"].map(name => "\nlimit {name} 0.1")
+  steps.choose_file(tab, crowded(bends: 8) + finest.join(""))
+  wait(50ms)
+  tab
+}
+
+test "a slow board is shown at once, and isn't judged or exported until its meanders are ready" {
+  set_time_limit(300s)
+  tab = open_slow_board()
+  expect verdict(tab) == waiting and row(tab, 1)[3] == "0" and row(tab, 1)[6] == "Waiting"
+  expect steps.findings(tab)[0] == "D0 is 0.61 mm short, until its meanders are ready."
+  expect tab.count(css(".tag")) == 0
+  tab.click("Export")
+  expect tab.is_visible("The meanders aren't ready yet.") and tab.is_disabled("Download")
+  wait(1s)
+  tab.click("Download")
+  expect tab.downloads()[0].text().contains("\nD0,arc,")
+  tab.click("Close")
+  expect verdict(tab) == "The signals arrive together" and row(tab, 1)[6] == "Matched"
+}
+
+test "a worker's meanders are never shown on other routes, limits or boards" {
+  set_time_limit(300s)
+  tab = open_slow_board()
+  wait(1s)
+  tab.press_in("D15 bend 2, at 4.4, 102.1", "shift+up")
+  expect verdict(tab) == waiting and row(tab, 1)[3] == "0"
+  wait(1s)
+  expect row(tab, 1)[4] == row(tab, 16)[1] and row(tab, 1)[6] == "Matched"
+  steps.enter(tab, "Highest fold", "0.5")
+  expect verdict(tab) == waiting
+  tab.click("Meanders")
+  expect steps.findings(tab).has("D0 is 2.18 mm short, with meanders off.")
+  tab.click("Meanders")
+  tab.click("First steps")
+  wait(1.2s)
+  expect tab.count(css(".trace")) == 3 and verdict(tab) == "The signals arrive together"
 }

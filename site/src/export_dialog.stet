@@ -9,7 +9,12 @@ import ./rules/formats { Format }
 
 pub view ExportDialog(on.close) {
   var format = Format.spreadsheet
-  live text = formats.write(bench.measured, bench.extent, @format)
+  live text = if bench.is_waiting {
+    ""
+  } else {
+    formats.write(bench.measured, bench.extent, @format)
+  }
+
   live file_name = "{bench.original.name}.{@format.extension}"
   live short = bench.measured.short_readings().map(reading => reading.name)
 
@@ -20,7 +25,9 @@ pub view ExportDialog(on.close) {
         "Some of the routes break the clearance, and are exported as they are."
       </p>
     }
-    if not @short.is_empty() {
+    if bench.is_waiting {
+      <p class="alert warning">"The meanders aren't ready yet."</p>
+    } else if not @short.is_empty() {
       <p class="alert warning">"Still short: {@short.join(", ")}."</p>
     }
     <tabs.Tabs
@@ -38,7 +45,11 @@ pub view ExportDialog(on.close) {
     </tabs.Panel>
     <footer>
       <button on.click={on.close()}>"Close"</button>
-      <button class="primary" on.click={Files.download(File([@text], @file_name))}>
+      <button
+        class="primary"
+        disabled={bench.is_waiting}
+        on.click={Files.download(File([@text], @file_name))}
+      >
         <Icon name={icons.download}/>"Download"
       </button>
     </footer>

@@ -14,7 +14,10 @@ var growth = 0.0
 // How far the signal has gone along every trace, in millimeters, while it's being shown.
 pub var traveled: F64? = none
 
-pub live drawn = if @growth < 1.0 { partly_grown(bench.layout, @growth) } else { bench.layout }
+// Each frame checks every fold again, which a slow board has no time for.
+live is_growing = @growth < 1.0 and not bench.is_slow
+
+pub live drawn = if @is_growing { partly_grown(bench.layout, @growth) } else { bench.layout }
 
 fn partly_grown(grown: Layout, share: F64) -> Layout {
   var layout = Layout(grown.board, grown.limits)

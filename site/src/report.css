@@ -1,5 +1,6 @@
 .verdict { --tone: var(--alarm); border-top: 3px solid var(--tone) }
 .verdict.done { --tone: var(--good) }
+.verdict.waiting { --tone: var(--caution) }
 
 .verdict h2 { display: flex; align-items: center; gap: 8px; color: var(--tone) }
 

@@ -9,12 +9,21 @@ import ./words
 pub view Verdict() {
   timing = bench.measured
   verdict = bench.reviewed.verdict()
-  is_done = verdict == :together
+  is_done = verdict == :together and not bench.is_waiting
 
-  <section class="verdict" class.done={is_done} aria-label="Verdict">
+  <section
+    class="verdict"
+    class.done={is_done}
+    class.waiting={bench.is_waiting}
+    aria-label="Verdict"
+  >
     <h2 aria-live="polite">
-      <Icon name={if is_done { icons.circle_check } else { icons.triangle_alert }}/>
-      {verdict.heading}
+      if bench.is_waiting {
+        <Icon name={icons.hourglass}/>"Finding room for the meanders…"
+      } else {
+        <Icon name={if is_done { icons.circle_check } else { icons.triangle_alert }}/>
+        {verdict.heading}
+      }
     </h2>
     <dl>
       <div><dt>"First to last"</dt><dd class="skew">{words.time(timing.skew())}</dd></div>
@@ -32,7 +41,9 @@ pub view Findings() {
       for index, finding in bench.reviewed.findings() key index {
         match finding {
           :too_close(sentence) => <li class="too-close">{sentence}</li>
-          :short(name, missing) => if bench.has_meanders {
+          :short(name, missing) => if bench.is_waiting {
+            <li>"{name} is {words.length(missing)} short, until its meanders are ready."</li>
+          } else if bench.has_meanders {
             <li>"{name} has no room for its last {words.length(missing)}."</li>
           } else {
             <li>"{name} is {words.length(missing)} short, with meanders off."</li>
@@ -106,6 +117,8 @@ view Outcome(index: Int) {
     <span class="status">"Longest"</span>
   } else if reading.has_caught_up() {
     <span class="status success">"Matched"</span>
+  } else if bench.is_waiting {
+    <span class="status">"Waiting"</span>
   } else if bench.measured.is_in_time(reading) {
     <span class="status warning">"{words.length(reading.missing)} short, but in time"</span>
   } else {

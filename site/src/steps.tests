@@ -54,9 +54,14 @@ pub fn exports(tab: BrowserTab) -> List<Text> {
   tab.downloads()[earlier..].map(file => file.text())
 }
 
-pub fn open_file(tab: BrowserTab, contents: [u8]) {
+pub fn choose_file(tab: BrowserTab, contents: [u8]) {
   tab.add_file("board.txt", "text/plain", contents)
   tab.type(css("input[type=file]"), "board.txt")
+}
+
+// This waits for the meanders to finish growing.
+pub fn open_file(tab: BrowserTab, contents: [u8]) {
+  choose_file(tab, contents)
   wait(1.2s)
 }
 

@@ -19,6 +19,15 @@ pub fn tune(board: Board, limits: Limits) -> Layout {
   tidy(backstop.finish(search(board, limits)))
 }
 
+// Whether `tune` could take more than a second or so. Each place for a fold is compared with the
+// parts, the segments and the other folds, and the weights come from timing that.
+pub fn may_be_slow(board: Board, limits: Limits) -> Bool {
+  lengths = board.traces.map(trace => trace.length())
+  places = (lengths.sum() - board.longest_route()) / (4 * limits.fold_radius_nm())
+  obstacles = board.parts.size + board.traces.sum(trace => trace.segment_count())
+  places * (places + 5 * obstacles) > 20_000_000
+}
+
 fn search(board: Board, limits: Limits) -> Layout {
   claim identical(result.board, board) and result.limits == limits
 

@@ -1,5 +1,7 @@
 import ./board { Bend, Extent, Trace }
+import ./board_file
 import ./exercises { Exercise }
+import ./files
 import ./fold { Side }
 import ./limits { Thousandths }
 import ./path { Arc, Piece }
@@ -260,6 +262,12 @@ test "on the largest board, hundreds of the smallest folds on one stretch match 
   board.traces.push(Trace("B", at(0.2, 119.0 - beyond), [at(0.2, 119.0)], at(118.2, 119.0)))
   limits = Limits { clearance: 0.1, fold_gap: 0.1, fold_height: 0.2, trace_width: 0.1 }
   expect missing_lengths(tune(board, limits)).all(missing => missing.abs() <= 1000)
+}
+
+test "a board may be slow if its shorter traces have thousands of places for folds" {
+  largest = board_file.read(files.crowded()).board
+  expect not may_be_slow(largest, Limits {})
+  expect may_be_slow(largest, Limits { clearance: 0.1, fold_gap: 0.1, trace_width: 0.1 })
 }
 
 // The backstop's claim would hold of a search that found nothing, so this asks for all of it.
