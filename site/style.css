@@ -15,10 +15,11 @@
 }
 
 /* The board's height follows its width, so a short window limits the width to keep the table in view. */
-.bench { max-width: max(1280px, (100dvh - 380px) * 56 / 30 + 396px); margin: 0 auto; padding: 12px 20px }
+.bench { max-width: max(1280px, (100dvh - 400px) * 56 / 30 + 396px); margin: 0 auto; padding: 12px 20px }
 
 .top { display: flex; flex-wrap: wrap; align-items: center; gap: 8px 10px; margin-bottom: 12px }
-.top hgroup { margin-inline-end: auto }
+.top hgroup { flex: 1 1 18em }
+.top .segmented { flex-wrap: wrap; max-width: 100% }
 .top h1 { font-size: 1.35rem }
 .top p { margin: 0 }
 
@@ -32,9 +33,13 @@
 .stage { grid-area: stage }
 .toolbar { display: flex; flex-wrap: wrap; align-items: center; gap: 6px 14px; margin-bottom: 8px }
 .tools { display: flex }
-.brief { flex: 1 1 16em; margin: 0 }
+.brief { flex: 1 1 16em; margin: 0; overflow-wrap: anywhere }
 
 .stage .zoomable-frame { border-radius: 10px }
+
+/* Her own board may have any shape. It's as wide as the frame, unless that would make it too tall. */
+.own-frame .zoomable-frame { min-height: 200px; justify-content: center; background: var(--card) }
+.own-frame .zoomable-fit { flex: none; width: min(100%, max(200px, 68svh) * var(--shape)); margin-inline: auto }
 
 /* The zoom buttons go under the board, beside the hint, so that they cover no copper. */
 .stage .zoomable-buttons { inset: calc(100% + 4px) 0 auto auto }
@@ -55,6 +60,9 @@
 /* A phone has room for the folds, the timing and the result, and not for the three lengths. */
 @media (max-width: 560px) {
   .bench .lengths :is(td, th):is(:nth-child(2), :nth-child(3), :nth-child(5)) { display: none }
+
+  /* With this, a fourth board's button fits in the row. */
+  .top .segmented:has(> :nth-child(4)) button { padding-inline: 4px }
 }
 
 dialog.export { --code-max-height: 40vh; width: min(860px, 94vw); max-width: none }

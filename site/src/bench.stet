@@ -35,11 +35,12 @@ live design = @saved_design.value
 pub live limits = @saved_limits.value
 pub live choices = @design.choices()
 pub live choice = @design.choice()
+pub live is_own = @choice is :own(_)
 pub live original = @design.original()
 live kept_board = @design.board()
 pub live board = shown_board()
 pub live extent = @board.extent
-pub live is_slow = @has_meanders and @choice is :own(_) and tuner.may_be_slow(@board, @limits)
+pub live is_slow = @has_meanders and @is_own and tuner.may_be_slow(@board, @limits)
 pub live is_waiting = @is_slow and not is_tuned_aside()
 pub live layout = shown_layout()
 pub live reviewed = Review(@layout)

@@ -1,4 +1,5 @@
 .board { display: block; width: 100%; touch-action: none; user-select: none; text-rendering: geometricPrecision }
+.board.own { overflow: visible }
 .board path { fill: none; stroke-linecap: round; stroke-linejoin: round }
 
 .surface { fill: #11523a }
@@ -9,17 +10,17 @@
 .meanders { stroke: var(--bright-copper) }
 
 .lit { stroke: var(--signal) }
-.front { stroke: white; stroke-width: 0.8 }
+.front { stroke: white; stroke-width: calc(0.8px * var(--mark)) }
 
 .arrived {
   fill: white;
   stroke: var(--signal);
-  stroke-width: 0.3;
+  stroke-width: calc(0.3px * var(--mark));
   animation: arrive 0.6s ease-out;
 }
 
 @keyframes arrive {
-  from { stroke-width: 2.4; stroke-opacity: 0.6 }
+  from { stroke-width: calc(2.4px * var(--mark)); stroke-opacity: 0.6 }
 }
 
 .pin { fill: #dfe6e3; font: 0.8px var(--font-figures) }

@@ -1,5 +1,6 @@
 // The board, drawn in millimeters from the bottom layer up.
 import ./bench
+import ./frame
 import ./handles { ClashGlow, Handles, ShortTags }
 import ./keyboard
 import ./motion
@@ -30,6 +31,8 @@ pub view BoardView() {
     viewBox="0 0 {in_mm(bench.extent.width)} {in_mm(bench.extent.height)}"
     role="group"
     aria-label="The circuit board"
+    style.--mark={frame.mark}
+    class.own={bench.is_own}
     class.can-grab={pointer.hovered is not none}
     class.holding={bench.held is not none}
     on.pointerdown={pointer.press(event)}
@@ -61,15 +64,28 @@ view Surface() {
   <pattern id="grid" x="-0.5" y="-0.5" width="1" height="1" patternUnits="userSpaceOnUse">
     <circle class="grid-dot" cx="0.5" cy="0.5" r="0.04"/>
   </pattern>
+
+  // A bend near the edge of a narrow board can be reached from beside it.
+  if bench.is_own {
+    (aside, window) = (frame.window / 2.0, frame.window)
+    <rect
+      fill="transparent"
+      x={-aside.x}
+      y={-aside.y}
+      width={in_mm(bench.extent.width) + window.x}
+      height={in_mm(bench.extent.height) + window.y}
+    />
+  }
   <rect class="surface" width="100%" height="100%"/>
   <rect width="100%" height="100%" fill="url(#grid)"/>
 }
 
 // A darker margin, as wide as the clearance, round everything. No other copper may enter it.
+// It's an <svg>, so that it's cut off at the board's edge.
 view Clearances() {
   clearance = bench.limits.clearance_nm()
 
-  <g class="clearances">
+  <svg class="clearances">
     for index, part in bench.board.parts key index {
       <path
         d={svg.polygon_data(part.shape.corners)}
@@ -82,7 +98,7 @@ view Clearances() {
         stroke-width={in_mm(2 * (bench.limits.trace_radius_nm() + clearance))}
       />
     }
-  </g>
+  </svg>
 }
 
 view Copper(index: Size, name: Str) {
@@ -110,7 +126,9 @@ view Copper(index: Size, name: Str) {
         stroke-dashoffset={-traveled}
       />
       if traveled + photo_finish >= whole {
-        <circle class="arrived" cx={in_mm(end.x) + 0.5} cy={in_mm(end.y)} r="0.6"/>
+        // A given board's pads have their middles half a millimeter past the traces' ends.
+        x = in_mm(end.x) + (if bench.is_own { 0.0 } else { 0.5 })
+        <circle class="arrived" cx={x} cy={in_mm(end.y)} r={0.6 * frame.mark}/>
       }
     }
   </g>

@@ -1,4 +1,5 @@
 import test_tabs { BoundingBox, BrowserTab, css, open_tab, wait }
+import ./rules/files { strip, tall }
 import ./steps { open_board }
 
 with test_tabs
@@ -180,4 +181,65 @@ test "pressing a bend at the frame's edge doesn't move the view, nor does a key 
   tab.press_in("Trace CMD", "tab")
   steps.drag(tab, (14.2, 11.0), (14.2, 11.0))
   expect tab.is_focused("CLK bend 2, at 14.2, 11") and view_of(tab) == zoomed
+}
+
+fn is_inside(inner: BoundingBox, outer: BoundingBox) -> Bool {
+  inner.x >= outer.x - 0.5
+    and inner.y >= outer.y - 0.5
+    and inner.x + inner.width <= outer.x + outer.width + 0.5
+    and inner.y + inner.height <= outer.y + outer.height + 0.5
+}
+
+test "her whole board fits the frame and the window, with handles of the usual size" {
+  set_time_limit(300s)
+  (width, height) = each((10, 10), (120, 120), (10, 120), (120, 10))
+  tab = open_board("First steps")
+  for (across, down) in [(1280, 800), (360, 740)] {
+    tab.resize(across, down)
+    tab.click("First steps")
+    usual = tab.bounding_box(css("#trace-0-bend-2")).width
+    tab.click("Zoom in")
+    steps.open_file(tab, strip(width, height))
+    (drawn, frame) = (tab.bounding_box(css(".surface")), frame_of(tab))
+    expect is_inside(drawn, frame) and frame.height < 0.7 * F64(down)
+    expect drawn.width.is_near(frame.width, 1.0) or drawn.height.is_near(frame.height, 1.0)
+    expect (drawn.width / drawn.height * F64(height) / F64(width)).is_near(1.0, 0.01)
+    expect 0.95 * usual <= tab.bounding_box(css("#trace-0-bend-2")).width <= 14.0
+    expect not tab.overflows_horizontally(css("html"))
+  }
+}
+
+test "a finger can take a bend from beside a narrow board" {
+  tab = steps.open_own(tall)
+  tab.resize(360, 740)
+  wait(1s)
+  tab.finger_down(css(".board"), 12.5, 62.5)
+  tab.finger_move(css(".board"), 10.5, 70.0)
+  tab.finger_up()
+  expect steps.route(tab, 2) == "M8.255 10 L6.3 70 L8.255 115"
+}
+
+test "the view follows the keys on a board of any shape, at any zoom" {
+  set_time_limit(300s)
+  (width, height) = each((10, 10), (120, 120), (10, 120), (120, 10))
+  tab = steps.open_own(strip(width, height))
+  while not tab.is_disabled("Zoom in") {
+    tab.click("Zoom in")
+    wait(1s)
+    tab.focus(css("#trace-0"))
+    for _ in 0..3 {
+      tab.press("tab")
+      expect tab.bounding_box(css(".bend:focus")).overlaps(frame_of(tab))
+    }
+
+    for key in ["shift+left", "shift+up"] {
+      tab.press(key)
+      expect is_inside(tab.bounding_box(css(".bend:focus")), frame_of(tab))
+    }
+
+    for _ in 0..2 { tab.click("Undo") }
+  }
+
+  // That's as close as a given board lets her get.
+  expect view_of(tab).width / F64(width) > 0.99 * 6.0 * frame_of(tab).width / 56.0
 }

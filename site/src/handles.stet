@@ -1,6 +1,7 @@
 // What's drawn over the copper to work on it: a handle on each bend, and tags that say what's
 // wrong.
 import ./bench { Selection }
+import ./frame
 import ./keyboard
 import ./pointer
 import ./rules/board { Board, Trace }
@@ -36,7 +37,7 @@ pub view Handles(index: Size, trace: Trace) {
         class.hovered={pointer.hovered == Grip { kind: :bend, trace: index, index: bend }}
         cx={in_mm(place.x)}
         cy={in_mm(place.y)}
-        r="0.34"
+        r={0.34 * frame.mark}
         on.focus={keyboard.reach(Selection { trace: index, bend })}
         on.keydown={bench.select(Selection { trace: index, bend })}
       />

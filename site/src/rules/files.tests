@@ -55,3 +55,19 @@ pub fn crowded(traces: Size = 16, bends: Size = 100, parts: Size = 300) -> Text 
 
   lines.join("\n")
 }
+
+// Two traces with long names, which end in the corners of a board of this size. The first has a bend
+// on the top edge, one on the right edge, and one in the middle.
+pub fn strip(width: Int, height: Int) -> Text {
+  (first, second) = ("ABCDEFGHIJK+", "ABCDEFGHIJK-")
+  """
+    board {width} {height}
+    task {"W".repeat(120)}
+    trace {first} 0,0 {width / 2},0 {width},{height / 2} {width / 2},{height / 2} {width},0
+    trace {second} 0,{height} {width},{height}
+    pad {first} 0.5 0.5 1 1
+    pad {first} {width - 1}.5 0.5 1 1
+    pad {second} 0.5 {height - 1}.5 1 1
+    pad {second} {width - 1}.5 {height - 1}.5 1 1
+    """
+}
