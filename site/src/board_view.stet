@@ -4,6 +4,7 @@ import ./frame
 import ./handles { ClashGlow, Handles, ShortTags }
 import ./keyboard
 import ./motion
+import ./own_labels { OwnLabels }
 import ./parts { PartDrawing }
 import ./pointer
 import ./rules/point { in_mm }
@@ -44,8 +45,11 @@ pub view BoardView() {
   >
     <Surface/>
     <Clearances/>
-    for index, part in bench.board.parts key index {
-      <PartDrawing part={part} is_hit={@hit_parts[index]}/>
+    // Parts may overlap, and none should hide a pad.
+    for is_pad in [false, true] {
+      for index, part in bench.board.parts key index {
+        if (part.kind == :pad) == is_pad { <PartDrawing part={part} is_hit={@hit_parts[index]}/> }
+      }
     }
     <ClashGlow/>
     <g class="traces" stroke-width={in_mm(2 * bench.limits.trace_radius_nm())}>
@@ -53,10 +57,11 @@ pub view BoardView() {
         <Copper index={index} name={trace.name}/>
       }
     </g>
+    if bench.is_own { <OwnLabels/> }
     <g class="editing" on.keydown={keyboard.press(event)}>
       for index, trace in bench.board.traces key index { <Handles index={index} trace={trace}/> }
     </g>
-    <ShortTags/>
+    if not bench.is_own { <ShortTags/> }
   </svg>
 }
 
@@ -112,10 +117,12 @@ view Copper(index: Size, name: Str) {
       class="meanders"
       d={svg.path_data(motion.drawn.folds_of(index).flat_map(fold => fold.path().pieces))}
     />
-    <text dy="0.35em" class="pin" x={in_mm(start.x) - 1.7} y={in_mm(start.y)} text-anchor="end">
-      {name}
-    </text>
-    <text dy="0.35em" class="pin" x={in_mm(end.x) + 1.7} y={in_mm(end.y)}>{name}</text>
+    if not bench.is_own {
+      <text dy="0.35em" class="pin" x={in_mm(start.x) - 1.7} y={in_mm(start.y)} text-anchor="end">
+        {name}
+      </text>
+      <text dy="0.35em" class="pin" x={in_mm(end.x) + 1.7} y={in_mm(end.y)}>{name}</text>
+    }
     if motion.traveled is some(traveled) {
       // One dash lights the trace as far as the signal has gone, and another is its bright front.
       <path class="lit" d={data} stroke-dasharray="{traveled} {whole}"/>

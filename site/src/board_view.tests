@@ -1,4 +1,5 @@
 import test_tabs { BrowserTab, css, wait }
+import ./rules/files
 import ./steps { copper, open_board }
 
 with test_tabs
@@ -45,4 +46,12 @@ test "at the end of a race, the signal has gone the longest trace's length" {
   expect attributes(tab, css("[data-trace=CMD] .front"), ["stroke-dashoffset"])[0]
     .starts_with("-51.584")
   expect tab.attribute(css(".scope .now"), "x1") == "284"
+}
+
+test "a small part's details stay inside it, and a pad is drawn over a chip" {
+  small = "capacitor C2 20 20 0.6 0.3\ncrystal Y1 24 20 0.3 0.6\nchip U3 6 7 3 3"
+  tab = steps.open_own(files.sample_with(4, small))
+  expect attributes(tab, css(".part-capacitor .body"), ["width", "height"]) == ["0.4", "0.3"]
+  expect attributes(tab, css(".part-crystal .tin"), ["width", "height"]) == ["0.24", "0.54"]
+  expect tab.count(css(".part-pad ~ .part-chip")) == 0 and tab.count(css(".part-chip")) == 3
 }

@@ -14,7 +14,7 @@ path { fill: none; stroke-linecap: round; stroke-linejoin: round }
 .bend.hovered { r: calc(0.48px * var(--mark)) }
 .bend:is(.selected, :focus-visible) { r: calc(0.48px * var(--mark)); fill: var(--signal); stroke: white }
 
-.clash { stroke: #ff3b3b; stroke-width: calc(1px * var(--mark)); opacity: 0.75 }
+.clash { stroke: #ff3b3b; stroke-width: max(1px, 0.6px * var(--mark)); opacity: 0.75 }
 
 .tag rect { fill: var(--alarm) }
 .tag.in-time rect { fill: var(--caution) }

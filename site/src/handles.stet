@@ -68,7 +68,7 @@ fn glow_data(board: Board, clashes: [Clash]) -> Text {
 // A tag on the receiving chip for each trace that hasn't caught up.
 pub view ShortTags() {
   for reading in bench.measured.readings key reading.name {
-    if reading.has_caught_up() or bench.is_waiting { continue }
+    if reading.has_caught_up() { continue }
     end = reading.path.end
     <g
       class="tag"

@@ -8,32 +8,56 @@ pub view PartDrawing(part: Part, is_hit: Bool) {
   (width, height) = (in_mm(high.x - low.x), in_mm(high.y - low.y))
   radius = in_mm(part.shape.radius)
 
-  <g class="part part-{part.kind.name}" class.hit={is_hit} transform="translate({x} {y})">
+  // A small part's details shrink with it, and so does a name that's too long for it.
+  detail = min(min(width / 3.0, height / 1.4), 1.0)
+  lettering = min(detail, width / (0.7 * F64(part.name.size)))
+
+  <g
+    class="part part-{part.kind.name}"
+    class.hit={is_hit}
+    style.--lettering={lettering}
+    transform="translate({x} {y})"
+  >
     match part.kind {
       :edge => {}
-      :pad => <Block class="metal" width={width} height={height} corner={0.15}/>
+      :pad => <Block
+        class="metal"
+        width={width}
+        height={height}
+        corner={min(0.15, min(width, height) / 4.0)}
+      />
       :via | :hole => {
         <circle class="metal" r={radius}/>
         <circle class="drill" r={radius * 0.58}/>
       }
       :chip => {
-        <Block class="body" width={width} height={height} corner={0.3}/>
-        <circle class="dimple" cx={0.7 - width / 2.0} cy={0.7 - height / 2.0} r="0.22"/>
-        <text dy="0.35em" y={height / 2.0 - 0.8}>{part.name}</text>
+        <Block class="body" width={width} height={height} corner={0.3 * detail}/>
+        <circle
+          class="dimple"
+          cx={0.7 * detail - width / 2.0}
+          cy={0.7 * detail - height / 2.0}
+          r={0.22 * detail}
+        />
+        <text dy="0.35em" y={height / 2.0 - 0.8 * detail}>{part.name}</text>
       }
       :capacitor => {
-        <Block class="tin" width={width} height={height} corner={0.15}/>
-        <Block class="body" width={width - 1.0} height={height} corner={0.0}/>
+        <Block class="tin" width={width} height={height} corner={0.15 * detail}/>
+        <Block class="body" width={width - detail} height={height} corner={0.0}/>
         <text dy="0.35em">{part.name}</text>
       }
       :crystal => {
-        <Block class="body" width={width} height={height} corner={0.3}/>
-        <Block class="tin" width={width - 0.6} height={height - 0.6} corner={height / 2.0 - 0.3}/>
+        <Block class="body" width={width} height={height} corner={0.3 * detail}/>
+        <Block
+          class="tin"
+          width={width - 0.6 * detail}
+          height={height - 0.6 * detail}
+          corner={min(width, height) / 2.0 - 0.3 * detail}
+        />
         <text dy="0.35em">{part.name}</text>
       }
       :coil => {
-        <Block class="body" width={width} height={height} corner={0.4}/>
-        <circle class="winding" r={width * 0.38}/>
+        <Block class="body" width={width} height={height} corner={0.4 * detail}/>
+        <circle class="winding" r={min(width, height) * 0.38} stroke-width={0.4 * detail}/>
         <text dy="0.35em">{part.name}</text>
       }
     }

@@ -1,4 +1,5 @@
 import test_tabs { BrowserTab, css }
+import ./rules/files
 import ./steps { open_board }
 
 with test_tabs
@@ -27,4 +28,10 @@ test "the band is as wide as the tolerance, and a signal in it isn't marked" {
   expect tab.attribute(css(".tolerance"), "x") == "224"
     and tab.attribute(css(".tolerance"), "width") == "60"
   expect tab.count(css(".wave.early")) == 0
+}
+
+test "a long name has room before the waves, and the times have room between them" {
+  tab = steps.open_own(files.strip(120, 120))
+  expect drawn(tab, "'ABCDEFGHIJK+'", "wave") == "M92 19 H284 V5 H312"
+  expect tab.texts(css(".scope .time")) == ["last", "−600 ps", "−1200 ps"]
 }

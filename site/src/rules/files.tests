@@ -56,8 +56,8 @@ pub fn crowded(traces: Size = 16, bends: Size = 100, parts: Size = 300) -> Text 
   lines.join("\n")
 }
 
-// Two traces with long names, which end in the corners of a board of this size. The first has a bend
-// on the top edge, one on the right edge, and one in the middle.
+// Two traces with long names, which end in the corners of a board of this size. The first has a
+// bend on the top edge, one on the right edge, and one in the middle.
 pub fn strip(width: Int, height: Int) -> Text {
   (first, second) = ("ABCDEFGHIJK+", "ABCDEFGHIJK-")
   """
