@@ -66,4 +66,5 @@
 }
 
 dialog.export { --code-max-height: 40vh; width: min(860px, 94vw); max-width: none }
+dialog.help h2 { outline: none }
 dialog.help { width: min(680px, 94vw); max-width: none }

@@ -1,9 +1,30 @@
+import extra/code_view
 import widgets/dialog
 import ./commands
+import ./rules/board_file
+import ./rules/limits { Setting }
+
+const example = """
+  # Two lines of an I2C bus
+  board 40 22
+  task Make SDA as long as SCL.
+  limit clearance 0.25
+  chip U1 3 10 4 10
+  chip U2 37 10 4 10
+  capacitor C1 20 7 6 3
+  via 20 17 0.8
+  pad SCL 6 7 2 0.8
+  pad SCL 34 7 2 0.8
+  pad SDA 6 13 2 0.8
+  pad SDA 34 13 2 0.8
+  trace SCL 6.5,7 11,7 14,3 26,3 29,7 33.5,7
+  trace SDA 6.5,13 33.5,13
+  """
 
 pub view HelpDialog(on.close) {
   <dialog.Dialog class="help" aria-label="How it works" on.close={on.close()}>
-    <h2>"Why traces wiggle"</h2>
+    // The first button is a long way down, and giving that the focus would scroll to it.
+    <h2 tabindex="-1" autofocus>"Why traces wiggle"</h2>
     <p>
       "A signal takes about six trillionths of a second, or 6 ps, to go along a millimeter of copper. "
       "A chip reads all the bits of a bus at one instant, so they have to arrive together. "
@@ -33,6 +54,55 @@ pub view HelpDialog(on.close) {
       <li><b>"Tolerance"</b> " is how long before the last signal the others may arrive."</li>
       <li><b>"Signal delay"</b> " is about 6 ps/mm on the surface of a board, and 7 inside it."</li>
     </ul>
+    <FileFormat/>
     <footer><button class="primary" on.click={on.close()}>"Close"</button></footer>
   </dialog.Dialog>
+}
+
+view FileFormat() {
+  <h3>"A board of your own"</h3>
+  <p>
+    "“Open a board” reads a plain text file like this one, and shows it as “My board”. "
+    "“Save this board” writes one, with your routes and limits but no meanders."
+  </p>
+  <code_view.Code text={example} title="example.txt"/>
+  <p>
+    "There's one item on each line, in any order, with spaces between its fields. "
+    "Blank lines and lines that begin with # are skipped. "
+    "Places are in mm from the top left corner, and X Y is a part's middle. "
+    "Numbers have three decimals at most."
+  </p>
+  <ul>
+    <li><code>"board WIDTH HEIGHT"</code> ", exactly once. Each side is 10 to 120 mm."</li>
+    <li><code>"task TEXT"</code> ", once at most, and up to 120 characters."</li>
+    <li>
+      <code>"chip NAME X Y WIDTH HEIGHT"</code> ", and likewise " <code>"capacitor"</code> ", "
+      <code>"crystal"</code> " and " <code>"coil"</code> "."
+    </li>
+    <li><code>"via X Y DIAMETER"</code> ", and likewise " <code>"hole"</code> "."</li>
+    <li>
+      <code>"pad TRACE X Y WIDTH HEIGHT"</code> ". Each trace has exactly two, which don't touch."
+    </li>
+    <li>
+      <code>"trace NAME X,Y X,Y …"</code> " gives its start, up to 100 bends, and its end. "
+      "One end is in each of its pads, or on the pad's edge. There are 2 to 16 traces."
+    </li>
+    <li>
+      <code>"limit NAME NUMBER"</code>
+      ", once at most for each of these. Any others stay as they are."
+      <ul>
+        for setting in Setting.all {
+          <li>
+            <code>{board_file.limit_name(setting)}</code>
+            ", from {setting.least} to {setting.most} {setting.unit}"
+          </li>
+        }
+      </ul>
+    </li>
+  </ul>
+  <p>
+    "A name is 1 to 12 of A–Z, a–z, 0–9, _, + and -, and begins with a letter. No two traces share one. "
+    "There are 300 parts at most, counting pads, and no size is under 0.1 mm. "
+    "Everything lies within the board, and parts may overlap."
+  </p>
 }

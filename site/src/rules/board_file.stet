@@ -23,7 +23,7 @@ pub fn Refusal.sentence(self) -> Text {
   if @line is some(line) { "Line {line}: {@reason}" } else { @reason }
 }
 
-table file_name(setting: Setting) -> Str {
+pub table limit_name(setting: Setting) -> Str {
   :clearance   => "clearance"
   :fold_gap    => "fold-spacing"
   :fold_height => "highest-fold"
@@ -59,7 +59,7 @@ pub fn save(board: Board, task: Str, limits: Limits) -> Text {
 pub fn BoardFile.write(self) -> Text {
   var text = "board {numbers([@board.extent.width, @board.extent.height])}\n"
   if not @task.is_empty() { text.add("task {@task}\n") }
-  for (setting, number) in @limits { text.add("limit {file_name(setting)} {number}\n") }
+  for (setting, number) in @limits { text.add("limit {limit_name(setting)} {number}\n") }
   for part in @board.parts { text.add(part_line(part, @board)) }
   for trace in @board.traces {
     places = trace.corners().map(corner => "{svg.number(corner.x)},{svg.number(corner.y)}")
@@ -160,8 +160,8 @@ fn Draft.add_trace(edit self, words: [Str], line: Size) {
 
 fn Draft.add_limit(edit self, words: [Str]) {
   [_, name, word] = words else fail misshapen("limit NAME NUMBER")
-  setting = Setting.all.first_where(it => file_name(it) == name) else {
-    names = Setting.all.map(it => file_name(it)).join(", ")
+  setting = Setting.all.first_where(it => limit_name(it) == name) else {
+    names = Setting.all.map(it => limit_name(it)).join(", ")
     fail Refusal { reason: "{quoted(name)} isn't one of the limits, which are {names}." }
   }
 

@@ -50,7 +50,7 @@ fn arc_cells(piece: Piece) -> List<Text> {
 
 fn cells(place: Point) -> List<Text> { [number(place.x), number(place.y)] }
 
-// Its only text is numbers and the traces' names, which are letters and digits.
+// Its only text is numbers and the traces' names, which have nothing that needs escaping.
 fn drawing(timing: Timing, extent: Extent) -> Text {
   (width, height) = (number(extent.width), number(extent.height))
   paths = timing.readings.map(
