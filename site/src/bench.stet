@@ -4,7 +4,7 @@ import worker
 import extra/undo
 import ./rules/board { Board, Trace }
 import ./rules/board_file { BoardFile }
-import ./rules/design { Choice, Design, Work }
+import ./rules/design { Choice, Design, Work, from_text }
 import ./rules/drag { Drag, Grip }
 import ./rules/layout { Layout }
 import ./rules/limits { Limits, Setting }
@@ -14,7 +14,7 @@ import ./rules/tuner
 
 pub data Selection { trace: Size, bend: Size? = none }
 
-live saved_design = storage.slot("design", Design {}, on.outside_change: follow_other_tab())
+live saved_design = storage.slot("design", Design {}, from_text: from_text, on.outside_change: follow_other_tab())
 live saved_limits = storage.slot("limits", Limits {})
 
 var history = undo.History<Work>.new()

@@ -215,15 +215,17 @@ test "a file that another tab opens is shown here too, and ends a drag and the h
   expect shown_board(tab) == "My board" and route(tab, 1) == scl and tab.is_disabled("Undo")
 }
 
-test "a kept board that can't be read, or has a bend past its edge, is ignored" {
-  tab = open_own(sample)
+test "a kept board that can't be read, or has a bend past its edge, is all that's ignored" {
+  tab = open_board("First steps")
+  tab.press_in("Trace CMD", "enter")
+  open_file(tab, sample)
   tab.press_in("SCL bend 2, at 14, 3", "up")
   saved = tab.stored(:local, "design") else panic("it was kept")
   tab.store(
     :local,
     "design",
-    each(saved.replace("via", "hat"), saved.replace("2900000", "22000001")),
+    each(saved.replace("via", "hat"), saved.replace(":2900000}", ":22000001}")),
   )
   tab.reload()
-  expect boards(tab) == given and shown_board(tab) == "Memory bus"
+  expect boards(tab) == given and route(tab, 2) == "M8.9 17 L28 17 L47.1 17"
 }

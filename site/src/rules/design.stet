@@ -16,13 +16,13 @@ pub data OwnBoard {
   number: Int,
   file: Text,
   routes: Map<Text, List<Bend>> = Map(),
-} where is_usable(file, routes)
+}
 
 OwnBoard is Json
 
-fn is_usable(file: Str, routes: Map<Text, List<Bend>>) -> Bool {
-  extent = (board_file.read(file) catch _ { return false }).board.extent
-  routes.all((_, bends) => bends.all(bend => extent.holds(bend)))
+fn OwnBoard.is_usable(self) -> Bool {
+  extent = (board_file.read(@file) catch _ { return false }).board.extent
+  @routes.all((_, bends) => bends.all(bend => extent.holds(bend)))
 }
 
 // `exercise` is the given board that was open last.
@@ -34,6 +34,13 @@ pub data Design {
 }
 
 Design is Json
+
+// Kept text may have been changed by hand. If her own board is damaged, the rest is still used.
+pub fn from_text(text: Str) -> Design? {
+  var design = try json.try_decode<Design>(text)
+  if design.own is some(own) and not own.is_usable() { design.own = none }
+  design
+}
 
 // The part of a Design that can be undone.
 pub data Work { routes: Routes = Map(), own: OwnBoard? = none }
