@@ -13,6 +13,10 @@ import ./keyboard
 import ./limits_panel { LimitsPanel }
 import ./motion
 import ./report { Findings, Lengths, Verdict }
+import ./rules/board_file
+
+// Only a file that has been read to its end can be opened, so a refused one changes nothing.
+claim before bench.open(file) { board_file.read returned file }
 
 type Popup = help | export
 

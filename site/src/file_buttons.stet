@@ -12,6 +12,8 @@ fn refuse(what: Str, why: Str) { toasts.show("{what} {why}", kind: :error, durat
 action open(chosen: File) {
   queue if running
 
+  claim never uses Storage except [bench.open]
+
   refused = "That file wasn't opened."
   text = await Files.read_text(chosen) else return refuse(refused, "It isn't plain text in UTF-8.")
   file = board_file.read(text) catch refusal { return refuse(refused, refusal.sentence()) }

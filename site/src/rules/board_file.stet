@@ -92,6 +92,8 @@ pub fn BoardFile.applied_to(self, take limits: Limits) -> Limits {
 }
 
 pub fn read(text: Str) -> BoardFile {
+  claim if succeeds { is_sound(result.board) }
+
   var draft = Draft {}, line = 0
   for whole in text.split('\n') {
     line += 1
@@ -264,8 +266,27 @@ fn quoted(word: Str) -> Text {
   if start == word { "“{word}”" } else { "“{start}…”" }
 }
 
+// There are traces to match, and each stays on the board and runs from one of its pads to the
+// other.
+spec fn is_sound(board: Board) -> Bool {
+  board.traces.size >= 2 and every index in 0..board.traces.size { is_joined_up(board, index) }
+}
+
+spec fn is_joined_up(board: Board, index: Size) -> Bool {
+  require index < board.traces.size
+
+  (trace, pads) = (board.traces[index], board.pads_of(index))
+  pads.size == 2
+    and (every corner in trace.corners() { board.extent.holds(corner) })
+    and any start in 0..2 {
+      pads[start].has_in_box(trace.from) and pads[1 - start].has_in_box(trace.to)
+    }
+}
+
 // Checks that the lines agree with each other, and puts them together.
 fn Draft.board(self) -> Board {
+  claim if succeeds { is_sound(result) }
+
   extent = @extent
     else fail Refusal { reason: "The board's size is missing. Give it as “board WIDTH HEIGHT”." }
 
@@ -318,6 +339,9 @@ fn do_boxes_touch(a: Shape, b: Shape) -> Bool {
 }
 
 fn check_trace(board: Board, index: Size) {
+  require index < board.traces.size
+  claim succeeds == is_joined_up(board, index)
+
   trace = board.traces[index]
   if not trace.corners().all(corner => board.extent.holds(corner)) {
     fail Refusal { reason: "{trace.name} isn't all within the board." }

@@ -132,6 +132,7 @@ pub fn is_clear(a: Shape, b: Shape, gap: Distance) -> Bool {
 pub fn Shape.is_far_from(self, from: Point, to: Point, radius: Distance, gap: Distance) -> Bool {
   claim if result { are_apart(self, Shape([from, to], radius), gap) }
 
+  proof apart_along_an_axis(self, Shape([from, to], radius), gap)
   needed = @radius + gap + radius
   min(from.x, to.x) - @high.x >= needed
     or @low.x - max(from.x, to.x) >= needed

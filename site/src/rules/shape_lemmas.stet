@@ -16,6 +16,21 @@ proof fn separated_shapes_are_apart(heading: Heading, a: Shape, b: Shape, gap: D
   }
 }
 
+proof fn apart_along_an_axis(a: Shape, b: Shape, gap: Distance) {
+  claim if separates(Heading { x: unit, y: 0 }, a, b, gap)
+      or separates(Heading { x: -unit, y: 0 }, a, b, gap)
+      or separates(Heading { x: 0, y: unit }, a, b, gap)
+      or separates(Heading { x: 0, y: -unit }, a, b, gap) {
+    are_apart(a, b, gap)
+  }
+
+  prove every axis: Heading {
+    if separates(axis, a, b, gap) { are_apart(a, b, gap) }
+  } by {
+    separated_shapes_are_apart(axis, a, b, gap)
+  }
+}
+
 proof fn separated_points_are_apart(
   heading: Heading,
   a: Shape,
