@@ -14,7 +14,9 @@ import ./rules/tuner
 
 pub data Selection { trace: Size, bend: Size? = none }
 
-live saved_design = storage.slot("design", Design {}, from_text: from_text, on.outside_change: follow_other_tab())
+live saved_design =
+  storage.slot("design", Design {}, from_text: from_text, on.outside_change: follow_other_tab())
+
 live saved_limits = storage.slot("limits", Limits {})
 
 var history = undo.History<Work>.new()

@@ -8,7 +8,7 @@ import ./shape { Shape }
 import ./sliding { Outline }
 
 // The places that are tried are at most this far apart, and so are the heights.
-const fineness = F64(mm(0.05))
+pub const fineness = F64(mm(0.05))
 
 // A fold that's exactly at the clearance fits, so a nanometer or two of rounding mustn't count.
 const rounding = 2.0

@@ -38,8 +38,7 @@ pub fn survey(layout: Layout, trace: Size) -> List<Room> {
 // As many slots as fit end to end, in the middle of the segment.
 fn survey_segment(layout: Layout, trace: Size, segment: Size) -> List<Room> {
   middle = middle_slot(layout, trace, segment)
-  count =
-    (usable_length(layout, trace, segment) / (4.0 * middle.radius)).floor().to_int_clamped(low: 0)
+  count = place_count(layout, trace, segment)
   if count == 0 { return [] }
   offsets = List.filled_by(count, i => F64(2 * i + 1 - count) * 2.0 * middle.radius)
   survey_at(middle, offsets, obstacles_near(layout, trace, segment), layout.limits)
@@ -100,6 +99,12 @@ pub fn middle_slot(layout: Layout, trace: Size, segment: Size) -> Slot {
     radius,
     trace_radius,
   }
+}
+
+// How many slots fit end to end on a segment.
+pub fn place_count(layout: Layout, trace: Size, segment: Size) -> Size {
+  slot_length = 4.0 * F64(layout.limits.fold_radius_nm())
+  (usable_length(layout, trace, segment) / slot_length).floor().to_int_clamped(low: 0)
 }
 
 // How much of a segment is clear of its bends. It's negative for a very short one.

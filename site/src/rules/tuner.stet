@@ -19,13 +19,26 @@ pub fn tune(board: Board, limits: Limits) -> Layout {
   tidy(backstop.finish(search(board, limits)))
 }
 
-// Whether `tune` could take more than a second or so. Each place for a fold is compared with the
-// parts, the segments and the other folds, and the weights come from timing that.
+// Whether `tune` could take more than a second or so. Each place for a fold is compared with
+// everything else, and each height is slid past what's near its stretch. The weights are from
+// timing those.
 pub fn may_be_slow(board: Board, limits: Limits) -> Bool {
-  lengths = board.traces.map(trace => trace.length())
-  places = (lengths.sum() - board.longest_route()) / (4 * limits.fold_radius_nm())
-  obstacles = board.parts.size + board.traces.sum(trace => trace.segment_count())
-  places * (places + 5 * obstacles) > 20_000_000
+  (bare, target) = (Layout(board, limits), board.longest_route())
+  things = board.parts.size + bare.routes.sum(route => route.segment_count())
+  heights = point.rounded(F64(limits.fold_height_nm()) / packing.fineness)
+  var places = 0, sliding = 0
+  for trace, route in bare.routes {
+    if board.traces[trace].length() == target { continue }
+    for segment in 0..route.segment_count() {
+      own = rooms.place_count(bare, trace, segment)
+      if own == 0 { continue }
+      places += own
+      sliding += rooms.obstacles_near(bare, trace, segment).size * (heights + own)
+      if places * (2 * places + things) + sliding > 30_000_000 { return true }
+    }
+  }
+
+  false
 }
 
 fn search(board: Board, limits: Limits) -> Layout {

@@ -267,7 +267,17 @@ test "on the largest board, hundreds of the smallest folds on one stretch match 
 test "a board may be slow if its shorter traces have thousands of places for folds" {
   largest = board_file.read(files.crowded()).board
   expect not may_be_slow(largest, Limits {})
-  expect may_be_slow(largest, Limits { clearance: 0.1, fold_gap: 0.1, trace_width: 0.1 })
+  straighter = board_file.read(files.crowded(bends: 8)).board
+  expect may_be_slow(straighter, Limits { clearance: 0.1, fold_gap: 0.1, trace_width: 0.1 })
+}
+
+test "or if their stretches, however few their places, all lie on top of each other" {
+  knots = List.filled_by(16, trace => {
+    List.filled_by(60, i => (20.0 + 2.6 * F64(i % 2), 15.0 + 0.001 * F64(i * trace)))
+  })
+
+  expect may_be_slow(board_of(knots), Limits { fold_height: 5 })
+  expect not may_be_slow(board_of(knots[..2]), Limits { fold_height: 5 })
 }
 
 // The backstop's claim would hold of a search that found nothing, so this asks for all of it.
