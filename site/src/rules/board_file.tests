@@ -2,6 +2,7 @@ import ./exercises { Exercise }
 import ./files { crowded, sample, sample_with, tall }
 import ./formats { Format }
 import ./review { Review }
+import ./samples { samples_of }
 import ./sketches { Nudges, nudged }
 import ./tuner
 
@@ -218,4 +219,52 @@ test "any board of her own is just the same once it's saved and opened" (
   file = read(text + "task #{task.replace("\n", " ").first_bytes(119)}")
   again = read(save(file.board, file.task, Limits {}))
   expect again.board == file.board and again.task == file.task
+}
+
+type SideMicrons = Int where 10_000 <= it <= 120_000
+type Permille = Int where 0 <= it <= 1000
+type Spot = (Permille, Permille)
+type Spots = List<Spot> where it.size <= 4
+
+// Parts and ends are anywhere, even on top of each other, and bends may be on the edge.
+test "any file that opens gets meanders that stay within its own edges, and a verdict" (
+  sides: (SideMicrons, SideMicrons),
+  routes: ((Spot, Spots, Spot), (Spot, Spots, Spot), (Spot, Spots, Spot)),
+  vias: Spots,
+  limits: Limits,
+) {
+  set_time_limit(300s)
+  var text = "board {Thousandths.units(sides.0)} {Thousandths.units(sides.1)}\n"
+  for i, route in [routes.0, routes.1, routes.2] {
+    ends = [route.0, route.2].map(spot => spot_text(spot, sides, inset: 500))
+    bends = route.1.map(spot => spot_text(spot, sides, inset: 0))
+    text.add("trace T{i} {ends[0]} {bends.join(" ")} {ends[1]}\n")
+    for end in ends { text.add("pad T{i} {end.replace(",", " ")} 0.1 1\n") }
+  }
+
+  for spot in vias {
+    text.add("via {spot_text(spot, sides, inset: 500).replace(",", " ")} 1\n")
+  }
+
+  file = read(text) catch refusal {
+    expect refusal.reason.ends_with("two pads touch.")
+    return
+  }
+
+  layout = tuner.tune(file.board, limits)
+  expect not Review(layout).findings().is_empty()
+  least = F64(limits.clearance_nm() + limits.trace_radius_nm() - 5)
+  for fold in layout.folds {
+    for place in fold.path().pieces.flat_map(piece => samples_of(piece, 4)) {
+      expect least <= place.x <= F64(sides.0 * 1000) - least
+      expect least <= place.y <= F64(sides.1 * 1000) - least
+    }
+  }
+}
+
+// A place that's these shares of the way across and down, and `inset` microns from every edge.
+fn spot_text(spot: Spot, sides: (SideMicrons, SideMicrons), inset: Int) -> Text {
+  x = inset + (sides.0 - 2 * inset) * spot.0 / 1000
+  y = inset + (sides.1 - 2 * inset) * spot.1 / 1000
+  "{Thousandths.units(x)},{Thousandths.units(y)}"
 }
