@@ -11,8 +11,9 @@ experimental, and this one has only been tried in Chromium.
 
 ## Using it
 
-- **Pick one of three boards,** and drag a bend. Pull a trace anywhere else to make a new bend, and
-  double-click a bend to remove it. The keyboard does all of that too, as "How it works" explains.
+- **Pick one of three boards,** or open your own, and drag a bend. Pull a trace anywhere else to
+  make a new bend, and double-click a bend to remove it. The keyboard does all of that too, as "How
+  it works" explains.
 - **Zoom in** to work closely. When Tab reaches a bend, or one is added or nudged, the view pans
   just far enough to show its whole handle. The pointer never pans it by pressing or dragging a
   bend.
@@ -22,9 +23,9 @@ experimental, and this one has only been tried in Chromium.
   the Meanders switch shows the board without them.
 - **Export** each trace as lines and arcs, in CSV, SVG or Gerber.
 
-Routes, limits and the open board are kept in the browser, and shared by its tabs. Changes to routes
-can be undone, until the page is reloaded or another tab changes a route. Undo and Redo open the
-board that they change.
+Routes, limits, your own board and which board is open are kept in the browser, and shared by its
+tabs. Changing a route or opening a file can be undone, until the page is reloaded or another tab
+does either. Undo and Redo open the board that they change.
 
 ## A board of your own
 
@@ -49,8 +50,8 @@ task, the routes without meanders and all six limits, and only refuses a trace w
     trace SDA 6.5,13 33.5,13
 
 There's one item on each line, in any order, with spaces between its fields. Blank lines and lines
-that begin with # are skipped. Places are in mm from the top left corner, and X Y is a part's middle.
-Numbers have three decimals at most.
+that begin with # are skipped. Places are in mm from the top left corner, and X Y is a part's
+middle. Numbers have three decimals at most.
 
 | Item | Rules |
 |-|-|
@@ -67,16 +68,42 @@ one. There are 300 parts at most, counting pads, and no size is under 0.1 mm. Ev
 the board. Parts may overlap.
 
 Any other file is refused, with a message that says what's wrong and on which line, and nothing
-changes. Routes that break the clearance open, and fail as usual. Places off the 0.1 mm grid are kept
-exactly, and a bend only joins the grid when it's moved.
+changes. Routes that break the clearance open, and fail as usual. Places off the 0.1 mm grid are
+kept exactly, and a bend only joins the grid when it's moved.
+
+The file is UTF-8, with or without a byte order mark or Windows line ends. Tabs count as spaces, a
+line may be indented, and a number has no exponent. Opening leaves the Meanders switch as it is.
+
+Handles and names stay the same size on the screen, whatever the board's size, and it can be zoomed
+in as closely as the others. Where ends are too close for their names, a name moves aside, with a
+line to its end. A short trace's tag is left out if there's no room for it.
+
+### How long it takes
+
+These are from Chromium, on a small virtual machine with no GPU. The first three boards are 120 by
+120 mm, with 16 traces of 100 bends each and 300 parts.
+
+| Board | Opens in | A step of a drag | Meanders |
+|-|-|-|-|
+| Tidy routes | 0.4 s | 0.1 to 0.15 s | Follow the drag |
+| Routes in a knot, with 4,400 findings | 0.8 s | 0.5 s | Follow the drag |
+| Routes scribbled across the whole board | 0.3 s | 0.2 s | 11 s later |
+| Rows that take 4,000 folds | 0.1 s | Under 0.05 s | 1.5 s later |
+| Rows that take 25,000 folds | 0.1 s | Under 0.05 s | 35 to 50 s later |
+| Rows that take 80,000 folds, at the finest limits | 0.1 s | 0.05 s | 13 minutes later |
+
+If the search could take more than about a second, it's done in the background, and starts again
+after each change or reload. Until it's done, the page shows the bare routes and says "Finding room
+for the meanders…". Everything but exporting works meanwhile, and the answer is the same.
 
 ## The rules
 
-The proofs are about each trace's finished path, which is the lines and arcs that are drawn,
-measured and exported. Its points are whole nanometers, so the proofs allow for rounding: they leave
-out the outermost 10 nanometers of copper, and allow up to 20 on a fold's place, height and spacing.
-That's 0.00002 mm. Most rules about folds hold because every fold is checked as it's added, and left
-out if it fails. It's only tested that good folds pass those checks.
+The proofs hold for any board, so they cover your own too. They're about each trace's finished path,
+which is the lines and arcs that are drawn, measured and exported. Its points are whole nanometers,
+so the proofs allow for rounding: they leave out the outermost 10 nanometers of copper, and allow up
+to 20 on a fold's place, height and spacing. That's 0.00002 mm. Most rules about folds hold because
+every fold is checked as it's added, and left out if it fails. It's only tested that good folds pass
+those checks.
 
 **Meanders never move a trace's ends.** It's proved that a finished trace is one unbroken run of
 lines and arcs between the two points that its board gives it, whatever bends were saved. It goes
@@ -107,9 +134,10 @@ all is well if there's nothing else to say. Measuring a path is only tested.
 
 **A board only passes if it's right.** It's proved that it passes just when no clash is found and
 every signal is within the tolerance of the last. If no clash is found, all of the finished copper
-keeps the clearance from the other traces, the edge and every part but its own pads. It's only tested
-that a route which doubles back on itself or comes back to its own pad is a clash, and that a clear
-route isn't one. Either would give its signal a shortcut, so the timing rests on those tests too.
+keeps the clearance from the other traces, the edge and every part but its own pads. It's only
+tested that a route which doubles back on itself or comes back to its own pad is a clash, and that a
+clear route isn't one. Either would give its signal a shortcut, so the timing rests on those tests
+too.
 
 **The search's answers are checked.** The search itself is only tested, so these rules are checked
 on every call. If a trace were more than 0.003 mm past the longest route, the page would stop with
@@ -123,6 +151,14 @@ shorter, unless it's still within 0.001 mm of the longest route, and that if eve
 time they still are. That too is checked on every call, and the ripples stay if the check fails.
 It's only tested that ripples are swapped when they should be, and that other folds stay as they
 were.
+
+**Only a sound file is opened.** It's proved that the page opens nothing but a file that it has read
+without refusing, and that such a board has two traces or more, each of which stays on the board and
+runs from one of its two pads to the other. Opening a file, rerouting your board or starting it over
+changes no route on a given board, and rerouting a given one or starting it over doesn't change
+yours. Saving refuses just when a trace has over 100 bends. It's only tested that a file is read as
+its lines say, edges included, that the format's other rules are kept, that a saved file opens as
+the board was, and that no file holds the page up.
 
 **Also only tested:** reading the limits as they're typed; where a new bend goes; that a bend which
 goes straight on changes no meander; the figures in picoseconds; the three file formats, which are
@@ -168,13 +204,13 @@ That isn't the best possible packing, and "no room" can still miss:
   straight across is under half the way along. So a corner under 60 degrees is a clash, however
   short its arms.
 - A route has to be clear of its own pad by the time that it could have gone straight out past the
-  pad's furthest corner. With the defaults, that's 1.88 mm from its end.
+  pad's furthest corner. With the defaults and a given board's pads, that's 1.88 mm from its end.
 - A bend at which a trace goes exactly straight on makes no difference to any meander, so a fold may
   pass over it. It keeps its handle, but isn't a corner of the finished or exported path.
 - "Add a bend" and Enter put the bend on the point of the 0.1 mm grid that's exactly on the segment,
-  between its ends, and nearest to its middle. Of two as near, it's the first on the way from U1.
-  The table and the exports stay as they were. If the segment has no such point, the bend goes on
-  the grid point that's nearest to its middle, which kinks the trace a little.
+  between its ends, and nearest to its middle. Of two as near, it's the first from the trace's
+  start. The table and the exports stay as they were. If the segment has no such point, the bend
+  goes on the grid point that's nearest to its middle, which kinks the trace a little.
 - If the fold spacing is less than the clearance, the clearance is used.
 - Limits are kept to three decimals. The clearance and the fold spacing are rounded up, and the
   highest fold and the tolerance down.
@@ -188,9 +224,11 @@ site/src/rules/ has no vars or views. Start at layout.stet, which keeps the rule
 review.stet, which has the verdict and the findings. shape.stet says what clearance means, and
 copper.stet what that comes to for the finished copper. clashes.stet and shortcut.stet check the
 drawn routes. rooms.stet, packing.stet and tuner.stet propose the folds, and backstop.stet checks
-their answer. A reader can skip the _lemmas files. In site/src/, bench.stet has the state, and the
-other files are views and input.
+their answer. board_file.stet reads and writes a board, and labels.stet places names on it. A reader
+can skip the _lemmas files. In site/src/, bench.stet has the state, and the other files are views
+and input.
 
-The page uses Stet's look, data_table, zoomable, code_view, undo, icons, dialog, tabs, toasts,
-tooltips and shortcuts. It leaves out extra/panes, since the board has one shape and a divider would
-only add empty space. Bends are dragged without extra/gestures, whose motions move a whole picture.
+The page uses Stet's look, data_table, zoomable, code_view, undo, uploads, icons, dialog, tabs,
+toasts, tooltips and shortcuts. It leaves out extra/panes, since the board is fitted to its frame
+and a divider would only add empty space. Bends are dragged without extra/gestures, whose motions
+move a whole picture.
