@@ -54,7 +54,7 @@ pub live is_as_given = @board.traces == @original.board.traces
 
 fn shown_board() -> Board {
   var shown = copy @kept_board
-  if @held is some(held) { shown.traces[held.grip.trace] = held.route }
+  if @held is some(held) { shown.traces[held.grip.trace].bends = held.route.bends }
   shown
 }
 
