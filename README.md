@@ -27,6 +27,32 @@ Routes, limits, your own board and which board is open are kept in the browser, 
 tabs. Changing a route or opening a file can be undone, until the page is reloaded or another tab
 does either. Undo and Redo open the board that they change.
 
+## Where a bend goes
+
+A bend's neighbors are the bends or ends on either side of it. It lines up with one if the segment
+between them is exactly level, upright or at 45 degrees.
+
+**A drag** starts from the point of the board's 0.1 mm grid that's nearest to where you've dragged
+the bend, and looks up to 0.2 mm from there, across and down, within the board. The bend lines up
+with both neighbors if it can, or else with one, as near to that grid point as it can. Of two places
+as near, it takes the one further left, and then the higher. If it can't line up, or you hold Alt,
+it goes on the grid point. No other bend moves. Pulling a new bend from a segment is a drag too.
+
+Where both neighbors are on the grid, only grid points are tried, and the 0.2 mm is counted from
+where you've dragged the bend even if that's off the board.
+
+**Arrows** move a bend by exactly 0.1 mm, or 1 mm with Shift, and stop at the board's edge.
+
+**"Add a bend" and Enter** put the bend on the grid point that's exactly on the segment, between its
+ends, and nearest to its middle. A level, upright or 45 degree segment that has no such point gets
+the bend on it all the same, as near to its middle as it can be. Of two places as near, it's the
+first from the trace's start. The table and the exports stay as they were. On any other segment, the
+bend goes on the grid point that's nearest to the middle, which kinks the trace a little.
+
+**A bend goes on a whole 0.001 mm,** since a saved file has three decimals and has to open again. So
+where the two neighbors' diagonals cross halfway between two such places, the bend can't line up
+with both there. A segment that's 0.001 mm across or less gets its new bend on its start.
+
 ## A board of your own
 
 "Open a board" reads a plain text file, and shows it under a fourth button, "My board". It replaces
@@ -69,7 +95,7 @@ the board. Parts may overlap.
 
 Any other file is refused, with a message that says what's wrong and on which line, and nothing
 changes. Routes that break the clearance open, and fail as usual. Places off the 0.1 mm grid are
-kept exactly, and a bend only joins the grid when it's moved.
+kept exactly, and a bend can line up with them.
 
 The file is UTF-8, with or without a byte order mark or Windows line ends. Tabs count as spaces, a
 line may be indented, and a number has no exponent. Opening leaves the Meanders switch as it is.
@@ -207,10 +233,6 @@ That isn't the best possible packing, and "no room" can still miss:
   pad's furthest corner. With the defaults and a given board's pads, that's 1.88 mm from its end.
 - A bend at which a trace goes exactly straight on makes no difference to any meander, so a fold may
   pass over it. It keeps its handle, but isn't a corner of the finished or exported path.
-- "Add a bend" and Enter put the bend on the point of the 0.1 mm grid that's exactly on the segment,
-  between its ends, and nearest to its middle. Of two as near, it's the first from the trace's
-  start. The table and the exports stay as they were. If the segment has no such point, the bend
-  goes on the grid point that's nearest to its middle, which kinks the trace a little.
 - If the fold spacing is less than the clearance, the clearance is used.
 - Limits are kept to three decimals. The clearance and the fold spacing are rounded up, and the
   highest fold and the tolerance down.
