@@ -151,10 +151,10 @@ pub fn idle_bend() -> Point? {
   @board.traces[trace].bends[bend]
 }
 
-pub fn nudge(by: Vector) {
+pub fn nudge(across: Int, down: Int) {
   Selection { trace, bend: some(bend) } = idle_selection() else return
   var route = copy @board.traces[trace]
-  route.bends[bend] = @extent.bend_near(route.bends[bend].vector() + by)
+  route.bends[bend] = @extent.nudged(route.bends[bend], across, down)
   reroute(route)
 }
 

@@ -110,13 +110,13 @@ test "her board and Memory bus keep their own routes, though both have a DQ0" {
   expect route(tab, 1) == moved and moved.contains("L13.5 2.1 ")
 }
 
-test "a bend stays off the grid until it's moved itself" {
+test "a bend stays off the grid, even when it's nudged" {
   tab = open_own(tall)
   tab.press_in("DQ1 bend 1, at 8.255, 62.525", "enter")
   tab.press("right")
   expect route(tab, 2) == "M8.255 10 L8.255 62.525 L8.4 88.8 L8.255 115"
   tab.press_in("DQ1 bend 1, at 8.255, 62.525", "down")
-  expect tab.is_focused("DQ1 bend 1, at 8.3, 62.6")
+  expect tab.is_focused("DQ1 bend 1, at 8.255, 62.625")
 }
 
 fn expect_round_trip(tab: BrowserTab) {

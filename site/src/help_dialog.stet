@@ -42,7 +42,7 @@ pub view HelpDialog(on.close) {
         "The dark margin round everything is the clearance. A route that enters it turns red."
       </li>
       <li>
-        "Tab goes to each trace and bend. Arrows move a bend by 0.1 mm, or 1 mm with Shift. Enter adds a bend, and Delete removes it."
+        "Tab goes to each trace and bend. Arrows move a bend by exactly 0.1 mm, or 1 mm with Shift, and stop at the board's edge. Enter adds a bend, and Delete removes it."
       </li>
     </ul>
     <commands.Keys/>

@@ -2,7 +2,6 @@
 import ./bench { Selection }
 import ./frame
 import ./rules/board
-import ./rules/point { Vector }
 
 // The pointer gives a bend the focus too, and so does coming back to the window. Neither moves the
 // view, so it only follows the focus again after Tab.
@@ -28,11 +27,11 @@ pub fn reach(selection: Selection) {
 
 fn show_bend() { frame.show(bench.idle_bend() else return) }
 
-table direction(key: Str) -> Vector? {
-  "ArrowLeft"  => Vector { x: -1.0, y: 0.0 }
-  "ArrowRight" => Vector { x: 1.0, y: 0.0 }
-  "ArrowUp"    => Vector { x: 0.0, y: -1.0 }
-  "ArrowDown"  => Vector { x: 0.0, y: 1.0 }
+table direction(key: Str) -> (Int, Int)? {
+  "ArrowLeft"  => (-1, 0)
+  "ArrowRight" => (1, 0)
+  "ArrowUp"    => (0, -1)
+  "ArrowDown"  => (0, 1)
   else         => none
 }
 
@@ -42,8 +41,9 @@ pub fn press(event: KeyEvent) {
     "Enter" | " " => if not event.repeat { add_bend() }
     "Delete" | "Backspace" => remove_bend()
     else => {
-      way = direction(event.key) else return
-      bench.nudge(way * F64(if event.shift { 10 * board.grid } else { board.grid }))
+      (across, down) = direction(event.key) else return
+      step = if event.shift { 10 * board.grid } else { board.grid }
+      bench.nudge(across * step, down * step)
       show_bend()
     }
   }

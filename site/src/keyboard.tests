@@ -1,5 +1,6 @@
 import test_tabs { css }
-import ./steps { exports, open_board, open_saved, route, table_lines }
+import ./rules/files { fine_pitch }
+import ./steps { exports, open_board, open_own, open_saved, route, table_lines }
 
 with test_tabs
 
@@ -44,6 +45,18 @@ test "a nudge can be undone, and the keys still work on that bend" {
   tab.press("ctrl+z")
   tab.press("up")
   expect tab.is_focused("DAT bend 2, at 18, 24.9")
+}
+
+test "arrows move a bend that's off the grid by exact steps, as far as the board's edge" {
+  tab = open_own(fine_pitch)
+  tab.press_in("A bend 1, at 15, 6.65", "right")
+  expect tab.is_focused("A bend 1, at 15.1, 6.65")
+  tab.press("shift+left")
+  expect tab.is_focused("A bend 1, at 14.1, 6.65")
+  tab.press("up")
+  expect tab.is_focused("A bend 1, at 14.1, 6.55")
+  for _ in 0..7 { tab.press("shift+up") }
+  expect route(tab, 1) == "M6.5 6.65 L14.1 0 L20.62 12.27 L33.5 12.27"
 }
 
 test "a double click removes a bend" {

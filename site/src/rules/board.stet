@@ -14,7 +14,7 @@ pub type SideLength = Int where shortest_side <= it <= longest_side
 // How large a board is.
 pub data Extent { width: SideLength, height: SideLength }
 
-// Bends are put on a grid of this size.
+// A bend that's dragged or added goes on a grid of this size, unless it can line up off it.
 pub const grid = mm(0.1)
 
 pub type Bend = Point where 0 <= it.x <= longest_side and 0 <= it.y <= longest_side
@@ -32,6 +32,11 @@ pub fn Extent.bend_near(self, place: Vector) -> Bend {
     x: (place.x / F64(grid)).round().to_int_clamped(0, @width / grid) * grid,
     y: (place.y / F64(grid)).round().to_int_clamped(0, @height / grid) * grid,
   }
+}
+
+// Moves a bend by exactly this much, or as far as the board's edge.
+pub fn Extent.nudged(self, bend: Bend, across: Int, down: Int) -> Bend {
+  Point { x: (bend.x + across).clamp(0, @width), y: (bend.y + down).clamp(0, @height) }
 }
 
 // A trace as it's drawn by hand, before any meanders. Nothing can change its two ends.
@@ -267,6 +272,14 @@ test "a bend goes on the nearest grid point that's on the board" {
   expect extent.bend_near(Vector { x: 1.26e6, y: 2.04e6 }) == at(1.3, 2.0)
   expect extent.bend_near(Vector { x: -5e6, y: 1e12 }) == at(0.0, 30.0)
   expect extent.bend_near(Vector { x: 40.075e6, y: 0.0 }) == at(40.0, 0.0)
+}
+
+test "a nudge stops at the board's edge, even if that's off the grid" {
+  extent = Extent { width: mm(40.075), height: mm(30.001) }
+  expect extent.nudged(at(39.95, 6.65), grid, 0) == at(40.05, 6.65)
+  expect extent.nudged(at(40.05, 6.65), grid, 0) == at(40.075, 6.65)
+  expect extent.nudged(at(0.05, 30.0), 0, grid) == at(0.05, 30.001)
+  expect extent.nudged(at(0.05, 30.0), -grid, 0) == at(0.0, 30.0)
 }
 
 expect Trace("A", at(0.0, 0.0), [at(3.0, 4.0)], at(3.0, 6.0)).length() == mm(7.0)

@@ -27,6 +27,18 @@ pub const tall = """
 
   """
 
+// Its pads are off the grid, as real ones are.
+pub const fine_pitch = """
+  board 40 22
+  pad A 6 6.65 2 0.4
+  pad A 34 12.27 2 0.4
+  pad B 6 18.35 2 0.4
+  pad B 34 18.35 2 0.4
+  trace A 6.5,6.65 15,6.65 20.62,12.27 33.5,12.27
+  trace B 6.5,18.35 33.5,18.35
+
+  """
+
 // The sample, with another line in place of one. Line 12 is added.
 pub fn sample_with(number: Size, line: Str) -> Text {
   var lines = sample.split('\n').list()
