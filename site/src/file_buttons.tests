@@ -114,7 +114,7 @@ test "a bend stays off the grid, even when it's nudged" {
   tab = open_own(tall)
   tab.press_in("DQ1 bend 1, at 8.255, 62.525", "enter")
   tab.press("right")
-  expect route(tab, 2) == "M8.255 10 L8.255 62.525 L8.4 88.8 L8.255 115"
+  expect route(tab, 2) == "M8.255 10 L8.255 62.525 L8.355 88.762 L8.255 115"
   tab.press_in("DQ1 bend 1, at 8.255, 62.525", "down")
   expect tab.is_focused("DQ1 bend 1, at 8.255, 62.625")
 }

@@ -44,6 +44,7 @@ pub view HelpDialog(on.close) {
       <li>
         "Tab goes to each trace and bend. Arrows move a bend by exactly 0.1 mm, or 1 mm with Shift, and stop at the board's edge. Enter adds a bend, and Delete removes it."
       </li>
+      <li>"Adding a bend never kinks a level, upright or 45° segment."</li>
     </ul>
     <commands.Keys/>
     <h3>"The limits"</h3>

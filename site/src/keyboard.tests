@@ -85,7 +85,18 @@ test "and so is one that Enter adds, on a diagonal that goes up" {
   expect table_lines(tab) == lines and exports(tab) == files
 }
 
-test "on a segment with no grid point, the bend goes on the grid beside its middle" {
+test "and so are those on a level segment and a diagonal that miss the grid" {
+  tab = open_own(fine_pitch)
+  (lines, files) = (table_lines(tab), exports(tab))
+  tab.focus("Trace B")
+  tab.click("Add a bend")
+  expect route(tab, 2) == "M6.5 18.35 L20 18.35 L33.5 18.35"
+  tab.press_in("A bend 1, at 15, 6.65", "enter")
+  expect route(tab, 1) == "M6.5 6.65 L15 6.65 L17.81 9.46 L20.62 12.27 L33.5 12.27"
+  expect table_lines(tab) == lines and exports(tab) == files
+}
+
+test "on any other segment with no grid point, the bend goes on the grid beside its middle" {
   tab = open_saved("first_steps", "CMD", [(28.0, 18.0)])
   tab.press_in("CMD bend 1, at 28, 18", "enter")
   expect route(tab, 2) == "M8.9 17 L28 18 L37.6 17.5 L47.1 17"

@@ -17,6 +17,9 @@ pub data Extent { width: SideLength, height: SideLength }
 // A bend that's dragged or added goes on a grid of this size, unless it can line up off it.
 pub const grid = mm(0.1)
 
+// A board's file has three decimals, so it couldn't hold a bend that was placed more finely.
+pub const micron = mm(0.001)
+
 pub type Bend = Point where 0 <= it.x <= longest_side and 0 <= it.y <= longest_side
 
 // The board's edge counts as on it.
@@ -37,6 +40,11 @@ pub fn Extent.bend_near(self, place: Vector) -> Bend {
 // Moves a bend by exactly this much, or as far as the board's edge.
 pub fn Extent.nudged(self, bend: Bend, across: Int, down: Int) -> Bend {
   Point { x: (bend.x + across).clamp(0, @width), y: (bend.y + down).clamp(0, @height) }
+}
+
+// Whether the line between two places is exactly level, upright or at 45 degrees.
+pub fn is_square(a: Point, b: Point) -> Bool {
+  a.x == b.x or a.y == b.y or (a.x - b.x).abs() == (a.y - b.y).abs()
 }
 
 // A trace as it's drawn by hand, before any meanders. Nothing can change its two ends.
@@ -136,13 +144,24 @@ pub fn Trace.straightened(self) -> Trace {
 }
 
 // Adds a bend at the segment's grid point that's nearest to its middle, or the earlier of two. If
-// it has none, the bend goes on the grid beside the middle.
+// it has none, the bend goes at a square segment's middle, and on the grid beside any other's.
 pub fn Trace.split(edit self, segment: Size, extent: Extent) {
   (from, to) = (@corner(segment), @corner(segment + 1))
   middle = (from.vector() + to.vector()) / 2.0
   on_line = grid_points_between(from, to, extent)
   nearest = on_line.min_by(bend => point.rounded((bend.vector() - middle).length()))
-  @bends.insert(segment, nearest else extent.bend_near(middle))
+  bend = nearest
+    else if is_square(from, to) { square_middle(from, to) } else { extent.bend_near(middle) }
+
+  @bends.insert(segment, bend)
+}
+
+// It's a whole number of microns across and down from the start, rounded toward that.
+fn square_middle(from: Point, to: Point) -> Bend {
+  Point {
+    x: from.x + (to.x - from.x) / (2 * micron) * micron,
+    y: from.y + (to.y - from.y) / (2 * micron) * micron,
+  }
 }
 
 // Those that are exactly on a line, in order along it, and without its ends.

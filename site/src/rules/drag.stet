@@ -1,5 +1,5 @@
 // Taking hold of a trace, and moving one of its bends.
-import ./board { Bend, Board, Extent, Trace }
+import ./board { Bend, Board, Extent, Trace, is_square }
 import ./layout { Layout }
 import ./point { Point, Vector }
 
@@ -105,8 +105,4 @@ fn squared_up(wanted: Vector, neighbors: [Point], extent: Extent) -> Bend {
   })
 
   best else center
-}
-
-fn is_square(a: Point, b: Point) -> Bool {
-  a.x == b.x or a.y == b.y or (a.x - b.x).abs() == (a.y - b.y).abs()
 }
