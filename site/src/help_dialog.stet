@@ -33,7 +33,8 @@ pub view HelpDialog(on.close) {
     <h3>"On the board"</h3>
     <ul>
       <li>
-        "Drag a bend to move it. It settles on level, upright and 45° lines, unless you hold Alt."
+        "Drag a bend to move it. It settles on a level, upright or 45° line from the bends or ends beside it, even if they're off the 0.1 mm grid. "
+        "If there's no such line within 0.2 mm, or you hold Alt, it goes on the grid."
       </li>
       <li>
         "Pull a trace anywhere else to make a new bend, and double-click a bend to remove it."

@@ -1,5 +1,8 @@
 import test_tabs { css, wait }
-import ./steps { copper, findings, open_board, pull, route, row, verdict }
+import ./rules/files { fine_pitch }
+import ./steps {
+  copper, exports, findings, open_board, open_own, pull, route, row, table_lines, verdict,
+}
 
 with test_tabs
 
@@ -120,4 +123,58 @@ test "a bend settles on a level line, unless Alt is held" {
   tab.key_down("alt")
   steps.drag(tab, (20.0, 25.0), (22.0, 25.2))
   expect route(tab, 3).contains("L22 25.2 ")
+}
+
+// A's route on the fine-pitch board, with its first bend here.
+fn route_through(bend: Str) -> Text { "M6.5 6.65 L{bend} L20.62 12.27 L33.5 12.27" }
+
+test "a bend lines up with a pad that's off the grid, and is still there after a reload" {
+  tab = open_own(fine_pitch)
+  steps.drag(tab, (15.0, 6.65), (12.0, 6.7))
+  expect route(tab, 1) == route_through("12 6.65")
+  tab.reload()
+  expect route(tab, 1) == route_through("12 6.65")
+  steps.drag(tab, (12.0, 6.65), (15.1, 6.8))
+  expect route(tab, 1) == route_through("15 6.65")
+  expect row(tab, 1)[4..] == ["29.33 mm", "0.0 ps", "Longest"]
+  expect row(tab, 2)[2] == "2.33 mm" and row(tab, 2)[6] == "Matched"
+  tab.click("Undo")
+  expect route(tab, 1) == route_through("12 6.65")
+}
+
+test "it lines up with either neighbor from 0.2 mm away, and no further" {
+  tab = open_own(fine_pitch)
+  (to, landed) =
+    each(((12.0, 6.5), "12 6.65"), ((12.0, 6.9), "12 6.9"), ((18.0, 9.6), "17.975 9.625"))
+  steps.drag(tab, (15.0, 6.65), to)
+  expect route(tab, 1) == route_through(landed)
+}
+
+test "with Alt, it goes on the grid" {
+  tab = open_own(fine_pitch)
+  tab.key_down("alt")
+  steps.drag(tab, (15.0, 6.65), (12.0, 6.7))
+  expect route(tab, 1) == route_through("12 6.7")
+}
+
+test "a bend that's dragged back into line leaves the table and the exports as they were" {
+  tab = open_own(fine_pitch)
+  (lines, files) = (table_lines(tab), exports(tab))
+  steps.drag(tab, (12.0, 18.35), (12.0, 16.0))
+  expect route(tab, 2) == "M6.5 18.35 L12 16 L33.5 18.35"
+  steps.drag(tab, (12.0, 16.0), (25.0, 18.4))
+  expect route(tab, 2) == "M6.5 18.35 L25 18.35 L33.5 18.35"
+  expect table_lines(tab) == lines and exports(tab) == files
+}
+
+test "a new bend lines up as it's pulled out" {
+  tab = open_own(fine_pitch)
+  steps.drag(tab, (12.0, 18.35), (9.0, 15.8))
+  expect route(tab, 2) == "M6.5 18.35 L9.025 15.825 L33.5 18.35"
+}
+
+test "between neighbors on the grid, a bend stays on the grid" {
+  tab = open_board("First steps")
+  steps.drag(tab, (19.5, 3.5), (21.0, 3.6))
+  expect tab.is_focused("CLK bend 4, at 21, 3.5")
 }

@@ -1,5 +1,5 @@
 // Taking hold of a trace, and moving one of its bends.
-import ./board { Bend, Board, Extent, Trace, is_square }
+import ./board { Bend, Board, Extent, Trace, grid, is_square, micron }
 import ./layout { Layout }
 import ./point { Point, Vector }
 
@@ -84,25 +84,60 @@ pub fn Drag.follow(edit self, place: Vector, slack: F64, squares_up: Bool) {
 // How many steps of the grid a bend will move to line up with its neighbors.
 const pull = 2
 
-// Traces are usually level, upright or at 45 degrees. This picks the nearby place on the grid that
-// makes the most of the bend's two segments so.
+// Traces are usually level, upright or at 45 degrees. This picks the nearby place that makes the
+// most of the bend's two segments so. Between neighbors that are on the grid, it keeps to the grid.
 fn squared_up(wanted: Vector, neighbors: [Point], extent: Extent) -> Bend {
+  center = extent.bend_near(wanted)
+  nearby = if neighbors.all(neighbor => neighbor.x % grid == 0 and neighbor.y % grid == 0) {
+    grid_points_near(wanted, extent)
+  } else {
+    neighbors.flat_map(neighbor => places_in_line(neighbor, center, extent))
+  }
+
+  nearby.min_by(bend => rank(bend, center, neighbors)) else center
+}
+
+// The least is the best. Ties go to the left, and then to the top.
+fn rank(bend: Point, center: Point, neighbors: [Point]) -> (Int, Int, Int, Int) {
+  (across, down) = (bend.x - center.x, bend.y - center.y)
+  square_segments = neighbors.count(neighbor => is_square(bend, neighbor))
+  (-square_segments, across * across + down * down, across, down)
+}
+
+fn grid_points_near(wanted: Vector, extent: Extent) -> List<Bend> {
   var nearby = List<Bend>()
   for across in -pull..=pull {
     for down in -pull..=pull {
-      nearby.push(
-        extent.bend_near(wanted + Vector { x: F64(across), y: F64(down) } * F64(board.grid))
-      )
+      nearby.push(extent.bend_near(wanted + Vector { x: F64(across), y: F64(down) } * F64(grid)))
     }
   }
 
-  center = extent.bend_near(wanted)
-  best = nearby.min_by(bend => {
-    (
-      -neighbors.count(neighbor => is_square(bend, neighbor)),
-      point.rounded(bend.distance_to(center)),
-    )
-  })
+  nearby
+}
 
-  best else center
+// Walks along the neighbor's four lines, a micron at a time, where they pass near the center.
+fn places_in_line(neighbor: Point, center: Point, extent: Extent) -> List<Bend> {
+  var found = List<Bend>()
+  for step in -pull * grid / micron..=pull * grid / micron {
+    (x, y) = (center.x + step * micron, center.y + step * micron)
+    across = x - neighbor.x
+    for place in [
+      Point { x, y: neighbor.y },
+      Point { x: neighbor.x, y },
+      Point { x, y: neighbor.y + across },
+      Point { x, y: neighbor.y - across },
+    ] {
+      if is_within_pull(place, center, extent) { found.push(place) }
+    }
+  }
+
+  found
+}
+
+fn is_within_pull(place: Point, center: Point, extent: Extent) -> Bool {
+  (place.x - center.x).abs() <= pull * grid
+    and (place.y - center.y).abs() <= pull * grid
+    and extent.holds(place)
+    and place.x % micron == 0
+    and place.y % micron == 0
 }
