@@ -186,10 +186,23 @@ yours. Saving refuses just when a trace has over 100 bends. It's only tested tha
 its lines say, edges included, that the format's other rules are kept, that a saved file opens as
 the board was, and that no file holds the page up.
 
-**Also only tested:** reading the limits as they're typed; where a new bend goes; that a bend which
-goes straight on changes no meander; the figures in picoseconds; the three file formats, which are
-read back on generated boards; and everything that the page draws and does. The Gerber file hasn't
-been opened in a board maker's tools. No proof says that the page never stops with an error.
+**A bend that has lined up is exactly on its line, and no other has moved.** It's proved that a drag
+changes nothing of a trace but the bend that you're holding. That ends on the board, on a whole
+0.001 mm, and either on the grid or exactly in line with a neighbor. If a neighbor is off the grid,
+it's proved that the place that's picked is within 0.2 mm of the grid point, across and down, and
+that no other there lines up with more neighbors, or with as many and is nearer. If both are on the
+grid, it's proved that the bend is too, and only tested which point it takes. Finding the grid point
+under the pointer is only tested, and so are ties.
+
+**Adding a bend never kinks a level, upright or 45 degree segment.** It's proved that the new bend
+is exactly on such a segment, that the other bends stay as they were, and that it's on a whole
+0.001 mm if the segment's start is. Which place it takes is only tested. It's also proved that a
+nudge moves a bend by exactly its step, or else to the board's edge. Each key's step is only tested.
+
+**Also only tested:** reading the limits as they're typed; that a bend which goes straight on
+changes no meander; the figures in picoseconds; the three file formats, which are read back on
+generated boards; and everything that the page draws and does. The Gerber file hasn't been opened in
+a board maker's tools. No proof says that the page never stops with an error.
 
 ## How room is found, and what can be missed
 
@@ -246,9 +259,9 @@ site/src/rules/ has no vars or views. Start at layout.stet, which keeps the rule
 review.stet, which has the verdict and the findings. shape.stet says what clearance means, and
 copper.stet what that comes to for the finished copper. clashes.stet and shortcut.stet check the
 drawn routes. rooms.stet, packing.stet and tuner.stet propose the folds, and backstop.stet checks
-their answer. board_file.stet reads and writes a board, and labels.stet places names on it. A reader
-can skip the _lemmas files. In site/src/, bench.stet has the state, and the other files are views
-and input.
+their answer. drag.stet lines a bend up. board_file.stet reads and writes a board, and labels.stet
+places names on it. A reader can skip the _lemmas files. In site/src/, bench.stet has the state, and
+the other files are views and input.
 
 The page uses Stet's look, data_table, zoomable, code_view, undo, uploads, icons, dialog, tabs,
 toasts, tooltips and shortcuts. It leaves out extra/panes, since the board is fitted to its frame

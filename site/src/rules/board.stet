@@ -20,6 +20,8 @@ pub const grid = mm(0.1)
 // A board's file has three decimals, so it couldn't hold a bend that was placed more finely.
 pub const micron = mm(0.001)
 
+pub spec fn fits_a_file(place: Point) -> Bool { place.x % 1000 == 0 and place.y % 1000 == 0 }
+
 pub type Bend = Point where 0 <= it.x <= longest_side and 0 <= it.y <= longest_side
 
 // The board's edge counts as on it.
@@ -29,7 +31,7 @@ pub fn Extent.holds(self, place: Point) -> Bool {
 
 // The nearest place on the board's grid.
 pub fn Extent.bend_near(self, place: Vector) -> Bend {
-  claim @holds(result)
+  claim @holds(result) and result.x % 100_000 == 0 and result.y % 100_000 == 0
 
   Point {
     x: (place.x / F64(grid)).round().to_int_clamped(0, @width / grid) * grid,
@@ -39,11 +41,23 @@ pub fn Extent.bend_near(self, place: Vector) -> Bend {
 
 // Moves a bend by exactly this much, or as far as the board's edge.
 pub fn Extent.nudged(self, bend: Bend, across: Int, down: Int) -> Bend {
+  claim @holds(result)
+  claim result.x == bend.x + across
+    or (if bend.x + across < 0 { result.x == 0 } else { result.x == @width < bend.x + across })
+  claim result.y == bend.y + down
+    or (if bend.y + down < 0 { result.y == 0 } else { result.y == @height < bend.y + down })
+
   Point { x: (bend.x + across).clamp(0, @width), y: (bend.y + down).clamp(0, @height) }
 }
 
-// Whether the line between two places is exactly level, upright or at 45 degrees.
+// The line between two places is exactly level, upright or at 45 degrees.
+pub spec fn lines_up(a: Point, b: Point) -> Bool {
+  a.y == b.y or a.x == b.x or a.x + a.y == b.x + b.y or a.x - a.y == b.x - b.y
+}
+
 pub fn is_square(a: Point, b: Point) -> Bool {
+  claim result == lines_up(a, b)
+
   a.x == b.x or a.y == b.y or (a.x - b.x).abs() == (a.y - b.y).abs()
 }
 
@@ -146,6 +160,12 @@ pub fn Trace.straightened(self) -> Trace {
 // Adds a bend at the segment's grid point that's nearest to its middle, or the earlier of two. If
 // it has none, the bend goes at a square segment's middle, and on the grid beside any other's.
 pub fn Trace.split(edit self, segment: Size, extent: Extent) {
+  spec start = old @corner(segment)
+  spec end = old @corner(segment + 1)
+  claim @bends == old @bends[..segment] + [@bends[segment]] + old @bends[segment..]
+  claim if lines_up(start, end) { exact.is_straight(start, @bends[segment], end) }
+  claim if fits_a_file(start) { fits_a_file(@bends[segment]) }
+
   (from, to) = (@corner(segment), @corner(segment + 1))
   middle = (from.vector() + to.vector()) / 2.0
   on_line = grid_points_between(from, to, extent)

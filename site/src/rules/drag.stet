@@ -1,7 +1,8 @@
 // Taking hold of a trace, and moving one of its bends.
-import ./board { Bend, Board, Extent, Trace, grid, is_square, micron }
+import ./board { Bend, Board, Extent, Trace, fits_a_file, grid, is_square, lines_up, micron }
 import ./layout { Layout }
 import ./point { Point, Vector }
+import ./shape { distance_squared }
 
 // What's under the pointer. `index` counts the trace's bends, or its segments.
 pub type GripKind = bend | segment
@@ -66,6 +67,31 @@ pub fn Drag.new(board: Board, grip: Grip, pressed_at: Vector) -> Drag {
 
 // A press isn't a drag until it has gone further than `slack`. A segment gets a new bend then.
 pub fn Drag.follow(edit self, place: Vector, slack: F64, squares_up: Bool) {
+  spec held = old @grip.index
+  spec drawn = old @route
+  spec is_new = old @grip.kind == :segment and not old @has_moved
+
+  // Nothing moves but the bend that she's holding.
+  claim @grip == old @grip and @route.from == drawn.from and @route.to == drawn.to
+  claim if not @has_moved { @route.bends == drawn.bends }
+  claim if @has_moved {
+    @route.bends
+      == drawn.bends[..held]
+        + [@route.bends[held]]
+        + drawn.bends[if is_new { held } else { held + 1 }..]
+  }
+
+  // She can't drag it to where a saved file wouldn't open.
+  claim if @has_moved {
+    @extent.holds(@route.bends[held]) and fits_a_file(@route.bends[held])
+  }
+
+  // And it never leaves the grid just to be nearly in line.
+  claim if @has_moved and not is_on_grid(@route.bends[held]) {
+    squares_up
+      and any side in [held, held + 2] { lines_up(@route.bends[held], @route.corner(side)) }
+  }
+
   if not @has_moved {
     if (place - @pressed_at).length() <= slack { return }
     if @grip.kind == :segment { @route.bends.insert(@grip.index, @extent.bend_near(@origin)) }
@@ -73,9 +99,9 @@ pub fn Drag.follow(edit self, place: Vector, slack: F64, squares_up: Bool) {
   }
 
   wanted = @origin + place - @pressed_at
-  neighbors = [@route.corner(@grip.index), @route.corner(@grip.index + 2)]
+  (before, after) = (@route.corner(@grip.index), @route.corner(@grip.index + 2))
   @route.bends[@grip.index] = if squares_up {
-    squared_up(wanted, neighbors, @extent)
+    squared_up(wanted, before, after, @extent)
   } else {
     @extent.bend_near(wanted)
   }
@@ -86,25 +112,64 @@ const pull = 2
 
 // Traces are usually level, upright or at 45 degrees. This picks the nearby place that makes the
 // most of the bend's two segments so. Between neighbors that are on the grid, it keeps to the grid.
-fn squared_up(wanted: Vector, neighbors: [Point], extent: Extent) -> Bend {
-  center = extent.bend_near(wanted)
-  nearby = if neighbors.all(neighbor => neighbor.x % grid == 0 and neighbor.y % grid == 0) {
-    grid_points_near(wanted, extent)
+fn squared_up(wanted: Vector, before: Point, after: Point, extent: Extent) -> Bend {
+  claim extent.holds(result) and fits_a_file(result)
+  claim is_on_grid(result) or lines_up(result, before) or lines_up(result, after)
+  claim if is_on_grid(before) and is_on_grid(after) {
+    is_on_grid(result)
   } else {
-    neighbors.flat_map(neighbor => places_in_line(neighbor, center, extent))
+    is_best_place(result, extent.bend_near(wanted), before, after, extent)
   }
 
-  nearby.min_by(bend => rank(bend, center, neighbors)) else center
+  center = extent.bend_near(wanted)
+  nearby = if is_on_grid(before) and is_on_grid(after) {
+    grid_points_near(wanted, extent)
+  } else {
+    places_in_line(before, center, extent) + places_in_line(after, center, extent)
+  }
+
+  nearby.min_by(bend => rank(bend, center, before, after)) else center
 }
 
+// No place in reach lines up with more neighbors, or with as many and is nearer to the start.
+spec fn is_best_place(
+  bend: Point,
+  start: Point,
+  before: Point,
+  after: Point,
+  extent: Extent,
+) -> Bool {
+  is_in_reach(bend, start, extent) and every other: Bend {
+    gain = lines_through(other, before, after) - lines_through(bend, before, after)
+    if is_in_reach(other, start, extent) {
+      gain < 0 or (gain == 0 and distance_squared(other, start) >= distance_squared(bend, start))
+    }
+  }
+}
+
+spec fn lines_through(place: Point, before: Point, after: Point) -> Int {
+  Int(lines_up(place, before)) + Int(lines_up(place, after))
+}
+
+spec fn is_in_reach(place: Point, start: Point, extent: Extent) -> Bool {
+  -200_000 <= place.x - start.x <= 200_000
+    and -200_000 <= place.y - start.y <= 200_000
+    and extent.holds(place)
+    and fits_a_file(place)
+}
+
+fn is_on_grid(place: Point) -> Bool { place.x % grid == 0 and place.y % grid == 0 }
+
 // The least is the best. Ties go to the left, and then to the top.
-fn rank(bend: Point, center: Point, neighbors: [Point]) -> (Int, Int, Int, Int) {
+fn rank(bend: Point, center: Point, before: Point, after: Point) -> (Int, Int, Int, Int) {
   (across, down) = (bend.x - center.x, bend.y - center.y)
-  square_segments = neighbors.count(neighbor => is_square(bend, neighbor))
+  square_segments = Int(is_square(bend, before)) + Int(is_square(bend, after))
   (-square_segments, across * across + down * down, across, down)
 }
 
 fn grid_points_near(wanted: Vector, extent: Extent) -> List<Bend> {
+  claim every place in result { extent.holds(place) and is_on_grid(place) }
+
   var nearby = List<Bend>()
   for across in -pull..=pull {
     for down in -pull..=pull {
@@ -117,8 +182,30 @@ fn grid_points_near(wanted: Vector, extent: Extent) -> List<Bend> {
 
 // Walks along the neighbor's four lines, a micron at a time, where they pass near the center.
 fn places_in_line(neighbor: Point, center: Point, extent: Extent) -> List<Bend> {
+  proved require fits_a_file(center)
+  claim every place in result {
+    is_in_reach(place, center, extent) and lines_up(place, neighbor)
+  }
+
+  claim every place: Bend {
+    if is_in_reach(place, center, extent) and lines_up(place, neighbor) { result.has(place) }
+  }
+
   var found = List<Bend>()
   for step in -pull * grid / micron..=pull * grid / micron {
+    invariant every place in found {
+      is_in_reach(place, center, extent) and lines_up(place, neighbor)
+    }
+
+    invariant every place: Bend {
+      walked = if place.x == neighbor.x { place.y - center.y } else { place.x - center.x }
+      if is_in_reach(place, center, extent)
+          and lines_up(place, neighbor)
+          and walked < step * micron {
+        found.has(place)
+      }
+    }
+
     (x, y) = (center.x + step * micron, center.y + step * micron)
     across = x - neighbor.x
     for place in [
