@@ -193,10 +193,7 @@ fn places_in_line(neighbor: Point, center: Point, extent: Extent) -> List<Bend> 
 
   var found = List<Bend>()
   for step in -pull * grid / micron..=pull * grid / micron {
-    invariant every place in found {
-      is_in_reach(place, center, extent) and lines_up(place, neighbor)
-    }
-
+    // The upright line is walked from the top, and the other three from the left.
     invariant every place: Bend {
       walked = if place.x == neighbor.x { place.y - center.y } else { place.x - center.x }
       if is_in_reach(place, center, extent)
