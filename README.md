@@ -189,10 +189,11 @@ the board was, and that no file holds the page up.
 **A bend that has lined up is exactly on its line, and no other has moved.** It's proved that a drag
 changes nothing of a trace but the bend that you're holding. That ends on the board, on a whole
 0.001 mm, and either on the grid or exactly in line with a neighbor. If a neighbor is off the grid,
-it's proved that the place that's picked is within 0.2 mm of the grid point, across and down, and
-that no other there lines up with more neighbors, or with as many and is nearer. If both are on the
-grid, it's proved that the bend is too, and only tested which point it takes. Finding the grid point
-under the pointer is only tested, and so are ties.
+it's proved that lining up picks a place within 0.2 mm of the grid point, across and down, and that
+no other whole 0.001 mm there lines up with more neighbors, or with as many and is nearer. If both
+are on the grid, it's proved that it picks a grid point, and only tested which. It's also only
+tested that a drag starts from the right grid point and takes the place that was picked, and how
+ties go.
 
 **Adding a bend never kinks a level, upright or 45 degree segment.** It's proved that the new bend
 is exactly on such a segment, that the other bends stay as they were, and that it's on a whole
