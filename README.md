@@ -124,86 +124,99 @@ for the meanders…". Everything but exporting works meanwhile, and the answer i
 
 ## The rules
 
-The proofs hold for any board, so they cover your own too. They're about each trace's finished path,
-which is the lines and arcs that are drawn, measured and exported. Its points are whole nanometers,
-so the proofs allow for rounding: they leave out the outermost 10 nanometers of copper, and allow up
-to 20 on a fold's place, height and spacing. That's 0.00002 mm. Most rules about folds hold because
-every fold is checked as it's added, and left out if it fails. It's only tested that good folds pass
-those checks.
+A *route* is a trace as you drew it, and a *stretch* is a straight run of it, from one turn to the
+next. The *finished* trace is the route with its folds. A *ripple* is a low fold, and a *clash* is a
+place where a route is too close to something.
+
+The proofs hold for any board, your own too. These limits apply to all of them:
+
+- **They cover the calculations, and not the page round them.** It's only tested that the pointer,
+  the keys and the limits you type reach those calculations, that your changes are kept, and that
+  the results are drawn and exported rightly. The Gerber file hasn't been opened in a board maker's
+  tools. No proof says that the page never stops with an error.
+- **They take the board as it's given to them.** It's only tested that its parts and edges are where
+  they should be.
+- **They take lengths as measured.** Measuring a trace, and the figures in picoseconds, are only
+  tested.
+- **Most rules about folds are checked as each fold is added,** and a fold that fails is left out.
+  It's only tested that good folds pass.
+- **They allow for rounding,** of up to 0.00002 mm on a clearance, or on a fold's place, height or
+  spacing.
 
 **Meanders never move a trace's ends.** It's proved that a finished trace is one unbroken run of
-lines and arcs between the two points that its board gives it, whatever bends were saved. It goes
-through each of its route's turns in order. Along the straight stretch from one turn to the next,
-each piece is part of a fold that sits on that stretch, or a line that stays on it and goes forward.
+lines and arcs between the two points that its board gives it, whatever bends were saved. It follows
+its route forward, through every turn, and only leaves it in a fold.
 
-**Meanders never break the clearance.** It's proved that wherever a finished trace has copper that
-wasn't drawn by hand, that's at least the clearance away from every part and pad, the board's edge
-and every other finished trace. On its own trace, a fold keeps the clearance from the other
-stretches and their folds. What's checked is an outline round each fold, and it's proved that its
-lines and arcs are inside that. Tests measure the finished copper too, on generated boards and
-limits, and allow 5 nanometers.
+**Meanders never break the clearance.** It's proved that all the copper they add is at least the
+clearance away from every part and pad, the board's edge and every other finished trace. On its own
+trace, a fold keeps the clearance from the other stretches and their folds.
 
-**Folds keep to the entered limits.** It's proved that no part of a fold's center line is further
-from its stretch than the highest fold. A fold's two legs are at least the fold spacing and the
-clearance apart, and so are the legs and crests of any two folds on one stretch. Such folds are
-joined at their feet, and one has ended before the next starts.
+**Folds keep to the entered limits.** It's proved that a fold's center line is never further from
+its stretch than the highest fold. A fold's two legs are at least the fold spacing and the clearance
+apart, and so are the legs and crests of any two folds on one stretch. Folds on different stretches
+only keep the clearance, which may be less than the fold spacing.
 
-**A meander has a whole number of folds.** It's proved that a trace's arcs are exactly those of its
-folds, three for each, and that's the count of folds in its reading. A fold is a rise, a crest and a
-fall, and it's tested that it has no kink. The last bit of length comes from lowering the folds, and
-never from part of one.
+**A meander has a whole number of folds.** It's proved that a trace has three arcs for each fold
+that's counted, and no others. They're its rise, its crest and its fall. The last bit of length
+comes from lowering the folds. It's only tested that a fold has no kink, and that a bend which goes
+straight on changes no meander.
 
 **A trace without room is reported with its missing length.** It's proved that the findings list
-just those traces that are 0.005 mm or more shorter than the longest, each with the difference
-between its finished path and that one. They list every clash that was found too, and only say that
-all is well if there's nothing else to say. Measuring a path is only tested.
+just those traces that are 0.005 mm or more shorter than the longest, each with the difference. They
+also list every clash that was found, and only say that all is well if there's nothing else to say.
 
-**A board only passes if it's right.** It's proved that it passes just when no clash is found and
-every signal is within the tolerance of the last. If no clash is found, all of the finished copper
-keeps the clearance from the other traces, the edge and every part but its own pads. It's only
-tested that a route which doubles back on itself or comes back to its own pad is a clash, and that a
-clear route isn't one. Either would give its signal a shortcut, so the timing rests on those tests
-too.
+**A board only passes if its copper is clear and its signals are in time.** It's proved that it
+passes just when no clash is found and every signal is within the tolerance of the last. If no clash
+is found, all of the finished copper keeps the clearance from the other traces, the edge and every
+part but its own pads. Two things aren't proved:
 
-**The search's answers are checked.** The search itself is only tested, so these rules are checked
-on every call. If a trace were more than 0.003 mm past the longest route, the page would stop with
-an error. It's proved that no trace is left over 0.15 mm short while a stretch of it has no fold, is
-long enough for one, and would take the lowest fold in its middle. That's a low bar. It's only
-tested that this fold is placed rightly, that a trace with enough room catches up, and that the room
-beside a short one is used.
+- That a route which doubles back on itself, or comes back to its own pad, is found to be a clash.
+  That's only tested. Such a route gives its signal a shortcut, so its timing would be wrong.
+- That a board which fails has a real clash. One false alarm is known: a trace that leaves the
+  middle of its own square pad at 45 degrees (see REVIEWS.md).
 
-**Neatness never costs length.** It's proved that swapping ripples for tall folds leaves no trace
-shorter, unless it's still within 0.001 mm of the longest route, and that if every signal was in
-time they still are. That too is checked on every call, and the ripples stay if the check fails.
-It's only tested that ripples are swapped when they should be, and that other folds stay as they
-were.
+**A trace catches up if it has room, and doesn't overshoot.** Catching up is only tested, and the
+next section says what room can be missed. Two smaller rules are checked on every call:
 
-**Only a sound file is opened.** It's proved that the page opens nothing but a file that it has read
-without refusing, and that such a board has two traces or more, each of which stays on the board and
-runs from one of its two pads to the other. Opening a file, rerouting your board or starting it over
-changes no route on a given board, and rerouting a given one or starting it over doesn't change
-yours. Saving refuses just when a trace has over 100 bends. It's only tested that a file is read as
-its lines say, edges included, that the format's other rules are kept, that a saved file opens as
-the board was, and that no file holds the page up.
+- No trace is more than 0.003 mm longer than the longest route. If one were, the page would stop
+  with an error.
+- No trace is left over 0.15 mm short while one of its stretches has no fold and would take the
+  lowest one in its middle. Working out where that fold goes, and whether the stretch is long enough
+  for it, is only tested.
 
-**A bend that has lined up is exactly on its line, and no other has moved.** It's proved that a drag
-changes nothing of a trace but the bend that you're holding. That ends on the board, on a whole
-0.001 mm, and either on the grid or exactly in line with a neighbor. If a neighbor is off the grid,
-it's proved that lining up picks a place within 0.2 mm of the grid point, across and down, and that
-no other whole 0.001 mm there lines up with more neighbors, or with as many and is nearer. If both
-are on the grid, it's proved that it picks a grid point, and only tested which. It's also only
-tested that a drag starts from the right grid point and takes the place that was picked, and how
-ties go.
+**Neatness never costs length.** Swapping ripples for a few tall folds leaves no trace shorter,
+unless it's still within 0.001 mm of the longest route. If every signal was in time, they still are.
+That's checked on every call, and the ripples stay if the check fails. It's only tested that ripples
+are swapped when they should be, and that other folds stay as they were.
+
+**Only a sound file is opened.** It's proved that a refused file is never opened, and that an opened
+one has two traces or more, each of which stays on the board and runs from one of its two pads to
+the other. Saving refuses just when a trace has over 100 bends. It's only tested that a file is read
+as its lines say, that the format's other rules are kept, that a saved file opens as the board was,
+and that no file holds the page up.
+
+**Your board and the three given ones keep their routes apart.** It's proved that opening a file,
+rerouting your board or starting it over changes no route on a given board. Rerouting a given one,
+or starting it over, doesn't change yours.
+
+**A bend that has lined up is exactly on its line, and no other has moved.** It's proved that each
+step of a drag changes nothing of the trace but the bend that you're holding. That bend is on the
+board, on a whole 0.001 mm, and either on the grid or exactly in line with a neighbor. It's only
+tested that a drag starts from the route that's shown, and that letting go keeps the new route and
+leaves the other traces alone.
+
+**A bend lines up as near as it can.** If a neighbor is off the grid, it's proved that lining up
+picks the best whole 0.001 mm within 0.2 mm of the starting grid point, across and down. The best
+lines up with the most neighbors, and then is the nearest. The rest is only tested: telling whether
+a place is on the grid, finding the starting point, moving the bend to the place that was picked,
+ties, and which grid point is picked when both neighbors are on the grid.
 
 **Adding a bend never kinks a level, upright or 45 degree segment.** It's proved that the new bend
 is exactly on such a segment, that the other bends stay as they were, and that it's on a whole
-0.001 mm if the segment's start is. Which place it takes is only tested. It's also proved that a
-nudge moves a bend by exactly its step, or else to the board's edge. Each key's step is only tested.
+0.001 mm if the segment's start is. Which place it takes is only tested.
 
-**Also only tested:** reading the limits as they're typed; that a bend which goes straight on
-changes no meander; the figures in picoseconds; the three file formats, which are read back on
-generated boards; and everything that the page draws and does. The Gerber file hasn't been opened in
-a board maker's tools. No proof says that the page never stops with an error.
+**An arrow moves a bend by exactly its step, or else to the board's edge.** That's proved for any
+step. It's only tested that each key has the right step and direction.
 
 ## How room is found, and what can be missed
 
