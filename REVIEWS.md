@@ -69,3 +69,83 @@ README.md allows each of these, but they could hurt a user. Limits are the defau
   one arm come within about 0.1 mm of the other arm and its folds.
 - **Undoing an opened file leaves its limits on every board.** Enter a clearance of 0.2, open a file
   with `limit clearance 0.8`, and undo. The 0.2 is gone, and Memory bus now fails.
+
+## 2027-01-09, second review, of e0e1956
+
+The code is the same as above, so those two bugs are still open. This looked where that review
+didn't.
+
+### What was tried
+
+- **The built page, in Chromium:** the drags and keys of all seven of the ticket's cases; touch at a
+  phone's size, with drags, taps, double taps and pinches; searches of 49 s and 6 minutes (26,000
+  and 52,000 folds), and exporting their answers; restarting a long search eight times; zooming,
+  resizing, keys, a right click and opening a file during a drag; Undo's keys in a field, in a
+  dialog and after the focused bend has gone; sorting the table; decimal commas; names such as
+  `constructor`, and control characters in a file.
+- **The rules, through a throwaway caller,** with no panic:
+  - Over 4,000 buses that the page tunes at once, timed. That found the bug below.
+  - Over 500,000 straight traces in open space, at any angle and limits. All caught up.
+  - 12,000 rows of parts with one gap, which had 0.05 mm to spare. Each got its fold.
+  - Over 200,000 tries at reversing a route, mirroring it or adding a bend that goes straight on.
+    None changed the verdict on the routes.
+  - 52,000 Gerber and SVG files, measured by a separate script. Each length was within 0.001 mm.
+- **Not tried:** other browsers, a real phone, a screen reader, and a board maker's tools.
+
+### Bugs
+
+**1. A close-packed bus freezes the page for 3 to 8 seconds at every change.** Open what this Python
+prints. It's 16 traces that are 0.4 mm apart, and none breaks the clearance.
+
+    print("board 120 40\nlimit highest-fold 5")
+    for name in "clearance", "fold-spacing", "trace-width":
+        print("limit", name, 0.1)
+    for i in range(16):
+        y = round(27 + i * 0.4, 1)
+        zigzag = [f"{6 + n * 1.75},{y + n % 2 * 0.5:.1f}" for n in range(62)]
+        print(f"pad D{i} 3 {y} 0.2 0.2\npad D{i} 117 {y} 0.2 0.2")
+        print(f"trace D{i} 3,{y}", *(zigzag if i else ["3,2 117,2"]), f"117,{y}")
+
+- *Right answer:* the bare routes at once, with "Finding room for the meanders…", and a page that
+  goes on working. README.md says that a search which "could take more than about a second" is done
+  in the background.
+- *What it did:* it never said that, and stopped answering for 7.5 s on opening the file. It did so
+  again for about 8 s at **each step** of dragging D0's bend at (3, 2), at an arrow press, at a new
+  tolerance and after a reload. So a bend can't really be dragged. The machine was otherwise idle.
+- It doesn't need the zigzag or the finest limits. With no zigzag, the traces 0.45 mm apart, a
+  clearance and fold spacing of 0.15 and a trace width of 0.1, each of those took 3 s, or 2.5 s with
+  the default highest fold. With all the default limits and 0.75 mm, a step took 0.7 s.
+
+### For the owner to decide
+
+README.md allows or leaves open each of these, but they could hurt a user. Limits are the defaults.
+
+- **Two traces whose pads overlap pass, though they're shorted together.** Here the left pads share
+  0.1 mm. The page says "The signals arrive together" and "keeps the clearance", and Export gives no
+  warning. Parts may overlap, but she isn't told when they're the pads of different signals.
+
+      board 40 22
+      pad A 6 6 2 2
+      pad B 6 7.9 2 2
+      pad A 34 6 1 1
+      pad B 34 7.9 1 1
+      trace A 6,6 34,6
+      trace B 6,7.9 34,7.9
+
+- **A route can leave its own pad, loop back right across it, and pass.** The pad shorts out the
+  loop, so A's signal is 2.4 mm or 14 ps early, but B is folded to match and the page says 0.0 ps.
+  "What was decided" allows it, since the pad is long. "The rules" calls coming back to a pad a
+  clash, so the two disagree.
+
+      board 40 22
+      pad A 6 8 4 0.6
+      pad A 34 10 1 1
+      pad B 4 18 1 1
+      pad B 34 18 1 1
+      trace A 4.2,8 4.2,6.8 5.2,6.8 5.2,10 34,10
+      trace B 4,18 34,18
+
+- **On a phone, pinching to zoom usually reroutes a trace.** If either finger lands within 20 pixels
+  of copper, it drags that and nothing zooms. At 390 pixels wide, that's two thirds of Memory bus.
+  Spreading two fingers from (22, 15) and (34, 15) gave DQ2 a new bend, and failed the board. Undo
+  takes it back, and the zoom buttons don't have the problem.
