@@ -39,6 +39,19 @@ pub const fine_pitch = """
 
   """
 
+// A starts on this pad, and goes by these places to (34, 10). B is straight.
+pub fn leaving(pad: Str, places: Str) -> Text {
+  """
+    board 40 22
+    pad A {pad}
+    pad A 34 10 1 1
+    pad B 6 18 1 1
+    pad B 34 18 1 1
+    trace A {places} 34,10
+    trace B 6,18 34,18
+    """
+}
+
 // The sample, with another line in place of one. Line 12 is added.
 pub fn sample_with(number: Size, line: Str) -> Text {
   var lines = sample.split('\n').list()
