@@ -2,6 +2,7 @@
 // be dragged anywhere, and the clearance can be raised after a trace is drawn.
 import ./board { Board, Trace }
 import ./limits { Limits }
+import ./own_pad
 import ./point { Point }
 import ./shape { Shape, are_apart, is_clear }
 import ./shortcut
@@ -26,6 +27,7 @@ pub fn Clash.sentence(self, board: Board) -> Text {
 // A clash between two traces is listed for each of them.
 pub fn find(board: Board, limits: Limits) -> List<Clash> {
   claim if result.is_empty() { are_routes_clear(board, limits) }
+  claim if result.is_empty() { do_routes_leave_their_pads(board, limits) }
 
   var clashes = List<Clash>()
   for index, trace in board.traces {
@@ -55,9 +57,27 @@ pub spec fn is_segment_clear(board: Board, limits: Limits, index: Size, segment:
     and (every i, other in board.traces { i == index or other.is_apart_from(copper, limits, none) })
 }
 
+// No route comes back to a pad of its own.
+pub spec fn do_routes_leave_their_pads(board: Board, limits: Limits) -> Bool {
+  every index, trace in board.traces {
+    every segment in 0..trace.segment_count() { leaves_its_pads(board, limits, index, segment) }
+  }
+}
+
+spec fn leaves_its_pads(board: Board, limits: Limits, index: Size, segment: Int) -> Bool {
+  require index < board.traces.size
+
+  every part in board.parts {
+    if part.trace == index {
+      own_pad.never_returns(part.shape, board.traces[index], segment, limits)
+    }
+  }
+}
+
 fn obstacles_near(board: Board, limits: Limits, index: Size, segment: Int) -> List<Obstacle> {
   require index < board.traces.size
   claim if result.is_empty() { is_segment_clear(board, limits, index, segment) }
+  claim if result.is_empty() { leaves_its_pads(board, limits, index, segment) }
 
   copper = board.traces[index].copper(segment, limits.trace_radius_nm())
   var found = List<Obstacle>()
