@@ -170,10 +170,14 @@ passes just when no clash is found and every signal is within the tolerance of t
 is found, all of the finished copper keeps the clearance from the other traces, the edge and every
 part but its own pads. Two things aren't proved:
 
-- That a route which doubles back on itself, or comes back to its own pad, is found to be a clash.
-  That's only tested. Such a route gives its signal a shortcut, so its timing would be wrong.
-- That a board which fails has a real clash. One false alarm is known: a trace that leaves the
-  middle of its own square pad at 45 degrees (see REVIEWS.md).
+- That a route which doubles back on itself, or winds about without leaving its own pad, is found to
+  be a clash. That's only tested. Such a route gives its signal a shortcut, so its timing would be
+  wrong.
+- That a board which fails has a real clash. That's only tested too.
+
+**A route that comes back to its own pad always fails.** On a board that passes, it's proved that no
+segment gets nearer to its own pad than it starts, going away from that pad's end, unless its copper
+keeps the clearance. So neither its center line nor its copper can leave the pad and return.
 
 **A trace catches up if it has room, and doesn't overshoot.** Catching up is only tested, and the
 next section says what room can be missed. Two smaller rules are checked on every call:
@@ -256,8 +260,14 @@ That isn't the best possible packing, and "no room" can still miss:
 - A route is too close to itself where two places on it are within the clearance, and the way
   straight across is under half the way along. So a corner under 60 degrees is a clash, however
   short its arms.
-- A route has to be clear of its own pad by the time that it could have gone straight out past the
-  pad's furthest corner. With the defaults and a given board's pads, that's 1.88 mm from its end.
+- A route's center line is followed from its end, and it clashes with that end's pad just if either
+  of these holds:
+  - It gets nearer to the pad anywhere that its copper is closer to the pad than the clearance.
+    Keeping the same distance isn't getting nearer.
+  - Its copper still overlaps the pad once it has run the distance from the end to the pad's
+    furthest corner, plus half the trace width and the clearance. With the defaults and a given
+    board's pads, that's 1.88 mm. Copper that only meets the pad's edge doesn't overlap it.
+- A trace's length is its center line's, inside a pad too.
 - A bend at which a trace goes exactly straight on makes no difference to any meander, so a fold may
   pass over it. It keeps its handle, but isn't a corner of the finished or exported path.
 - If the fold spacing is less than the clearance, the clearance is used.
@@ -271,8 +281,8 @@ That isn't the best possible packing, and "no room" can still miss:
 
 site/src/rules/ has no vars or views. Start at layout.stet, which keeps the rules for folds, and
 review.stet, which has the verdict and the findings. shape.stet says what clearance means, and
-copper.stet what that comes to for the finished copper. clashes.stet and shortcut.stet check the
-drawn routes. rooms.stet, packing.stet and tuner.stet propose the folds, and backstop.stet checks
+copper.stet what that comes to for the finished copper. clashes.stet, own_pad.stet and shortcut.stet
+check the drawn routes. rooms.stet, packing.stet and tuner.stet propose the folds, and backstop.stet checks
 their answer. drag.stet lines a bend up. board_file.stet reads and writes a board, and labels.stet
 places names on it. A reader can skip the _lemmas files. In site/src/, bench.stet has the state, and
 the other files are views and input.

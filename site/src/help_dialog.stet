@@ -43,6 +43,10 @@ pub view HelpDialog(on.close) {
         "The dark margin round everything is the clearance. A route that enters it turns red."
       </li>
       <li>
+        "A route may leave its own pad in any direction, and run along it. "
+        "It turns red if it gets nearer again within the clearance, or winds about on the pad, since the pad would short that length out."
+      </li>
+      <li>
         "Tab goes to each trace and bend. Arrows move a bend by exactly 0.1 mm, or 1 mm with Shift, and stop at the board's edge. Enter adds a bend, and Delete removes it."
       </li>
       <li>"Adding a bend never kinks a level, upright or 45° segment."</li>

@@ -3,8 +3,7 @@
 import ./board { Board, Trace }
 import ./limits { Limits }
 import ./own_pad
-import ./point { Point }
-import ./shape { Shape, are_apart, is_clear }
+import ./shape { are_apart, is_clear }
 import ./shortcut
 
 // What a trace is too close to, by its position in the board's lists.
@@ -84,14 +83,21 @@ fn obstacles_near(board: Board, limits: Limits, index: Size, segment: Int) -> Li
   for i, part in board.parts {
     invariant if found.is_empty() {
       every seen in board.parts[..i] {
-        seen.trace == index or are_apart(copper, seen.shape, limits.clearance_nm())
+        if seen.trace == index {
+          own_pad.never_returns(seen.shape, board.traces[index], segment, limits)
+        } else {
+          are_apart(copper, seen.shape, limits.clearance_nm())
+        }
       }
     }
 
-    if is_clear(copper, part.shape, limits.clearance_nm()) { continue }
-    if part.trace != index or lingers_at(part.shape, board.traces[index], segment, limits) {
-      found.push(:part(i))
+    is_too_close = if part.trace == index {
+      own_pad.clashes_with(part.shape, board.traces[index], segment, limits)
+    } else {
+      not is_clear(copper, part.shape, limits.clearance_nm())
     }
+
+    if is_too_close { found.push(:part(i)) }
   }
 
   spec parts_found = found.size
@@ -108,35 +114,6 @@ fn obstacles_near(board: Board, limits: Limits, index: Size, segment: Int) -> Li
 
   if doubles_back(board.traces[index], segment, limits) { found.push(:itself) }
   found
-}
-
-// A trace has to touch its own pad, but the pad shorts out any length between two such touches. So
-// it's only let off for as far as it would take to go straight out past the pad's furthest corner.
-fn lingers_at(pad: Shape, trace: Trace, segment: Int, limits: Limits) -> Bool {
-  (end, near, far) = if pad.has_in_box(trace.from) {
-    (0, segment, segment + 1)
-  } else {
-    (trace.segment_count(), segment + 1, segment)
-  }
-
-  (radius, gap) = (limits.trace_radius_nm(), limits.clearance_nm())
-  way_out = reach(pad, trace.corner(end)) + F64(radius + gap)
-  trim = way_out - trace.length_between(end, near)
-  rest = shortened(trace.corner(far), trace.corner(near), trim) else return false
-  not is_clear(Shape(rest, radius), pad, gap)
-}
-
-// How far the furthest part of a pad is from a place.
-fn reach(pad: Shape, place: Point) -> F64 {
-  var furthest = 0.0
-  for corner in pad.corners { furthest = max(furthest, corner.distance_to(place)) }
-  furthest + F64(pad.radius)
-}
-
-// The ends of a line that stops `trim` short of `to`, or none if that leaves nothing.
-fn shortened(from: Point, to: Point, trim: F64) -> List<Point>? {
-  if from.distance_to(to) <= trim { return none }
-  [from, (to.vector() + (from.vector() - to.vector()).unit() * max(trim, 0.0)).point()]
 }
 
 fn doubles_back(trace: Trace, segment: Int, limits: Limits) -> Bool {

@@ -1,5 +1,6 @@
 import ./point { Vector }
 import ./samples { distance_to_shape }
+import ./shape { Shape }
 import ./sketches { board_of }
 
 fn obstacles(board: Board, limits: Limits = Limits {}) -> List<Obstacle> {

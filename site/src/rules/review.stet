@@ -19,7 +19,9 @@ pub type Review { layout: Layout, pub readonly timing: Timing, pub readonly clas
   claim identical(@timing, timing.measure(@layout))
   claim identical(@clashes, clashes.find(@layout.board, @layout.limits))
   claim if @clashes.is_empty() { clashes.are_routes_clear(@layout.board, @layout.limits) }
-  claim if @clashes.is_empty() { clashes.do_routes_leave_their_pads(@layout.board, @layout.limits) }
+  claim if @clashes.is_empty() {
+    clashes.do_routes_leave_their_pads(@layout.board, @layout.limits)
+  }
   // Meanders never break the clearance. If no clash is found, then none of the copper does.
   claim copper.is_added_copper_clear(@layout, @timing.paths())
   claim if @clashes.is_empty() { copper.is_all_copper_clear(@layout, @timing.paths()) }
@@ -42,7 +44,9 @@ pub fn Review.verdict(self) -> Verdict {
   claim if result == :together { copper.is_all_copper_clear(@layout, @timing.paths()) }
 
   // Nor while a route comes back to its own pad.
-  claim if result == :together { clashes.do_routes_leave_their_pads(@layout.board, @layout.limits) }
+  claim if result == :together {
+    clashes.do_routes_leave_their_pads(@layout.board, @layout.limits)
+  }
 
   if not @clashes.is_empty() { return :too_close }
   if @timing.are_all_in_time() { :together } else { :apart }
