@@ -52,6 +52,19 @@ pub fn leaving(pad: Str, places: Str) -> Text {
     """
 }
 
+// Two straight traces. A's first pad reaches down to 7, and B's reaches up to 1 mm above B.
+pub fn side_by_side(b: F64) -> Text {
+  """
+    board 40 22
+    pad A 6 6 2 2
+    pad B 6 {b} 2 2
+    pad A 34 6 1 1
+    pad B 34 {b} 1 1
+    trace A 6,6 34,6
+    trace B 6,{b} 34,{b}
+    """
+}
+
 // The sample, with another line in place of one. Line 12 is added.
 pub fn sample_with(number: Size, line: Str) -> Text {
   var lines = sample.split('\n').list()
