@@ -27,6 +27,7 @@ pub fn Clash.sentence(self, board: Board) -> Text {
 pub fn find(board: Board, limits: Limits) -> List<Clash> {
   claim if result.is_empty() { are_routes_clear(board, limits) }
   claim if result.is_empty() { do_routes_leave_their_pads(board, limits) }
+  claim if result.is_empty() { are_pads_apart(board, limits) }
 
   var clashes = List<Clash>()
   for index, trace in board.traces {
@@ -54,6 +55,17 @@ pub spec fn is_segment_clear(board: Board, limits: Limits, index: Size, segment:
   copper = board.traces[index].copper(segment, radius)
   (every part in board.parts { part.trace == index or are_apart(copper, part.shape, gap) })
     and (every i, other in board.traces { i == index or other.is_apart_from(copper, limits, none) })
+}
+
+// Each trace's pads keep the clearance from every other trace's.
+pub spec fn are_pads_apart(board: Board, limits: Limits) -> Bool {
+  every a in board.parts {
+    every b in board.parts {
+      if a.trace is not none and b.trace is not none and a.trace != b.trace {
+        are_apart(a.shape, b.shape, limits.clearance_nm())
+      }
+    }
+  }
 }
 
 // No route comes back to a pad of its own.

@@ -22,6 +22,7 @@ pub type Review { layout: Layout, pub readonly timing: Timing, pub readonly clas
   claim if @clashes.is_empty() {
     clashes.do_routes_leave_their_pads(@layout.board, @layout.limits)
   }
+  claim if @clashes.is_empty() { clashes.are_pads_apart(@layout.board, @layout.limits) }
   // Meanders never break the clearance. If no clash is found, then none of the copper does.
   claim copper.is_added_copper_clear(@layout, @timing.paths())
   claim if @clashes.is_empty() { copper.is_all_copper_clear(@layout, @timing.paths()) }
@@ -43,7 +44,8 @@ pub fn Review.verdict(self) -> Verdict {
   claim if result == :together { clashes.are_routes_clear(@layout.board, @layout.limits) }
   claim if result == :together { copper.is_all_copper_clear(@layout, @timing.paths()) }
 
-  // Nor while a route comes back to its own pad.
+  // Nor while two traces' pads are too close, or a route comes back to its own.
+  claim if result == :together { clashes.are_pads_apart(@layout.board, @layout.limits) }
   claim if result == :together {
     clashes.do_routes_leave_their_pads(@layout.board, @layout.limits)
   }
