@@ -97,6 +97,11 @@ Any other file is refused, with a message that says what's wrong and on which li
 changes. Routes that break the clearance open, and fail as usual. Places off the 0.1 mm grid are
 kept exactly, and a bend can line up with them.
 
+Pads of different traces are a clash if they're closer than the clearance, and exactly the clearance
+is enough. Such a file opens, saves and gets its meanders. But both pads are marked, the board fails
+and Export warns, with the same heading and warning as for a route. The findings say "A's pad is too
+close to B's pad.", once for each pair of traces, in the order of their `trace` lines.
+
 The file is UTF-8, with or without a byte order mark or Windows line ends. Tabs count as spaces, a
 line may be indented, and a number has no exponent. Opening leaves the Meanders switch as it is.
 
@@ -126,7 +131,7 @@ for the meanders…". Everything but exporting works meanwhile, and the answer i
 
 A *route* is a trace as you drew it, and a *stretch* is a straight run of it, from one turn to the
 next. The *finished* trace is the route with its folds. A *ripple* is a low fold, and a *clash* is a
-place where a route is too close to something.
+place where a route or a pad is too close to something.
 
 The proofs hold for any board, your own too. These limits apply to all of them:
 
@@ -174,6 +179,9 @@ part but its own pads. Two things aren't proved:
   be a clash. That's only tested. Such a route gives its signal a shortcut, so its timing would be
   wrong.
 - That a board which fails has a real clash. That's only tested too.
+
+**A board never passes while two traces' pads are closer than the clearance.** That's proved. It's
+only tested that pads at exactly the clearance pass, and that the right two are named and marked.
 
 **A route that comes back to its own pad always fails.** On a board that passes, it's proved that no
 segment gets nearer to its own pad than it starts, going away from that pad's end, unless its copper

@@ -20,7 +20,11 @@ live hit_parts = parts_hit()
 fn parts_hit() -> List<Bool> {
   var is_hit = List.filled(bench.board.parts.size, false)
   for clash in bench.found_clashes {
-    if clash.obstacle is :part(index) { is_hit[index] = true }
+    match clash {
+      :route(_, _, :part(index)) => is_hit[index] = true
+      :route(_, _, _) => {}
+      :pads(first, second) => for index in [first, second] { is_hit[index] = true }
+    }
   }
 
   is_hit

@@ -52,14 +52,13 @@ pub view ClashGlow() {
 
 // A segment's clashes are listed together, and it may have hundreds.
 fn glow_data(board: Board, clashes: [Clash]) -> Text {
-  var lines = List<Text>()
-  for i, clash in clashes {
-    if i > 0 and clashes[i - 1].trace == clash.trace and clashes[i - 1].segment == clash.segment {
-      continue
-    }
-
-    trace = board.traces[clash.trace]
-    lines.push(svg.line_data([trace.corner(clash.segment), trace.corner(clash.segment + 1)]))
+  var lines = List<Text>(), latest: (Size, Int)? = none
+  for clash in clashes {
+    :route(index, segment, _) = clash else continue
+    if latest == (index, segment) { continue }
+    latest = (index, segment)
+    trace = board.traces[index]
+    lines.push(svg.line_data([trace.corner(segment), trace.corner(segment + 1)]))
   }
 
   lines.join(" ")

@@ -109,6 +109,7 @@ view FileFormat() {
   <p>
     "A name is 1 to 12 of A–Z, a–z, 0–9, _, + and -, and begins with a letter. No two traces share one. "
     "There are 300 parts at most, counting pads, and no size is under 0.1 mm. "
-    "Everything lies within the board, and parts may overlap."
+    "Everything lies within the board, and parts may overlap. "
+    "But if two traces' pads are closer than the clearance, both are marked and the board fails."
   </p>
 }

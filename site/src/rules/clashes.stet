@@ -1,25 +1,27 @@
-// Finds where the hand-drawn routes are too close to something. Meanders never are, but a bend can
-// be dragged anywhere, and the clearance can be raised after a trace is drawn.
-import ./board { Board, Trace }
+// Finds where the hand-drawn routes, or their pads, are too close to something. Meanders never are,
+// but a bend can be dragged anywhere, and the clearance can be raised after a trace is drawn.
+import ./board { Board, Part, Trace }
 import ./limits { Limits }
 import ./own_pad
-import ./shape { are_apart, is_clear }
+import ./shape { are_apart, are_boxes_clear, is_clear }
 import ./shortcut
 
 // What a trace is too close to, by its position in the board's lists.
 pub type Obstacle = part(Size) | trace(Size) | itself
 
-pub data Clash { trace: Size, segment: Int, obstacle: Obstacle }
+// Two pads are given by their positions among the parts, with the earlier trace's first.
+pub type Clash = route(trace: Size, segment: Int, obstacle: Obstacle) | pads(Size, Size)
 
 pub fn Clash.sentence(self, board: Board) -> Text {
-  name = board.traces[@trace].name
-  match @obstacle {
-    :part(index) => "{name} is too close to {board.parts[index].name}."
-    :trace(index) => {
-      (first, second) = (min(index, @trace), max(index, @trace))
+  match self {
+    :route(trace, _, :part(part)) =>
+      "{board.traces[trace].name} is too close to {board.parts[part].name}."
+    :route(trace, _, :trace(other)) => {
+      (first, second) = (min(trace, other), max(trace, other))
       "{board.traces[first].name} is too close to {board.traces[second].name}."
     }
-    :itself => "{name} doubles back too close to itself."
+    :route(trace, _, :itself) => "{board.traces[trace].name} doubles back too close to itself."
+    :pads(first, second) => "{board.parts[first].name} is too close to {board.parts[second].name}."
   }
 }
 
@@ -29,16 +31,48 @@ pub fn find(board: Board, limits: Limits) -> List<Clash> {
   claim if result.is_empty() { do_routes_leave_their_pads(board, limits) }
   claim if result.is_empty() { are_pads_apart(board, limits) }
 
-  var clashes = List<Clash>()
+  var clashes = between_pads(board, limits)
   for index, trace in board.traces {
     for segment in 0..trace.segment_count() {
       for obstacle in obstacles_near(board, limits, index, segment) {
-        clashes.push(Clash { trace: index, segment, obstacle })
+        clashes.push(:route(trace: index, segment, obstacle))
       }
     }
   }
 
   clashes
+}
+
+fn between_pads(board: Board, limits: Limits) -> List<Clash> {
+  claim if result.is_empty() { are_pads_apart(board, limits) }
+
+  var clashes = List<Clash>()
+  for i, first in board.parts {
+    invariant if clashes.is_empty() {
+      every a in board.parts[..i] {
+        every b in board.parts { are_pads_clear(a, b, limits) }
+      }
+    }
+
+    if first.trace is none { continue }
+    spec before = clashes.size
+    for j, second in board.parts {
+      invariant clashes.size >= before
+      invariant if clashes.is_empty() {
+        every b in board.parts[..j] { are_pads_clear(first, b, limits) }
+      }
+
+      if not are_pads_clear(first, second, limits) { clashes.push(:pads(i, j)) }
+    }
+  }
+
+  clashes
+}
+
+// Each pair is only checked one way round, with the earlier trace's pad first.
+fn are_pads_clear(first: Part, second: Part, limits: Limits) -> Bool {
+  (some(earlier), some(later)) = (first.trace, second.trace) else return true
+  earlier >= later or are_boxes_clear(first.shape, second.shape, limits.clearance_nm())
 }
 
 pub spec fn are_routes_clear(board: Board, limits: Limits) -> Bool {

@@ -4,7 +4,10 @@ import ./shape { Shape }
 import ./sketches { board_of }
 
 fn obstacles(board: Board, limits: Limits = Limits {}) -> List<Obstacle> {
-  find(board, limits).map(clash => clash.obstacle)
+  find(board, limits).map(clash => {
+    :route(_, _, obstacle) = clash else panic("these boards have only one trace with pads")
+    obstacle
+  })
 }
 
 test "traces may run at exactly the clearance, and clash once it's raised" {
@@ -16,7 +19,7 @@ test "traces may run at exactly the clearance, and clash once it's raised" {
 test "a clash names the segment that runs into a part" {
   var board = board_of([[(5.0, 5.0), (10.0, 5.0), (20.0, 15.0)]])
   board.add_disc("a via", :via, (15.0, 10.5), 0.3)
-  expect find(board, Limits {}) == [Clash { trace: 0, segment: 1, obstacle: :part(4) }]
+  expect find(board, Limits {}) == [:route(trace: 0, segment: 1, obstacle: :part(4))]
 }
 
 test "a trace may touch its own pad, but not another's" {
@@ -44,7 +47,7 @@ test "square corners and small jogs are fine, but a spike or a loop is a clash" 
   expect obstacles(board_of([[(5.0, 5.0), (9.0, 5.0), (9.0, 5.0), (12.0, 5.0)]])) == []
   expect obstacles(board_of([[(5.0, 5.0), (15.0, 5.0), (5.0, 7.0)]])) == [:itself, :itself]
   looped = board_of([[(5.0, 5.0), (15.0, 5.0), (15.0, 9.0), (10.0, 9.0), (10.0, 2.0)]])
-  expect find(looped, Limits {}).map(clash => clash.segment) == [0, 3]
+  expect find(looped, Limits {}) == [:route(0, 0, :itself), :route(0, 3, :itself)]
 }
 
 // Places on a route, each with how far along the route it is.

@@ -118,7 +118,7 @@ fn with_pads(pads: [Pad], clearance: Int) -> Review {
   for pad in pads {
     size = (0.06 * F64(pad.width), 0.06 * F64(pad.height))
     middle = (20.0 + 0.06 * F64(pad.left) + size.0 / 2.0, 20.0 + 0.06 * F64(pad.top) + size.1 / 2.0)
-    board.add_block("a pad", :pad, middle, size, trace: pad.trace)
+    board.add_block("T{pad.trace}'s pad", :pad, middle, size, trace: pad.trace)
   }
 
   Review(Layout(board, Limits { clearance: Thousandths.units(60 * clearance) }))

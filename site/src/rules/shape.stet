@@ -127,6 +127,17 @@ pub fn is_clear(a: Shape, b: Shape, gap: Distance) -> Bool {
   true
 }
 
+// For two rectangles this is exact, even from corner to corner.
+pub fn are_boxes_clear(a: Shape, b: Shape, gap: Distance) -> Bool {
+  claim if result { are_apart(a, b, gap) and are_apart(b, a, gap) }
+
+  across = max(max(b.low.x - a.high.x, a.low.x - b.high.x) - a.radius - b.radius, 0)
+  down = max(max(b.low.y - a.high.y, a.low.y - b.high.y) - a.radius - b.radius, 0)
+  if across * across + down * down < gap * gap { return false }
+  proof apart_as_their_boxes(a, b, across, down, gap)
+  true
+}
+
 // Whether the box round a line is `gap` clear of the shape's own. That's so for most of a large
 // board's segments, and this saves making a Shape for each.
 pub fn Shape.is_far_from(self, from: Point, to: Point, radius: Distance, gap: Distance) -> Bool {

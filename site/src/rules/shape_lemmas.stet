@@ -31,6 +31,49 @@ proof fn apart_along_an_axis(a: Shape, b: Shape, gap: Distance) {
   }
 }
 
+proof fn apart_as_their_boxes(a: Shape, b: Shape, across: Int, down: Int, gap: Distance) {
+  require across == max(max(b.low.x - a.high.x, a.low.x - b.high.x) - a.radius - b.radius, 0)
+  require down == max(max(b.low.y - a.high.y, a.low.y - b.high.y) - a.radius - b.radius, 0)
+  require across * across + down * down >= gap * gap
+  claim are_apart(a, b, gap) and are_apart(b, a, gap)
+
+  prove every p: Point {
+    every q: Point {
+      if a.covers(p) and b.covers(q) {
+        distance_squared(p, q) >= gap * gap and distance_squared(q, p) >= gap * gap
+      }
+    }
+  } by {
+    covers_only_its_box(a, p)
+    covers_only_its_box(b, q)
+    has_the_larger_square(q.x - p.x, across)
+    has_the_larger_square(q.y - p.y, down)
+  }
+}
+
+proof fn covers_only_its_box(shape: Shape, p: Point) {
+  require shape.covers(p)
+  claim shape.low.x - shape.radius <= p.x <= shape.high.x + shape.radius
+  claim shape.low.y - shape.radius <= p.y <= shape.high.y + shape.radius
+
+  reaches_a_corner(shape, p, Heading { x: unit, y: 0 })
+  reaches_a_corner(shape, p, Heading { x: -unit, y: 0 })
+  reaches_a_corner(shape, p, Heading { x: 0, y: unit })
+  reaches_a_corner(shape, p, Heading { x: 0, y: -unit })
+}
+
+proof fn reaches_a_corner(shape: Shape, p: Point, heading: Heading) {
+  require shape.covers(p), heading.is_direction()
+  claim any corner in shape.corners {
+    heading.reach(p) <= heading.reach(corner) + shape.radius * unit
+  }
+}
+
+proof fn has_the_larger_square(step: Int, least: Int) {
+  require least >= 0, least == 0 or step >= least or -step >= least
+  claim step * step >= least * least
+}
+
 proof fn separated_points_are_apart(
   heading: Heading,
   a: Shape,
