@@ -1,6 +1,6 @@
 import test_tabs { BrowserTab, css, open_tab, wait }
 import ./rules/exercises { Exercise }
-import ./rules/files { crowded }
+import ./rules/files { bus, crowded }
 import ./steps { open_board, pull, route, row, verdict }
 
 with test_tabs
@@ -234,4 +234,35 @@ test "a worker's meanders are never shown on other routes, limits or boards" {
   tab.click("First steps")
   wait(1.2s)
   expect tab.count(css(".trace")) == 3 and verdict(tab) == "The signals arrive together"
+}
+
+test "a close-packed bus is left to the worker, which gives the same answers" {
+  set_time_limit(300s)
+  (file, missing) = each(
+    (bus(0.45, 0.15, 1.6), "6.13 mm short"),
+    (bus(0.4, 0.1, 5.0, zigzags: 62), "6.08 mm short"),
+  )
+  tab = open_tab("/")
+  tab.set_frame_rate(5)
+  steps.choose_file(tab, file)
+  wait(50ms)
+  expect verdict(tab) == waiting
+  wait(1s)
+  expect row(tab, 1)[4] == "164.00 mm"
+  expect List.filled_by(15, i => row(tab, i + 2)[6])
+    == ["Matched"] + List<Text>.filled(13, missing) + ["Matched"]
+}
+
+test "a close-packed bus is left to it after an arrow, a step of a drag, a new limit and a reload" {
+  set_time_limit(300s)
+  tab = steps.open_own(bus(0.45, 0.15, 1.6))
+  tab.press_in("D0 bend 1, at 3, 2", "down")
+  expect verdict(tab) == waiting
+  pull(tab, (3.0, 2.1), (5.0, 3.0))
+  expect verdict(tab) == waiting and route(tab, 1) == "M3 27 L5 3 L117 2 L117 27"
+  tab.pointer_up()
+  steps.enter(tab, "Tolerance", "3")
+  expect verdict(tab) == waiting
+  tab.reload()
+  expect verdict(tab) == waiting
 }
