@@ -1,5 +1,6 @@
 // The search for room is floating-point code, and only tested. So each of its answers goes through
 // here, and that's what keeps these rules.
+import ./effort { Effort }
 import ./fold { Fold, Side }
 import ./layout { Layout }
 import ./point { mm }
@@ -56,33 +57,34 @@ spec fn has_plain_room(layout: Layout, trace: Size, segment: Size) -> Bool {
     }
 }
 
-pub fn finish(take layout: Layout) -> Layout {
+pub fn finish(take layout: Layout, edit effort: Effort) -> Layout {
   claim identical(result.board, layout.board) and result.limits == layout.limits
   claim is_within_longest(result) and leaves_no_plain_room(result)
 
-  while overlooked_ripple(layout) is some(ripple) { _ = layout.add(ripple) }
+  while overlooked_ripple(layout, edit effort) is some(ripple) { _ = layout.add(ripple) }
   layout
 }
 
 // It's none only if the layout keeps both rules.
-fn overlooked_ripple(layout: Layout) -> Fold? {
+fn overlooked_ripple(layout: Layout, edit effort: Effort) -> Fold? {
   claim if result is none { is_within_longest(layout) and leaves_no_plain_room(layout) }
   claim if result is some(ripple) { layout.would_take(ripple) }
 
   target = layout.board.longest_route()
   for trace, route in layout.routes {
+    effort.look_over(layout)
     missing = target - layout.path(trace).length()
     if missing < -most_overshoot { panic("a trace has overshot the longest") }
     if missing <= worth_a_ripple { continue }
     for segment in 0..route.segment_count() {
-      if ripple_for(layout, trace, segment) is some(ripple) { return ripple }
+      if ripple_for(layout, trace, segment, edit effort) is some(ripple) { return ripple }
     }
   }
 
   none
 }
 
-fn ripple_for(layout: Layout, trace: Size, segment: Size) -> Fold? {
+fn ripple_for(layout: Layout, trace: Size, segment: Size, edit effort: Effort) -> Fold? {
   claim if result is some(ripple) {
     layout.would_take(ripple)
   } else {
@@ -95,6 +97,7 @@ fn ripple_for(layout: Layout, trace: Size, segment: Size) -> Fold? {
 
   for side in [Side.left, :right] {
     ripple = try middle_ripple(layout, trace, segment, side)
+    effort.check_fold(layout, ripple)
     if layout.would_take(ripple) { return ripple }
   }
 

@@ -5,8 +5,13 @@ import ./sketches { board_of }
 // It's 40 mm long.
 const pace_setter: List<(F64, F64)> = [(5.0, 28.0), (45.0, 28.0)]
 
+fn finished(layout: Layout) -> Layout {
+  var effort = Effort()
+  finish(layout, edit effort)
+}
+
 fn finished_without_a_search(route: List<(F64, F64)>) -> List<Fold> {
-  finish(Layout(board_of([route, pace_setter]), Limits {})).folds
+  finished(Layout(board_of([route, pace_setter]), Limits {})).folds
 }
 
 test "if the search found nothing, each stretch that's long enough gets a ripple in its middle" {
@@ -27,13 +32,13 @@ test "a trace gets one only if it's over 0.15 mm short" {
 }
 
 test "a ripple never takes a trace past the longest" (limits: Limits) {
-  layout = finish(Layout(board_of([[(5.0, 5.0), (44.849999, 5.0)], pace_setter]), limits))
+  layout = finished(Layout(board_of([[(5.0, 5.0), (44.849999, 5.0)], pace_setter]), limits))
   expect layout.folds.size == 1 and layout.path(0).length() < mm(40.0)
 }
 
 test "a tidied layout is refused if a trace has lost length" {
   bare = Layout(board_of([[(5.0, 5.0), (35.0, 5.0)], pace_setter]), Limits {})
-  rippled = finish(bare)
+  rippled = finished(bare)
   expect choose(tidied: bare, untidied: rippled) == rippled
   expect choose(tidied: rippled, untidied: bare) == rippled
 }

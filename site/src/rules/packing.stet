@@ -1,4 +1,5 @@
 // Finds the places along a segment where its folds would add the most, wherever its gaps lie.
+import ./effort { Effort }
 import ./fold { Fold, Slot }
 import ./layout { Layout }
 import ./limits { Limits }
@@ -20,7 +21,7 @@ data Ruler { step: F64, each_way: Size }
 data Probe { outline: Outline, fallback: Int }
 
 // The rooms on a segment that can add the most between them, without overlapping.
-pub fn pack(layout: Layout, trace: Size, segment: Size) -> List<Room> {
+pub fn pack(layout: Layout, trace: Size, segment: Size, edit effort: Effort) -> List<Room> {
   middle = rooms.middle_slot(layout, trace, segment)
   leeway = rooms.usable_length(layout, trace, segment) / 2.0 - 2.0 * middle.radius
   if leeway < 0.0 { return [] }
@@ -30,15 +31,17 @@ pub fn pack(layout: Layout, trace: Size, segment: Size) -> List<Room> {
   step = 4.0 * middle.radius / F64(steps_per_slot)
   ruler = Ruler { step, each_way: (leeway / step).floor().to_int_clamped(low: 0) }
 
+  effort.look_over(layout)
   obstacles = rooms.obstacles_near(layout, trace, segment)
-  chosen = best_places(capacities(ruler, middle, obstacles, layout.limits), steps_per_slot)
-  rooms.survey_at(middle, chosen.map(i => F64(i - ruler.each_way) * step), obstacles, layout.limits)
+  chosen = best_places(capacities(ruler, middle, obstacles, layout.limits, edit effort), steps_per_slot)
+  rooms.survey_at(middle, chosen.map(i => F64(i - ruler.each_way) * step), obstacles, layout.limits, edit effort)
 }
 
 // How much a fold could add at each place, on the better side. Measuring every place would be too
 // slow for a drag, so this slides folds of each height past each obstacle.
-fn capacities(ruler: Ruler, middle: Slot, obstacles: [Shape], limits: Limits) -> List<Int> {
+fn capacities(ruler: Ruler, middle: Slot, obstacles: [Shape], limits: Limits, edit effort: Effort) -> List<Int> {
   (feet, bodies) = probes(middle, limits)
+  effort.spend(:place, ruler.size())
   most = point.rounded(fold.added_length(middle.radius, F64(limits.fold_height_nm())))
   right = middle.forward.turned_right()
   sides = [-right, right].map(out => {
@@ -47,8 +50,8 @@ fn capacities(ruler: Ruler, middle: Slot, obstacles: [Shape], limits: Limits) ->
 
     // The order makes no difference to the answer, but near obstacles save work on those behind.
     for fixed in outlines.sorted_by(outline => outline.nearness()) {
-      slide_past(edit side, ruler, feet, fixed, limits)
-      slide_past(edit side, ruler, bodies, fixed, limits)
+      slide_past(edit side, ruler, feet, fixed, limits, edit effort)
+      slide_past(edit side, ruler, bodies, fixed, limits, edit effort)
     }
 
     side
@@ -82,7 +85,7 @@ fn slide_past(
   ruler: Ruler,
   probes: [Probe],
   obstacle: Outline,
-  limits: Limits,
+  limits: Limits, edit effort: Effort
 ) {
   // Most obstacles are on the other side, or behind one that leaves less room.
   (first, last) = ruler.blocked(probes[probes.size - 1], obstacle, limits) else return
@@ -91,6 +94,7 @@ fn slide_past(
   // A higher probe is stopped wherever a lower one is, so only the rest of its places are new.
   telling = probes[..probes.partition_point(probe => probe.fallback < most)]
   lowest = telling.partition_point(probe => ruler.blocked(probe, obstacle, limits) is none)
+  effort.spend(:slide, telling.size - lowest)
   var done: (Size, Size)? = none
   for probe in telling[lowest..] {
     (start, end) = ruler.blocked(probe, obstacle, limits) else continue

@@ -1,4 +1,5 @@
 // Surveys the free space beside a trace: where a fold could go, and how high it could be there.
+import ./effort { Effort }
 import ./fold { Fold, Side, Slot }
 import ./layout { Layout }
 import ./limits { Limits }
@@ -26,33 +27,41 @@ pub fn Room.follows(self, other: Room) -> Bool {
 }
 
 // Evenly spaced rooms along a trace, in order.
-pub fn survey(layout: Layout, trace: Size) -> List<Room> {
+pub fn survey(layout: Layout, trace: Size, edit effort: Effort) -> List<Room> {
   var rooms = List<Room>()
   for segment in 0..layout.routes[trace].segment_count() {
-    rooms.append(survey_segment(layout, trace, segment))
+    rooms.append(survey_segment(layout, trace, segment, edit effort))
   }
 
   rooms
 }
 
 // As many slots as fit end to end, in the middle of the segment.
-fn survey_segment(layout: Layout, trace: Size, segment: Size) -> List<Room> {
+fn survey_segment(layout: Layout, trace: Size, segment: Size, edit effort: Effort) -> List<Room> {
   middle = middle_slot(layout, trace, segment)
   count = place_count(layout, trace, segment)
   if count == 0 { return [] }
   offsets = List.filled_by(count, i => F64(2 * i + 1 - count) * 2.0 * middle.radius)
-  survey_at(middle, offsets, obstacles_near(layout, trace, segment), layout.limits)
+  effort.look_over(layout)
+  survey_at(middle, offsets, obstacles_near(layout, trace, segment), layout.limits, edit effort)
 }
 
 // The rooms at these offsets from a segment's middle. Each is on the side that has more height.
-pub fn survey_at(middle: Slot, offsets: [F64], obstacles: [Shape], limits: Limits) -> List<Room> {
+pub fn survey_at(
+  middle: Slot,
+  offsets: [F64],
+  obstacles: [Shape],
+  limits: Limits,
+  edit effort: Effort,
+) -> List<Room> {
   slots = offsets.map(offset => Slot { ..middle, middle: middle.middle + middle.forward * offset })
+  effort.spend(:obstacle, obstacles.size)
   spans = obstacles.map(obstacle => span_near(obstacle, middle, limits))
   var lefts = List<F64>(), rights = List<F64>()
   for i, slot in slots {
     near = those_near(offsets[i], obstacles, spans)
-    lefts.push(height_at(slot, :left, near, limits))
-    rights.push(height_at(slot, :right, near, limits))
+    lefts.push(height_at(slot, :left, near, limits, edit effort))
+    rights.push(height_at(slot, :right, near, limits, edit effort))
   }
 
   // A tie goes to the side that's roomier overall, which keeps a meander on one side.
@@ -141,10 +150,17 @@ pub fn obstacles_near(layout: Layout, trace: Size, segment: Size) -> List<Shape>
 }
 
 // The height of the highest fold that fits, or zero.
-fn height_at(slot: Slot, side: Side, obstacles: [read Shape], limits: Limits) -> F64 {
+fn height_at(
+  slot: Slot,
+  side: Side,
+  obstacles: [read Shape],
+  limits: Limits,
+  edit effort: Effort,
+) -> F64 {
   var low = least_height, high = F64(limits.fold_height_nm())
   (lowest, highest) = (Fold(slot, side, low), Fold(slot, side, high))
   var in_the_way = List<read Shape>()
+  effort.try_height(slot, obstacles.size)
   for obstacle in obstacles {
     if misses(highest, obstacle, limits) { continue }
     if not misses(lowest, obstacle, limits) { return 0.0 }
@@ -153,6 +169,7 @@ fn height_at(slot: Slot, side: Side, obstacles: [read Shape], limits: Limits) ->
 
   if in_the_way.is_empty() { return high }
   while high - low > precision {
+    effort.try_height(slot, in_the_way.size)
     middle = (low + high) / 2.0
     if fits(Fold(slot, side, middle), in_the_way, limits) { low = middle } else { high = middle }
   }
@@ -170,12 +187,14 @@ fn misses(fold: Fold, obstacle: Shape, limits: Limits) -> Bool {
 }
 
 // Measures rooms on one segment again, since newer folds may have reached into them.
-pub fn resurvey(layout: Layout, rooms: [Room]) -> List<Room> {
+pub fn resurvey(layout: Layout, rooms: [Room], edit effort: Effort) -> List<Room> {
   first = rooms.first() else return []
   obstacles = obstacles_near(layout, first.slot.trace, first.slot.segment)
+  effort.look_over(layout)
+  effort.spend(:obstacle, obstacles.size)
   spans = obstacles.map(obstacle => span_near(obstacle, first.slot, layout.limits))
   rooms.map(room => {
     near = those_near(room.offset - first.offset, obstacles, spans)
-    Room { ..room, height: height_at(room.slot, room.side, near, layout.limits) }
+    Room { ..room, height: height_at(room.slot, room.side, near, layout.limits, edit effort) }
   })
 }

@@ -149,9 +149,10 @@ test "on any board, leaving out a place's distant obstacles changes no height" (
 ) {
   set_time_limit(300s)
   layout = Layout(tangle([routes.0, routes.1], vias), limits)
-  for room in survey(layout, 0) {
+  var effort = Effort()
+  for room in survey(layout, 0, edit effort) {
     all = obstacles_near(layout, 0, room.slot.segment)
     every_one = those_near(0.0, all, all.map(_ => Span { from: 0.0, to: 0.0 }))
-    expect room.height == height_at(room.slot, room.side, every_one, limits)
+    expect room.height == height_at(room.slot, room.side, every_one, limits, edit effort)
   }
 }

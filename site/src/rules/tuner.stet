@@ -1,6 +1,7 @@
 // Decides where the meanders go. It only proposes folds: the Layout checks each one.
 import ./backstop
 import ./board { Board, Trace }
+import ./effort { Effort }
 import ./fold { Fold }
 import ./layout { Layout }
 import ./limits { Limits }
@@ -16,7 +17,15 @@ pub fn tune(board: Board, limits: Limits) -> Layout {
   claim identical(result.board, board) and result.limits == limits
   claim backstop.is_within_longest(result) and backstop.leaves_no_plain_room(result)
 
-  tidy(backstop.finish(search(board, limits)))
+  var effort = Effort()
+  tune_with(board, limits, edit effort)
+}
+
+fn tune_with(board: Board, limits: Limits, edit effort: Effort) -> Layout {
+  claim identical(result.board, board) and result.limits == limits
+  claim backstop.is_within_longest(result) and backstop.leaves_no_plain_room(result)
+
+  tidy(backstop.finish(search(board, limits, edit effort), edit effort), edit effort)
 }
 
 // Whether `tune` could take more than a second or so. Each place for a fold is compared with
@@ -41,16 +50,22 @@ pub fn may_be_slow(board: Board, limits: Limits) -> Bool {
   false
 }
 
-fn search(board: Board, limits: Limits) -> Layout {
+fn search(board: Board, limits: Limits, edit effort: Effort) -> Layout {
   claim identical(result.board, board) and result.limits == limits
 
   indexes = List.filled_by(board.traces.size, index => Size(index))
-  first_try = tune_in_order(board, limits, indexes.sorted_by(index => board.traces[index].length()))
+  first_try = tune_in_order(
+    board,
+    limits,
+    indexes.sorted_by(index => board.traces[index].length()),
+    edit effort,
+  )
   missing = missing_lengths(first_try)
   if missing.all(length => F64(length) <= negligible) { return first_try }
 
   // A neighbor may have taken the only room that a trace had, so those that fell short go first.
-  second_try = tune_in_order(board, limits, indexes.sorted_by(index => -missing[index]))
+  second_try =
+    tune_in_order(board, limits, indexes.sorted_by(index => -missing[index]), edit effort)
   if badness(missing_lengths(second_try)) < badness(missing) { second_try } else { first_try }
 }
 
@@ -68,44 +83,50 @@ fn still_missing(layout: Layout, trace: Size) -> F64 {
 // The worst trace counts most. Lengths are in microns here, so that rounding doesn't decide.
 fn badness(missing: [Int]) -> (Int, Int) { ((missing.max() else 0) / 1000, missing.sum() / 1000) }
 
-fn tune_in_order(board: Board, limits: Limits, order: [Size]) -> Layout {
+fn tune_in_order(board: Board, limits: Limits, order: [Size], edit effort: Effort) -> Layout {
   claim identical(result.board, board) and result.limits == limits
 
   var layout = Layout(board, limits)
   target = board.longest_route()
   for index in order {
-    catch_up(edit layout, index, F64(target - board.traces[index].length()))
+    catch_up(edit layout, index, F64(target - board.traces[index].length()), edit effort)
   }
 
   layout
 }
 
 // Evenly spaced folds stay still during a drag, so they're tried first.
-fn catch_up(edit layout: Layout, trace: Size, missing: F64) {
+fn catch_up(edit layout: Layout, trace: Size, missing: F64, edit effort: Effort) {
   claim identical(layout.board, old layout.board) and layout.limits == old layout.limits
 
   if missing <= negligible { return }
-  if with_even_meanders(layout, trace, missing) is some(even) {
+  if with_even_meanders(layout, trace, missing, edit effort) is some(even) {
     layout = even
   } else {
-    add_packed_folds(edit layout, trace, missing)
+    add_packed_folds(edit layout, trace, missing, edit effort)
   }
 }
 
 // Adds one meander after another, each in the best run of rooms that's left. It's none if the trace
 // would still be short.
-fn with_even_meanders(before: Layout, trace: Size, missing: F64) -> Layout? {
+fn with_even_meanders(before: Layout, trace: Size, missing: F64, edit effort: Effort) -> Layout? {
   claim if result is some(after) {
     identical(after.board, before.board) and after.limits == before.limits
   }
 
-  var free = rooms.survey(before, trace)
+  var free = rooms.survey(before, trace, edit effort)
   if missing - free.sum(room => room.capacity()) > negligible { return none }
   var layout = copy before, needed = missing
   while needed > negligible {
     if free.is_empty() { return none }
     (start, end) = best_run(free, needed)
-    needed = add_meander(edit layout, trace, rooms.resurvey(layout, free[start..end]), needed)
+    needed = add_meander(
+      edit layout,
+      trace,
+      rooms.resurvey(layout, free[start..end], edit effort),
+      needed,
+      edit effort,
+    )
     free.remove_range(start, end)
   }
 
@@ -114,15 +135,15 @@ fn with_even_meanders(before: Layout, trace: Size, missing: F64) -> Layout? {
 
 // Fills one segment after another, from the longest. If a segment has more room than is needed,
 // its lowest rooms are left empty.
-fn add_packed_folds(edit layout: Layout, trace: Size, missing: F64) {
+fn add_packed_folds(edit layout: Layout, trace: Size, missing: F64, edit effort: Effort) {
   claim identical(layout.board, old layout.board) and layout.limits == old layout.limits
 
   var needed = missing
   for segment in longest_first(layout.routes[trace]) {
     if needed <= negligible { return }
-    chosen = highest_rooms(packing.pack(layout, trace, segment), needed)
+    chosen = highest_rooms(packing.pack(layout, trace, segment, edit effort), needed)
     if chosen.is_empty() { continue }
-    needed = add_meander(edit layout, trace, chosen, needed)
+    needed = add_meander(edit layout, trace, chosen, needed, edit effort)
   }
 }
 
@@ -145,13 +166,24 @@ fn highest_rooms(free: [Room], needed: F64) -> List<Room> {
 
 // Returns what's still missing. On a large board a meander can have hundreds of folds, and their
 // rounding could take it past the longest route, so then it's made again a little lower.
-fn add_meander(edit layout: Layout, trace: Size, run: [Room], needed: F64) -> F64 {
+fn add_meander(
+  edit layout: Layout,
+  trace: Size,
+  run: [Room],
+  needed: F64,
+  edit effort: Effort,
+) -> F64 {
   claim identical(layout.board, old layout.board) and layout.limits == old layout.limits
 
   var aim = needed
   loop {
     earlier = layout.folds.size
-    for proposed in meander(run, aim) { _ = layout.add(proposed) }
+    for proposed in meander(run, aim) {
+      effort.check_fold(layout, proposed)
+      _ = layout.add(proposed)
+    }
+
+    effort.look_over(layout)
     missing = still_missing(layout, trace)
     if missing >= -F64(backstop.most_overshoot) { return missing }
     layout.keep_first(earlier)
@@ -201,27 +233,27 @@ fn meander(run: [Room], needed: F64) -> List<Fold> {
 
 // Swaps runs of ripples for a few tall folds. This comes after the search, so that it can't take
 // room that another trace has found.
-fn tidy(take found: Layout) -> Layout {
+fn tidy(take found: Layout, edit effort: Effort) -> Layout {
   proved require backstop.is_within_longest(found) and backstop.leaves_no_plain_room(found)
   claim identical(result.board, found.board) and result.limits == found.limits
   claim backstop.is_within_longest(result) and backstop.leaves_no_plain_room(result)
   claim backstop.loses_nothing(result, found)
 
   // This ends, since each round halves one trace's folds, and only a short trace can gain any.
-  var tidied = with_one_trace_tidied(found) else return found
-  while with_one_trace_tidied(tidied) is some(tidier) { tidied = tidier }
-  backstop.choose(backstop.finish(tidied), found)
+  var tidied = with_one_trace_tidied(found, edit effort) else return found
+  while with_one_trace_tidied(tidied, edit effort) is some(tidier) { tidied = tidier }
+  backstop.choose(backstop.finish(tidied, edit effort), found)
 }
 
 // It's none if no trace's folds can be halved.
-fn with_one_trace_tidied(before: Layout) -> Layout? {
+fn with_one_trace_tidied(before: Layout, edit effort: Effort) -> Layout? {
   claim if result is some(after) {
     identical(after.board, before.board) and after.limits == before.limits
   }
 
   for trace in 0..before.routes.size {
-    var layout = with_half_the_folds(before, trace) else continue
-    retry_short_traces(edit layout)
+    var layout = with_half_the_folds(before, trace, edit effort) else continue
+    retry_short_traces(edit layout, edit effort)
     return layout
   }
 
@@ -229,7 +261,7 @@ fn with_one_trace_tidied(before: Layout) -> Layout? {
 }
 
 // Swaps a trace's folds for tall ones in its gaps, if half as many would catch it up.
-fn with_half_the_folds(before: Layout, trace: Size) -> Layout? {
+fn with_half_the_folds(before: Layout, trace: Size, edit effort: Effort) -> Layout? {
   claim if result is some(after) {
     identical(after.board, before.board) and after.limits == before.limits
   }
@@ -242,18 +274,24 @@ fn with_half_the_folds(before: Layout, trace: Size) -> Layout? {
   if most == 0 or F64(most) * fold.added_length(F64(radius), F64(highest)) < needed { return none }
 
   var layout = before.without_folds_of(trace)
-  chosen = highest_rooms(packed_rooms(layout, trace), needed)
+  chosen = highest_rooms(packed_rooms(layout, trace, edit effort), needed)
   if chosen.size > most { return none }
-  if add_meander(edit layout, trace, chosen, needed) > negligible { none } else { layout }
+  if add_meander(edit layout, trace, chosen, needed, edit effort) > negligible {
+    none
+  } else {
+    layout
+  }
 }
 
 // The rooms that packing would fill along a whole trace. Each is filled as it's found, so that no
 // two are in each other's way at a turn.
-fn packed_rooms(take layout: Layout, trace: Size) -> List<Room> {
+fn packed_rooms(take layout: Layout, trace: Size, edit effort: Effort) -> List<Room> {
   var found = List<Room>()
   for segment in longest_first(layout.routes[trace]) {
-    for room in packing.pack(layout, trace, segment) {
-      if layout.add(Fold(room.slot, room.side, room.height)) { found.push(room) }
+    for room in packing.pack(layout, trace, segment, edit effort) {
+      highest = Fold(room.slot, room.side, room.height)
+      effort.check_fold(layout, highest)
+      if layout.add(highest) { found.push(room) }
     }
   }
 
@@ -261,14 +299,14 @@ fn packed_rooms(take layout: Layout, trace: Size) -> List<Room> {
 }
 
 // The ripples that have just gone may have been in the room that a short trace needs.
-fn retry_short_traces(edit layout: Layout) {
+fn retry_short_traces(edit layout: Layout, edit effort: Effort) {
   claim identical(layout.board, old layout.board) and layout.limits == old layout.limits
 
   for trace in 0..layout.routes.size {
     missing = still_missing(layout, trace)
     if missing <= negligible { continue }
     var retried = layout.without_folds_of(trace)
-    catch_up(edit retried, trace, still_missing(retried, trace))
+    catch_up(edit retried, trace, still_missing(retried, trace), edit effort)
     if still_missing(retried, trace) < missing - negligible { layout = retried }
   }
 }

@@ -72,7 +72,8 @@ test "a trace leaves its neighbor the only room that the neighbor has" {
   board.add_block("under T1", :chip, (26.0, 13.7), (34.0, 2.0))
   board.add_block("over T1", :chip, (32.0, 11.1), (26.0, 1.2))
   board.add_block("under T0", :chip, (5.0, 11.5), (8.0, 1.0))
-  expect missing_mm(tune_in_order(board, Limits {}, [0, 1, 2]))[1] > 0.0
+  var effort = Effort()
+  expect missing_mm(tune_in_order(board, Limits {}, [0, 1, 2], edit effort))[1] > 0.0
   expect missing_mm(tune(board, Limits {})) == [0.0, 0.0, 0.0]
 }
 
@@ -241,8 +242,9 @@ test "thousands of folds still add up to the missing length" {
 }
 
 test "a meander that comes out too long is lowered" {
-  var layout = Layout(corridor(5.0, 5.0), Limits {})
-  missing = add_meander(edit layout, 0, rooms.survey(layout, 0)[..4], 10.004e6)
+  var layout = Layout(corridor(5.0, 5.0), Limits {}), effort = Effort()
+  run = rooms.survey(layout, 0, edit effort)
+  missing = add_meander(edit layout, 0, run[..4], 10.004e6, edit effort)
   expect missing.abs() <= negligible and missing_mm(layout) == [0.0, 0.0]
   expect layout.folds.size == 4
 }
@@ -278,6 +280,25 @@ test "or if their stretches, however few their places, all lie on top of each ot
 
   expect may_be_slow(board_of(knots), Limits { fold_height: 5 })
   expect not may_be_slow(board_of(knots[..2]), Limits { fold_height: 5 })
+}
+
+// In hundredths of a millimeter.
+type Slack = Int where 0 <= it <= 100
+type Zigzags = Size where it <= 64
+
+test "no search that's done at once is a long one, however close its traces are" (
+  slack: Slack,
+  zigzags: Zigzags,
+  limits: Limits,
+) {
+  set_time_limit(300s)
+  clearance = min(limits.get(:clearance), 0.3)
+  pitch = min(0.1 + clearance + F64(slack) / 100.0, 0.8)
+  file = board_file.read(files.bus(pitch, clearance, limits.get(:fold_height), zigzags: zigzags))
+  if may_be_slow(file.board, file.applied_to(limits)) { return }
+  var work = Effort()
+  _ = tune_with(file.board, file.applied_to(limits), edit work)
+  expect work.spent <= effort.quick
 }
 
 // The backstop's claim would hold of a search that found nothing, so this asks for all of it.
@@ -331,18 +352,19 @@ test "a trace never has twice the folds that the gaps in a wall would need" (
 
 // How many folds packing would match a trace with, among the other traces' finished folds.
 fn packed_count(layout: Layout, trace: Size) -> Size? {
-  var rest = Layout(layout.board, layout.limits)
+  var rest = Layout(layout.board, layout.limits), effort = Effort()
   for fold in layout.folds {
     if fold.slot.trace != trace { _ = rest.add(fold) }
   }
 
-  add_packed_folds(edit rest, trace, still_missing(rest, trace))
+  add_packed_folds(edit rest, trace, still_missing(rest, trace), edit effort)
   if still_missing(rest, trace) > negligible { return none }
   rest.folds_of(trace).size
 }
 
 fn expect_tidy(board: Board, limits: Limits) {
-  (plain, finished) = (search(board, limits), tune(board, limits))
+  var effort = Effort()
+  (plain, finished) = (search(board, limits, edit effort), tune(board, limits))
   for trace in 0..board.traces.size {
     (before, after) = (plain.folds_of(trace).size, finished.folds_of(trace).size)
     if packed_count(finished, trace) is some(fewer) { expect after == 0 or 2 * fewer > after }
@@ -398,8 +420,9 @@ test "the room that ripples leave goes to a neighbor that was short" {
   ])
   for x in [7.0, 18.6, 30.2] { board.add_block("over T0", :chip, (x, 8.5), (10.0, 2.0)) }
   board.add_block("under T1", :chip, (20.0, 12.4), (36.0, 2.0))
-  rippled = tune_in_order(board, Limits {}, [0, 1, 2])
+  var effort = Effort()
+  rippled = tune_in_order(board, Limits {}, [0, 1, 2], edit effort)
   expect rippled.folds_of(0).size > 10 and missing_mm(rippled)[1] > 1.0
-  tidied = tidy(backstop.finish(rippled))
+  tidied = tidy(backstop.finish(rippled, edit effort), edit effort)
   expect tidied.folds_of(0).size == 2 and missing_mm(tidied) == [0.0, 0.0, 0.0]
 }
