@@ -119,6 +119,8 @@ These are from Chromium, on a small virtual machine with no GPU. The first three
 | Tidy routes | 0.4 s | 0.1 to 0.15 s | Follow the drag |
 | Routes in a knot, with 4,400 findings | 0.8 s | 0.5 s | Follow the drag |
 | Routes scribbled across the whole board | 0.3 s | 0.2 s | 11 s later |
+| A close-packed bus of 16 traces, with 3,000 folds | 0.6 s | Under 0.05 s | 3 s later |
+| The same in zigzags of 62 bends, at the finest limits | 0.6 s | 0.1 s | 9 s later |
 | Rows that take 4,000 folds | 0.1 s | Under 0.05 s | 1.5 s later |
 | Rows that take 25,000 folds | 0.1 s | Under 0.05 s | 35 to 50 s later |
 | Rows that take 80,000 folds, at the finest limits | 0.1 s | 0.05 s | 13 minutes later |
@@ -126,6 +128,17 @@ These are from Chromium, on a small virtual machine with no GPU. The first three
 If the search could take more than about a second, it's done in the background, and starts again
 after each change or reload. Until it's done, the page shows the bare routes and says "Finding room
 for the meanders…". Everything but exporting works meanwhile, and the answer is the same.
+
+The page counts a search's work as it goes, and hands it over once that's too much. A board that's
+newly opened or reloaded, or has a new limit, gets a first try of about half a second. If that isn't
+enough, its searches stay in the background until one of them turns out to be quick, and then the
+meanders follow the drag again. These limits are left:
+
+- The work is counted and not timed, so a slower device, such as a phone, is held for longer.
+- The bare routes alone can send a board with thousands of places for folds to the background, even
+  if its search would have been quick.
+- The given boards never use the background. They take under 0.1 s at any limits, but over a second
+  if every trace is scribbled across the board in 30 bends, at the finest limits.
 
 ## The rules
 
@@ -291,7 +304,7 @@ site/src/rules/ has no vars or views. Start at layout.stet, which keeps the rule
 review.stet, which has the verdict and the findings. shape.stet says what clearance means, and
 copper.stet what that comes to for the finished copper. clashes.stet, own_pad.stet and shortcut.stet
 check the drawn routes. rooms.stet, packing.stet and tuner.stet propose the folds, and backstop.stet checks
-their answer. drag.stet lines a bend up. board_file.stet reads and writes a board, and labels.stet
+their answer. effort.stet counts their work. drag.stet lines a bend up. board_file.stet reads and writes a board, and labels.stet
 places names on it. A reader can skip the _lemmas files. In site/src/, bench.stet has the state, and
 the other files are views and input.
 

@@ -4,8 +4,9 @@ import worker
 import extra/undo
 import ./rules/board { Board, Trace }
 import ./rules/board_file { BoardFile }
-import ./rules/design { Choice, Design, Work, from_text }
+import ./rules/design { Choice, Design, Original, Work, from_text }
 import ./rules/drag { Drag, Grip }
+import ./rules/effort
 import ./rules/layout { Layout }
 import ./rules/limits { Limits, Setting }
 import ./rules/point { Point, Vector }
@@ -33,6 +34,11 @@ pub var held: Drag? = none
 // The latest layout that a worker has found.
 var tuned_aside: Layout? = none
 
+// What the page has learned of how long a board's search takes, at these limits.
+data Pace { original: Original, limits: Limits, is_quick: Bool }
+
+var pace: Pace? = none
+
 live design = @saved_design.value
 pub live limits = @saved_limits.value
 pub live choices = @design.choices()
@@ -42,7 +48,8 @@ pub live original = @design.original()
 live kept_board = @design.board()
 pub live board = shown_board()
 pub live extent = @board.extent
-pub live is_slow = @has_meanders and @is_own and tuner.may_be_slow(@board, @limits)
+live quick_layout = layout_at_once()
+pub live is_slow = @quick_layout is none
 pub live is_waiting = @is_slow and not is_tuned_aside()
 pub live layout = shown_layout()
 pub live reviewed = Review(@layout)
@@ -62,10 +69,33 @@ fn is_tuned_aside() -> Bool {
   @tuned_aside is some(tuned) and tuned.board == @board and tuned.limits == @limits
 }
 
+fn layout_at_once() -> Layout? {
+  if not @has_meanders { return Layout(@board, @limits) }
+  if not @is_own { return tuner.tune(@board, @limits) }
+  if is_tuned_aside() { return none }
+
+  // A slow board isn't tried again at each step of a drag, but only once a worker finds it quick.
+  if @pace is some(known) and known.original == @original and known.limits == @limits {
+    return if known.is_quick { tuner.tune_quickly(@board, @limits) } else { none }
+  }
+
+  tuner.tune_quickly(@board, @limits, most: effort.first_try)
+}
+
 fn shown_layout() -> Layout {
-  if @is_waiting or not @has_meanders { return Layout(@board, @limits) }
-  if @is_slow and @tuned_aside is some(tuned) { return tuned }
-  tuner.tune(@board, @limits)
+  if @quick_layout is some(quick) { return quick }
+  if not @is_waiting and @tuned_aside is some(tuned) { return tuned }
+  Layout(@board, @limits)
+}
+
+fn set_pace(is_quick: Bool) {
+  @pace = Pace { original: @original, limits: @limits, is_quick }
+}
+
+task remember_slow_board {
+  restart on @is_waiting, @original, @limits
+
+  if @is_waiting { set_pace(is_quick: false) }
 }
 
 // A file can ask for minutes of searching, and would again after a reload. So that's left to a
@@ -78,8 +108,11 @@ task tune_aside {
   await sleep(150ms)
   (shown, entered) = (@board, @limits)
   loop {
-    @tuned_aside = await worker.run(() => tuner.tune(shown, entered))
-    if @tuned_aside is not none { return }
+    if await worker.run(() => tuner.tune_and_count(shown, entered)) is some((tuned, was_quick)) {
+      @tuned_aside = tuned
+      set_pace(is_quick: was_quick)
+      return
+    }
 
     // The worker's script couldn't be loaded.
     await sleep(2s)

@@ -266,3 +266,25 @@ test "a close-packed bus is left to it after an arrow, a step of a drag, a new l
   tab.reload()
   expect verdict(tab) == waiting
 }
+
+test "once a slow board has been rerouted to be quick, its meanders follow a drag again" {
+  set_time_limit(300s)
+  tab = steps.open_own(bus(0.45, 0.15, 1.6))
+  steps.drag(tab, (3.0, 2.0), (3.0, 26.0))
+  steps.drag(tab, (117.0, 2.0), (117.0, 26.0))
+  wait(1s)
+  pull(tab, (3.0, 26.0), (3.0, 25.0))
+  expect verdict(tab) == "The signals arrive together" and row(tab, 9)[2] == "3.00 mm"
+}
+
+test "a board that's too long for a first try follows a drag, once the worker has found it quick" {
+  set_time_limit(300s)
+  tab = open_tab("/")
+  tab.set_frame_rate(5)
+  steps.choose_file(tab, bus(0.8, 0.3, 1.6))
+  wait(50ms)
+  expect verdict(tab) == waiting
+  wait(1s)
+  pull(tab, (3.0, 2.0), (3.0, 1.0))
+  expect row(tab, 2)[4..] == ["165.00 mm", "0.0 ps", "Matched"]
+}

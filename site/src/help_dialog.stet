@@ -50,6 +50,9 @@ pub view HelpDialog(on.close) {
         "Tab goes to each trace and bend. Arrows move a bend by exactly 0.1 mm, or 1 mm with Shift, and stop at the board's edge. Enter adds a bend, and Delete removes it."
       </li>
       <li>"Adding a bend never kinks a level, upright or 45° segment."</li>
+      <li>
+        "If finding room on your own board could take over a second, it's done in the background. You can go on working, and the meanders appear when it's done."
+      </li>
     </ul>
     <commands.Keys/>
     <h3>"The limits"</h3>

@@ -58,8 +58,11 @@ spec fn has_plain_room(layout: Layout, trace: Size, segment: Size) -> Bool {
 }
 
 pub fn finish(take layout: Layout, edit effort: Effort) -> Layout {
-  claim identical(result.board, layout.board) and result.limits == layout.limits
-  claim is_within_longest(result) and leaves_no_plain_room(result)
+  claim if succeeds {
+    identical(result.board, layout.board) and result.limits == layout.limits
+  }
+
+  claim if succeeds { is_within_longest(result) and leaves_no_plain_room(result) }
 
   while overlooked_ripple(layout, edit effort) is some(ripple) { _ = layout.add(ripple) }
   layout
@@ -67,16 +70,30 @@ pub fn finish(take layout: Layout, edit effort: Effort) -> Layout {
 
 // It's none only if the layout keeps both rules.
 fn overlooked_ripple(layout: Layout, edit effort: Effort) -> Fold? {
-  claim if result is none { is_within_longest(layout) and leaves_no_plain_room(layout) }
-  claim if result is some(ripple) { layout.would_take(ripple) }
+  claim if succeeds and result is none {
+    is_within_longest(layout) and leaves_no_plain_room(layout)
+  }
+
+  claim if succeeds and result is some(ripple) { layout.would_take(ripple) }
 
   target = layout.board.longest_route()
   for trace, route in layout.routes {
+    invariant every seen in 0..trace {
+      layout.path(seen).length() <= target + 3_000
+        and if layout.path(seen).length() < target - 150_000 {
+          every segment in 0..layout.routes[seen].segment_count() {
+            not has_plain_room(layout, seen, segment)
+          }
+        }
+    }
+
     effort.look_over(layout)
     missing = target - layout.path(trace).length()
     if missing < -most_overshoot { panic("a trace has overshot the longest") }
     if missing <= worth_a_ripple { continue }
     for segment in 0..route.segment_count() {
+      invariant every seen in 0..segment { not has_plain_room(layout, trace, seen) }
+
       if ripple_for(layout, trace, segment, edit effort) is some(ripple) { return ripple }
     }
   }
@@ -85,11 +102,8 @@ fn overlooked_ripple(layout: Layout, edit effort: Effort) -> Fold? {
 }
 
 fn ripple_for(layout: Layout, trace: Size, segment: Size, edit effort: Effort) -> Fold? {
-  claim if result is some(ripple) {
-    layout.would_take(ripple)
-  } else {
-    not has_plain_room(layout, trace, segment)
-  }
+  claim if succeeds and result is some(ripple) { layout.would_take(ripple) }
+  claim if succeeds and result is none { not has_plain_room(layout, trace, segment) }
 
   if layout.folds.any(fold => fold.slot.trace == trace and fold.slot.segment == segment) {
     return none

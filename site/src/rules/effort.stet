@@ -16,13 +16,23 @@ pub table Chore | cost: Int {
 }
 
 // A search that costs no more than this is over within about a second.
-pub const quick = 600_000_000
+pub const quick = 500_000_000
 
-pub type Effort { pub readonly spent: Int = 0 }
+// A board that's new to the page gets less. It has to be drawn too, and the browser may not yet
+// have optimized the search.
+pub const first_try = 200_000_000
 
-pub fn Effort.new() -> Effort { Effort {} }
+pub data TooLong {}
 
-pub fn Effort.spend(edit self, chore: Chore, times: Size) { @spent += chore.cost * times }
+pub type Effort { pub readonly spent: Int = 0, most: Int? }
+
+pub fn Effort.new(most: Int? = none) -> Effort { Effort { most } }
+
+// The search ends here if this would take it past its limit.
+pub fn Effort.spend(edit self, chore: Chore, times: Size) {
+  @spent += chore.cost * times
+  if @most is some(most) and @spent > most { fail TooLong {} }
+}
 
 // For trying a fold of one height among obstacles. On a slant, their boxes settle nothing.
 pub fn Effort.try_height(edit self, slot: Slot, obstacles: Size) {

@@ -96,11 +96,16 @@ pub fn crowded(traces: Size = 16, bends: Size = 100, parts: Size = 300) -> Text 
 
 // Sixteen traces that are this far apart. D0 goes 50 mm out of its way, and the others may zigzag.
 pub fn bus(pitch: F64, clearance: F64, highest_fold: F64, zigzags: Size = 0) -> Text {
-  var lines: List<Text> = ["board 120 40", "limit trace-width 0.1", "limit highest-fold {highest_fold}"]
+  var lines: List<Text> = [
+    "board 120 40",
+    "limit trace-width 0.1",
+    "limit highest-fold {highest_fold}",
+  ]
   lines.extend(["limit clearance {clearance}", "limit fold-spacing {clearance}"])
   for i in 0..16 {
     y = (27.0 + pitch * F64(i)).round_to(3)
-    zigzag = List.filled_by(zigzags, k => "{6.0 + 1.75 * F64(k)},{(y + 0.5 * F64(k % 2)).round_to(3)}")
+    zigzag =
+      List.filled_by(zigzags, k => "{6.0 + 1.75 * F64(k)},{(y + 0.5 * F64(k % 2)).round_to(3)}")
     lines.push("trace D{i} 3,{y} {if i == 0 { "3,2 117,2" } else { zigzag.join(" ") }} 117,{y}")
     lines.extend(["pad D{i} 3 {y} 0.2 0.2", "pad D{i} 117 {y} 0.2 0.2"])
   }

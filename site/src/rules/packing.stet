@@ -33,13 +33,26 @@ pub fn pack(layout: Layout, trace: Size, segment: Size, edit effort: Effort) -> 
 
   effort.look_over(layout)
   obstacles = rooms.obstacles_near(layout, trace, segment)
-  chosen = best_places(capacities(ruler, middle, obstacles, layout.limits, edit effort), steps_per_slot)
-  rooms.survey_at(middle, chosen.map(i => F64(i - ruler.each_way) * step), obstacles, layout.limits, edit effort)
+  chosen =
+    best_places(capacities(ruler, middle, obstacles, layout.limits, edit effort), steps_per_slot)
+  rooms.survey_at(
+    middle,
+    chosen.map(i => F64(i - ruler.each_way) * step),
+    obstacles,
+    layout.limits,
+    edit effort,
+  )
 }
 
 // How much a fold could add at each place, on the better side. Measuring every place would be too
 // slow for a drag, so this slides folds of each height past each obstacle.
-fn capacities(ruler: Ruler, middle: Slot, obstacles: [Shape], limits: Limits, edit effort: Effort) -> List<Int> {
+fn capacities(
+  ruler: Ruler,
+  middle: Slot,
+  obstacles: [Shape],
+  limits: Limits,
+  edit effort: Effort,
+) -> List<Int> {
   (feet, bodies) = probes(middle, limits)
   effort.spend(:place, ruler.size())
   most = point.rounded(fold.added_length(middle.radius, F64(limits.fold_height_nm())))
@@ -85,7 +98,8 @@ fn slide_past(
   ruler: Ruler,
   probes: [Probe],
   obstacle: Outline,
-  limits: Limits, edit effort: Effort
+  limits: Limits,
+  edit effort: Effort,
 ) {
   // Most obstacles are on the other side, or behind one that leaves less room.
   (first, last) = ruler.blocked(probes[probes.size - 1], obstacle, limits) else return

@@ -17,21 +17,46 @@ pub fn tune(board: Board, limits: Limits) -> Layout {
   claim identical(result.board, board) and result.limits == limits
   claim backstop.is_within_longest(result) and backstop.leaves_no_plain_room(result)
 
-  var effort = Effort()
-  tune_with(board, limits, edit effort)
+  tune_and_count(board, limits).0
+}
+
+// The same, and whether the search was a quick one.
+pub fn tune_and_count(board: Board, limits: Limits) -> (Layout, Bool) {
+  claim identical(result.0.board, board) and result.0.limits == limits
+  claim backstop.is_within_longest(result.0) and backstop.leaves_no_plain_room(result.0)
+
+  var work = Effort()
+  layout = tune_with(board, limits, edit work) catch _ { panic("this search has no limit") }
+  (layout, work.spent <= effort.quick)
+}
+
+// The same, or none if that could cost more than `most`.
+pub fn tune_quickly(board: Board, limits: Limits, most: Int = effort.quick) -> Layout? {
+  claim if result is some(layout) {
+    identical(layout.board, board)
+      and layout.limits == limits
+      and backstop.is_within_longest(layout)
+      and backstop.leaves_no_plain_room(layout)
+  }
+
+  if may_be_slow(board, limits) { return none }
+  var work = Effort(most: most)
+  tune_with(board, limits, edit work) catch _ { return none }
 }
 
 fn tune_with(board: Board, limits: Limits, edit effort: Effort) -> Layout {
-  claim identical(result.board, board) and result.limits == limits
-  claim backstop.is_within_longest(result) and backstop.leaves_no_plain_room(result)
+  claim if succeeds { identical(result.board, board) and result.limits == limits }
+  claim if succeeds {
+    backstop.is_within_longest(result) and backstop.leaves_no_plain_room(result)
+  }
 
   tidy(backstop.finish(search(board, limits, edit effort), edit effort), edit effort)
 }
 
-// Whether `tune` could take more than a second or so. Each place for a fold is compared with
-// everything else, and each height is slid past what's near its stretch. The weights are from
-// timing those.
-pub fn may_be_slow(board: Board, limits: Limits) -> Bool {
+// A guess from the bare routes, which saves starting on the largest searches. Each place for a fold
+// is compared with everything else, and each height is slid past what's near its stretch. The
+// weights are from timing those.
+fn may_be_slow(board: Board, limits: Limits) -> Bool {
   (bare, target) = (Layout(board, limits), board.longest_route())
   things = board.parts.size + bare.routes.sum(route => route.segment_count())
   heights = point.rounded(F64(limits.fold_height_nm()) / packing.fineness)
@@ -51,7 +76,7 @@ pub fn may_be_slow(board: Board, limits: Limits) -> Bool {
 }
 
 fn search(board: Board, limits: Limits, edit effort: Effort) -> Layout {
-  claim identical(result.board, board) and result.limits == limits
+  claim if succeeds { identical(result.board, board) and result.limits == limits }
 
   indexes = List.filled_by(board.traces.size, index => Size(index))
   first_try = tune_in_order(
@@ -84,7 +109,7 @@ fn still_missing(layout: Layout, trace: Size) -> F64 {
 fn badness(missing: [Int]) -> (Int, Int) { ((missing.max() else 0) / 1000, missing.sum() / 1000) }
 
 fn tune_in_order(board: Board, limits: Limits, order: [Size], edit effort: Effort) -> Layout {
-  claim identical(result.board, board) and result.limits == limits
+  claim if succeeds { identical(result.board, board) and result.limits == limits }
 
   var layout = Layout(board, limits)
   target = board.longest_route()
@@ -110,7 +135,7 @@ fn catch_up(edit layout: Layout, trace: Size, missing: F64, edit effort: Effort)
 // Adds one meander after another, each in the best run of rooms that's left. It's none if the trace
 // would still be short.
 fn with_even_meanders(before: Layout, trace: Size, missing: F64, edit effort: Effort) -> Layout? {
-  claim if result is some(after) {
+  claim if succeeds and result is some(after) {
     identical(after.board, before.board) and after.limits == before.limits
   }
 
@@ -235,9 +260,15 @@ fn meander(run: [Room], needed: F64) -> List<Fold> {
 // room that another trace has found.
 fn tidy(take found: Layout, edit effort: Effort) -> Layout {
   proved require backstop.is_within_longest(found) and backstop.leaves_no_plain_room(found)
-  claim identical(result.board, found.board) and result.limits == found.limits
-  claim backstop.is_within_longest(result) and backstop.leaves_no_plain_room(result)
-  claim backstop.loses_nothing(result, found)
+  claim if succeeds {
+    identical(result.board, found.board) and result.limits == found.limits
+  }
+
+  claim if succeeds {
+    backstop.is_within_longest(result) and backstop.leaves_no_plain_room(result)
+  }
+
+  claim if succeeds { backstop.loses_nothing(result, found) }
 
   // This ends, since each round halves one trace's folds, and only a short trace can gain any.
   var tidied = with_one_trace_tidied(found, edit effort) else return found
@@ -247,7 +278,7 @@ fn tidy(take found: Layout, edit effort: Effort) -> Layout {
 
 // It's none if no trace's folds can be halved.
 fn with_one_trace_tidied(before: Layout, edit effort: Effort) -> Layout? {
-  claim if result is some(after) {
+  claim if succeeds and result is some(after) {
     identical(after.board, before.board) and after.limits == before.limits
   }
 
@@ -262,7 +293,7 @@ fn with_one_trace_tidied(before: Layout, edit effort: Effort) -> Layout? {
 
 // Swaps a trace's folds for tall ones in its gaps, if half as many would catch it up.
 fn with_half_the_folds(before: Layout, trace: Size, edit effort: Effort) -> Layout? {
-  claim if result is some(after) {
+  claim if succeeds and result is some(after) {
     identical(after.board, before.board) and after.limits == before.limits
   }
 

@@ -295,10 +295,33 @@ test "no search that's done at once is a long one, however close its traces are"
   clearance = min(limits.get(:clearance), 0.3)
   pitch = min(0.1 + clearance + F64(slack) / 100.0, 0.8)
   file = board_file.read(files.bus(pitch, clearance, limits.get(:fold_height), zigzags: zigzags))
-  if may_be_slow(file.board, file.applied_to(limits)) { return }
-  var work = Effort()
-  _ = tune_with(file.board, file.applied_to(limits), edit work)
-  expect work.spent <= effort.quick
+  at_once = tune_quickly(file.board, file.applied_to(limits)) else return
+  expect tune_and_count(file.board, file.applied_to(limits)) == (at_once, true)
+}
+
+test "on any board, a search gives up just if it's over its limit, or else has the same answer" (
+  routes: (Bends, Bends, Bends),
+  vias: Vias,
+  limits: Limits,
+  percent: Percent,
+) {
+  set_time_limit(300s)
+  board = tangle([routes.0, routes.1, routes.2], vias)
+  var unlimited = Effort()
+  whole = tune_with(board, limits, edit unlimited)
+  var enough = Effort(most: unlimited.spent)
+  expect tune_with(board, limits, edit enough) == whole
+
+  // It stops within a hundredth of a second.
+  most = (unlimited.spent - 1) * percent / 100
+  var too_little = Effort(most: most)
+  expect tune_with(board, limits, edit too_little) fails effort.TooLong {}
+  expect too_little.spent - most < 10_000_000
+}
+
+test "a bus of 16 traces with a thousand folds is still done at once" {
+  board = board_file.read(files.bus(0.75, 0.3, 1.6)).board
+  expect (tune_quickly(board, Limits {}) else panic("it's quick")).folds.size > 1000
 }
 
 // The backstop's claim would hold of a search that found nothing, so this asks for all of it.
