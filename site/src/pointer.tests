@@ -1,4 +1,4 @@
-import test_tabs { css, wait }
+import test_tabs { BrowserTab, css, open_blank_tab, wait }
 import ./rules/files { fine_pitch }
 import ./steps {
   copper, exports, findings, open_board, open_own, pull, route, row, table_lines, verdict,
@@ -89,18 +89,61 @@ test "Escape abandons a drag, even if the pointer goes on moving" {
   expect route(tab, 2) == straight
 }
 
-test "a second finger doesn't disturb a drag, and a canceled touch undoes it" {
+test "a canceled touch undoes a drag" {
   tab = open_board("First steps")
   board = css(".board")
   tab.finger_down(board, 14.0, 17.0)
   tab.finger_move(board, 14.0, 18.5)
-  tab.finger_down(board, 38.0, 25.0, finger: 2)
-  tab.finger_move(board, 40.0, 28.0, finger: 2)
-  tab.finger_up(finger: 2)
   expect route(tab, 2) == "M8.9 17 L14 18.5 L47.1 17"
-  expect route(tab, 3) == "M8.9 20 L13 20 L18 25 L38 25 L43 20 L47.1 20"
   tab.cancel_touch()
   expect route(tab, 2) == straight
+}
+
+// Memory bus, on a phone.
+fn open_phone() -> BrowserTab {
+  tab = open_blank_tab()
+  tab.add_touch_screen()
+  tab.resize(390, 800)
+  tab.set_frame_rate(10)
+  tab.visit("/")
+  wait(1.2s)
+  tab
+}
+
+fn routes(tab: BrowserTab) -> List<Text> {
+  List.filled_by(tab.count(css(".route")), i => route(tab, i + 1))
+}
+
+fn scale_of(tab: BrowserTab) -> F64 {
+  tab.bounding_box(css(".surface")).width / tab.bounding_box(css(".zoomable-frame")).width
+}
+
+test "two fingers on copper zoom in, even if the first has pulled it, and change no route" {
+  (tab, board) = (open_phone(), css(".board"))
+  before = routes(tab)
+  tab.finger_down(board, 22.0, 15.0)
+  if each(false, true) {
+    tab.finger_move(board, 22.0, 17.0)
+    expect route(tab, 3).contains("L22 17 ")
+  }
+
+  tab.finger_down(board, 34.0, 15.0, finger: 2)
+  expect routes(tab) == before
+  tab.finger_move(board, 16.0, 17.0)
+  tab.finger_move(board, 40.0, 13.0, finger: 2)
+  for finger in [1, 2] { tab.finger_up(finger: finger) }
+  wait(1s)
+  expect scale_of(tab) > 1.8 and routes(tab) == before and tab.is_disabled("Undo")
+}
+
+// A double tap that zooms out can leave a bend under the finger, and the browser then reports a
+// double click on that. A test's taps never do, so this fires one, which lands at the corner.
+test "a double click doesn't remove a bend that wasn't pressed" {
+  tab = steps.open_saved("first_steps", "CMD", [(0.0, 0.0)])
+  tab.finger_down(css(".board"), 48.0, 6.0)
+  tab.finger_up()
+  tab.fire_event(css("#trace-1-bend-0"), "dblclick")
+  expect route(tab, 2) == "M8.9 17 L0 0 L47.1 17"
 }
 
 test "zoomed in, a bend still follows the pointer, and only the bare board pans" {
