@@ -136,6 +136,54 @@ test "two fingers on copper zoom in, even if the first has pulled it, and change
   expect scale_of(tab) > 1.8 and routes(tab) == before and tab.is_disabled("Undo")
 }
 
+// In pixels from the frame's corner. That stays still while the board moves.
+fn slide(tab: BrowserTab, finger: Int, to: (F64, F64)) {
+  tab.finger_move(css(".zoomable-frame"), to.0, to.1, finger: finger)
+}
+
+// Each finger lands on a bend, a segment or bare board. A millimeter starts as 6.6 pixels.
+test "two fingers zoom and pan wherever they land, and nothing is dragged until both have lifted" {
+  set_time_limit(300s)
+  first = each((18.0, 25.0), (14.0, 17.0), (6.0, 25.0))
+  second = each((36.5, 3.5), (40.0, 17.0), (48.0, 6.0))
+  (has_pulled, lifted) = each((false, 1), (true, 2))
+  (tab, board, pixels) = (open_phone(), css(".board"), 370.0 / 56.0)
+  tab.click("First steps")
+  before = routes(tab)
+  var one = (first.0 * pixels, first.1 * pixels), other = (second.0 * pixels, second.1 * pixels)
+  tab.finger_down(board, first.0, first.1)
+  if has_pulled {
+    one.1 -= 15.0
+    slide(tab, 1, one)
+  }
+
+  tab.finger_down(board, second.0, second.1, finger: 2)
+  (across, down) = ((other.0 - one.0) / 8.0, (other.1 - one.1) / 8.0)
+  slide(tab, 1, (one.0 - across, one.1 - down))
+  slide(tab, 2, (other.0 + across, other.1 + down))
+  expect scale_of(tab).is_near(1.25, 0.02)
+
+  zoomed = tab.bounding_box(board)
+  slide(tab, 1, (one.0 - across - 10.0, one.1 - down))
+  slide(tab, 2, (other.0 + across - 10.0, other.1 + down))
+  expect tab.bounding_box(board).x.is_near(zoomed.x - 10.0, 1.0)
+
+  // One lifts, and comes down again on a trace. Then the other lifts.
+  tab.finger_up(finger: lifted)
+  tab.finger_down(board, 28.0, 17.0, finger: lifted)
+  tab.finger_up(finger: 3 - lifted)
+  slide(tab, lifted, (200.0, 60.0))
+  expect routes(tab) == before
+  tab.finger_up(finger: lifted)
+  wait(1s)
+  expect routes(tab) == before and tab.is_disabled("Undo")
+
+  tab.finger_down(board, 28.0, 17.0)
+  tab.finger_move(board, 28.0, 18.5)
+  tab.finger_up()
+  expect route(tab, 2) == "M8.9 17 L28 18.5 L47.1 17"
+}
+
 // A double tap that zooms out can leave a bend under the finger, and the browser then reports a
 // double click on that. A test's taps never do, so this fires one, which lands at the corner.
 test "a double click doesn't remove a bend that wasn't pressed" {
