@@ -17,6 +17,9 @@ experimental, and this one has only been tried in Chromium.
 - **Zoom in** to work closely. When Tab reaches a bend, or one is added or nudged, the view pans
   just far enough to show its whole handle. The pointer never pans it by pressing or dragging a
   bend.
+- **Two fingers** on the board zoom and pan, wherever each lands. The second abandons the first
+  one's drag, which leaves the route as it was and nothing to undo. Nothing is dragged until both
+  have lifted.
 - **Enter the limits:** the clearance, the spacing and height of folds, the trace width, the timing
   tolerance and the signal's delay. The meanders follow at once.
 - **Read the result** in the table and the waveforms. "Send a signal" plays it in slow motion, and
@@ -25,7 +28,7 @@ experimental, and this one has only been tried in Chromium.
 
 Routes, limits, your own board and which board is open are kept in the browser, and shared by its
 tabs. Changing a route or opening a file can be undone, until the page is reloaded or another tab
-does either. Undo and Redo open the board that they change.
+does either. Undo keeps the last 1,000 steps. Undo and Redo open the board that they change.
 
 ## Where a bend goes
 
@@ -240,6 +243,9 @@ ties, and which grid point is picked when both neighbors are on the grid.
 is exactly on such a segment, that the other bends stay as they were, and that it's on a whole
 0.001 mm if the segment's start is. Which place it takes is only tested.
 
+**Zooming never changes a route.** That's only tested, with touch that Chromium emulates. A bend
+that the mouse is holding still follows it, if the view is zoomed meanwhile.
+
 **An arrow moves a bend by exactly its step, or else to the board's edge.** That's proved for any
 step. It's only tested that each key has the right step and direction.
 
@@ -311,4 +317,4 @@ the other files are views and input.
 The page uses Stet's look, data_table, zoomable, code_view, undo, uploads, icons, dialog, tabs,
 toasts, tooltips and shortcuts. It leaves out extra/panes, since the board is fitted to its frame
 and a divider would only add empty space. Bends are dragged without extra/gestures, whose motions
-move a whole picture.
+move a whole picture. That only follows a pinch that begins on copper.

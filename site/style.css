@@ -37,6 +37,9 @@
 
 .stage .zoomable-frame { border-radius: 10px }
 
+/* The board glides after a zoom button, but has to keep up with fingers. */
+.stage .pinching :is(.zoomable-fit, .zoomable-picture) { transition: none }
+
 /* Her own board may have any shape. It's as wide as the frame, unless that would make it too tall. */
 .own-frame .zoomable-frame { min-height: 240px; justify-content: center; background: var(--card) }
 .own-frame .zoomable-fit { flex: none; width: min(100%, max(240px, 68svh) * var(--shape)); margin-inline: auto }

@@ -12,6 +12,7 @@ import ./help_dialog { HelpDialog }
 import ./keyboard
 import ./limits_panel { LimitsPanel }
 import ./motion
+import ./pointer
 import ./report { Findings, Lengths, Verdict }
 import ./rules/board_file
 
@@ -33,7 +34,13 @@ view Page() {
     <main>
       <section class="stage" aria-label="Board">
         <Toolbar/>
-        <Frame><BoardView/></Frame>
+        <Frame
+          class.pinching={pointer.is_pinching}
+          on.pointerup={pointer.forget_finger(event)}
+          on.pointercancel={pointer.forget_finger(event)}
+        >
+          <BoardView/>
+        </Frame>
         <p class="hint">
           "Drag a bend, or pull a trace to make one. Double-click a bend to remove it."
         </p>

@@ -1,6 +1,8 @@
 // The frame round the board, and which part of the board it shows.
 import page
+import extra/gestures { Motion }
 import extra/zoomable { Zoom, Zoomable }
+import extra/zoomable/zoom { Extent }
 import ./bench
 import ./rules/exercises
 import ./rules/point { Point, Vector, in_mm }
@@ -31,6 +33,8 @@ pub live mark = max(@unzoomed_mark / @zoom.scale, min(@unzoomed_mark, 1.0))
 live mark_pixels = max(@frame_pixels.x / in_mm(exercises.extent.width), least_mark)
 live unzoomed_mark = if bench.is_own { @mark_pixels / @pixels_per_mm } else { 1.0 }
 
+live most_scale = 6.0 * max(@unzoomed_mark, 1.0)
+
 task show_whole_board {
   restart on bench.choice
 
@@ -49,17 +53,29 @@ task measure {
   })
 }
 
-pub view Frame(children: view()) {
-  <div class.own-frame={bench.is_own} style.--shape={@sides.x / @sides.y}>
-    <Zoomable
-      key={bench.choice}
-      label="Board view"
-      most={6.0 * max(@unzoomed_mark, 1.0)}
-      zoom={edit @zoom}
-    >
+pub view Frame(children: view(), ...div) {
+  <div class.own-frame={bench.is_own} style.--shape={@sides.x / @sides.y} ...>
+    <Zoomable key={bench.choice} label="Board view" most={@most_scale} zoom={edit @zoom}>
       children()
     </Zoomable>
   </div>
+}
+
+fn on_screen() -> page.Rect {
+  page.rect(".zoomable-frame") else panic("the frame is always shown")
+}
+
+// The same event, measured from the frame's corner. That stays still while the board is zoomed.
+pub fn relative(event: PointerEvent) -> PointerEvent {
+  box = on_screen()
+  PointerEvent { ..event, x: event.client_x - box.x, y: event.client_y - box.y }
+}
+
+// Zooms and pans with fingers that the frame hasn't heard of.
+pub fn follow(motion: Motion) {
+  box = on_screen()
+  whole = @sides * min(box.width / @sides.x, box.height / @sides.y)
+  @zoom.follow(motion, Extent(box.width, whole.x), Extent(box.height, whole.y), @most_scale)
 }
 
 // Pans just far enough to show a bend's whole handle, or as far as the board's edge allows.

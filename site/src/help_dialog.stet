@@ -40,6 +40,9 @@ pub view HelpDialog(on.close) {
         "Pull a trace anywhere else to make a new bend, and double-click a bend to remove it."
       </li>
       <li>
+        "Two fingers zoom and pan, wherever they land. The second abandons the first one's drag."
+      </li>
+      <li>
         "The dark margin round everything is the clearance. A route that enters it turns red."
       </li>
       <li>
@@ -49,6 +52,7 @@ pub view HelpDialog(on.close) {
       <li>
         "Tab goes to each trace and bend. Arrows move a bend by exactly 0.1 mm, or 1 mm with Shift, and stop at the board's edge. Enter adds a bend, and Delete removes it."
       </li>
+      <li>"Undo keeps the last 1,000 steps."</li>
       <li>"Adding a bend never kinks a level, upright or 45° segment."</li>
       <li>
         "If finding room on your own board could take over a second, it's done in the background. You can go on working, and the meanders appear when it's done."

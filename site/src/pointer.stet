@@ -1,5 +1,8 @@
-// Turns the pointer's events on the board into drags. Lengths here are in screen pixels.
+// Turns the pointer's events on the board into drags and pinches. Lengths here are in screen
+// pixels.
+import extra/gestures
 import ./bench
+import ./frame
 import ./keyboard
 import ./rules/drag { Grip }
 import ./rules/point { Vector }
@@ -13,6 +16,26 @@ pub var hovered: Grip? = none
 
 // Only the pointer that began a drag can move or end it.
 var holder = 0
+
+// Whether the latest press was on copper.
+var has_gripped = false
+
+// Every finger that's on the board. They're pinching from when a second lands until all have
+// lifted.
+var fingers = Set<Int>()
+pub var is_pinching = false
+
+// The frame never hears of a finger that begins a drag, so a pinch with that one is followed here.
+var kept_fingers = gestures.Pointers.new()
+
+// Each board has a new frame, which may never hear that the old one's fingers have lifted.
+task forget_fingers {
+  restart on bench.choice
+
+  @fingers = Set()
+  @is_pinching = false
+  @kept_fingers = gestures.Pointers.new()
+}
 
 fn scale(event: PointerEvent) -> F64 { F64(bench.extent.width) / max(event.width, 1.0) }
 
@@ -28,16 +51,36 @@ fn is_holding(event: PointerEvent) -> Bool { bench.held is not none and event.id
 // A press on bare board goes on to the frame round it, which pans and zooms.
 pub fn press(event: PointerEvent) {
   keyboard.stop_following_focus()
-  if bench.held is not none { return event.stop_propagation() }
+  @has_gripped = false
+  if event.touch {
+    @fingers.add(event.id)
+    if @fingers.size > 1 { return join_pinch(event) }
+  }
+
+  if bench.held is not none or @is_pinching { return event.stop_propagation() }
   if event.button != 0 { return }
   grip = grip_under(event) else return bench.let_go_of_everything()
   event.stop_propagation()
+  if event.touch { @kept_fingers.press(frame.relative(event)) }
+  @has_gripped = true
   @holder = event.id
   @hovered = none
   bench.take_hold(grip, place_of(event))
 }
 
+fn join_pinch(event: PointerEvent) {
+  @is_pinching = true
+  bench.let_go_of_everything()
+  if @kept_fingers.count() == 0 { return }
+  event.stop_propagation()
+  @kept_fingers.press(frame.relative(event))
+}
+
 pub fn move(event: PointerEvent) {
+  if event.touch and @kept_fingers.move(frame.relative(event)) is some(motion) and @is_pinching {
+    frame.follow(motion)
+  }
+
   if is_holding(event) {
     bench.drag_to(place_of(event), click_slack * scale(event), squares_up: not event.alt)
   } else if bench.held is none and not event.touch {
@@ -51,7 +94,16 @@ pub fn lift(event: PointerEvent) {
   keyboard.focus_selection()
 }
 
+// This hears every finger lift, even one that the frame has taken from the board.
+pub fn forget_finger(event: PointerEvent) {
+  @kept_fingers.cancel(event)
+  _ = @fingers.swap_remove(event.id)
+  if @fingers.is_empty() { @is_pinching = false }
+}
+
+// A double tap on bare board zooms, which may bring a bend under it.
 pub fn double_click(event: PointerEvent) {
+  if not @has_gripped { return }
   Grip { kind: :bend, trace, index } = grip_under(event) else return
   event.stop_propagation()
   bench.select(bench.Selection { trace, bend: index })
