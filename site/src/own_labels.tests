@@ -1,5 +1,5 @@
-import test_tabs { css, wait }
-import ./rules/files { sample, strip }
+import test_tabs { BoundingBox, BrowserTab, css, wait }
+import ./rules/files { close_pads, sample, strip }
 import ./steps { open_own }
 
 with test_tabs
@@ -35,4 +35,48 @@ test "a short trace has a tag with its missing length" {
   expect tab.texts(css(".tag")) == ["−4.00 mm"] and tab.count(css(".in-time")) == 0
   steps.enter(tab, "Tolerance", "30")
   expect tab.count(css(".tag.in-time")) == 1
+}
+
+// There are two for each trace, at its start and then at its end.
+fn name_boxes(tab: BrowserTab) -> List<BoundingBox> {
+  List.filled_by(tab.count(css(".labels .name")), i => {
+    tab.bounding_box(css(".labels > g:nth-of-type({i + 1}) rect"))
+  })
+}
+
+test "the names at close pads read in order, and none is on another or on a route" {
+  is_downward = each(false, true)
+  tab = open_own(close_pads(is_downward))
+  tab.resize(1280, 800)
+  wait(1s)
+  expect tab.texts(css(".pin")) == List.filled_by(22, i => "DQ{i / 2}")
+  boxes = name_boxes(tab)
+
+  // A straight path's box has no thickness, so this gives it a pixel on each side.
+  routes = List.filled_by(11, n => {
+    BoundingBox { x, y, width, height } = tab.bounding_box(css("[data-trace=DQ{n}] .copper"))
+    BoundingBox { x: x - 1.0, y: y - 1.0, width: width + 2.0, height: height + 2.0 }
+  })
+
+  for i, box in boxes {
+    expect not (boxes[..i] + routes).any(other => other.overlaps(box))
+    if i < 2 { continue }
+    before = boxes[i - 2]
+    expect if is_downward {
+      before.x + before.width <= box.x
+    } else {
+      before.y + before.height <= box.y
+    }
+  }
+}
+
+test "a name stays still while a route is dragged under it, and moves aside once that's let go" {
+  tab = open_own(sample)
+  plate = css(".labels > g:nth-of-type(3) rect")
+  (x, y) = (tab.attribute(plate, "x"), tab.attribute(plate, "y"))
+  steps.pull(tab, (12.0, 13.0), (6.0, 11.5))
+  expect (tab.attribute(plate, "x"), tab.attribute(plate, "y")) == (x, y)
+  tab.pointer_up()
+  expect steps.route(tab, 2) == "M6.5 13 L6 11.5 L33.5 13"
+  expect not tab.bounding_box(plate).overlaps(tab.bounding_box(css("#trace-1")))
 }

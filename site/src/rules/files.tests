@@ -113,6 +113,21 @@ pub fn bus(pitch: F64, clearance: F64, highest_fold: F64, zigzags: Size = 0) -> 
   lines.join("\n")
 }
 
+// Eleven straight traces at a pitch of 0.65 mm, which run across, or else downward.
+pub fn close_pads(is_downward: Bool) -> Text {
+  var lines: List<Text> = [if is_downward { "board 40 50" } else { "board 50 40" }]
+  lines.extend(["limit clearance 0.127", "limit trace-width 0.127"])
+  for n in 0..=10 {
+    aside = (6.0 + 0.65 * F64(n)).round_to(2)
+    ends = [10, 40].map(along => if is_downward { "{aside},{along}" } else { "{along},{aside}" })
+    lines.push("trace DQ{n} {ends.join(" ")}")
+    size = if is_downward { "0.35 1.2" } else { "1.2 0.35" }
+    for end in ends { lines.push("pad DQ{n} {end.replace(",", " ")} {size}") }
+  }
+
+  lines.join("\n")
+}
+
 // Two traces with long names, which end in the corners of a board of this size. The first has a
 // bend on the top edge, one on the right edge, and one in the middle.
 pub fn strip(width: Int, height: Int) -> Text {
