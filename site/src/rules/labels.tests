@@ -60,3 +60,104 @@ test "the longest names for 16 traces all fit a phone's frame, and no name or ta
     expect not all[..i].any(other => other.box.overlaps(label.box))
   }
 }
+
+fn line_of(label: Label) -> (Vector, Vector) { (label.end, label.box.nearest_to(label.end)) }
+
+fn touches(line: (Vector, Vector), box: Box) -> Bool {
+  Int(401).any_below(i => {
+    way = line.0 + (line.1 - line.0) * (F64(i) / 400.0) - box.middle
+    way.x.abs() < box.half.x and way.y.abs() < box.half.y
+  })
+}
+
+// Each has the other's ends on opposite sides of it.
+fn do_cross(a: (Vector, Vector), b: (Vector, Vector)) -> Bool {
+  [(a, b), (b, a)].all(((one, other)) => {
+    aside = (one.1 - one.0).turned_right()
+    (other.0 - one.0).dot(aside) * (other.1 - one.0).dot(aside) < 0.0
+  })
+}
+
+// A straight bus. It starts `beside` mm from the board's side, and its ends are `behind` mm from
+// the others. The pitch is in twentieths of a millimeter. Each trace has a name of some length, and
+// a rank that gives its place in the bus.
+data Bus {
+  traces: BusTraces,
+  pitch: BusPitch,
+  beside: Margin,
+  behind: Margin,
+  is_downward: Bool,
+  is_mirrored: Bool,
+}
+
+type BusTraces = List<(Letters, u8)> where 2 <= it.size <= 16
+type Letters = Int where 0 <= it <= 10
+type BusPitch = Int where 6 <= it <= 51
+type Margin = Int where 1 <= it <= 20
+
+fn board_for(bus: Bus) -> Board {
+  var text = "board 60 60\n"
+  ranked = List.filled_by(bus.traces.size, i => i).sorted_by(i => bus.traces[i].1)
+  for place, i in ranked {
+    from_side = F64(bus.beside * 20 + place * bus.pitch) / 20.0
+    aside = (if bus.is_mirrored { 60.0 - from_side } else { from_side }).round_to(2)
+    ends = [bus.behind, 60 - bus.behind].map(along => {
+      if bus.is_downward { "{aside},{along}" } else { "{along},{aside}" }
+    })
+
+    name = "{Char(u8(65 + i))}{"x".repeat(bus.traces[i].0 + 1)}"
+    text = "trace {name} {ends.join(" ")}\n" + text
+    size = if bus.is_downward { "0.2 1.2" } else { "1.2 0.2" }
+    for end in ends { text.add("pad {name} {end.replace(",", " ")} {size}\n") }
+  }
+
+  board_file.read(text).board
+}
+
+// A phone's frame has names of 12 pixels, and a laptop's has names of 16.
+fn labels_for(board: Board, is_phone: Bool) -> Labels {
+  (frame, mark) = if is_phone { (340.0, 12.0) } else { (544.0, 15.8) }
+  window = Vector { x: if is_phone { 60.0 } else { 97.5 }, y: 60.0 }
+  Labels(board, window, mark * 60.0 / frame)
+}
+
+test "the names at each end of any bus are in its order, even with no room behind it" (
+  bus: Bus,
+  is_phone: Bool,
+) {
+  set_time_limit(300s)
+  across = if bus.is_downward { Vector { x: 1.0, y: 0.0 } } else { Vector { x: 0.0, y: 1.0 } }
+  names = labels_for(board_for(bus), is_phone).names
+  for i, a in names {
+    for j, b in names {
+      if i != j { expect not a.box.overlaps(b.box) }
+      if i % 2 == j % 2 and a.end.dot(across) < b.end.dot(across) {
+        expect a.box.middle.dot(across) < b.box.middle.dot(across)
+      }
+    }
+  }
+}
+
+// The longest name is 11.7 mm long here.
+test "with room behind it, no name is on a route, and no line crosses one or runs behind a label" (
+  bus: Bus,
+) {
+  set_time_limit(300s)
+  board = board_for(Bus { ..bus, behind: 13 + bus.behind / 3 })
+  var labels = labels_for(board, is_phone: false)
+  for trace in 0..board.traces.size { labels.add_tag(trace, "−10.00 mm") }
+  for name in labels.names {
+    expect not board.traces.any(
+      trace => touches((on_board(trace.from), on_board(trace.to)), name.box)
+    )
+  }
+
+  all = labels.names + labels.tags
+  for i, a in all {
+    for j, b in all {
+      if i != j {
+        expect not touches(line_of(a), b.box) and not do_cross(line_of(a), line_of(b))
+      }
+    }
+  }
+}
