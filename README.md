@@ -109,8 +109,27 @@ The file is UTF-8, with or without a byte order mark or Windows line ends. Tabs 
 line may be indented, and a number has no exponent. Opening leaves the Meanders switch as it is.
 
 Handles and names stay the same size on the screen, whatever the board's size, and it can be zoomed
-in as closely as the others. Where ends are too close for their names, a name moves aside, with a
-line to its end. A short trace's tag is left out if there's no room for it.
+in as closely as the others.
+
+### Where the names go
+
+Where ends are too close for their names, the names spread out, each with a line to its end. The
+names of a row or column of pads keep the order of those pads, and a row's may be turned to read
+upward. Where there's room, their lines neither cross nor run behind another name, and no name lies
+over a route. Names stay still during a drag, and move aside when it's let go. Where there isn't
+room, these give way in turn:
+
+1. A name lies over a route, rather than go more than about 20 names' heights away. It may lie over
+   a meander or a part in any case.
+2. Lines cross, or run behind a name.
+3. All the names shrink, to 70% at the least.
+4. The order gives way last, and only so that no name hides another name or an end. That takes
+   something like a grid of pads, or more names in one line than the frame has room for.
+
+Each row or column takes its room in turn, from the fullest, and isn't moved for a later one. So a
+tight corner can be worse than it had to be. A short trace's tag goes just past its name if the
+names are stacked, or else near its end. It's left out if it would cover a name or tangle a line.
+All of this is only tested.
 
 ### How long it takes
 
@@ -311,7 +330,7 @@ review.stet, which has the verdict and the findings. shape.stet says what cleara
 copper.stet what that comes to for the finished copper. clashes.stet, own_pad.stet and shortcut.stet
 check the drawn routes. rooms.stet, packing.stet and tuner.stet propose the folds, and backstop.stet checks
 their answer. effort.stet counts their work. drag.stet lines a bend up. board_file.stet reads and writes a board, and labels.stet
-places names on it. A reader can skip the _lemmas files. In site/src/, bench.stet has the state, and
+places names on it, with stacks.stet for those in a row or a column. A reader can skip the _lemmas files. In site/src/, bench.stet has the state, and
 the other files are views and input.
 
 The page uses Stet's look, data_table, zoomable, code_view, undo, uploads, icons, dialog, tabs,

@@ -45,7 +45,7 @@ pub live choices = @design.choices()
 pub live choice = @design.choice()
 pub live is_own = @choice is :own(_)
 pub live original = @design.original()
-live kept_board = @design.board()
+pub live kept_board = @design.board()
 pub live board = shown_board()
 pub live extent = @board.extent
 live quick_layout = layout_at_once()

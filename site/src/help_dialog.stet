@@ -114,6 +114,10 @@ view FileFormat() {
     </li>
   </ul>
   <p>
+    "The names of a row or column of pads keep those pads' order, each with a line to its trace. "
+    "They keep off the routes and each other's lines where there's room."
+  </p>
+  <p>
     "A name is 1 to 12 of A–Z, a–z, 0–9, _, + and -, and begins with a letter. No two traces share one. "
     "There are 300 parts at most, counting pads, and no size is under 0.1 mm. "
     "Everything lies within the board, and parts may overlap. "

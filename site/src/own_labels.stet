@@ -4,8 +4,8 @@ import ./frame
 import ./rules/labels { Label, Labels }
 import ./words
 
-// These go by the file's routes, so that they stay still during a drag.
-live named = Labels(bench.original.board, frame.window, frame.mark)
+// These go by the routes that she has let go of, so that they stay still during a drag.
+live named = Labels(bench.kept_board, bench.limits, frame.window, frame.mark)
 live tagged = with_tags()
 
 fn with_tags() -> Labels {
@@ -24,8 +24,8 @@ pub view OwnLabels() {
     for i, label in @named.names key i {
       <g class="name"><Plate label={label}/><Words label={label} class="pin"/></g>
     }
-    for label in @tagged.tags key label.trace {
-      reading = bench.measured.readings.get(label.trace) else continue
+    for label in @tagged.tags key label.end {
+      reading = bench.measured.readings.get(label.trace()) else continue
       <g class="tag" class.in-time={bench.measured.is_in_time(reading)}>
         <Plate label={label}/><Words label={label}/>
       </g>
@@ -35,22 +35,26 @@ pub view OwnLabels() {
 
 // A line from a label to its end, since a crowded one can't be right beside that.
 view Leader(label: Label) {
-  edge = label.box.nearest_to(label.end)
+  line = label.line else return
 
-  <line x1={label.end.x} y1={label.end.y} x2={edge.x} y2={edge.y}/>
+  <line x1={line.from.x} y1={line.from.y} x2={line.to.x} y2={line.to.y}/>
 }
 
 view Plate(label: Label) {
   (corner, size) = (label.box.middle - label.box.half, label.box.half * 2.0)
 
-  <rect x={corner.x} y={corner.y} width={size.x} height={size.y} rx={0.2 * @named.mark}/>
+  <rect x={corner.x} y={corner.y} width={size.x} height={size.y} rx={0.2 * @named.mark()}/>
 }
 
 // The text is scaled down from a usual size, since browsers measure a font of under a pixel badly.
 view Words(label: Label, ...text) {
-  middle = label.box.middle
+  (middle, degrees) = (label.box.middle, if label.is_turned { -90 } else { 0 })
 
-  <text dy="0.35em" transform="translate({middle.x} {middle.y}) scale({@named.mark / 20.0})" ...>
+  <text
+    dy="0.35em"
+    transform="translate({middle.x} {middle.y}) rotate({degrees}) scale({@named.mark() / 20.0})"
+    ...
+  >
     {label.text}
   </text>
 }

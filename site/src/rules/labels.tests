@@ -8,9 +8,9 @@ fn is_within(box: Box, low: Vector, high: Vector) -> Bool {
 
 test "where there's room, a name goes just behind its pad" {
   board = board_file.read(files.sample).board
-  names = Labels(board, Vector { x: 40.0, y: 22.0 }, 1.0).names
+  names = Labels(board, Limits {}, Vector { x: 40.0, y: 22.0 }, 1.0).names
   expect names.map(name => name.text) == ["SCL", "SCL", "SDA", "SDA"]
-  edges = names.map(name => name.box.nearest_to(name.end))
+  edges = names.map(name => line_of(name).1)
   expect edges.map(edge => (edge.x.round_to(1), edge.y))
     == [(4.9, 7.0), (35.1, 7.0), (4.9, 13.0), (35.1, 13.0)]
 }
@@ -52,7 +52,7 @@ test "the longest names for 16 traces all fit a phone's frame, and no name or ta
   frame = Vector { x: 340.0, y: (340.0 * height / width).clamp(240.0, 500.0) }
   pixels_per_mm = min(frame.x / width, frame.y / height)
   (window, middle) = (frame / pixels_per_mm, Vector { x: width, y: height } / 2.0)
-  var labels = Labels(board, window, 12.0 / pixels_per_mm)
+  var labels = Labels(board, Limits {}, window, 12.0 / pixels_per_mm)
   for trace in 1..16 { labels.add_tag(trace, "−10.00 mm") }
   all = labels.names + labels.tags
   for i, label in all {
@@ -61,7 +61,11 @@ test "the longest names for 16 traces all fit a phone's frame, and no name or ta
   }
 }
 
-fn line_of(label: Label) -> (Vector, Vector) { (label.end, label.box.nearest_to(label.end)) }
+// A tag that has no line gets one of no length, inside itself.
+fn line_of(label: Label) -> (Vector, Vector) {
+  line = label.line else return (label.box.middle, label.box.middle)
+  (line.from, line.to)
+}
 
 fn touches(line: (Vector, Vector), box: Box) -> Bool {
   Int(401).any_below(i => {
@@ -118,7 +122,7 @@ fn board_for(bus: Bus) -> Board {
 fn labels_for(board: Board, is_phone: Bool) -> Labels {
   (frame, mark) = if is_phone { (340.0, 12.0) } else { (544.0, 15.8) }
   window = Vector { x: if is_phone { 60.0 } else { 97.5 }, y: 60.0 }
-  Labels(board, window, mark * 60.0 / frame)
+  Labels(board, Limits {}, window, mark * 60.0 / frame)
 }
 
 test "the names at each end of any bus are in its order, even with no room behind it" (
@@ -126,13 +130,13 @@ test "the names at each end of any bus are in its order, even with no room behin
   is_phone: Bool,
 ) {
   set_time_limit(300s)
-  across = if bus.is_downward { Vector { x: 1.0, y: 0.0 } } else { Vector { x: 0.0, y: 1.0 } }
+  along = if bus.is_downward { across } else { down }
   names = labels_for(board_for(bus), is_phone).names
   for i, a in names {
     for j, b in names {
       if i != j { expect not a.box.overlaps(b.box) }
-      if i % 2 == j % 2 and a.end.dot(across) < b.end.dot(across) {
-        expect a.box.middle.dot(across) < b.box.middle.dot(across)
+      if i % 2 == j % 2 and line_of(a).0.dot(along) < line_of(b).0.dot(along) {
+        expect a.box.middle.dot(along) < b.box.middle.dot(along)
       }
     }
   }
@@ -146,6 +150,24 @@ test "with room behind it, no name is on a route, and no line crosses one or run
   board = board_for(Bus { ..bus, behind: 13 + bus.behind / 3 })
   var labels = labels_for(board, is_phone: false)
   for trace in 0..board.traces.size { labels.add_tag(trace, "−10.00 mm") }
+  expect_clear(labels, board)
+}
+
+test "and so it is for eleven pads at a pitch of 0.65 mm" {
+  board = board_file.read(files.close_pads(each(false, true))).board
+  height = in_mm(board.extent.height)
+  window = Vector { x: height * 884.0 / 544.0, y: height }
+  var labels = Labels(board, Limits {}, window, 15.8 * height / 544.0)
+  expect labels.names.all(name => name.is_turned == (height == 50.0))
+  for trace in 0..11 { labels.add_tag(trace, "−1.00 mm") }
+  expect_clear(labels, board)
+
+  // Only the wide board has room for the tags to follow their names.
+  expect labels.tags.count(tag => tag.line is none) == (if height == 40.0 { 11 } else { 0 })
+}
+
+// The board's traces are straight.
+fn expect_clear(labels: Labels, board: Board) {
   for name in labels.names {
     expect not board.traces.any(
       trace => touches((on_board(trace.from), on_board(trace.to)), name.box)
