@@ -328,10 +328,11 @@ That isn't the best possible packing, and "no room" can still miss:
 site/src/rules/ has no vars or views. Start at layout.stet, which keeps the rules for folds, and
 review.stet, which has the verdict and the findings. shape.stet says what clearance means, and
 copper.stet what that comes to for the finished copper. clashes.stet, own_pad.stet and shortcut.stet
-check the drawn routes. rooms.stet, packing.stet and tuner.stet propose the folds, and backstop.stet checks
-their answer. effort.stet counts their work. drag.stet lines a bend up. board_file.stet reads and writes a board, and labels.stet
-places names on it, with stacks.stet for those in a row or a column. A reader can skip the _lemmas files. In site/src/, bench.stet has the state, and
-the other files are views and input.
+check the drawn routes. rooms.stet, packing.stet and tuner.stet propose the folds, and backstop.stet
+checks their answer. effort.stet counts their work. drag.stet lines a bend up. board_file.stet reads
+and writes a board, and labels.stet places names on it, with stacks.stet for those in a row or a
+column. A reader can skip the _lemmas files. In site/src/, bench.stet has the state, and the other
+files are views and input.
 
 The page uses Stet's look, data_table, zoomable, code_view, undo, uploads, icons, dialog, tabs,
 toasts, tooltips and shortcuts. It leaves out extra/panes, since the board is fitted to its frame

@@ -78,15 +78,6 @@ fn overlooked_ripple(layout: Layout, edit effort: Effort) -> Fold? {
 
   target = layout.board.longest_route()
   for trace, route in layout.routes {
-    invariant every seen in 0..trace {
-      layout.path(seen).length() <= target + 3_000
-        and if layout.path(seen).length() < target - 150_000 {
-          every segment in 0..layout.routes[seen].segment_count() {
-            not has_plain_room(layout, seen, segment)
-          }
-        }
-    }
-
     effort.look_over(layout)
     missing = target - layout.path(trace).length()
     if missing < -most_overshoot { panic("a trace has overshot the longest") }

@@ -55,9 +55,7 @@ fn between_pads(board: Board, limits: Limits) -> List<Clash> {
     }
 
     if first.trace is none { continue }
-    spec before = clashes.size
     for j, second in board.parts {
-      invariant clashes.size >= before
       invariant if clashes.is_empty() {
         every b in board.parts[..j] { are_pads_clear(first, b, limits) }
       }

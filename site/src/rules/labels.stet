@@ -28,7 +28,8 @@ const out_of_order = 10_000.0
 const hidden = 1_000_000.0
 
 // There are enough rows and columns to try for every label to have a place of its own. A column is
-// this many of the label's own widths from the pad, and the short steps get it past a slanting route.
+// this many of the label's own widths from the pad, and the short steps get it past a slanting
+// route.
 const rows_each_way = 32
 const column_gaps = [0.0, 0.25, 0.5, 1.0, 2.0, 3.0]
 
@@ -271,7 +272,12 @@ fn outward(count: Int) -> Int {
 // The box that's this many columns and rows from the pad, moved into the area if it sticks out.
 fn Scene.beside(self, end: End, half: Vector, column: Int, row: Int) -> Box {
   step = half * 2.0 * hair
-  x = if column == 0 { 0.0 } else { end.margin.half.x + step.x * (column_gaps[column.abs() - 1] + 0.5) }
+  x = if column == 0 {
+    0.0
+  } else {
+    end.margin.half.x + step.x * (column_gaps[column.abs() - 1] + 0.5)
+  }
+
   y = step.y * F64(row.abs()) + (if column == 0 { end.margin.half.y - half.y } else { 0.0 })
   way = Vector { x: if column < 0 { -x } else { x }, y: if row < 0 { -y } else { y } }
   @area.taking_in(Box { middle: end.margin.middle + way, half })

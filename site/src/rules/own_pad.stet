@@ -51,7 +51,6 @@ fn gets_nearer(pad: Shape, from: Point, to: Point, within: Distance) -> Bool {
   (least, most) = (min(top, bottom) - max(left, right), max(top, bottom) - min(left, right))
   aside = i128(max(max(least, -most), 0))
   if aside * aside < i128(within * within) * (x * x + y * y) { return true }
-  prove aside == aside_of(pad, from, to)
   proof passes_by(pad, from, to, within)
   false
 }

@@ -26,8 +26,6 @@ proof fn stops_short(pad: Shape, from: Point, to: Point, reach: Int) {
     }
   } by {
     nearest_at_start(pad, to, from, parts - along, parts)
-    prove squared_gap(pad, to, from, parts - along, parts)
-      == squared_gap(pad, from, to, along, parts)
   }
 }
 
@@ -63,9 +61,6 @@ proof fn above_its_tangent(start: Int, step: Int, low: Int, high: Int) {
   require low <= high
 
   claim after * after >= before * before + 2 * before * step
-
-  prove before * (after - before - step) >= 0
-  prove (after - before) * (after - before) >= 0
 }
 
 proof fn scales(place: Int, low: Int, high: Int, parts: Int) {
@@ -115,6 +110,8 @@ proof fn no_nearer_than_the_line(
   spec aside = aside_of(pad, from, to)
   spec across = beyond(from.x * parts + x * along, pad.low.x * parts, pad.high.x * parts)
   spec down = beyond(from.y * parts + y * along, pad.low.y * parts, pad.high.y * parts)
+
+  // The pad's nearest point is between its sides, so it's as far to one side as all of the pad is.
   stays_between(x, y * along - down, pad.low.y - from.y, pad.high.y - from.y, parts)
   stays_between(y, x * along - across, pad.low.x - from.x, pad.high.x - from.x, parts)
   prove aside == 0
@@ -138,6 +135,8 @@ proof fn at_least_aside(x: Int, y: Int, across: Int, down: Int, aside: Int, reac
   claim across * across + down * down >= reach * reach
 
   prove cross * cross >= aside * aside
+
+  // A step is at least as long as the part of it that's at right angles to the line.
   prove (x * across + y * down) * (x * across + y * down) >= 0
   prove (across * across + down * down) * (x * x + y * y) >= cross * cross
 }
