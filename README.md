@@ -159,8 +159,8 @@ meanders follow the drag again. These limits are left:
 - The work is counted and not timed, so a slower device, such as a phone, is held for longer.
 - The bare routes alone can send a board with thousands of places for folds to the background, even
   if its search would have been quick.
-- The given boards never use the background. They take under 0.1 s at any limits, but over a second
-  if every trace is scribbled across the board in 30 bends, at the finest limits.
+- The given boards never use the background. They take under 0.1 s, even at the finest limits, but
+  about a second at those if every trace is scribbled across the board in 30 bends.
 
 ## The rules
 
