@@ -1,4 +1,5 @@
 import test_tabs { BrowserTab, css, open_tab, wait }
+import ./help_dialog
 import ./rules/exercises { Exercise }
 import ./rules/files { bus, crowded }
 import ./steps { open_board, pull, route, row, verdict }
@@ -287,4 +288,29 @@ test "a board that's too long for a first try follows a drag, once the worker ha
   wait(1s)
   pull(tab, (3.0, 2.0), (3.0, 1.0))
   expect row(tab, 2)[4..] == ["165.00 mm", "0.0 ps", "Matched"]
+}
+
+test "a board is saved while it waits, and Undo brings back the worker's last answer at once" {
+  set_time_limit(300s)
+  tab = steps.open_own(bus(0.45, 0.15, 1.6))
+  tab.press_in("D0 bend 1, at 3, 2", "down")
+  expect verdict(tab) == waiting
+  expect steps.save(tab).contains("\ntrace D0 3,27 3,2.1 117,2 117,27\n")
+  expect verdict(tab) == waiting
+  tab.click("Undo")
+  expect verdict(tab) == "The signals arrive apart"
+  expect row(tab, 3)[0] == "D2" and row(tab, 3)[3] == "226" and row(tab, 3)[6] == "6.13 mm short"
+}
+
+test "the Meanders switch stays off when a file is opened, and is on again after a reload" {
+  tab = open_board("Memory bus")
+  tab.click("Meanders")
+  steps.open_file(tab, help_dialog.example)
+  expect not tab.is_checked("Meanders")
+  expect steps.findings(tab) == ["SDA is 4.00 mm short, with meanders off."]
+  expect steps.exports(tab)[0].lines()[1..].map(line => Text(line.split(',').list()[1]))
+    == List<Text>.filled(6, "line")
+  tab.reload()
+  expect tab.is_checked("Meanders")
+  expect row(tab, 2) == ["SDA", "27.00 mm", "4.00 mm", "2", "31.00 mm", "0.0 ps", "Matched"]
 }

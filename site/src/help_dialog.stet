@@ -4,7 +4,7 @@ import ./commands
 import ./rules/board_file
 import ./rules/limits { Setting }
 
-const example = """
+pub const example = """
   # Two lines of an I2C bus
   board 40 22
   task Make SDA as long as SCL.

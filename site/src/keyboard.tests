@@ -18,6 +18,20 @@ test "a bend can be added, moved and removed with the keys alone" {
   expect route(tab, 2) == "M8.9 17 L47.1 17"
 }
 
+test "Space adds a bend and Backspace removes it, and an arrow with Ctrl or Alt doesn't move it" {
+  tab = open_board("First steps")
+  tab.focus("Trace CMD")
+  tab.press("space")
+  expect tab.is_focused("CMD bend 1, at 28, 17")
+  for key in ["ctrl+right", "alt+up"] {
+    tab.press(key)
+    expect route(tab, 2) == "M8.9 17 L28 17 L47.1 17"
+  }
+
+  tab.press("backspace")
+  expect route(tab, 2) == "M8.9 17 L47.1 17"
+}
+
 test "the buttons add a bend after the selected one, and remove it" {
   tab = open_board("First steps")
   expect tab.is_disabled("Add a bend") and tab.is_disabled("Remove the bend")

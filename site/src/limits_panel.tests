@@ -62,3 +62,17 @@ test "a clearance of 6 mil, which is 0.1524 mm, isn't rounded down" {
   steps.enter(tab, "Clearance", "0.1524")
   expect tab.value("Clearance") == "0.153"
 }
+
+test "DQ4 is matched at fold spacings of 0.47 and 0.5, but no room is found between those" {
+  tab = open_board("Memory bus")
+  steps.enter(tab, "Fold spacing", "0.47")
+  expect row(tab, 5)[3] == "20" and row(tab, 5)[6] == "Matched"
+  for (spacing, missing) in [("0.48", "2.87"), ("0.49", "2.94")] {
+    steps.enter(tab, "Fold spacing", spacing)
+    expect verdict(tab) == "The signals arrive apart"
+    expect findings(tab) == ["DQ4 has no room for its last {missing} mm."]
+  }
+
+  steps.enter(tab, "Fold spacing", "0.5")
+  expect row(tab, 5)[3] == "8" and row(tab, 5)[6] == "Matched"
+}

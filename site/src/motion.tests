@@ -1,4 +1,5 @@
 import test_tabs { BrowserTab, css, open_tab, wait }
+import ./help_dialog
 import ./steps { copper, findings, open_board, row }
 
 with test_tabs
@@ -52,6 +53,20 @@ test "signals arrive together with meanders, and shortest first without" {
   expect watch_race(tab) == [["CLK", "CMD", "DAT"], []]
   tab.click("Meanders")
   expect watch_race(tab) == [["CMD"], ["CMD", "DAT"], ["CLK", "CMD", "DAT"], []]
+}
+
+fn arrival_dot(tab: BrowserTab, name: Str) -> (Text?, Text?) {
+  tab.click("Send a signal")
+  wait(3.5s)
+  dot = css("[data-trace={name}] .arrived")
+  (tab.attribute(dot, "cx"), tab.attribute(dot, "cy"))
+}
+
+test "an arrival is marked in the middle of a given board's pad, and on the trace's end on hers" {
+  tab = open_board("First steps")
+  expect arrival_dot(tab, "CMD") == ("47.6", "17")
+  steps.open_file(tab, help_dialog.example)
+  expect arrival_dot(tab, "SDA") == ("33.5", "13")
 }
 
 test "opening another board ends a race" {

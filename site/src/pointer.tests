@@ -177,11 +177,41 @@ test "two fingers zoom and pan wherever they land, and nothing is dragged until 
   tab.finger_up(finger: lifted)
   wait(1s)
   expect routes(tab) == before and tab.is_disabled("Undo")
+  expect_one_finger_drags(tab)
+}
 
-  tab.finger_down(board, 28.0, 17.0)
-  tab.finger_move(board, 28.0, 18.5)
+fn expect_one_finger_drags(tab: BrowserTab) {
+  tab.finger_down(css(".board"), 28.0, 17.0)
+  tab.finger_move(css(".board"), 28.0, 18.5)
   tab.finger_up()
   expect route(tab, 2) == "M8.9 17 L28 18.5 L47.1 17"
+}
+
+test "a third finger drags nothing, even once the other two have lifted" {
+  (tab, board) = (open_phone(), css(".board"))
+  tab.click("First steps")
+  before = routes(tab)
+  tab.finger_down(board, 18.0, 25.0)
+  tab.finger_move(board, 18.0, 27.0)
+  expect route(tab, 3).contains("L18 27 ")
+  tab.finger_down(board, 48.0, 6.0, finger: 2)
+  tab.finger_down(board, 14.0, 17.0, finger: 3)
+  for finger in [1, 2] { tab.finger_up(finger: finger) }
+  tab.finger_move(board, 14.0, 19.0, finger: 3)
+  tab.finger_up(finger: 3)
+  expect routes(tab) == before and tab.is_disabled("Undo")
+  expect_one_finger_drags(tab)
+}
+
+test "a pinch that the browser cancels changes no route, and one finger can then drag" {
+  (tab, board) = (open_phone(), css(".board"))
+  tab.click("First steps")
+  before = routes(tab)
+  tab.finger_down(board, 18.0, 25.0)
+  tab.finger_down(board, 40.0, 17.0, finger: 2)
+  tab.cancel_touch()
+  expect routes(tab) == before and tab.is_disabled("Undo")
+  expect_one_finger_drags(tab)
 }
 
 // A double tap that zooms out can leave a bend under the finger, and the browser then reports a

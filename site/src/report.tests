@@ -79,3 +79,12 @@ test "with DQ0 shorter still, DQ4 has fewer" {
 
   expect row(tab, 5)[..4] == ["DQ4", "39.03 mm", "9.33 mm", "4"]
 }
+
+test "the table can be sorted by the routed length, and each row keeps its own result" {
+  tab = open_tab("/")
+  tab.click("Tight squeeze")
+  tab.click("Routed")
+  sorted = List.filled_by(4, i => row(tab, i + 1))
+  expect sorted.map(cells => cells[0]) == ["TX1", "TX0", "TX2", "TX3"]
+  expect sorted.map(cells => cells[6]) == ["10.58 mm short", "Matched", "Matched", "Longest"]
+}
