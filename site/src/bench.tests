@@ -198,7 +198,7 @@ const waiting = "Finding room for the meanders…"
 fn open_slow_board() -> BrowserTab {
   tab = open_tab("/")
   tab.set_frame_rate(5)
-  finest = ["clearance", "fold-spacing", "trace-width"].map(name => "\nlimit {name} 0.1")
+  finest = ["clearance", "fold-spacing", "trace-width"].map(name => "limit {name} 0.1\n")
   steps.choose_file(tab, crowded(bends: 8) + finest.join(""))
   wait(50ms)
   tab

@@ -1,5 +1,5 @@
 import test_tabs { BoundingBox, BrowserTab, css, wait }
-import ./rules/files { close_pads, sample, strip }
+import ./rules/files { narrow_bus, sample, strip }
 import ./steps { open_own }
 
 with test_tabs
@@ -46,7 +46,7 @@ fn name_boxes(tab: BrowserTab) -> List<BoundingBox> {
 
 test "the names at close pads read in order, and none is on another or on a route" {
   is_downward = each(false, true)
-  tab = open_own(close_pads(is_downward))
+  tab = open_own(narrow_bus(is_downward))
   tab.resize(1280, 800)
   wait(1s)
   expect tab.texts(css(".pin")) == List.filled_by(22, i => "DQ{i / 2}")

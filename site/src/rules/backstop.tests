@@ -1,9 +1,6 @@
 import ./limits { Limits }
 import ./point { at }
-import ./sketches { board_of }
-
-// It's 40 mm long.
-const pace_setter: List<(F64, F64)> = [(5.0, 28.0), (45.0, 28.0)]
+import ./sketches { board_of, pace_setter }
 
 fn finished(layout: Layout) -> Layout {
   var effort = Effort()

@@ -1,8 +1,8 @@
 import ./exercises { Exercise }
-import ./files { crowded, sample, sample_with, tall }
+import ./files { crowded, sample, sample_with, tall, trace_on_pads }
 import ./formats { Format }
 import ./review { Review }
-import ./samples { samples_of }
+import ./slow_geometry { places_on }
 import ./sketches { Nudges, nudged }
 import ./tuner
 
@@ -214,8 +214,8 @@ test "any board of her own is just the same once it's saved and opened" (
     text.add("coil L {place} {Thousandths.units(height)}\nvia {place}\n")
   }
 
-  places = bends.map(((x, y)) => "{Thousandths.units(x)},{Thousandths.units(y)}")
-  text.add("trace N+ 1,1 {places.join(" ")} 9,1\npad N+ 1 1 1 1\npad N+ 9 1 1 1\n")
+  places = bends.map(((x, y)) => (F64(x) / 1000.0, F64(y) / 1000.0))
+  text.add(trace_on_pads("N+", [(1.0, 1.0)] + places + [(9.0, 1.0)], pad: (1.0, 1.0)))
   file = read(text + "task #{task.replace("\n", " ").first_bytes(119)}")
   again = read(save(file.board, file.task, Limits {}))
   expect again.board == file.board and again.task == file.task
@@ -236,14 +236,14 @@ test "any file that opens gets meanders that stay within its own edges, and a ve
   set_time_limit(300s)
   var text = "board {Thousandths.units(sides.0)} {Thousandths.units(sides.1)}\n"
   for i, route in [routes.0, routes.1, routes.2] {
-    ends = [route.0, route.2].map(spot => spot_text(spot, sides, inset: 500))
-    bends = route.1.map(spot => spot_text(spot, sides, inset: 0))
-    text.add("trace T{i} {ends[0]} {bends.join(" ")} {ends[1]}\n")
-    for end in ends { text.add("pad T{i} {end.replace(",", " ")} 0.1 1\n") }
+    ends = [route.0, route.2].map(spot => place_at(spot, sides, inset: 500))
+    bends = route.1.map(spot => place_at(spot, sides, inset: 0))
+    text.add(trace_on_pads("T{i}", [ends[0]] + bends + [ends[1]], pad: (0.1, 1.0)))
   }
 
   for spot in vias {
-    text.add("via {spot_text(spot, sides, inset: 500).replace(",", " ")} 1\n")
+    (x, y) = place_at(spot, sides, inset: 500)
+    text.add("via {x} {y} 1\n")
   }
 
   file = read(text) catch refusal {
@@ -255,7 +255,7 @@ test "any file that opens gets meanders that stay within its own edges, and a ve
   expect not Review(layout).findings().is_empty()
   least = F64(limits.clearance_nm() + limits.trace_radius_nm() - 5)
   for fold in layout.folds {
-    for place in fold.path().pieces.flat_map(piece => samples_of(piece, 4)) {
+    for place in fold.path().pieces.flat_map(piece => places_on(piece, 4)) {
       expect least <= place.x <= F64(sides.0 * 1000) - least
       expect least <= place.y <= F64(sides.1 * 1000) - least
     }
@@ -263,8 +263,8 @@ test "any file that opens gets meanders that stay within its own edges, and a ve
 }
 
 // A place that's these shares of the way across and down, and `inset` microns from every edge.
-fn spot_text(spot: Spot, sides: (SideMicrons, SideMicrons), inset: Int) -> Text {
+fn place_at(spot: Spot, sides: (SideMicrons, SideMicrons), inset: Int) -> (F64, F64) {
   x = inset + (sides.0 - 2 * inset) * spot.0 / 1000
   y = inset + (sides.1 - 2 * inset) * spot.1 / 1000
-  "{Thousandths.units(x)},{Thousandths.units(y)}"
+  (F64(x) / 1000.0, F64(y) / 1000.0)
 }

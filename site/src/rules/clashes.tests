@@ -1,5 +1,5 @@
 import ./point { Vector }
-import ./samples { distance_to_shape }
+import ./slow_geometry { distance_to_shape }
 import ./shape { Shape }
 import ./sketches { board_of }
 

@@ -1,8 +1,8 @@
 import ./point { Vector, at, mm }
-import ./samples { distance_to_shape, samples_of }
+import ./sketches { Degrees }
+import ./slow_geometry { distance_to_shape, places_on }
 import ./shape { Shape }
 
-type Degrees = Int where 0 <= it < 360
 type Across = Int where -15 <= it <= 15
 
 // The proof is about `passes_through`, so this holds it to arcs as the other tests draw them.
@@ -27,8 +27,7 @@ test "an arc that's found to be within reach is so when it's measured" (
     for tenths in 0..=25 {
       reach = tenths * mm(0.1)
       if not is_within(arc, reach, corners) { continue }
-      expect samples_of(arc, 24)
-        .all(place => distance_to_shape(place, Shape(corners, reach)) <= 1.0)
+      expect places_on(arc, 24).all(place => distance_to_shape(place, Shape(corners, reach)) <= 1.0)
     }
   }
 }

@@ -1,5 +1,6 @@
 import ./clashes
 import ./limits { Limits }
+import ./sketches { with_bends_on_cmd }
 import ./timing
 import ./tuner
 
@@ -35,22 +36,19 @@ test "the memory bus can be solved as its brief says" {
   expect late_traces(board) == [] and clashes.find(board, Limits {}) == []
 }
 
-// First steps, with bends along CMD that leave it as straight as it was.
-fn with_bends_on_cmd(first_x: Int, every_mm: Size) -> Board {
-  var board = first_steps()
-  count = (45 - first_x) / every_mm + 1
-  route(edit board, 1, List.filled_by(count, i => (F64(first_x + i * every_mm), 17.0)))
-  board
+// Bends along CMD that leave it as straight as it was.
+fn along_cmd(first_x: Int, every_mm: Size) -> List<(F64, F64)> {
+  List.filled_by((45 - first_x) / every_mm + 1, i => (F64(first_x + i * every_mm), 17.0))
 }
 
 test "a bend every 2 mm leaves a straight CMD with the same folds" {
-  bent = timing.measure(tuner.tune(with_bends_on_cmd(11, 2), Limits {})).readings[1]
+  bent = timing.measure(tuner.tune(with_bends_on_cmd(along_cmd(11, 2)), Limits {})).readings[1]
   expect bent.has_caught_up() and bent.added() / 10_000 == 1338 and bent.length / 10_000 == 5158
   expect bent.path == tuner.tune(first_steps(), Limits {}).path(1)
 }
 
 test "CMD catches up with folds that are wider than the space between its bends" {
-  measured = timing.measure(tuner.tune(with_bends_on_cmd(12, 3), Limits { fold_gap: 1 }))
+  measured = timing.measure(tuner.tune(with_bends_on_cmd(along_cmd(12, 3)), Limits { fold_gap: 1 }))
   expect measured.readings[1].has_caught_up()
 }
 

@@ -72,60 +72,81 @@ pub fn sample_with(number: Size, line: Str) -> Text {
   lines.join("\n")
 }
 
+// The lines for a trace with these corners, and for a pad of this size round each of its ends.
+pub fn trace_on_pads(name: Str, corners: [(F64, F64)], pad: (F64, F64)) -> Text {
+  places = corners.map(((x, y)) => "{x.round_to(3)},{y.round_to(3)}")
+  var text = "trace {name} {places.join(" ")}\n"
+  for (x, y) in [corners[0], corners[corners.size - 1]] {
+    text.add("pad {name} {x.round_to(3)} {y.round_to(3)} {pad.0} {pad.1}\n")
+  }
+
+  text
+}
+
+// The same for a straight trace that runs across, or else downward, from one distance to another.
+pub fn straight_trace(
+  name: Str,
+  along: (F64, F64),
+  aside: F64,
+  pad_width: F64,
+  is_downward: Bool,
+) -> Text {
+  if is_downward {
+    trace_on_pads(name, [(aside, along.0), (aside, along.1)], pad: (pad_width, 1.2))
+  } else {
+    trace_on_pads(name, [(along.0, aside), (along.1, aside)], pad: (1.2, pad_width))
+  }
+}
+
 // A board of 120 by 120 mm. Its traces go across in waves, each higher than the last, and the parts
 // that aren't their pads are vias between them.
 pub fn crowded(traces: Size = 16, bends: Size = 100, parts: Size = 300) -> Text {
-  var lines: List<Text> = ["board 120 120"]
+  var text = "board 120 120\n"
   for i in 0..traces {
     y = 5.0 + 6.5 * F64(i)
     wave = List.filled_by(bends, bend => {
       x = 4.0 + 4.4 * F64(bend / 4) + [0.0, 0.4, 0.8, 1.2][bend % 4]
-      "{x.to_fixed(1)},{(if bend % 4 is 1 | 2 { y - 0.1 - 0.02 * F64(i) } else { y }).to_fixed(2)}"
+      (x, if bend % 4 is 1 | 2 { y - 0.1 - 0.02 * F64(i) } else { y })
     })
 
-    lines.push("trace D{i} 2,{y} {wave.join(" ")} 118,{y}")
-    lines.extend(["pad D{i} 2 {y} 1.8 0.8", "pad D{i} 118 {y} 1.8 0.8"])
+    text.add(trace_on_pads("D{i}", [(2.0, y)] + wave + [(118.0, y)], pad: (1.8, 0.8)))
   }
 
   for i in 0..parts - 2 * traces {
-    lines.push("via {6 + 6 * (i % 18)} {6.5 + 6.5 * F64(i / 18)} 0.8")
+    text.add("via {6 + 6 * (i % 18)} {6.5 + 6.5 * F64(i / 18)} 0.8\n")
   }
 
-  lines.join("\n")
+  text
 }
 
 // Sixteen traces that are this far apart. D0 goes 50 mm out of its way, and the others may zigzag.
 pub fn bus(pitch: F64, clearance: F64, highest_fold: F64, zigzags: Size = 0) -> Text {
-  var lines: List<Text> = [
-    "board 120 40",
-    "limit trace-width 0.1",
-    "limit highest-fold {highest_fold}",
-  ]
-  lines.extend(["limit clearance {clearance}", "limit fold-spacing {clearance}"])
+  var text = "board 120 40\nlimit trace-width 0.1\nlimit highest-fold {highest_fold}\n"
+  text.add("limit clearance {clearance}\nlimit fold-spacing {clearance}\n")
   for i in 0..16 {
     y = (27.0 + pitch * F64(i)).round_to(3)
-    zigzag =
-      List.filled_by(zigzags, k => "{6.0 + 1.75 * F64(k)},{(y + 0.5 * F64(k % 2)).round_to(3)}")
-    lines.push("trace D{i} 3,{y} {if i == 0 { "3,2 117,2" } else { zigzag.join(" ") }} 117,{y}")
-    lines.extend(["pad D{i} 3 {y} 0.2 0.2", "pad D{i} 117 {y} 0.2 0.2"])
+    bends: List<(F64, F64)> = if i == 0 {
+      [(3.0, 2.0), (117.0, 2.0)]
+    } else {
+      List.filled_by(zigzags, k => (6.0 + 1.75 * F64(k), y + 0.5 * F64(k % 2)))
+    }
+
+    text.add(trace_on_pads("D{i}", [(3.0, y)] + bends + [(117.0, y)], pad: (0.2, 0.2)))
   }
 
-  lines.join("\n")
+  text
 }
 
-// Eleven straight traces at a pitch of 0.65 mm, which run across, or else downward.
-pub fn close_pads(is_downward: Bool) -> Text {
-  var lines: List<Text> = [if is_downward { "board 40 50" } else { "board 50 40" }]
-  lines.extend(["limit clearance 0.127", "limit trace-width 0.127"])
+// Eleven straight traces at a pitch of 0.65 mm, which run across, or else downward. They keep the
+// clearance, but are too close together for their names.
+pub fn narrow_bus(is_downward: Bool) -> Text {
+  var text = if is_downward { "board 40 50\n" } else { "board 50 40\n" }
+  text.add("limit clearance 0.127\nlimit trace-width 0.127\n")
   for n in 0..=10 {
-    aside = (6.0 + 0.65 * F64(n)).round_to(2)
-    ends = [10, 40].map(along => if is_downward { "{aside},{along}" } else { "{along},{aside}" })
-    lines.push("trace DQ{n} {ends.join(" ")}")
-    size = if is_downward { "0.35 1.2" } else { "1.2 0.35" }
-    for end in ends { lines.push("pad DQ{n} {end.replace(",", " ")} {size}") }
+    text.add(straight_trace("DQ{n}", (10.0, 40.0), 6.0 + 0.65 * F64(n), 0.35, is_downward))
   }
 
-  lines.join("\n")
+  text
 }
 
 // Two traces with long names, which end in the corners of a board of this size. The first has a

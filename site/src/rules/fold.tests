@@ -1,8 +1,8 @@
 import random
 import ./point { at, mm }
-import ./samples { distance_to_shape, place_on, samples_of }
+import ./sketches { Degrees }
+import ./slow_geometry { distance_to_shape, place_on, places_on }
 
-type Degrees = Int where 0 <= it < 360
 type Microns = Int where 20 <= it <= 5000
 type RadiusMicrons = Int where 100 <= it <= 1500
 
@@ -50,7 +50,7 @@ test "a fold's copper is inside its foot and its body" (
     outline = if is_in_foot { fold.foot } else { fold.body }
 
     // Rounding each point to a nanometer can put an arc a few of them outside.
-    for place in samples_of(piece, 16) {
+    for place in places_on(piece, 16) {
       expect distance_to_shape(place, outline) <= 5.0 - F64(fold.slot.trace_radius)
     }
   }

@@ -4,7 +4,7 @@ import ./layout { Layout }
 import ./limits { Limits }
 import ./path { Arc }
 import ./point { Vector, at, mm }
-import ./samples
+import ./slow_geometry
 import ./sketches { Bends, board_of, tangle }
 import ./tuner
 
@@ -136,8 +136,8 @@ fn is_drawing_of(pieces: [Piece], strokes: [Piece]) -> Bool {
     is_whole = strokes[next].end() == piece.end()
     own = strokes[next..next + (if is_whole { 1 } else { 2 })]
     if own[0].start() != piece.start() or own[own.size - 1].end() != piece.end() { return false }
-    middle = samples.place_on(own[0], if is_whole { 0.5 } else { 1.0 })
-    if (middle - samples.place_on(piece, 0.5)).length() > 20.0 { return false }
+    middle = slow_geometry.place_on(own[0], if is_whole { 0.5 } else { 1.0 })
+    if (middle - slow_geometry.place_on(piece, 0.5)).length() > 20.0 { return false }
     if not own.sum(stroke => stroke.length()).is_near(piece.length(), 20.0) { return false }
     next += own.size
   }

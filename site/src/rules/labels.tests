@@ -35,13 +35,11 @@ test "the longest names for 16 traces all fit a phone's frame, and no name or ta
     ends = [rows.0, rows.1].map(row => {
       x = (F64(sides.0 * row.x / 10 + i * row.across) / 10.0).clamp(0.1, width - 0.1)
       y = (F64(sides.1 * row.y / 10 + i * row.down) / 10.0).clamp(0.1, height - 0.1)
-      "{x.to_fixed(1)},{y.to_fixed(1)}"
+      (x.round_to(1), y.round_to(1))
     })
 
     if ends[0] == ends[1] { return }
-    name = "ABCDEFGHIJ{10 + i}"
-    text.add("trace {name} {ends.join(" ")}\n")
-    for end in ends { text.add("pad {name} {end.replace(",", " ")} 0.1 0.1\n") }
+    text.add(files.trace_on_pads("ABCDEFGHIJ{10 + i}", ends, pad: (0.1, 0.1)))
   }
 
   board = board_file.read(text).board catch refusal {
@@ -104,15 +102,10 @@ fn board_for(bus: Bus) -> Board {
   ranked = List.filled_by(bus.traces.size, i => i).sorted_by(i => bus.traces[i].1)
   for place, i in ranked {
     from_side = F64(bus.beside * 20 + place * bus.pitch) / 20.0
-    aside = (if bus.is_mirrored { 60.0 - from_side } else { from_side }).round_to(2)
-    ends = [bus.behind, 60 - bus.behind].map(along => {
-      if bus.is_downward { "{aside},{along}" } else { "{along},{aside}" }
-    })
-
+    aside = if bus.is_mirrored { 60.0 - from_side } else { from_side }
+    along = (F64(bus.behind), F64(60 - bus.behind))
     name = "{Char(u8(65 + i))}{"x".repeat(bus.traces[i].0 + 1)}"
-    text = "trace {name} {ends.join(" ")}\n" + text
-    size = if bus.is_downward { "0.2 1.2" } else { "1.2 0.2" }
-    for end in ends { text.add("pad {name} {end.replace(",", " ")} {size}\n") }
+    text = files.straight_trace(name, along, aside, 0.2, bus.is_downward) + text
   }
 
   board_file.read(text).board
@@ -154,7 +147,7 @@ test "with room behind it, no name is on a route, and no line crosses one or run
 }
 
 test "and so it is for eleven pads at a pitch of 0.65 mm" {
-  board = board_file.read(files.close_pads(each(false, true))).board
+  board = board_file.read(files.narrow_bus(each(false, true))).board
   height = in_mm(board.extent.height)
   window = Vector { x: height * 884.0 / 544.0, y: height }
   var labels = Labels(board, Limits {}, window, 15.8 * height / 544.0)

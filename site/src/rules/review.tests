@@ -1,10 +1,10 @@
-import ./board { Bend, Trace }
+import ./board { Trace }
 import ./board_file
-import ./exercises { Exercise }
+import ./exercises
 import ./files { leaving }
 import ./limits { Limits, Thousandths }
-import ./point { at, mm }
-import ./sketches { board_of }
+import ./point { mm }
+import ./sketches { board_of, with_bends_on_cmd }
 import ./tuner
 
 // Two straight traces, 40 mm and a little less, with no meanders.
@@ -40,23 +40,18 @@ test "a board with no traces has nothing wrong with it" {
   expect empty.verdict() == :together and empty.findings() == [:all_well]
 }
 
-// First steps, with these bends on CMD, which runs from (8.9, 17) to (47.1, 17).
-fn with_bends_on_cmd(bends: [(F64, F64)]) -> Review {
-  var rerouted = Exercise.first_steps.board()
-  rerouted.traces[1].bends = bends.map(((x, y)) => Bend(at(x, y)))
-  Review(tuner.tune(rerouted, Limits {}))
-}
-
 test "a route that crosses its own pad, and loops round to it, fails the board" {
-  looped = with_bends_on_cmd([
+  board = with_bends_on_cmd([
     (43.0, 17.0), (44.5, 15.5), (48.0, 15.5), (48.0, 18.5), (45.5, 18.5), (45.5, 17.0),
   ])
+  looped = Review(tuner.tune(board, Limits {}))
   expect looped.verdict() == :too_close
   expect looped.findings() == [:too_close("CMD is too close to U2's CMD pad.")]
 }
 
 test "a route that runs back over its own copper fails the board, however short the way back" {
-  stuttering = with_bends_on_cmd([(12.0, 17.0), (11.8, 17.0), (13.0, 17.0), (12.8, 17.0)])
+  board = with_bends_on_cmd([(12.0, 17.0), (11.8, 17.0), (13.0, 17.0), (12.8, 17.0)])
+  stuttering = Review(tuner.tune(board, Limits {}))
   expect stuttering.verdict() == :too_close
   expect stuttering.findings() == [:too_close("CMD doubles back too close to itself.")]
 }

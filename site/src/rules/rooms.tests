@@ -2,11 +2,10 @@
 import ./board { Board, Part }
 import ./exercises { Exercise }
 import ./point { Vector, at }
-import ./sketches { Bends, Nudges, Vias, board_of, nudged, tangle }
+import ./sketches { Bends, Degrees, Nudges, Vias, board_of, nudged, tangle }
 import ./timing
 import ./tuner
 
-type Degrees = Int where 0 <= it < 360
 type Offset = Int where -4000 <= it <= 4000
 type Headroom = Int where 0 <= it <= 180
 

@@ -1,6 +1,6 @@
 // Small boards for tests, written in millimeters.
 import ./board { Bend, Board, Trace }
-import ./exercises
+import ./exercises { Exercise }
 import ./point { Vector, at }
 
 pub fn board_of(routes: [List<(F64, F64)>]) -> Board {
@@ -14,6 +14,18 @@ pub fn board_of(routes: [List<(F64, F64)>]) -> Board {
 
   board
 }
+
+// A route for the other traces to catch up with. It's 40 mm long.
+pub const pace_setter: List<(F64, F64)> = [(5.0, 28.0), (45.0, 28.0)]
+
+// First steps, with these bends on CMD, which runs from (8.9, 17) to (47.1, 17).
+pub fn with_bends_on_cmd(bends: [(F64, F64)]) -> Board {
+  var board = Exercise.first_steps.board()
+  board.traces[1].bends = bends.map(((x, y)) => Bend(at(x, y)))
+  board
+}
+
+pub type Degrees = Int where 0 <= it < 360
 
 type Across = Int where 0 <= it <= 56
 type Down = Int where 0 <= it <= 30

@@ -6,11 +6,8 @@ import ./fold { Side }
 import ./limits { Thousandths }
 import ./path { Arc, Piece }
 import ./point { Vector, at, in_mm }
-import ./samples { distance_to_line, distance_to_shape, samples_of }
-import ./sketches { Bends, Nudges, Vias, board_of, nudged, tangle }
-
-// It's 40 mm long.
-const pace_setter: List<(F64, F64)> = [(5.0, 28.0), (45.0, 28.0)]
+import ./slow_geometry { distance_to_line, distance_to_shape, places_on }
+import ./sketches { Bends, Degrees, Nudges, Vias, board_of, nudged, pace_setter, tangle }
 
 fn missing_mm(layout: Layout) -> List<F64> {
   missing_lengths(layout).map(length => in_mm(length).round_to(3))
@@ -98,7 +95,7 @@ fn is_on_route(place: Vector, trace: Trace) -> Bool {
 
 // Places on the center line of a finished trace that aren't on its hand-drawn route.
 fn added_places(layout: Layout, index: Size) -> List<Vector> {
-  places = layout.path(index).pieces.flat_map(piece => samples_of(piece, 4))
+  places = layout.path(index).pieces.flat_map(piece => places_on(piece, 4))
   places.filter(place => not is_on_route(place, layout.board.traces[index]))
 }
 
@@ -147,7 +144,7 @@ test "on any board, added copper keeps the clearance from its own trace" (
     pieces = layout.path(index).pieces
     starts = List.filled_by(pieces.size + 1, i => pieces[..i].sum(piece => piece.length()))
     for i, piece in pieces {
-      place = samples.place_on(piece, 0.5)
+      place = slow_geometry.place_on(piece, 0.5)
       if is_on_route(place, trace) { continue }
       along = (starts[i] + starts[i + 1]) / 2.0
       for j, other in pieces {
@@ -343,8 +340,6 @@ test "in open space, a trace catches up at any angle and any limits" (
     board_of([[(15.0 - x, 14.0 - y), (15.0 + x, 14.0 + y)], [(10.0, 29.9), (26.0 + extra, 29.9)]])
   expect missing_lengths(tune(board, limits)).all(missing => missing.abs() <= 1000)
 }
-
-type Degrees = Int where 0 <= it < 360
 
 // How far each gap is from its usual place, in hundredths of a millimeter.
 type Gaps = List<Shift> where 1 <= it.size <= 4

@@ -16,7 +16,7 @@ pub fn place_on(piece: Piece, share: F64) -> Vector {
   }
 }
 
-pub fn samples_of(piece: Piece, steps: Size) -> List<Vector> {
+pub fn places_on(piece: Piece, steps: Size) -> List<Vector> {
   List.filled_by(steps + 1, i => place_on(piece, F64(i) / F64(steps)))
 }
 
