@@ -254,7 +254,7 @@ test "a close-packed bus is left to the worker, which gives the same answers" {
     == ["Matched"] + List<Text>.filled(13, missing) + ["Matched"]
 }
 
-test "a close-packed bus is left to it after an arrow, a step of a drag, a new limit and a reload" {
+test "a close-packed bus is left to the worker after an arrow, a drag, a new limit and a reload" {
   set_time_limit(300s)
   tab = steps.open_own(bus(0.45, 0.15, 1.6))
   tab.press_in("D0 bend 1, at 3, 2", "down")

@@ -159,7 +159,7 @@ test "a given board that's saved opens as it was" {
   expect_round_trip(tab)
 }
 
-test "and so does her own, with its bend off the grid" {
+test "her own board that's saved opens as it was, with its bend off the grid" {
   tab = open_own(tall)
   expect_round_trip(tab)
   expect route(tab, 2) == "M8.255 10 L8.255 62.525 L8.255 115"

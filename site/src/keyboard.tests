@@ -89,7 +89,7 @@ test "a bend that's added to a diagonal is on it, and changes no figure or expor
   expect table_lines(tab) == lines and files.size == 3 and exports(tab) == files
 }
 
-test "and so is one that Enter adds, on a diagonal that goes up" {
+test "a bend that Enter adds to a rising diagonal is on it, and changes no figure or export" {
   tab = open_board("Memory bus")
   (lines, files) = (table_lines(tab), exports(tab))
   tab.press_in("DQ3 bend 3, at 42.7, 20.3", "enter")
@@ -99,7 +99,7 @@ test "and so is one that Enter adds, on a diagonal that goes up" {
   expect table_lines(tab) == lines and exports(tab) == files
 }
 
-test "and so are those on a level segment and a diagonal that miss the grid" {
+test "a bend that's added to a level or diagonal segment off the grid is on it, and changes nothing" {
   tab = open_own(fine_pitch)
   (lines, files) = (table_lines(tab), exports(tab))
   tab.focus("Trace B")
@@ -110,7 +110,7 @@ test "and so are those on a level segment and a diagonal that miss the grid" {
   expect table_lines(tab) == lines and exports(tab) == files
 }
 
-test "on any other segment with no grid point, the bend goes on the grid beside its middle" {
+test "on a segment at an odd angle with no grid point, a new bend goes on the grid beside its middle" {
   tab = open_saved("first_steps", "CMD", [(28.0, 18.0)])
   tab.press_in("CMD bend 1, at 28, 18", "enter")
   expect route(tab, 2) == "M8.9 17 L28 18 L37.6 17.5 L47.1 17"

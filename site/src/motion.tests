@@ -14,7 +14,7 @@ test "meanders grow when the page opens, while the figures are already final" {
   expect copper(tab, "DQ2") == copper(open_board("Memory bus"), "DQ2")
 }
 
-test "with motion reduced, they're fully grown at once" {
+test "with motion reduced, meanders are fully grown at once" {
   tab = open_board("Memory bus")
   grown = copper(tab, "DQ2")
   tab.set_reduced_motion(true)

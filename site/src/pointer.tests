@@ -263,7 +263,7 @@ test "a bend lines up with a pad that's off the grid, and is still there after a
   expect route(tab, 1) == route_through("12 6.65")
 }
 
-test "it lines up with either neighbor from 0.2 mm away, and no further" {
+test "a bend lines up with either neighbor from 0.2 mm away, and no further" {
   tab = open_own(fine_pitch)
   (to, landed) =
     each(((12.0, 6.5), "12 6.65"), ((12.0, 6.9), "12 6.9"), ((18.0, 9.6), "17.975 9.625"))
@@ -271,7 +271,7 @@ test "it lines up with either neighbor from 0.2 mm away, and no further" {
   expect route(tab, 1) == route_through(landed)
 }
 
-test "with Alt, it goes on the grid" {
+test "with Alt, a bend goes on the grid, though its neighbors are off it" {
   tab = open_own(fine_pitch)
   tab.key_down("alt")
   steps.drag(tab, (15.0, 6.65), (12.0, 6.7))

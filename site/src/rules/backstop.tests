@@ -18,12 +18,12 @@ test "if the search found nothing, each stretch that's long enough gets a ripple
   expect ripples.all(ripple => ripple.height == 0.15e6)
 }
 
-test "the ripple goes on whichever side has room" {
+test "an overlooked ripple goes on whichever side has room" {
   expect finished_without_a_search([(5.0, 0.5), (15.0, 0.5)]).map(it => it.side) == [:right]
   expect finished_without_a_search([(15.0, 0.5), (5.0, 0.5)]).map(it => it.side) == [:left]
 }
 
-test "a trace gets one only if it's over 0.15 mm short" {
+test "a trace only gets an overlooked ripple if it's over 0.15 mm short" {
   expect finished_without_a_search([(5.0, 5.0), (44.85, 5.0)]).is_empty()
   expect finished_without_a_search([(5.0, 5.0), (44.849999, 5.0)]).size == 1
 }

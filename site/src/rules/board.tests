@@ -98,7 +98,7 @@ test "a level, upright or 45 degree segment is never kinked, wherever it lies" (
 }
 
 // The table and the exports are made from the timing alone.
-test "and then it changes no figure, export or verdict" (
+test "a bend that's added exactly on its segment changes no figure, export or verdict" (
   exercise: Exercise,
   nudges: Nudges,
   picked: (u8, u8),

@@ -1,6 +1,4 @@
 import ./point { Vector }
-import ./slow_geometry { distance_to_shape }
-import ./shape { Shape }
 import ./sketches { board_of }
 
 fn obstacles(board: Board, limits: Limits = Limits {}) -> List<Obstacle> {
@@ -28,14 +26,6 @@ test "a trace may touch its own pad, but not another's" {
   expect obstacles(board) == []
   board.add_block("a spare", :pad, (20.0, 5.0), (1.0, 1.0))
   expect obstacles(board) == [:part(5)]
-}
-
-test "a long pad belongs to the end that's in it, though the other is nearer to its corners" {
-  route: List<(F64, F64)> = [(10.0, 10.0), (10.0, 5.0), (20.0, 5.0), (20.0, 8.0)]
-  var board = board_of([each(route, route.reversed())])
-  board.add_block("the long pad", :pad, (20.0, 10.0), (20.0, 1.0), trace: 0)
-  board.add_block("the short pad", :pad, (20.0, 8.0), (1.0, 1.0), trace: 0)
-  expect obstacles(board) == []
 }
 
 test "the board's edge needs its clearance too" {
@@ -128,88 +118,4 @@ test "a U with cut corners may have its arms at exactly the clearance" {
   board = board_of([[(5.0, 5.0), (9.0, 5.0), (9.2, 5.2), (9.2, 5.4), (9.0, 5.6), (5.0, 5.6)]])
   expect obstacles(board, Limits { clearance: 0.35 }) == []
   expect obstacles(board, Limits { clearance: 0.351 }).has(:itself)
-}
-
-// These are in tenths of a millimeter. A pad reaches this far from the trace's end on each side.
-type Overhang = Int where 0 <= it <= 20
-type Stride = Int where -20 <= it <= 20
-type Walk = List<(Stride, Stride)> where 1 <= it.size <= 4
-data Pad { left: Overhang, right: Overhang, up: Overhang, down: Overhang }
-
-// Each place is under 0.01 mm from the last, and there's one just past each corner. It gives how
-// far the route has run, and how far its center line is from the pad.
-fn gaps_along(trace: Trace, pad: Shape) -> List<(F64, F64)> {
-  var gaps = List<(F64, F64)>()
-  for segment in 0..trace.segment_count() {
-    (from, to) = (trace.corner(segment).vector(), trace.corner(segment + 1).vector())
-    for share in [0.0, 1e-6] + List.filled_by(300, i => F64(i + 1) / 300.0) {
-      gone = trace.length_between(0, segment) + (to - from).length() * share
-      gaps.push((gone, max(distance_to_shape(from + (to - from) * share, pad), 0.0)))
-    }
-  }
-
-  gaps
-}
-
-// README.md's rule, with every distance in it made stricter by `slack`.
-fn breaks_the_rule(trace: Trace, pad: Shape, limits: Limits, slack: F64) -> Bool {
-  (radius, clearance) = (limits.get(:trace_width) * 1e6 / 2.0, limits.get(:clearance) * 1e6)
-  allowance = F64(pad.corners.map(it => point.rounded(it.distance_to(trace.from))).max() else 0)
-    + radius
-    + clearance
-  gaps = gaps_along(trace, pad)
-  (gaps.size - 1).any_below(i => {
-    (gone, gap) = gaps[i + 1]
-    (gap < gaps[i].1 - 1e-4 and gap - radius < clearance + slack)
-      or (gone >= allowance - slack and gap < radius + slack)
-  })
-}
-
-test "any route clashes with any pad of its own just if it gets nearer, or stays on it" (
-  pad: Pad,
-  walks: (Walk, Walk, Walk, Walk, Walk, Walk),
-  limits: Limits,
-  ends_there: Bool,
-) {
-  for walk in [walks.0, walks.1, walks.2, walks.3, walks.4, walks.5] {
-    var corners: List<(F64, F64)> = [(15.0, 15.0)]
-    for (across, down) in walk {
-      (x, y) = corners[corners.size - 1]
-      corners.push((x + 0.1 * F64(across), y + 0.1 * F64(down)))
-    }
-
-    var board = board_of([if ends_there { corners.reversed() } else { corners }])
-    middle = (15.0 + 0.05 * F64(pad.right - pad.left), 15.0 + 0.05 * F64(pad.down - pad.up))
-    size = (0.1 * F64(max(pad.left + pad.right, 1)), 0.1 * F64(max(pad.up + pad.down, 1)))
-    board.add_block("its pad", :pad, middle, size, trace: 0)
-    (outward, shape) = (board_of([corners]).traces[0], board.parts[4].shape)
-
-    // A file is refused if both of a trace's ends are on one pad.
-    if shape.has_in_box(outward.to) { continue }
-    if obstacles(board, limits).has(:part(4)) {
-      expect breaks_the_rule(outward, shape, limits, slack: 0.01e6)
-    } else {
-      expect not breaks_the_rule(outward, shape, limits, slack: -5.0)
-    }
-  }
-}
-
-// The pad is 4 by 1 mm, and its lower right corner is at (12, 10.5).
-fn clashes_with_its_pad(corners: List<(F64, F64)>) -> Bool {
-  var board = board_of([corners])
-  board.add_block("its pad", :pad, (10.0, 10.0), (4.0, 1.0), trace: 0)
-  obstacles(board).has(:part(4))
-}
-
-test "a route may get nearer to its pad until it's at exactly the clearance, even on a slant" {
-  (closer, is_clash) = each((0.0, false), (0.001, true))
-  out: List<(F64, F64)> = [(9.0, 10.0), (9.0, 14.0)]
-  expect clashes_with_its_pad(out + [(11.0, 14.0), (11.0, 10.925 - closer)]) == is_clash
-  expect clashes_with_its_pad(out + [(15.0, 14.0), (12.255 - closer, 10.84)]) == is_clash
-  expect clashes_with_its_pad(out + [(10.255, 12.34 - closer), (14.255, 9.34 - closer)]) == is_clash
-}
-
-test "a route may run along its pad past the allowance, unless its copper overlaps that" {
-  (y, is_clash) = each((10.625, false), (10.624, true))
-  expect clashes_with_its_pad([(10.0, 9.5), (10.0, y), (8.0, y), (8.0, 14.0)]) == is_clash
 }

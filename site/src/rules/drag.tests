@@ -154,7 +154,7 @@ test "a drag lands where a slow search says" (
     == best_place(neighbors, start, low, high, step: 1000)
 }
 
-test "between neighbors on the grid, it only tries grid points" (
+test "between neighbors on the grid, a drag only tries grid points" (
   region: Region,
   spots: (Spot, Spot, Spot),
 ) {

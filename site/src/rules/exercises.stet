@@ -1,4 +1,4 @@
-// The boards to practice on. Everything here is in millimeters.
+// The three given boards, which are there to practice on. Everything here is in millimeters.
 import json { Json }
 import ./board { Bend, Board, Extent, Trace }
 import ./point { at, mm }

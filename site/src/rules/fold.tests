@@ -94,7 +94,7 @@ test "a fold passes the check of its outline, however it's rounded" (seed: u64) 
   }
 }
 
-test "a fold fails that check if one of its arcs is bent the wrong way, or moved" {
+test "a fold fails the check of its outline if one of its arcs is bent the wrong way, or moved" {
   for height in [0.3e6, 3e6] {
     fold = Fold(slot_at(0, 500), :left, height)
     expect not Fold { ..fold, rise: reversed(fold.rise) }.fits_outline()

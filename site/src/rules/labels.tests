@@ -136,7 +136,7 @@ test "the names at each end of any bus are in its order, even with no room behin
 }
 
 // The longest name is 11.7 mm long here.
-test "with room behind it, no name is on a route, and no line crosses one or runs behind a label" (
+test "with room behind a bus, no name is on a route, and no line crosses one or runs behind a label" (
   bus: Bus,
 ) {
   set_time_limit(300s)
@@ -146,7 +146,7 @@ test "with room behind it, no name is on a route, and no line crosses one or run
   expect_clear(labels, board)
 }
 
-test "and so it is for eleven pads at a pitch of 0.65 mm" {
+test "at eleven pads 0.65 mm apart, no name is on a route, and no line is tangled" {
   board = board_file.read(files.narrow_bus(each(false, true))).board
   height = in_mm(board.extent.height)
   window = Vector { x: height * 884.0 / 544.0, y: height }

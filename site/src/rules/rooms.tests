@@ -131,7 +131,7 @@ test "on any board, a trace that's left short has no place for a fold that would
 
 type Spacing = Int where 30 <= it <= 45
 
-test "nor on a practice board whose bends have been moved" (
+test "on a given board with its bends moved, a short trace has no place for a fold that would help" (
   exercise: Exercise,
   nudges: Nudges,
   spacing: Spacing,

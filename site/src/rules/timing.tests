@@ -20,7 +20,7 @@ test "a signal that's early by exactly the tolerance is in time" {
   expect not slower.is_in_time(slower.readings[2])
 }
 
-test "with meanders, it tells what was added from what was drawn" {
+test "with meanders, a reading tells what was added from what was drawn" {
   timing = measure(tuner.tune(three_traces(), Limits {}))
   expect timing.readings.map(reading => reading.folds) == [4, 0, 1]
   expect timing.readings.map(reading => in_mm(reading.added()).round_to(3)) == [10.0, 0.0, 0.5]

@@ -270,7 +270,7 @@ test "a board may be slow if its shorter traces have thousands of places for fol
   expect may_be_slow(straighter, Limits { clearance: 0.1, fold_gap: 0.1, trace_width: 0.1 })
 }
 
-test "or if their stretches, however few their places, all lie on top of each other" {
+test "a board may be slow if its stretches all lie on top of each other, however few their places" {
   knots = List.filled_by(16, trace => {
     List.filled_by(60, i => (20.0 + 2.6 * F64(i % 2), 15.0 + 0.001 * F64(i * trace)))
   })
@@ -407,7 +407,7 @@ test "on any board, folds are halved if packing can do that, or else stay, and n
 type Spacing = Int where 20 <= it <= 60
 type Height = Int where 10 <= it <= 35
 
-test "and on a practice board, with its bends moved and DQ0 shortened" (
+test "on a given board with its bends moved, folds are halved or else stay, and no length is lost" (
   exercise: Exercise,
   nudges: Nudges,
   spacing: Spacing,
