@@ -1,4 +1,4 @@
-// The page's outline. The rules are in rules/, and the state is in bench.stet.
+// The page as a whole. The rules are in rules/, and the state is in bench.stet.
 import icons { Icon }
 import widgets/toasts
 import widgets/tooltips

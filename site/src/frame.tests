@@ -38,7 +38,7 @@ fn shows(tab: BrowserTab, drawn: BoundingBox, place: (F64, F64), reach: F64) -> 
     and drawn.y + min((place.1 + reach) * pixels, drawn.height - 1.0) <= frame.height
 }
 
-// A selected handle's radius is 0.53 mm, with its outline.
+// A selected handle's radius is 0.53 mm, with its stroke.
 fn shows_bend(tab: BrowserTab) -> Bool {
   shows(tab, view_of(tab), focused_bend(tab) else return false, 0.53)
 }

@@ -18,7 +18,7 @@ const worth_a_ripple = mm(0.15)
 pub spec fn is_within_longest(layout: Layout) -> Bool {
   opaque
 
-  every trace in 0..layout.routes.size {
+  every trace in 0..layout.straightened.size {
     layout.path(trace).length() <= layout.board.longest_route() + 3_000
   }
 }
@@ -28,9 +28,9 @@ pub spec fn is_within_longest(layout: Layout) -> Bool {
 pub spec fn leaves_no_plain_room(layout: Layout) -> Bool {
   opaque
 
-  every trace, route in layout.routes {
+  every trace, straight in layout.straightened {
     if layout.path(trace).length() < layout.board.longest_route() - 150_000 {
-      every segment in 0..route.segment_count() { not has_plain_room(layout, trace, segment) }
+      every stretch in 0..straight.stretch_count() { not has_plain_room(layout, trace, stretch) }
     }
   }
 }
@@ -40,20 +40,20 @@ pub spec fn leaves_no_plain_room(layout: Layout) -> Bool {
 pub spec fn loses_nothing(tidied: Layout, untidied: Layout) -> Bool {
   opaque
 
-  tidied.routes.size == untidied.routes.size
-    and (every trace in 0..untidied.routes.size {
+  tidied.straightened.size == untidied.straightened.size
+    and (every trace in 0..untidied.straightened.size {
       tidied.path(trace).length()
         >= min(untidied.path(trace).length(), untidied.board.longest_route() - 1_000)
     })
     and if timing.measure(untidied).are_all_in_time() { timing.measure(tidied).are_all_in_time() }
 }
 
-spec fn has_plain_room(layout: Layout, trace: Size, segment: Size) -> Bool {
+spec fn has_plain_room(layout: Layout, trace: Size, stretch: Size) -> Bool {
   opaque
 
-  (every fold in layout.folds { fold.slot.trace != trace or fold.slot.segment != segment })
+  (every fold in layout.folds { fold.slot.trace != trace or fold.slot.stretch != stretch })
     and any side: Side {
-      middle_ripple(layout, trace, segment, side) is some(ripple) and layout.would_take(ripple)
+      middle_ripple(layout, trace, stretch, side) is some(ripple) and layout.would_take(ripple)
     }
 }
 
@@ -77,31 +77,31 @@ fn overlooked_ripple(layout: Layout, edit effort: Effort) -> Fold? {
   claim if succeeds and result is some(ripple) { layout.would_take(ripple) }
 
   target = layout.board.longest_route()
-  for trace, route in layout.routes {
+  for trace, straight in layout.straightened {
     effort.look_over(layout)
     missing = target - layout.path(trace).length()
     if missing < -most_overshoot { panic("a trace has overshot the longest") }
     if missing <= worth_a_ripple { continue }
-    for segment in 0..route.segment_count() {
-      invariant every seen in 0..segment { not has_plain_room(layout, trace, seen) }
+    for stretch in 0..straight.stretch_count() {
+      invariant every seen in 0..stretch { not has_plain_room(layout, trace, seen) }
 
-      if ripple_for(layout, trace, segment, edit effort) is some(ripple) { return ripple }
+      if ripple_for(layout, trace, stretch, edit effort) is some(ripple) { return ripple }
     }
   }
 
   none
 }
 
-fn ripple_for(layout: Layout, trace: Size, segment: Size, edit effort: Effort) -> Fold? {
+fn ripple_for(layout: Layout, trace: Size, stretch: Size, edit effort: Effort) -> Fold? {
   claim if succeeds and result is some(ripple) { layout.would_take(ripple) }
-  claim if succeeds and result is none { not has_plain_room(layout, trace, segment) }
+  claim if succeeds and result is none { not has_plain_room(layout, trace, stretch) }
 
-  if layout.folds.any(fold => fold.slot.trace == trace and fold.slot.segment == segment) {
+  if layout.folds.any(fold => fold.slot.trace == trace and fold.slot.stretch == stretch) {
     return none
   }
 
   for side in [Side.left, :right] {
-    ripple = try middle_ripple(layout, trace, segment, side)
+    ripple = try middle_ripple(layout, trace, stretch, side)
     effort.check_fold(layout, ripple)
     if layout.would_take(ripple) { return ripple }
   }
@@ -110,15 +110,15 @@ fn ripple_for(layout: Layout, trace: Size, segment: Size, edit effort: Effort) -
 }
 
 // The lowest fold that counts. It's none if the stretch is too short for a place.
-fn middle_ripple(layout: Layout, trace: Size, segment: Size, side: Side) -> Fold? {
-  slot = rooms.middle_slot(layout, trace, segment)
-  if rooms.usable_length(layout, trace, segment) < 4.0 * slot.radius { return none }
+fn middle_ripple(layout: Layout, trace: Size, stretch: Size, side: Side) -> Fold? {
+  slot = rooms.middle_slot(layout, trace, stretch)
+  if rooms.usable_length(layout, trace, stretch) < 4.0 * slot.radius { return none }
   Fold(slot, side, least_height)
 }
 
 // Tidying changes a length by a few nanometers of rounding, which could just tip a verdict.
 pub fn choose(take tidied: Layout, take untidied: Layout) -> Layout {
-  require tidied.routes.size == untidied.routes.size
+  require tidied.straightened.size == untidied.straightened.size
   claim identical(result, tidied) or identical(result, untidied)
   claim loses_nothing(result, untidied)
 

@@ -61,7 +61,7 @@ pub fn is_square(a: Point, b: Point) -> Bool {
   a.x == b.x or a.y == b.y or (a.x - b.x).abs() == (a.y - b.y).abs()
 }
 
-// A trace as it's drawn by hand, before any meanders. Nothing can change its two ends.
+// A trace's route, as it's drawn by hand and before any meanders. Nothing can change its two ends.
 pub type Trace {
   pub readonly name: Text,
   pub readonly from: Point,
@@ -133,28 +133,28 @@ pub spec fn Trace.adds_nothing_to(self, drawn: Trace) -> Bool {
 pub fn Trace.straightened(self) -> Trace {
   claim result.takes_in(self) and result.adds_nothing_to(self)
 
-  var route = Trace { ..self, bends: [] }
+  var straight = Trace { ..self, bends: [] }
   for index, bend in @bends {
     // Each segment so far lies on a finished stretch, or on the one that has reached this bend.
     invariant every segment in 0..=index {
-      @runs_along(segment, route.corner(route.bends.size), @corner(index + 1))
-        or (any own in 0..route.bends.size {
-          @runs_along(segment, route.corner(own), route.corner(own + 1))
+      @runs_along(segment, straight.corner(straight.bends.size), @corner(index + 1))
+        or (any own in 0..straight.bends.size {
+          @runs_along(segment, straight.corner(own), straight.corner(own + 1))
         })
     }
 
     // And those stretches are made of nothing but segments.
-    invariant @includes_line(route.corner(route.bends.size), @corner(index + 1))
-    invariant every own in 0..route.bends.size {
-      @includes_line(route.corner(own), route.corner(own + 1))
+    invariant @includes_line(straight.corner(straight.bends.size), @corner(index + 1))
+    invariant every own in 0..straight.bends.size {
+      @includes_line(straight.corner(own), straight.corner(own + 1))
     }
 
-    last_turn = route.corner(route.bends.size)
+    last_turn = straight.corner(straight.bends.size)
     proof includes_both_parts(self, last_turn, bend, @corner(index + 2))
-    if not shape.is_between(last_turn, bend, @corner(index + 2)) { route.bends.push(bend) }
+    if not shape.is_between(last_turn, bend, @corner(index + 2)) { straight.bends.push(bend) }
   }
 
-  route
+  straight
 }
 
 // Adds a bend at the segment's grid point that's nearest to its middle, or the earlier of two. If
@@ -216,17 +216,18 @@ pub spec fn Trace.is_apart_from(self, shape: Shape, limits: Limits, except: Int?
   }
 }
 
-// The same, apart from all the segments that lie on one segment of the straightened `route`.
+// The same, apart from all the segments that lie on one stretch. `straight` is this trace,
+// straightened.
 pub spec fn Trace.is_apart_except_along(
   self,
   shape: Shape,
   limits: Limits,
-  route: Trace,
+  straight: Trace,
   except: Int?,
 ) -> Bool {
   every segment in 0..@segment_count() {
-    (any own in 0..route.segment_count() {
-      own == except and @runs_along(segment, route.corner(own), route.corner(own + 1))
+    (any own in 0..straight.segment_count() {
+      own == except and @runs_along(segment, straight.corner(own), straight.corner(own + 1))
     }) or are_apart(shape, @copper(segment, limits.trace_radius_nm()), limits.clearance_nm())
   }
 }

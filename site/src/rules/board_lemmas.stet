@@ -4,27 +4,32 @@ part of board
 // So it's enough to check a shape against the straightened trace.
 pub proof fn apart_as_drawn(
   drawn: Trace,
-  route: Trace,
+  straight: Trace,
   outline: Shape,
   limits: Limits,
   except: Int?,
 ) {
-  require route.takes_in(drawn)
-  claim if route.is_apart_from(outline, limits, except) {
-    drawn.is_apart_except_along(outline, limits, route, except)
+  require straight.takes_in(drawn)
+  claim if straight.is_apart_from(outline, limits, except) {
+    drawn.is_apart_except_along(outline, limits, straight, except)
   }
 
   spec radius = limits.trace_radius_nm()
   spec gap = limits.clearance_nm()
   prove every segment in 0..drawn.segment_count() {
-    every own in 0..route.segment_count() {
-      if drawn.runs_along(segment, route.corner(own), route.corner(own + 1))
-          and are_apart(outline, route.copper(own, radius), gap) {
+    every own in 0..straight.segment_count() {
+      if drawn.runs_along(segment, straight.corner(own), straight.corner(own + 1))
+          and are_apart(outline, straight.copper(own, radius), gap) {
         are_apart(outline, drawn.copper(segment, radius), gap)
       }
     }
   } by {
-    shape.apart_from_piece(outline, route.copper(own, radius), drawn.copper(segment, radius), gap)
+    shape.apart_from_piece(
+      outline,
+      straight.copper(own, radius),
+      drawn.copper(segment, radius),
+      gap,
+    )
   }
 }
 

@@ -34,7 +34,7 @@ pub fn find(board: Board, limits: Limits) -> List<Clash> {
   var clashes = between_pads(board, limits)
   for index, trace in board.traces {
     for segment in 0..trace.segment_count() {
-      for obstacle in obstacles_near(board, limits, index, segment) {
+      for obstacle in too_close_to(board, limits, index, segment) {
         clashes.push(:route(trace: index, segment, obstacle))
       }
     }
@@ -117,7 +117,7 @@ spec fn leaves_its_pads(board: Board, limits: Limits, index: Size, segment: Int)
   }
 }
 
-fn obstacles_near(board: Board, limits: Limits, index: Size, segment: Int) -> List<Obstacle> {
+fn too_close_to(board: Board, limits: Limits, index: Size, segment: Int) -> List<Obstacle> {
   require index < board.traces.size
   claim if result.is_empty() { is_segment_clear(board, limits, index, segment) }
   claim if result.is_empty() { leaves_its_pads(board, limits, index, segment) }

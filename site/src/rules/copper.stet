@@ -1,5 +1,5 @@
 // What the clearance comes to for the finished copper, which is what's drawn and exported. The
-// layout's own claims are about outlines and drawn routes, and this joins them up. None of it runs.
+// layout's own claims are about outlines and routes, and this joins them up. None of it runs.
 import ./clashes
 import ./exact { Place }
 import ./fold { Fold }
@@ -7,7 +7,6 @@ import ./layout { Layout }
 import ./path { Path, Piece }
 import ./point { Point, allowance }
 import ./shape { Shape, are_apart, distance_squared }
-import ./stretch { Stretch }
 
 part copper_lemmas
 
@@ -85,9 +84,9 @@ pub spec fn is_all_copper_clear(layout: Layout, paths: [Path]) -> Bool {
 }
 
 pub proof fn finished_copper_is_clear(layout: Layout, paths: [Path]) {
-  require paths.size == layout.routes.size
+  require paths.size == layout.straightened.size
   require every index, path in paths {
-    layout.is_followed(index, layout.routes[index].segment_count(), path.pieces)
+    layout.is_followed(index, layout.straightened[index].stretch_count(), path.pieces)
   }
 
   claim is_added_copper_clear(layout, paths)

@@ -25,8 +25,8 @@ spec fn is_accounted_for(layout: Layout, index: Size, path: Path) -> Bool {
 }
 
 proof fn path_is_accounted_for(layout: Layout, index: Size, path: Path) {
-  require index < layout.routes.size
-  require layout.is_followed(index, layout.routes[index].segment_count(), path.pieces)
+  require index < layout.straightened.size
+  require layout.is_followed(index, layout.straightened[index].stretch_count(), path.pieces)
   claim is_accounted_for(layout, index, path)
 
   prove every point: Point {
@@ -39,7 +39,7 @@ proof fn path_is_accounted_for(layout: Layout, index: Size, path: Path) {
     piece_is_accounted_for(
       layout,
       index,
-      layout.routes[index].segment_count(),
+      layout.straightened[index].stretch_count(),
       path.pieces,
       i,
       point,
@@ -55,8 +55,8 @@ proof fn piece_is_accounted_for(
   i: Int,
   point: Point,
 ) {
-  require index < layout.routes.size,
-    count <= layout.routes[index].segment_count(),
+  require index < layout.straightened.size,
+    count <= layout.straightened[index].stretch_count(),
     0 <= i < pieces.size
   require layout.is_followed(index, count, pieces)
   require pieces[i].has_copper_at(point, layout.limits.trace_radius_nm() - allowance)
@@ -64,7 +64,7 @@ proof fn piece_is_accounted_for(
   claim was_drawn(layout, index, point) or is_folded(layout, index, point)
 
   if layout.belongs_on(index, count - 1, pieces[i]) {
-    if Stretch(layout.routes[index], count - 1).leads(pieces[i]) {
+    if layout.straightened[index].stretch(count - 1).leads(pieces[i]) {
       joining_line_was_drawn(layout, index, count - 1, pieces[i], point)
     } else {
       prove every fold in layout.folds {
@@ -100,19 +100,19 @@ proof fn fold_covers_its_copper(fold: Fold, piece: Piece, point: Point) {
 proof fn joining_line_was_drawn(
   layout: Layout,
   index: Size,
-  segment: Size,
+  stretch: Size,
   piece: Piece,
   point: Point,
 ) {
   spec radius = layout.limits.trace_radius_nm()
 
-  require index < layout.routes.size, segment < layout.routes[index].segment_count()
-  require Stretch(layout.routes[index], segment).leads(piece),
+  require index < layout.straightened.size, stretch < layout.straightened[index].stretch_count()
+  require layout.straightened[index].stretch(stretch).leads(piece),
     piece.has_copper_at(point, radius - allowance)
 
   claim was_drawn(layout, index, point)
 
-  spec (route, drawn) = (layout.routes[index], layout.board.traces[index])
+  spec (straight, drawn) = (layout.straightened[index], layout.board.traces[index])
   prove every center: Place {
     if piece.passes_through(center)
         and center.seen_from(point).is_at_most((radius - allowance) * center.parts) {
@@ -124,11 +124,11 @@ proof fn joining_line_was_drawn(
       center,
       piece.start(),
       piece.end(),
-      route.corner(segment),
-      route.corner(segment + 1),
+      straight.corner(stretch),
+      straight.corner(stretch + 1),
       allowance,
     )
-    prove route.runs_beside(center, allowance)
+    prove straight.trace.runs_beside(center, allowance)
     prove drawn.runs_beside(center, allowance)
     prove every own in 0..drawn.segment_count() {
       if center.is_beside(drawn.corner(own), drawn.corner(own + 1), allowance) {
@@ -166,7 +166,7 @@ proof fn folded_is_clear_of_parts(layout: Layout, index: Size, point: Point) {
 }
 
 proof fn folded_is_far_from_drawn(layout: Layout, index: Size, p: Point, other: Size, q: Point) {
-  require other < layout.routes.size,
+  require other < layout.straightened.size,
     index != other,
     is_folded(layout, index, p),
     was_drawn(layout, other, q)
@@ -182,8 +182,18 @@ proof fn folded_is_far_from_drawn(layout: Layout, index: Size, p: Point, other: 
       }
     }
   } by {
-    prove drawn.is_apart_except_along(fold.foot, layout.limits, layout.routes[other], none)
-    prove drawn.is_apart_except_along(fold.body, layout.limits, layout.routes[other], none)
+    prove drawn.is_apart_except_along(
+      fold.foot,
+      layout.limits,
+      layout.straightened[other].trace,
+      none,
+    )
+    prove drawn.is_apart_except_along(
+      fold.body,
+      layout.limits,
+      layout.straightened[other].trace,
+      none,
+    )
     points_are_far_enough(layout, fold.foot, drawn.copper(segment, radius), p, q)
     points_are_far_enough(layout, fold.body, drawn.copper(segment, radius), p, q)
   }
@@ -211,7 +221,7 @@ proof fn folded_is_far_from_folded(layout: Layout, index: Size, p: Point, other:
 }
 
 proof fn drawn_is_clear(layout: Layout, index: Size, p: Point) {
-  require index < layout.routes.size,
+  require index < layout.straightened.size,
     clashes.are_routes_clear(layout.board, layout.limits),
     was_drawn(layout, index, p)
   claim every part in layout.board.parts {
@@ -236,7 +246,7 @@ proof fn drawn_is_clear(layout: Layout, index: Size, p: Point) {
 }
 
 proof fn drawn_is_far_from_drawn(layout: Layout, index: Size, p: Point, other: Size, q: Point) {
-  require index < layout.routes.size, other < layout.routes.size, index != other
+  require index < layout.straightened.size, other < layout.straightened.size, index != other
   require clashes.are_routes_clear(layout.board, layout.limits),
     was_drawn(layout, index, p),
     was_drawn(layout, other, q)
@@ -258,8 +268,8 @@ proof fn drawn_is_far_from_drawn(layout: Layout, index: Size, p: Point, other: S
 
 // A point of one trace keeps the clearance from another, if it's in a fold or the routes are clear.
 proof fn point_is_clear_of_path(layout: Layout, index: Size, p: Point, other: Size, path: Path) {
-  require index < layout.routes.size,
-    other < layout.routes.size,
+  require index < layout.straightened.size,
+    other < layout.straightened.size,
     index != other,
     is_accounted_for(layout, other, path)
   require is_folded(layout, index, p)
@@ -283,7 +293,7 @@ proof fn point_is_clear_of_path(layout: Layout, index: Size, p: Point, other: Si
 }
 
 proof fn added_copper_is_clear(layout: Layout, paths: [Path]) {
-  require paths.size == layout.routes.size,
+  require paths.size == layout.straightened.size,
     every index, path in paths { is_accounted_for(layout, index, path) }
   claim is_added_copper_clear(layout, paths)
 
@@ -303,7 +313,7 @@ proof fn added_copper_is_clear(layout: Layout, paths: [Path]) {
 }
 
 proof fn all_copper_is_clear(layout: Layout, paths: [Path]) {
-  require paths.size == layout.routes.size,
+  require paths.size == layout.straightened.size,
     every index, path in paths { is_accounted_for(layout, index, path) }
   require clashes.are_routes_clear(layout.board, layout.limits)
   claim is_all_copper_clear(layout, paths)

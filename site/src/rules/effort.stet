@@ -6,7 +6,7 @@ import ./layout { Layout }
 // on the machine that README.md describes. Those took from 0.7 to 1.8 times as long as they say.
 pub table Chore | cost: Int {
   glance        | 20      // Passing over something that's far away.
-  measure       | 1000    // Finding how far a segment is from a fold.
+  measure       | 1000    // Finding how far a stretch is from a fold.
   fold          | 28_000  // Checking a fold's own shape.
   obstacle      | 1400    // Finding which places an obstacle is near.
   height        | 1100    // Trying a fold of one height in one place.
@@ -42,18 +42,20 @@ pub fn Effort.try_height(edit self, slot: Slot, obstacles: Size) {
 
 // For going once through everything that's on the board.
 pub fn Effort.look_over(edit self, layout: Layout) {
-  segments = layout.routes.sum(route => route.segment_count())
-  @spend(:glance, layout.board.parts.size + segments + layout.folds.size)
+  stretchs = layout.straightened.sum(straight => straight.stretch_count())
+  @spend(:glance, layout.board.parts.size + stretchs + layout.folds.size)
 }
 
-// For asking a layout whether it would take a fold. A long segment on a slant has a large box, so
+// For asking a layout whether it would take a fold. A long stretch on a slant has a large box, so
 // it may have to be measured even though it's far away.
 pub fn Effort.check_fold(edit self, layout: Layout, fold: Fold) {
   (radius, gap) = (layout.limits.trace_radius_nm(), layout.limits.clearance_nm())
   var near = 0
-  for route in layout.routes {
-    for i in 0..route.segment_count() {
-      if not fold.body.is_far_from(route.corner(i), route.corner(i + 1), radius, gap) { near += 1 }
+  for straight in layout.straightened {
+    for i in 0..straight.stretch_count() {
+      if not fold.body.is_far_from(straight.corner(i), straight.corner(i + 1), radius, gap) {
+        near += 1
+      }
     }
   }
 

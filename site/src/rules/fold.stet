@@ -1,4 +1,4 @@
-// One fold of a meander. It leaves a straight stretch of trace, turns over and comes back to it.
+// One fold of a meander. It leaves a stretch of trace, turns over and comes back to it.
 //
 //                 .--.         crest
 //        .-.      |  |         legs, once it's higher than two radii
@@ -12,11 +12,10 @@ import ./shape { Shape }
 
 pub type Side = left | right
 
-// A place for a fold on a trace. It's four radii long, and `middle` is on the trace. `segment`
-// counts the segments of the straightened trace, so it may span several that were drawn.
+// A place for a fold on a trace. It's four radii long, and `middle` is on the trace.
 pub data Slot {
   trace: Size,
-  segment: Size,
+  stretch: Size,
   middle: Vector,
   forward: Vector,
   radius: F64,
@@ -78,11 +77,11 @@ fn Slot.place(self, side: Side, along: F64, out: F64) -> point.Point {
   (@middle + @forward * along + @forward.turned_right() * rightward).point()
 }
 
-pub fn Slot.shares_segment_with(self, other: Slot) -> Bool {
+pub fn Slot.shares_stretch_with(self, other: Slot) -> Bool {
   // Such folds are let off part of the clearance, so this mustn't take in any others.
-  claim result == ((@trace, @segment) == (other.trace, other.segment))
+  claim result == ((@trace, @stretch) == (other.trace, other.stretch))
 
-  @trace == other.trace and @segment == other.segment
+  @trace == other.trace and @stretch == other.stretch
 }
 
 // How much longer a fold makes its trace.

@@ -10,7 +10,7 @@ fn slot_at(degrees: Degrees, radius: RadiusMicrons) -> Slot {
   angle = F64(degrees).to_radians()
   Slot {
     trace: 0,
-    segment: 0,
+    stretch: 0,
     middle: at(20.0, 10.0).vector(),
     forward: Vector { x: angle.cos(), y: angle.sin() },
     radius: F64(radius) * 1000.0,

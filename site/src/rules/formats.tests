@@ -12,7 +12,7 @@ import ./tuner
 fn one_fold() -> Timing {
   var layout = Layout(board_of([[(5.0, 10.0), (15.0, 10.0)]]), Limits {})
   (middle, forward) = (at(10.0, 10.0).vector(), Vector { x: 1.0, y: 0.0 })
-  slot = Slot { trace: 0, segment: 0, middle, forward, radius: 0.5e6, trace_radius: mm(0.125) }
+  slot = Slot { trace: 0, stretch: 0, middle, forward, radius: 0.5e6, trace_radius: mm(0.125) }
   if not layout.add(Fold(slot, :left, 1e6)) { panic("there's room for it") }
   timing.measure(layout)
 }

@@ -4,11 +4,11 @@ import ./point { Vector, at, mm }
 import ./rooms
 import ./sketches { board_of }
 
-// A fold on a segment that runs to the right. It's 1.2 mm long, and its left is up the board.
-fn fold_at(trace: Size, x: F64, y: F64, side: Side, height: F64, segment: Size = 0) -> Fold {
+// A fold on a stretch that runs to the right. It's 1.2 mm long, and its left is up the board.
+fn fold_at(trace: Size, x: F64, y: F64, side: Side, height: F64, stretch: Size = 0) -> Fold {
   middle = at(x, y).vector()
   forward = Vector { x: 1.0, y: 0.0 }
-  slot = Slot { trace, segment, middle, forward, radius: 0.3e6, trace_radius: mm(0.125) }
+  slot = Slot { trace, stretch, middle, forward, radius: 0.3e6, trace_radius: mm(0.125) }
   Fold(slot, side, F64(mm(height)))
 }
 
@@ -36,7 +36,7 @@ test "a slot holds one fold, and the next may start where that ends" {
   expect layout.add(fold_at(0, 11.2, 5.0, :left, 1.0))
 }
 
-test "a fold keeps clear of its own trace's pad and other segments" {
+test "a fold keeps clear of its own trace's pad and other stretchs" {
   var board = board_of([[(5.0, 5.0), (20.0, 5.0), (20.0, 7.0), (5.0, 7.0)]])
   board.add_block("its pad", :pad, (5.0, 5.0), (1.0, 1.0), trace: 0)
   var layout = Layout(board, Limits {})
@@ -48,8 +48,8 @@ test "a fold keeps clear of its own trace's pad and other segments" {
 test "a path takes in its bends and folds in order, however they were added" {
   var layout =
     Layout(board_of([[(5.0, 5.0), (10.0, 5.0), (13.0, 9.0), (20.0, 9.0), (20.0, 12.0)]]), Limits {})
-  expect layout.add(fold_at(0, 18.0, 9.0, :left, 0.6, segment: 2))
-  expect layout.add(fold_at(0, 16.8, 9.0, :left, 0.6, segment: 2))
+  expect layout.add(fold_at(0, 18.0, 9.0, :left, 0.6, stretch: 2))
+  expect layout.add(fold_at(0, 16.8, 9.0, :left, 0.6, stretch: 2))
   expect layout.add(fold_at(0, 7.0, 5.0, :right, 0.6))
   ends = layout.path(0).pieces.filter(piece => piece is :line(_, _)).map(piece => piece.end())
   expect ends
@@ -62,7 +62,7 @@ test "a fold has to sit on the stretch that it names" {
   expect not layout.add(fold_at(0, 25.0, 5.0, :left, 1.0))
   expect not layout.add(fold_at(0, 19.5, 5.0, :left, 1.0))
   expect not layout.add(fold_at(0, 5.5, 5.0, :left, 1.0))
-  expect not layout.add(fold_at(0, 10.0, 15.0, :left, 1.0, segment: 1))
+  expect not layout.add(fold_at(0, 10.0, 15.0, :left, 1.0, stretch: 1))
   expect not layout.add(fold_at(2, 10.0, 15.0, :left, 1.0))
   expect layout.add(fold_at(0, 10.0, 5.00001, :left, 1.0))
 }

@@ -21,8 +21,8 @@ pub fn clashes_with(pad: Shape, trace: Trace, segment: Int, limits: Limits) -> B
   if gets_nearer(pad, trace.corner(near), trace.corner(far), within: radius + gap) { return true }
 
   // The copper may overlap the pad for as far as it would take to get clear of its furthest corner.
-  allowance = furthest(pad, trace.corner(end)) + F64(radius + gap)
-  trim = allowance - trace.length_between(end, near)
+  longest_overlap = furthest(pad, trace.corner(end)) + F64(radius + gap)
+  trim = longest_overlap - trace.length_between(end, near)
   rest = shortened(trace.corner(far), trace.corner(near), trim) else return false
   not is_clear(Shape(rest, radius), pad, 0)
 }

@@ -78,7 +78,7 @@ test "a route may get nearer to its pad until it's at exactly the clearance, eve
   expect clashes_with_its_pad(out + [(10.255, 12.34 - closer), (14.255, 9.34 - closer)]) == is_clash
 }
 
-test "a route may run along its pad past the allowance, unless its copper overlaps that" {
+test "a route may run along its pad for any length, unless its copper overlaps that" {
   (y, is_clash) = each((10.625, false), (10.624, true))
   expect clashes_with_its_pad([(10.0, 9.5), (10.0, y), (8.0, y), (8.0, 14.0)]) == is_clash
 }
@@ -107,14 +107,16 @@ fn gaps_along(trace: Trace, pad: Shape) -> List<(F64, F64)> {
 // README.md's rule, with every distance in it made stricter by `slack`.
 fn breaks_the_rule(trace: Trace, pad: Shape, limits: Limits, slack: F64) -> Bool {
   (radius, clearance) = (limits.get(:trace_width) * 1e6 / 2.0, limits.get(:clearance) * 1e6)
-  allowance = F64(pad.corners.map(it => point.rounded(it.distance_to(trace.from))).max() else 0)
+  longest_overlap = F64(
+    pad.corners.map(it => point.rounded(it.distance_to(trace.from))).max() else 0
+  )
     + radius
     + clearance
   gaps = gaps_along(trace, pad)
   (gaps.size - 1).any_below(i => {
     (gone, gap) = gaps[i + 1]
     (gap < gaps[i].1 - 1e-4 and gap - radius < clearance + slack)
-      or (gone >= allowance - slack and gap < radius + slack)
+      or (gone >= longest_overlap - slack and gap < radius + slack)
   })
 }
 

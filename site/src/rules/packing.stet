@@ -1,4 +1,4 @@
-// Finds the places along a segment where its folds would add the most, wherever its gaps lie.
+// Finds the places along a stretch where its folds would add the most, wherever its gaps lie.
 import ./effort { Effort }
 import ./fold { Fold, Slot }
 import ./layout { Layout }
@@ -6,7 +6,7 @@ import ./limits { Limits }
 import ./point { mm }
 import ./rooms { Room, least_height, precision }
 import ./shape { Shape }
-import ./sliding { Outline }
+import ./sliding { Profile }
 
 // The places that are tried are at most this far apart, and so are the heights.
 pub const fineness = F64(mm(0.05))
@@ -14,16 +14,16 @@ pub const fineness = F64(mm(0.05))
 // A fold that's exactly at the clearance fits, so a nanometer or two of rounding mustn't count.
 const rounding = 2.0
 
-// Places along a segment, `step` apart. There's one at its middle, and `each_way` on either side.
+// Places along a stretch, `step` apart. There's one at its middle, and `each_way` on either side.
 data Ruler { step: F64, each_way: Size }
 
 // Part of a fold at some height. Where it doesn't fit, no fold can add more than `fallback`.
-data Probe { outline: Outline, fallback: Int }
+data Probe { profile: Profile, fallback: Int }
 
-// The rooms on a segment that can add the most between them, without overlapping.
-pub fn pack(layout: Layout, trace: Size, segment: Size, edit effort: Effort) -> List<Room> {
-  middle = rooms.middle_slot(layout, trace, segment)
-  leeway = rooms.usable_length(layout, trace, segment) / 2.0 - 2.0 * middle.radius
+// The rooms on a stretch that can add the most between them, without overlapping.
+pub fn pack(layout: Layout, trace: Size, stretch: Size, edit effort: Effort) -> List<Room> {
+  middle = rooms.middle_slot(layout, trace, stretch)
+  leeway = rooms.usable_length(layout, trace, stretch) / 2.0 - 2.0 * middle.radius
   if leeway < 0.0 { return [] }
 
   // Half a slot is a whole number of steps, so the evenly spaced slots are among those tried.
@@ -32,7 +32,7 @@ pub fn pack(layout: Layout, trace: Size, segment: Size, edit effort: Effort) -> 
   ruler = Ruler { step, each_way: (leeway / step).floor().to_int_clamped(low: 0) }
 
   effort.look_over(layout)
-  obstacles = rooms.obstacles_near(layout, trace, segment)
+  obstacles = rooms.obstacles_near(layout, trace, stretch)
   chosen =
     best_places(capacities(ruler, middle, obstacles, layout.limits, edit effort), steps_per_slot)
   rooms.survey_at(
@@ -59,10 +59,10 @@ fn capacities(
   right = middle.forward.turned_right()
   sides = [-right, right].map(out => {
     var side = List.filled(ruler.size(), most)
-    outlines = obstacles.map(obstacle => Outline(obstacle, middle.middle, middle.forward, out))
+    profiles = obstacles.map(obstacle => Profile(obstacle, middle.middle, middle.forward, out))
 
     // The order makes no difference to the answer, but near obstacles save work on those behind.
-    for fixed in outlines.sorted_by(outline => outline.nearness()) {
+    for fixed in profiles.sorted_by(profile => profile.nearness()) {
       slide_past(edit side, ruler, feet, fixed, limits, edit effort)
       slide_past(edit side, ruler, bodies, fixed, limits, edit effort)
     }
@@ -81,10 +81,10 @@ fn probes(slot: Slot, limits: Limits) -> (List<Probe>, List<Probe>) {
   while lower < highest {
     tried = Fold(slot, :right, (lower + fineness).clamp(least_height, highest))
     if lower < 2.0 * slot.radius {
-      feet.push(Probe { outline: Outline(tried.foot, slot.middle, slot.forward, right), fallback })
+      feet.push(Probe { profile: Profile(tried.foot, slot.middle, slot.forward, right), fallback })
     }
 
-    bodies.push(Probe { outline: Outline(tried.body, slot.middle, slot.forward, right), fallback })
+    bodies.push(Probe { profile: Profile(tried.body, slot.middle, slot.forward, right), fallback })
     fallback = point.rounded(tried.added_length())
     lower = tried.height
   }
@@ -97,7 +97,7 @@ fn slide_past(
   edit capacities: [Int],
   ruler: Ruler,
   probes: [Probe],
-  obstacle: Outline,
+  obstacle: Profile,
   limits: Limits,
   edit effort: Effort,
 ) {
@@ -120,8 +120,8 @@ fn slide_past(
 }
 
 // The start and the end of the places at which the probe is too close to the obstacle.
-fn Ruler.blocked(self, probe: Probe, obstacle: Outline, limits: Limits) -> (Size, Size)? {
-  span = try sliding.too_close(probe.outline, obstacle, F64(limits.clearance_nm()) - rounding)
+fn Ruler.blocked(self, probe: Probe, obstacle: Profile, limits: Limits) -> (Size, Size)? {
+  span = try sliding.too_close(probe.profile, obstacle, F64(limits.clearance_nm()) - rounding)
   (@first_past(span.from - precision), @first_past(span.to + precision))
 }
 

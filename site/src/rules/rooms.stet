@@ -5,7 +5,7 @@ import ./layout { Layout }
 import ./limits { Limits }
 import ./point { mm }
 import ./shape { Shape, is_clear }
-import ./sliding { Outline, Span }
+import ./sliding { Profile, Span }
 
 // A fold that's lower than this adds next to nothing, so less room than this counts as none.
 pub const least_height = F64(mm(0.15))
@@ -13,7 +13,7 @@ pub const least_height = F64(mm(0.15))
 // The height of a room is found to within this.
 pub const precision = F64(mm(0.002))
 
-// `offset` is how far the slot is past the middle of its segment.
+// `offset` is how far the slot is past the middle of its stretch.
 pub data Room { slot: Slot, offset: F64, side: Side, height: F64 }
 
 // The most that a fold here could add to its trace.
@@ -21,7 +21,7 @@ pub fn Room.capacity(self) -> F64 { fold.added_length(@slot.radius, @height) }
 
 // Whether folds in the two rooms would be neighbors in one meander.
 pub fn Room.follows(self, other: Room) -> Bool {
-  @slot.shares_segment_with(other.slot)
+  @slot.shares_stretch_with(other.slot)
     and @side == other.side
     and (@offset - other.offset).is_near(4.0 * @slot.radius, 1.0)
 }
@@ -29,24 +29,24 @@ pub fn Room.follows(self, other: Room) -> Bool {
 // Evenly spaced rooms along a trace, in order.
 pub fn survey(layout: Layout, trace: Size, edit effort: Effort) -> List<Room> {
   var rooms = List<Room>()
-  for segment in 0..layout.routes[trace].segment_count() {
-    rooms.append(survey_segment(layout, trace, segment, edit effort))
+  for stretch in 0..layout.straightened[trace].stretch_count() {
+    rooms.append(survey_stretch(layout, trace, stretch, edit effort))
   }
 
   rooms
 }
 
-// As many slots as fit end to end, in the middle of the segment.
-fn survey_segment(layout: Layout, trace: Size, segment: Size, edit effort: Effort) -> List<Room> {
-  middle = middle_slot(layout, trace, segment)
-  count = place_count(layout, trace, segment)
+// As many slots as fit end to end, in the middle of the stretch.
+fn survey_stretch(layout: Layout, trace: Size, stretch: Size, edit effort: Effort) -> List<Room> {
+  middle = middle_slot(layout, trace, stretch)
+  count = place_count(layout, trace, stretch)
   if count == 0 { return [] }
   offsets = List.filled_by(count, i => F64(2 * i + 1 - count) * 2.0 * middle.radius)
   effort.look_over(layout)
-  survey_at(middle, offsets, obstacles_near(layout, trace, segment), layout.limits, edit effort)
+  survey_at(middle, offsets, obstacles_near(layout, trace, stretch), layout.limits, edit effort)
 }
 
-// The rooms at these offsets from a segment's middle. Each is on the side that has more height.
+// The rooms at these offsets from a stretch's middle. Each is on the side that has more height.
 pub fn survey_at(
   middle: Slot,
   offsets: [F64],
@@ -76,13 +76,13 @@ pub fn survey_at(
   rooms
 }
 
-// The offsets outside which no fold can be near an obstacle. A long segment passes hundreds of
+// The offsets outside which no fold can be near an obstacle. A long stretch passes hundreds of
 // those, and only a few matter to each of its places.
 fn span_near(obstacle: Shape, middle: Slot, limits: Limits) -> Span {
   reach = limits.fold_height_nm() + 2 * limits.fold_radius_nm() + limits.trace_radius_nm()
   (origin, right) = (middle.middle, middle.forward.turned_right())
-  disc = Outline(Shape([origin.point()], reach), origin, middle.forward, right)
-  fixed = Outline(obstacle, origin, middle.forward, right)
+  disc = Profile(Shape([origin.point()], reach), origin, middle.forward, right)
+  fixed = Profile(obstacle, origin, middle.forward, right)
   sliding.too_close(disc, fixed, F64(limits.clearance_nm()) + precision)
     else Span { from: F64.infinity(), to: -F64.infinity() }
 }
@@ -96,13 +96,13 @@ fn those_near(offset: F64, obstacles: [Shape], spans: [Span]) -> List<read Shape
   near
 }
 
-pub fn middle_slot(layout: Layout, trace: Size, segment: Size) -> Slot {
-  route = layout.routes[trace]
-  (from, to) = (route.corner(segment).vector(), route.corner(segment + 1).vector())
+pub fn middle_slot(layout: Layout, trace: Size, stretch: Size) -> Slot {
+  own = layout.straightened[trace].stretch(stretch)
+  (from, to) = (own.from.vector(), own.to.vector())
   (radius, trace_radius) = (F64(layout.limits.fold_radius_nm()), layout.limits.trace_radius_nm())
   Slot {
     trace,
-    segment,
+    stretch,
     middle: (from + to) / 2.0,
     forward: (to - from).unit(),
     radius,
@@ -110,37 +110,38 @@ pub fn middle_slot(layout: Layout, trace: Size, segment: Size) -> Slot {
   }
 }
 
-// How many slots fit end to end on a segment.
-pub fn place_count(layout: Layout, trace: Size, segment: Size) -> Size {
+// How many slots fit end to end on a stretch.
+pub fn place_count(layout: Layout, trace: Size, stretch: Size) -> Size {
   slot_length = 4.0 * F64(layout.limits.fold_radius_nm())
-  (usable_length(layout, trace, segment) / slot_length).floor().to_int_clamped(low: 0)
+  (usable_length(layout, trace, stretch) / slot_length).floor().to_int_clamped(low: 0)
 }
 
-// How much of a segment is clear of its bends. It's negative for a very short one.
-pub fn usable_length(layout: Layout, trace: Size, segment: Size) -> F64 {
+// How much of a stretch is clear of its turns. It's negative for a very short one.
+pub fn usable_length(layout: Layout, trace: Size, stretch: Size) -> F64 {
   margin = F64(2 * layout.limits.trace_radius_nm() + layout.limits.clearance_nm()) + precision
-  layout.routes[trace].segment_length(segment) - 2.0 * margin
+  layout.straightened[trace].stretch(stretch).length() - 2.0 * margin
 }
 
-// Everything that's within reach of the highest folds that a segment could have.
-pub fn obstacles_near(layout: Layout, trace: Size, segment: Size) -> List<Shape> {
+// Everything that's within reach of the highest folds that a stretch could have.
+pub fn obstacles_near(layout: Layout, trace: Size, stretch: Size) -> List<Shape> {
   (radius, clearance) = (layout.limits.trace_radius_nm(), layout.limits.clearance_nm())
-  reach = layout.routes[trace].copper(segment, radius + layout.limits.fold_height_nm())
+  reach =
+    layout.straightened[trace].stretch(stretch).copper(radius + layout.limits.fold_height_nm())
   var near = List<Shape>()
   for part in layout.board.parts {
     if not is_clear(reach, part.shape, clearance) { near.push(part.shape) }
   }
 
-  for index, other in layout.routes {
-    for other_segment in 0..other.segment_count() {
-      if (index, other_segment) == (trace, segment) { continue }
-      if other.is_segment_clear_of(other_segment, reach, radius, clearance) { continue }
-      near.push(other.copper(other_segment, radius))
+  for index, other in layout.straightened {
+    for other_stretch in 0..other.stretch_count() {
+      if (index, other_stretch) == (trace, stretch) { continue }
+      if other.is_stretch_clear_of(other_stretch, reach, radius, clearance) { continue }
+      near.push(other.stretch(other_stretch).copper(radius))
     }
   }
 
   for fold in layout.folds {
-    if (fold.slot.trace, fold.slot.segment) == (trace, segment) { continue }
+    if (fold.slot.trace, fold.slot.stretch) == (trace, stretch) { continue }
     for outline in [fold.foot, fold.body] {
       if not is_clear(reach, outline, clearance) { near.push(outline) }
     }
@@ -186,10 +187,10 @@ fn misses(fold: Fold, obstacle: Shape, limits: Limits) -> Bool {
     and is_clear(fold.foot, obstacle, limits.clearance_nm())
 }
 
-// Measures rooms on one segment again, since newer folds may have reached into them.
+// Measures rooms on one stretch again, since newer folds may have reached into them.
 pub fn resurvey(layout: Layout, rooms: [Room], edit effort: Effort) -> List<Room> {
   first = rooms.first() else return []
-  obstacles = obstacles_near(layout, first.slot.trace, first.slot.segment)
+  obstacles = obstacles_near(layout, first.slot.trace, first.slot.stretch)
   effort.look_over(layout)
   effort.spend(:obstacle, obstacles.size)
   spans = obstacles.map(obstacle => span_near(obstacle, first.slot, layout.limits))

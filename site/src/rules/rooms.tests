@@ -72,22 +72,22 @@ fn takes_with_room_to_spare(layout: Layout, slot: Slot, side: Side, height: F64)
 }
 
 // A slow search that asks the layout itself, place after place, for a fold that would add more than
-// the folds on this segment that are in its way.
-fn better_fold(layout: Layout, trace: Size, segment: Size) -> Fold? {
+// the folds on this stretch that are in its way.
+fn better_fold(layout: Layout, trace: Size, stretch: Size) -> Fold? {
   var rest = Layout(layout.board, layout.limits), own = List<Fold>()
   for fold in layout.folds {
-    is_own = (fold.slot.trace, fold.slot.segment) == (trace, segment)
+    is_own = (fold.slot.trace, fold.slot.stretch) == (trace, stretch)
     if is_own { own.push(fold) } else { _ = rest.add(fold) }
   }
 
-  route = layout.routes[trace]
-  (from, to) = (route.corner(segment).vector(), route.corner(segment + 1).vector())
+  straight = layout.straightened[trace]
+  (from, to) = (straight.corner(stretch).vector(), straight.corner(stretch + 1).vector())
   (radius, trace_radius) = (F64(layout.limits.fold_radius_nm()), layout.limits.trace_radius_nm())
   (forward, highest) = ((to - from).unit(), F64(layout.limits.fold_height_nm()))
   margin = 2.0 * radius + F64(2 * trace_radius + layout.limits.clearance_nm()) + spare
   var along = margin
   while along <= (to - from).length() - margin {
-    slot = Slot { trace, segment, middle: from + forward * along, forward, radius, trace_radius }
+    slot = Slot { trace, stretch, middle: from + forward * along, forward, radius, trace_radius }
     in_the_way =
       own.filter(fold => (fold.slot.middle - slot.middle).length() < 4.0 * radius + spare)
     for height in [0.2e6, 0.45e6, 0.8e6, 1.3e6, 2.5e6, highest].filter(it => it <= highest) {
@@ -112,8 +112,8 @@ fn unused_room(board: Board, limits: Limits) -> List<Fold> {
   var found = List<Fold>()
   for trace, reading in timing.measure(layout).readings {
     if reading.has_caught_up() { continue }
-    for segment in 0..layout.routes[trace].segment_count() {
-      if better_fold(layout, trace, segment) is some(fold) { found.push(fold) }
+    for stretch in 0..layout.straightened[trace].stretch_count() {
+      if better_fold(layout, trace, stretch) is some(fold) { found.push(fold) }
     }
   }
 
@@ -150,7 +150,7 @@ test "on any board, leaving out a place's distant obstacles changes no height" (
   layout = Layout(tangle([routes.0, routes.1], vias), limits)
   var effort = Effort()
   for room in survey(layout, 0, edit effort) {
-    all = obstacles_near(layout, 0, room.slot.segment)
+    all = obstacles_near(layout, 0, room.slot.stretch)
     every_one = those_near(0.0, all, all.map(_ => Span { from: 0.0, to: 0.0 }))
     expect room.height == height_at(room.slot, room.side, every_one, limits, edit effort)
   }

@@ -11,7 +11,7 @@ import ./point { Distance, Point, Vector, allowance }
 part shape_lemmas
 
 // Everything within `radius` of the convex polygon that has these corners, in order round it. One
-// corner makes a disc, and two make a stretch of trace with round ends.
+// corner makes a disc, and two make a straight length of copper with round ends.
 pub type Shape {
   pub readonly corners: List<Point>,
   pub readonly radius: Distance,

@@ -102,7 +102,7 @@ proof fn length_is_at_least_reach(x: Int, y: Int, dx: Int, dy: Int, gap: Int) {
   prove (unit * dy - gap * y) * (unit * dy - gap * y) >= 0
 }
 
-// So that `covers` can't be too narrow: a stretch of trace covers every point within its radius of
+// So that `covers` can't be too narrow: a line of copper covers every point within its radius of
 // any point of its center line, which here is `along` parts in `parts` of the way.
 pub proof fn covers_its_copper(
   shape: Shape,
@@ -192,7 +192,7 @@ proof fn parallel_steps_agree(x: Int, y: Int, dx: Int, dy: Int, next_dx: Int, ne
   claim x * dx + y * dy <= 0 or x * next_dx + y * next_dy >= 0
 }
 
-// What keeps its distance from a stretch of trace keeps it from any piece of that stretch.
+// What keeps its distance from a line of copper keeps it from any piece of that line.
 pub proof fn apart_from_piece(other: Shape, whole: Shape, piece: Shape, gap: Distance) {
   require whole.corners.size == 2, piece.radius == whole.radius, are_apart(other, whole, gap)
   require every corner in piece.corners { lies_on(corner, whole.corners[0], whole.corners[1]) }

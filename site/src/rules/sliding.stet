@@ -10,9 +10,9 @@ pub data Span { from: F64, to: F64 }
 data Edge { start: Vector, step: Vector, normal: Vector }
 
 // A shape as it's seen from the line, with x along the line and y out from it.
-pub type Outline { edges: List<Edge>, radius: F64 }
+pub type Profile { edges: List<Edge>, radius: F64 }
 
-pub fn Outline.new(shape: Shape, origin: Vector, forward: Vector, out: Vector) -> Outline {
+pub fn Profile.new(shape: Shape, origin: Vector, forward: Vector, out: Vector) -> Profile {
   corners = shape.corners.map(corner => {
     way = corner.vector() - origin
     Vector { x: way.dot(forward), y: way.dot(out) }
@@ -23,15 +23,15 @@ pub fn Outline.new(shape: Shape, origin: Vector, forward: Vector, out: Vector) -
     Edge { start: corners[i], step, normal: step.unit().turned_right() }
   })
 
-  Outline { edges, radius: F64(shape.radius) }
+  Profile { edges, radius: F64(shape.radius) }
 }
 
 // How far out its first corner is. That's enough to put nearer shapes roughly first.
-pub fn Outline.nearness(self) -> Int { point.rounded(@edges[0].start.y) }
+pub fn Profile.nearness(self) -> Int { point.rounded(@edges[0].start.y) }
 
 // How far `moving` would have slid while it was within `gap` of `fixed`. Both are convex, so that's
 // one unbroken span. It's none if they never come that close.
-pub fn too_close(moving: Outline, fixed: Outline, gap: F64) -> Span? {
+pub fn too_close(moving: Profile, fixed: Profile, gap: F64) -> Span? {
   reach = moving.radius + gap + fixed.radius
 
   // At each end of the span, a corner of one shape is just within reach of a corner or an edge of

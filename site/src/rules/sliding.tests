@@ -1,8 +1,8 @@
 import ./point { Point, at }
 
-fn level(corners: [Point], radius: F64) -> Outline {
+fn level(corners: [Point], radius: F64) -> Profile {
   shape = Shape(corners.list(), point.mm(radius))
-  Outline(shape, Vector { x: 0.0, y: 0.0 }, Vector { x: 1.0, y: 0.0 }, Vector { x: 0.0, y: 1.0 })
+  Profile(shape, Vector { x: 0.0, y: 0.0 }, Vector { x: 1.0, y: 0.0 }, Vector { x: 0.0, y: 1.0 })
 }
 
 test "a disc meets another along a chord, and misses one that's just at the gap" {

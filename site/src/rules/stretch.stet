@@ -9,9 +9,36 @@ import ./shape { Shape }
 
 pub data Stretch { from: Point, to: Point }
 
-pub fn Stretch.new(route: Trace, segment: Int) -> Stretch {
-  Stretch { from: route.corner(segment), to: route.corner(segment + 1) }
+// A trace without the bends at which it goes straight on. What's left is its stretches, each of
+// which may take in several segments of its route.
+pub type Straightened { pub readonly trace: Trace }
+
+pub fn Straightened.new(route: Trace) -> Straightened {
+  Straightened { trace: route.straightened() }
 }
+
+pub fn Straightened.stretch_count(self) -> Int { @trace.segment_count() }
+
+// The corners are the start, the turns and then the end.
+pub fn Straightened.corner(self, index: Int) -> Point { @trace.corner(index) }
+
+pub fn Straightened.stretch(self, index: Int) -> Stretch {
+  Stretch { from: @corner(index), to: @corner(index + 1) }
+}
+
+pub fn Straightened.is_stretch_clear_of(
+  self,
+  index: Int,
+  shape: Shape,
+  radius: Distance,
+  gap: Distance,
+) -> Bool {
+  @trace.is_segment_clear_of(index, shape, radius, gap)
+}
+
+pub fn Stretch.length(self) -> F64 { @from.distance_to(@to) }
+
+pub fn Stretch.copper(self, radius: Distance) -> Shape { Shape([@from, @to], radius) }
 
 // How far along the stretch a point is, times the stretch's length.
 pub fn Stretch.along(self, point: Point) -> Int { Offset(@from, @to).dot(Offset(@from, point)) }

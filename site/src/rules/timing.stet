@@ -32,7 +32,7 @@ pub fn measure(layout: Layout) -> Timing {
 
   claim every index, reading in result.readings {
     identical(reading.path, layout.path(index))
-      and layout.is_followed(index, layout.routes[index].segment_count(), reading.path.pieces)
+      and layout.is_followed(index, layout.straightened[index].stretch_count(), reading.path.pieces)
       and reading.name == layout.board.traces[index].name
       and reading.folds == layout.folds.count(fold => fold.slot.trace == index)
   }
@@ -45,7 +45,7 @@ pub fn measure(layout: Layout) -> Timing {
 
 fn read(layout: Layout, index: Size) -> Reading {
   claim identical(result.path, layout.path(index)) and result.length == result.path.length()
-  claim layout.is_followed(index, layout.routes[index].segment_count(), result.path.pieces)
+  claim layout.is_followed(index, layout.straightened[index].stretch_count(), result.path.pieces)
   claim result.name == layout.board.traces[index].name
   claim result.folds == layout.folds.count(fold => fold.slot.trace == index)
 

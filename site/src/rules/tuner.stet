@@ -1,6 +1,6 @@
 // Decides where the meanders go. It only proposes folds: the Layout checks each one.
 import ./backstop
-import ./board { Board, Trace }
+import ./board { Board }
 import ./effort { Effort }
 import ./fold { Fold }
 import ./layout { Layout }
@@ -8,6 +8,7 @@ import ./limits { Limits }
 import ./packing
 import ./point { mm }
 import ./rooms { Room }
+import ./stretch { Straightened }
 
 // Light crosses this in a few thousandths of a picosecond, so it isn't worth a fold.
 const negligible = F64(mm(0.001))
@@ -58,16 +59,16 @@ fn tune_with(board: Board, limits: Limits, edit effort: Effort) -> Layout {
 // weights are from timing those.
 fn may_be_slow(board: Board, limits: Limits) -> Bool {
   (bare, target) = (Layout(board, limits), board.longest_route())
-  things = board.parts.size + bare.routes.sum(route => route.segment_count())
+  things = board.parts.size + bare.straightened.sum(straight => straight.stretch_count())
   heights = point.rounded(F64(limits.fold_height_nm()) / packing.fineness)
   var places = 0, sliding = 0
-  for trace, route in bare.routes {
+  for trace, straight in bare.straightened {
     if board.traces[trace].length() == target { continue }
-    for segment in 0..route.segment_count() {
-      own = rooms.place_count(bare, trace, segment)
+    for stretch in 0..straight.stretch_count() {
+      own = rooms.place_count(bare, trace, stretch)
       if own == 0 { continue }
       places += own
-      sliding += rooms.obstacles_near(bare, trace, segment).size * (heights + own)
+      sliding += rooms.obstacles_near(bare, trace, stretch).size * (heights + own)
       if places * (2 * places + things) + sliding > 30_000_000 { return true }
     }
   }
@@ -158,23 +159,23 @@ fn with_even_meanders(before: Layout, trace: Size, missing: F64, edit effort: Ef
   layout
 }
 
-// Fills one segment after another, from the longest. If a segment has more room than is needed,
+// Fills one stretch after another, from the longest. If a stretch has more room than is needed,
 // its lowest rooms are left empty.
 fn add_packed_folds(edit layout: Layout, trace: Size, missing: F64, edit effort: Effort) {
   claim identical(layout.board, old layout.board) and layout.limits == old layout.limits
 
   var needed = missing
-  for segment in longest_first(layout.routes[trace]) {
+  for stretch in longest_first(layout.straightened[trace]) {
     if needed <= negligible { return }
-    chosen = highest_rooms(packing.pack(layout, trace, segment, edit effort), needed)
+    chosen = highest_rooms(packing.pack(layout, trace, stretch, edit effort), needed)
     if chosen.is_empty() { continue }
     needed = add_meander(edit layout, trace, chosen, needed, edit effort)
   }
 }
 
-fn longest_first(route: Trace) -> List<Size> {
-  segments = List.filled_by(route.segment_count(), index => Size(index))
-  segments.sorted_by(index => -point.rounded(route.segment_length(index)))
+fn longest_first(straight: Straightened) -> List<Size> {
+  stretchs = List.filled_by(straight.stretch_count(), index => Size(index))
+  stretchs.sorted_by(index => -point.rounded(straight.stretch(index).length()))
 }
 
 // As few of the rooms as have enough capacity, or else all of them.
@@ -217,7 +218,7 @@ fn add_meander(
 }
 
 // Of the runs of neighboring rooms, the best leaves the least missing. Then it has the fewest
-// folds, then the most room to spare, and then it's the nearest to the middle of its segment.
+// folds, then the most room to spare, and then it's the nearest to the middle of its stretch.
 fn best_run(free: [Room], needed: F64) -> (Size, Size) {
   runs = List.filled_by(free.size, start => (start, end_of_run(free, start, needed)))
   best = runs.min_by(((start, end)) => {
@@ -282,7 +283,7 @@ fn with_one_trace_tidied(before: Layout, edit effort: Effort) -> Layout? {
     identical(after.board, before.board) and after.limits == before.limits
   }
 
-  for trace in 0..before.routes.size {
+  for trace in 0..before.straightened.size {
     var layout = with_half_the_folds(before, trace, edit effort) else continue
     retry_short_traces(edit layout, edit effort)
     return layout
@@ -318,8 +319,8 @@ fn with_half_the_folds(before: Layout, trace: Size, edit effort: Effort) -> Layo
 // two are in each other's way at a turn.
 fn packed_rooms(take layout: Layout, trace: Size, edit effort: Effort) -> List<Room> {
   var found = List<Room>()
-  for segment in longest_first(layout.routes[trace]) {
-    for room in packing.pack(layout, trace, segment, edit effort) {
+  for stretch in longest_first(layout.straightened[trace]) {
+    for room in packing.pack(layout, trace, stretch, edit effort) {
       highest = Fold(room.slot, room.side, room.height)
       effort.check_fold(layout, highest)
       if layout.add(highest) { found.push(room) }
@@ -333,7 +334,7 @@ fn packed_rooms(take layout: Layout, trace: Size, edit effort: Effort) -> List<R
 fn retry_short_traces(edit layout: Layout, edit effort: Effort) {
   claim identical(layout.board, old layout.board) and layout.limits == old layout.limits
 
-  for trace in 0..layout.routes.size {
+  for trace in 0..layout.straightened.size {
     missing = still_missing(layout, trace)
     if missing <= negligible { continue }
     var retried = layout.without_folds_of(trace)

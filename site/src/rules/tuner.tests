@@ -81,7 +81,7 @@ test "the two arms of a U share the room between them" {
 
   // One arm's folds are 1.6 mm high. That leaves 0.85 mm of the 3 mm straight across from them, but
   // 1.02 mm between two crests, and more past the last one.
-  folds = tune(board, Limits {}).folds_of(0).filter(it => it.slot.segment != 1)
+  folds = tune(board, Limits {}).folds_of(0).filter(it => it.slot.stretch != 1)
   expect folds.map(it => (it.height / 1e6).round_to(2)).sorted_by(height => point.mm(height))
     == List.filled(3, 1.02) + [1.43] + List.filled(4, 1.6)
 }
@@ -182,7 +182,7 @@ test "on any board, folds keep the fold spacing, and a path never runs backward 
     folds = layout.folds_of(index)
     for i in 1..folds.size {
       (before, after) = (folds[i - 1], folds[i])
-      if not before.slot.shares_segment_with(after.slot) { continue }
+      if not before.slot.shares_stretch_with(after.slot) { continue }
       expect (after.rise.to.vector() - before.fall.from.vector()).dot(after.slot.forward) >= least
       expect (after.rise.from.vector() - before.fall.to.vector()).dot(after.slot.forward) >= -5.0
     }
