@@ -18,6 +18,14 @@ pub fn board_of(routes: [List<(F64, F64)>]) -> Board {
 // A route for the other traces to catch up with. It's 40 mm long.
 pub const pace_setter: List<(F64, F64)> = [(5.0, 28.0), (45.0, 28.0)]
 
+// A straight trace of 30 mm, between walls that are this far above and below it.
+pub fn corridor(above: F64, below: F64) -> Board {
+  var board = board_of([[(5.0, 10.0), (35.0, 10.0)], pace_setter])
+  board.add_block("the upper wall", :chip, (20.0, 9.0 - above), (36.0, 2.0))
+  board.add_block("the lower wall", :chip, (20.0, 11.0 + below), (36.0, 2.0))
+  board
+}
+
 // First steps, with these bends on CMD, which runs from (8.9, 17) to (47.1, 17).
 pub fn with_bends_on_cmd(bends: [(F64, F64)]) -> Board {
   var board = Exercise.first_steps.board()
@@ -26,6 +34,7 @@ pub fn with_bends_on_cmd(bends: [(F64, F64)]) -> Board {
 }
 
 pub type Degrees = Int where 0 <= it < 360
+pub type Percent = Int where 1 <= it <= 100
 
 type Across = Int where 0 <= it <= 56
 type Down = Int where 0 <= it <= 30

@@ -1,25 +1,13 @@
 import ./board { Bend, Extent, Trace }
 import ./board_file
-import ./exercises { Exercise }
+import ./exercises
 import ./files
 import ./fold { Side }
-import ./limits { Thousandths }
 import ./path { Arc, Piece }
 import ./point { Vector, at, in_mm }
 import ./slow_geometry { distance_to_line, distance_to_shape, places_on }
-import ./sketches { Bends, Degrees, Nudges, Vias, board_of, nudged, pace_setter, tangle }
-
-fn missing_mm(layout: Layout) -> List<F64> {
-  missing_lengths(layout).map(length => in_mm(length).round_to(3))
-}
-
-// A straight trace of 30 mm, between walls that are this far above and below it.
-fn corridor(above: F64, below: F64) -> Board {
-  var board = board_of([[(5.0, 10.0), (35.0, 10.0)], pace_setter])
-  board.add_block("the upper wall", :chip, (20.0, 9.0 - above), (36.0, 2.0))
-  board.add_block("the lower wall", :chip, (20.0, 11.0 + below), (36.0, 2.0))
-  board
-}
+import ./search { missing_lengths, missing_mm }
+import ./sketches { Bends, Degrees, Percent, Vias, board_of, corridor, pace_setter, tangle }
 
 test "in open space, a trace catches up in as few folds as it can, all of one height" {
   layout = tune(corridor(5.0, 5.0), Limits {})
@@ -60,18 +48,6 @@ test "folds on a slant fit side by side when their gap is the clearance" {
   for i in 1..layout.folds.size {
     expect layout.folds[i].rise.from.distance_to(layout.folds[i - 1].fall.to) < 2.0
   }
-}
-
-test "a trace leaves its neighbor the only room that the neighbor has" {
-  // T0 is shorter, so it goes first. It has room further on, where T1 doesn't.
-  var board = board_of([[(2.0, 10.0), (30.0, 10.0)], [(10.0, 12.2), (42.0, 12.2)], pace_setter])
-  board.add_block("over T0", :chip, (16.0, 8.5), (30.0, 2.0))
-  board.add_block("under T1", :chip, (26.0, 13.7), (34.0, 2.0))
-  board.add_block("over T1", :chip, (32.0, 11.1), (26.0, 1.2))
-  board.add_block("under T0", :chip, (5.0, 11.5), (8.0, 1.0))
-  var effort = Effort()
-  expect missing_mm(tune_in_order(board, Limits {}, [0, 1, 2], edit effort))[1] > 0.0
-  expect missing_mm(tune(board, Limits {})) == [0.0, 0.0, 0.0]
 }
 
 test "the two arms of a U share the room between them" {
@@ -238,14 +214,6 @@ test "thousands of folds still add up to the missing length" {
   expect layout.folds.size > 2000 and missing_lengths(layout)[0].abs() <= 1000
 }
 
-test "a meander that comes out too long is lowered" {
-  var layout = Layout(corridor(5.0, 5.0), Limits {}), effort = Effort()
-  run = rooms.survey(layout, 0, edit effort)
-  missing = add_meander(edit layout, 0, run[..4], 10.004e6, edit effort)
-  expect missing.abs() <= negligible and missing_mm(layout) == [0.0, 0.0]
-  expect layout.folds.size == 4
-}
-
 // In thousandths of a millimeter.
 type Drop = Int where 0 <= it <= 110_000
 type Extra = Int where 1 <= it <= 30_000
@@ -339,108 +307,4 @@ test "in open space, a trace catches up at any angle and any limits" (
   board =
     board_of([[(15.0 - x, 14.0 - y), (15.0 + x, 14.0 + y)], [(10.0, 29.9), (26.0 + extra, 29.9)]])
   expect missing_lengths(tune(board, limits)).all(missing => missing.abs() <= 1000)
-}
-
-// How far each gap is from its usual place, in hundredths of a millimeter.
-type Gaps = List<Shift> where 1 <= it.size <= 4
-type Shift = Int where 0 <= it <= 300
-type Percent = Int where 1 <= it <= 100
-
-test "a trace never has twice the folds that the gaps in a wall would need" (
-  gaps: Gaps,
-  used: Percent,
-) {
-  set_time_limit(300s)
-
-  // A full fold adds 2.68 mm. Beside the wall there's only room for ripples of 0.3 mm.
-  needed = 2.68 * F64(gaps.size * used) / 100.0
-  var board = board_of([[(5.0, 10.0), (35.0, 10.0)], [(5.0, 28.0), (35.0 + needed, 28.0)]])
-  board.add_block("the lower wall", :chip, (20.0, 11.5), (36.0, 2.0))
-  starts = List.filled_by(gaps.size, i => 8.0 + 6.0 * F64(i) + F64(gaps[i]) / 100.0)
-  var left = 2.0
-  for right in starts + [38.0] {
-    board.add_block("the upper wall", :chip, ((left + right) / 2.0, 8.275), (right - left, 2.0))
-    left = right + 1.55
-  }
-
-  layout = tune(board, Limits {})
-  expect missing_mm(layout) == [0.0, 0.0]
-  expect F64(layout.folds.size) < 2.0 * (needed / 2.68).ceil()
-}
-
-// How many folds packing would match a trace with, among the other traces' finished folds.
-fn packed_count(layout: Layout, trace: Size) -> Size? {
-  var rest = Layout(layout.board, layout.limits), effort = Effort()
-  for fold in layout.folds {
-    if fold.slot.trace != trace { _ = rest.add(fold) }
-  }
-
-  add_packed_folds(edit rest, trace, still_missing(rest, trace), edit effort)
-  if still_missing(rest, trace) > negligible { return none }
-  rest.folds_of(trace).size
-}
-
-fn expect_tidy(board: Board, limits: Limits) {
-  var effort = Effort()
-  (plain, finished) = (search(board, limits, edit effort), tune(board, limits))
-  for trace in 0..board.traces.size {
-    (before, after) = (plain.folds_of(trace).size, finished.folds_of(trace).size)
-    if packed_count(finished, trace) is some(fewer) { expect after == 0 or 2 * fewer > after }
-    if still_missing(plain, trace) > negligible {
-      expect finished.path(trace).length() >= plain.path(trace).length()
-    } else {
-      expect still_missing(finished, trace).abs() <= negligible
-      expect finished.path(trace) == plain.path(trace) or 2 * after <= before
-    }
-  }
-}
-
-test "on any board, folds are halved if packing can do that, or else stay, and no length is lost" (
-  routes: (Bends, Bends, Bends),
-  vias: Vias,
-  limits: Limits,
-) {
-  set_time_limit(300s)
-  expect_tidy(tangle([routes.0, routes.1, routes.2], vias), limits)
-}
-
-type Spacing = Int where 20 <= it <= 60
-type Height = Int where 10 <= it <= 35
-
-test "on a given board with its bends moved, folds are halved or else stay, and no length is lost" (
-  exercise: Exercise,
-  nudges: Nudges,
-  spacing: Spacing,
-  height: Height,
-) {
-  set_time_limit(300s)
-  var board = exercise.board()
-  if exercise == :memory_bus {
-    board.traces[0].bends = [(10.5, 13.0), (14.5, 4.4), (16.0, 3.0), (41.0, 3.0), (45.5, 11.0)].map(
-      ((x, y)) => Bend(point.at(x, y))
-    )
-  }
-
-  limits = Limits {
-    fold_gap: Thousandths.units(10 * spacing),
-    fold_height: Thousandths.units(100 * height),
-  }
-
-  expect_tidy(nudged(board, nudges), limits)
-}
-
-test "the room that ripples leave goes to a neighbor that was short" {
-  // Both need 5.2 mm. There's room for one row of ripples between them, and only T0 has a gap.
-  var board = board_of([
-    [(5.0, 10.0), (35.0, 10.0)],
-    [(5.0, 10.9), (35.0, 10.9)],
-    [(5.0, 28.0), (40.2, 28.0)],
-  ])
-  for x in [7.0, 18.6, 30.2] { board.add_block("over T0", :chip, (x, 8.5), (10.0, 2.0)) }
-  board.add_block("under T1", :chip, (20.0, 12.4), (36.0, 2.0))
-  var effort = Effort()
-  rippled = tune_in_order(board, Limits {}, [0, 1, 2], edit effort)
-  expect rippled.folds_of(0).size > 10 and missing_mm(rippled)[1] > 1.0
-  tidied = tidy(backstop.finish(rippled, edit effort), edit effort)
-  expect tidied.folds_of(0).size == 2 and missing_mm(tidied) == [0.0, 0.0, 0.0]
 }
