@@ -71,15 +71,19 @@ fn is_tuned_aside() -> Bool {
 
 fn layout_at_once() -> Layout? {
   if not @has_meanders { return Layout(@board, @limits) }
-  if not @is_own { return tuner.tune(@board, @limits) }
+  if not @is_own { return tuner.tune(@board, @limits).layout }
   if is_tuned_aside() { return none }
 
   // A slow board isn't tried again at each step of a drag, but only once a worker finds it quick.
   if @pace is some(known) and known.original == @original and known.limits == @limits {
-    return if known.is_quick { tuner.tune_quickly(@board, @limits) } else { none }
+    return if known.is_quick { tune_within(effort.quick) } else { none }
   }
 
-  tuner.tune_quickly(@board, @limits, most: effort.first_try)
+  tune_within(effort.first_try)
+}
+
+fn tune_within(budget: effort.Cost) -> Layout? {
+  (tuner.tune_within(@board, @limits, budget) catch _ { return none }).layout
 }
 
 fn shown_layout() -> Layout {
@@ -108,9 +112,9 @@ task tune_aside {
   await sleep(150ms)
   (shown, entered) = (@board, @limits)
   loop {
-    if await worker.run(() => tuner.tune_and_count(shown, entered)) is some((tuned, was_quick)) {
-      @tuned_aside = tuned
-      set_pace(is_quick: was_quick)
+    if await worker.run(() => tuner.tune(shown, entered)) is some(tuned) {
+      @tuned_aside = tuned.layout
+      set_pace(is_quick: effort.is_quick(tuned.cost))
       return
     }
 

@@ -14,8 +14,13 @@ pub const most_overshoot = mm(0.003)
 // The lowest ripple adds less than this, whatever its radius.
 const worth_a_ripple = mm(0.15)
 
+// The two rules that every answer of the tuner keeps.
+pub spec fn is_finished(layout: Layout) -> Bool {
+  is_within_longest(layout) and leaves_no_plain_room(layout)
+}
+
 // No trace is more than 0.003 mm longer than the longest route, which is too little to show.
-pub spec fn is_within_longest(layout: Layout) -> Bool {
+spec fn is_within_longest(layout: Layout) -> Bool {
   opaque
 
   every trace in 0..layout.straightened.size {
@@ -25,7 +30,7 @@ pub spec fn is_within_longest(layout: Layout) -> Bool {
 
 // No trace is over 0.15 mm short while a stretch of it has no fold, and would take one in its
 // middle.
-pub spec fn leaves_no_plain_room(layout: Layout) -> Bool {
+spec fn leaves_no_plain_room(layout: Layout) -> Bool {
   opaque
 
   every trace, straight in layout.straightened {
@@ -58,11 +63,8 @@ spec fn has_plain_room(layout: Layout, trace: Size, stretch: Size) -> Bool {
 }
 
 pub fn finish(take layout: Layout, edit effort: Effort) -> Layout {
-  claim if succeeds {
-    identical(result.board, layout.board) and result.limits == layout.limits
-  }
-
-  claim if succeeds { is_within_longest(result) and leaves_no_plain_room(result) }
+  claim if succeeds { result.only_refolds(layout) }
+  claim if succeeds { is_finished(result) }
 
   while overlooked_ripple(layout, edit effort) is some(ripple) { _ = layout.add(ripple) }
   layout
@@ -70,15 +72,12 @@ pub fn finish(take layout: Layout, edit effort: Effort) -> Layout {
 
 // It's none only if the layout keeps both rules.
 fn overlooked_ripple(layout: Layout, edit effort: Effort) -> Fold? {
-  claim if succeeds and result is none {
-    is_within_longest(layout) and leaves_no_plain_room(layout)
-  }
-
+  claim if succeeds and result is none { is_finished(layout) }
   claim if succeeds and result is some(ripple) { layout.would_take(ripple) }
 
   target = layout.board.longest_route()
   for trace, straight in layout.straightened {
-    effort.look_over(layout)
+    effort.spend_on_pass(layout)
     missing = target - layout.path(trace).length()
     if missing < -most_overshoot { panic("a trace has overshot the longest") }
     if missing <= worth_a_ripple { continue }
@@ -102,7 +101,7 @@ fn ripple_for(layout: Layout, trace: Size, stretch: Size, edit effort: Effort) -
 
   for side in [Side.left, :right] {
     ripple = try middle_ripple(layout, trace, stretch, side)
-    effort.check_fold(layout, ripple)
+    effort.spend_on_fold(layout, ripple)
     if layout.would_take(ripple) { return ripple }
   }
 

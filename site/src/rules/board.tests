@@ -112,12 +112,12 @@ test "a bend that's added exactly on its segment changes no figure, export or ve
     }
   }
 
-  before = Review(tuner.tune(edited, Limits {}))
+  before = Review(tuner.tune(edited, Limits {}).layout)
   edit trace = edited.traces[Int(picked.0) % edited.traces.size]
   segment = Int(picked.1) % trace.segment_count()
   (from, to) = (trace.corner(segment), trace.corner(segment + 1))
   if best_grid_point(from, to) is none and best_fine_point(from, to) is none { return }
   trace.split(segment, extent)
-  after = Review(tuner.tune(edited, Limits {}))
+  after = Review(tuner.tune(edited, Limits {}).layout)
   expect after.timing == before.timing and after.verdict() == before.verdict()
 }

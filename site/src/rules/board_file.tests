@@ -190,7 +190,8 @@ test "a given board that's saved and opened has the same figures, verdict and ex
   text = save(edited, exercise.brief, limits)
   file = read(text)
   expect file.applied_to(Limits {}) == limits and save(file.board, file.task, limits) == text
-  (before, after) = (Review(tuner.tune(edited, limits)), Review(tuner.tune(file.board, limits)))
+  (before, after) =
+    (Review(tuner.tune(edited, limits).layout), Review(tuner.tune(file.board, limits).layout))
   expect after.timing == before.timing and after.clashes == before.clashes
   for format in Format.all {
     expect formats.write(after.timing, file.board.extent, format)
@@ -251,7 +252,7 @@ test "any file that opens gets meanders that stay within its own edges, and a ve
     return
   }
 
-  layout = tuner.tune(file.board, limits)
+  layout = tuner.tune(file.board, limits).layout
   expect not Review(layout).findings().is_empty()
   least = F64(limits.clearance_nm() + limits.trace_radius_nm() - 5)
   for fold in layout.folds {

@@ -12,7 +12,7 @@ fn sketch() -> Layout {
     [(5.0, 5.0), (10.0, 10.0), (30.0, 10.0)],
     [(5.0, 10.6), (30.0, 10.6)],
   ]
-  tuner.tune(board_of(routes), Limits {})
+  tuner.tune(board_of(routes), Limits {}).layout
 }
 
 fn dragged(from: Vector, to: Vector, squares_up: Bool = true) -> List<Bend> {
@@ -36,7 +36,7 @@ test "a trace can be taken by the top of a fold" {
 
 test "a fold is taken as the drawn segment under it, where bends go straight on" {
   bent: List<(F64, F64)> = [(5.0, 10.0), (8.0, 10.0), (12.0, 10.0), (33.0, 10.0), (35.0, 10.0)]
-  layout = tuner.tune(board_of([bent, [(5.0, 28.0), (37.5, 28.0)]]), Limits {})
+  layout = tuner.tune(board_of([bent, [(5.0, 28.0), (37.5, 28.0)]]), Limits {}).layout
   expect grip_at(layout, layout.folds[0].crest.center.vector(), 0.1e6)
     == Grip { kind: :segment, trace: 0, index: 2 }
 }

@@ -56,7 +56,7 @@ test "the SVG and the Gerber file go by the board's own size" {
 }
 
 test "each trace's rows join up, and add up to its reported length" (exercise: Exercise) {
-  measured = timing.measure(tuner.tune(exercise.board(), Limits {}))
+  measured = timing.measure(tuner.tune(exercise.board(), Limits {}).layout)
   rows = write(measured, extent, :spreadsheet).lines().map(line => line.split(',').list())
   for reading in measured.readings {
     own = rows.filter(row => row[0] == reading.name)
@@ -147,7 +147,7 @@ fn is_drawing_of(pieces: [Piece], strokes: [Piece]) -> Bool {
 
 test "a trace with many folds on a slant is as long in the SVG as it's reported to be" {
   slanted = board_of([[(5.0, 3.0), (25.0, 23.0)], [(1.0, 1.0), (1.0, 29.0), (55.0, 29.0)]])
-  measured = timing.measure(tuner.tune(slanted, Limits { fold_gap: 0.38 }))
+  measured = timing.measure(tuner.tune(slanted, Limits { fold_gap: 0.38 }).layout)
   drawn = read_drawing(write(measured, extent, :drawing), "T0").sum(piece => piece.length())
   expect drawn.is_near(F64(measured.readings[0].length), 1000.0)
 }
@@ -157,7 +157,7 @@ test "on any board, each file reads back as the paths that were measured" (
   limits: Limits,
 ) {
   set_time_limit(300s)
-  measured = timing.measure(tuner.tune(tangle([routes.0, routes.1], []), limits))
+  measured = timing.measure(tuner.tune(tangle([routes.0, routes.1], []), limits).layout)
   (rows, strokes) = (write(measured, extent, :spreadsheet), write(measured, extent, :gerber))
   picture = write(measured, extent, :drawing)
   width = "{limits.get(:trace_width)}"

@@ -114,6 +114,15 @@ fn own_stretch(fold: Fold, trace: Size) -> Int? {
   if fold.slot.trace == trace { fold.slot.stretch } else { none }
 }
 
+// Folds come and go, but a layout stays with the board and the limits that it was made for.
+pub spec fn Layout.is_for(self, board: Board, limits: Limits) -> Bool {
+  identical(@board, board) and @limits == limits
+}
+
+pub spec fn Layout.only_refolds(self, before: Layout) -> Bool {
+  @is_for(before.board, before.limits)
+}
+
 pub fn Layout.new(board: Board, limits: Limits) -> Layout {
   claim result.board == board and result.limits == limits and result.folds.is_empty()
 
@@ -122,7 +131,7 @@ pub fn Layout.new(board: Board, limits: Limits) -> Layout {
 
 // Returns false, and changes nothing, if the fold would break a rule.
 pub fn Layout.add(edit self, fold: Fold) -> Bool {
-  claim identical(@board, old @board) and @limits == old @limits
+  claim @only_refolds(old self)
   claim result == (old self).would_take(fold)
   claim identical(@folds, if result { old @folds + [fold] } else { old @folds })
 
@@ -132,14 +141,14 @@ pub fn Layout.add(edit self, fold: Fold) -> Bool {
 }
 
 pub fn Layout.without_folds_of(self, trace: Size) -> Layout {
-  claim identical(result.board, @board) and result.limits == @limits
+  claim result.only_refolds(self)
 
   Layout { ..self, folds: @folds.filter(fold => fold.slot.trace != trace) }
 }
 
 // Takes back the folds that were added since there were this many.
 pub fn Layout.keep_first(edit self, count: Size) {
-  claim identical(@board, old @board) and @limits == old @limits
+  claim @only_refolds(old self)
 
   @folds.truncate(count)
 }

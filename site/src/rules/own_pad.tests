@@ -8,7 +8,7 @@ import ./slow_geometry { distance_to_shape }
 import ./tuner
 
 fn reviewed(file: Str, limits: Limits = Limits {}) -> Review {
-  Review(tuner.tune(board_file.read(file).board, limits))
+  Review(tuner.tune(board_file.read(file).board, limits).layout)
 }
 
 test "a route may leave the middle of a square pad at 45 degrees, at any clearance" {
@@ -36,7 +36,7 @@ test "a route that loops back across its pad, or winds about in it, fails from e
   var board = board_file.read(leaving(pad, places)).board
   a = board.traces[0]
   board.traces[0] = each(a, Trace(a.name, a.to, a.bends.reversed(), a.from))
-  review = Review(tuner.tune(board, Limits {}))
+  review = Review(tuner.tune(board, Limits {}).layout)
   expect review.verdict() == :too_close
   expect review.findings() == [:too_close("A is too close to A's pad.")]
 }
@@ -45,7 +45,7 @@ test "a route that crosses its own pad, and loops round to it, fails the board" 
   board = with_bends_on_cmd([
     (43.0, 17.0), (44.5, 15.5), (48.0, 15.5), (48.0, 18.5), (45.5, 18.5), (45.5, 17.0),
   ])
-  looped = Review(tuner.tune(board, Limits {}))
+  looped = Review(tuner.tune(board, Limits {}).layout)
   expect looped.verdict() == :too_close
   expect looped.findings() == [:too_close("CMD is too close to U2's CMD pad.")]
 }

@@ -31,7 +31,7 @@ pub fn pack(layout: Layout, trace: Size, stretch: Size, edit effort: Effort) -> 
   step = 4.0 * middle.radius / F64(steps_per_slot)
   ruler = Ruler { step, each_way: (leeway / step).floor().to_int_clamped(low: 0) }
 
-  effort.look_over(layout)
+  effort.spend_on_pass(layout)
   obstacles = rooms.obstacles_near(layout, trace, stretch)
   chosen =
     best_places(capacities(ruler, middle, obstacles, layout.limits, edit effort), steps_per_slot)

@@ -39,7 +39,7 @@ test "a board with no traces has nothing wrong with it" {
 
 test "a route that runs back over its own copper fails the board, however short the way back" {
   board = with_bends_on_cmd([(12.0, 17.0), (11.8, 17.0), (13.0, 17.0), (12.8, 17.0)])
-  stuttering = Review(tuner.tune(board, Limits {}))
+  stuttering = Review(tuner.tune(board, Limits {}).layout)
   expect stuttering.verdict() == :too_close
   expect stuttering.findings() == [:too_close("CMD doubles back too close to itself.")]
 }

@@ -42,7 +42,7 @@ fn survey_stretch(layout: Layout, trace: Size, stretch: Size, edit effort: Effor
   count = place_count(layout, trace, stretch)
   if count == 0 { return [] }
   offsets = List.filled_by(count, i => F64(2 * i + 1 - count) * 2.0 * middle.radius)
-  effort.look_over(layout)
+  effort.spend_on_pass(layout)
   survey_at(middle, offsets, obstacles_near(layout, trace, stretch), layout.limits, edit effort)
 }
 
@@ -161,7 +161,7 @@ fn height_at(
   var low = least_height, high = F64(limits.fold_height_nm())
   (lowest, highest) = (Fold(slot, side, low), Fold(slot, side, high))
   var in_the_way = List<read Shape>()
-  effort.try_height(slot, obstacles.size)
+  effort.spend_on_height(slot, obstacles.size)
   for obstacle in obstacles {
     if misses(highest, obstacle, limits) { continue }
     if not misses(lowest, obstacle, limits) { return 0.0 }
@@ -170,7 +170,7 @@ fn height_at(
 
   if in_the_way.is_empty() { return high }
   while high - low > precision {
-    effort.try_height(slot, in_the_way.size)
+    effort.spend_on_height(slot, in_the_way.size)
     middle = (low + high) / 2.0
     if fits(Fold(slot, side, middle), in_the_way, limits) { low = middle } else { high = middle }
   }
@@ -191,7 +191,7 @@ fn misses(fold: Fold, obstacle: Shape, limits: Limits) -> Bool {
 pub fn resurvey(layout: Layout, rooms: [Room], edit effort: Effort) -> List<Room> {
   first = rooms.first() else return []
   obstacles = obstacles_near(layout, first.slot.trace, first.slot.stretch)
-  effort.look_over(layout)
+  effort.spend_on_pass(layout)
   effort.spend(:obstacle, obstacles.size)
   spans = obstacles.map(obstacle => span_near(obstacle, first.slot, layout.limits))
   rooms.map(room => {

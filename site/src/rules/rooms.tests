@@ -56,7 +56,7 @@ test "a gap gets a fold of the full height, wherever it lies along a trace" (
   set_time_limit(300s)
   tall = Limits { ..limits, fold_height: 3 }
   (board, gap) = walled_in(degrees, side, offset, headroom, tall)
-  expect tuner.tune(board, tall).folds_of(0).any(fold => {
+  expect tuner.tune(board, tall).layout.folds_of(0).any(fold => {
     fold.height == 3e6 and fold.side == side and (fold.slot.middle - gap).length() <= 0.051e6
   })
 }
@@ -108,7 +108,7 @@ fn better_fold(layout: Layout, trace: Size, stretch: Size) -> Fold? {
 }
 
 fn unused_room(board: Board, limits: Limits) -> List<Fold> {
-  layout = tuner.tune(board, limits)
+  layout = tuner.tune(board, limits).layout
   var found = List<Fold>()
   for trace, reading in timing.measure(layout).readings {
     if reading.has_caught_up() { continue }

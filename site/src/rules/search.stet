@@ -15,7 +15,7 @@ pub const negligible = F64(mm(0.001))
 
 // The shortest trace has the first choice of room.
 pub fn fold_every_trace(board: Board, limits: Limits, edit effort: Effort) -> Layout {
-  claim if succeeds { identical(result.board, board) and result.limits == limits }
+  claim if succeeds { result.is_for(board, limits) }
 
   indexes = List.filled_by(board.traces.size, index => Size(index))
   shortest_first = fold_in_order(
@@ -52,7 +52,7 @@ pub fn still_missing(layout: Layout, trace: Size) -> F64 {
 fn badness(missing: [Int]) -> (Int, Int) { ((missing.max() else 0) / 1000, missing.sum() / 1000) }
 
 fn fold_in_order(board: Board, limits: Limits, order: [Size], edit effort: Effort) -> Layout {
-  claim if succeeds { identical(result.board, board) and result.limits == limits }
+  claim if succeeds { result.is_for(board, limits) }
 
   var layout = Layout(board, limits)
   target = board.longest_route()
@@ -65,7 +65,7 @@ fn fold_in_order(board: Board, limits: Limits, order: [Size], edit effort: Effor
 
 // Evenly spaced folds stay still during a drag, so they're tried first.
 pub fn catch_up(edit layout: Layout, trace: Size, missing: F64, edit effort: Effort) {
-  claim identical(layout.board, old layout.board) and layout.limits == old layout.limits
+  claim layout.only_refolds(old layout)
 
   if missing <= negligible { return }
   if with_even_meanders(layout, trace, missing, edit effort) is some(even) {
@@ -78,9 +78,7 @@ pub fn catch_up(edit layout: Layout, trace: Size, missing: F64, edit effort: Eff
 // Adds one meander after another, each in the best run of rooms that's left. It's none if the trace
 // would still be short.
 fn with_even_meanders(before: Layout, trace: Size, missing: F64, edit effort: Effort) -> Layout? {
-  claim if succeeds and result is some(after) {
-    identical(after.board, before.board) and after.limits == before.limits
-  }
+  claim if succeeds and result is some(after) { after.only_refolds(before) }
 
   var free = rooms.survey(before, trace, edit effort)
   if missing - free.sum(room => room.capacity()) > negligible { return none }
@@ -104,7 +102,7 @@ fn with_even_meanders(before: Layout, trace: Size, missing: F64, edit effort: Ef
 // Fills one stretch after another, from the longest. If a stretch has more room than is needed,
 // its lowest rooms are left empty.
 fn add_packed_folds(edit layout: Layout, trace: Size, missing: F64, edit effort: Effort) {
-  claim identical(layout.board, old layout.board) and layout.limits == old layout.limits
+  claim layout.only_refolds(old layout)
 
   var needed = missing
   for stretch in longest_first(layout.straightened[trace]) {
@@ -141,17 +139,17 @@ pub fn add_meander(
   needed: F64,
   edit effort: Effort,
 ) -> F64 {
-  claim identical(layout.board, old layout.board) and layout.limits == old layout.limits
+  claim layout.only_refolds(old layout)
 
   var aim = needed
   loop {
     earlier = layout.folds.size
     for proposed in meander(run, aim) {
-      effort.check_fold(layout, proposed)
+      effort.spend_on_fold(layout, proposed)
       _ = layout.add(proposed)
     }
 
-    effort.look_over(layout)
+    effort.spend_on_pass(layout)
     missing = still_missing(layout, trace)
     if missing >= -F64(backstop.most_overshoot) { return missing }
     layout.keep_first(earlier)

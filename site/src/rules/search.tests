@@ -32,7 +32,7 @@ test "a trace leaves its neighbor the only room that the neighbor has" {
   board.add_block("over T1", :chip, (32.0, 11.1), (26.0, 1.2))
   board.add_block("under T0", :chip, (5.0, 11.5), (8.0, 1.0))
   expect missing_mm(in_file_order(board))[1] > 0.0
-  expect missing_mm(tuner.tune(board, Limits {})) == [0.0, 0.0, 0.0]
+  expect missing_mm(tuner.tune(board, Limits {}).layout) == [0.0, 0.0, 0.0]
 }
 
 test "a meander that comes out too long is lowered" {

@@ -9,15 +9,9 @@ import ./rooms { Room }
 import ./search { add_meander, catch_up, highest_rooms, longest_first, negligible, still_missing }
 
 pub fn tidy(take found: Layout, edit effort: Effort) -> Layout {
-  proved require backstop.is_within_longest(found) and backstop.leaves_no_plain_room(found)
-  claim if succeeds {
-    identical(result.board, found.board) and result.limits == found.limits
-  }
-
-  claim if succeeds {
-    backstop.is_within_longest(result) and backstop.leaves_no_plain_room(result)
-  }
-
+  proved require backstop.is_finished(found)
+  claim if succeeds { result.only_refolds(found) }
+  claim if succeeds { backstop.is_finished(result) }
   claim if succeeds { backstop.loses_nothing(result, found) }
 
   // This ends, since each round halves one trace's folds, and only a short trace can gain any.
@@ -28,9 +22,7 @@ pub fn tidy(take found: Layout, edit effort: Effort) -> Layout {
 
 // It's none if no trace's folds can be halved.
 fn with_one_trace_tidied(before: Layout, edit effort: Effort) -> Layout? {
-  claim if succeeds and result is some(after) {
-    identical(after.board, before.board) and after.limits == before.limits
-  }
+  claim if succeeds and result is some(after) { after.only_refolds(before) }
 
   for trace in 0..before.straightened.size {
     var layout = with_half_the_folds(before, trace, edit effort) else continue
@@ -43,9 +35,7 @@ fn with_one_trace_tidied(before: Layout, edit effort: Effort) -> Layout? {
 
 // Swaps a trace's folds for tall ones in its gaps, if half as many would catch it up.
 fn with_half_the_folds(before: Layout, trace: Size, edit effort: Effort) -> Layout? {
-  claim if succeeds and result is some(after) {
-    identical(after.board, before.board) and after.limits == before.limits
-  }
+  claim if succeeds and result is some(after) { after.only_refolds(before) }
 
   most = before.folds.count(fold => fold.slot.trace == trace) / 2
   needed = F64(before.board.longest_route() - before.board.traces[trace].length())
@@ -71,7 +61,7 @@ fn packed_rooms(take layout: Layout, trace: Size, edit effort: Effort) -> List<R
   for stretch in longest_first(layout.straightened[trace]) {
     for room in packing.pack(layout, trace, stretch, edit effort) {
       highest = Fold(room.slot, room.side, room.height)
-      effort.check_fold(layout, highest)
+      effort.spend_on_fold(layout, highest)
       if layout.add(highest) { found.push(room) }
     }
   }
@@ -81,7 +71,7 @@ fn packed_rooms(take layout: Layout, trace: Size, edit effort: Effort) -> List<R
 
 // The ripples that have just gone may have been in the room that a short trace needs.
 fn retry_short_traces(edit layout: Layout, edit effort: Effort) {
-  claim identical(layout.board, old layout.board) and layout.limits == old layout.limits
+  claim layout.only_refolds(old layout)
 
   for trace in 0..layout.straightened.size {
     missing = still_missing(layout, trace)

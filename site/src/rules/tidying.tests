@@ -27,7 +27,7 @@ test "a trace never has twice the folds that the gaps in a wall would need" (
     left = right + 1.55
   }
 
-  layout = tuner.tune(board, Limits {})
+  layout = tuner.tune(board, Limits {}).layout
   expect missing_mm(layout) == [0.0, 0.0]
   expect F64(layout.folds.size) < 2.0 * (needed / 2.68).ceil()
 }
@@ -35,7 +35,7 @@ test "a trace never has twice the folds that the gaps in a wall would need" (
 fn expect_tidy(board: Board, limits: Limits) {
   var effort = Effort()
   (plain, finished) =
-    (search.fold_every_trace(board, limits, edit effort), tuner.tune(board, limits))
+    (search.fold_every_trace(board, limits, edit effort), tuner.tune(board, limits).layout)
   for trace in 0..board.traces.size {
     (before, after) = (plain.folds_of(trace).size, finished.folds_of(trace).size)
     if packed_count(finished, trace) is some(fewer) { expect after == 0 or 2 * fewer > after }

@@ -21,7 +21,7 @@ test "a signal that's early by exactly the tolerance is in time" {
 }
 
 test "with meanders, a reading tells what was added from what was drawn" {
-  timing = measure(tuner.tune(three_traces(), Limits {}))
+  timing = measure(tuner.tune(three_traces(), Limits {}).layout)
   expect timing.readings.map(reading => reading.folds) == [4, 0, 1]
   expect timing.readings.map(reading => in_mm(reading.added()).round_to(3)) == [10.0, 0.0, 0.5]
   expect timing.skew() < 0.001 and timing.routed_skew() == 60.0 and timing.pace_setter() == 1

@@ -1,16 +1,14 @@
 import ./board { Bend, Extent, Trace }
-import ./board_file
 import ./exercises
-import ./files
 import ./fold { Side }
 import ./path { Arc, Piece }
 import ./point { Vector, at, in_mm }
 import ./slow_geometry { distance_to_line, distance_to_shape, places_on }
 import ./search { missing_lengths, missing_mm }
-import ./sketches { Bends, Degrees, Percent, Vias, board_of, corridor, pace_setter, tangle }
+import ./sketches { Bends, Degrees, Vias, board_of, corridor, pace_setter, tangle }
 
 test "in open space, a trace catches up in as few folds as it can, all of one height" {
-  layout = tune(corridor(5.0, 5.0), Limits {})
+  layout = tune(corridor(5.0, 5.0), Limits {}).layout
   expect missing_mm(layout) == [0.0, 0.0]
 
   // A fold of 1.6 mm adds 2.685 mm, so 10 mm takes four. Each adds 2.5 mm, at a height of 1.508.
@@ -18,32 +16,34 @@ test "in open space, a trace catches up in as few folds as it can, all of one he
 }
 
 test "folds go on the side that has room" {
-  expect tune(corridor(0.425, 3.0), Limits {}).folds.map(fold => fold.side)
+  expect tune(corridor(0.425, 3.0), Limits {}).layout.folds.map(fold => fold.side)
     == List.filled(4, Side.right)
-  expect tune(corridor(3.0, 0.425), Limits {}).folds.map(fold => fold.side)
+  expect tune(corridor(3.0, 0.425), Limits {}).layout.folds.map(fold => fold.side)
     == List.filled(4, Side.left)
 }
 
 test "a trace with no room gets no folds, and is missing all of the difference" {
-  layout = tune(corridor(0.5, 0.5), Limits {})
+  layout = tune(corridor(0.5, 0.5), Limits {}).layout
   expect layout.folds.is_empty() and missing_mm(layout) == [10.0, 0.0]
 }
 
 test "a trace with too little room uses all that there is" {
   // There are 24 slots. The wall leaves 0.3 mm for each fold, which adds 0.217 mm.
-  layout = tune(corridor(0.725, 0.5), Limits {})
+  layout = tune(corridor(0.725, 0.5), Limits {}).layout
   expect layout.folds.size == 24 and missing_mm(layout)[0].is_near(10.0 - 24.0 * 0.2174, 0.06)
 }
 
 test "a tiny difference is made up by one ripple, and none by nothing" {
-  ripple = tune(board_of([[(5.0, 10.0), (44.99, 10.0)], pace_setter]), Limits {})
+  ripple = tune(board_of([[(5.0, 10.0), (44.99, 10.0)], pace_setter]), Limits {}).layout
   expect ripple.folds.size == 1 and missing_mm(ripple) == [0.0, 0.0]
-  expect tune(board_of([[(5.0, 10.0), (45.0, 10.0)], pace_setter]), Limits {}).folds.is_empty()
-  expect tune(Board.empty(exercises.extent), Limits {}).folds.is_empty()
+  expect tune(board_of([[(5.0, 10.0), (45.0, 10.0)], pace_setter]), Limits {}).layout.folds
+    .is_empty()
+  expect tune(Board.empty(exercises.extent), Limits {}).layout.folds.is_empty()
 }
 
 test "folds on a slant fit side by side when their gap is the clearance" {
-  layout = tune(board_of([[(5.0, 3.0), (21.0, 14.3)], pace_setter]), Limits { fold_gap: 0.1 })
+  layout =
+    tune(board_of([[(5.0, 3.0), (21.0, 14.3)], pace_setter]), Limits { fold_gap: 0.1 }).layout
   expect missing_mm(layout) == [0.0, 0.0]
   for i in 1..layout.folds.size {
     expect layout.folds[i].rise.from.distance_to(layout.folds[i - 1].fall.to) < 2.0
@@ -57,7 +57,7 @@ test "the two arms of a U share the room between them" {
 
   // One arm's folds are 1.6 mm high. That leaves 0.85 mm of the 3 mm straight across from them, but
   // 1.02 mm between two crests, and more past the last one.
-  folds = tune(board, Limits {}).folds_of(0).filter(it => it.slot.stretch != 1)
+  folds = tune(board, Limits {}).layout.folds_of(0).filter(it => it.slot.stretch != 1)
   expect folds.map(it => (it.height / 1e6).round_to(2)).sorted_by(height => point.mm(height))
     == List.filled(3, 1.02) + [1.43] + List.filled(4, 1.6)
 }
@@ -94,7 +94,7 @@ test "on any board, added copper keeps the clearance" (
   limits: Limits,
 ) {
   set_time_limit(300s)
-  layout = tune(tangle([routes.0, routes.1, routes.2], vias), limits)
+  layout = tune(tangle([routes.0, routes.1, routes.2], vias), limits).layout
   radius = limits.get(:trace_width) * 1e6 / 2.0
   least = limits.get(:clearance) * 1e6 - 5.0
   for index in 0..3 {
@@ -113,7 +113,7 @@ test "on any board, added copper keeps the clearance from its own trace" (
   limits: Limits,
 ) {
   set_time_limit(300s)
-  layout = tune(tangle([routes.0, routes.1], []), limits)
+  layout = tune(tangle([routes.0, routes.1], []), limits).layout
   least = (limits.get(:trace_width) + limits.get(:clearance)) * 1e6 - 5.0
   half_turn = 3.15 * F64(limits.fold_radius_nm())
   for index, trace in layout.board.traces {
@@ -137,7 +137,7 @@ test "on any board, a trace grows by what its folds add, and never past the long
   limits: Limits,
 ) {
   set_time_limit(300s)
-  layout = tune(tangle([routes.0, routes.1, routes.2], vias), limits)
+  layout = tune(tangle([routes.0, routes.1, routes.2], vias), limits).layout
   for index, trace in layout.board.traces {
     (length, folds) = (layout.path(index).length(), layout.folds_of(index))
     expect F64(length - trace.length()).is_near(folds.sum(it => it.added_length()), 1000.0)
@@ -152,7 +152,7 @@ test "on any board, folds keep the fold spacing, and a path never runs backward 
   limits: Limits,
 ) {
   set_time_limit(300s)
-  layout = tune(tangle([routes.0, routes.1, routes.2], vias), limits)
+  layout = tune(tangle([routes.0, routes.1, routes.2], vias), limits).layout
   least = (limits.get(:trace_width) + limits.get(:fold_gap)) * 1e6 - 5.0
   for index in 0..3 {
     folds = layout.folds_of(index)
@@ -195,7 +195,7 @@ test "on any board, bends that go straight on change no meander" (
     bent.traces[index] = with_straight_bends(plain.traces[index], added)
   }
 
-  (expected, actual) = (tune(plain, limits), tune(bent, limits))
+  (expected, actual) = (tune(plain, limits).layout, tune(bent, limits).layout)
   for index in 0..3 {
     expect actual.folds_of(index).size == expected.folds_of(index).size
     expect actual.path(index) == expected.path(index)
@@ -210,7 +210,7 @@ test "thousands of folds still add up to the missing length" {
     List.filled_by(50, i => (if i % 4 == 0 or i % 4 == 3 { 2.0 } else { 50.0 }, F64(1 + i / 2)))
   zigzag = List.filled_by(70, i => (54.0, if i % 2 == 0 { 2.0 } else { 28.0 }))
   limits = Limits { clearance: 0.1, fold_gap: 0.12, fold_height: 0.2, trace_width: 0.1 }
-  layout = tune(board_of([rows, zigzag]), limits)
+  layout = tune(board_of([rows, zigzag]), limits).layout
   expect layout.folds.size > 2000 and missing_lengths(layout)[0].abs() <= 1000
 }
 
@@ -228,65 +228,7 @@ test "on the largest board, hundreds of the smallest folds on one stretch match 
   beyond = (in_mm(board.traces[0].length()) - 118.0 + F64(extra) / 1000.0).round_to(3)
   board.traces.push(Trace("B", at(0.2, 119.0 - beyond), [at(0.2, 119.0)], at(118.2, 119.0)))
   limits = Limits { clearance: 0.1, fold_gap: 0.1, fold_height: 0.2, trace_width: 0.1 }
-  expect missing_lengths(tune(board, limits)).all(missing => missing.abs() <= 1000)
-}
-
-test "a board may be slow if its shorter traces have thousands of places for folds" {
-  largest = board_file.read(files.crowded()).board
-  expect not may_be_slow(largest, Limits {})
-  straighter = board_file.read(files.crowded(bends: 8)).board
-  expect may_be_slow(straighter, Limits { clearance: 0.1, fold_gap: 0.1, trace_width: 0.1 })
-}
-
-test "a board may be slow if its stretches all lie on top of each other, however few their places" {
-  knots = List.filled_by(16, trace => {
-    List.filled_by(60, i => (20.0 + 2.6 * F64(i % 2), 15.0 + 0.001 * F64(i * trace)))
-  })
-
-  expect may_be_slow(board_of(knots), Limits { fold_height: 5 })
-  expect not may_be_slow(board_of(knots[..2]), Limits { fold_height: 5 })
-}
-
-// In hundredths of a millimeter.
-type Slack = Int where 0 <= it <= 100
-type Zigzags = Size where it <= 64
-
-test "no search that's done at once is a long one, however close its traces are" (
-  slack: Slack,
-  zigzags: Zigzags,
-  limits: Limits,
-) {
-  set_time_limit(300s)
-  clearance = min(limits.get(:clearance), 0.3)
-  pitch = min(0.1 + clearance + F64(slack) / 100.0, 0.8)
-  file = board_file.read(files.bus(pitch, clearance, limits.get(:fold_height), zigzags: zigzags))
-  at_once = tune_quickly(file.board, file.applied_to(limits)) else return
-  expect tune_and_count(file.board, file.applied_to(limits)) == (at_once, true)
-}
-
-test "on any board, a search gives up just if it's over its limit, or else has the same answer" (
-  routes: (Bends, Bends, Bends),
-  vias: Vias,
-  limits: Limits,
-  percent: Percent,
-) {
-  set_time_limit(300s)
-  board = tangle([routes.0, routes.1, routes.2], vias)
-  var unlimited = Effort()
-  whole = tune_with(board, limits, edit unlimited)
-  var enough = Effort(most: unlimited.spent)
-  expect tune_with(board, limits, edit enough) == whole
-
-  // It stops within a hundredth of a second.
-  most = (unlimited.spent - 1) * percent / 100
-  var too_little = Effort(most: most)
-  expect tune_with(board, limits, edit too_little) fails effort.TooLong {}
-  expect too_little.spent - most < 10_000_000
-}
-
-test "a bus of 16 traces with a thousand folds is still done at once" {
-  board = board_file.read(files.bus(0.75, 0.3, 1.6)).board
-  expect (tune_quickly(board, Limits {}) else panic("it's quick")).folds.size > 1000
+  expect missing_lengths(tune(board, limits).layout).all(missing => missing.abs() <= 1000)
 }
 
 // The backstop's claim would hold of a search that found nothing, so this asks for all of it.
@@ -306,5 +248,5 @@ test "in open space, a trace catches up at any angle and any limits" (
   extra = 4.0 * (half_width.hypot(height) - half_width) * F64(share + 1) / 11.0
   board =
     board_of([[(15.0 - x, 14.0 - y), (15.0 + x, 14.0 + y)], [(10.0, 29.9), (26.0 + extra, 29.9)]])
-  expect missing_lengths(tune(board, limits)).all(missing => missing.abs() <= 1000)
+  expect missing_lengths(tune(board, limits).layout).all(missing => missing.abs() <= 1000)
 }
