@@ -15,6 +15,7 @@ import ./motion
 import ./pointer
 import ./report { Findings, Lengths, Verdict }
 import ./rules/board_file
+import ./tuning
 
 // Only a file that has been read to its end can be opened, so a refused one changes nothing.
 claim before bench.open(file) { board_file.read returned file }
@@ -87,8 +88,8 @@ view Toolbar() {
       <input
         type="checkbox"
         role="switch"
-        checked={bench.has_meanders}
-        on.change={bench.set_meanders(checked)}
+        checked={tuning.has_meanders}
+        on.change={tuning.set_meanders(checked)}
       />
       "Meanders"
     </label>

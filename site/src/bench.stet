@@ -1,17 +1,12 @@
 // What's on the workbench, and everything that follows from it.
 import storage
-import worker
 import extra/undo
 import ./rules/board { Board, Trace }
 import ./rules/board_file { BoardFile }
 import ./rules/design { Choice, Design, Original, Work, from_text }
 import ./rules/drag { Drag, Grip }
-import ./rules/effort
-import ./rules/layout { Layout }
 import ./rules/limits { Limits, Setting }
 import ./rules/point { Point, Vector }
-import ./rules/review { Review }
-import ./rules/tuner
 
 pub data Selection { trace: Size, bend: Size? = none }
 
@@ -25,19 +20,10 @@ var history = undo.History<Work>.new()
 // The work as this tab's last step left it, which is where its history leads back from.
 var latest_work = Work {}
 
-pub var has_meanders = true
 pub var selection: Selection? = none
 
 // A drag only changes the design when it's let go, so one that's interrupted leaves nothing behind.
 pub var held: Drag? = none
-
-// The latest layout that a worker has found.
-var tuned_aside: Layout? = none
-
-// What the page has learned of how long a board's search takes, at these limits.
-data Pace { original: Original, limits: Limits, is_quick: Bool }
-
-var pace: Pace? = none
 
 live design = @saved_design.value
 pub live limits = @saved_limits.value
@@ -48,13 +34,6 @@ pub live original = @design.original()
 pub live kept_board = @design.board()
 pub live board = shown_board()
 pub live extent = @board.extent
-live quick_layout = layout_at_once()
-pub live is_slow = @quick_layout is none
-pub live is_waiting = @is_slow and not is_tuned_aside()
-pub live layout = shown_layout()
-pub live reviewed = Review(@layout)
-pub live measured = @reviewed.timing
-pub live found_clashes = @reviewed.clashes
 pub live can_undo = @history.can_undo()
 pub live can_redo = @history.can_redo()
 pub live is_as_given = @board.traces == @original.board.traces
@@ -63,64 +42,6 @@ fn shown_board() -> Board {
   var shown = copy @kept_board
   if @held is some(held) { shown.traces[held.grip.trace].bends = held.route.bends }
   shown
-}
-
-fn is_tuned_aside() -> Bool {
-  @tuned_aside is some(tuned) and tuned.board == @board and tuned.limits == @limits
-}
-
-fn layout_at_once() -> Layout? {
-  if not @has_meanders { return Layout(@board, @limits) }
-  if not @is_own { return tuner.tune(@board, @limits).layout }
-  if is_tuned_aside() { return none }
-
-  // A slow board isn't tried again at each step of a drag, but only once a worker finds it quick.
-  if @pace is some(known) and known.original == @original and known.limits == @limits {
-    return if known.is_quick { tune_within(effort.quick) } else { none }
-  }
-
-  tune_within(effort.first_try)
-}
-
-fn tune_within(budget: effort.Cost) -> Layout? {
-  (tuner.tune_within(@board, @limits, budget) catch _ { return none }).layout
-}
-
-fn shown_layout() -> Layout {
-  if @quick_layout is some(quick) { return quick }
-  if not @is_waiting and @tuned_aside is some(tuned) { return tuned }
-  Layout(@board, @limits)
-}
-
-fn set_pace(is_quick: Bool) {
-  @pace = Pace { original: @original, limits: @limits, is_quick }
-}
-
-task remember_slow_board {
-  restart on @is_waiting, @original, @limits
-
-  if @is_waiting { set_pace(is_quick: false) }
-}
-
-// A file can ask for minutes of searching, and would again after a reload. So that's left to a
-// worker, and the page shows the bare routes until it's done.
-task tune_aside {
-  run while @is_waiting
-  restart on @board, @limits
-
-  // A drag would otherwise start a worker at every step.
-  await sleep(150ms)
-  (shown, entered) = (@board, @limits)
-  loop {
-    if await worker.run(() => tuner.tune(shown, entered)) is some(tuned) {
-      @tuned_aside = tuned.layout
-      set_pace(is_quick: effort.is_quick(tuned.cost))
-      return
-    }
-
-    // The worker's script couldn't be loaded.
-    await sleep(2s)
-  }
 }
 
 pub fn choose(choice: Choice) {
@@ -148,8 +69,6 @@ pub fn set_limit(setting: Setting, number: F64) -> Bool {
 }
 
 pub fn reset_limits() { @saved_limits.set(Limits {}) }
-
-pub fn set_meanders(is_on: Bool) { @has_meanders = is_on }
 
 pub fn take_hold(grip: Grip, place: Vector) {
   @held = Drag(@board, grip, place)

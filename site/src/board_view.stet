@@ -9,6 +9,7 @@ import ./parts { PartDrawing }
 import ./pointer
 import ./rules/point { in_mm }
 import ./rules/svg
+import ./tuning
 
 // Signals that are within this many millimeters of each other are shown arriving at once.
 const photo_finish = 0.005
@@ -19,7 +20,7 @@ live hit_parts = parts_hit()
 
 fn parts_hit() -> List<Bool> {
   var is_hit = List.filled(bench.board.parts.size, false)
-  for clash in bench.found_clashes {
+  for clash in tuning.found_clashes {
     match clash {
       :route(_, _, :part(index)) => is_hit[index] = true
       :route(_, _, _) => {}

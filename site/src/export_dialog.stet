@@ -6,26 +6,27 @@ import widgets/dialog
 import widgets/tabs
 import ./bench
 import ./rules/formats { Format }
+import ./tuning
 
 pub view ExportDialog(on.close) {
   var format = Format.spreadsheet
-  live text = if bench.is_waiting {
+  live text = if tuning.is_waiting {
     ""
   } else {
-    formats.write(bench.measured, bench.extent, @format)
+    formats.write(tuning.measured, bench.extent, @format)
   }
 
   live file_name = "{bench.original.name}.{@format.extension}"
-  live short = bench.measured.short_readings().map(reading => reading.name)
+  live short = tuning.measured.short_readings().map(reading => reading.name)
 
   <dialog.Dialog class="export" aria-label="Export" on.close={on.close()}>
     <h2>"Export as lines and arcs"</h2>
-    if not bench.found_clashes.is_empty() {
+    if not tuning.found_clashes.is_empty() {
       <p class="alert danger">
         "Some of the routes break the clearance, and are exported as they are."
       </p>
     }
-    if bench.is_waiting {
+    if tuning.is_waiting {
       <p class="alert warning">"The meanders aren't ready yet."</p>
     } else if not @short.is_empty() {
       <p class="alert warning">"Still short: {@short.join(", ")}."</p>
@@ -47,7 +48,7 @@ pub view ExportDialog(on.close) {
       <button on.click={on.close()}>"Close"</button>
       <button
         class="primary"
-        disabled={bench.is_waiting}
+        disabled={tuning.is_waiting}
         on.click={Files.download(File([@text], @file_name))}
       >
         <Icon name={icons.download}/>"Download"

@@ -9,6 +9,7 @@ import ./rules/clashes { Clash }
 import ./rules/drag { Grip }
 import ./rules/point { in_mm }
 import ./rules/svg
+import ./tuning
 import ./words
 
 // Undo clears the selection and leaves the focus where it was, so a key selects a handle again.
@@ -47,7 +48,7 @@ pub view Handles(index: Size, trace: Trace) {
 
 // A red glow under each segment that's too close to something.
 pub view ClashGlow() {
-  <path class="clash" d={glow_data(bench.board, bench.found_clashes)}/>
+  <path class="clash" d={glow_data(bench.board, tuning.found_clashes)}/>
 }
 
 // A segment's clashes are listed together, and it may have hundreds.
@@ -66,12 +67,12 @@ fn glow_data(board: Board, clashes: [Clash]) -> Text {
 
 // A tag on the receiving chip for each trace that hasn't caught up.
 pub view ShortTags() {
-  for reading in bench.measured.readings key reading.name {
+  for reading in tuning.measured.readings key reading.name {
     if reading.has_caught_up() { continue }
     end = reading.path.end
     <g
       class="tag"
-      class.in-time={bench.measured.is_in_time(reading)}
+      class.in-time={tuning.measured.is_in_time(reading)}
       transform="translate({in_mm(end.x)} {in_mm(end.y)})"
     >
       <rect x="3.45" y="-0.62" width="5.2" height="1.24" rx="0.3"/>

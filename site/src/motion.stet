@@ -4,6 +4,7 @@ import ./bench
 import ./rules/fold { Fold }
 import ./rules/layout { Layout }
 import ./rules/point { in_mm }
+import ./tuning
 
 const growing_seconds = 0.9
 const race_seconds = 3.0
@@ -15,9 +16,9 @@ var growth = 0.0
 pub var traveled: F64? = none
 
 // Each frame checks every fold again, which a slow board has no time for.
-live is_growing = @growth < 1.0 and not bench.is_slow
+live is_growing = @growth < 1.0 and not tuning.is_left_to_worker
 
-pub live drawn = if @is_growing { partly_grown(bench.layout, @growth) } else { bench.layout }
+pub live drawn = if @is_growing { partly_grown(tuning.layout, @growth) } else { tuning.layout }
 
 fn partly_grown(grown: Layout, share: F64) -> Layout {
   var layout = Layout(grown.board, grown.limits)
@@ -32,7 +33,7 @@ fn partly_grown(grown: Layout, share: F64) -> Layout {
 }
 
 task grow {
-  restart on bench.choice, bench.has_meanders
+  restart on bench.choice, tuning.has_meanders
 
   race.stop()
   @traveled = none
@@ -59,7 +60,7 @@ pub action race() {
     share = min((await Window.next_frame() - start) / 1000.0 / race_seconds, 1.0)
 
     // The finish is in slow motion, since that's where the differences show.
-    @traveled = in_mm(bench.measured.longest()) * (1.0 - (1.0 - share).pow(1.6))
+    @traveled = in_mm(tuning.measured.longest()) * (1.0 - (1.0 - share).pow(1.6))
   }
 
   await sleep(1.2s)

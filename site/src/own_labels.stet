@@ -2,6 +2,7 @@
 import ./bench
 import ./frame
 import ./rules/labels { Label, Labels }
+import ./tuning
 import ./words
 
 // These go by the routes that she has let go of, so that they stay still during a drag.
@@ -10,8 +11,8 @@ live tagged = with_tags()
 
 fn with_tags() -> Labels {
   var labels = copy @named
-  for trace, reading in bench.measured.readings {
-    if reading.has_caught_up() or bench.is_waiting { continue }
+  for trace, reading in tuning.measured.readings {
+    if reading.has_caught_up() or tuning.is_waiting { continue }
     labels.add_tag(trace, "−{words.length(reading.missing)}")
   }
 
@@ -25,8 +26,8 @@ pub view OwnLabels() {
       <g class="name"><Plate label={label}/><Words label={label} class="pin"/></g>
     }
     for label in @tagged.tags key label.end {
-      reading = bench.measured.readings.get(label.trace()) else continue
-      <g class="tag" class.in-time={bench.measured.is_in_time(reading)}>
+      reading = tuning.measured.readings.get(label.trace()) else continue
+      <g class="tag" class.in-time={tuning.measured.is_in_time(reading)}>
         <Plate label={label}/><Words label={label}/>
       </g>
     }

@@ -6,6 +6,7 @@ import ./frame
 import ./keyboard
 import ./rules/drag { Grip }
 import ./rules/point { Vector }
+import ./tuning
 
 const mouse_reach = 11.0
 const finger_reach = 20.0
@@ -43,7 +44,7 @@ fn place_of(event: PointerEvent) -> Vector { Vector { x: event.x, y: event.y } *
 
 fn grip_under(event: PointerEvent) -> Grip? {
   reach = if event.touch { finger_reach } else { mouse_reach }
-  drag.grip_at(bench.layout, place_of(event), reach * scale(event))
+  drag.grip_at(tuning.layout, place_of(event), reach * scale(event))
 }
 
 fn is_holding(event: PointerEvent) -> Bool { bench.held is not none and event.id == @holder }

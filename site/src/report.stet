@@ -2,23 +2,23 @@
 import fields
 import icons { Icon }
 import extra/data_table
-import ./bench
 import ./scope { Scope }
+import ./tuning
 import ./words
 
 pub view Verdict() {
-  timing = bench.measured
-  verdict = bench.reviewed.verdict()
-  is_done = verdict == :together and not bench.is_waiting
+  timing = tuning.measured
+  verdict = tuning.reviewed.verdict()
+  is_done = verdict == :together and not tuning.is_waiting
 
   <section
     class="verdict"
     class.done={is_done}
-    class.waiting={bench.is_waiting}
+    class.waiting={tuning.is_waiting}
     aria-label="Verdict"
   >
     <h2 aria-live="polite">
-      if bench.is_waiting {
+      if tuning.is_waiting {
         <Icon name={icons.hourglass}/>"Finding room for the meanders…"
       } else {
         <Icon name={if is_done { icons.circle_check } else { icons.triangle_alert }}/>
@@ -38,12 +38,12 @@ pub view Findings() {
   <section aria-label="Findings">
     <h2>"Findings"</h2>
     <ul class="findings">
-      for index, finding in bench.reviewed.findings() key index {
+      for index, finding in tuning.reviewed.findings() key index {
         match finding {
           :too_close(sentence) => <li class="too-close">{sentence}</li>
-          :short(name, missing) => if bench.is_waiting {
+          :short(name, missing) => if tuning.is_waiting {
             <li>"{name} is {words.length(missing)} short, until its meanders are ready."</li>
-          } else if bench.has_meanders {
+          } else if tuning.has_meanders {
             <li>"{name} has no room for its last {words.length(missing)}."</li>
           } else {
             <li>"{name} is {words.length(missing)} short, with meanders off."</li>
@@ -69,8 +69,8 @@ data Row {
 
 Row is fields.Fields
 
-live rows = List.filled_by(bench.measured.readings.size, index => {
-  reading = bench.measured.readings[index]
+live rows = List.filled_by(tuning.measured.readings.size, index => {
+  reading = tuning.measured.readings[index]
   Row {
     index,
     name: reading.name,
@@ -78,7 +78,7 @@ live rows = List.filled_by(bench.measured.readings.size, index => {
     added: reading.added(),
     folds: reading.folds,
     length: reading.length,
-    early: bench.measured.picoseconds(reading.missing),
+    early: tuning.measured.picoseconds(reading.missing),
     missing: reading.missing,
   }
 })
@@ -111,15 +111,15 @@ pub view Lengths() {
 }
 
 view Outcome(index: Int) {
-  reading = bench.measured.readings.get(index) else return
+  reading = tuning.measured.readings.get(index) else return
 
-  if bench.measured.pace_setter() == index {
+  if tuning.measured.pace_setter() == index {
     <span class="status">"Longest"</span>
   } else if reading.has_caught_up() {
     <span class="status success">"Matched"</span>
-  } else if bench.is_waiting {
+  } else if tuning.is_waiting {
     <span class="status">"Waiting"</span>
-  } else if bench.measured.is_in_time(reading) {
+  } else if tuning.measured.is_in_time(reading) {
     <span class="status warning">"{words.length(reading.missing)} short, but in time"</span>
   } else {
     <span class="status danger">"{words.length(reading.missing)} short"</span>

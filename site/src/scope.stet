@@ -3,6 +3,7 @@ import ./bench
 import ./motion
 import ./rules/point { mm }
 import ./rules/timing { Reading }
+import ./tuning
 import ./words
 
 const width = 312.0
@@ -13,14 +14,14 @@ const axis_height = 18.0
 const last_arrival = 284.0
 
 // The waves start after the longest name.
-live longest_name = bench.measured.readings.map(reading => reading.name.size).max() else 0
+live longest_name = tuning.measured.readings.map(reading => reading.name.size).max() else 0
 live left = 36.0 + 7.0 * F64(max(@longest_name - 4, 0))
 live tick_width = (last_arrival - @left - 8.0) / 4.0
 
 live tolerance = bench.limits.get(:tolerance)
-live picoseconds_per_tick = round_step(max(bench.measured.routed_skew(), @tolerance) / 4.0)
+live picoseconds_per_tick = round_step(max(tuning.measured.routed_skew(), @tolerance) / 4.0)
 live do_all_times_fit = 6.2 * F64("−{4.0 * @picoseconds_per_tick} ps".char_count()) <= @tick_width
-live rows_height = row_height * F64(bench.measured.readings.size)
+live rows_height = row_height * F64(tuning.measured.readings.size)
 
 // The smallest round number that's at least this large.
 fn round_step(least: F64) -> F64 {
@@ -42,7 +43,7 @@ fn x_before_last(picoseconds: F64) -> F64 {
 
 // Where on the axis a signal has gone this far.
 fn x_after(nanometers: Int) -> F64 {
-  x_before_last(bench.measured.picoseconds(bench.measured.longest() - nanometers))
+  x_before_last(tuning.measured.picoseconds(tuning.measured.longest() - nanometers))
 }
 
 fn wave(arrival: F64) -> Text { "M{@left} 19 H{arrival} V5 H{width}" }
@@ -52,7 +53,7 @@ pub view Scope() {
     class="scope"
     viewBox="0 0 {width} {@rows_height + axis_height}"
     role="img"
-    aria-label="Arrival times. The first signal is {words.time(bench.measured.skew())} ahead of the last."
+    aria-label="Arrival times. The first signal is {words.time(tuning.measured.skew())} ahead of the last."
   >
     <rect
       class="tolerance"
@@ -66,7 +67,7 @@ pub view Scope() {
         has_time={@do_all_times_fit or tick % 2 == 0}
       />
     }
-    for row, reading in bench.measured.readings key row { <Wave row={row} reading={reading}/> }
+    for row, reading in tuning.measured.readings key row { <Wave row={row} reading={reading}/> }
     if motion.traveled is some(traveled) {
       x = x_after(mm(traveled))
       if x >= @left { <line class="now" x1={x} x2={x} y2={@rows_height}/> }
@@ -96,7 +97,7 @@ view Wave(row: Size, reading: Reading) {
     <path class="ghost" d={wave(x_after(reading.routed))}/>
     <path
       class="wave"
-      class.early={not bench.measured.is_in_time(reading)}
+      class.early={not tuning.measured.is_in_time(reading)}
       d={wave(x_after(reading.length))}
     />
   </g>
