@@ -1,4 +1,4 @@
-// The page as a whole. The rules are in rules/, and the state is in bench.stet.
+// The page as a whole. The rules are in rules/, and README.md has a map of the rest.
 import icons { Icon }
 import widgets/toasts
 import widgets/tooltips

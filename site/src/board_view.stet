@@ -1,6 +1,7 @@
 // The board, drawn in millimeters from the bottom layer up.
 import ./bench
 import ./frame
+import ./hand
 import ./handles { ClashGlow, Handles, ShortTags }
 import ./keyboard
 import ./motion
@@ -40,7 +41,7 @@ pub view BoardView() {
     style.--mark={frame.mark}
     class.own={bench.is_own}
     class.can-grab={pointer.hovered is not none}
-    class.holding={bench.held is not none}
+    class.holding={hand.held is not none}
     on.pointerdown={pointer.press(event)}
     on.pointermove={pointer.move(event)}
     on.pointerup={pointer.lift(event)}

@@ -2,6 +2,8 @@
 import icons { Icon }
 import widgets/shortcuts
 import ./bench
+import ./hand
+import ./history
 import ./keyboard
 
 pub table Command | label: Str              | keys: Str {
@@ -28,11 +30,11 @@ pub fn press(event: KeyEvent) {
 
 fn is_available(command: Command) -> Bool {
   match command {
-    :undo => bench.can_undo
-    :redo => bench.can_redo
+    :undo => history.can_undo
+    :redo => history.can_redo
     :start_over => not bench.is_as_given
-    :add_bend => bench.selection is not none
-    :remove_bend => bench.selection?.bend is not none
+    :add_bend => hand.selection is not none
+    :remove_bend => hand.selection?.bend is not none
     :let_go => true
   }
 }
@@ -44,7 +46,7 @@ fn run(command: Command) {
     :start_over => bench.start_over()
     :add_bend => keyboard.add_bend()
     :remove_bend => keyboard.remove_bend()
-    :let_go => bench.let_go_of_everything()
+    :let_go => hand.empty()
   }
 }
 

@@ -1,6 +1,7 @@
 // What's drawn over the copper to work on it: a handle on each bend, and tags that say what's
 // wrong.
-import ./bench { Selection }
+import ./bench
+import ./hand { Selection }
 import ./frame
 import ./keyboard
 import ./pointer
@@ -14,7 +15,7 @@ import ./words
 
 // Undo clears the selection and leaves the focus where it was, so a key selects a handle again.
 pub view Handles(index: Size, trace: Trace) {
-  is_active = bench.selection?.trace == index or pointer.hovered?.trace == index
+  is_active = hand.selection?.trace == index or pointer.hovered?.trace == index
 
   <g class="handles" class.active={is_active}>
     <path
@@ -24,8 +25,8 @@ pub view Handles(index: Size, trace: Trace) {
       tabindex="0"
       aria-label="Trace {trace.name}"
       d={svg.line_data(trace.corners())}
-      on.focus={bench.select(Selection { trace: index })}
-      on.keydown={bench.select(Selection { trace: index })}
+      on.focus={hand.select(Selection { trace: index })}
+      on.keydown={hand.select(Selection { trace: index })}
     />
     for bend, place in trace.bends key bend {
       <circle
@@ -34,13 +35,13 @@ pub view Handles(index: Size, trace: Trace) {
         role="button"
         tabindex="0"
         aria-label="{trace.name} bend {bend + 1}, at {svg.number(place.x)}, {svg.number(place.y)}"
-        class.selected={bench.selection == Selection { trace: index, bend }}
+        class.selected={hand.selection == Selection { trace: index, bend }}
         class.hovered={pointer.hovered == Grip { kind: :bend, trace: index, index: bend }}
         cx={in_mm(place.x)}
         cy={in_mm(place.y)}
         r={0.34 * frame.mark}
         on.focus={keyboard.reach(Selection { trace: index, bend })}
-        on.keydown={bench.select(Selection { trace: index, bend })}
+        on.keydown={hand.select(Selection { trace: index, bend })}
       />
     }
   </g>

@@ -1,5 +1,6 @@
 // The keys that work on the trace or the bend that has the focus.
-import ./bench { Selection }
+import ./bends
+import ./hand { Selection }
 import ./frame
 import ./rules/board
 
@@ -17,15 +18,15 @@ task leave_window {
 pub fn stop_following_focus() { @follows_focus = false }
 
 pub fn notice_tab(event: KeyEvent) {
-  if event.key == "Tab" and bench.held is none { @follows_focus = true }
+  if event.key == "Tab" and hand.held is none { @follows_focus = true }
 }
 
 pub fn reach(selection: Selection) {
-  bench.select(selection)
+  hand.select(selection)
   if @follows_focus { show_bend() }
 }
 
-fn show_bend() { frame.show(bench.idle_bend() else return) }
+fn show_bend() { frame.show(bends.selected() else return) }
 
 table direction(key: Str) -> (Int, Int)? {
   "ArrowLeft"  => (-1, 0)
@@ -43,7 +44,7 @@ pub fn press(event: KeyEvent) {
     else => {
       (across, down) = direction(event.key) else return
       step = if event.shift { 10 * board.grid } else { board.grid }
-      bench.nudge(across * step, down * step)
+      bends.nudge(across * step, down * step)
       show_bend()
     }
   }
@@ -53,18 +54,18 @@ pub fn press(event: KeyEvent) {
 }
 
 pub fn add_bend() {
-  bench.add_bend()
+  bends.add()
   show_bend()
   focus_selection()
 }
 
 pub fn remove_bend() {
-  bench.remove_bend()
+  bends.remove()
   focus_selection()
 }
 
 pub fn focus_selection() {
-  selection = bench.selection else return
+  selection = hand.selection else return
   Window.focus(match selection.bend {
     some(bend) => "trace-{selection.trace}-bend-{bend}"
     none => "trace-{selection.trace}"

@@ -3,6 +3,7 @@
 import extra/gestures
 import ./bench
 import ./frame
+import ./hand
 import ./keyboard
 import ./rules/drag { Grip }
 import ./rules/point { Vector }
@@ -47,7 +48,7 @@ fn grip_under(event: PointerEvent) -> Grip? {
   drag.grip_at(tuning.layout, place_of(event), reach * scale(event))
 }
 
-fn is_holding(event: PointerEvent) -> Bool { bench.held is not none and event.id == @holder }
+fn is_holding(event: PointerEvent) -> Bool { hand.held is not none and event.id == @holder }
 
 // A press on bare board goes on to the frame round it, which pans and zooms.
 pub fn press(event: PointerEvent) {
@@ -58,20 +59,20 @@ pub fn press(event: PointerEvent) {
     if @fingers.size > 1 { return join_pinch(event) }
   }
 
-  if bench.held is not none or @is_pinching { return event.stop_propagation() }
+  if hand.held is not none or @is_pinching { return event.stop_propagation() }
   if event.button != 0 { return }
-  grip = grip_under(event) else return bench.let_go_of_everything()
+  grip = grip_under(event) else return hand.empty()
   event.stop_propagation()
   if event.touch { @kept_fingers.press(frame.relative(event)) }
   @has_gripped = true
   @holder = event.id
   @hovered = none
-  bench.take_hold(grip, place_of(event))
+  hand.take_hold(bench.board, grip, place_of(event))
 }
 
 fn join_pinch(event: PointerEvent) {
   @is_pinching = true
-  bench.let_go_of_everything()
+  hand.empty()
   if @kept_fingers.count() == 0 { return }
   event.stop_propagation()
   @kept_fingers.press(frame.relative(event))
@@ -83,15 +84,15 @@ pub fn move(event: PointerEvent) {
   }
 
   if is_holding(event) {
-    bench.drag_to(place_of(event), click_slack * scale(event), squares_up: not event.alt)
-  } else if bench.held is none and not event.touch {
+    hand.drag_to(place_of(event), click_slack * scale(event), squares_up: not event.alt)
+  } else if hand.held is none and not event.touch {
     @hovered = grip_under(event)
   }
 }
 
 pub fn lift(event: PointerEvent) {
   if not is_holding(event) { return }
-  bench.drop()
+  if hand.release() is some(route) { bench.reroute(route) }
   keyboard.focus_selection()
 }
 
@@ -107,13 +108,13 @@ pub fn double_click(event: PointerEvent) {
   if not @has_gripped { return }
   Grip { kind: :bend, trace, index } = grip_under(event) else return
   event.stop_propagation()
-  bench.select(bench.Selection { trace, bend: index })
+  hand.select(hand.Selection { trace, bend: index })
   keyboard.remove_bend()
   @hovered = none
 }
 
 pub fn cancel(event: PointerEvent) {
-  if is_holding(event) { bench.let_go_of_everything() }
+  if is_holding(event) { hand.empty() }
 }
 
 pub fn leave() { @hovered = none }
