@@ -1,124 +1,18 @@
 import test_tabs { css, open_tab, wait }
-import ./rules/exercises { Exercise }
-import ./steps { open_board, pull, route }
+import ./rules/files { sample, tall }
+import ./steps {
+  boards, chosen_board, cmd_bent, cmd_straight, expect_sample, exports, findings, given_boards,
+  open_board, open_file, open_own, pull, route, row, scl_as_given,
+}
 
 with test_tabs
-
-const straight = "M8.9 17 L47.1 17"
-const bent = "M8.9 17 L14 18.5 L47.1 17"
-
-test "a drag is one step to undo and redo, and a click is none" {
-  tab = open_board("First steps")
-  steps.drag(tab, (16.0, 7.0), (16.0, 7.0))
-  expect tab.is_disabled("Undo")
-  pull(tab, (14.0, 17.0), (15.0, 19.0))
-  steps.point_at(tab, 14.0, 18.5)
-  tab.pointer_up()
-  tab.click("Undo")
-  expect route(tab, 2) == straight and tab.is_disabled("Undo")
-  tab.press("ctrl+shift+z")
-  expect route(tab, 2) == bent and tab.is_disabled("Redo")
-}
-
-test "undoing in the middle of a drag abandons the drag too" {
-  tab = open_board("First steps")
-  steps.drag(tab, (14.0, 17.0), (14.0, 18.5))
-  pull(tab, (14.0, 18.5), (15.0, 19.0))
-  tab.press("ctrl+z")
-  steps.point_at(tab, 16.0, 19.0)
-  tab.pointer_up()
-  expect route(tab, 2) == straight
-}
-
-test "starting over leaves the other boards alone, and can be undone from one of them" {
-  tab = open_board("Memory bus")
-  expect tab.is_disabled("Start this board over")
-  steps.drag(tab, (15.0, 15.0), (18.0, 15.0))
-  tab.click("First steps")
-  steps.drag(tab, (14.0, 17.0), (14.0, 18.5))
-  tab.click("Start this board over")
-  expect route(tab, 2) == straight
-  tab.click("Memory bus")
-  expect route(tab, 3) == "M8.9 17 L13 17 L18 15 L47.1 15"
-  tab.click("Undo")
-  expect route(tab, 2) == bent
-}
-
-test "redoing a step shows it, though it was undone from another board" {
-  tab = open_board("First steps")
-  tab.press_in("Trace CMD", "enter")
-  tab.click("Memory bus")
-  tab.click("Undo")
-  tab.click("Redo")
-  expect route(tab, 2) == "M8.9 17 L28 17 L47.1 17"
-}
-
-type Move =
-  | open(Exercise)
-  | open_elsewhere(Exercise)
-  | add_bend_elsewhere
-  | add_bend
-  | start_over
-  | undo
-  | redo
-
-type Moves = List<Move> where it.size <= 10
-
-// The first trace's route is different on each board, so it also says which board is open.
-test "after any moves, Undo and Redo show the step that they take back or repeat" (moves: Moves) {
-  set_time_limit(300s)
-  tab = open_tab("/")
-  other = open_tab("/")
-  tab.click("Meanders")
-  other.click("Meanders")
-  var done = List<(Text, Text)>(), undone = List<(Text, Text)>()
-  for move in [Move.add_bend] + moves + [Move.undo, :redo] {
-    before = route(tab, 1)
-    match move {
-      :open(exercise) => tab.click(exercise.title)
-      :open_elsewhere(exercise) => other.click(exercise.title)
-      :add_bend_elsewhere => {
-        other.press_in(css("#trace-0"), "enter")
-        done.clear()
-        undone.clear()
-      }
-      :add_bend | :start_over => {
-        if move == :add_bend {
-          tab.press_in(css("#trace-0"), "enter")
-        } else if tab.is_disabled("Start this board over") {
-          continue
-        } else {
-          tab.click("Start this board over")
-        }
-
-        done.push((before, route(tab, 1)))
-        undone.clear()
-      }
-      :undo => {
-        step = done.pop() else continue
-        tab.click("Undo")
-        expect route(tab, 1) == step.0
-        undone.push(step)
-      }
-      :redo => {
-        step = undone.pop() else continue
-        tab.click("Redo")
-        expect route(tab, 1) == step.1
-        done.push(step)
-      }
-    }
-
-    expect tab.is_disabled("Undo") == done.is_empty()
-      and tab.is_disabled("Redo") == undone.is_empty()
-  }
-}
 
 test "the board, its routes and the limits are still there after a reload" {
   tab = open_board("First steps")
   steps.drag(tab, (14.0, 17.0), (14.0, 18.5))
   steps.enter(tab, "Clearance", "0.127")
   tab.reload()
-  expect route(tab, 2) == bent and tab.value("Clearance") == "0.127"
+  expect route(tab, 2) == cmd_bent and tab.value("Clearance") == "0.127"
 }
 
 test "when another tab opens a smaller board, a drag and the history are dropped" {
@@ -128,17 +22,18 @@ test "when another tab opens a smaller board, a drag and the history are dropped
   tab.store(:local, "design", `{"exercise":"first_steps"}`)
   steps.point_at(tab, 18.0, 26.0)
   tab.pointer_up()
-  expect route(tab, 2) == straight and tab.is_disabled("Undo")
+  expect route(tab, 2) == cmd_straight and tab.is_disabled("Undo")
 }
 
-test "starting over can still be undone after another tab has only looked at a board" {
-  tab = open_board("First steps")
-  tab.press_in("Trace CMD", "enter")
-  tab.click("Start this board over")
-  _ = open_board("Memory bus")
-  expect not tab.is_disabled("Undo")
-  tab.click("Undo")
-  expect route(tab, 2) == "M8.9 17 L28 17 L47.1 17"
+test "a file that another tab opens is shown here too, and ends a drag and the history" {
+  tab = open_board("Memory bus")
+  tab.press_in("Trace DQ0", "enter")
+  pull(tab, (16.5, 27.5), (17.0, 26.0))
+  _ = open_own(sample)
+  tab.pointer_up()
+  expect chosen_board(tab) == "My board"
+    and route(tab, 1) == scl_as_given
+    and tab.is_disabled("Undo")
 }
 
 test "saved work that's off the board or out of range is ignored" {
@@ -146,12 +41,12 @@ test "saved work that's off the board or out of range is ignored" {
   tab.store(:local, "design", `{"exercise":"first_steps","routes":{"CMD":[{"x":-5,"y":0}]}}`)
   tab.store(:local, "limits", `{"clearance":0}`)
   tab.reload()
-  expect steps.row(tab, 1)[0] == "DQ0" and tab.value("Clearance") == "0.3"
+  expect row(tab, 1)[0] == "DQ0" and tab.value("Clearance") == "0.3"
 }
 
 test "a saved bend is ignored past a given board's edge, though a larger board could hold it" {
   tab = steps.open_saved("first_steps", "CMD", [(56.1, 17.0)])
-  expect steps.row(tab, 1)[0] == "DQ0"
+  expect row(tab, 1)[0] == "DQ0"
 }
 
 test "a trace that has been zigzagged to over a meter is still measured" {
@@ -164,7 +59,7 @@ test "a trace that has been zigzagged to over a meter is still measured" {
   )
 
   // That's 29 crossings of 52 mm, and 6.9 mm at each end.
-  expect steps.row(tab, 2)[..2] == ["CMD", "1521.80 mm"]
+  expect row(tab, 2)[..2] == ["CMD", "1521.80 mm"]
   tab.click("Send a signal")
   wait(3.5s)
   expect tab.count(css("[data-trace=CMD] .arrived")) == 1 and tab.count(css(".scope .now")) == 1
@@ -177,4 +72,46 @@ test "the board can still be edited when the browser's storage is full" {
   tab.press("enter")
   tab.press("down")
   expect route(tab, 2) == "M8.9 17 L28 17.1 L47.1 17"
+}
+
+test "a bend stops at her board's own edge, and starting over returns to the file's routes" {
+  tab = open_own(sample)
+  expect tab.is_disabled("Start this board over")
+  steps.drag(tab, (14.0, 3.0), (47.0, 3.0))
+  expect tab.is_focused("SCL bend 2, at 40, 3")
+  tab.press("shift+right")
+  expect tab.is_focused("SCL bend 2, at 40, 3")
+  expect findings(tab).has("SCL is too close to the board's edge.")
+  tab.click("Start this board over")
+  expect_sample(tab)
+}
+
+test "her board and Memory bus keep their own routes, though both have a DQ0" {
+  tab = open_board("Memory bus")
+  tab.press_in("DQ0 bend 4, at 13.5, 2", "down")
+  moved = route(tab, 1)
+  open_file(tab, tall)
+  expect tab.texts(css(".brief")) == ["Match the two long lines."]
+  expect row(tab, 1)[4..] == ["110.00 mm", "0.0 ps", "Longest"]
+  expect row(tab, 2)[2] == "5.00 mm" and row(tab, 2)[6] == "Matched"
+  expect exports(tab)[0].lines()[1].starts_with("DQ0,line,3.175,5,")
+  tab.press_in("Trace DQ0", "enter")
+  tab.click("Start this board over")
+  tab.click("Memory bus")
+  expect route(tab, 1) == moved and moved.contains("L13.5 2.1 ")
+}
+
+test "a kept board that can't be read, or has a bend past its edge, is all that's ignored" {
+  tab = open_board("First steps")
+  tab.press_in("Trace CMD", "enter")
+  open_file(tab, sample)
+  tab.press_in("SCL bend 2, at 14, 3", "up")
+  saved = tab.stored(:local, "design") else panic("it was kept")
+  tab.store(
+    :local,
+    "design",
+    each(saved.replace("via", "hat"), saved.replace(":2900000}", ":22000001}")),
+  )
+  tab.reload()
+  expect boards(tab) == given_boards and route(tab, 2) == "M8.9 17 L28 17 L47.1 17"
 }

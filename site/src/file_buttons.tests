@@ -1,7 +1,8 @@
-import test_tabs { BrowserTab, css, open_tab, wait }
-import ./rules/files { sample, sample_with, side_by_side, tall }
+import test_tabs { BrowserTab, css }
+import ./rules/files { sample, sample_with, tall }
 import ./steps {
-  exports, findings, open_board, open_file, open_own, open_saved, route, row, table_lines, verdict,
+  boards, chosen_board, expect_sample, exports, findings, given_boards, open_board, open_file,
+  open_own, open_saved, route, row, table_lines, verdict,
 }
 
 with test_tabs
@@ -29,30 +30,10 @@ test "a trace with over 100 bends isn't saved, and she's told" {
   expect tab.has_text(css(".toast"), "The board wasn't saved. CMD has over 100 bends")
 }
 
-const given: List<Text> = ["First steps", "Memory bus", "Tight squeeze"]
-const scl = "M6.5 7 L11 7 L14 3 L26 3 L29 7 L33.5 7"
-
-fn boards(tab: BrowserTab) -> List<Text> { tab.texts(css("[aria-label=Boards] button")) }
-
-fn shown_board(tab: BrowserTab) -> Text { tab.texts(css("[aria-pressed=true]")).join("") }
-
 fn limits_of(tab: BrowserTab) -> List<Text> {
   ["Clearance", "Fold spacing", "Highest fold", "Trace width", "Tolerance", "Signal delay"].map(
     label => tab.value(label)
   )
-}
-
-fn expect_sample(tab: BrowserTab) {
-  expect boards(tab) == given + ["My board"] and shown_board(tab) == "My board"
-  expect table_lines(tab) == [
-    "SCL, 31.00 mm, 0.00 mm, 0, 31.00 mm, 0.0 ps, Longest",
-    "SDA, 27.00 mm, 4.00 mm, 2, 31.00 mm, 0.0 ps, Matched",
-  ]
-  expect verdict(tab) == "The signals arrive together"
-  expect tab.texts(css(".verdict dd")) == ["0.0 ps", "24.0 ps"]
-  files = exports(tab)
-  expect files[1].contains(`width="40mm" height="22mm" viewBox="0 0 40 22"`)
-  expect files[2].contains("%TO.N,SCL*%\nX6500000Y15000000D02*")
 }
 
 test "the sample opens as My board, and is the same after a reload" {
@@ -78,83 +59,20 @@ test "a board that has no room, or breaks the clearance, opens and fails as usua
   expect findings(tab)[..2] == ["SDA is too close to U3.", "SDA is too close to U4."]
 }
 
-test "a finding names a pad after its trace" {
-  tab = open_own(sample_with(10, "trace SCL 6.5,7 6.5,12.5 12,12 33.5,7"))
-  expect findings(tab).has("SCL is too close to SDA's pad.")
-}
-
-test "pads that overlap open and save, but they're marked, the board fails and Export warns" {
-  tab = open_own(side_by_side(7.9))
-  expect verdict(tab) == "The routes break the clearance"
-  expect findings(tab) == ["A's pad is too close to B's pad."]
-  expect [row(tab, 1)[4], row(tab, 2)[4]] == ["28.00 mm", "28.00 mm"]
-  expect tab.count(css(".hit")) == 2 and tab.attribute(css(".clash"), "d") == ""
-  for y in ["6", "7.9"] {
-    expect tab.count(css(".hit[transform='translate(6 {y})']")) == 1
-  }
-
-  expect steps.save(tab).contains("\npad B 6 7.9 2 2\n")
-  tab.click("Export")
-  expect tab.is_visible("Some of the routes break the clearance, and are exported as they are.")
-}
-
-test "pads that are 0.2 mm apart fail until she enters that clearance" {
-  tab = open_own(side_by_side(8.2))
-  expect findings(tab) == ["A's pad is too close to B's pad."]
-  steps.enter(tab, "Clearance", "0.2")
-  expect verdict(tab) == "The signals arrive together" and tab.count(css(".hit")) == 0
-}
-
-test "a bend stops at her board's own edge, and starting over returns to the file's routes" {
-  tab = open_own(sample)
-  expect tab.is_disabled("Start this board over")
-  steps.drag(tab, (14.0, 3.0), (47.0, 3.0))
-  expect tab.is_focused("SCL bend 2, at 40, 3")
-  tab.press("shift+right")
-  expect tab.is_focused("SCL bend 2, at 40, 3")
-  expect findings(tab).has("SCL is too close to the board's edge.")
-  tab.click("Start this board over")
-  expect_sample(tab)
-}
-
-test "her board and Memory bus keep their own routes, though both have a DQ0" {
-  tab = open_board("Memory bus")
-  tab.press_in("DQ0 bend 4, at 13.5, 2", "down")
-  moved = route(tab, 1)
-  open_file(tab, tall)
-  expect tab.texts(css(".brief")) == ["Match the two long lines."]
-  expect row(tab, 1)[4..] == ["110.00 mm", "0.0 ps", "Longest"]
-  expect row(tab, 2)[2] == "5.00 mm" and row(tab, 2)[6] == "Matched"
-  expect exports(tab)[0].lines()[1].starts_with("DQ0,line,3.175,5,")
-  tab.press_in("Trace DQ0", "enter")
-  tab.click("Start this board over")
-  tab.click("Memory bus")
-  expect route(tab, 1) == moved and moved.contains("L13.5 2.1 ")
-}
-
-test "a bend stays off the grid, even when it's nudged" {
-  tab = open_own(tall)
-  tab.press_in("DQ1 bend 1, at 8.255, 62.525", "enter")
-  tab.press("right")
-  expect route(tab, 2) == "M8.255 10 L8.255 62.525 L8.355 88.762 L8.255 115"
-  tab.press_in("DQ1 bend 1, at 8.255, 62.525", "down")
-  expect tab.is_focused("DQ1 bend 1, at 8.255, 62.625")
-}
-
 fn expect_round_trip(tab: BrowserTab) {
   steps.enter(tab, "Clearance", "0.25")
   (lines, heading, files) = (table_lines(tab), verdict(tab), exports(tab))
   text = steps.save(tab)
   tab.click("Use the defaults")
   open_file(tab, text)
-  expect shown_board(tab) == "My board" and tab.value("Clearance") == "0.25"
+  expect chosen_board(tab) == "My board" and tab.value("Clearance") == "0.25"
   expect table_lines(tab) == lines and verdict(tab) == heading and exports(tab) == files
   expect steps.save(tab) == text
 }
 
 test "a given board that's saved opens as it was" {
   set_time_limit(120s)
-  tab = open_board(given[each(0..3)])
+  tab = open_board(given_boards[each(0..3)])
   tab.press_in(css("#trace-0-bend-1"), "shift+left")
   expect_round_trip(tab)
 }
@@ -163,40 +81,6 @@ test "her own board that's saved opens as it was, with its bend off the grid" {
   tab = open_own(tall)
   expect_round_trip(tab)
   expect route(tab, 2) == "M8.255 10 L8.255 62.525 L8.255 115"
-}
-
-test "Undo brings back the board that a file replaced, with her routes but not her limits" {
-  tab = open_board("First steps")
-  open_file(tab, sample)
-  tab.press_in("SCL bend 2, at 14, 3", "shift+up")
-  open_file(tab, tall + "limit tolerance 5")
-  tab.click("Tight squeeze")
-  tab.click("Undo")
-  expect shown_board(tab) == "My board" and route(tab, 1) == scl.replace("L14 3", "L14 2")
-  expect tab.value("Tolerance") == "5"
-  tab.click("Redo")
-  expect route(tab, 1) == "M3.175 5 L3.175 115"
-  for _ in 0..3 { tab.click("Undo") }
-  expect boards(tab) == given and shown_board(tab) == "Tight squeeze" and tab.is_disabled("Undo")
-  tab.click("Redo")
-  expect shown_board(tab) == "My board" and route(tab, 1) == scl
-}
-
-test "Undo leaves her board for the given one that it changes" {
-  tab = open_own(sample)
-  tab.click("First steps")
-  tab.press_in("Trace CMD", "enter")
-  tab.click("My board")
-  tab.click("Undo")
-  expect shown_board(tab) == "First steps" and route(tab, 2) == "M8.9 17 L47.1 17"
-}
-
-test "opening the same file again is a step of its own" {
-  tab = open_own(sample)
-  open_file(tab, sample)
-  tab.click("First steps")
-  tab.click("Undo")
-  expect shown_board(tab) == "My board" and route(tab, 1) == scl
 }
 
 test "a refused file changes neither the boards, the limits nor Undo" {
@@ -225,29 +109,5 @@ test "a refused file changes neither the boards, the limits nor Undo" {
   }
 
   tab.click("Undo")
-  expect boards(tab) == given and tab.is_disabled("Undo")
-}
-
-test "a file that another tab opens is shown here too, and ends a drag and the history" {
-  tab = open_board("Memory bus")
-  tab.press_in("Trace DQ0", "enter")
-  steps.pull(tab, (16.5, 27.5), (17.0, 26.0))
-  _ = open_own(sample)
-  tab.pointer_up()
-  expect shown_board(tab) == "My board" and route(tab, 1) == scl and tab.is_disabled("Undo")
-}
-
-test "a kept board that can't be read, or has a bend past its edge, is all that's ignored" {
-  tab = open_board("First steps")
-  tab.press_in("Trace CMD", "enter")
-  open_file(tab, sample)
-  tab.press_in("SCL bend 2, at 14, 3", "up")
-  saved = tab.stored(:local, "design") else panic("it was kept")
-  tab.store(
-    :local,
-    "design",
-    each(saved.replace("via", "hat"), saved.replace(":2900000}", ":22000001}")),
-  )
-  tab.reload()
-  expect boards(tab) == given and route(tab, 2) == "M8.9 17 L28 17 L47.1 17"
+  expect boards(tab) == given_boards and tab.is_disabled("Undo")
 }

@@ -1,6 +1,6 @@
-import test_tabs { css }
-import ./rules/files { fine_pitch }
-import ./steps { exports, open_board, open_own, open_saved, route, table_lines }
+import test_tabs
+import ./rules/files { fine_pitch, tall }
+import ./steps { cmd_straight, exports, open_board, open_own, open_saved, route, table_lines }
 
 with test_tabs
 
@@ -12,10 +12,10 @@ test "a bend can be added, moved and removed with the keys alone" {
   for key in ["shift+down", "left", "left", "up", "shift+right"] { tab.press(key) }
   expect route(tab, 2) == "M8.9 17 L28.8 17.9 L47.1 17"
   tab.press("delete")
-  expect route(tab, 2) == "M8.9 17 L47.1 17" and tab.is_focused("Trace CMD")
+  expect route(tab, 2) == cmd_straight and tab.is_focused("Trace CMD")
   tab.press("delete")
   tab.press("down")
-  expect route(tab, 2) == "M8.9 17 L47.1 17"
+  expect route(tab, 2) == cmd_straight
 }
 
 test "Space adds a bend and Backspace removes it, and an arrow with Ctrl or Alt doesn't move it" {
@@ -29,7 +29,7 @@ test "Space adds a bend and Backspace removes it, and an arrow with Ctrl or Alt 
   }
 
   tab.press("backspace")
-  expect route(tab, 2) == "M8.9 17 L47.1 17"
+  expect route(tab, 2) == cmd_straight
 }
 
 test "the buttons add a bend after the selected one, and remove it" {
@@ -73,11 +73,13 @@ test "arrows move a bend that's off the grid by exact steps, as far as the board
   expect route(tab, 1) == "M6.5 6.65 L14.1 0 L20.62 12.27 L33.5 12.27"
 }
 
-test "a double click removes a bend" {
-  tab = open_board("First steps")
-  steps.point_at(tab, 13.0, 20.0)
-  tab.double_click(css(".board"))
-  expect route(tab, 3) == "M8.9 20 L18 25 L38 25 L43 20 L47.1 20"
+test "a bend stays off the grid, even when it's nudged" {
+  tab = open_own(tall)
+  tab.press_in("DQ1 bend 1, at 8.255, 62.525", "enter")
+  tab.press("right")
+  expect route(tab, 2) == "M8.255 10 L8.255 62.525 L8.355 88.762 L8.255 115"
+  tab.press_in("DQ1 bend 1, at 8.255, 62.525", "down")
+  expect tab.is_focused("DQ1 bend 1, at 8.255, 62.625")
 }
 
 test "a bend that's added to a diagonal is on it, and changes no figure or export" {

@@ -1,6 +1,6 @@
 import test_tabs { BrowserTab, css, open_tab, wait }
 import ./help_dialog
-import ./steps { copper, findings, open_board, row }
+import ./steps { cmd_straight, copper, findings, open_board, row }
 
 with test_tabs
 
@@ -25,7 +25,7 @@ test "with motion reduced, meanders are fully grown at once" {
 test "with meanders off, the traces are drawn and measured as they're routed" {
   tab = open_board("First steps")
   tab.click("Meanders")
-  expect copper(tab, "CMD") == "M8.9 17 L47.1 17"
+  expect copper(tab, "CMD") == cmd_straight
   expect row(tab, 2) == ["CMD", "38.20 mm", "0.00 mm", "0", "38.20 mm", "80.3 ps", "13.38 mm short"]
   expect findings(tab)[0] == "CMD is 13.38 mm short, with meanders off."
 }

@@ -1,12 +1,11 @@
 import test_tabs { BrowserTab, css, open_blank_tab, wait }
 import ./rules/files { fine_pitch }
 import ./steps {
-  copper, exports, findings, open_board, open_own, pull, route, row, table_lines, verdict,
+  cmd_bent, cmd_straight, copper, exports, findings, open_board, open_own, pull, route, row,
+  table_lines, verdict,
 }
 
 with test_tabs
-
-const straight = "M8.9 17 L47.1 17"
 
 test "the other traces grow while the longest is still being dragged" {
   tab = open_board("First steps")
@@ -24,9 +23,9 @@ test "pulling a trace makes a bend, and clicking it or pulling the bare board do
   tab = open_board("First steps")
   steps.drag(tab, (14.0, 17.0), (14.0, 17.0))
   steps.drag(tab, (48.0, 6.0), (44.0, 17.0))
-  expect route(tab, 2) == straight
+  expect route(tab, 2) == cmd_straight
   steps.drag(tab, (14.0, 17.0), (14.0, 18.5))
-  expect route(tab, 2) == "M8.9 17 L14 18.5 L47.1 17"
+  expect route(tab, 2) == cmd_bent
 }
 
 test "a bend that goes straight on changes no fold, and can still be dragged or removed" {
@@ -40,7 +39,7 @@ test "a bend that goes straight on changes no fold, and can still be dragged or 
   tab.click("Undo")
   tab.focus("CMD bend 1, at 28, 17")
   tab.press("delete")
-  expect route(tab, 2) == straight and copper(tab, "CMD") == folded
+  expect route(tab, 2) == cmd_straight and copper(tab, "CMD") == folded
 }
 
 test "pulling at a trace's end leaves the end on its pad" {
@@ -86,7 +85,7 @@ test "Escape abandons a drag, even if the pointer goes on moving" {
   tab.press("escape")
   steps.point_at(tab, 15.0, 19.0)
   tab.pointer_up()
-  expect route(tab, 2) == straight
+  expect route(tab, 2) == cmd_straight
 }
 
 test "a canceled touch undoes a drag" {
@@ -94,9 +93,9 @@ test "a canceled touch undoes a drag" {
   board = css(".board")
   tab.finger_down(board, 14.0, 17.0)
   tab.finger_move(board, 14.0, 18.5)
-  expect route(tab, 2) == "M8.9 17 L14 18.5 L47.1 17"
+  expect route(tab, 2) == cmd_bent
   tab.cancel_touch()
-  expect route(tab, 2) == straight
+  expect route(tab, 2) == cmd_straight
 }
 
 // Memory bus, on a phone.
@@ -212,6 +211,13 @@ test "a pinch that the browser cancels changes no route, and one finger can then
   tab.cancel_touch()
   expect routes(tab) == before and tab.is_disabled("Undo")
   expect_one_finger_drags(tab)
+}
+
+test "a double click removes a bend" {
+  tab = open_board("First steps")
+  steps.point_at(tab, 13.0, 20.0)
+  tab.double_click(css(".board"))
+  expect route(tab, 3) == "M8.9 20 L18 25 L38 25 L43 20 L47.1 20"
 }
 
 // A double tap that zooms out can leave a bend under the finger, and the browser then reports a

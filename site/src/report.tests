@@ -1,5 +1,6 @@
 import test_tabs { css, open_tab }
-import ./steps { open_saved, row, table_lines }
+import ./rules/files { sample_with, side_by_side }
+import ./steps { findings, open_own, open_saved, row, table_lines, verdict }
 
 with test_tabs
 
@@ -87,4 +88,31 @@ test "the table can be sorted by the routed length, and each row keeps its own r
   sorted = List.filled_by(4, i => row(tab, i + 1))
   expect sorted.map(cells => cells[0]) == ["TX1", "TX0", "TX2", "TX3"]
   expect sorted.map(cells => cells[6]) == ["10.58 mm short", "Matched", "Matched", "Longest"]
+}
+
+test "a finding names a pad after its trace" {
+  tab = open_own(sample_with(10, "trace SCL 6.5,7 6.5,12.5 12,12 33.5,7"))
+  expect findings(tab).has("SCL is too close to SDA's pad.")
+}
+
+test "pads that overlap open and save, but they're marked, the board fails and Export warns" {
+  tab = open_own(side_by_side(7.9))
+  expect verdict(tab) == "The routes break the clearance"
+  expect findings(tab) == ["A's pad is too close to B's pad."]
+  expect [row(tab, 1)[4], row(tab, 2)[4]] == ["28.00 mm", "28.00 mm"]
+  expect tab.count(css(".hit")) == 2 and tab.attribute(css(".clash"), "d") == ""
+  for y in ["6", "7.9"] {
+    expect tab.count(css(".hit[transform='translate(6 {y})']")) == 1
+  }
+
+  expect steps.save(tab).contains("\npad B 6 7.9 2 2\n")
+  tab.click("Export")
+  expect tab.is_visible("Some of the routes break the clearance, and are exported as they are.")
+}
+
+test "pads that are 0.2 mm apart fail until she enters that clearance" {
+  tab = open_own(side_by_side(8.2))
+  expect findings(tab) == ["A's pad is too close to B's pad."]
+  steps.enter(tab, "Clearance", "0.2")
+  expect verdict(tab) == "The signals arrive together" and tab.count(css(".hit")) == 0
 }

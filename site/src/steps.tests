@@ -3,6 +3,15 @@ import json
 import test_tabs { BrowserTab, css, open_tab, role, wait }
 import ./rules/point { at }
 
+pub const given_boards: List<Text> = ["First steps", "Memory bus", "Tight squeeze"]
+
+// CMD's route on First steps, as it's given and once it has been pulled from (14, 17) to (14, 18.5).
+pub const cmd_straight = "M8.9 17 L47.1 17"
+pub const cmd_bent = "M8.9 17 L14 18.5 L47.1 17"
+
+// SCL's route in files.sample.
+pub const scl_as_given = "M6.5 7 L11 7 L14 3 L26 3 L29 7 L33.5 7"
+
 // This waits for the meanders to finish growing.
 pub fn open_board(title: Str) -> BrowserTab {
   tab = open_tab("/")
@@ -103,4 +112,22 @@ pub fn drag(tab: BrowserTab, from: (F64, F64), to: (F64, F64)) {
 pub fn route(tab: BrowserTab, number: Int) -> Text {
   tab.attribute(css(".editing > :nth-child({number}) .route"), "d")
     else panic("a trace has a route")
+}
+
+pub fn boards(tab: BrowserTab) -> List<Text> { tab.texts(css("[aria-label=Boards] button")) }
+
+pub fn chosen_board(tab: BrowserTab) -> Text { tab.texts(css("[aria-pressed=true]")).join("") }
+
+// The page shows files.sample as it opens, with the default limits.
+pub fn expect_sample(tab: BrowserTab) {
+  expect boards(tab) == given_boards + ["My board"] and chosen_board(tab) == "My board"
+  expect table_lines(tab) == [
+    "SCL, 31.00 mm, 0.00 mm, 0, 31.00 mm, 0.0 ps, Longest",
+    "SDA, 27.00 mm, 4.00 mm, 2, 31.00 mm, 0.0 ps, Matched",
+  ]
+  expect verdict(tab) == "The signals arrive together"
+  expect tab.texts(css(".verdict dd")) == ["0.0 ps", "24.0 ps"]
+  files = exports(tab)
+  expect files[1].contains(`width="40mm" height="22mm" viewBox="0 0 40 22"`)
+  expect files[2].contains("%TO.N,SCL*%\nX6500000Y15000000D02*")
 }
