@@ -8,6 +8,7 @@ import ./pointer
 import ./rules/board { Board, Trace }
 import ./rules/clashes { Clash }
 import ./rules/drag { Grip }
+import ./rules/marks
 import ./rules/point { in_mm }
 import ./rules/svg
 import ./tuning
@@ -39,7 +40,7 @@ pub view Handles(index: Size, trace: Trace) {
         class.hovered={pointer.hovered == Grip { kind: :bend, trace: index, index: bend }}
         cx={in_mm(place.x)}
         cy={in_mm(place.y)}
-        r={0.34 * frame.mark}
+        r={marks.handle_radius * frame.mark}
         on.focus={keyboard.reach(Selection { trace: index, bend })}
         on.keydown={hand.select(Selection { trace: index, bend })}
       />

@@ -1,31 +1,33 @@
 // The names and tags on her own board. A given board has fixed places for them, on its two chips.
 import ./bench
 import ./frame
-import ./rules/labels { Label, Labels }
+import ./rules/labels/names { Names }
+import ./rules/labels/scene { Label }
+import ./rules/labels/tags { Wanted }
 import ./tuning
 import ./words
 
 // These go by the routes that she has let go of, so that they stay still during a drag.
-live named = Labels(bench.kept_board, bench.limits, frame.window, frame.mark)
-live tagged = with_tags()
+live named = Names(bench.kept_board, bench.limits, frame.window, frame.mark)
+live tagged = tags.place(@named, wanted_tags())
 
-fn with_tags() -> Labels {
-  var labels = copy @named
+fn wanted_tags() -> List<Wanted> {
+  var wanted = List<Wanted>()
   for trace, reading in tuning.measured.readings {
     if reading.has_caught_up() or tuning.is_waiting { continue }
-    labels.add_tag(trace, "−{words.length(reading.missing)}")
+    wanted.push(Wanted { trace, text: "−{words.length(reading.missing)}" })
   }
 
-  labels
+  wanted
 }
 
 pub view OwnLabels() {
   <g class="labels">
-    for i, label in @tagged.names + @tagged.tags key i { <Leader label={label}/> }
-    for i, label in @named.names key i {
+    for i, label in @named.labels + @tagged key i { <Leader label={label}/> }
+    for i, label in @named.labels key i {
       <g class="name"><Plate label={label}/><Words label={label} class="pin"/></g>
     }
-    for label in @tagged.tags key label.end {
+    for label in @tagged key label.end {
       reading = tuning.measured.readings.get(label.trace()) else continue
       <g class="tag" class.in-time={tuning.measured.is_in_time(reading)}>
         <Plate label={label}/><Words label={label}/>
@@ -44,7 +46,7 @@ view Leader(label: Label) {
 view Plate(label: Label) {
   (corner, size) = (label.box.middle - label.box.half, label.box.half * 2.0)
 
-  <rect x={corner.x} y={corner.y} width={size.x} height={size.y} rx={0.2 * @named.mark()}/>
+  <rect x={corner.x} y={corner.y} width={size.x} height={size.y} rx={0.2 * @named.scene.mark}/>
 }
 
 // The text is scaled down from a usual size, since browsers measure a font of under a pixel badly.
@@ -53,7 +55,7 @@ view Words(label: Label, ...text) {
 
   <text
     dy="0.35em"
-    transform="translate({middle.x} {middle.y}) rotate({degrees}) scale({@named.mark() / 20.0})"
+    transform="translate({middle.x} {middle.y}) rotate({degrees}) scale({@named.scene.mark / 20.0})"
     ...
   >
     {label.text}

@@ -1,5 +1,16 @@
-import ./board_file
-import ./files
+import ../board_file
+import ../files
+import ../point { in_mm }
+import ./boxes { Box, across }
+import ./tags { Wanted }
+
+// Asks for a tag on each trace from this one on.
+fn tags_from(first: Size, names: Names, text: Str) -> List<Label> {
+  tags.place(names, List.filled_by(names.labels.size / 2 - first, i => Wanted {
+    trace: first + i,
+    text,
+  }))
+}
 
 fn is_within(box: Box, low: Vector, high: Vector) -> Bool {
   (from, to) = (box.middle - box.half - low, high - box.middle - box.half)
@@ -8,7 +19,7 @@ fn is_within(box: Box, low: Vector, high: Vector) -> Bool {
 
 test "where there's room, a name goes just behind its pad" {
   board = board_file.read(files.sample).board
-  names = Labels(board, Limits {}, Vector { x: 40.0, y: 22.0 }, 1.0).names
+  names = Names(board, Limits {}, Vector { x: 40.0, y: 22.0 }, 1.0).labels
   expect names.map(name => name.text) == ["SCL", "SCL", "SDA", "SDA"]
   edges = names.map(name => line_of(name).1)
   expect edges.map(edge => (edge.x.round_to(1), edge.y))
@@ -50,9 +61,8 @@ test "the longest names for 16 traces all fit a phone's frame, and no name or ta
   frame = Vector { x: 340.0, y: (340.0 * height / width).clamp(240.0, 500.0) }
   pixels_per_mm = min(frame.x / width, frame.y / height)
   (window, middle) = (frame / pixels_per_mm, Vector { x: width, y: height } / 2.0)
-  var labels = Labels(board, Limits {}, window, 12.0 / pixels_per_mm)
-  for trace in 1..16 { labels.add_tag(trace, "−10.00 mm") }
-  all = labels.names + labels.tags
+  names = Names(board, Limits {}, window, 12.0 / pixels_per_mm)
+  all = names.labels + tags_from(1, names, "−10.00 mm")
   for i, label in all {
     expect is_within(label.box, middle - window / 2.0, middle + window / 2.0)
     expect not all[..i].any(other => other.box.overlaps(label.box))
@@ -112,10 +122,10 @@ fn board_for(bus: Bus) -> Board {
 }
 
 // A phone's frame has names of 12 pixels, and a laptop's has names of 16.
-fn labels_for(board: Board, is_phone: Bool) -> Labels {
+fn names_for(board: Board, is_phone: Bool) -> Names {
   (frame, mark) = if is_phone { (340.0, 12.0) } else { (544.0, 15.8) }
   window = Vector { x: if is_phone { 60.0 } else { 97.5 }, y: 60.0 }
-  Labels(board, Limits {}, window, mark * 60.0 / frame)
+  Names(board, Limits {}, window, mark * 60.0 / frame)
 }
 
 test "the names at each end of any bus are in its order, even with no room behind it" (
@@ -124,7 +134,7 @@ test "the names at each end of any bus are in its order, even with no room behin
 ) {
   set_time_limit(300s)
   along = if bus.is_downward { across } else { down }
-  names = labels_for(board_for(bus), is_phone).names
+  names = names_for(board_for(bus), is_phone).labels
   for i, a in names {
     for j, b in names {
       if i != j { expect not a.box.overlaps(b.box) }
@@ -141,33 +151,32 @@ test "with room behind a bus, no name is on a route, and no line crosses one or 
 ) {
   set_time_limit(300s)
   board = board_for(Bus { ..bus, behind: 13 + bus.behind / 3 })
-  var labels = labels_for(board, is_phone: false)
-  for trace in 0..board.traces.size { labels.add_tag(trace, "−10.00 mm") }
-  expect_clear(labels, board)
+  names = names_for(board, is_phone: false)
+  expect_clear(names.labels, tags_from(0, names, "−10.00 mm"), board)
 }
 
 test "at eleven pads 0.65 mm apart, no name is on a route, and no line is tangled" {
   board = board_file.read(files.narrow_bus(each(false, true))).board
   height = in_mm(board.extent.height)
   window = Vector { x: height * 884.0 / 544.0, y: height }
-  var labels = Labels(board, Limits {}, window, 15.8 * height / 544.0)
-  expect labels.names.all(name => name.is_turned == (height == 50.0))
-  for trace in 0..11 { labels.add_tag(trace, "−1.00 mm") }
-  expect_clear(labels, board)
+  names = Names(board, Limits {}, window, 15.8 * height / 544.0)
+  expect names.labels.all(name => name.is_turned == (height == 50.0))
+  tagged = tags_from(0, names, "−1.00 mm")
+  expect_clear(names.labels, tagged, board)
 
   // Only the wide board has room for the tags to follow their names.
-  expect labels.tags.count(tag => tag.line is none) == (if height == 40.0 { 11 } else { 0 })
+  expect tagged.count(tag => tag.line is none) == (if height == 40.0 { 11 } else { 0 })
 }
 
 // The board's traces are straight.
-fn expect_clear(labels: Labels, board: Board) {
-  for name in labels.names {
+fn expect_clear(names: [Label], tagged: [Label], board: Board) {
+  for name in names {
     expect not board.traces.any(
-      trace => touches((on_board(trace.from), on_board(trace.to)), name.box)
+      trace => touches((trace.from.vector() / 1e6, trace.to.vector() / 1e6), name.box)
     )
   }
 
-  all = labels.names + labels.tags
+  all = names + tagged
   for i, a in all {
     for j, b in all {
       if i != j {

@@ -1,10 +1,7 @@
 // Lines labels up beside a row or a column of pads, in the pads' order. Their near edges are in one
 // straight line, so lines from the pads to those edges can't cross or run behind a label.
-import ./boxes { Box }
-import ./point { Vector }
-
-// Neighbors are a hair apart, so that rounding can't make them overlap.
-pub const hair = 1.005
+import ./boxes { Box, hair }
+import ../point { Vector }
 
 // `out` is the way from the pads to the labels. `lead` is the part of the gap between them that
 // lets their lines fan out.

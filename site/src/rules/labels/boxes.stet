@@ -1,10 +1,19 @@
 // Upright rectangles and straight lines, for laying out labels.
-import ./point { Vector }
+import ../point { Vector }
 
 pub data Box { middle: Vector, half: Vector }
 pub data Line { from: Vector, to: Vector }
 
-pub fn round(places: [Vector]) -> Box {
+pub const across = Vector { x: 1.0, y: 0.0 }
+pub const down = Vector { x: 0.0, y: 1.0 }
+
+// Neighbors are a hair apart, so that rounding can't make them overlap.
+pub const hair = 1.005
+
+pub fn square(middle: Vector, reach: F64) -> Box { Box { middle, half: Vector { x: reach, y: reach } } }
+
+// The smallest box that holds all of these places.
+pub fn enclosing(places: [Vector]) -> Box {
   var low = places[0], high = places[0]
   for place in places {
     low = Vector { x: min(low.x, place.x), y: min(low.y, place.y) }
