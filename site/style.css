@@ -42,6 +42,7 @@
 
 /* Her own board may have any shape. It's as wide as the frame, unless that would make it too tall. */
 .own-frame .zoomable-frame { min-height: 240px; justify-content: center; background: var(--card) }
+.own-frame .board { overflow: visible }
 .own-frame .zoomable-fit { flex: none; width: min(100%, max(240px, 68svh) * var(--shape)); margin-inline: auto }
 
 /* The zoom buttons go under the board, beside the hint, so that they cover no copper. */

@@ -1,5 +1,4 @@
 .board { display: block; width: 100%; touch-action: none; user-select: none; text-rendering: geometricPrecision }
-.board.own { overflow: visible }
 .board path { fill: none; stroke-linecap: round; stroke-linejoin: round }
 
 .surface { fill: #11523a }
@@ -22,8 +21,6 @@
 @keyframes arrive {
   from { stroke-width: calc(2.4px * var(--mark)); stroke-opacity: 0.6 }
 }
-
-.pin { fill: #dfe6e3; font: 0.8px var(--font-figures) }
 
 .can-grab { cursor: grab }
 .holding { cursor: grabbing }

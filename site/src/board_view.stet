@@ -1,13 +1,17 @@
 // The board, drawn in millimeters from the bottom layer up.
 import ./bench
 import ./frame
+import ./given_labels { GivenNames, GivenTags }
 import ./hand
-import ./handles { ClashGlow, Handles, ShortTags }
+import ./handles { ClashGlow, Handles }
 import ./keyboard
 import ./motion
 import ./own_labels { OwnLabels }
 import ./parts { PartDrawing }
 import ./pointer
+import ./rules/board { Trace }
+import ./rules/exercises
+import ./rules/path { Path }
 import ./rules/point { in_mm }
 import ./rules/svg
 import ./tuning
@@ -39,7 +43,6 @@ pub view BoardView() {
     role="group"
     aria-label="The circuit board"
     style.--mark={frame.mark}
-    class.own={bench.is_own}
     class.can-grab={pointer.hovered is not none}
     class.holding={hand.held is not none}
     on.pointerdown={pointer.press(event)}
@@ -49,46 +52,56 @@ pub view BoardView() {
     on.dblclick={pointer.double_click(event)}
     on.pointerleave={pointer.leave()}
   >
-    <Surface/>
-    <Clearances/>
-    // Parts may overlap, and none should hide a pad.
-    for is_pad in [false, true] {
-      for index, part in bench.board.parts key index {
-        if (part.kind == :pad) == is_pad { <PartDrawing part={part} is_hit={@hit_parts[index]}/> }
-      }
-    }
-    <ClashGlow/>
-    <g class="traces" stroke-width={in_mm(2 * bench.limits.trace_radius_nm())}>
-      for index, trace in motion.drawn.board.traces key index {
-        <Copper index={index} name={trace.name}/>
-      }
-    </g>
-    if bench.is_own { <OwnLabels/> }
-    <g class="editing" on.keydown={keyboard.press(event)}>
-      for index, trace in bench.board.traces key index { <Handles index={index} trace={trace}/> }
-    </g>
-    if not bench.is_own { <ShortTags/> }
+    if bench.is_own { <OwnLayers/> } else { <GivenLayers/> }
   </svg>
 }
 
-view Surface() {
+view GivenLayers() {
+  <Ground/>
+  <Traces arrival_offset={exercises.pad_inset}>
+    view names(trace) { <GivenNames trace={trace}/> }
+  </Traces>
+  <Editing/>
+  <GivenTags/>
+}
+
+view OwnLayers() {
+  <Surround/>
+  <Ground/>
+  <Traces arrival_offset={0.0}/>
+  <OwnLabels/>
+  <Editing/>
+}
+
+// A bend near the edge of a narrow board can be reached from beside it.
+view Surround() {
+  (aside, window) = (frame.window / 2.0, frame.window)
+
+  <rect
+    fill="transparent"
+    x={-aside.x}
+    y={-aside.y}
+    width={in_mm(bench.extent.width) + window.x}
+    height={in_mm(bench.extent.height) + window.y}
+  />
+}
+
+// Everything that's under the traces.
+view Ground() {
   <pattern id="grid" x="-0.5" y="-0.5" width="1" height="1" patternUnits="userSpaceOnUse">
     <circle class="grid-dot" cx="0.5" cy="0.5" r="0.04"/>
   </pattern>
-
-  // A bend near the edge of a narrow board can be reached from beside it.
-  if bench.is_own {
-    (aside, window) = (frame.window / 2.0, frame.window)
-    <rect
-      fill="transparent"
-      x={-aside.x}
-      y={-aside.y}
-      width={in_mm(bench.extent.width) + window.x}
-      height={in_mm(bench.extent.height) + window.y}
-    />
-  }
   <rect class="surface" width="100%" height="100%"/>
   <rect width="100%" height="100%" fill="url(#grid)"/>
+  <Clearances/>
+
+  // Parts may overlap, and none should hide a pad.
+  for is_pad in [false, true] {
+    for index, part in bench.board.parts key index {
+      if (part.kind == :pad) == is_pad { <PartDrawing part={part} is_hit={@hit_parts[index]}/> }
+    }
+  }
+  <ClashGlow/>
 }
 
 // A darker margin, as wide as the clearance, round everything. No other copper may enter it.
@@ -112,37 +125,50 @@ view Clearances() {
   </svg>
 }
 
-view Copper(index: Size, name: Str) {
-  path = @paths.get(index) else return
-  data = svg.path_data(path.pieces)
-  (start, end, whole) = (path.start, path.end, in_mm(path.length()))
+// A signal's arrival is marked `arrival_offset` millimeters to the right of its trace's end.
+view Traces(arrival_offset: F64, names: view(Trace)) {
+  <g class="traces" stroke-width={in_mm(2 * bench.limits.trace_radius_nm())}>
+    for index, trace in motion.drawn.board.traces key index {
+      path = @paths.get(index) else continue
+      data = svg.path_data(path.pieces)
+      <g class="trace" data-trace={trace.name}>
+        <path class="copper" d={data}/>
+        <path
+          class="meanders"
+          d={svg.path_data(motion.drawn.folds_of(index).flat_map(fold => fold.path().pieces))}
+        />
+        names(trace)
+        if motion.traveled is some(traveled) {
+          <Signal path={path} data={data} traveled={traveled} arrival_offset={arrival_offset}/>
+        }
+      </g>
+    }
+  </g>
+}
 
-  <g class="trace" data-trace={name}>
-    <path class="copper" d={data}/>
-    <path
-      class="meanders"
-      d={svg.path_data(motion.drawn.folds_of(index).flat_map(fold => fold.path().pieces))}
+// One dash lights the trace as far as the signal has gone, and another is its bright front.
+view Signal(path: Path, data: Str, traveled: F64, arrival_offset: F64) {
+  (end, whole) = (path.end, in_mm(path.length()))
+
+  <path class="lit" d={data} stroke-dasharray="{traveled} {whole}"/>
+  <path
+    class="front"
+    d={data}
+    stroke-dasharray="0.01 {whole + traveled}"
+    stroke-dashoffset={-traveled}
+  />
+  if traveled + photo_finish >= whole {
+    <circle
+      class="arrived"
+      cx={in_mm(end.x) + arrival_offset}
+      cy={in_mm(end.y)}
+      r={0.6 * frame.mark}
     />
-    if not bench.is_own {
-      <text dy="0.35em" class="pin" x={in_mm(start.x) - 1.7} y={in_mm(start.y)} text-anchor="end">
-        {name}
-      </text>
-      <text dy="0.35em" class="pin" x={in_mm(end.x) + 1.7} y={in_mm(end.y)}>{name}</text>
-    }
-    if motion.traveled is some(traveled) {
-      // One dash lights the trace as far as the signal has gone, and another is its bright front.
-      <path class="lit" d={data} stroke-dasharray="{traveled} {whole}"/>
-      <path
-        class="front"
-        d={data}
-        stroke-dasharray="0.01 {whole + traveled}"
-        stroke-dashoffset={-traveled}
-      />
-      if traveled + photo_finish >= whole {
-        // A given board's pads have their middles half a millimeter past the traces' ends.
-        x = in_mm(end.x) + (if bench.is_own { 0.0 } else { 0.5 })
-        <circle class="arrived" cx={x} cy={in_mm(end.y)} r={0.6 * frame.mark}/>
-      }
-    }
+  }
+}
+
+view Editing() {
+  <g class="editing" on.keydown={keyboard.press(event)}>
+    for index, trace in bench.board.traces key index { <Handles index={index} trace={trace}/> }
   </g>
 }

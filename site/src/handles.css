@@ -15,12 +15,3 @@ path { fill: none; stroke-linecap: round; stroke-linejoin: round }
 .bend:is(.selected, :focus-visible) { r: calc(0.48px * var(--mark)); fill: var(--signal); stroke: white }
 
 .clash { stroke: #ff3b3b; stroke-width: max(1px, 0.6px * var(--mark)); opacity: 0.75 }
-
-.tag rect { fill: var(--alarm) }
-.tag.in-time rect { fill: var(--caution) }
-
-.tag text {
-  fill: #240606;
-  font: 700 0.85px var(--font-figures);
-  text-anchor: middle;
-}

@@ -1,5 +1,4 @@
-// What's drawn over the copper to work on it: a handle on each bend, and tags that say what's
-// wrong.
+// What's drawn over the copper to work on it: a handle on each bend, and a glow on each clash.
 import ./bench
 import ./hand { Selection }
 import ./frame
@@ -12,7 +11,6 @@ import ./rules/marks
 import ./rules/point { in_mm }
 import ./rules/svg
 import ./tuning
-import ./words
 
 // Undo clears the selection and leaves the focus where it was, so a key selects a handle again.
 pub view Handles(index: Size, trace: Trace) {
@@ -65,20 +63,4 @@ fn glow_data(board: Board, clashes: [Clash]) -> Text {
   }
 
   lines.join(" ")
-}
-
-// A tag on the receiving chip for each trace that hasn't caught up.
-pub view ShortTags() {
-  for reading in tuning.measured.readings key reading.name {
-    if reading.has_caught_up() { continue }
-    end = reading.path.end
-    <g
-      class="tag"
-      class.in-time={tuning.measured.is_in_time(reading)}
-      transform="translate({in_mm(end.x)} {in_mm(end.y)})"
-    >
-      <rect x="3.45" y="-0.62" width="5.2" height="1.24" rx="0.3"/>
-      <text dy="0.35em" x="6.05">"−{words.length(reading.missing)}"</text>
-    </g>
-  }
 }

@@ -4,7 +4,3 @@ text { font: 16px var(--font-figures); text-anchor: middle }
 
 .name rect { fill: #0b1512; opacity: 0.8 }
 .name text { fill: #dfe6e3 }
-
-.tag rect { fill: var(--alarm) }
-.tag.in-time rect { fill: var(--caution) }
-.tag text { fill: #240606; font-weight: 700 }

@@ -1,11 +1,11 @@
-// The names and tags on her own board. A given board has fixed places for them, on its two chips.
+// The names and tags on her own board. Where they go is worked out in rules/labels/.
 import ./bench
 import ./frame
 import ./rules/labels/names { Names }
 import ./rules/labels/scene { Label }
 import ./rules/labels/tags { Wanted }
+import ./tag { Tag }
 import ./tuning
-import ./words
 
 // These go by the routes that she has let go of, so that they stay still during a drag.
 live named = Names(bench.kept_board, bench.limits, frame.window, frame.mark)
@@ -15,7 +15,7 @@ fn wanted_tags() -> List<Wanted> {
   var wanted = List<Wanted>()
   for trace, reading in tuning.measured.readings {
     if reading.has_caught_up() or tuning.is_waiting { continue }
-    wanted.push(Wanted { trace, text: "−{words.length(reading.missing)}" })
+    wanted.push(Wanted { trace, text: tag.text(reading) })
   }
 
   wanted
@@ -29,9 +29,7 @@ pub view OwnLabels() {
     }
     for label in @tagged key label.end {
       reading = tuning.measured.readings.get(label.trace()) else continue
-      <g class="tag" class.in-time={tuning.measured.is_in_time(reading)}>
-        <Plate label={label}/><Words label={label}/>
-      </g>
+      <Tag reading={reading}><Plate label={label}/><Words label={label}/></Tag>
     }
   </g>
 }

@@ -13,6 +13,9 @@ Exercise is Json
 
 pub const extent = Extent { width: mm(56.0), height: mm(30.0) }
 
+// A trace ends this far short of its pad's middle.
+pub const pad_inset = 0.5
+
 pub fn Exercise.board(self) -> Board {
   match self {
     :first_steps => first_steps()
@@ -85,11 +88,12 @@ fn board_with_chips(names: [Str], sender_top: F64, receiver_top: F64, pitch: F64
   span = pitch * F64(names.size - 1)
   board.add_block("U1", :chip, (4.5, sender_top + span / 2.0), (6.0, span + 4.4))
   board.add_block("U2", :chip, (51.5, receiver_top + span / 2.0), (6.0, span + 4.4))
+  (left, right) = (8.4, 47.6)
   for index, name in names {
     (start, end) = (sender_top + pitch * F64(index), receiver_top + pitch * F64(index))
-    board.add_block("U1's {name} pad", :pad, (8.4, start), (1.8, 0.8), trace: index)
-    board.add_block("U2's {name} pad", :pad, (47.6, end), (1.8, 0.8), trace: index)
-    board.traces.push(Trace(name, at(8.9, start), [], at(47.1, end)))
+    board.add_block("U1's {name} pad", :pad, (left, start), (1.8, 0.8), trace: index)
+    board.add_block("U2's {name} pad", :pad, (right, end), (1.8, 0.8), trace: index)
+    board.traces.push(Trace(name, at(left + pad_inset, start), [], at(right - pad_inset, end)))
   }
 
   for middle in [(2.5, 2.5), (53.5, 2.5), (2.5, 27.5), (53.5, 27.5)] {
