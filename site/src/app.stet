@@ -7,12 +7,10 @@ import ./board_view { BoardView }
 import ./commands { Tool }
 import ./export_dialog { ExportDialog }
 import ./file_buttons { FileButtons }
-import ./frame { Frame }
 import ./help_dialog { HelpDialog }
 import ./keyboard
 import ./limits_panel { LimitsPanel }
 import ./motion
-import ./pointer
 import ./report { Findings, Lengths, Verdict }
 import ./rules/board_file
 import ./tuning
@@ -35,13 +33,7 @@ view Page() {
     <main>
       <section class="stage" aria-label="Board">
         <Toolbar/>
-        <Frame
-          class.pinching={pointer.is_pinching}
-          on.pointerup={pointer.forget_finger(event)}
-          on.pointercancel={pointer.forget_finger(event)}
-        >
-          <BoardView/>
-        </Frame>
+        <BoardView/>
         <p class="hint">
           "Drag a bend, or pull a trace to make one. Double-click a bend to remove it."
         </p>

@@ -26,7 +26,7 @@ pub live is_as_given = @board.traces == @original.board.traces
 // The kept board, with the route that she's dragging.
 fn shown_board() -> Board {
   var shown = copy @kept_board
-  if hand.held is some(held) { shown.traces[held.grip.trace].bends = held.route.bends }
+  if hand.held?.drag is some(drag) { shown.traces[drag.grip.trace].bends = drag.route.bends }
   shown
 }
 

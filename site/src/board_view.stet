@@ -1,6 +1,7 @@
 // The board, drawn in millimeters from the bottom layer up.
 import ./bench
-import ./frame
+import ./fingers
+import ./frame { Frame }
 import ./given_labels { GivenNames, GivenTags }
 import ./hand
 import ./handles { ClashGlow, Handles }
@@ -36,24 +37,29 @@ fn parts_hit() -> List<Bool> {
   is_hit
 }
 
+// Lifts are heard outside the frame, since it takes over a finger that pans or zooms it.
 pub view BoardView() {
-  <svg
-    class="board"
-    viewBox="0 0 {in_mm(bench.extent.width)} {in_mm(bench.extent.height)}"
-    role="group"
-    aria-label="The circuit board"
-    style.--mark={frame.mark}
-    class.can-grab={pointer.hovered is not none}
-    class.holding={hand.held is not none}
-    on.pointerdown={pointer.press(event)}
-    on.pointermove={pointer.move(event)}
+  <Frame
+    class.pinching={fingers.are_pinching}
     on.pointerup={pointer.lift(event)}
     on.pointercancel={pointer.cancel(event)}
-    on.dblclick={pointer.double_click(event)}
-    on.pointerleave={pointer.leave()}
   >
-    if bench.is_own { <OwnLayers/> } else { <GivenLayers/> }
-  </svg>
+    <svg
+      class="board"
+      viewBox="0 0 {in_mm(bench.extent.width)} {in_mm(bench.extent.height)}"
+      role="group"
+      aria-label="The circuit board"
+      style.--mark={frame.mark}
+      class.can-grab={pointer.hovered is not none}
+      class.holding={hand.held is not none}
+      on.pointerdown={pointer.press(event)}
+      on.pointermove={pointer.move(event)}
+      on.dblclick={pointer.double_click(event)}
+      on.pointerleave={pointer.leave()}
+    >
+      if bench.is_own { <OwnLayers/> } else { <GivenLayers/> }
+    </svg>
+  </Frame>
 }
 
 view GivenLayers() {

@@ -4,11 +4,12 @@ import ./rules/drag { Drag, Grip }
 import ./rules/point { Vector }
 
 pub data Selection { trace: Size, bend: Size? = none }
+pub data Hold { pointer: Int, drag: Drag }
 
 pub var selection: Selection? = none
 
 // A drag only changes the design when it's let go, so one that's interrupted leaves nothing behind.
-pub var held: Drag? = none
+pub var held: Hold? = none
 
 pub fn select(selection: Selection) {
   if @held is none { @selection = selection }
@@ -19,8 +20,8 @@ pub fn idle_selection() -> Selection? {
   if @held is none { @selection } else { none }
 }
 
-pub fn take_hold(board: Board, grip: Grip, place: Vector) {
-  @held = Drag(board, grip, place)
+pub fn take_hold(board: Board, grip: Grip, place: Vector, pointer: Int) {
+  @held = Hold { pointer, drag: Drag(board, grip, place) }
   @selection = Selection {
     trace: grip.trace,
     bend: if grip.kind == :bend { grip.index } else { none },
@@ -29,16 +30,16 @@ pub fn take_hold(board: Board, grip: Grip, place: Vector) {
 
 pub fn drag_to(place: Vector, slack: F64, squares_up: Bool) {
   if edit @held is some(held) {
-    held.follow(place, slack, squares_up)
-    if held.has_moved {
-      @selection = Selection { trace: held.grip.trace, bend: held.grip.index }
+    held.drag.follow(place, slack, squares_up)
+    if held.drag.has_moved {
+      @selection = Selection { trace: held.drag.grip.trace, bend: held.drag.grip.index }
     }
   }
 }
 
 // Ends the drag, and returns its route, unless it was only a click.
 pub fn release() -> Trace? {
-  released = try @held.take()
+  released = (try @held.take()).drag
   if released.has_moved { released.route } else { none }
 }
 

@@ -1,8 +1,6 @@
-// Turns the pointer's events on the board into drags and pinches. Lengths here are in screen
-// pixels.
-import extra/gestures
+// What the mouse and the fingers do on the board. Lengths here are in screen pixels.
 import ./bench
-import ./frame
+import ./fingers
 import ./hand
 import ./keyboard
 import ./rules/drag { Grip }
@@ -13,99 +11,65 @@ const mouse_reach = 11.0
 const finger_reach = 20.0
 const click_slack = 3.0
 
+// Only the pointer that began a drag can move or end it.
+type Gesture = idle | dragging(pointer: Int) | pinching
+
+// It's worked out and not stored, since Escape, Undo or another tab can end a drag too.
+live gesture: Gesture = if fingers.are_pinching {
+  :pinching
+} else if hand.held is some(held) {
+  :dragging(held.pointer)
+} else {
+  :idle
+}
+
 // What a press would take hold of.
 pub var hovered: Grip? = none
 
-// Only the pointer that began a drag can move or end it.
-var holder = 0
+// A double tap on bare board zooms, which may bring a bend under it. That mustn't remove the bend.
+var was_copper_pressed = false
 
-// Whether the latest press was on copper.
-var has_gripped = false
-
-// Every finger that's on the board. They're pinching from when a second lands until all have
-// lifted.
-var fingers = Set<Int>()
-pub var is_pinching = false
-
-// The frame never hears of a finger that begins a drag, so a pinch with that one is followed here.
-var kept_fingers = gestures.Pointers.new()
-
-// Each board has a new frame, which may never hear that the old one's fingers have lifted.
-task forget_fingers {
-  restart on bench.choice
-
-  @fingers = Set()
-  @is_pinching = false
-  @kept_fingers = gestures.Pointers.new()
-}
-
-fn scale(event: PointerEvent) -> F64 { F64(bench.extent.width) / max(event.width, 1.0) }
-
-fn place_of(event: PointerEvent) -> Vector { Vector { x: event.x, y: event.y } * scale(event) }
-
-fn grip_under(event: PointerEvent) -> Grip? {
-  reach = if event.touch { finger_reach } else { mouse_reach }
-  drag.grip_at(tuning.layout, place_of(event), reach * scale(event))
-}
-
-fn is_holding(event: PointerEvent) -> Bool { hand.held is not none and event.id == @holder }
-
-// A press on bare board goes on to the frame round it, which pans and zooms.
+// A press goes on to the frame round the board, which pans and zooms, unless it's stopped here.
 pub fn press(event: PointerEvent) {
   keyboard.stop_following_focus()
-  @has_gripped = false
-  if event.touch {
-    @fingers.add(event.id)
-    if @fingers.size > 1 { return join_pinch(event) }
+  @was_copper_pressed = false
+  if event.touch { fingers.land(event) }
+  match @gesture {
+    :idle => if event.button == 0 { take_hold(event) }
+    :dragging(_) => event.stop_propagation()
+    // A second finger abandons any drag, and the mouse can't begin one meanwhile.
+    :pinching => if event.touch { hand.empty() } else { event.stop_propagation() }
   }
-
-  if hand.held is not none or @is_pinching { return event.stop_propagation() }
-  if event.button != 0 { return }
-  grip = grip_under(event) else return hand.empty()
-  event.stop_propagation()
-  if event.touch { @kept_fingers.press(frame.relative(event)) }
-  @has_gripped = true
-  @holder = event.id
-  @hovered = none
-  hand.take_hold(bench.board, grip, place_of(event))
-}
-
-fn join_pinch(event: PointerEvent) {
-  @is_pinching = true
-  hand.empty()
-  if @kept_fingers.count() == 0 { return }
-  event.stop_propagation()
-  @kept_fingers.press(frame.relative(event))
 }
 
 pub fn move(event: PointerEvent) {
-  if event.touch and @kept_fingers.move(frame.relative(event)) is some(motion) and @is_pinching {
-    frame.follow(motion)
-  }
-
-  if is_holding(event) {
-    hand.drag_to(place_of(event), click_slack * scale(event), squares_up: not event.alt)
-  } else if hand.held is none and not event.touch {
-    @hovered = grip_under(event)
+  if event.touch { fingers.move(event) }
+  match @gesture {
+    :dragging(holder) => if event.id == holder {
+      hand.drag_to(place_of(event), click_slack * scale(event), squares_up: not event.alt)
+    }
+    :idle | :pinching => if not event.touch { @hovered = grip_under(event) }
   }
 }
 
 pub fn lift(event: PointerEvent) {
-  if not is_holding(event) { return }
-  if hand.release() is some(route) { bench.reroute(route) }
-  keyboard.focus_selection()
+  if @gesture == :dragging(event.id) {
+    if hand.release() is some(route) { bench.reroute(route) }
+    keyboard.focus_selection()
+  }
+
+  if event.touch { fingers.lift(event) }
 }
 
-// This hears every finger lift, even one that the frame has taken from the board.
-pub fn forget_finger(event: PointerEvent) {
-  @kept_fingers.cancel(event)
-  _ = @fingers.swap_remove(event.id)
-  if @fingers.is_empty() { @is_pinching = false }
+pub fn cancel(event: PointerEvent) {
+  if @gesture == :dragging(event.id) { hand.empty() }
+  if event.touch { fingers.lift(event) }
 }
 
-// A double tap on bare board zooms, which may bring a bend under it.
+pub fn leave() { @hovered = none }
+
 pub fn double_click(event: PointerEvent) {
-  if not @has_gripped { return }
+  if not @was_copper_pressed { return }
   Grip { kind: :bend, trace, index } = grip_under(event) else return
   event.stop_propagation()
   hand.select(hand.Selection { trace, bend: index })
@@ -113,8 +77,20 @@ pub fn double_click(event: PointerEvent) {
   @hovered = none
 }
 
-pub fn cancel(event: PointerEvent) {
-  if is_holding(event) { hand.empty() }
+fn take_hold(event: PointerEvent) {
+  grip = grip_under(event) else return hand.empty()
+  event.stop_propagation()
+  if event.touch { fingers.keep(event) }
+  @was_copper_pressed = true
+  @hovered = none
+  hand.take_hold(bench.board, grip, place_of(event), pointer: event.id)
 }
 
-pub fn leave() { @hovered = none }
+fn grip_under(event: PointerEvent) -> Grip? {
+  reach = if event.touch { finger_reach } else { mouse_reach }
+  drag.grip_at(tuning.layout, place_of(event), reach * scale(event))
+}
+
+fn place_of(event: PointerEvent) -> Vector { Vector { x: event.x, y: event.y } * scale(event) }
+
+fn scale(event: PointerEvent) -> F64 { F64(bench.extent.width) / max(event.width, 1.0) }
