@@ -1,36 +1,113 @@
 # Matching Trace Lengths
 
-Drag copper traces across a circuit board, and watch meanders grow in the free space so that every
-signal arrives together. It's a web page with no server, written in Stet. Stet's pages are
-experimental, and this one has only been tried in Chromium.
+This is a web page for practicing one job in circuit board layout, which is making signals that
+travel side by side arrive together. You drag copper paths round a board's parts, and the page folds
+extra length into the shorter ones. It tells you what difference is left, and exports each path as
+lines and arcs.
 
-    stet run --watch    # serves it at http://127.0.0.1:8080, and needs Node 22.15 or later
-    stet test           # some of the tests need Chromium
-    stet prove
-    stet release        # writes the site to site/dist
+- A **trace** is the copper path that carries one signal. Each of its ends is on a **pad**, the
+  patch of copper that a part is soldered to. A longer trace makes its signal later.
+- A **meander** is a row of rounded wiggles that makes a trace longer. Each wiggle is a **fold**.
+- The **clearance** is the least space that's allowed between a trace and anything else.
 
-## Using it
+The page has no server, and is written in Stet. Stet's pages are experimental, and this one has only
+been tried in Chromium.
 
-- **Pick one of three boards,** or open your own, and drag a bend. Pull a trace anywhere else to
-  make a new bend, and double-click a bend to remove it. The keyboard does all of that too, as "How
-  it works" explains.
-- **Zoom in** to work closely. When Tab reaches a bend, or one is added or nudged, the view pans
-  just far enough to show its whole handle. The pointer never pans it by pressing or dragging a
-  bend.
-- **Two fingers** on the board zoom and pan, wherever each lands. The second abandons the first
-  one's drag, which leaves the route as it was and nothing to undo. Nothing is dragged until both
-  have lifted.
-- **Enter the limits:** the clearance, the spacing and height of folds, the trace width, the timing
-  tolerance and the signal's delay. The meanders follow at once.
-- **Read the result** in the table and the waveforms. "Send a signal" plays it in slow motion, and
-  the Meanders switch shows the board without them.
-- **Export** each trace as lines and arcs, in CSV, SVG or Gerber.
+## Match your first board
 
-Routes, limits, your own board and which board is open are kept in the browser, and shared by its
-tabs. Changing a route or opening a file can be undone, until the page is reloaded or another tab
-does either. Undo keeps the last 1,000 steps. Undo and Redo open the board that they change.
+You need Stet, and Node 22.15 or later. Run this in the project's folder, and open
+http://127.0.0.1:8080.
 
-## Where a bend goes
+    stet run --watch
+
+The page comes with three boards, and each has a task written above it. To try one of your own, save
+these lines as i2c.txt, click "Open a board" and choose that file.
+
+    # Two lines of an I2C bus
+    board 40 22
+    task Make SDA as long as SCL.
+    limit clearance 0.25
+    chip U1 3 10 4 10
+    chip U2 37 10 4 10
+    capacitor C1 20 7 6 3
+    via 20 17 0.8
+    pad SCL 6 7 2 0.8
+    pad SCL 34 7 2 0.8
+    pad SDA 6 13 2 0.8
+    pad SDA 34 13 2 0.8
+    trace SCL 6.5,7 11,7 14,3 26,3 29,7 33.5,7
+    trace SDA 6.5,13 33.5,13
+
+SCL has to go round a capacitor, so it's 4 mm longer than SDA. The page gives SDA two folds, and
+says "The signals arrive together". With the other limits at their defaults, the table reads:
+
+| Trace | Routed | Added | Folds | Total | Early by | Result |
+|-|-|-|-|-|-|-|
+| SCL | 31.00 mm | 0.00 mm | 0 | 31.00 mm | 0.0 ps | Longest |
+| SDA | 27.00 mm | 4.00 mm | 2 | 31.00 mm | 0.0 ps | Matched |
+
+1. Switch Meanders off. SDA is now 4.00 mm short, and its signal is 24.0 ps early. A picosecond (ps)
+   is a trillionth of a second. "Send a signal" plays the race in slow motion.
+2. Switch Meanders on again, and enter 0.2 as the highest fold. The folds are now too low, so the
+   page says "SDA has no room for its last 1.59 mm."
+3. Enter 0.8 instead. SDA is matched again, with 4 folds.
+4. Drag one of the handles on SCL, and SDA's folds change to keep up.
+5. Click Export to download the traces as CSV, SVG or Gerber.
+
+## What you can rely on
+
+Stet's prover has shown that these hold on any board, allowing for rounding:
+
+- Meanders never move a trace's ends, and never break the clearance.
+- A meander has a whole number of folds, which keep to the height that you entered, and to the
+  spacing along any one straight run.
+- A trace that's left short is reported with its missing length.
+- A board only passes if its signals arrive within the tolerance, and its traces keep the
+  clearance from each other, the parts and the edge.
+
+The proofs cover the calculations, and not the page round them. It's only tested that lengths are
+measured rightly, that the page finds the room that there is, and that the controls, the pictures
+and the exports work. The page can miss a tight gap, and then says that there's no room.
+[What's proved and what's tested](#whats-proved-and-whats-tested) has the details.
+
+## The words used below
+
+- A **route** is a trace as you drew it. The **finished** trace is the route with its folds.
+- A **bend** is a point of a route that you can move. A **turn** is a bend at which the route
+  doesn't go exactly straight on.
+- A **segment** runs from one bend or end to the next. A **stretch** runs from one turn or end to
+  the next, so it may take in several segments.
+- A fold has a **rise**, a **crest** and a **fall**, and a tall one has two straight **legs**
+  between those. A **ripple** is a low fold.
+- A **clash** is a place where a route or a pad is too close to something.
+
+## Working on a board
+
+Drag a bend to move it, pull a trace anywhere else to make a new bend, and double-click a bend to
+remove it. The keyboard does all of that too, as "How it works" explains on the page. A bend can be
+dragged anywhere, so that a trace can get to the other side of a part.
+
+**The view** can be zoomed in to work closely. When Tab reaches a bend, or one is added or nudged,
+the view pans just far enough to show its whole handle. The pointer never pans it by pressing or
+dragging a bend. A bend that the mouse is holding still follows it, if the view is zoomed meanwhile.
+
+**Two fingers** on the board zoom and pan, wherever each lands. The second abandons the first one's
+drag, which leaves the route as it was and nothing to undo. Nothing is dragged until all of the
+fingers have lifted.
+
+**The limits** are the clearance, the spacing and height of folds, the trace width, the timing
+tolerance and the signal's delay. The meanders follow as you enter them. Limits are kept to three
+decimals. The clearance and the fold spacing are rounded up, and the highest fold and the tolerance
+down. If the fold spacing is less than the clearance, the clearance is used.
+
+**Your work is kept** in the browser, and shared by its tabs. That's the routes, the limits, your
+own board and which board is open. The Meanders switch is on again after a reload.
+
+**Undo** takes back a change to a route or the opening of a file, until the page is reloaded or
+another tab does either. It keeps the last 1,000 steps. Undo and Redo open the board that they
+change.
+
+### Where a bend goes
 
 A bend's neighbors are the bends or ends on either side of it. It lines up with one if the segment
 between them is exactly level, upright or at 45 degrees.
@@ -56,27 +133,89 @@ bend goes on the grid point that's nearest to the middle, which kinks the trace 
 where the two neighbors' diagonals cross halfway between two such places, the bend can't line up
 with both there. A segment that's 0.001 mm across or less gets its new bend on its start.
 
-## A board of your own
+## How a board is judged
 
-"Open a board" reads a plain text file, and shows it under a fourth button, "My board". It replaces
-any earlier one. Undo brings that back with its routes, though not the limits, and "Start this board
-over" returns to the file's routes. "Save this board" works on all four. It writes the board, its
-task, the routes without meanders and all six limits, and only refuses a trace with over 100 bends.
+### Lengths and timing
 
-    # Two lines of an I2C bus
-    board 40 22
-    task Make SDA as long as SCL.
-    limit clearance 0.25
-    chip U1 3 10 4 10
-    chip U2 37 10 4 10
-    capacitor C1 20 7 6 3
-    via 20 17 0.8
-    pad SCL 6 7 2 0.8
-    pad SCL 34 7 2 0.8
-    pad SDA 6 13 2 0.8
-    pad SDA 34 13 2 0.8
-    trace SCL 6.5,7 11,7 14,3 26,3 29,7 33.5,7
-    trace SDA 6.5,13 33.5,13
+The traces catch up with the longest route. One that's less than 0.005 mm short counts as matched.
+One that's shorter is always reported, even if its signal is within the tolerance.
+
+A trace's length is its center line's, inside a pad too, and its delay is that length times one
+figure. Real meanders are a little faster, since their legs couple, and so is a zigzag that's drawn
+smaller than the trace is wide.
+
+A bend that isn't a turn makes no difference to any meander, so a fold may pass over it. It keeps
+its handle, but isn't a corner of the finished or exported path.
+
+### Clashes
+
+A board with a clash fails, under the heading "The routes break the clearance", and what clashes
+turns red. It still opens, saves and gets its meanders, and it can be exported, with a warning.
+There are four kinds.
+
+**A route is too close to something else** if it's closer than the clearance to another route, the
+board's edge or any part but its own pads.
+
+**A route is too close to itself** where two places on it are within the clearance, and the way
+straight across is under half the way along. So a corner under 60 degrees is a clash, however short
+its arms. Such a route gives its signal a shortcut, so its timing would be wrong.
+
+**A route is too close to its own pad** if the pad could short out some of its length. Its center
+line is followed from the end that's on the pad, and it clashes just if either of these holds:
+
+- It gets nearer to the pad anywhere that its copper is closer to the pad than the clearance.
+  Keeping the same distance isn't getting nearer.
+- Its copper still overlaps the pad once it has run the distance from the end to the pad's furthest
+  corner, plus half the trace width and the clearance. With the defaults and a given board's pads,
+  that's 1.88 mm. Copper that only meets the pad's edge doesn't overlap it.
+
+**Pads of different traces are too close** if they're closer than the clearance. Exactly the
+clearance is enough. Both pads are marked, and the findings say "A's pad is too close to B's pad.",
+once for each pair of traces, in the order of their `trace` lines.
+
+## How room is found
+
+First, a trace gets evenly spaced folds if those are enough. If they aren't, each of its stretches
+is packed, longest first, with the folds that add the most. So a gap that takes a fold with 0.05 mm
+to spare on each side gets one, wherever it lies, and low ripples give way to it. It's only passed
+over if the folds in its way add as much.
+
+Once every trace has had its turn, the board is tidied. If the highest of the gaps that packing
+finds along a whole trace would match it with half as many folds or fewer, it gets those instead.
+Otherwise its folds stay as they are. The gaps are looked for among the other traces' folds, so
+tidying takes no room from them, and a trace that's still short gets another try at the room that
+the ripples left. The result may not be the fewest folds possible.
+
+That isn't the best possible packing, and "no room" can still miss:
+
+- **A tighter gap.** Places and heights are tried about 0.05 mm apart. That can also put a fold
+  where it's up to 0.05 mm lower than it could be. A tighter gap is found only by luck, so Memory
+  bus fails at a fold spacing of 0.48 or 0.49, and passes at 0.5.
+- **Room that other folds took first,** on another trace or another stretch of the same one. Two
+  orders of the traces are tried, and folds aren't moved aside to make room.
+- **Room for less than a whole place.** Even a low ripple takes as much of its stretch as a full
+  fold, and stays a trace width and a clearance from each turn. With the defaults that's 1.2 mm and
+  0.55 mm, so a stretch of 2.3 mm gets nothing. No fold goes round a turn, however slight, and room
+  under 0.15 mm high doesn't count.
+- **A gap whose corners are very near the trace.** It's the fold's outline that has to fit, and that
+  cuts straight across the curve at each foot. With the defaults, a gap has to be about 0.1 mm
+  wider if its corners are right at the clearance, and no wider once they're 0.06 mm beyond it. The
+  effect grows with the fold spacing.
+
+## Files
+
+"Open a board" reads a plain text file like the example above, and shows it under a fourth button,
+"My board". It replaces any earlier one. Undo brings that back with its routes, though not the
+limits, and "Start this board over" returns to the file's routes. Opening leaves the Meanders switch
+as it is.
+
+"Save this board" works on all four boards. It writes the board, its task, the routes without
+meanders and all six limits, and only refuses a trace with over 100 bends.
+
+Export writes the finished traces as lines and arcs. In SVG, a crest is written as two arcs if a
+viewer would flatten it as one.
+
+### The format of a board
 
 There's one item on each line, in any order, with spaces between its fields. Blank lines and lines
 that begin with # are skipped. Places are in mm from the top left corner, and X Y is a part's
@@ -96,22 +235,17 @@ A name is 1 to 12 of A–Z, a–z, 0–9, `_`, `+` and `-`, and begins with a le
 one. There are 300 parts at most, counting pads, and no size is under 0.1 mm. Everything lies within
 the board. Parts may overlap.
 
-Any other file is refused, with a message that says what's wrong and on which line, and nothing
-changes. Routes that break the clearance open, and fail as usual. Places off the 0.1 mm grid are
-kept exactly, and a bend can line up with them.
-
-Pads of different traces are a clash if they're closer than the clearance, and exactly the clearance
-is enough. Such a file opens, saves and gets its meanders. But both pads are marked, the board fails
-and Export warns, with the same heading and warning as for a route. The findings say "A's pad is too
-close to B's pad.", once for each pair of traces, in the order of their `trace` lines.
-
 The file is UTF-8, with or without a byte order mark or Windows line ends. Tabs count as spaces, a
-line may be indented, and a number has no exponent. Opening leaves the Meanders switch as it is.
+line may be indented, and a number has no exponent. Places off the 0.1 mm grid are kept exactly, and
+a bend can line up with them.
 
-Handles and names stay the same size on the screen, whatever the board's size, and it can be zoomed
-in as closely as the others.
+Any other file is refused, with a message that says what's wrong and on which line, and nothing
+changes.
 
 ### Where the names go
+
+On your own board, handles and names stay the same size on the screen, whatever the board's size,
+and it can be zoomed in as closely as the others.
 
 Where ends are too close for their names, the names spread out, each with a line to its end. The
 names of a row or column of pads keep the order of those pads, and a row's may be turned to read
@@ -129,9 +263,8 @@ room, these give way in turn:
 Each row or column takes its room in turn, from the fullest, and isn't moved for a later one. So a
 tight corner can be worse than it had to be. A short trace's tag goes just past its name if the
 names are stacked, or else near its end. It's left out if it would cover a name or tangle a line.
-All of this is only tested.
 
-### How long it takes
+## How long it takes
 
 These are from Chromium, on a small virtual machine with no GPU. The first three boards are 120 by
 120 mm, with 16 traces of 100 bends each and 300 parts.
@@ -162,11 +295,7 @@ meanders follow the drag again. These limits are left:
 - The given boards never use the background. They take under 0.1 s, even at the finest limits, but
   about a second at those if every trace is scribbled across the board in 30 bends.
 
-## The rules
-
-A *route* is a trace as you drew it, and a *stretch* is a straight run of it, from one turn to the
-next. The *finished* trace is the route with its folds. A *ripple* is a low fold, and a *clash* is a
-place where a route or a pad is too close to something.
+## What's proved and what's tested
 
 The proofs hold for any board, your own too. These limits apply to all of them:
 
@@ -206,24 +335,22 @@ just those traces that are 0.005 mm or more shorter than the longest, each with 
 also list every clash that was found, and only say that all is well if there's nothing else to say.
 
 **A board only passes if its copper is clear and its signals are in time.** It's proved that it
-passes just when no clash is found and every signal is within the tolerance of the last. If no clash
-is found, all of the finished copper keeps the clearance from the other traces, the edge and every
-part but its own pads. Two things aren't proved:
+passes just when no clash is found and every signal is within the tolerance of the last. On a board
+that passes, these are proved too:
 
-- That a route which doubles back on itself, or winds about without leaving its own pad, is found to
-  be a clash. That's only tested. Such a route gives its signal a shortcut, so its timing would be
-  wrong.
-- That a board which fails has a real clash. That's only tested too.
+- All of the finished copper keeps the clearance from the other traces, the edge and every part but
+  its own pads.
+- Each trace's pads keep the clearance from every other trace's.
+- No segment gets nearer to its own pad than it starts, going away from that pad's end, unless its
+  copper keeps the clearance. So neither its center line nor its copper can leave the pad and
+  return.
 
-**A board never passes while two traces' pads are closer than the clearance.** That's proved. It's
-only tested that pads at exactly the clearance pass, and that the right two are named and marked.
+It's only tested that a route which doubles back on itself, or winds about without leaving its own
+pad, is found to be a clash. It's also only tested that a board which fails has a real clash, that
+pads at exactly the clearance pass, and that the right two are named and marked.
 
-**A route that comes back to its own pad always fails.** On a board that passes, it's proved that no
-segment gets nearer to its own pad than it starts, going away from that pad's end, unless its copper
-keeps the clearance. So neither its center line nor its copper can leave the pad and return.
-
-**A trace catches up if it has room, and doesn't overshoot.** Catching up is only tested, and the
-next section says what room can be missed. Two smaller rules are checked on every call:
+**A trace catches up if it has room, and doesn't overshoot.** Catching up is only tested, and
+"How room is found" says what can be missed. Two smaller rules are checked on every call:
 
 - No trace is more than 0.003 mm longer than the longest route. If one were, the page would stop
   with an error.
@@ -262,77 +389,52 @@ ties, and which grid point is picked when both neighbors are on the grid.
 is exactly on such a segment, that the other bends stay as they were, and that it's on a whole
 0.001 mm if the segment's start is. Which place it takes is only tested.
 
-**Zooming never changes a route.** That's only tested, with touch that Chromium emulates. A bend
-that the mouse is holding still follows it, if the view is zoomed meanwhile.
-
 **An arrow moves a bend by exactly its step, or else to the board's edge.** That's proved for any
 step. It's only tested that each key has the right step and direction.
 
-## How room is found, and what can be missed
+**Zooming never changes a route.** That's only tested, with touch that Chromium emulates.
 
-First, a trace gets evenly spaced folds if those are enough. If they aren't, each of its straight
-stretches is packed, longest first, with the folds that add the most. So a gap that takes a fold
-with 0.05 mm to spare on each side gets one, wherever it lies, and low ripples give way to it. It's
-only passed over if the folds in its way add as much.
-
-Once every trace has had its turn, the board is tidied. If the highest of the gaps that packing
-finds along a whole trace would match it with half as many folds or fewer, it gets those instead.
-Otherwise its folds stay as they are. The gaps are looked for among the other traces' folds, so
-tidying takes no room from them, and a trace that's still short gets another try at the room that
-the ripples left. The result may not be the fewest folds possible.
-
-That isn't the best possible packing, and "no room" can still miss:
-
-- **A tighter gap.** Places and heights are tried about 0.05 mm apart. That can also put a fold
-  where it's up to 0.05 mm lower than it could be. A tighter gap is found only by luck, so Memory
-  bus fails at a fold spacing of 0.48 or 0.49, and passes at 0.5.
-- **Room that other folds took first,** on another trace or another stretch of the same one. Two
-  orders of the traces are tried, and folds aren't moved aside to make room.
-- **Room for less than a whole place.** Even a low ripple takes as much of its stretch as a full
-  fold, and stays a trace width and a clearance from each turn. With the defaults that's 1.2 mm and
-  0.55 mm, so a stretch of 2.3 mm gets nothing. No fold goes round a turn, however slight, and room
-  under 0.15 mm high doesn't count.
-- **A gap whose corners are very near the trace.** It's the fold's outline that has to fit, and that
-  cuts straight across the curve at each foot. With the defaults, a gap has to be about 0.1 mm
-  wider if its corners are right at the clearance, and no wider once they're 0.06 mm beyond it. The
-  effect grows with the fold spacing.
-
-## What was decided
-
-- The traces catch up with the longest route. One that's less than 0.005 mm short counts as matched.
-  One that's shorter is always reported, even if its signal is within the tolerance.
-- A bend can be dragged anywhere, so that a trace can get to the other side of a part. A route that
-  breaks the clearance turns red, and fails the board. It can still be exported, with a warning.
-- A route is too close to itself where two places on it are within the clearance, and the way
-  straight across is under half the way along. So a corner under 60 degrees is a clash, however
-  short its arms.
-- A route's center line is followed from its end, and it clashes with that end's pad just if either
-  of these holds:
-  - It gets nearer to the pad anywhere that its copper is closer to the pad than the clearance.
-    Keeping the same distance isn't getting nearer.
-  - Its copper still overlaps the pad once it has run the distance from the end to the pad's
-    furthest corner, plus half the trace width and the clearance. With the defaults and a given
-    board's pads, that's 1.88 mm. Copper that only meets the pad's edge doesn't overlap it.
-- A trace's length is its center line's, inside a pad too.
-- A bend at which a trace goes exactly straight on makes no difference to any meander, so a fold may
-  pass over it. It keeps its handle, but isn't a corner of the finished or exported path.
-- If the fold spacing is less than the clearance, the clearance is used.
-- Limits are kept to three decimals. The clearance and the fold spacing are rounded up, and the
-  highest fold and the tolerance down.
-- Delay is the center line's length times one figure. Real meanders are a little faster, since their
-  legs couple, and so is a zigzag that's drawn smaller than the trace is wide.
-- In SVG, a crest is written as two arcs if a viewer would flatten it as one.
+**Where the names and tags go** is only tested, and so is which searches go to the background.
 
 ## The code
 
-site/src/rules/ has no vars or views. Start at layout.stet, which keeps the rules for folds, and
-review.stet, which has the verdict and the findings. shape.stet says what clearance means, and
-copper.stet what that comes to for the finished copper. clashes.stet, own_pad.stet and shortcut.stet
-check the drawn routes. rooms.stet, packing.stet and tuner.stet propose the folds, and backstop.stet
-checks their answer. effort.stet counts their work. drag.stet lines a bend up. board_file.stet reads
-and writes a board, and labels.stet places names on it, with stacks.stet for those in a row or a
-column. A reader can skip the _lemmas files. In site/src/, bench.stet has the state, and the other
-files are views and input.
+    stet test       # some of the tests need Chromium
+    stet prove
+    stet release    # writes the site to site/dist
+
+site/src/rules/ has the calculations and their claims, with no vars or views. Start at layout.stet
+and review.stet. A reader can skip the _lemmas files, which hold steps of proofs.
+
+| In site/src/rules/ | What's there |
+|-|-|
+| board, limits, exercises, design | A board and its routes, the six limits, the three given boards, and the work that's kept. |
+| layout, stretch, fold, path | The rules for folds. A fold only gets into a `Layout` if it keeps them. |
+| review, timing | The verdict and the findings, and the lengths that they go by. |
+| clashes, own_pad, shortcut | The checks on routes and pads. |
+| shape, copper | What clearance means, and what that comes to for the finished copper. |
+| point, offset, exact, enclosure | The geometry under those. |
+| tuner | The way in to finding meanders. It runs search, backstop and tidying in turn. |
+| search, rooms, packing, sliding | Finding room, and proposing folds. |
+| backstop, tidying | Checking the search's answer, and swapping ripples for tall folds. |
+| effort | Guessing and counting a search's work, to say whether it's slow. |
+| drag | Taking hold of a trace, and lining a bend up. |
+| board_file, formats, svg | Reading and writing a board, and the exports. |
+| labels/, marks | Placing names and tags on your own board, and their sizes. Start at labels/names.stet. |
+
+| In site/src/ | What's there |
+|-|-|
+| bench, history | The work that's kept in the browser, and Undo. |
+| hand, bends | The selection and the drag, and the changes to a selected bend. |
+| tuning | Whether the meanders are found at once or by a worker, and the figures that follow. |
+| pointer, fingers, keyboard, commands | What a press, a move, a lift, a key or a tool's button does. |
+| app, frame, board_view | The page, the frame that zooms, and the board's layers and its pointer handlers. |
+| parts, handles, given_labels, own_labels, tag, motion | What's drawn on the board, and its animations. |
+| report, scope, limits_panel, words | The verdict, the table, the waveforms and the limits' fields. |
+| file_buttons, export_dialog, help_dialog | Opening, saving, exporting and "How it works". |
+
+A module's tests are in the .tests file beside it. Four such files only have helpers: steps.tests
+works the page, and in rules/, files.tests makes board files, sketches.tests makes boards, and
+slow_geometry.tests measures copper without the code that it checks.
 
 The page uses Stet's look, data_table, zoomable, code_view, undo, uploads, icons, dialog, tabs,
 toasts, tooltips and shortcuts. It leaves out extra/panes, since the board is fitted to its frame

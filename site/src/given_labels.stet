@@ -15,7 +15,13 @@ const tag_corner = 0.3
 pub view GivenNames(trace: Trace) {
   (start, end) = (trace.from, trace.to)
 
-  <text dy="0.35em" class="pin" x={in_mm(start.x) - name_offset} y={in_mm(start.y)} text-anchor="end">
+  <text
+    dy="0.35em"
+    class="pin"
+    x={in_mm(start.x) - name_offset}
+    y={in_mm(start.y)}
+    text-anchor="end"
+  >
     {trace.name}
   </text>
   <text dy="0.35em" class="pin" x={in_mm(end.x) + name_offset} y={in_mm(end.y)}>{trace.name}</text>
@@ -26,7 +32,13 @@ pub view GivenTags() {
     if reading.has_caught_up() { continue }
     end = reading.path.end
     <Tag reading={reading} transform="translate({in_mm(end.x)} {in_mm(end.y)})">
-      <rect x={tag_offset} y={-tag_height / 2.0} width={tag_width} height={tag_height} rx={tag_corner}/>
+      <rect
+        x={tag_offset}
+        y={-tag_height / 2.0}
+        width={tag_width}
+        height={tag_height}
+        rx={tag_corner}
+      />
       <text dy="0.35em" class="missing" x={tag_offset + tag_width / 2.0}>{tag.text(reading)}</text>
     </Tag>
   }

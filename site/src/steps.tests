@@ -5,7 +5,7 @@ import ./rules/point { at }
 
 pub const given_boards: List<Text> = ["First steps", "Memory bus", "Tight squeeze"]
 
-// CMD's route on First steps, as it's given and once it has been pulled from (14, 17) to (14, 18.5).
+// CMD's route on First steps, as it's given and once it's pulled from (14, 17) to (14, 18.5).
 pub const cmd_straight = "M8.9 17 L47.1 17"
 pub const cmd_bent = "M8.9 17 L14 18.5 L47.1 17"
 

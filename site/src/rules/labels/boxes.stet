@@ -10,7 +10,9 @@ pub const down = Vector { x: 0.0, y: 1.0 }
 // Neighbors are a hair apart, so that rounding can't make them overlap.
 pub const hair = 1.005
 
-pub fn square(middle: Vector, reach: F64) -> Box { Box { middle, half: Vector { x: reach, y: reach } } }
+pub fn square(middle: Vector, reach: F64) -> Box {
+  Box { middle, half: Vector { x: reach, y: reach } }
+}
 
 // The smallest box that holds all of these places.
 pub fn enclosing(places: [Vector]) -> Box {

@@ -3,13 +3,13 @@
 import ./boxes { Box, across, down }
 import ./scene { End, Label, Scene }
 
-pub table Fault | penalty: F64 {
+pub table Fault  | penalty: F64 {
   turned         | 0.5
   under_a_handle | 3.0
-  in_its_way     | 3.0          // It's straight ahead of its end, where the trace leaves.
-  through_an_end | 10.0         // Its line passes over another end.
+  in_its_way     | 3.0   // It's straight ahead of its end, where the trace leaves.
+  through_an_end | 10.0  // Its line passes over another end.
   over_a_route   | 20.0
-  tangled        | 100.0        // Its line and another cross, or one runs behind the other's label.
+  tangled        | 100.0  // Its line and another cross, or one runs behind the other's label.
   out_of_order   | 10_000.0
   hiding         | 1_000_000.0  // It's on another label, or on an end.
 }
@@ -48,7 +48,9 @@ pub fn for_tag(scene: Scene, labels: [Label], tag: Label) -> F64 {
     + penalty_if(scene.has_handle_over(tag.box), :under_a_handle)
 }
 
-fn penalty_if(has_fault: Bool, fault: Fault) -> F64 { if has_fault { fault.penalty } else { 0.0 } }
+fn penalty_if(has_fault: Bool, fault: Fault) -> F64 {
+  if has_fault { fault.penalty } else { 0.0 }
+}
 
 // The worst way in which a label or its line runs into an end or another label, if it does.
 pub fn crowding(scene: Scene, others: [Label], label: Label) -> Fault? {

@@ -1,4 +1,4 @@
-// Finds the ends whose names have to be placed together. A group lists their positions in the scene.
+// Finds the ends whose names have to be placed together. A group is a list of their positions.
 import ../point { Vector }
 import ./boxes { across, down }
 import ./scene { Scene }
@@ -33,8 +33,8 @@ pub fn rows_and_columns(scene: Scene, take rest: List<Size>) -> List<List<Size>>
       rest.filter(j => j == i or scene.ends[i].pad.is_in_line_with(scene.ends[j].pad, along))
     }))
 
-    best = choices.min_by(it => (-it.size, point.mm(half_span(scene, it).length())))
-      else return found
+    best =
+      choices.min_by(it => (-it.size, point.mm(half_span(scene, it).length()))) else return found
     rest.retain(i => not best.has(i))
     found.push(best)
   }

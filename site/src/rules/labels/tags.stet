@@ -27,7 +27,11 @@ fn after_name(scene: Scene, others: [Label], name: Label, text: Str) -> Label? {
   // In a row of names that aren't turned, a tag would reach across several.
   if out.y != 0.0 and not name.is_turned { return none }
   sized = Box { ..name.box, half: scene.half_size(text, name.is_turned) }
-  box = Box { ..sized, middle: sized.middle + out * (name.box.reach(out) + sized.reach(out)) * hair }
+  box = Box {
+    ..sized,
+    middle: sized.middle + out * (name.box.reach(out) + sized.reach(out)) * hair,
+  }
+
   tag = Label { ..name, text, box, line: none }
   if scene.area.holds(box) and faults.crowding(scene, others, tag) is none { tag } else { none }
 }
